@@ -31,6 +31,10 @@ pub fn Grid.key_at(self, point: Point) -> Key {
 
 pub fn Grid.has(self, key: Key) -> Bool { 0 <= key.column < @columns and 0 <= key.row < @rows }
 
+pub spec fn is_between(one_end: Int, n: Int, other_end: Int) -> Bool {
+  one_end <= n <= other_end or other_end <= n <= one_end
+}
+
 test "a map includes its west and south edges, and not the other two" {
   grid = Grid { spacing: 1000, side: 4, columns: 3, rows: 2, highest: 0 }
   expect grid.key_at(Point { x: 3999, y: 4000 }) == Key { column: 0, row: 1 }

@@ -1,0 +1,129 @@
+// A straight line from a spot toward the sun, over a round Earth. Only `Direction.of` uses floats,
+// so each centimeter along a line has one exact position and elevation.
+import ./grid { Point, is_between }
+
+// This is 15% more than the real radius, which is how surveyors allow for light bending in air.
+const earth_radius = 732_000_000
+
+// Even a line that points straight down is far out in space by this distance.
+pub const max_distance = 1_500_000_000
+
+const unit = 1 << 30
+
+pub type Distance = Int where 0 <= it <= max_distance
+pub type Coordinate = Int where 0 <= it < 1 << 38
+pub type SpotElevation = Int where -100_000 <= it <= 1_000_000
+type Component = i32 where -unit <= it <= unit
+
+// A vector whose length is `unit`.
+pub data Direction { east: Component, north: Component, up: Component }
+
+// Both angles are in degrees. The azimuth runs clockwise from north.
+pub fn Direction.of(azimuth: F64, altitude: F64) -> Direction {
+  level = altitude.to_radians().cos()
+  Direction {
+    east: component(level * azimuth.to_radians().sin()),
+    north: component(level * azimuth.to_radians().cos()),
+    up: component(altitude.to_radians().sin()),
+  }
+}
+
+fn component(fraction: F64) -> Component {
+  Component((fraction * F64(unit)).round().to_int() else panic("an angle is a finite number"))
+}
+
+pub data Ray { x: Coordinate, y: Coordinate, elevation: SpotElevation, toward: Direction }
+
+fn travel(speed: Component, distance: Distance) -> Int { (Int(speed) * distance).floor_div(unit) }
+
+pub fn Ray.point_at(self, distance: Distance) -> Point {
+  Point { x: @x + travel(@toward.east, distance), y: @y + travel(@toward.north, distance) }
+}
+
+// A line never turns back, so a box that holds two of its points holds all those between them.
+pub proof fn stays_between(ray: Ray, from: Distance, distance: Distance, to: Distance) {
+  require from <= distance <= to
+  claim is_between(ray.point_at(from).x, ray.point_at(distance).x, ray.point_at(to).x)
+  claim is_between(ray.point_at(from).y, ray.point_at(distance).y, ray.point_at(to).y)
+
+  travels_one_way(ray.toward.east, from, distance)
+  travels_one_way(ray.toward.east, distance, to)
+  travels_one_way(ray.toward.north, from, distance)
+  travels_one_way(ray.toward.north, distance, to)
+}
+
+proof fn travels_one_way(speed: Component, near: Distance, far: Distance) {
+  require near <= far
+  claim if speed >= 0 { travel(speed, near) <= travel(speed, far) }
+  claim if speed <= 0 { travel(speed, near) >= travel(speed, far) }
+}
+
+// The distance at which the line is closest to sea level. It's negative for a line that rises from
+// the start.
+fn Ray.nadir(self) -> Int { -travel(@toward.up, earth_radius) }
+
+// The Earth curves away below the line, so its elevation is a parabola around the nadir.
+pub fn Ray.elevation_at(self, distance: Distance) -> Int {
+  @elevation + (distance * (distance - 2 * @nadir())).floor_div(2 * earth_radius)
+}
+
+// Returns the distance at which the line is lowest, between two others.
+pub fn Ray.low_point(self, from: Distance, to: Distance) -> Distance {
+  require from <= to
+  claim from <= result <= to
+  claim every distance in from..=to { @elevation_at(result) <= @elevation_at(distance) }
+
+  nearest = @nadir().clamp(from, to)
+  prove every distance in from..=to { @elevation_at(nearest) <= @elevation_at(distance) } by {
+    parabola_rises(@nadir(), nearest, distance)
+  }
+
+  nearest
+}
+
+pub fn Ray.lowest(self, from: Distance, to: Distance) -> Int {
+  require from <= to
+
+  @elevation_at(@low_point(from, to))
+}
+
+proof fn parabola_rises(nadir: Int, near: Int, far: Int) {
+  require nadir <= near <= far or far <= near <= nadir or near == far
+  claim near * (near - 2 * nadir) <= far * (far - 2 * nadir)
+
+  prove (far - near) * (far + near - 2 * nadir) >= 0
+}
+
+// Divides the ground into tiles of the given width, and returns the last distance at which the line
+// is still over the tile that it's over at `from`.
+pub fn Ray.end_of_tile(self, from: Distance, width: Int) -> Distance {
+  require 1 <= width <= 1 << 25
+  claim result >= from
+  claim every distance in from..=result {
+    @point_at(distance).x.floor_div(width) == @point_at(from).x.floor_div(width)
+      and @point_at(distance).y.floor_div(width) == @point_at(from).y.floor_div(width)
+  }
+
+  min(end_of_strip(@x, @toward.east, from, width), end_of_strip(@y, @toward.north, from, width))
+}
+
+fn end_of_strip(origin: Coordinate, speed: Component, from: Distance, width: Int) -> Distance {
+  require 1 <= width <= 1 << 25
+  claim result >= from
+  claim every distance in from..=result {
+    (origin + travel(speed, distance)).floor_div(width)
+      == (origin + travel(speed, from)).floor_div(width)
+  }
+
+  // The strip's low edge, measured from the origin.
+  edge = (origin + travel(speed, from)).floor_div(width) * width - origin
+  last = if speed > 0 {
+    ((edge + width) * unit - 1) / speed
+  } else if speed < 0 {
+    (-edge * unit) / -Int(speed)
+  } else {
+    max_distance
+  }
+
+  min(last, max_distance)
+}

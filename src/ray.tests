@@ -1,0 +1,44 @@
+fn from_sea_level(azimuth: F64, altitude: F64) -> Ray {
+  Ray { x: 50_000, y: 50_000, elevation: 0, toward: Direction.of(azimuth, altitude) }
+}
+
+test "the azimuth runs clockwise from north" {
+  expect from_sea_level(0.0, 0.0).point_at(100) == Point { x: 50_000, y: 50_100 }
+  expect from_sea_level(90.0, 0.0).point_at(100) == Point { x: 50_100, y: 50_000 }
+  expect from_sea_level(180.0, 0.0).point_at(100) == Point { x: 50_000, y: 49_900 }
+  expect from_sea_level(270.0, 60.0).point_at(100) == Point { x: 49_950, y: 50_000 }
+}
+
+test "a line rises with the altitude" {
+  expect from_sea_level(0.0, 30.0).elevation_at(1000) == 500
+  expect from_sea_level(0.0, -30.0).elevation_at(1000) == -500
+  expect from_sea_level(0.0, 90.0).elevation_at(1000) == 1000
+  expect from_sea_level(0.0, 90.0).point_at(1000) == Point { x: 50_000, y: 50_000 }
+}
+
+// Surveyors' tables give 0.068 m, times the square of the distance in kilometers.
+test "a level line is 6.8 m above the sea after 10 km" {
+  expect from_sea_level(0.0, 0.0).elevation_at(1_000_000) == 683
+}
+
+// Navigators' tables give a dip of 1.76 minutes of arc, times the root of the height in meters.
+test "from 1,000 m up, the sea's horizon is about 0.93 degrees below level" {
+  for (altitude, clears_the_sea) in [(-0.9, true), (-0.96, false)] {
+    ray = Ray { ..from_sea_level(0.0, altitude), elevation: 100_000 }
+    expect (ray.lowest(0, max_distance) > 0) == clears_the_sea
+  }
+}
+
+fn tile_of(point: Point, width: Int) -> (Int, Int) {
+  (point.x.floor_div(width), point.y.floor_div(width))
+}
+
+type Width = Int where 1 <= it <= 25_600_000
+
+test "a tile ends just before the next begins" (ray: Ray, from: Distance, width: Width) {
+  end = ray.end_of_tile(from, width)
+  tile = tile_of(ray.point_at(from), width)
+  expect end >= from
+  expect tile_of(ray.point_at(end), width) == tile
+  expect end == max_distance or tile_of(ray.point_at(end + 1), width) != tile
+}

@@ -1,0 +1,60 @@
+// What one planner has said about its ground, and which squares it still owes.
+import ./grid { Grid, Key, Point }
+import ./square { Square }
+
+pub type Terrain {
+  pub readonly grid: Grid,
+  answers: Map<Key, Square?> = Map(),  // none for a square that the planner doesn't have
+  owed: Set<Key> = Set(),
+}
+  claim every _, answer in @answers {
+    if answer is some(held) { held.peak <= @grid.highest and held.spacing == @grid.spacing }
+  }
+
+pub fn Terrain.new(grid: Grid) -> Terrain { Terrain { grid } }
+
+pub fn Terrain.square(self, key: Key) -> read Square? {
+  claim if result is some(held) { held.peak <= @grid.highest and held.spacing == @grid.spacing }
+
+  if @grid.has(key) and @answers.get(key) is some(some(held)) { held } else { none }
+}
+
+// Returns none where the ground is missing, or hasn't been fetched.
+pub fn Terrain.ground_at(self, point: Point) -> Int? {
+  (try @square(@grid.key_at(point))).ground_at(point)
+}
+
+// Whether a line that reaches this square has to wait for the planner.
+pub fn Terrain.must_fetch(self, key: Key) -> Bool { @grid.has(key) and not @answers.has(key) }
+
+pub fn Terrain.is_owed(self, key: Key) -> Bool { @owed.has(key) }
+
+// Returns true if the caller should send a request, and false if it shares an earlier one.
+pub fn Terrain.request(edit self, key: Key) -> Bool {
+  claim result == not (old self).is_owed(key)
+  claim every other: Key {
+    @is_owed(other) == (other == key or (old self).is_owed(other))
+  }
+
+  @owed.add(key)
+}
+
+pub type BadAnswer = not_requested | too_high
+
+// Takes the planner's answer to a request, which is none if it doesn't have that square.
+pub fn Terrain.answer(edit self, key: Key, take answer: Square?) fails BadAnswer {
+  require if answer is some(held) { held.spacing == @grid.spacing }
+  claim if succeeds {
+    every other: Key {
+      @is_owed(other) == (other != key and (old self).is_owed(other))
+    }
+  }
+
+  claim if succeeds { not @must_fetch(key) }
+  claim if fails { identical(self, old self) }
+
+  if not @owed.has(key) { fail :not_requested }
+  if answer is some(held) and held.peak > @grid.highest { fail :too_high }
+  @owed.swap_remove(key)
+  @answers[key] = answer
+}

@@ -1,0 +1,34 @@
+import ./grid { Elevation }
+
+const layout = Grid { spacing: 100, side: 1, columns: 9, rows: 9, highest: 500 }
+const home = Key { column: 0, row: 0 }
+const inside_home = Point { x: 50, y: 50 }
+
+fn flat(elevation: Elevation) -> Square? {
+  Square.of(layout, [[elevation, elevation], [elevation, elevation]])
+}
+
+test "a square is requested once, and its ground is known when it arrives" {
+  var terrain = Terrain.new(layout)
+  expect terrain.request(home)
+  expect not terrain.request(home)
+  expect terrain.must_fetch(home) and terrain.ground_at(inside_home) is none
+
+  terrain.answer(home, flat(500))
+  expect not terrain.must_fetch(home) and terrain.ground_at(inside_home) == 500
+}
+
+test "missing squares, and those off the map, aren't fetched" {
+  var terrain = Terrain.new(layout)
+  _ = terrain.request(home)
+  terrain.answer(home, none)
+  expect not terrain.must_fetch(home) and terrain.ground_at(inside_home) is none
+  expect not terrain.must_fetch(Key { column: each(-1, 9), row: 0 })
+}
+
+test "an answer has to be owed, and no higher than was promised" {
+  var terrain = Terrain.new(layout)
+  expect terrain.answer(home, flat(0)) fails :not_requested
+  _ = terrain.request(home)
+  expect terrain.answer(home, flat(501)) fails :too_high
+}

@@ -35,6 +35,28 @@ pub spec fn is_between(one_end: Int, n: Int, other_end: Int) -> Bool {
   one_end <= n <= other_end or other_end <= n <= one_end
 }
 
+pub proof fn keys_keep_order(grid: Grid, a: Point, inside: Point, b: Point) {
+  require is_between(a.x, inside.x, b.x), is_between(a.y, inside.y, b.y)
+  claim is_between(grid.key_at(a).column, grid.key_at(inside).column, grid.key_at(b).column)
+  claim is_between(grid.key_at(a).row, grid.key_at(inside).row, grid.key_at(b).row)
+
+  quotients_stay_between(a.x, inside.x, b.x, grid.square_width())
+  quotients_stay_between(a.y, inside.y, b.y, grid.square_width())
+}
+
+proof fn quotients_stay_between(a: Int, inside: Int, b: Int, divisor: Int) {
+  require divisor > 0, is_between(a, inside, b)
+  claim is_between(a.floor_div(divisor), inside.floor_div(divisor), b.floor_div(divisor))
+
+  quotient_keeps_order(min(a, b), inside, divisor)
+  quotient_keeps_order(inside, max(a, b), divisor)
+}
+
+pub proof fn quotient_keeps_order(a: Int, b: Int, divisor: Int) {
+  require divisor > 0
+  claim if a <= b { a.floor_div(divisor) <= b.floor_div(divisor) }
+}
+
 test "a map includes its west and south edges, and not the other two" {
   grid = Grid { spacing: 1000, side: 4, columns: 3, rows: 2, highest: 0 }
   expect grid.key_at(Point { x: 3999, y: 4000 }) == Key { column: 0, row: 1 }

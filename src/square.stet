@@ -1,5 +1,5 @@
 // A square of elevation data, and the shape of the ground between its posts.
-import ./grid { Elevation, Grid, Point, Side, Spacing, is_between }
+import ./grid { Elevation, Grid, Point, Side, Spacing, is_between, quotient_keeps_order }
 
 // The ground in a cell is a bilinear blend of its corners, so a slope has no steps to cast shadows.
 pub data Cell {
@@ -103,11 +103,6 @@ proof fn straight_north(cell: Cell, x: Offset, y0: Offset, y: Offset, y1: Offset
 proof fn line_is_highest_at_an_end(slope: Int, one_end: Int, at: Int, other_end: Int) {
   require is_between(one_end, at, other_end)
   claim slope * at <= max(slope * one_end, slope * other_end)
-}
-
-proof fn quotient_keeps_order(a: Int, b: Int, divisor: Int) {
-  require divisor > 0
-  claim if a <= b { a.floor_div(divisor) <= b.floor_div(divisor) }
 }
 
 proof fn quotient_at_most(n: Int, limit: Int, divisor: Int) {

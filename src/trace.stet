@@ -1,0 +1,240 @@
+// Decides whether the sun reaches a spot, by following a line toward it across the terrain.
+import ./grid { Grid, Key, keys_keep_order }
+import ./ray { Distance, Ray, max_distance, stays_between }
+import ./square { Cell, Square, box_covers, is_in_same_tile }
+import ./terrain { Terrain }
+
+pub type Light = lit | dark | unknown
+
+// The ground is known to be above the line at this distance.
+pub spec fn is_blocked(ray: Ray, terrain: Terrain, distance: Distance) -> Bool {
+  terrain.ground_at(ray.point_at(distance)) is some(ground) and ground > ray.elevation_at(distance)
+}
+
+pub spec fn is_unseen(ray: Ray, terrain: Terrain, distance: Distance) -> Bool {
+  opaque
+  terrain.ground_at(ray.point_at(distance)) is none
+}
+
+pub spec fn is_over(ray: Ray, grid: Grid, key: Key, distance: Distance) -> Bool {
+  opaque
+  grid.key_at(ray.point_at(distance)) == key
+}
+
+// The ground isn't known at this distance, and the line is low enough that it could be in the way.
+pub spec fn is_in_doubt(ray: Ray, terrain: Terrain, distance: Distance) -> Bool {
+  is_unseen(ray, terrain, distance) and ray.elevation_at(distance) < terrain.grid.highest
+}
+
+pub spec fn is_needed(ray: Ray, terrain: Terrain, key: Key, distance: Distance) -> Bool {
+  terrain.must_fetch(key)
+    and is_over(ray, terrain.grid, key, distance)
+    and is_in_doubt(ray, terrain, distance)
+}
+
+// A line that has been followed up to `next`, and isn't blocked before there. It can pause and go
+// on later, without the squares that it has already crossed.
+pub type Trace {
+  pub readonly ray: Ray,
+  pub readonly next: Distance = 0,
+  pub readonly has_doubt: Bool = false,
+}
+
+pub fn Trace.new(ray: Ray) -> Trace {
+  claim result.ray == ray and result.next == 0 and not result.has_doubt
+
+  Trace { ray }
+}
+
+pub type Progress = ended(Light) | needs(Key) | paused
+
+// Follows the line until it has an answer, reaches a square that has to be fetched, or has used up
+// its steps. Doubt doesn't end a trace, since ground that's further on may still block the line.
+pub fn Trace.advance(edit self, terrain: Terrain, edit steps_left: Size) -> Progress {
+  require starts_on_map(@ray, terrain.grid)
+  claim @ray == old @ray and @next >= old @next
+
+  // Sunny means that the whole line is above known ground, or above any ground that there could be.
+  claim if result is :ended(:lit) {
+    not old @has_doubt and every distance in (old @next)..=max_distance {
+      not is_blocked(@ray, terrain, distance) and not is_in_doubt(@ray, terrain, distance)
+    }
+  }
+
+  claim if result is :ended(:dark) {
+    any distance in (old @next)..=max_distance { is_blocked(@ray, terrain, distance) }
+  }
+
+  claim if result is :ended(:unknown) {
+    every distance in (old @next)..=max_distance { not is_blocked(@ray, terrain, distance) }
+      and (old @has_doubt
+        or any distance in (old @next)..=max_distance { is_in_doubt(@ray, terrain, distance) })
+  }
+
+  claim if result is :needs(key) {
+    is_over(@ray, terrain.grid, key, @next)
+      and any distance in @next..=max_distance { is_needed(@ray, terrain, key, distance) }
+  }
+
+  // A trace that stops early skips nothing, and forgets no doubt.
+  claim every distance in (old @next)..@next { not is_blocked(@ray, terrain, distance) }
+  claim @has_doubt
+    == (old @has_doubt
+      or any distance in (old @next)..@next { is_in_doubt(@ray, terrain, distance) })
+
+  while steps_left > 0 {
+    invariant @ray == old @ray and @next >= old @next
+    invariant every distance in (old @next)..@next { not is_blocked(@ray, terrain, distance) }
+    invariant @has_doubt
+      == (old @has_doubt
+        or any distance in (old @next)..@next { is_in_doubt(@ray, terrain, distance) })
+
+    steps_left -= 1
+    (end, has_doubt) = match look_ahead(@ray, terrain, @next) {
+      :clear(end) => (end, @has_doubt)
+      :doubtful(end, _) => (end, true)
+      :blocked(_) => return :ended(:dark)
+      :needs(key, _) => return :needs(key)
+    }
+
+    if end == max_distance {
+      return :ended(if has_doubt { :unknown } else { :lit })
+    }
+
+    @next = end + 1
+    @has_doubt = has_doubt
+  }
+
+  :paused
+}
+
+pub fn starts_on_map(ray: Ray, grid: Grid) -> Bool { grid.has(grid.key_at(ray.point_at(0))) }
+
+// What's known of the next stretch of a line. A stretch that's clear or doubtful isn't blocked.
+type Stretch =
+  | clear(end: Distance)
+  | doubtful(end: Distance, at: Distance)
+  | blocked(at: Distance)
+  | needs(key: Key, at: Distance)
+
+spec fn describes(stretch: Stretch, ray: Ray, terrain: Terrain, from: Distance) -> Bool {
+  match stretch {
+    :clear(end) => from <= end and every distance in from..=end {
+      not is_blocked(ray, terrain, distance) and not is_in_doubt(ray, terrain, distance)
+    }
+    :doubtful(end, at) => from <= at <= end
+      and is_in_doubt(ray, terrain, at)
+      and every distance in from..=end { not is_blocked(ray, terrain, distance) }
+    :blocked(at) => from <= at and is_blocked(ray, terrain, at)
+    :needs(key, at) =>
+      from <= at and is_needed(ray, terrain, key, at) and is_over(ray, terrain.grid, key, from)
+  }
+}
+
+// Settles as long a stretch as it can: all the rest of the line, a square, a cell or part of one.
+fn look_ahead(ray: Ray, terrain: Terrain, from: Distance) -> Stretch {
+  proved require starts_on_map(ray, terrain.grid)
+  claim describes(result, ray, terrain, from)
+
+  if ray.lowest(from, max_distance) >= terrain.grid.highest { return :clear(max_distance) }
+
+  key = terrain.grid.key_at(ray.point_at(from))
+  if not terrain.grid.has(key) {
+    prove every distance in from..=max_distance {
+      not terrain.grid.has(terrain.grid.key_at(ray.point_at(distance)))
+    } by {
+      never_returns(ray, terrain.grid, from, distance)
+    }
+
+    return look_over_gap(ray, terrain, from, max_distance)
+  }
+
+  end = ray.end_of_tile(from, terrain.grid.square_width())
+  prove every distance in from..=end { is_over(ray, terrain.grid, key, distance) }
+  if terrain.square(key) is some(held) { return look_over_square(ray, terrain, held, from, end) }
+
+  stretch = look_over_gap(ray, terrain, from, end)
+  if stretch is :doubtful(_, at) and terrain.must_fetch(key) { :needs(key, at) } else { stretch }
+}
+
+proof fn never_returns(ray: Ray, grid: Grid, outside: Distance, later: Distance) {
+  require starts_on_map(ray, grid), outside <= later
+  require not grid.has(grid.key_at(ray.point_at(outside)))
+  claim not grid.has(grid.key_at(ray.point_at(later)))
+
+  stays_between(ray, 0, outside, later)
+  keys_keep_order(grid, ray.point_at(0), ray.point_at(outside), ray.point_at(later))
+}
+
+fn look_over_gap(ray: Ray, terrain: Terrain, from: Distance, end: Distance) -> Stretch {
+  proved require from <= end
+  proved require every distance in from..=end { is_unseen(ray, terrain, distance) }
+  claim describes(result, ray, terrain, from)
+  claim result is :clear(_) or (result is :doubtful(_, at) and from <= at <= end)
+
+  at = ray.low_point(from, end)
+  if ray.elevation_at(at) >= terrain.grid.highest { :clear(end) } else { :doubtful(end, at) }
+}
+
+fn look_over_square(
+  ray: Ray,
+  terrain: Terrain,
+  held: Square,
+  from: Distance,
+  end: Distance,
+) -> Stretch {
+  proved require from <= end
+  proved require every distance in from..=end {
+    terrain.ground_at(ray.point_at(distance)) == held.ground_at(ray.point_at(distance))
+  }
+
+  claim describes(result, ray, terrain, from)
+
+  if held.is_complete and ray.lowest(from, end) >= held.peak { return :clear(end) }
+
+  cell_end = min(ray.end_of_tile(from, held.spacing), end)
+  found = held.cell_at(ray.point_at(from))
+  prove every distance in from..=cell_end { held.cell_at(ray.point_at(distance)) == found }
+  cell = found else return look_over_gap(ray, terrain, from, cell_end)
+  look_over_cell(ray, terrain, cell, from, cell_end)
+}
+
+// Halves the stretch until it's wholly above the ground, or ends below it.
+fn look_over_cell(
+  ray: Ray,
+  terrain: Terrain,
+  cell: Cell,
+  from: Distance,
+  cell_end: Distance,
+) -> Stretch {
+  proved require from <= cell_end
+  proved require every distance in from..=cell_end {
+    is_in_same_tile(ray.point_at(from), ray.point_at(distance), cell.spacing)
+      and terrain.ground_at(ray.point_at(distance)) == cell.ground_at(ray.point_at(distance))
+  }
+
+  claim describes(result, ray, terrain, from)
+
+  if ray.lowest(from, cell_end) >= cell.highest_corner() { return :clear(cell_end) }
+
+  start = ray.point_at(from)
+  var end = cell_end
+  loop {
+    invariant from <= end <= cell_end
+
+    finish = ray.point_at(end)
+    if cell.ground_at(finish) > ray.elevation_at(end) { return :blocked(end) }
+    if ray.lowest(from, end) >= cell.highest_between(start, finish) {
+      prove every distance in from..=end {
+        cell.ground_at(ray.point_at(distance)) <= cell.highest_between(start, finish)
+      } by {
+        stays_between(ray, from, distance, end)
+        box_covers(cell, start, ray.point_at(distance), finish)
+      }
+
+      return :clear(end)
+    }
+
+    end = from + (end - from) / 2
+  }
+}

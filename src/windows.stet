@@ -1,0 +1,93 @@
+// Turns the light at each spot into a verdict on a minute, and a day's verdicts into windows.
+import ./trace { Light }
+
+// Counted from midnight, on whatever clock the planner uses.
+pub type Minute = Int where 0 <= it < 24 * 60
+
+pub type Wish = lit | dark
+pub type Verdict = met | unmet | unknown
+
+pub spec fn grants(light: Light, wish: Wish) -> Bool {
+  (light is :lit and wish is :lit) or (light is :dark and wish is :dark)
+}
+
+pub spec fn denies(light: Light, wish: Wish) -> Bool {
+  (light is :lit and wish is :dark) or (light is :dark and wish is :lit)
+}
+
+// `lights` has the light at the first few spots. Returns none if the verdict depends on the rest.
+pub fn judge(wishes: [Wish], lights: [Light]) -> Verdict? {
+  require lights.size <= wishes.size
+  claim (result is some(:met))
+    == (lights.size == wishes.size and every i in 0..lights.size { grants(lights[i], wishes[i]) })
+  claim (result is some(:unmet)) == any i in 0..lights.size { denies(lights[i], wishes[i]) }
+  claim if result is some(:unknown) { lights.size == wishes.size and lights.has(:unknown) }
+  claim if result is none { lights.size < wishes.size }
+
+  var verdict = Verdict.met
+  for i, light in lights {
+    match (light, wishes[i]) {
+      (:lit, :lit) | (:dark, :dark) => {}
+      (:lit, :dark) | (:dark, :lit) => return :unmet
+      (:unknown, _) => verdict = :unknown
+    }
+  }
+
+  if lights.size == wishes.size { verdict } else { none }
+}
+
+pub data Mark { minute: Minute, verdict: Verdict }
+
+// Both ends are included.
+pub data Window { first: Minute, last: Minute }
+
+pub spec fn holds(window: Window, minute: Int) -> Bool { window.first <= minute <= window.last }
+
+pub spec fn is_in_order(marks: [Mark]) -> Bool {
+  every j in 0..marks.size {
+    every i in 0..j { marks[i].minute < marks[j].minute }
+  }
+}
+
+pub spec fn are_apart(windows: [Window]) -> Bool {
+  every window in windows { window.first <= window.last } and every j in 0..windows.size {
+    every i in 0..j { windows[i].last < windows[j].first }
+  }
+}
+
+// The windows hold every sampled minute that has this verdict, and no other sampled minute.
+pub spec fn cover_exactly(windows: [Window], marks: [Mark], verdict: Verdict) -> Bool {
+  every mark in marks {
+    (mark.verdict == verdict) == any window in windows { holds(window, mark.minute) }
+  }
+}
+
+pub spec fn ends_are_sampled(window: Window, marks: [Mark]) -> Bool {
+  marks.any(mark => mark.minute == window.first) and marks.any(mark => mark.minute == window.last)
+}
+
+// Returns a window for each run of marks that have this verdict.
+pub fn find_runs(marks: [Mark], verdict: Verdict) -> List<Window> {
+  proved require is_in_order(marks)
+  claim are_apart(result), cover_exactly(result, marks, verdict)
+  claim every window in result { ends_are_sampled(window, marks) }
+
+  var runs = List<Window>()
+  for i, mark in marks {
+    invariant are_apart(runs), cover_exactly(runs, marks[..i], verdict)
+    invariant every run in runs { ends_are_sampled(run, marks) }
+    invariant every run in runs { i > 0 and run.last <= marks[i - 1].minute }
+    invariant if i > 0 and marks[i - 1].verdict == verdict {
+      runs.size > 0 and runs[runs.size - 1].last == marks[i - 1].minute
+    }
+
+    if mark.verdict != verdict { continue }
+    if i > 0 and marks[i - 1].verdict == verdict {
+      runs[runs.size - 1].last = mark.minute
+    } else {
+      runs.push(Window { first: mark.minute, last: mark.minute })
+    }
+  }
+
+  runs
+}

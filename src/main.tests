@@ -19,11 +19,33 @@ fn receive(planner: Str) -> List<Text> { send(planner, []) }
 
 fn error(reason: Str) -> Text { `{"type":"error","reason":"` + reason + `"}` }
 
+// The sun is due east at these altitudes, every ten minutes from 06:00.
+fn sunrise(date: Str, altitudes: [Int]) -> Text {
+  positions = altitudes.map(altitude => "[90,{altitude}]").join(",")
+  `{"type":"sun","date":"` + date + `","start":"06:00","step":10,"positions":[` + positions + "]}"
+}
+
 test "each connection has one map" with scenarios {
   with_server(() => {
     expect send("a", [map]) == [ready]
     expect send("b", [map]) == [ready]
     expect send("a", [map]) == [error("the map can only be sent once")]
+  })
+}
+
+test "the map comes first" with scenarios {
+  with_server(() => {
+    expect send("a", [sunrise("2027-06-21", [5])]) == [error("the map has to come first")]
+  })
+}
+
+test "a date has one sun table, which ends before midnight" with scenarios {
+  with_server(() => {
+    expect send("a", [map, sunrise("2027-06-21", [5]), sunrise("2027-06-21", [5])]) == [ready]
+    expect send("a", [sunrise("2027-06-21", [6])])
+      == [error("2027-06-21 already has a different sun table")]
+    expect send("b", [map, sunrise("2027-06-21", List.filled(109, 5))])
+      == [ready, error("the sun table for 2027-06-21 runs past midnight")]
   })
 }
 

@@ -3,6 +3,7 @@ import net
 import tasks
 import server/listener
 import ./messages { ErrorReply, Violation }
+import ./session { Session }
 
 const max_line_size = 2 << 20  // The largest square fits, with 30 bytes for each elevation.
 
@@ -22,12 +23,16 @@ pub fn handle_connection(edit connection: listener.Connection) fails listener.En
 
 fn converse(edit connection: listener.Connection) {
   connection.mark_idle()
-  _ = messages.decode(connection.read_line(max_line_size))
+  :map(layout) = messages.decode(connection.read_line(max_line_size))
+    else fail Violation { reason: "the map has to come first" }
   connection.send(messages.encode(:ready))
 
-  connection.mark_idle()
-  _ = messages.decode(connection.read_line(max_line_size))
-  fail Violation { reason: "the map can only be sent once" }
+  var conversation = Session.new(layout.grid())
+  loop {
+    connection.mark_idle()
+    request = messages.decode(connection.read_line(max_line_size))
+    if conversation.receive(request) is some(reply) { connection.send(messages.encode(reply)) }
+  }
 }
 
 fn error_line(reason: Str) -> Text { messages.encode(:error(ErrorReply { reason })) }

@@ -1,0 +1,76 @@
+import ./grid { Elevation, Grid }
+import ./square { Square }
+import ./windows { Minute }
+
+// A row of four squares, each 100 m wide. The ground is level in the west, and rises in the east
+// to a hill that's 50 m high.
+const layout = Grid { spacing: 10_000, side: 1, columns: 4, rows: 1, highest: 5000 }
+const profile: List<Elevation> = [0, 0, 0, 5000, 0]
+
+// The hill's top is 11.3 degrees up from the far spot, and 18.4 from the near one.
+const far = Spot { x: 5000, y: 5000, height: 10 }
+const near = Spot { x: 15_000, y: 5000, height: 10 }
+
+fn wants(spot: Spot, wish: Wish) -> Condition { Condition { spot, wish } }
+
+// The sun is due east, and as many degrees up as there are minutes since midnight. Returns the
+// findings, and the columns that were fetched.
+fn search(
+  conditions: [Condition],
+  missing: [Int],
+  minutes: Size,
+  steps: Size = 1000,
+) -> (Findings, List<Int>) {
+  positions = SunTable.of(0, 1, List.filled_by(minutes, i => Direction.of(90.0, F64(i))))
+    else panic("it ends before midnight")
+  var searching = DaySearch.new(conditions, positions)
+  var known = Terrain.new(layout)
+  var fetched = List<Int>()
+  loop {
+    var steps_left = steps
+    match searching.advance(known, edit steps_left) {
+      :ended(findings) => return (findings, fetched)
+      :paused => {}
+      :needs(key) => {
+        row = [some(profile[key.column]), some(profile[key.column + 1])]
+        _ = known.request(key)
+        known.answer(
+          key,
+          if missing.has(key.column) { none } else { Square.of(layout, [row, row]) },
+        )
+        fetched.push(key.column)
+      }
+    }
+  }
+}
+
+fn span(first: Minute, last: Minute) -> List<Window> { [Window { first, last }] }
+
+test "one spot is lit while another is still dark, however often the search pauses" {
+  (findings, fetched) = search([wants(far, :lit), wants(near, :dark)], [], 30, each(1, 2, 3, 1000))
+  expect findings == Findings { windows: span(12, 18), unknown: [] }
+  expect fetched == [0, 1, 2]
+}
+
+test "missing terrain makes minutes unknown, whether light or shade is wanted" {
+  // The missing square begins 150 m from the far spot, so a line clears it from 18.4 degrees. The
+  // hill's top is also the edge of the next square, so it's still known to block the lowest sun.
+  expect search([wants(far, :lit)], [2], 30).0
+    == Findings { windows: span(19, 29), unknown: span(12, 18) }
+  expect search([wants(far, :dark)], [2], 30).0
+    == Findings { windows: span(0, 11), unknown: span(12, 18) }
+}
+
+test "a spot on missing ground is unknown, but another condition can still rule a minute out" {
+  expect search([wants(far, :lit), wants(near, :lit)], [0], 30).0
+    == Findings { windows: [], unknown: span(19, 29) }
+}
+
+test "no terrain is fetched for a condition that can't matter" {
+  expect search([wants(near, :lit), wants(far, :lit)], [], 10)
+    == (Findings { windows: [], unknown: [] }, [1, 2])
+}
+
+test "a day with no samples has no windows" {
+  expect search([wants(far, :lit)], [], 0) == (Findings { windows: [], unknown: [] }, [])
+}

@@ -1,4 +1,5 @@
 // These tests run the real main on a simulated network and clock.
+import tasks
 import server/scenarios { checkpoint, send_sigterm, wait, write_bytes }
 
 // Three squares in a row, each 100 m wide.
@@ -23,6 +24,136 @@ fn error(reason: Str) -> Text { `{"type":"error","reason":"` + reason + `"}` }
 fn sunrise(date: Str, altitudes: [Int]) -> Text {
   positions = altitudes.map(altitude => "[90,{altitude}]").join(",")
   `{"type":"sun","date":"` + date + `","start":"06:00","step":10,"positions":[` + positions + "]}"
+}
+
+// Asks about a spot in the middle of the first square.
+fn ask(id: Str, want: Str, dates: [Str]) -> Text {
+  condition = `{"x":50,"y":50,"want":"` + want + `"}`
+  `{"type":"ask","id":"`
+    + id
+    + `","conditions":[`
+    + condition
+    + `],"dates":["`
+    + dates.join(`","`)
+    + `"]}`
+}
+
+fn need(column: Int) -> Text { `{"type":"need","column":` + "{column}" + `,"row":0}` }
+
+fn missing(column: Int) -> Text { need(column).replace("need", "missing") }
+
+// A square with a ridge that runs north and south through its middle.
+fn square(column: Int, ridge: Int) -> Text {
+  row = "[0,{ridge},0]"
+  `{"type":"square","column":` + "{column}" + `,"row":0,"elevations":[` + "{row},{row},{row}]}"
+}
+
+fn day(id: Str, date: Str, windows: Str, unknown: Str = "") -> Text {
+  `{"type":"day","id":"`
+    + id
+    + `","date":"`
+    + date
+    + `","windows":[`
+    + windows
+    + `],"unknown":[`
+    + unknown
+    + "]}"
+}
+
+fn window(first: Str, last: Str) -> Text { `{"first":"` + first + `","last":"` + last + `"}` }
+
+fn done(id: Str) -> Text { `{"type":"done","id":"` + id + `"}` }
+
+const monday = "2027-06-21"
+const tuesday = "2027-06-22"
+
+// A line from the spot reaches the third square below 33.4 degrees, and the map's edge below 21.6.
+fn begin(planner: Str) {
+  expect send(planner, [map, sunrise(monday, [65, 70]), sunrise(tuesday, [10, 30, 40, 50])])
+    == [ready]
+}
+
+test "squares are fetched as lines reach them, and each day is sent when it's done" with scenarios {
+  with_server(() => {
+    begin("a")
+    expect send("a", [ask("falls", "lit", [tuesday, monday])]) == [need(0)]
+    expect send("a", [square(0, 0)]) == [day("falls", monday, window("06:00", "06:10")), need(1)]
+    expect send("a", [square(1, 70)])
+      == [day("falls", tuesday, window("06:20", "06:30")), done("falls")]
+  })
+}
+
+test "missing terrain gives unknown minutes" with scenarios {
+  with_server(() => {
+    begin("a")
+    expect send("a", [ask("falls", "lit", [tuesday])]) == [need(0)]
+    expect send("a", [square(0, 0)]) == [need(1)]
+    expect send("a", [square(1, 30)]) == [need(2)]
+    expect send("a", [missing(2)])
+      == [day("falls", tuesday, window("06:20", "06:30"), window("06:10", "06:10")), done("falls")]
+  })
+}
+
+test "questions share one request for a square, and others go on meanwhile" with scenarios {
+  with_server(() => {
+    begin("a")
+    expect send("a", [ask("sun", "lit", [tuesday]), ask("shade", "dark", [tuesday])]) == [need(0)]
+    expect send("a", [square(0, 0)]) == [need(1)]
+    expect send("a", [ask("quick", "dark", [monday])]) == [day("quick", monday, ""), done("quick")]
+    expect send("a", [square(1, 70)]) == [
+      day("sun", tuesday, window("06:20", "06:30")),
+      day("shade", tuesday, window("06:00", "06:10")),
+      done("sun"),
+      done("shade"),
+    ]
+  })
+}
+
+test "planners that ask at the same time each get answers from their own terrain" with scenarios {
+  with_server(() => {
+    answers = simulate(only: [], () => tasks.map_index(2, i => {
+      planner = "planner-{i}"
+      begin(planner)
+      expect send(planner, [ask("falls", "lit", [tuesday])]) == [need(0)]
+      expect send(planner, [square(0, 0)]) == [need(1)]
+      send(planner, [square(1, 70 + 30 * i)])[0]
+    }))
+
+    expect answers[0] == day("falls", tuesday, window("06:20", "06:30"))
+    expect answers[1] == day("falls", tuesday, window("06:30", "06:30"))
+  })
+}
+
+test "a refused question leaves the connection open" with scenarios {
+  with_server(() => {
+    begin("a")
+    refused = `{"type":"refused","id":"q","reason":"`
+    expect send("a", [ask("q", "lit", ["2027-01-01"])])
+      == [refused + `there is no sun table for 2027-01-01"}`]
+    for x in ["-1", "300", "1e12"] {
+      expect send("a", [ask("q", "lit", [monday]).replace(`"x":50`, `"x":` + x)])
+        == [refused + `conditions[0] is off the map"}`]
+    }
+
+    expect send("a", List.filled_by(64, i => ask("{i}", "lit", [monday])).map(line => line[..]))
+      == [need(0)]
+    expect send("a", [ask("q", "lit", [monday])])
+      == [refused + `64 questions are already running"}`]
+  })
+}
+
+test "a bad square or a repeated id ends the connection" with scenarios {
+  (line, reason) = each(
+    (square(1, 0), "the square in column 1, row 0 wasn't requested"),
+    (square(0, 101), "the square in column 0, row 0 rises above the map's highest elevation"),
+    (square(0, 7).replace("7,", ""), "a square must have 3 rows of 3 elevations"),
+    (ask("q", "lit", [monday]), "a question with that id is still running"),
+  )
+  with_server(() => {
+    begin("a")
+    expect send("a", [ask("q", "lit", [monday])]) == [need(0)]
+    expect send("a", [line]) == [error(reason)]
+  })
 }
 
 test "each connection has one map" with scenarios {

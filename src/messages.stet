@@ -2,17 +2,36 @@
 // their ranges are checked as they're read.
 import json { Json }
 import time { Date, TimeOfDay }
-import ./grid { Elevation, Grid, Side, Spacing, SquareCount }
-import ./ray { Direction }
+import ./day { Condition, Findings, Height, Spot }
+import ./grid { Elevation, Grid, Key, Side, Spacing, SquareCount }
+import ./question { Query, Refusal }
+import ./ray { Coordinate, Direction }
+import ./square { Square }
 import ./sun { Step, SunTable }
-import ./windows { Minute }
+import ./windows { Minute, Window, Wish }
 
-pub type Request = map(MapRequest) | sun(SunRequest)
+pub type Request =
+  | map(MapRequest)
+  | sun(SunRequest)
+  | ask(AskRequest)
+  | square(SquareRequest)
+  | missing(Key)
+
 Request is Json { tag = :member("type") }
 
-pub type Reply = ready | error(ErrorReply)
+pub type Reply =
+  | ready
+  | need(Key)
+  | day(DayReply)
+  | done(QuestionName)
+  | refused(RefusedReply)
+  | error(ErrorReply)
+
 Reply is Json { tag = :member("type") }
 
+pub type Id = Text where 1 <= it.size <= 64
+pub data QuestionName { id: Id }
+pub data RefusedReply { id: Id, reason: Text }
 pub data ErrorReply { reason: Text }
 
 // The planner broke the protocol, which ends its connection.
@@ -81,6 +100,72 @@ pub data SunRequest {
 pub fn SunRequest.sun_table(self) -> SunTable? {
   directions = @positions.map(((azimuth, altitude)) => Direction.of(azimuth, altitude))
   SunTable.of(@start.minute, @step, directions)
+}
+
+type PositionMeters = F64 where -1e12 <= it <= 1e12, "must be on the map"
+type HeightMeters = F64 where 0.1 <= it <= 1000.0, "must be 0.1 to 1000"
+type Conditions = List<ConditionRequest> where 1 <= it.size <= 64, "must have 1 to 64 items"
+type Dates = List<Date> where it.size <= sun.max_dates
+
+pub data ConditionRequest {
+  x: PositionMeters,
+  y: PositionMeters,
+  height: HeightMeters = 1.0,
+  want: Wish,
+}
+
+pub data AskRequest {
+  id: Id,
+  conditions: Conditions,
+  dates: Dates,
+  from: ClockTime = ClockTime { minute: 0 },
+  to: ClockTime = ClockTime { minute: 23 * 60 + 59 },
+}
+
+pub fn AskRequest.query(self) -> Query fails Refusal {
+  var conditions = List<Condition>()
+  for index, condition in @conditions {
+    spot = Spot {
+      x: Coordinate.of(centimeters(condition.x)) else fail :off_the_map(index),
+      y: Coordinate.of(centimeters(condition.y)) else fail :off_the_map(index),
+      height: Height(centimeters(condition.height)),
+    }
+
+    conditions.push(Condition { spot, wish: condition.want })
+  }
+
+  Query { conditions, dates: @dates, from: @from.minute, to: @to.minute }
+}
+
+pub data SquareRequest { column: Int, row: Int, elevations: List<List<ElevationMeters?>> }
+
+pub fn SquareRequest.key(self) -> Key { Key { column: @column, row: @row } }
+
+// Returns none unless the elevations have the grid's shape.
+pub fn SquareRequest.contents(self, layout: Grid) -> Square? {
+  Square.of(
+    layout,
+    @elevations.map(row => row.map(post => post.map(meters => Elevation(centimeters(meters))))),
+  )
+}
+
+pub data ClockWindow { first: ClockTime, last: ClockTime }
+pub data DayReply { id: Id, date: Date, windows: List<ClockWindow>, unknown: List<ClockWindow> }
+
+pub fn DayReply.of(id: Id, date: Date, findings: Findings) -> DayReply {
+  DayReply {
+    id,
+    date,
+    windows: on_the_clock(findings.windows),
+    unknown: on_the_clock(findings.unknown),
+  }
+}
+
+fn on_the_clock(spans: [Window]) -> List<ClockWindow> {
+  spans.map(span => ClockWindow {
+    first: ClockTime { minute: span.first },
+    last: ClockTime { minute: span.last },
+  })
 }
 
 test "every minute of the day reads back as it's written" (minute: Minute) {

@@ -1,11 +1,24 @@
 // One planner's conversation, after its map. It takes requests and returns replies, and never
 // waits.
-import ./grid { Grid }
-import ./messages { Reply, Request, SunRequest, Violation }
+import ./grid { Grid, Key }
+import ./messages {
+  AskRequest, DayReply, Id, QuestionName, RefusedReply, Reply, Request, SunRequest, Violation,
+}
+import ./question { Question, Refusal }
+import ./square { Square }
 import ./sun { Almanac }
 import ./terrain { Terrain }
 
-pub type Session { terrain: Terrain, almanac: Almanac = Almanac.new() }
+const max_questions = 64
+const steps_per_turn = 1000  // A turn takes about a tenth of a millisecond.
+
+type Running { id: Id, question: Question, waiting_for: Key? = none, is_done: Bool = false }
+
+pub type Session {
+  pub readonly terrain: Terrain,
+  almanac: Almanac = Almanac.new(),
+  running: List<Running> = [],
+}
 
 pub fn Session.new(grid: Grid) -> Session { Session { terrain: Terrain.new(grid) } }
 
@@ -14,6 +27,16 @@ pub fn Session.receive(edit self, request: Request) -> Reply? fails Violation {
   match request {
     :map(_) => fail Violation { reason: "the map can only be sent once" }
     :sun(positions) => @add_sun_table(positions)
+    :ask(ask) => return @start_question(ask)
+    :square(sent) => {
+      contents = sent.contents(@terrain.grid) else {
+        posts = @terrain.grid.side + 1
+        fail Violation { reason: "a square must have {posts} rows of {posts} elevations" }
+      }
+
+      @take_answer(sent.key(), contents)
+    }
+    :missing(key) => @take_answer(key, none)
   }
 
   none
@@ -28,6 +51,81 @@ fn Session.add_sun_table(edit self, request: SunRequest) fails Violation {
         :conflicts => "{request.date} already has a different sun table"
         :too_many => "a connection can have sun tables for at most {sun.max_dates} dates"
       },
+    }
+  }
+}
+
+// Returns a reply if the question is refused.
+fn Session.start_question(edit self, ask: AskRequest) -> Reply? fails Violation {
+  // This isn't a refusal, which would look like the end of the question that's running.
+  if @running.any(other => other.id == ask.id) {
+    fail Violation { reason: "a question with that id is still running" }
+  }
+
+  if @running.size >= max_questions {
+    return :refused(RefusedReply {
+      id: ask.id,
+      reason: "{max_questions} questions are already running",
+    })
+  }
+
+  asked = Question.new(ask.query(), @terrain, @almanac) catch refusal {
+    return :refused(RefusedReply { id: ask.id, reason: explain(refusal) })
+  }
+
+  @running.push(Running { id: ask.id, question: asked })
+  none
+}
+
+fn explain(refusal: Refusal) -> Text {
+  match refusal {
+    :off_the_map(index) => "conditions[{index}] is off the map"
+    :no_sun_table(date) => "there is no sun table for {date}"
+    :ends_before_it_starts => "to is earlier than from"
+  }
+}
+
+fn Session.take_answer(edit self, key: Key, take answer: Square?) fails Violation {
+  @terrain.answer(key, answer) catch e {
+    problem = match e {
+      :not_requested => "wasn't requested"
+      :too_high => "rises above the map's highest elevation"
+    }
+
+    fail Violation { reason: "the square in column {key.column}, row {key.row} {problem}" }
+  }
+}
+
+fn Running.can_go_on(self, known: Terrain) -> Bool {
+  not (@waiting_for is some(key) and known.is_owed(key))
+}
+
+pub fn Session.has_work(self) -> Bool { @running.any(each => each.can_go_on(@terrain)) }
+
+// Gives one short turn to each question that isn't waiting for a square.
+pub fn Session.work(edit self) -> List<Reply> {
+  var replies = List<Reply>()
+  for edit running in @running {
+    if not running.can_go_on(@terrain) { continue }
+    if running.take_turn(edit @terrain, @almanac) is some(reply) { replies.push(reply) }
+  }
+
+  @running.retain(each => not each.is_done)
+  replies
+}
+
+fn Running.take_turn(edit self, edit known: Terrain, almanac: Almanac) -> Reply? {
+  @waiting_for = none
+  match @question.advance(known, almanac, steps_per_turn) {
+    :paused => none
+    :day(date, findings) => :day(DayReply.of(@id, date, findings))
+    :needs(key) => {
+      @waiting_for = key
+      if known.request(key) { :need(key) } else { none }
+    }
+    :done => {
+      @is_done = true
+      :done(QuestionName { id: @id })
     }
   }
 }

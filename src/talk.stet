@@ -32,6 +32,9 @@ fn converse(edit connection: listener.Connection) {
     connection.mark_idle()
     request = messages.decode(connection.read_line(max_line_size))
     if conversation.receive(request) is some(reply) { connection.send(messages.encode(reply)) }
+    while conversation.has_work() {
+      for reply in conversation.work() { connection.send(messages.encode(reply)) }
+    }
   }
 }
 

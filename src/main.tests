@@ -109,6 +109,43 @@ test "questions share one request for a square, and others go on meanwhile" with
   })
 }
 
+fn cancel(id: Str) -> Text { done(id).replace("done", "cancel") }
+
+fn canceled(id: Str) -> Text { done(id).replace("done", "canceled") }
+
+test "a request outlives the question that made it" with scenarios {
+  with_server(() => {
+    begin("a")
+    expect send("a", [ask("first", "lit", [monday])]) == [need(0)]
+    expect send("a", [cancel("first")]) == [canceled("first")]
+    expect send("a", [ask("second", "dark", [monday])]) == []
+    expect send("a", [square(0, 0)]) == [day("second", monday, ""), done("second")]
+    expect send("a", [cancel("second")]) == []
+  })
+}
+
+test "questions go on while only part of a line has arrived" with scenarios {
+  with_server(() => {
+    begin("a")
+    expect send("a", [ask("first", "dark", [monday])]) == [need(0)]
+    line = ask("second", "dark", [monday])
+    reply = write_bytes("a", "{square(0, 0)}\r\n{line[..20]}", 1s)
+    expect reply.bytes() == "{day("first", monday, "")}\n{done("first")}\n"
+    expect send("a", [line[20..]]) == [day("second", monday, ""), done("second")]
+  })
+}
+
+test "a shutdown doesn't wait for a question, or call it done" with scenarios {
+  with_server(() => {
+    begin("a")
+    expect send("a", [ask("falls", "lit", [monday])]) == [need(0)]
+    since = checkpoint()
+    send_sigterm()
+    expect since.exit_codes() == [0]
+    expect receive("a") == [error("the server is shutting down")]
+  })
+}
+
 test "planners that ask at the same time each get answers from their own terrain" with scenarios {
   with_server(() => {
     answers = simulate(only: [], () => tasks.map_index(2, i => {

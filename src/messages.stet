@@ -16,6 +16,7 @@ pub type Request =
   | ask(AskRequest)
   | square(SquareRequest)
   | missing(Key)
+  | cancel(QuestionName)
 
 Request is Json { tag = :member("type") }
 
@@ -24,6 +25,7 @@ pub type Reply =
   | need(Key)
   | day(DayReply)
   | done(QuestionName)
+  | canceled(QuestionName)
   | refused(RefusedReply)
   | error(ErrorReply)
 

@@ -37,6 +37,11 @@ pub fn Session.receive(edit self, request: Request) -> Reply? fails Violation {
       @take_answer(sent.key(), contents)
     }
     :missing(key) => @take_answer(key, none)
+    :cancel(name) => {
+      // The question may have ended while the cancel was on its way.
+      @running.remove(try @running.find_where(each => each.id == name.id))
+      return :canceled(name)
+    }
   }
 
   none

@@ -2,17 +2,19 @@
 import net
 import tasks
 import server/listener
-import ./messages { ErrorReply, Violation }
+import ./messages { ErrorReply, Reply, Violation }
 import ./session { Session }
 
 const max_line_size = 2 << 20  // The largest square fits, with 30 bytes for each elevation.
+const max_unread_size = 16 << 20
+const never_woken = tasks.Notify.new()
 
 pub const options: listener.Options = listener.Options {
   idle_timeout: 10m,
   read_timeout: 60s,
   shutdown_timeout: 4s,
   files_per_connection: 0,
-  limits: tasks.Limits { cpu: :per_slice(10s), memory: 16 * max_line_size },
+  limits: tasks.Limits { cpu: :per_slice(10s), memory: 256 << 20 },
 }
 
 pub fn handle_connection(edit connection: listener.Connection) fails listener.EndReason {
@@ -27,15 +29,52 @@ fn converse(edit connection: listener.Connection) {
     else fail Violation { reason: "the map has to come first" }
   connection.send(messages.encode(:ready))
 
-  var conversation = Session.new(layout.grid())
+  // Reading and working take turns, so neither a long question nor a slow line holds up the rest.
+  var conversation = Session.new(layout.grid()), lines = LineFinder {}
   loop {
     connection.mark_idle()
-    request = messages.decode(connection.read_line(max_line_size))
-    if conversation.receive(request) is some(reply) { connection.send(messages.encode(reply)) }
-    while conversation.has_work() {
-      for reply in conversation.work() { connection.send(messages.encode(reply)) }
+    if listener.is_draining() or not tasks.yield_now() { fail listener.EndReason.draining }
+
+    while lines.next_size(connection.buffered()) is some(size) {
+      request = messages.decode(connection.buffered()[..size])
+      connection.skip(size)
+      if conversation.receive(request) is some(reply) { send(edit connection, [reply]) }
+      if not tasks.yield_now() { fail listener.EndReason.draining }
+    }
+
+    send(edit connection, conversation.work())
+    connection.mark_idle()
+
+    // More lines may have arrived during the send.
+    if lines.next_size(connection.buffered()) is none {
+      wait_for_input(edit connection, conversation)
     }
   }
+}
+
+// Remembers how much of a partial line has been searched for its end.
+type LineFinder { searched: Size = 0 }
+
+// Returns the size of the first line, with its newline, once all of it has arrived.
+fn LineFinder.next_size(edit self, input: [u8]) -> Size? fails listener.EndReason {
+  end = @searched + input[@searched..].find_or_end('\n')
+  if end > max_line_size { fail :too_long }
+  @searched = if end < input.size { 0 } else { end }
+  if end < input.size { end + 1 } else { none }
+}
+
+// Only checks for input if there's work to do.
+fn wait_for_input(edit connection: listener.Connection, conversation: Session)
+    fails listener.EndReason {
+  timeout = if conversation.has_work() { 0s } else { options.idle_timeout }
+  event = connection.wait_for_more_input_or(never_woken, timeout, () => false)
+  if event is :timed_out and not conversation.has_work() { fail :idle }
+}
+
+// This goes on reading, since a planner may be in the middle of a long write of its own.
+fn send(edit connection: listener.Connection, replies: [Reply]) fails listener.EndReason {
+  if replies.is_empty() { return }
+  connection.send_while_reading(replies.map(messages.encode).join(""), max_unread_size)
 }
 
 fn error_line(reason: Str) -> Text { messages.encode(:error(ErrorReply { reason })) }

@@ -24,6 +24,13 @@ pub fn Session.new(grid: Grid) -> Session { Session { terrain: Terrain.new(grid)
 
 // Returns the reply, if the request has one at once.
 pub fn Session.receive(edit self, request: Request) -> Reply? fails Violation {
+  claim if succeeds { result is not some(:need(_)) }
+
+  // Only the planner's answer ends a request. Canceling the question that made it doesn't.
+  claim every key: Key {
+    @terrain.is_owed(key) == (old @terrain).is_owed(key) or answers(request, key)
+  }
+
   match request {
     :map(_) => fail Violation { reason: "the map can only be sent once" }
     :sun(positions) => @add_sun_table(positions)
@@ -45,6 +52,10 @@ pub fn Session.receive(edit self, request: Request) -> Reply? fails Violation {
   }
 
   none
+}
+
+pub spec fn answers(request: Request, key: Key) -> Bool {
+  (request is :square(sent) and sent.key() == key) or (request is :missing(gap) and gap == key)
 }
 
 fn Session.add_sun_table(edit self, request: SunRequest) fails Violation {
@@ -107,10 +118,22 @@ fn Running.can_go_on(self, known: Terrain) -> Bool {
 
 pub fn Session.has_work(self) -> Bool { @running.any(each => each.can_go_on(@terrain)) }
 
+// The replies ask once for each square that has come to be owed, and for no other.
+pub spec fn ask_once(replies: [Reply], before: Terrain, after: Terrain) -> Bool {
+  every key: Key {
+    replies.count(reply => reply == :need(key))
+      == (if after.is_owed(key) { 1 } else { 0 }) - (if before.is_owed(key) { 1 } else { 0 })
+  }
+}
+
 // Gives one short turn to each question that isn't waiting for a square.
 pub fn Session.work(edit self) -> List<Reply> {
+  claim ask_once(result, old @terrain, @terrain)
+
   var replies = List<Reply>()
   for edit running in @running {
+    invariant ask_once(replies, old @terrain, @terrain)
+
     if not running.can_go_on(@terrain) { continue }
     if running.take_turn(edit @terrain, @almanac) is some(reply) { replies.push(reply) }
   }
@@ -120,6 +143,11 @@ pub fn Session.work(edit self) -> List<Reply> {
 }
 
 fn Running.take_turn(edit self, edit known: Terrain, almanac: Almanac) -> Reply? {
+  claim if result is some(:need(key)) { not (old known).is_owed(key) }
+  claim every key: Key {
+    known.is_owed(key) == ((old known).is_owed(key) or result == some(:need(key)))
+  }
+
   @waiting_for = none
   match @question.advance(known, almanac, steps_per_turn) {
     :paused => none

@@ -61,3 +61,61 @@ test "a short question ends before the first day of a long one that began earlie
   _ = conversation.hear(ask_line("short", 35, until: "00:09"))
   expect conversation.finish()[2] == :done(QuestionName { id: "short" })
 }
+
+type Name = west | middle | east
+type Action = ask(Name) | cancel(Name) | answer(u8) | work
+type Actions = List<Action> where it.size <= 60
+
+fn ask_about(name: Name) -> Text { ask_line(name.name, 25 + 12 * Int(name)) }
+
+// Keeps the planner's side of the conversation, and checks each reply against it.
+type Planner {
+  owed: List<Key> = [],
+  // For each running question, the replies that it gets when it runs alone and has yet to get here.
+  expected: Map<Text, List<Reply>> = Map(),
+}
+
+fn Planner.note(edit self, replies: [Reply]) {
+  for reply in replies {
+    match reply {
+      :need(key) => {
+        expect not @owed.has(key)
+        @owed.push(key)
+      }
+      :day(found) => expect @expected[found.id].remove(0) == reply
+      :done(name) => expect @expected.swap_remove(name.id) == [reply]
+      :canceled(name) => expect @expected.swap_remove(name.id) is not none
+      :ready | :refused(_) | :error(_) => panic("nothing here is refused")
+    }
+  }
+}
+
+fn Planner.act(edit self, edit conversation: Session, action: Action) {
+  match action {
+    :ask(name) => if not @expected.has(name.name) {
+      var alone = start(120)
+      _ = alone.hear(ask_about(name))
+      @expected[name.name] = alone.finish()
+      @note(conversation.hear(ask_about(name)))
+    }
+    :cancel(name) => @note(conversation.hear(`{"type":"cancel","id":"` + name.name + `"}`))
+    :answer(choice) => if not @owed.is_empty() {
+      @note(conversation.hear(answer_line(@owed.remove(Int(choice) % @owed.size))))
+    }
+    :work => @note(conversation.work())
+  }
+}
+
+test "in any order of events, requests are shared and each question gets its own answer" (
+  actions: Actions,
+) {
+  var conversation = start(120), planner = Planner {}
+  for action in actions { planner.act(edit conversation, action) }
+  for name in Name.all { planner.act(edit conversation, :ask(name)) }
+  while conversation.has_work() or not planner.owed.is_empty() {
+    planner.act(edit conversation, :work)
+    planner.act(edit conversation, :answer(0))
+  }
+
+  expect planner.expected.is_empty()
+}

@@ -33,7 +33,7 @@ fn search(
       :paused => {}
       :needs(key) => {
         row = [some(profile[key.column]), some(profile[key.column + 1])]
-        _ = known.request(key)
+        _ = known.request(key, Clock.monotonic())
         known.answer(
           key,
           if missing.has(key.column) { none } else { Square.of(layout, [row, row]) },

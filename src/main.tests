@@ -109,6 +109,22 @@ test "questions share one request for a square, and others go on meanwhile" with
   })
 }
 
+test "a late square counts as missing, isn't requested twice, and is used once it comes"
+    with scenarios {
+  with_server(() => {
+    begin("a")
+    expect send("a", [ask("q", "lit", [monday])]) == [need(0)]
+    wait(58s)
+    expect receive("a") == []
+    wait(2s)
+    unknown = [day("q", monday, "", window("06:00", "06:10")), done("q")]
+    expect receive("a") == unknown
+    expect send("a", [ask("q", "lit", [monday])]) == unknown
+    expect send("a", [square(0, 0), ask("q", "lit", [monday])])
+      == [day("q", monday, window("06:00", "06:10")), done("q")]
+  })
+}
+
 fn cancel(id: Str) -> Text { done(id).replace("done", "cancel") }
 
 fn canceled(id: Str) -> Text { done(id).replace("done", "canceled") }

@@ -10,6 +10,8 @@ import ./sun { Almanac }
 import ./terrain { Terrain }
 
 const max_questions = 64
+const max_owed = 4096
+const square_timeout = 60s
 const steps_per_turn = 1000  // A turn takes about a tenth of a millisecond.
 
 type Running { id: Id, question: Question, waiting_for: Key? = none, is_done: Bool = false }
@@ -113,7 +115,7 @@ fn Session.take_answer(edit self, key: Key, take answer: Square?) fails Violatio
 }
 
 fn Running.can_go_on(self, known: Terrain) -> Bool {
-  not (@waiting_for is some(key) and known.is_owed(key))
+  not (@waiting_for is some(key) and known.is_awaited(key))
 }
 
 pub fn Session.has_work(self) -> Bool { @running.any(each => each.can_go_on(@terrain)) }
@@ -127,22 +129,32 @@ pub spec fn ask_once(replies: [Reply], before: Terrain, after: Terrain) -> Bool 
 }
 
 // Gives one short turn to each question that isn't waiting for a square.
-pub fn Session.work(edit self) -> List<Reply> {
-  claim ask_once(result, old @terrain, @terrain)
+pub fn Session.work(edit self, now: MonotonicTime) -> List<Reply> fails Violation {
+  claim if succeeds { ask_once(result, old @terrain, @terrain) }
 
+  if @terrain.owed_count() > max_owed {
+    fail Violation { reason: "more than {max_owed} requests for squares are unanswered" }
+  }
+
+  @terrain.expire(now)
   var replies = List<Reply>()
   for edit running in @running {
     invariant ask_once(replies, old @terrain, @terrain)
 
     if not running.can_go_on(@terrain) { continue }
-    if running.take_turn(edit @terrain, @almanac) is some(reply) { replies.push(reply) }
+    if running.take_turn(edit @terrain, @almanac, now) is some(reply) { replies.push(reply) }
   }
 
   @running.retain(each => not each.is_done)
   replies
 }
 
-fn Running.take_turn(edit self, edit known: Terrain, almanac: Almanac) -> Reply? {
+fn Running.take_turn(
+  edit self,
+  edit known: Terrain,
+  almanac: Almanac,
+  now: MonotonicTime,
+) -> Reply? {
   claim if result is some(:need(key)) { not (old known).is_owed(key) }
   claim every key: Key {
     known.is_owed(key) == ((old known).is_owed(key) or result == some(:need(key)))
@@ -154,7 +166,7 @@ fn Running.take_turn(edit self, edit known: Terrain, almanac: Almanac) -> Reply?
     :day(date, findings) => :day(DayReply.of(@id, date, findings))
     :needs(key) => {
       @waiting_for = key
-      if known.request(key) { :need(key) } else { none }
+      if known.request(key, now + square_timeout) { :need(key) } else { none }
     }
     :done => {
       @is_done = true

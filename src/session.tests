@@ -47,7 +47,7 @@ fn answer_line(key: Key) -> Text {
 fn Session.finish(edit self) -> List<Reply> {
   var results = List<Reply>()
   while @has_work() {
-    for reply in @work() {
+    for reply in @work(Clock.monotonic()) {
       if reply is :need(key) { _ = @hear(answer_line(key)) } else { results.push(reply) }
     }
   }
@@ -102,7 +102,7 @@ fn Planner.act(edit self, edit conversation: Session, action: Action) {
     :answer(choice) => if not @owed.is_empty() {
       @note(conversation.hear(answer_line(@owed.remove(Int(choice) % @owed.size))))
     }
-    :work => @note(conversation.work())
+    :work => @note(conversation.work(Clock.monotonic()))
   }
 }
 
@@ -118,4 +118,16 @@ test "in any order of events, requests are shared and each question gets its own
   }
 
   expect planner.expected.is_empty()
+}
+
+test "a planner can't leave requests unanswered without limit" {
+  var conversation = start(720)
+  conversation.terrain = Terrain.new(Grid { ..layout, columns: 10_000 })
+  for column in 0..=max_owed {
+    _ = conversation.hear(ask_line("q", 20 * column))
+    expect conversation.work(Clock.monotonic()) == [:need(Key { column, row: 1 })]
+    _ = conversation.hear(`{"type":"cancel","id":"q"}`)
+  }
+
+  expect conversation.work(Clock.monotonic()) fails Violation { .. }
 }

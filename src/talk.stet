@@ -42,7 +42,7 @@ fn converse(edit connection: listener.Connection) {
       if not tasks.yield_now() { fail listener.EndReason.draining }
     }
 
-    send(edit connection, conversation.work())
+    send(edit connection, conversation.work(Clock.monotonic()))
     connection.mark_idle()
 
     // More lines may have arrived during the send.
@@ -63,12 +63,18 @@ fn LineFinder.next_size(edit self, input: [u8]) -> Size? fails listener.EndReaso
   if end < input.size { end + 1 } else { none }
 }
 
-// Only checks for input if there's work to do.
+// Waits until a square is late at most, and not at all if there's work to do.
 fn wait_for_input(edit connection: listener.Connection, conversation: Session)
     fails listener.EndReason {
-  timeout = if conversation.has_work() { 0s } else { options.idle_timeout }
+  deadline = if conversation.has_work() {
+    some(Clock.monotonic())
+  } else {
+    conversation.terrain.next_deadline()
+  }
+
+  timeout = deadline.map(due => max(due - Clock.monotonic(), 0s)) else options.idle_timeout
   event = connection.wait_for_more_input_or(never_woken, timeout, () => false)
-  if event is :timed_out and not conversation.has_work() { fail :idle }
+  if event is :timed_out and deadline is none { fail :idle }
 }
 
 // This goes on reading, since a planner may be in the middle of a long write of its own.

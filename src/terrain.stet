@@ -4,8 +4,9 @@ import ./square { Square }
 
 pub type Terrain {
   pub readonly grid: Grid,
-  answers: Map<Key, Square?> = Map(),  // none for a square that the planner doesn't have
-  owed: Set<Key> = Set(),
+  answers: Map<Key, Square?> = Map(),        // none for a square that the planner doesn't have
+  awaited: Map<Key, MonotonicTime> = Map(),  // each request's deadline
+  overdue: Set<Key> = Set(),                 // These count as missing, but they're still owed.
 }
   claim every _, answer in @answers {
     if answer is some(held) { held.peak <= @grid.highest and held.spacing == @grid.spacing }
@@ -25,18 +26,39 @@ pub fn Terrain.ground_at(self, point: Point) -> Int? {
 }
 
 // Whether a line that reaches this square has to wait for the planner.
-pub fn Terrain.must_fetch(self, key: Key) -> Bool { @grid.has(key) and not @answers.has(key) }
+pub fn Terrain.must_fetch(self, key: Key) -> Bool {
+  @grid.has(key) and not @answers.has(key) and not @overdue.has(key)
+}
 
-pub fn Terrain.is_owed(self, key: Key) -> Bool { @owed.has(key) }
+pub fn Terrain.is_awaited(self, key: Key) -> Bool { @awaited.has(key) }
+
+pub fn Terrain.is_owed(self, key: Key) -> Bool { @awaited.has(key) or @overdue.has(key) }
+
+pub fn Terrain.owed_count(self) -> Int { @awaited.size + @overdue.size }
 
 // Returns true if the caller should send a request, and false if it shares an earlier one.
-pub fn Terrain.request(edit self, key: Key) -> Bool {
+pub fn Terrain.request(edit self, key: Key, deadline: MonotonicTime) -> Bool {
   claim result == not (old self).is_owed(key)
   claim every other: Key {
     @is_owed(other) == (other == key or (old self).is_owed(other))
   }
 
-  @owed.add(key)
+  if @is_owed(key) { return false }
+  @awaited[key] = deadline
+  true
+}
+
+pub fn Terrain.next_deadline(self) -> MonotonicTime? { @awaited.values().min() }
+
+// Stops waiting for the squares that are late. They aren't requested again, and may still arrive.
+pub fn Terrain.expire(edit self, now: MonotonicTime) {
+  claim every key: Key { @is_owed(key) == (old self).is_owed(key) }
+
+  for key in @awaited.filter_map((key, deadline) => if deadline <= now { key } else { none }) {
+    invariant every other: Key { @is_owed(other) == (old self).is_owed(other) }
+
+    if @awaited.swap_remove(key) is not none { @overdue.add(key) }
+  }
 }
 
 pub type BadAnswer = not_requested | too_high
@@ -53,8 +75,9 @@ pub fn Terrain.answer(edit self, key: Key, take answer: Square?) fails BadAnswer
   claim if succeeds { not @must_fetch(key) }
   claim if fails { identical(self, old self) }
 
-  if not @owed.has(key) { fail :not_requested }
+  if not @is_owed(key) { fail :not_requested }
   if answer is some(held) and held.peak > @grid.highest { fail :too_high }
-  @owed.swap_remove(key)
+  @awaited.swap_remove(key)
+  @overdue.swap_remove(key)
   @answers[key] = answer
 }

@@ -10,8 +10,8 @@ fn flat(elevation: Elevation) -> Square? {
 
 test "a square is requested once, and its ground is known when it arrives" {
   var terrain = Terrain.new(layout)
-  expect terrain.request(home)
-  expect not terrain.request(home)
+  expect terrain.request(home, Clock.monotonic())
+  expect not terrain.request(home, Clock.monotonic())
   expect terrain.must_fetch(home) and terrain.ground_at(inside_home) is none
 
   terrain.answer(home, flat(500))
@@ -20,7 +20,7 @@ test "a square is requested once, and its ground is known when it arrives" {
 
 test "missing squares, and those off the map, aren't fetched" {
   var terrain = Terrain.new(layout)
-  _ = terrain.request(home)
+  _ = terrain.request(home, Clock.monotonic())
   terrain.answer(home, none)
   expect not terrain.must_fetch(home) and terrain.ground_at(inside_home) is none
   expect not terrain.must_fetch(Key { column: each(-1, 9), row: 0 })
@@ -29,6 +29,6 @@ test "missing squares, and those off the map, aren't fetched" {
 test "an answer has to be owed, and no higher than was promised" {
   var terrain = Terrain.new(layout)
   expect terrain.answer(home, flat(0)) fails :not_requested
-  _ = terrain.request(home)
+  _ = terrain.request(home, Clock.monotonic())
   expect terrain.answer(home, flat(501)) fails :too_high
 }

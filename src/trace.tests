@@ -33,7 +33,7 @@ fn World.light(self, line: Ray) -> (Light, List<Key>) {
       :paused => {}
       :needs(key) => {
         known = Terrain.new(layout)
-        _ = known.request(key)
+        _ = known.request(key, Clock.monotonic())
         known.answer(key, @square(key))
         fetched.push(key)
       }

@@ -24,7 +24,7 @@ fn search(
   positions = SunTable.of(0, 1, List.filled_by(minutes, i => Direction.of(90.0, F64(i))))
     else panic("it ends before midnight")
   var searching = DaySearch.new(conditions, positions)
-  var known = Terrain.new(layout)
+  var known = Terrain.new(layout, 4)
   var fetched = List<Int>()
   loop {
     var steps_left = steps

@@ -7,7 +7,7 @@ import ./messages {
 import ./question { Question, Refusal }
 import ./square { Square }
 import ./sun { Almanac }
-import ./terrain { Terrain }
+import ./terrain { Capacity, Terrain }
 
 const max_questions = 64
 const max_owed = 4096
@@ -22,7 +22,9 @@ pub type Session {
   running: List<Running> = [],
 }
 
-pub fn Session.new(grid: Grid) -> Session { Session { terrain: Terrain.new(grid) } }
+pub fn Session.new(grid: Grid, capacity: Capacity) -> Session {
+  Session { terrain: Terrain.new(grid, capacity) }
+}
 
 // Returns the reply, if the request has one at once.
 pub fn Session.receive(edit self, request: Request) -> Reply? fails Violation {

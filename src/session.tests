@@ -6,8 +6,8 @@ fn Session.hear(edit self, line: Str) -> List<Reply> {
 }
 
 // The sun circles the sky once on each of two days, with a sample every `step` minutes.
-fn start(step: Int) -> Session {
-  var conversation = Session.new(layout)
+fn start(step: Int, capacity: Capacity = 16) -> Session {
+  var conversation = Session.new(layout, capacity)
   for number in 1..=2 {
     positions = List.filled_by(Size(1440 / step), i => "[{i * step / 4},{10 * number}]").join(",")
     _ = conversation.hear(
@@ -108,8 +108,9 @@ fn Planner.act(edit self, edit conversation: Session, action: Action) {
 
 test "in any order of events, requests are shared and each question gets its own answer" (
   actions: Actions,
+  is_cramped: Bool,
 ) {
-  var conversation = start(120), planner = Planner {}
+  var conversation = start(120, if is_cramped { 1 } else { 16 }), planner = Planner {}
   for action in actions { planner.act(edit conversation, action) }
   for name in Name.all { planner.act(edit conversation, :ask(name)) }
   while conversation.has_work() or not planner.owed.is_empty() {
@@ -122,7 +123,7 @@ test "in any order of events, requests are shared and each question gets its own
 
 test "a planner can't leave requests unanswered without limit" {
   var conversation = start(720)
-  conversation.terrain = Terrain.new(Grid { ..layout, columns: 10_000 })
+  conversation.terrain = Terrain.new(Grid { ..layout, columns: 10_000 }, 16)
   for column in 0..=max_owed {
     _ = conversation.hear(ask_line("q", 20 * column))
     expect conversation.work(Clock.monotonic()) == [:need(Key { column, row: 1 })]

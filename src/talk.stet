@@ -4,6 +4,7 @@ import tasks
 import server/listener
 import ./messages { ErrorReply, Reply, Violation }
 import ./session { Session }
+import ./terrain { capacity_for }
 
 const max_line_size = 2 << 20  // The largest square fits, with 30 bytes for each elevation.
 const max_unread_size = 16 << 20
@@ -28,9 +29,12 @@ fn converse(edit connection: listener.Connection) {
   :map(layout) = messages.decode(connection.read_line(max_line_size))
     else fail Violation { reason: "the map has to come first" }
   connection.send(messages.encode(:ready))
+  connection.flush()
+
+  grid = layout.grid()
+  var conversation = Session.new(grid, capacity_for(grid)), lines = LineFinder {}
 
   // Reading and working take turns, so neither a long question nor a slow line holds up the rest.
-  var conversation = Session.new(layout.grid()), lines = LineFinder {}
   loop {
     connection.mark_idle()
     if listener.is_draining() or not tasks.yield_now() { fail listener.EndReason.draining }

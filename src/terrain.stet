@@ -2,8 +2,20 @@
 import ./grid { Grid, Key, Point }
 import ./square { Square }
 
+const max_posts = 8 << 20
+const max_squares = 1 << 16
+
+pub type Capacity = Int where it >= 1
+
+// Returns how many of this grid's squares a connection keeps.
+pub fn capacity_for(grid: Grid) -> Capacity {
+  min(max_posts / ((grid.side + 1) * (grid.side + 1)), max_squares)
+}
+
 pub type Terrain {
   pub readonly grid: Grid,
+  capacity: Capacity,
+  arrivals: Deque<Key> = Deque(),            // the keys of `answers`, oldest first
   answers: Map<Key, Square?> = Map(),        // none for a square that the planner doesn't have
   awaited: Map<Key, MonotonicTime> = Map(),  // each request's deadline
   overdue: Set<Key> = Set(),                 // These count as missing, but they're still owed.
@@ -12,7 +24,7 @@ pub type Terrain {
     if answer is some(held) { held.peak <= @grid.highest and held.spacing == @grid.spacing }
   }
 
-pub fn Terrain.new(grid: Grid) -> Terrain { Terrain { grid } }
+pub fn Terrain.new(grid: Grid, capacity: Capacity) -> Terrain { Terrain { grid, capacity } }
 
 pub fn Terrain.square(self, key: Key) -> read Square? {
   claim if result is some(held) { held.peak <= @grid.highest and held.spacing == @grid.spacing }
@@ -79,5 +91,12 @@ pub fn Terrain.answer(edit self, key: Key, take answer: Square?) fails BadAnswer
   if answer is some(held) and held.peak > @grid.highest { fail :too_high }
   @awaited.swap_remove(key)
   @overdue.swap_remove(key)
+
+  // The oldest square makes room, and is fetched again if another line reaches it.
+  if @arrivals.size >= @capacity and @arrivals.pop_front() is some(oldest) {
+    @answers.swap_remove(oldest)
+  }
+
+  @arrivals.push_back(key)
   @answers[key] = answer
 }

@@ -9,7 +9,7 @@ fn flat(elevation: Elevation) -> Square? {
 }
 
 test "a square is requested once, and its ground is known when it arrives" {
-  var terrain = Terrain.new(layout)
+  var terrain = Terrain.new(layout, 2)
   expect terrain.request(home, Clock.monotonic())
   expect not terrain.request(home, Clock.monotonic())
   expect terrain.must_fetch(home) and terrain.ground_at(inside_home) is none
@@ -19,7 +19,7 @@ test "a square is requested once, and its ground is known when it arrives" {
 }
 
 test "missing squares, and those off the map, aren't fetched" {
-  var terrain = Terrain.new(layout)
+  var terrain = Terrain.new(layout, 2)
   _ = terrain.request(home, Clock.monotonic())
   terrain.answer(home, none)
   expect not terrain.must_fetch(home) and terrain.ground_at(inside_home) is none
@@ -27,8 +27,20 @@ test "missing squares, and those off the map, aren't fetched" {
 }
 
 test "an answer has to be owed, and no higher than was promised" {
-  var terrain = Terrain.new(layout)
+  var terrain = Terrain.new(layout, 2)
   expect terrain.answer(home, flat(0)) fails :not_requested
   _ = terrain.request(home, Clock.monotonic())
   expect terrain.answer(home, flat(501)) fails :too_high
+}
+
+test "the oldest answer is forgotten when there's no more room" {
+  var terrain = Terrain.new(layout, 2)
+  keys = List.filled_by(3, column => Key { column, row: 0 })
+  for key in keys {
+    _ = terrain.request(key, Clock.monotonic())
+    terrain.answer(key, flat(0))
+  }
+
+  expect keys.map(key => terrain.must_fetch(key)) == [true, false, false]
+  expect terrain.request(home, Clock.monotonic())
 }

@@ -25,14 +25,13 @@ fn World.with_wall(take self, column: Int, elevation: Elevation) -> World {
 
 // Traces one step at a time, keeping only the latest square. Returns the squares that it asked for.
 fn World.light(self, line: Ray) -> (Light, List<Key>) {
-  var known = Terrain.new(layout), tracing = Trace.new(line), fetched = List<Key>()
+  var known = Terrain.new(layout, 1), tracing = Trace.new(line), fetched = List<Key>()
   loop {
     var steps_left: Size = 1
     match tracing.advance(known, edit steps_left) {
       :ended(light) => return (light, fetched)
       :paused => {}
       :needs(key) => {
-        known = Terrain.new(layout)
         _ = known.request(key, Clock.monotonic())
         known.answer(key, @square(key))
         fetched.push(key)

@@ -14,7 +14,9 @@ pub const options: listener.Options = listener.Options {
   idle_timeout: 10m,
   read_timeout: 60s,
   shutdown_timeout: 4s,
+  request_read_timeout: 5m,
   files_per_connection: 0,
+  memory_per_connection: 128 << 20,  // with three years of sun tables, and all the squares it keeps
   limits: tasks.Limits { cpu: :per_slice(10s), memory: 256 << 20 },
 }
 

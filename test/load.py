@@ -1,0 +1,132 @@
+#!/usr/bin/env python3
+"""Runs the largest sizes that the limits allow through the built server."""
+import datetime
+import json
+import os
+import socket
+import subprocess
+import threading
+import time
+
+PORT = int(os.environ["PORT"])
+DATES = [str(datetime.date(2027, 1, 1) + datetime.timedelta(days)) for days in range(1100)]
+SIDE = 256
+
+
+class Planner:
+    """Every square is the same rough plain, on the largest map."""
+
+    ROWS = json.dumps([[(7 * x + 13 * y) % 5 + 0.123456789 for x in range(SIDE + 1)] for y in range(SIDE + 1)])
+
+    def __init__(self):
+        self.socket = socket.create_connection(("127.0.0.1", PORT), timeout=120)
+        self.lines = self.socket.makefile()
+        self.fetched = []
+        self.send(type="map", spacing=10, side=SIDE, columns=10_000, rows=10_000)
+        assert self.receive() == {"type": "ready"}
+
+    def send(self, **message):
+        self.socket.sendall(json.dumps(message).encode() + b"\n")
+
+    def receive(self):
+        """Returns the next message that isn't a request for a square."""
+        while (message := json.loads(self.lines.readline()))["type"] == "need":
+            key = (message["column"], message["row"])
+            self.fetched.append(key)
+            line = '{"type":"square","column":%d,"row":%d,"elevations":%s}\n' % (*key, self.ROWS)
+            self.socket.sendall(line.encode())
+        return message
+
+    def ask(self, name, dates, spots=1, **hours):
+        conditions = [{"x": 1e6 + i, "y": 1e6, "height": 6, "want": "lit"} for i in range(spots)]
+        self.send(type="ask", id=name, dates=dates, conditions=conditions, **hours)
+
+
+def day(name, date, last):
+    windows = [{"first": "00:00", "last": last}]
+    return {"type": "day", "id": name, "date": date, "windows": windows, "unknown": []}
+
+
+def fill_every_limit():
+    planner = Planner()
+    positions = [[minute / 4, 60] for minute in range(1440)]
+    for date in DATES[1:]:
+        planner.send(type="sun", date=date, start="00:00", positions=positions)
+
+    # Each of these lines crosses more squares than a connection keeps, and two are the same.
+    planner.send(type="sun", date=DATES[0], start="00:00", positions=[[30, 0], [30, 0]])
+    planner.ask("far", DATES[:1])
+    assert planner.receive() == day("far", DATES[0], "00:01")
+    assert planner.receive() == {"type": "done", "id": "far"}
+    assert len(set(planner.fetched)) < len(planner.fetched), "nothing was forgotten"
+
+    planner.ask("years", DATES[1:])
+    for date in DATES[1:]:
+        assert planner.receive() == day("years", date, "23:59")
+    assert planner.receive() == {"type": "done", "id": "years"}
+
+    # These would take many minutes, but a short question and a cancel don't wait for them.
+    for number in range(63):
+        planner.ask(f"long {number}", DATES[1:], spots=64)
+    time.sleep(0.1)
+    planner.ask("short", DATES[1:2], to="00:00")
+    while (message := planner.receive())["id"] != "short":
+        assert message["date"] < DATES[10], "the short question was held up"
+    assert message == day("short", DATES[1], "00:00")
+    planner.send(type="cancel", id="long 0")
+    while (message := planner.receive()) != {"type": "canceled", "id": "long 0"}:
+        assert message["type"] == "done" or message["date"] < DATES[10], "the cancel was held up"
+    return planner
+
+
+def write_without_reading():
+    """Both sides have more to write than the sockets hold."""
+    planner = Planner()
+    count = 80_000
+    for number in range(count):
+        planner.ask(f"{number:064}", DATES[:1])
+    for _ in range(count):
+        assert planner.receive()["type"] == "refused"
+
+
+def send_the_longest_lines():
+    planner = Planner()
+    empty_rows = b'{"type":"square","column":0,"row":0,"elevations":[[]' + b",[]" * 699_000 + b"]}"
+    planner.socket.sendall(empty_rows.ljust(2 << 20) + b"\n")
+    assert planner.receive()["reason"] == "a square must have 257 rows of 257 elevations"
+
+    planner = Planner()
+    planner.socket.sendall(b" " * ((2 << 20) + 1))
+    assert planner.receive()["reason"] == "a line is too long"
+
+
+def ask_together():
+    answers = []
+
+    def ask():
+        planner = Planner()
+        planner.send(type="sun", date=DATES[0], start="00:00", positions=[[90, 60]])
+        planner.ask("q", DATES[:1])
+        answers.append(planner.receive())
+
+    threads = [threading.Thread(target=ask) for _ in range(4)]
+    for thread in threads:
+        thread.start()
+    for thread in threads:
+        thread.join()
+    assert answers == [day("q", DATES[0], "00:00")] * len(threads)
+
+
+server = subprocess.Popen([os.environ["PROGRAM"], "--listen", f"127.0.0.1:{PORT}"], stdout=subprocess.PIPE)
+try:
+    assert server.stdout.readline().startswith(b"listening")
+    write_without_reading()
+    send_the_longest_lines()
+    busy = fill_every_limit()
+    ask_together()
+finally:
+    server.terminate()
+assert server.wait(10) == 0
+while (goodbye := busy.receive())["type"] != "error":
+    pass
+assert goodbye["reason"] == "the server is shutting down"

@@ -47,14 +47,6 @@ pub proof fn keys_keep_order(grid: Grid, a: Point, inside: Point, b: Point) {
 proof fn quotients_stay_between(a: Int, inside: Int, b: Int, divisor: Int) {
   require divisor > 0, is_between(a, inside, b)
   claim is_between(a.floor_div(divisor), inside.floor_div(divisor), b.floor_div(divisor))
-
-  quotient_keeps_order(min(a, b), inside, divisor)
-  quotient_keeps_order(inside, max(a, b), divisor)
-}
-
-pub proof fn quotient_keeps_order(a: Int, b: Int, divisor: Int) {
-  require divisor > 0
-  claim if a <= b { a.floor_div(divisor) <= b.floor_div(divisor) }
 }
 
 test "a map includes its west and south edges, and not the other two" {

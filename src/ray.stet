@@ -45,17 +45,6 @@ pub proof fn stays_between(ray: Ray, from: Distance, distance: Distance, to: Dis
   require from <= distance <= to
   claim is_between(ray.point_at(from).x, ray.point_at(distance).x, ray.point_at(to).x)
   claim is_between(ray.point_at(from).y, ray.point_at(distance).y, ray.point_at(to).y)
-
-  travels_one_way(ray.toward.east, from, distance)
-  travels_one_way(ray.toward.east, distance, to)
-  travels_one_way(ray.toward.north, from, distance)
-  travels_one_way(ray.toward.north, distance, to)
-}
-
-proof fn travels_one_way(speed: Component, near: Distance, far: Distance) {
-  require near <= far
-  claim if speed >= 0 { travel(speed, near) <= travel(speed, far) }
-  claim if speed <= 0 { travel(speed, near) >= travel(speed, far) }
 }
 
 // The distance at which the line is closest to sea level. It's negative for a line that rises from
@@ -90,8 +79,6 @@ pub fn Ray.lowest(self, from: Distance, to: Distance) -> Int {
 proof fn parabola_rises(nadir: Int, near: Int, far: Int) {
   require nadir <= near <= far or far <= near <= nadir or near == far
   claim near * (near - 2 * nadir) <= far * (far - 2 * nadir)
-
-  prove (far - near) * (far + near - 2 * nadir) >= 0
 }
 
 // Divides the ground into tiles of the given width, and returns the last distance at which the line

@@ -141,8 +141,6 @@ pub fn Session.work(edit self, now: MonotonicTime) -> List<Reply> fails Violatio
   @terrain.expire(now)
   var replies = List<Reply>()
   for edit running in @running {
-    invariant ask_once(replies, old @terrain, @terrain)
-
     if not running.can_go_on(@terrain) { continue }
     if running.take_turn(edit @terrain, @almanac, now) is some(reply) { replies.push(reply) }
   }

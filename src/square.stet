@@ -1,5 +1,5 @@
 // A square of elevation data, and the shape of the ground between its posts.
-import ./grid { Elevation, Grid, Point, Side, Spacing, is_between, quotient_keeps_order }
+import ./grid { Elevation, Grid, Point, Side, Spacing, is_between }
 
 // The ground in a cell is a bilinear blend of its corners, so a slope has no steps to cast shadows.
 pub data Cell {
@@ -77,6 +77,7 @@ proof fn inside_is_no_higher(
   claim cell.blend(x, y)
     <= max(max(cell.blend(x0, y0), cell.blend(x1, y0)), max(cell.blend(x0, y1), cell.blend(x1, y1)))
 
+  // The point is no higher than the box's south or north edge, and each edge is highest at an end.
   straight_north(cell, x, y0, y, y1)
   straight_east(cell, x0, x, x1, y0)
   straight_east(cell, x0, x, x1, y1)
@@ -103,6 +104,11 @@ proof fn straight_north(cell: Cell, x: Offset, y0: Offset, y: Offset, y1: Offset
 proof fn line_is_highest_at_an_end(slope: Int, one_end: Int, at: Int, other_end: Int) {
   require is_between(one_end, at, other_end)
   claim slope * at <= max(slope * one_end, slope * other_end)
+}
+
+proof fn quotient_keeps_order(a: Int, b: Int, divisor: Int) {
+  require divisor > 0
+  claim if a <= b { a.floor_div(divisor) <= b.floor_div(divisor) }
 }
 
 proof fn quotient_at_most(n: Int, limit: Int, divisor: Int) {
@@ -135,9 +141,7 @@ pub fn Square.of(grid: Grid, rows: [List<Elevation?>]) -> Square? {
   for rows_done, row in rows {
     invariant posts.size == rows_done * rows.size
 
-    for posts_done, post in row {
-      invariant posts.size == rows_done * rows.size + posts_done
-
+    for post in row {
       posts.push(post)
       if post is some(elevation) { peak = max(peak, elevation) } else { is_complete = false }
     }

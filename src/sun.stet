@@ -18,8 +18,6 @@ pub type Step = Int where 1 <= it <= 24 * 60
 pub fn SunTable.of(start: Minute, step: Step, directions: [Direction]) -> SunTable? {
   var samples = List<Sample>(), minute: Int = start
   for toward in directions {
-    invariant every sample in samples { sample.minute < minute }
-
     samples.push(Sample { minute: try Minute.of(minute), toward })
     minute += step
   }

@@ -67,8 +67,6 @@ pub fn Terrain.expire(edit self, now: MonotonicTime) {
   claim every key: Key { @is_owed(key) == (old self).is_owed(key) }
 
   for key in @awaited.filter_map((key, deadline) => if deadline <= now { key } else { none }) {
-    invariant every other: Key { @is_owed(other) == (old self).is_owed(other) }
-
     if @awaited.swap_remove(key) is not none { @overdue.add(key) }
   }
 }

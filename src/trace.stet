@@ -83,12 +83,6 @@ pub fn Trace.advance(edit self, terrain: Terrain, edit steps_left: Size) -> Prog
       or any distance in (old @next)..@next { is_in_doubt(@ray, terrain, distance) })
 
   while steps_left > 0 {
-    invariant @ray == old @ray and @next >= old @next
-    invariant every distance in (old @next)..@next { not is_blocked(@ray, terrain, distance) }
-    invariant @has_doubt
-      == (old @has_doubt
-        or any distance in (old @next)..@next { is_in_doubt(@ray, terrain, distance) })
-
     steps_left -= 1
     (end, has_doubt) = match look_ahead(@ray, terrain, @next) {
       :clear(end) => (end, @has_doubt)
@@ -162,7 +156,6 @@ proof fn never_returns(ray: Ray, grid: Grid, outside: Distance, later: Distance)
   require not grid.has(grid.key_at(ray.point_at(outside)))
   claim not grid.has(grid.key_at(ray.point_at(later)))
 
-  stays_between(ray, 0, outside, later)
   keys_keep_order(grid, ray.point_at(0), ray.point_at(outside), ray.point_at(later))
 }
 
@@ -220,8 +213,6 @@ fn look_over_cell(
   start = ray.point_at(from)
   var end = cell_end
   loop {
-    invariant from <= end <= cell_end
-
     finish = ray.point_at(end)
     if cell.ground_at(finish) > ray.elevation_at(end) { return :blocked(end) }
     if ray.lowest(from, end) >= cell.highest_between(start, finish) {

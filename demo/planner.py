@@ -37,7 +37,8 @@ def sun_position(date, minute):
     east = -math.cos(declination) * math.sin(hour_angle)
     north = math.cos(LATITUDE) * math.sin(declination) - math.sin(LATITUDE) * outward
     up = math.sin(LATITUDE) * math.sin(declination) + math.cos(LATITUDE) * outward
-    return round(math.degrees(math.atan2(east, north)) % 360, 3), round(math.degrees(math.asin(up)), 3)
+    azimuth, altitude = math.degrees(math.atan2(east, north)) % 360, math.degrees(math.asin(up))
+    return round(azimuth, 3), round(altitude, 3)
 
 
 def square(column, row):
@@ -63,7 +64,8 @@ def find_mornings(address, dates):
             send({"type": "sun", "date": str(date), "start": "04:00", "positions": positions})
 
         conditions = [{**WATERFALL, "want": "lit"}, {**RIDGE, "want": "dark"}]
-        send({"type": "ask", "id": "falls", "conditions": conditions, "dates": list(map(str, dates))})
+        days = [str(date) for date in dates]
+        send({"type": "ask", "id": "falls", "conditions": conditions, "dates": days})
         for line in connection.makefile():
             message = json.loads(line)
             if message["type"] in ("refused", "error"):

@@ -177,14 +177,34 @@ test "planners that ask at the same time each get answers from their own terrain
   })
 }
 
+test "a question can raise its spot and limit its hours, and a square can have voids"
+    with scenarios {
+  with_server(() => {
+    begin("a")
+
+    // From 75 m up, a line at 30 degrees is above all ground before it leaves the first square.
+    tower = ask("q", "lit", [tuesday]).replace(`"y":50`, `"y":50,"height":75`)
+    limited = tower.replace(`"dates"`, `"from":"06:10","to":"06:25","dates"`)
+    expect send("a", [limited]) == [need(0)]
+    expect send("a", [square(0, 0)]) == [day("q", tuesday, window("06:10", "06:20")), done("q")]
+
+    expect send("a", [tower]) == [need(1)]
+    expect send("a", [square(1, 7).replace("7", "null")])
+      == [day("q", tuesday, window("06:10", "06:30"), window("06:00", "06:00")), done("q")]
+
+    expect send("a", [limited.replace("06:25", "06:09")])
+      == [`{"type":"refused","id":"q","reason":"to is earlier than from"}`]
+  })
+}
+
 test "a refused question leaves the connection open" with scenarios {
   with_server(() => {
     begin("a")
     refused = `{"type":"refused","id":"q","reason":"`
     expect send("a", [ask("q", "lit", ["2027-01-01"])])
       == [refused + `there is no sun table for 2027-01-01"}`]
-    for x in ["-1", "300", "1e12"] {
-      expect send("a", [ask("q", "lit", [monday]).replace(`"x":50`, `"x":` + x)])
+    for spot in [`-1,"y":50`, `300,"y":50`, `1e12,"y":50`, `50,"y":-1`, `50,"y":100`] {
+      expect send("a", [ask("q", "lit", [monday]).replace(`50,"y":50`, spot)])
         == [refused + `conditions[0] is off the map"}`]
     }
 
@@ -247,6 +267,17 @@ test "a silent planner is dropped after ten minutes" with scenarios {
     wait(9m)
     expect receive("a") == []
     wait(1m)
+    expect receive("a") == [error("the connection was silent for too long")]
+  })
+}
+
+test "a planner that stalls in the middle of a line is dropped after a minute" with scenarios {
+  with_server(() => {
+    expect send("a", [map]) == [ready]
+    _ = write_bytes("a", `{"type":`, 1s)
+    wait(55s)
+    expect receive("a") == []
+    wait(5s)
     expect receive("a") == [error("the connection was silent for too long")]
   })
 }

@@ -11,12 +11,13 @@ import time
 PORT = int(os.environ["PORT"])
 DATES = [str(datetime.date(2027, 1, 1) + datetime.timedelta(days)) for days in range(1100)]
 SIDE = 256
+POSTS = range(SIDE + 1)
 
 
 class Planner:
     """Every square is the same rough plain, on the largest map."""
 
-    ROWS = json.dumps([[(7 * x + 13 * y) % 5 + 0.123456789 for x in range(SIDE + 1)] for y in range(SIDE + 1)])
+    ROWS = json.dumps([[(7 * x + 13 * y) % 5 + 0.123456789 for x in POSTS] for y in POSTS])
 
     def __init__(self):
         self.socket = socket.create_connection(("127.0.0.1", PORT), timeout=120)
@@ -117,7 +118,8 @@ def ask_together():
     assert answers == [day("q", DATES[0], "00:00")] * len(threads)
 
 
-server = subprocess.Popen([os.environ["PROGRAM"], "--listen", f"127.0.0.1:{PORT}"], stdout=subprocess.PIPE)
+command = [os.environ["PROGRAM"], "--listen", f"127.0.0.1:{PORT}"]
+server = subprocess.Popen(command, stdout=subprocess.PIPE)
 try:
     assert server.stdout.readline().startswith(b"listening")
     write_without_reading()

@@ -20,9 +20,10 @@ def sun_above_horizon(spot, azimuth, altitude):
     eye = EARTH_RADIUS + planner.ground(spot["x"], spot["y"]) + spot["height"]
     skyline = -90
     for distance in range(15, 9000, 15):
-        radius = EARTH_RADIUS + planner.ground(spot["x"] + east * distance, spot["y"] + north * distance)
-        arc = distance / EARTH_RADIUS
-        skyline = max(skyline, math.degrees(math.atan2(radius * math.cos(arc) - eye, radius * math.sin(arc))))
+        ground = planner.ground(spot["x"] + east * distance, spot["y"] + north * distance)
+        radius, arc = EARTH_RADIUS + ground, distance / EARTH_RADIUS
+        angle = math.atan2(radius * math.cos(arc) - eye, radius * math.sin(arc))
+        skyline = max(skyline, math.degrees(angle))
     return altitude - skyline
 
 
@@ -30,11 +31,11 @@ def check_day(day):
     date = datetime.date.fromisoformat(day["date"])
     for minute in range(4 * 60, 10 * 60):
         clock = f"{minute // 60:02}:{minute % 60:02}"
-        is_met, is_unknown = (
-            any(w["first"] <= clock <= w["last"] for w in day[kind]) for kind in ("windows", "unknown")
-        )
+        is_met = any(w["first"] <= clock <= w["last"] for w in day["windows"])
+        is_unknown = any(w["first"] <= clock <= w["last"] for w in day["unknown"])
         sun = planner.sun_position(date, minute)
-        margin = min(sun_above_horizon(planner.WATERFALL, *sun), -sun_above_horizon(planner.RIDGE, *sun))
+        waterfall = sun_above_horizon(planner.WATERFALL, *sun)
+        margin = min(waterfall, -sun_above_horizon(planner.RIDGE, *sun))
         if margin > TOLERANCE:
             assert is_met or is_unknown, (day, clock, margin)
         if margin < -TOLERANCE:
@@ -42,7 +43,8 @@ def check_day(day):
 
 
 port = int(os.environ["PORT"])
-server = subprocess.Popen([os.environ["PROGRAM"], "--listen", f"127.0.0.1:{port}"], stdout=subprocess.PIPE)
+command = [os.environ["PROGRAM"], "--listen", f"127.0.0.1:{port}"]
+server = subprocess.Popen(command, stdout=subprocess.PIPE)
 try:
     assert server.stdout.readline().startswith(b"listening")
     dates = [datetime.date(2027, 1, 4), datetime.date(2027, 4, 26), datetime.date(2027, 6, 21)]
@@ -52,7 +54,7 @@ finally:
 assert server.wait(10) == 0
 
 days = [message for message in messages if message["type"] == "day"]
-assert [(len(day["windows"]), len(day["unknown"])) for day in days] == [(0, 1), (1, 0), (0, 0)], days
+assert [(len(day["windows"]), len(day["unknown"])) for day in days] == [(0, 1), (1, 0), (0, 0)]
 for day in days:
     check_day(day)
 

@@ -13,3 +13,19 @@
 5. I'm never asked for a square while I still owe an answer for it, however many questions need it.
 6. I'm only asked for squares that hold a spot, or that could block a line toward the sun.
 7. A question that's long, or is waiting for a square, doesn't hold up my other questions.
+
+## Other rules
+- The sun is a point. A spot is lit when the given position is in sight, even below level, as from a peak before dawn. A line that only touches the ground isn't blocked.
+- The Earth is round, with a radius of 7,320 km, which allows for light bending in air.
+- The ground between four posts is a bilinear blend of them. A void hides the cells that touch it, and a spot on hidden or missing ground is unknown all day.
+- Lengths are rounded to centimeters. The map includes its west and south edges, and not the other two.
+- A minute's conditions are tried in order, and nothing is fetched for those after one that fails.
+- A window says nothing about the minutes between its samples, and never runs past midnight. A date that's listed twice is answered once.
+- A square that's a minute late counts as missing. It isn't requested again, and if it does come, later lines use it.
+- A connection remembers about 8 million elevations, in at most 65,536 answers. Beyond that it forgets the oldest, and may request that square again.
+- A date's sun table can be sent again, but not changed.
+- A question is refused if a spot is off the map, a date has no sun table, `to` is earlier than `from`, or 64 are running. A cancel for a question that isn't running gets no reply.
+- Any other mistake is an `error`, which ends the connection. That includes an unknown field, a number out of range, an id that's still running, a square that wasn't requested or rises above `highest`, and more than 4,096 unanswered requests.
+- A connection is closed after ten silent minutes with no question running, or if the planner stalls for a minute in the middle of a line, takes five to send one, or reads nothing for a minute while replies are backed up.
+- A planner that closes its sending side loses its running questions, since it could no longer answer requests. A shutdown doesn't wait for questions either.
+- The server admits one connection for each 256 MiB of memory, and tells others that it's full.

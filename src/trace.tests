@@ -69,6 +69,11 @@ test "a line that leaves the map too low is unknown" {
   expect World {}.light(eastward(10.0)) == (:unknown, first_row(4))
 }
 
+test "a line that leaves the map above all ground is unknown if it descends" {
+  line = Ray { x: 52, y: 334, elevation: 115, toward: Direction.of(163.0, -1.0) }
+  expect World {}.light(line) == (:unknown, [])
+}
+
 test "the sun is blocked straight down, and never straight up" {
   expect World {}.light(eastward(-90.0)).0 == :dark
   expect World {}.light(eastward(90.0)).0 == :lit
@@ -82,6 +87,9 @@ test "a diagonal ridge that's one post thick doesn't leak light between its post
 }
 
 // The rest is a plain model, in floats, that calls nothing of the code's.
+
+// By now, each generated line is off the map, and one that descends is below the highest ground.
+const model_length = 1300
 
 fn World.model_ground(self, x: F64, y: F64) -> F64? {
   column = try (x / 50.0).floor().to_int(0, 7)
@@ -102,7 +110,7 @@ fn World.model_ground(self, x: F64, y: F64) -> F64? {
 // it's in doubt, at each centimeter.
 fn World.model_line(self, sighting: Sighting, error: (F64, F64, F64)) -> List<(Bool, Bool)> {
   (azimuth, altitude) = (F64(sighting.azimuth).to_radians(), F64(sighting.altitude).to_radians())
-  List.filled_by(650, step => {
+  List.filled_by(model_length, step => {
     x = F64(sighting.x) + F64(step) * altitude.cos() * azimuth.sin() + error.0
     y = F64(sighting.y) + F64(step) * altitude.cos() * azimuth.cos() + error.1
     elevation = F64(sighting.elevation) + F64(step) * altitude.sin() + error.2
@@ -154,7 +162,7 @@ test "a trace agrees with a plain model, apart from rounding to centimeters" (se
   }
 
   var is_surely_blocked = false, is_surely_in_doubt = false
-  for step in 0..650 {
+  for step in 0..model_length {
     if shifted.all(points => points[step].0) { is_surely_blocked = true }
     if shifted.all(points => points[step].1) { is_surely_in_doubt = true }
   }

@@ -1,5 +1,6 @@
 // Checks answers against where a planner's own data puts the ground. All lengths here are in
 // meters, as the planner sends them, so nothing depends on the server's units or rounding.
+import random
 import time { Date }
 import ./grid { Key, Side, SquareCount }
 import ./messages {
@@ -9,7 +10,13 @@ import ./messages {
 import ./session { Session }
 
 // Posts are numbered across the whole map.
-type Ground = level | cliff_to_the_east(post: Int) | cliff_to_the_north(post: Int)
+type Ground =
+  | level
+  | cliff_to_the_east(post: Int)
+  | cliff_to_the_north(post: Int)
+  | wall_along_column(post: Int, is_void: Bool)
+  | wall_along_row(post: Int, is_void: Bool)
+  | rough
 
 data Survey {
   spacing: F64,
@@ -22,13 +29,17 @@ data Survey {
 }
 
 fn Survey.post(self, east: Int, north: Int) -> F64? {
-  is_high = match @ground {
-    :level => false
-    :cliff_to_the_east(post) => east >= post
-    :cliff_to_the_north(post) => north >= post
+  match @ground {
+    :cliff_to_the_east(post) if east >= post => @highest
+    :cliff_to_the_north(post) if north >= post => @highest
+    :wall_along_column(post, is_void) if east == post => if is_void { none } else { @highest }
+    :wall_along_row(post, is_void) if north == post => if is_void { none } else { @highest }
+    :rough => {
+      noise = (east * east + 7 * north * north + 3 * east * north) % 101
+      if noise == 0 { none } else { @highest * F64(noise) / 101.0 }
+    }
+    else => 0.0
   }
-
-  if is_high { @highest } else { 0.0 }
 }
 
 fn Survey.answer(self, key: Key) -> Request {
@@ -153,4 +164,155 @@ test "the widest map ends at its last post" {
   expect wide.ask(70004937.9, 40.0, 90.0, rising)
     == Outcome { requests: only(9999, 0), windows: "06:00-06:30" }
   expect wide.ask(70004938.05, 40.0, 90.0, rising) == off_the_map
+}
+
+// The rest draws maps of every spacing and size, and works out the answers from post n standing at
+// n times the spacing.
+
+fn between(edit rng: random.Rng, low: F64, high: F64) -> F64 { low + (high - low) * rng.float() }
+
+// Small spacings are as likely as large ones, and have 2, 3, 4 or 15 decimal places.
+fn Survey.random(edit rng: random.Rng) -> Survey {
+  scale = (10.0).powi([2, 3, 4, 15][rng.below(4)])
+  Survey {
+    spacing: ((10.0).pow(between(edit rng, -1.0, 3.0)) * scale).round() / scale,
+    side: if rng.below(8) == 0 { 256 } else { 1 + rng.below(40) },
+    columns: 10_000 - rng.below(9900),
+    rows: 10_000 - rng.below(9900),
+  }
+}
+
+fn Survey.position(self, post: Int) -> F64 { F64(post) * @spacing }
+
+// Returns the square that holds a spot, if it's on the map.
+fn Survey.square_at(self, x: F64, y: F64) -> Key? {
+  Key {
+    column: try (x / @position(@side)).floor().to_int(0, @columns - 1),
+    row: try (y / @position(@side)).floor().to_int(0, @rows - 1),
+  }
+}
+
+// A post may be out by a centimeter, and a spot by half of one.
+const leeway = 0.015
+
+test "on any map, squares meet and the map ends where the posts are" (seed: u64) {
+  var rng = random.new(seed)
+  survey = Survey.random(edit rng)
+  for column in [0, rng.below(survey.columns), survey.columns] {
+    for row in [0, rng.below(survey.rows), survey.rows] {
+      for (east, north) in [(-1.0, -1.0), (-1.0, 1.0), (1.0, -1.0), (1.0, 1.0)] {
+        x = survey.position(column * survey.side) + east * leeway
+        y = survey.position(row * survey.side) + north * leeway
+        if survey.square_at(x, y) is some(key) {
+          expect Survey { ..survey, missing: [key] }.ask(x, y, 0.0, [90.0])
+            == Outcome { requests: [key], unknown: "06:00-06:00" }
+        } else {
+          expect survey.ask(x, y, 0.0, [90.0]) == off_the_map
+        }
+      }
+    }
+  }
+}
+
+// Returns how far the Earth has curved away at this distance.
+fn drop(distance: F64) -> F64 { distance * distance / (2.0 * 7_320_000.0) }
+
+// Returns the altitude of something that's this far from a spot, and this far above it.
+fn altitude_of(distance: F64, rise: F64) -> F64 {
+  (rise - drop(distance)).atan2(distance).to_degrees()
+}
+
+test "on any map, a thin wall or a void is as far away as its posts put it" (seed: u64) {
+  var rng = random.new(seed)
+  level = Survey.random(edit rng)
+  for (azimuth, east, north) in [(0.0, 0, 1), (90.0, 1, 0), (180.0, 0, -1), (270.0, -1, 0)] {
+    // The spot is somewhere among the last posts of the map, and the wall is up to 22 further on.
+    post = min(level.columns, level.rows) * level.side - 30 - rng.below(40)
+    at = level.position(post) + between(edit rng, 0.0, level.spacing)
+    wall = post + (east + north) * (3 + rng.below(20))
+
+    // A line is followed to the centimeter, and its elevation is rounded too.
+    for (is_void, posts_short) in [(false, 0), (true, 1)] {
+      distance = (level.position(wall - (east + north) * posts_short) - at).abs()
+      below = altitude_of(distance + leeway + 0.02, 28.97)
+      above = altitude_of(distance - leeway - 0.02, 29.03)
+      ground: Ground = if east == 0 {
+        :wall_along_row(wall, is_void)
+      } else {
+        :wall_along_column(wall, is_void)
+      }
+
+      outcome = Survey { ..level, ground }.ask(at, at, azimuth, [below, above])
+      expect outcome.windows == "06:10-06:10"
+      expect outcome.unknown == if is_void { "06:00-06:00" } else { "" }
+    }
+  }
+}
+
+// Returns none off the map, in a missing square, or beside a void.
+fn Survey.ground_at(self, x: F64, y: F64) -> F64? {
+  if @missing.has(try @square_at(x, y)) { return none }
+  (column, row) = (try (x / @spacing).floor().to_int(), try (y / @spacing).floor().to_int())
+  var ground = 0.0
+  for (east, north) in [(0, 0), (0, 1), (1, 0), (1, 1)] {
+    across = 1.0 - (x / @spacing - F64(column + east)).abs()
+    up = 1.0 - (y / @spacing - F64(row + north)).abs()
+    ground += across * up * (try @post(column + east, row + north))
+  }
+
+  ground
+}
+
+fn corners(x: F64, y: F64, reach: F64) -> List<(F64, F64)> {
+  [(x - reach, y - reach), (x - reach, y + reach), (x + reach, y - reach), (x + reach, y + reach)]
+}
+
+test "on any map, a line in any direction meets the ground that the data has there" (seed: u64) {
+  var rng = random.new(seed)
+  level = Survey.random(edit rng)
+
+  // The spot is near a corner of four squares, and one of them may be missing. No slope along a row
+  // or a column is steeper than 1.
+  (column, row) = (level.columns - rng.below(50), level.rows - rng.below(50))
+  x = level.position(column * level.side) - between(edit rng, 0.2, 3.0) * level.spacing
+  y = level.position(row * level.side) - between(edit rng, 0.2, 3.0) * level.spacing
+  missing = only(column - rng.below(3), row - rng.below(3))
+  survey = Survey { ..level, highest: level.spacing, ground: :rough, missing }
+  (azimuth, altitude) = (between(edit rng, 0.0, 360.0), between(edit rng, 5.0, 40.0))
+  outcome = survey.ask(x, y, azimuth, [altitude])
+
+  grounds = corners(x, y, leeway).filter_map(((east, north)) => survey.ground_at(east, north))
+  if grounds.is_empty() { expect outcome.unknown == "06:00-06:00" }
+  if grounds.size < 4 { return }
+
+  // The answer has to be right for some point in a small box around each point of the line.
+  stride = survey.spacing / 200.0
+  reach = leeway + 0.01 + stride
+  margin = 0.1 + 3.0 * reach
+  var must_be_blocked = false, may_be_blocked = false
+  var must_be_in_doubt = false, may_be_in_doubt = false
+  var distance = 0.0, elevation = grounds[0] + 1.0
+  while elevation < survey.highest + margin {
+    ahead = corners(
+      x + distance * azimuth.to_radians().sin(),
+      y + distance * azimuth.to_radians().cos(),
+      reach,
+    ).filter_map(((east, north)) => survey.ground_at(east, north))
+
+    if ahead.count(ground => ground > elevation + margin) == 4 { must_be_blocked = true }
+    if ahead.any(ground => ground > elevation - margin) { may_be_blocked = true }
+    if ahead.is_empty() and elevation < survey.highest - margin { must_be_in_doubt = true }
+    if ahead.size < 4 { may_be_in_doubt = true }
+
+    distance += stride
+    elevation = grounds[0] + 1.0 + distance * altitude.to_radians().tan() + drop(distance)
+  }
+
+  if outcome.windows != "" {
+    expect not must_be_blocked and not must_be_in_doubt
+  } else if outcome.unknown != "" {
+    expect may_be_in_doubt and not must_be_blocked
+  } else {
+    expect outcome.refusal == "" and may_be_blocked
+  }
 }

@@ -6,19 +6,20 @@
 - **What lies beyond the map?** It counts as missing terrain. So a low sun over the edge of a small map is unknown.
 
 ## Rules that must always hold
-1. I'm never told that a spot is sunny if terrain blocks the sun, or if missing terrain could.
+1. I'm never told that a spot is sunny if terrain blocks the sun, or if missing terrain could, whatever my spacing.
 2. I'm never told that a spot is dark unless terrain that I sent blocks the sun.
 3. Each sampled minute in a window meets all of my conditions, and no minute that meets them is left out.
 4. The windows that I get for a question never overlap.
 5. I'm never asked for a square while I still owe an answer for it, however many questions need it.
 6. I'm only asked for squares that hold a spot, or that could block a line toward the sun.
 7. A question that's long, or is waiting for a square, doesn't hold up my other questions.
+8. The ground under my spot, and along its line to the sun, is the ground that my data has there, however far it is from the map's corner.
 
 ## Other rules
 - The sun is a point. A spot is lit when the given position is in sight, even below level, as from a peak before dawn. A line that only touches the ground isn't blocked.
 - The Earth is round, with a radius of 7,320 km, which allows for light bending in air.
 - The ground between four posts is a bilinear blend of them. A void hides the cells that touch it, and a spot on hidden or missing ground is unknown all day.
-- Lengths are rounded to centimeters. The map includes its west and south edges, and not the other two.
+- The map includes its west and south edges, and not the other two.
 - A minute's conditions are tried in order, and nothing is fetched for those after one that fails.
 - A window says nothing about the minutes between its samples, and never runs past midnight. A date that's listed twice is answered once.
 - A square that's a minute late counts as missing. It isn't requested again, and if it does come, later lines use it.

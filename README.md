@@ -32,6 +32,13 @@ Each message is a JSON object on one line. Here, `>` is the planner and `<` is t
 Lengths are in meters, and angles in degrees. `x` and `column` run east from the map's southwest
 corner, and `y` and `row` run north. Times are on whatever clock the planner uses.
 
+Post number n, counted from 0 at the map's west or south edge, stands n times `spacing` from that edge.
+That's exact if `spacing` is whole centimeters, and otherwise within 7 mm, anywhere on the largest map:
+`spacing` is kept to the nanometer, and each post stands on the nearest centimeter. Squares meet, and the
+map ends, at those posts. Spots, heights and elevations are rounded to the nearest centimeter, and a
+line is followed a centimeter at a time. So a spot within about a centimeter of an edge may count as
+being on either side of it.
+
 | The planner sends | Meaning |
 |-|-|
 | `map` | Comes first, once. The map is `columns` by `rows` squares (each up to 10,000). A square is `side` cells wide (1 to 256), and a cell is `spacing` wide (0.1 to 1,000). `highest` promises that no ground on or around the map is higher. It's 9,000 if left out, and a lower one means fewer requests and fewer unknown minutes. |
@@ -54,6 +61,8 @@ NOTES.md has the finer rules.
 
 ## What's proved, and what's tested
 These are proved:
+- Given the spacing in nanometers, post n stands within half a centimeter of n times it, and a point's
+  square is the one whose posts are around it.
 - **Sunny** means that each centimeter of the line is clear of known ground, or is at least as high as
   `highest`. **Dark** means that known ground is above it somewhere. **Unknown** means that no known
   ground is, and that the line passes below `highest` where the ground isn't known. A line is traced in
@@ -65,8 +74,9 @@ These are proved:
 - No square is requested while it's owed, and only the planner's answer stops it being owed.
 
 These are only tested:
-- The geometry that those proofs take as given: where a line goes, and how high the ground is between
-  posts. It's compared with a plain model, and with the skyline of the demo's valley.
+- The geometry that those proofs take as given: turning meters into the server's units, where a line
+  goes, which elevation belongs to which post, and how high the ground is between posts. It's compared
+  with plain models, on maps of any spacing and size, and with the skyline of the demo's valley.
 - Passing each spot's light on to the right minute and condition, and answering each date once.
 - That questions take turns and don't change each other's answers, in random orders of events.
 - Reading and writing messages, timeouts, shutdown and the largest sizes.

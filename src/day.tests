@@ -1,10 +1,10 @@
-import ./grid { Elevation, Grid }
+import ./grid { Elevation, Grid, centimeter }
 import ./square { Square }
 import ./windows { Minute }
 
 // A row of four squares, each 100 m wide. The ground is level in the west, and rises in the east
 // to a hill that's 50 m high.
-const layout = Grid { spacing: 10_000, side: 1, columns: 4, rows: 1, highest: 5000 }
+const layout = Grid { spacing: 10_000 * centimeter, side: 1, columns: 4, rows: 1, highest: 5000 }
 const profile: List<Elevation> = [0, 0, 0, 5000, 0]
 
 // The hill's top is 11.3 degrees up from the far spot, and 18.4 from the near one.

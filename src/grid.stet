@@ -1,10 +1,14 @@
 // The layout of a planner's map. Elevations are given at posts, which stand in a regular grid. Four
 // neighboring posts enclose a cell, and a block of cells makes a square.
 //
-// Every length inside the server is a whole number of centimeters.
+// Every length inside the server is a whole number of centimeters, apart from a Spacing and a
+// TileWidth. Those are in nanometers, since an error in them adds up over millions of posts.
+
+pub const centimeter = 10_000_000  // in nanometers
 
 pub type Elevation = i32 where -100_000 <= it <= 900_000
-pub type Spacing = Int where 10 <= it <= 100_000
+pub type Spacing = Int where 10 * centimeter <= it <= 100_000 * centimeter
+pub type TileWidth = Int where centimeter <= it <= 256 * 100_000 * centimeter
 pub type Side = Int where 1 <= it <= 256
 pub type SquareCount = Int where 1 <= it <= 10_000
 
@@ -16,17 +20,46 @@ pub data Grid {
   highest: Elevation,  // The planner promises that no ground, on or off the map, is above this.
 }
 
-// Measured east and north from the map's southwest corner.
-pub data Point { x: Int, y: Int }
+// Measured east or north from the map's southwest corner.
+pub type Position = Int where -(1 << 39) <= it <= 1 << 39
+
+pub data Point { x: Position, y: Position }
 
 // A square's position, counted from the same corner.
 pub data Key { column: Int, row: Int }
 
-pub fn Grid.square_width(self) -> Int { @spacing * @side }
+// Cells and squares are both tiles, which are counted from 0 at the map's west or south edge. Each
+// begins at the nearest centimeter to its true place. So a line, which is followed a centimeter at
+// a time, can't step over the top of a post.
+pub fn start_of_tile(tile: Int, width: TileWidth) -> Int {
+  claim -centimeter / 2 < result * centimeter - tile * width <= centimeter / 2
+
+  // Here and in `tile_at`, the first case is only a quicker way to the same answer.
+  if width % centimeter == 0 { return tile * (width / centimeter) }
+  (tile * width + centimeter / 2).floor_div(centimeter)
+}
+
+pub fn tile_at(position: Position, width: TileWidth) -> Int {
+  claim start_of_tile(result, width) <= position < start_of_tile(result + 1, width)
+
+  if width % centimeter == 0 { return position.floor_div(width / centimeter) }
+  (position * centimeter + centimeter / 2 - 1).floor_div(width)
+}
+
+pub fn Grid.square_width(self) -> TileWidth { @spacing * @side }
 
 // A point on the line between two squares belongs to the one on its east or north.
 pub fn Grid.key_at(self, point: Point) -> Key {
-  Key { column: point.x.floor_div(@square_width()), row: point.y.floor_div(@square_width()) }
+  claim @spans(result.column, point.x) and @spans(result.row, point.y)
+
+  Key { column: tile_at(point.x, @square_width()), row: tile_at(point.y, @square_width()) }
+}
+
+// The position is between the first and last posts of this column or row of squares.
+pub spec fn Grid.spans(self, square: Int, position: Int) -> Bool {
+  start_of_tile(square * @side, @spacing)
+    <= position
+    < start_of_tile((square + 1) * @side, @spacing)
 }
 
 pub fn Grid.has(self, key: Key) -> Bool { 0 <= key.column < @columns and 0 <= key.row < @rows }
@@ -40,17 +73,17 @@ pub proof fn keys_keep_order(grid: Grid, a: Point, inside: Point, b: Point) {
   claim is_between(grid.key_at(a).column, grid.key_at(inside).column, grid.key_at(b).column)
   claim is_between(grid.key_at(a).row, grid.key_at(inside).row, grid.key_at(b).row)
 
-  quotients_stay_between(a.x, inside.x, b.x, grid.square_width())
-  quotients_stay_between(a.y, inside.y, b.y, grid.square_width())
+  tiles_keep_order(a.x, inside.x, b.x, grid.square_width())
+  tiles_keep_order(a.y, inside.y, b.y, grid.square_width())
 }
 
-proof fn quotients_stay_between(a: Int, inside: Int, b: Int, divisor: Int) {
-  require divisor > 0, is_between(a, inside, b)
-  claim is_between(a.floor_div(divisor), inside.floor_div(divisor), b.floor_div(divisor))
+proof fn tiles_keep_order(a: Position, inside: Position, b: Position, width: TileWidth) {
+  require is_between(a, inside, b)
+  claim is_between(tile_at(a, width), tile_at(inside, width), tile_at(b, width))
 }
 
 test "a map includes its west and south edges, and not the other two" {
-  grid = Grid { spacing: 1000, side: 4, columns: 3, rows: 2, highest: 0 }
+  grid = Grid { spacing: 1000 * centimeter, side: 4, columns: 3, rows: 2, highest: 0 }
   expect grid.key_at(Point { x: 3999, y: 4000 }) == Key { column: 0, row: 1 }
   for (x, y) in [(0, 0), (11_999, 7999)] { expect grid.has(grid.key_at(Point { x, y })) }
   for (x, y) in [(-1, 0), (0, -1), (12_000, 0), (0, 8000)] {

@@ -51,6 +51,10 @@ fn centimeters(meters: F64) -> Int {
   (meters * 100.0).round().to_int() else panic("every length in a request has a range")
 }
 
+fn nanometers(meters: F64) -> Int {
+  (meters * 1e9).round().to_int() else panic("a spacing has a range")
+}
+
 type ElevationMeters = F64 where -1000.0 <= it <= 9000.0, "must be -1000 to 9000"
 type SpacingMeters = F64 where 0.1 <= it <= 1000.0, "must be 0.1 to 1000"
 
@@ -64,7 +68,7 @@ pub data MapRequest {
 
 pub fn MapRequest.grid(self) -> Grid {
   Grid {
-    spacing: Spacing(centimeters(@spacing)),
+    spacing: Spacing(nanometers(@spacing)),
     side: @side,
     columns: @columns,
     rows: @rows,

@@ -1,5 +1,5 @@
 import ./day { Spot }
-import ./grid { Grid }
+import ./grid { Grid, centimeter }
 import ./ray { Direction }
 import ./sun { SunTable }
 import ./windows { Window }
@@ -8,7 +8,8 @@ fn june(number: Int) -> Date { Date.of(2027, 6, number) else panic("that's not i
 
 // The map's only square is missing, so every minute that's searched is unknown.
 fn blank_map() -> Terrain {
-  var known = Terrain.new(Grid { spacing: 100, side: 1, columns: 1, rows: 1, highest: 0 }, 1)
+  var known =
+    Terrain.new(Grid { spacing: 100 * centimeter, side: 1, columns: 1, rows: 1, highest: 0 }, 1)
   _ = known.request(Key { column: 0, row: 0 }, Clock.monotonic())
   known.answer(Key { column: 0, row: 0 }, none)
   known

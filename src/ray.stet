@@ -1,6 +1,6 @@
 // A straight line from a spot toward the sun, over a round Earth. Only `Direction.of` uses floats,
 // so each centimeter along a line has one exact position and elevation.
-import ./grid { Point, is_between }
+import ./grid { Point, TileWidth, is_between, start_of_tile, tile_at }
 
 // This is 15% more than the real radius, which is how surveyors allow for light bending in air.
 const earth_radius = 732_000_000
@@ -83,31 +83,32 @@ proof fn parabola_rises(nadir: Int, near: Int, far: Int) {
 
 // Divides the ground into tiles of the given width, and returns the last distance at which the line
 // is still over the tile that it's over at `from`.
-pub fn Ray.end_of_tile(self, from: Distance, width: Int) -> Distance {
-  require 1 <= width <= 1 << 25
+pub inline fn Ray.end_of_tile(self, from: Distance, width: TileWidth) -> Distance {
   claim result >= from
   claim every distance in from..=result {
-    @point_at(distance).x.floor_div(width) == @point_at(from).x.floor_div(width)
-      and @point_at(distance).y.floor_div(width) == @point_at(from).y.floor_div(width)
+    tile_at(@point_at(distance).x, width) == tile_at(@point_at(from).x, width)
+      and tile_at(@point_at(distance).y, width) == tile_at(@point_at(from).y, width)
   }
 
   min(end_of_strip(@x, @toward.east, from, width), end_of_strip(@y, @toward.north, from, width))
 }
 
-fn end_of_strip(origin: Coordinate, speed: Component, from: Distance, width: Int) -> Distance {
-  require 1 <= width <= 1 << 25
+inline fn end_of_strip(
+  origin: Coordinate,
+  speed: Component,
+  from: Distance,
+  width: TileWidth,
+) -> Distance {
   claim result >= from
   claim every distance in from..=result {
-    (origin + travel(speed, distance)).floor_div(width)
-      == (origin + travel(speed, from)).floor_div(width)
+    tile_at(origin + travel(speed, distance), width) == tile_at(origin + travel(speed, from), width)
   }
 
-  // The strip's low edge, measured from the origin.
-  edge = (origin + travel(speed, from)).floor_div(width) * width - origin
+  strip = tile_at(origin + travel(speed, from), width)
   last = if speed > 0 {
-    ((edge + width) * unit - 1) / speed
+    ((start_of_tile(strip + 1, width) - origin) * unit - 1) / speed
   } else if speed < 0 {
-    (-edge * unit) / -Int(speed)
+    ((origin - start_of_tile(strip, width)) * unit) / -Int(speed)
   } else {
     max_distance
   }

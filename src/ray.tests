@@ -29,13 +29,11 @@ test "from 1,000 m up, the sea's horizon is about 0.93 degrees below level" {
   }
 }
 
-fn tile_of(point: Point, width: Int) -> (Int, Int) {
-  (point.x.floor_div(width), point.y.floor_div(width))
+fn tile_of(point: Point, width: TileWidth) -> (Int, Int) {
+  (tile_at(point.x, width), tile_at(point.y, width))
 }
 
-type Width = Int where 1 <= it <= 25_600_000
-
-test "a tile ends just before the next begins" (ray: Ray, from: Distance, width: Width) {
+test "a tile ends just before the next begins" (ray: Ray, from: Distance, width: TileWidth) {
   end = ray.end_of_tile(from, width)
   tile = tile_of(ray.point_at(from), width)
   expect end >= from

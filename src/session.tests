@@ -1,5 +1,7 @@
+import ./grid { centimeter }
+
 // Rolling hills, on four squares by four that are each 20 m wide.
-const layout = Grid { spacing: 1000, side: 2, columns: 4, rows: 4, highest: 1000 }
+const layout = Grid { spacing: 1000 * centimeter, side: 2, columns: 4, rows: 4, highest: 1000 }
 
 fn Session.hear(edit self, line: Str) -> List<Reply> {
   if @receive(messages.decode(line)) is some(reply) { [reply] } else { [] }

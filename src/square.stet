@@ -1,33 +1,42 @@
 // A square of elevation data, and the shape of the ground between its posts.
-import ./grid { Elevation, Grid, Point, Side, Spacing, is_between }
+import ./grid { Elevation, Grid, Point, Side, Spacing, is_between, start_of_tile, tile_at }
+
+// Posts stand on whole centimeters, so a map's cells can differ in size by one.
+pub type CellLength = Int where 10 <= it <= 100_000
 
 // The ground in a cell is a bilinear blend of its corners, so a slope has no steps to cast shadows.
 pub data Cell {
-  spacing: Spacing,
+  origin: Point,      // its southwest corner
+  width: CellLength,  // from west to east
+  depth: CellLength,  // from south to north
   southwest: Elevation,
   southeast: Elevation,
   northwest: Elevation,
   northeast: Elevation,
 }
 
-// Only the point's position within its cell matters.
+pub spec fn Cell.holds(self, point: Point) -> Bool {
+  0 <= point.x - @origin.x < @width and 0 <= point.y - @origin.y < @depth
+}
+
 pub fn Cell.ground_at(self, point: Point) -> Int {
+  proved require @holds(point)
   claim result <= @highest_corner()
 
-  east = point.x.floor_mod(@spacing)
-  north = point.y.floor_mod(@spacing)
-  proof inside_is_no_higher(self, 0, east, @spacing, 0, north, @spacing)
-  proof quotient_at_most(@blend(east, north), @highest_corner(), @spacing * @spacing)
-  @blend(east, north).floor_div(@spacing * @spacing)
+  east = point.x - @origin.x
+  north = point.y - @origin.y
+  proof inside_is_no_higher(self, 0, east, @width, 0, north, @depth)
+  proof quotient_at_most(@blend(east, north), @highest_corner(), @width * @depth)
+  @blend(east, north).floor_div(@width * @depth)
 }
 
 type Offset = Int where 0 <= it <= 100_000
 
 // Returns the ground's elevation, times the cell's area.
 fn Cell.blend(self, east: Offset, north: Offset) -> Int {
-  south_edge = Int(@southwest) * (@spacing - east) + Int(@southeast) * east
-  north_edge = Int(@northwest) * (@spacing - east) + Int(@northeast) * east
-  south_edge * (@spacing - north) + north_edge * north
+  south_edge = Int(@southwest) * (@width - east) + Int(@southeast) * east
+  north_edge = Int(@northwest) * (@width - east) + Int(@northeast) * east
+  south_edge * (@depth - north) + north_edge * north
 }
 
 pub fn Cell.highest_corner(self) -> Elevation {
@@ -36,31 +45,27 @@ pub fn Cell.highest_corner(self) -> Elevation {
 
 // Returns the highest ground in the box that has these two points of the cell as opposite corners.
 pub fn Cell.highest_between(self, a: Point, b: Point) -> Int {
+  proved require @holds(a), @holds(b)
+
   max(
     max(@ground_at(a), @ground_at(Point { x: b.x, y: a.y })),
     max(@ground_at(Point { x: a.x, y: b.y }), @ground_at(b)),
   )
 }
 
-pub spec fn is_in_same_tile(a: Point, b: Point, width: Int) -> Bool {
-  width > 0
-    and a.x.floor_div(width) == b.x.floor_div(width)
-    and a.y.floor_div(width) == b.y.floor_div(width)
-}
-
 pub proof fn box_covers(cell: Cell, a: Point, inside: Point, b: Point) {
-  require is_in_same_tile(a, inside, cell.spacing), is_in_same_tile(a, b, cell.spacing)
+  require cell.holds(a), cell.holds(b)
   require is_between(a.x, inside.x, b.x), is_between(a.y, inside.y, b.y)
   claim cell.ground_at(inside) <= cell.highest_between(a, b)
 
-  width = cell.spacing
-  (x0, x, x1) = (a.x.floor_mod(width), inside.x.floor_mod(width), b.x.floor_mod(width))
-  (y0, y, y1) = (a.y.floor_mod(width), inside.y.floor_mod(width), b.y.floor_mod(width))
+  area = cell.width * cell.depth
+  (x0, x, x1) = (a.x - cell.origin.x, inside.x - cell.origin.x, b.x - cell.origin.x)
+  (y0, y, y1) = (a.y - cell.origin.y, inside.y - cell.origin.y, b.y - cell.origin.y)
   inside_is_no_higher(cell, x0, x, x1, y0, y, y1)
-  quotient_keeps_order(cell.blend(x, y), cell.blend(x0, y0), width * width)
-  quotient_keeps_order(cell.blend(x, y), cell.blend(x1, y0), width * width)
-  quotient_keeps_order(cell.blend(x, y), cell.blend(x0, y1), width * width)
-  quotient_keeps_order(cell.blend(x, y), cell.blend(x1, y1), width * width)
+  quotient_keeps_order(cell.blend(x, y), cell.blend(x0, y0), area)
+  quotient_keeps_order(cell.blend(x, y), cell.blend(x1, y0), area)
+  quotient_keeps_order(cell.blend(x, y), cell.blend(x0, y1), area)
+  quotient_keeps_order(cell.blend(x, y), cell.blend(x1, y1), area)
 }
 
 // The ground is straight along any line that runs north or east, so a box is highest at a corner.
@@ -88,7 +93,7 @@ proof fn straight_east(cell: Cell, x0: Offset, x: Offset, x1: Offset, y: Offset)
   claim cell.blend(x, y) <= max(cell.blend(x0, y), cell.blend(x1, y))
 
   slope =
-    (cell.southeast - cell.southwest) * (cell.spacing - y) + (cell.northeast - cell.northwest) * y
+    (cell.southeast - cell.southwest) * (cell.depth - y) + (cell.northeast - cell.northwest) * y
   line_is_highest_at_an_end(slope, x0, x, x1)
 }
 
@@ -97,7 +102,7 @@ proof fn straight_north(cell: Cell, x: Offset, y0: Offset, y: Offset, y1: Offset
   claim cell.blend(x, y) <= max(cell.blend(x, y0), cell.blend(x, y1))
 
   slope =
-    (cell.northwest - cell.southwest) * (cell.spacing - x) + (cell.northeast - cell.southeast) * x
+    (cell.northwest - cell.southwest) * (cell.width - x) + (cell.northeast - cell.southeast) * x
   line_is_highest_at_an_end(slope, y0, y, y1)
 }
 
@@ -150,18 +155,19 @@ pub fn Square.of(grid: Grid, rows: [List<Elevation?>]) -> Square? {
   Square { spacing: grid.spacing, side: grid.side, posts, peak, is_complete }
 }
 
-// Returns none if one of the cell's corners is a void. Only the point's position within its square
-// matters.
-pub fn Square.cell_at(self, point: Point) -> Cell? {
-  claim if result is some(cell) { cell.highest_corner() <= @peak and cell.spacing == @spacing }
+// Returns none if one of the cell's corners is a void. The point is taken to be in this square.
+pub inline fn Square.cell_at(self, point: Point) -> Cell? {
+  claim if result is some(cell) { cell.highest_corner() <= @peak and cell.holds(point) }
   claim if @is_complete { result is not none }
 
-  column = point.x.floor_div(@spacing).floor_mod(@side)
-  row = point.y.floor_div(@spacing).floor_mod(@side)
-  south = row * (@side + 1) + column
+  (column, row) = (tile_at(point.x, @spacing), tile_at(point.y, @spacing))
+  origin = Point { x: start_of_tile(column, @spacing), y: start_of_tile(row, @spacing) }
+  south = row.floor_mod(@side) * (@side + 1) + column.floor_mod(@side)
   north = south + @side + 1
   Cell {
-    spacing: @spacing,
+    origin,
+    width: start_of_tile(column + 1, @spacing) - origin.x,
+    depth: start_of_tile(row + 1, @spacing) - origin.y,
     southwest: try @posts[south],
     southeast: try @posts[south + 1],
     northwest: try @posts[north],

@@ -1,4 +1,6 @@
-const layout = Grid { spacing: 100, side: 2, columns: 9, rows: 9, highest: 5000 }
+import ./grid { centimeter }
+
+const layout = Grid { spacing: 100 * centimeter, side: 2, columns: 9, rows: 9, highest: 5000 }
 
 fn square_of(rows: [List<Elevation?>]) -> Square { Square.of(layout, rows) else panic("bad shape") }
 
@@ -15,6 +17,16 @@ test "one high post lifts the middle of a cell by a quarter" {
   square = square_of([[0, 0, 0], [0, 400, 0], [0, 0, 0]])
   expect square.ground_at(Point { x: 100, y: 100 }) == 400
   expect square.ground_at(Point { x: each(50, 150), y: each(50, 150) }) == 100
+}
+
+test "each post has its full height at the nearest centimeter to its place" {
+  // Posts 16, 17 and 18 are at 204.8, 217.6 and 230.4 cm, and 0, 1 and 2 at 0, 12.8 and 25.6.
+  fine = Grid { ..layout, spacing: 128 * centimeter / 10 }
+  square = Square.of(fine, [[0, 0, 0], [0, 1560, 0], [0, 0, 0]]) else panic("bad shape")
+  for (x, ground) in [(205, 0), (217, 1440), (218, 1560), (219, 1430), (229, 130)] {
+    expect square.ground_at(Point { x, y: 13 }) == ground
+    expect square.ground_at(Point { x: 13, y: x }) == ground
+  }
 }
 
 test "a void hides just the cells that touch it" {

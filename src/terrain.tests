@@ -1,6 +1,6 @@
-import ./grid { Elevation }
+import ./grid { Elevation, centimeter }
 
-const layout = Grid { spacing: 100, side: 1, columns: 9, rows: 9, highest: 500 }
+const layout = Grid { spacing: 100 * centimeter, side: 1, columns: 9, rows: 9, highest: 500 }
 const home = Key { column: 0, row: 0 }
 const inside_home = Point { x: 50, y: 50 }
 

@@ -1,7 +1,7 @@
 // Decides whether the sun reaches a spot, by following a line toward it across the terrain.
-import ./grid { Grid, Key, keys_keep_order }
+import ./grid { Grid, Key, keys_keep_order, tile_at }
 import ./ray { Distance, Ray, max_distance, stays_between }
-import ./square { Cell, Square, box_covers, is_in_same_tile }
+import ./square { Cell, Square, box_covers }
 import ./terrain { Terrain }
 
 pub type Light = lit | dark | unknown
@@ -144,8 +144,16 @@ fn look_ahead(ray: Ray, terrain: Terrain, from: Distance) -> Stretch {
   }
 
   end = ray.end_of_tile(from, terrain.grid.square_width())
-  prove every distance in from..=end { is_over(ray, terrain.grid, key, distance) }
+  prove every distance in from..=end { is_over(ray, terrain.grid, key, distance) } by {
+    prove tile_at(ray.point_at(distance).x, terrain.grid.square_width()) == key.column
+    prove tile_at(ray.point_at(distance).y, terrain.grid.square_width()) == key.row
+  }
+
   if terrain.square(key) is some(held) { return look_over_square(ray, terrain, held, from, end) }
+
+  prove every distance in from..=end { is_unseen(ray, terrain, distance) } by {
+    prove terrain.grid.key_at(ray.point_at(distance)) == key
+  }
 
   stretch = look_over_gap(ray, terrain, from, end)
   if stretch is :doubtful(_, at) and terrain.must_fetch(key) { :needs(key, at) } else { stretch }
@@ -183,7 +191,13 @@ fn look_over_square(
 
   claim describes(result, ray, terrain, from)
 
-  if held.is_complete and ray.lowest(from, end) >= held.peak { return :clear(end) }
+  if held.is_complete and ray.lowest(from, end) >= held.peak {
+    prove every distance in from..=end { not is_unseen(ray, terrain, distance) } by {
+      prove held.ground_at(ray.point_at(distance)) is not none
+    }
+
+    return :clear(end)
+  }
 
   cell_end = min(ray.end_of_tile(from, held.spacing), end)
   found = held.cell_at(ray.point_at(from))
@@ -202,7 +216,7 @@ fn look_over_cell(
 ) -> Stretch {
   proved require from <= cell_end
   proved require every distance in from..=cell_end {
-    is_in_same_tile(ray.point_at(from), ray.point_at(distance), cell.spacing)
+    cell.holds(ray.point_at(distance))
       and terrain.ground_at(ray.point_at(distance)) == cell.ground_at(ray.point_at(distance))
   }
 

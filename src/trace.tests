@@ -1,9 +1,9 @@
 import random
-import ./grid { Elevation }
+import ./grid { Elevation, centimeter }
 import ./ray { Coordinate, Direction, SpotElevation }
 
 // Four squares by four, each 1 m wide, with nine posts along each side of the map.
-const layout = Grid { spacing: 50, side: 2, columns: 4, rows: 4, highest: 100 }
+const layout = Grid { spacing: 50 * centimeter, side: 2, columns: 4, rows: 4, highest: 100 }
 
 data World {
   posts: List<Elevation?> = List.filled(81, some(Elevation(0))),

@@ -19,11 +19,11 @@ class Planner:
 
     ROWS = json.dumps([[(7 * x + 13 * y) % 5 + 0.123456789 for x in POSTS] for y in POSTS])
 
-    def __init__(self):
+    def __init__(self, spacing=10):
         self.socket = socket.create_connection(("127.0.0.1", PORT), timeout=120)
         self.lines = self.socket.makefile()
         self.fetched = []
-        self.send(type="map", spacing=10, side=SIDE, columns=10_000, rows=10_000)
+        self.send(type="map", spacing=spacing, side=SIDE, columns=10_000, rows=10_000)
         assert self.receive() == {"type": "ready"}
 
     def send(self, **message):
@@ -80,6 +80,18 @@ def fill_every_limit():
     return planner
 
 
+def ask_at_the_far_corner(spacing):
+    planner = Planner(spacing)
+    planner.send(type="sun", date=DATES[0], start="00:00", positions=[[225, 89.99]])
+    end = spacing * SIDE * 10_000
+    for x, y in [(end + 0.015, 0), (0, end + 0.015), (end - 0.015, end - 0.015)]:
+        conditions = [{"x": x, "y": y, "height": 6, "want": "lit"}]
+        planner.send(type="ask", id="q", dates=DATES[:1], conditions=conditions)
+    refusal = {"type": "refused", "id": "q", "reason": "conditions[0] is off the map"}
+    assert [planner.receive() for _ in range(3)] == [refusal, refusal, day("q", DATES[0], "00:00")]
+    assert planner.fetched == [(9999, 9999)]
+
+
 def write_without_reading():
     """Both sides have more to write than the sockets hold."""
     planner = Planner()
@@ -124,6 +136,8 @@ try:
     assert server.stdout.readline().startswith(b"listening")
     write_without_reading()
     send_the_longest_lines()
+    for spacing in [0.1, 0.1000000004, 3600 / 3937, 999.9999999994, 1000]:
+        ask_at_the_far_corner(spacing)
     busy = fill_every_limit()
     ask_together()
 finally:

@@ -1,10 +1,5 @@
 # Notes
 
-## Open questions about the spec
-- **Is a spot unknown or dark when some terrain is missing, and other terrain is known to block the sun?** It's dark here, since nothing that's missing could change that. In the same way, a minute that surely breaks one condition isn't unknown, whatever the other conditions come to.
-- **Do questions on different connections share squares?** Not here. Each planner has its own map, and one planner's terrain mustn't decide another's answers.
-- **What lies beyond the map?** It counts as missing terrain. So a low sun over the edge of a small map is unknown.
-
 ## Rules that must always hold
 1. I'm never told that a spot is sunny if terrain blocks the sun, or if missing terrain could, whatever my spacing.
 2. I'm never told that a spot is dark unless terrain that I sent blocks the sun.
@@ -18,6 +13,9 @@
 ## Other rules
 - The sun is a point. A spot is lit when the given position is in sight, even below level, as from a peak before dawn. A line that only touches the ground isn't blocked.
 - The Earth is round, with a radius of 7,320 km, which allows for light bending in air.
+- Known ground that blocks the sun makes a spot dark, whatever other terrain is missing. In the same way, a minute that surely breaks one condition isn't unknown, whatever the other conditions come to.
+- Ground beyond the map is missing, so a low sun over the edge of a small map is unknown.
+- Connections share no squares. Each planner has its own map, and one planner's terrain never decides another's answers.
 - The ground between four posts is a bilinear blend of them. A void hides the cells that touch it, and a spot on hidden or missing ground is unknown all day.
 - The map includes its west and south edges, and not the other two.
 - A minute's conditions are tried in order, and nothing is fetched for those after one that fails.

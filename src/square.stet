@@ -85,7 +85,7 @@ proof fn inside_is_no_higher(
   // The point is no higher than the box's south or north edge, and each edge is highest at an end.
   straight_north(cell, x, y0, y, y1)
   straight_east(cell, x0, x, x1, y0)
-  straight_east(cell, x0, x, x1, y1)
+  straight_east(cell, x0, x, x1, y1)  // the other edge
 }
 
 proof fn straight_east(cell: Cell, x0: Offset, x: Offset, x1: Offset, y: Offset) {

@@ -1,0 +1,257 @@
+// Sets whole questions beside the plain model in model.tests, while squares come in any order, are
+// forgotten, or never come.
+import random
+import time { Date }
+import ./grid { Key }
+import ./messages {
+  AskRequest, ClockTime, ClockWindow, ConditionRequest, DayReply, MapRequest, Reply, Request,
+  SquareRequest, SunRequest,
+}
+import ./model { Landscape }
+import ./session { Session }
+
+// All that a planner has to say on one connection.
+data Outing { land: Landscape, tables: List<SunRequest>, asks: List<AskRequest> }
+
+type Outcome = met | unmet | unknown
+
+// The outcomes that the model allows for a sampled minute. There's nearly always just one.
+data Sampled { minute: Int, outcomes: List<Outcome> }
+
+data ExpectedDay { date: Date, samples: List<Sampled> }
+
+// What the model says of a question: the days that are still to come, and the squares it may need.
+data Expected { days: List<ExpectedDay> = [], squares: List<Key> = [] }
+
+fn Outing.outcomes(
+  self,
+  ask: AskRequest,
+  sun: (F64, F64),
+  edit squares: List<Key>,
+) -> List<Outcome> {
+  var outcomes = List<Outcome>(), may_be_met = true, may_be_unknown = false
+  for spot in ask.conditions {
+    sight = @land.look(spot.x, spot.y, spot.height, sun.0, sun.1)
+    for key in sight.squares { squares.push_unique(key) }
+
+    is_granted = sight.lights.any(light => light.name == spot.want.name)
+    is_unknown = sight.lights.has(:unknown)
+    if not is_granted and not is_unknown { return [:unmet] }
+    if sight.lights.any(light => light is not :unknown and light.name != spot.want.name) {
+      outcomes.push_unique(:unmet)
+    }
+
+    may_be_met = may_be_met and is_granted
+    may_be_unknown = may_be_unknown or is_unknown
+  }
+
+  if may_be_met { outcomes.push(:met) }
+  if may_be_unknown { outcomes.push(:unknown) }
+  outcomes
+}
+
+fn Outing.expected(self, ask: AskRequest) -> Expected {
+  var expected = Expected {}
+  for sun in @tables.sorted_by(each => each.date) {
+    if not ask.dates.has(sun.date) { continue }
+    var samples = List<Sampled>()
+    for i, (azimuth, altitude) in sun.positions {
+      minute = sun.start.minute + i * sun.step
+      if minute < ask.from.minute or minute > ask.to.minute { continue }
+      outcomes = @outcomes(ask, (azimuth, altitude), edit expected.squares)
+      samples.push(Sampled { minute, outcomes })
+    }
+
+    expected.days.push(ExpectedDay { date: sun.date, samples })
+  }
+
+  expected
+}
+
+fn covers(spans: [ClockWindow], minute: Int) -> Bool {
+  spans.any(span => span.first.minute <= minute <= span.last.minute)
+}
+
+// Returns a window for each run of samples that have the wanted outcome.
+fn runs(found: [(Int, Outcome)], wanted: Outcome) -> List<ClockWindow> {
+  found.chunks_by(each => each.1).filter(run => run[0].1 == wanted).map(run => ClockWindow {
+    first: ClockTime { minute: run[0].0 },
+    last: ClockTime { minute: run[run.size - 1].0 },
+  })
+}
+
+fn ExpectedDay.check(self, reply: DayReply) {
+  expect reply.date == @date
+  var found = List<(Int, Outcome)>()
+  for sample in @samples {
+    var outcome = Outcome.unmet
+    if covers(reply.unknown, sample.minute) { outcome = :unknown }
+    if covers(reply.windows, sample.minute) { outcome = :met }
+    expect sample.outcomes.has(outcome)
+    found.push((sample.minute, outcome))
+  }
+
+  expect reply.windows == runs(found, :met)
+  expect reply.unknown == runs(found, :unknown)
+}
+
+fn answer(land: Landscape, key: Key) -> Request {
+  if land.fate(key) is :missing { return :missing(key) }
+  :square(SquareRequest {
+    column: key.column,
+    row: key.row,
+    elevations: List.filled_by(land.side + 1, y => List.filled_by(land.side + 1, x => {
+      land.post(key.column * land.side + x, key.row * land.side + y)
+    })),
+  })
+}
+
+// The planner's side of the conversation.
+type Planner {
+  running: Map<Text, Expected> = Map(),
+  owed: List<Key> = [],     // the requests that it will answer
+  ignored: List<Key> = [],  // and those that it won't
+}
+
+fn Planner.check(edit self, land: Landscape, reply: Reply) {
+  match reply {
+    :need(key) => {
+      expect not @owed.has(key) and not @ignored.has(key)
+      expect @running.any((_, expected) => expected.squares.has(key))
+      if land.fate(key) is :ignored { @ignored.push(key) } else { @owed.push(key) }
+    }
+    :day(found) => @running[found.id].days.remove(0).check(found)
+    :done(name) => expect @running.swap_remove(name.id) is some(left) and left.days.is_empty()
+    :ready | :canceled(_) | :refused(_) | :error(_) => panic("nothing here is canceled or refused")
+  }
+}
+
+fn Outing.play(self, edit rng: random.Rng) {
+  layout = MapRequest {
+    spacing: @land.spacing,
+    side: @land.side,
+    columns: @land.columns,
+    rows: @land.rows,
+    highest: @land.highest,
+  }
+
+  var conversation = Session.new(layout.grid(), [1, 2, 5, 1000][rng.below(4)])
+  for sun in @tables { expect conversation.receive(:sun(sun)) is none }
+
+  var planner = Planner {}, asked = 0, now = Clock.monotonic()
+  while asked < @asks.size or not planner.running.is_empty() {
+    if asked < @asks.size and rng.below(3) == 0 {
+      planner.running[@asks[asked].id] = @expected(@asks[asked])
+      expect conversation.receive(:ask(@asks[asked])) is none
+      asked += 1
+    }
+
+    while not planner.owed.is_empty() and rng.below(2) == 0 {
+      key = planner.owed.remove(rng.below(planner.owed.size))
+      expect conversation.receive(answer(@land, key)) is none
+    }
+
+    if planner.owed.is_empty() and not conversation.has_work() {
+      // A square that never comes has held up only the questions that may need it.
+      expect planner.running.all((_, left) => left.squares.any(key => planner.ignored.has(key)))
+      now += 60s
+    }
+
+    for reply in conversation.work(now) { planner.check(@land, reply) }
+  }
+}
+
+fn between(edit rng: random.Rng, low: F64, high: F64) -> F64 { low + (high - low) * rng.float() }
+
+// The last of these is in the next year, but in an earlier month.
+fn date_number(n: Int) -> Date {
+  (year, month, day) = [(2027, 6, 30), (2027, 7, 1), (2027, 12, 9), (2028, 2, 29)][n]
+  Date.of(year, month, day) else panic("that's a date")
+}
+
+// Each date has its own start, step and number of samples, between 05:00 and 11:00.
+fn random_tables(edit rng: random.Rng, sun: fn(edit random.Rng) -> (F64, F64)) -> List<SunRequest> {
+  var tables = List.filled_by(4, n => SunRequest {
+    date: date_number(n),
+    start: ClockTime { minute: 300 + 10 * rng.below(6) },
+    step: [1, 10, 30][rng.below(3)],
+    positions: List.filled_by(rng.below(11), _ => sun(edit rng)),
+  })
+
+  rng.shuffle(edit tables)
+  tables
+}
+
+// Its dates are in any order and may repeat, and its hours often begin or end on a sample.
+fn random_ask(edit rng: random.Rng, id: Str, conditions: [ConditionRequest]) -> AskRequest {
+  dates = List.filled_by(rng.below(6), _ => date_number(rng.below(4)))
+  ask = AskRequest { id, conditions: copy conditions, dates }
+  if rng.below(3) == 0 { return ask }
+  from = 290 + 5 * rng.below(14)
+  AskRequest {
+    ..ask,
+    from: ClockTime { minute: from },
+    to: ClockTime { minute: from + 5 * rng.below(40) },
+  }
+}
+
+// A few squares of rough ground, which is above sea level, below it, or both.
+fn Outing.among_hills(edit rng: random.Rng) -> Outing {
+  spacing = between(edit rng, 20.0, 200.0)
+  roughness = spacing * between(edit rng, 0.3, 1.0)
+  floor = [-1000.0, -430.0, -roughness / 2.0, 600.0][rng.below(4)]
+  land = Landscape {
+    seed: u64(rng.below(1 << 60)),
+    spacing,
+    side: 1 + rng.below(4),
+    columns: 4 + rng.below(6),
+    rows: 4 + rng.below(6),
+    highest: floor + roughness * between(edit rng, 1.0, 1.5),
+    floor,
+    roughness,
+    gap_rate: [0.0, 0.03, 0.1][rng.below(3)],
+    void_rate: [0.0, 0.02][rng.below(2)],
+  }
+
+  tables = random_tables(edit rng, (edit each) => {
+    (between(edit each, 0.0, 360.0), between(edit each, -5.0, 30.0))
+  })
+
+  asks = List.filled_by(3, n => {
+    conditions = List.filled_by(1 + rng.below(4), _ => ConditionRequest {
+      x: between(edit rng, 0.1, spacing * F64(land.side * land.columns) - 0.1),
+      y: between(edit rng, 0.1, spacing * F64(land.side * land.rows) - 0.1),
+      height: between(edit rng, 1.0, roughness / 4.0),
+      want: if rng.below(3) == 0 { :dark } else { :lit },
+    })
+
+    random_ask(edit rng, "q{n}", conditions)
+  })
+
+  Outing { land, tables, asks }
+}
+
+test "among hills, each question gets the model's days, and only needs its squares" (seed: u64) {
+  var rng = random.new(seed)
+  Outing.among_hills(edit rng).play(edit rng)
+}
+
+// Fails if the model has grown so vague, or the outings so dull, that any answer would pass.
+fn expect_variety(outings: [Outing]) {
+  var samples = List<Sampled>()
+  for outing in outings {
+    for ask in outing.asks {
+      for day in outing.expected(ask).days { samples.extend(day.samples) }
+    }
+  }
+
+  expect samples.count(sample => sample.outcomes.size > 1) < samples.size / 20
+  for outcome in Outcome.all {
+    expect samples.count(sample => sample.outcomes == [outcome]) > samples.size / 10
+  }
+}
+
+test "among hills, the model is sure of most minutes, and each outcome is common" {
+  var rng = random.new(1)
+  expect_variety(List.filled_by(60, _ => Outing.among_hills(edit rng)))
+}

@@ -7,7 +7,7 @@ import ./messages {
   AskRequest, ClockTime, ClockWindow, ConditionRequest, DayReply, MapRequest, Reply, Request,
   SquareRequest, SunRequest,
 }
-import ./model { Landscape }
+import ./model { Landscape, Mountain, earth_radius }
 import ./session { Session }
 
 // All that a planner has to say on one connection.
@@ -236,6 +236,59 @@ test "among hills, each question gets the model's days, and only needs its squar
   Outing.among_hills(edit rng).play(edit rng)
 }
 
+// A peak stands over a wide plain, which may be below sea level, and the sun is below level. So a
+// line falls for tens of kilometers, skims the plain or hits it, and rises again toward far hills.
+// It may begin above `highest`, and may leave the map on the way.
+fn Outing.on_a_peak(edit rng: random.Rng) -> Outing {
+  spacing = between(edit rng, 700.0, 1000.0)
+  side = 4 + rng.below(12)
+  floor = [-1000.0, -430.0, -20.0, 600.0][rng.below(4)]
+  height = between(edit rng, 500.0, 3000.0)
+  horizon = (2.0 * earth_radius * height).sqrt()
+  middle = horizon * between(edit rng, 1.5, 4.0)
+  squares = (2.0 * middle / spacing / F64(side)).ceil().to_int() else panic("it's finite")
+  land = Landscape {
+    seed: u64(rng.below(1 << 60)),
+    spacing,
+    side,
+    columns: squares,
+    rows: squares,
+    highest: floor + height + 40.0,
+    floor,
+    roughness: 40.0,
+    gap_rate: [0.0, 0.0, 0.01][rng.below(3)],
+    void_rate: [0.0, 0.001][rng.below(2)],
+    mountain: Mountain {
+      x: middle,
+      y: middle,
+      height,
+      ring_radius: horizon * between(edit rng, 1.1, 2.0),
+      ring_height: height * between(edit rng, 0.0, 1.0),
+    },
+  }
+
+  dip = (horizon / earth_radius).to_degrees()
+  tables = random_tables(edit rng, (edit each) => {
+    (between(edit each, 0.0, 360.0), -dip * between(edit each, 0.3, 1.2))
+  })
+
+  conditions = List.filled_by(1 + rng.below(2), _ => ConditionRequest {
+    x: middle + between(edit rng, -100.0, 100.0),
+    y: middle + between(edit rng, -100.0, 100.0),
+    height: between(edit rng, 50.0, 600.0),
+    want: if rng.below(3) == 0 { :dark } else { :lit },
+  })
+
+  Outing { land, tables, asks: [random_ask(edit rng, "q", conditions)] }
+}
+
+test "from a peak, a sun below level gets the model's days, and only needs its squares" (
+  seed: u64,
+) {
+  var rng = random.new(seed)
+  Outing.on_a_peak(edit rng).play(edit rng)
+}
+
 // Fails if the model has grown so vague, or the outings so dull, that any answer would pass.
 fn expect_variety(outings: [Outing]) {
   var samples = List<Sampled>()
@@ -254,4 +307,9 @@ fn expect_variety(outings: [Outing]) {
 test "among hills, the model is sure of most minutes, and each outcome is common" {
   var rng = random.new(1)
   expect_variety(List.filled_by(60, _ => Outing.among_hills(edit rng)))
+}
+
+test "from a peak, the model is sure of most minutes, and each outcome is common" {
+  var rng = random.new(1)
+  expect_variety(List.filled_by(60, _ => Outing.on_a_peak(edit rng)))
 }

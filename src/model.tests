@@ -2,6 +2,14 @@
 // meters on a true sphere, and calls none of the server's code.
 import ./grid { Key, Side, SquareCount }
 
+// A cone with a slope of one in two, inside a ring of hills. Heights are above the ground around.
+pub data Mountain { x: F64, y: F64, height: F64, ring_radius: F64, ring_height: F64 }
+
+fn Mountain.height_at(self, x: F64, y: F64) -> F64 {
+  distance = (x - @x).hypot(y - @y)
+  max(max(@height - distance / 2.0, @ring_height - (distance - @ring_radius).abs() / 2.0), 0.0)
+}
+
 // A planner's whole map. Its posts are worked out from the seed, so it can be any size.
 pub data Landscape {
   seed: u64,
@@ -11,9 +19,10 @@ pub data Landscape {
   rows: SquareCount,
   highest: F64,
   floor: F64,      // the lowest that a post can be
-  roughness: F64,  // how far above that it can be, which is at most the spacing
+  roughness: F64,  // how far above that, apart from a mountain. No slope is much steeper than 1.
   gap_rate: F64,   // the share of squares that are missing. As many again are never answered.
   void_rate: F64,  // the share of posts that are voids
+  mountain: Mountain? = none,
 }
 
 // Returns a number from 0 to 1 that depends only on its arguments.
@@ -25,7 +34,8 @@ fn noise(seed: u64, x: Int, y: Int) -> F64 {
 
 pub fn Landscape.post(self, column: Int, row: Int) -> F64? {
   if noise(~@seed, column, row) < @void_rate { return none }
-  @floor + @roughness * noise(@seed, column, row)
+  lift = @mountain.map(peak => peak.height_at(F64(column) * @spacing, F64(row) * @spacing)) else 0.0
+  @floor + @roughness * noise(@seed, column, row) + lift
 }
 
 // What the planner does when it's asked for a square.
@@ -60,7 +70,7 @@ fn Landscape.ground_at(self, x: F64, y: F64) -> F64? {
   ground
 }
 
-const earth_radius = 7_320_000.0
+pub const earth_radius = 7_320_000.0
 
 // Distances along a line are measured on the map.
 data Line { x: F64, y: F64, elevation: F64, east: F64, north: F64, altitude: F64 }

@@ -1,6 +1,6 @@
 // A straight line from a spot toward the sun, over a round Earth. Only `Direction.of` uses floats,
 // so each centimeter along a line has one exact position and elevation.
-import ./grid { Point, TileWidth, is_between, start_of_tile, tile_at }
+import ./grid { Elevation, Point, TileWidth, is_between, start_of_tile, tile_at }
 
 // This is 15% more than the real radius, which is how surveyors allow for light bending in air.
 const earth_radius = 732_000_000
@@ -38,6 +38,29 @@ fn travel(speed: Component, distance: Distance) -> Int { (Int(speed) * distance)
 
 pub fn Ray.point_at(self, distance: Distance) -> Point {
   Point { x: @x + travel(@toward.east, distance), y: @y + travel(@toward.north, distance) }
+}
+
+// The claims on light take `point_at` and `elevation_at` as given, so these two say what they are,
+// without their helpers. A position is the exact one, rounded down to a centimeter.
+pub proof fn runs_straight(ray: Ray, distance: Distance) {
+  claim 0 <= ray.toward.east * distance - (ray.point_at(distance).x - ray.x) * unit < unit
+  claim 0 <= ray.toward.north * distance - (ray.point_at(distance).y - ray.y) * unit < unit
+}
+
+// Surveyors' formula for how far a line has risen is distance * sin(altitude) + distance^2 / 2R. An
+// elevation is never above that, and is less than 2 cm below it for the first 7,320 km.
+pub proof fn rises_as_surveyors_say(ray: Ray, distance: Distance) {
+  spec scale = 2 * 732_000_000 * unit
+  spec exact = 2 * 732_000_000 * ray.toward.up * distance + unit * distance * distance
+  spec rise = ray.elevation_at(distance) - ray.elevation
+  claim rise * scale <= exact
+  claim if distance <= 732_000_000 { exact < (rise + 2) * scale }
+}
+
+// Nothing is missed by stopping at `max_distance`, where a line is rising and above any ground.
+pub proof fn ends_in_space(ray: Ray) {
+  claim every ground: Elevation { ray.elevation_at(max_distance) > ground }
+  claim ray.elevation_at(max_distance) >= ray.elevation_at(max_distance - 1)
 }
 
 // A line never turns back, so a box that holds two of its points holds all those between them.

@@ -1,5 +1,7 @@
 // A square of elevation data, and the shape of the ground between its posts.
-import ./grid { Elevation, Grid, Point, Side, Spacing, is_between, start_of_tile, tile_at }
+import ./grid {
+  Elevation, Grid, Key, Point, Position, Side, Spacing, is_between, start_of_tile, tile_at,
+}
 
 // Posts stand on whole centimeters, so a map's cells can differ in size by one.
 pub type CellLength = Int where 10 <= it <= 100_000
@@ -21,12 +23,13 @@ pub spec fn Cell.holds(self, point: Point) -> Bool {
 
 pub fn Cell.ground_at(self, point: Point) -> Int {
   proved require @holds(point)
-  claim result <= @highest_corner()
+  claim -100_000 <= result <= @highest_corner()
 
   east = point.x - @origin.x
   north = point.y - @origin.y
   proof inside_is_no_higher(self, 0, east, @width, 0, north, @depth)
-  proof quotient_at_most(@blend(east, north), @highest_corner(), @width * @depth)
+  proof blend_is_no_lower(self, east, north)
+  proof quotient_between(-100_000, @blend(east, north), @highest_corner(), @width * @depth)
   @blend(east, north).floor_div(@width * @depth)
 }
 
@@ -116,15 +119,31 @@ proof fn quotient_keeps_order(a: Int, b: Int, divisor: Int) {
   claim if a <= b { a.floor_div(divisor) <= b.floor_div(divisor) }
 }
 
-proof fn quotient_at_most(n: Int, limit: Int, divisor: Int) {
-  require divisor > 0, n <= limit * divisor
-  claim n.floor_div(divisor) <= limit
+proof fn quotient_between(low: Int, n: Int, high: Int, divisor: Int) {
+  require divisor > 0, low * divisor <= n <= high * divisor
+  claim low <= n.floor_div(divisor) <= high
+}
+
+proof fn blend_is_no_lower(cell: Cell, east: Offset, north: Offset) {
+  require east <= cell.width, north <= cell.depth
+  claim cell.blend(east, north) >= -100_000 * (cell.width * cell.depth)
+
+  south_edge = cell.southwest * (cell.width - east) + cell.southeast * east
+  north_edge = cell.northwest * (cell.width - east) + cell.northeast * east
+  mix_is_no_lower(-100_000, cell.southwest, cell.southeast, east, cell.width)
+  mix_is_no_lower(-100_000, cell.northwest, cell.northeast, east, cell.width)  // the other edge
+  mix_is_no_lower(-100_000 * cell.width, south_edge, north_edge, north, cell.depth)
+}
+
+proof fn mix_is_no_lower(low: Int, a: Int, b: Int, part: Int, whole: Int) {
+  require a >= low, b >= low, 0 <= part <= whole
+  claim a * (whole - part) + b * part >= low * whole
 }
 
 // A square has a post at each corner of each of its cells, so it repeats its neighbors' edges.
 pub type Square {
   pub readonly spacing: Spacing,
-  side: Side,
+  pub readonly side: Side,
   posts: List<Elevation?>,  // row by row from the southwest, with none for a void
   pub readonly peak: Elevation,
   pub readonly is_complete: Bool,
@@ -137,16 +156,39 @@ pub type Square {
     every post in @posts { post is not none }
   }
 
+pub spec fn Square.fits(self, grid: Grid) -> Bool {
+  @spacing == grid.spacing and @side == grid.side
+}
+
+// Posts are counted from the square's southwest corner.
+pub spec fn Square.post(self, column: Int, row: Int) -> Elevation? {
+  try @posts.get(row * (@side + 1) + column)
+}
+
 // Returns none unless the rows have the grid's shape.
 pub fn Square.of(grid: Grid, rows: [List<Elevation?>]) -> Square? {
+  claim (result is not none)
+    == (rows.size == grid.side + 1 and every row in rows { row.size == grid.side + 1 })
+  claim if result is some(square) {
+    square.fits(grid) and every north, row in rows {
+      every east, post in row { square.post(east, north) == post }
+    }
+  }
+
   if rows.size != grid.side + 1 or rows.any(row => row.size != rows.size) { return none }
 
   var posts = List<Elevation?>(), peak: Elevation = -100_000, is_complete = true
   posts.reserve(rows.size * rows.size)
   for rows_done, row in rows {
     invariant posts.size == rows_done * rows.size
+    invariant every north in 0..rows_done {
+      every east, post in rows[north] { posts.get(north * rows.size + east) == some(post) }
+    }
 
-    for post in row {
+    spec earlier = posts
+    for done, post in row {
+      invariant posts == earlier + row[..done]
+
       posts.push(post)
       if post is some(elevation) { peak = max(peak, elevation) } else { is_complete = false }
     }
@@ -176,8 +218,73 @@ pub inline fn Square.cell_at(self, point: Point) -> Cell? {
 }
 
 pub fn Square.ground_at(self, point: Point) -> Int? {
-  claim if result is some(ground) { ground <= @peak }
+  claim if result is some(ground) { -100_000 <= ground <= @peak }
   claim if @is_complete { result is not none }
 
   (try @cell_at(point)).ground_at(point)
+}
+
+// The claims on light take `ground_at` as given, so the next two say what it is, without its
+// helpers. First, the ground at a point comes from the four posts that stand around it. They're
+// those of the cell in this column and row of the square, which is at `key` on the map.
+pub proof fn ground_is_from_the_posts_around(
+  grid: Grid,
+  square: Square,
+  key: Key,
+  column: Int,
+  row: Int,
+  point: Point,
+) {
+  spec west = start_of_tile(key.column * grid.side + column, grid.spacing)
+  spec east = start_of_tile(key.column * grid.side + column + 1, grid.spacing)
+  spec south = start_of_tile(key.row * grid.side + row, grid.spacing)
+  spec north = start_of_tile(key.row * grid.side + row + 1, grid.spacing)
+
+  require square.fits(grid), grid.has(key), 0 <= column < grid.side, 0 <= row < grid.side
+  require west <= point.x < east, south <= point.y < north
+
+  claim if square.cell_at(point) is some(cell) {
+    square.ground_at(point) == cell.ground_at(point)
+      and (cell.origin.x, cell.origin.x + cell.width) == (west, east)
+      and (cell.origin.y, cell.origin.y + cell.depth) == (south, north)
+      and square.post(column, row) == cell.southwest
+      and square.post(column + 1, row) == cell.southeast
+      and square.post(column, row + 1) == cell.northwest
+      and square.post(column + 1, row + 1) == cell.northeast
+  } else {
+    square.ground_at(point) is none
+      and (square.post(column, row) is none
+        or square.post(column + 1, row) is none
+        or square.post(column, row + 1) is none
+        or square.post(column + 1, row + 1) is none)
+  }
+
+  finds_its_tile(point.x, grid.spacing, grid.side, key.column, column)
+  finds_its_tile(point.y, grid.spacing, grid.side, key.row, row)  // The same goes for rows.
+}
+
+// Second, each post counts in proportion to the area that's opposite it, and the ground is rounded
+// down to a centimeter, below sea level too.
+pub proof fn ground_blends_its_posts(cell: Cell, point: Point) {
+  spec west = point.x - cell.origin.x
+  spec east = cell.origin.x + cell.width - point.x
+  spec south = point.y - cell.origin.y
+  spec north = cell.origin.y + cell.depth - point.y
+  spec total = cell.southwest * east * north
+    + cell.southeast * west * north
+    + cell.northwest * east * south
+    + cell.northeast * west * south
+
+  require cell.holds(point)
+
+  claim cell.ground_at(point) == total.floor_div(cell.width * cell.depth)
+}
+
+proof fn finds_its_tile(position: Position, spacing: Spacing, side: Side, square: Int, cell: Int) {
+  require 0 <= square < 10_000, 0 <= cell < side
+  require start_of_tile(square * side + cell, spacing)
+    <= position
+    < start_of_tile(square * side + cell + 1, spacing)
+  claim tile_at(position, spacing) == square * side + cell
+  claim tile_at(position, spacing).floor_mod(side) == cell
 }

@@ -1,9 +1,10 @@
 // Searches one day for the minutes that meet a question's conditions.
 import ./grid { Key, Point }
+import ./light { Light }
 import ./ray { Coordinate, Direction, Ray, SpotElevation }
 import ./sun { SunTable }
 import ./terrain { Terrain }
-import ./trace { Light, Trace }
+import ./trace { Trace }
 import ./windows { Mark, Verdict, Window, Wish, are_apart, find_runs, holds, judge }
 
 // Lines are rounded to centimeters, so one that began right on the ground could dip into it.

@@ -1,4 +1,5 @@
 // What one planner has said about its ground, and which squares it still owes.
+import ./atlas { Atlas }
 import ./grid { Grid, Key, Point }
 import ./square { Square }
 
@@ -19,15 +20,33 @@ pub type Terrain {
   answers: Map<Key, Square?> = Map(),        // none for a square that the planner doesn't have
   awaited: Map<Key, MonotonicTime> = Map(),  // each request's deadline
   overdue: Set<Key> = Set(),                 // These count as missing, but they're still owed.
+
+  // Only proofs remember these.
+  heard: ProofOnly<List<(Key, Square?)>> = proof_only([]),  // every answer, even a forgotten one
+  has_been_late: ProofOnly<Bool> = proof_only(false),
 }
+  claim every key, answer in @answers { @heard.has((key, answer)) }
+  claim @overdue.is_empty() or @has_been_late
   claim every _, answer in @answers {
-    if answer is some(held) { held.peak <= @grid.highest and held.spacing == @grid.spacing }
+    if answer is some(held) { held.peak <= @grid.highest and held.fits(@grid) }
   }
 
-pub fn Terrain.new(grid: Grid, capacity: Capacity) -> Terrain { Terrain { grid, capacity } }
+// All that the planner has done so far is what it would do if this were its atlas.
+pub spec fn Terrain.agrees_with(self, atlas: Atlas) -> Bool {
+  opaque
+  atlas.grid == @grid
+    and not (atlas.is_prompt and @has_been_late)
+    and every entry in @heard { atlas.squares.get(entry.0) == entry.1 }
+}
+
+pub fn Terrain.new(grid: Grid, capacity: Capacity) -> Terrain {
+  claim every atlas: Atlas { result.agrees_with(atlas) == (atlas.grid == grid) }
+
+  Terrain { grid, capacity }
+}
 
 pub fn Terrain.square(self, key: Key) -> read Square? {
-  claim if result is some(held) { held.peak <= @grid.highest and held.spacing == @grid.spacing }
+  claim if result is some(held) { held.peak <= @grid.highest and held.fits(@grid) }
 
   if @grid.has(key) and @answers.get(key) is some(some(held)) { held } else { none }
 }
@@ -42,6 +61,16 @@ pub fn Terrain.must_fetch(self, key: Key) -> Bool {
   @grid.has(key) and not @answers.has(key) and not @overdue.has(key)
 }
 
+// Known ground is the planner's. Other ground is yet to be fetched, is late, or isn't in its atlas.
+pub proof fn ground_is_the_planners(terrain: Terrain, atlas: Atlas, point: Point) {
+  require terrain.agrees_with(atlas)
+  claim atlas.grid == terrain.grid
+  claim if terrain.ground_at(point) is some(ground) { atlas.ground_at(point) == ground }
+  claim if atlas.is_prompt and not terrain.must_fetch(terrain.grid.key_at(point)) {
+    terrain.ground_at(point) == atlas.ground_at(point)
+  }
+}
+
 pub fn Terrain.is_awaited(self, key: Key) -> Bool { @awaited.has(key) }
 
 pub fn Terrain.is_owed(self, key: Key) -> Bool { @awaited.has(key) or @overdue.has(key) }
@@ -50,6 +79,7 @@ pub fn Terrain.owed_count(self) -> Int { @awaited.size + @overdue.size }
 
 // Returns true if the caller should send a request, and false if it shares an earlier one.
 pub fn Terrain.request(edit self, key: Key, deadline: MonotonicTime) -> Bool {
+  claim every atlas: Atlas { @agrees_with(atlas) == (old self).agrees_with(atlas) }
   claim result == not (old self).is_owed(key)
   claim every other: Key {
     @is_owed(other) == (other == key or (old self).is_owed(other))
@@ -62,10 +92,19 @@ pub fn Terrain.request(edit self, key: Key, deadline: MonotonicTime) -> Bool {
 
 pub fn Terrain.next_deadline(self) -> MonotonicTime? { @awaited.values().min() }
 
+pub spec fn Terrain.is_late_at(self, now: MonotonicTime) -> Bool {
+  any _, deadline in @awaited { deadline <= now }
+}
+
 // Stops waiting for the squares that are late. They aren't requested again, and may still arrive.
 pub fn Terrain.expire(edit self, now: MonotonicTime) {
   claim every key: Key { @is_owed(key) == (old self).is_owed(key) }
+  claim every atlas: Atlas {
+    @agrees_with(atlas)
+      == ((old self).agrees_with(atlas) and not (atlas.is_prompt and (old self).is_late_at(now)))
+  }
 
+  @has_been_late = proof_only(@has_been_late or @is_late_at(now))
   for key in @awaited.filter_map((key, deadline) => if deadline <= now { key } else { none }) {
     if @awaited.swap_remove(key) is not none { @overdue.add(key) }
   }
@@ -75,7 +114,13 @@ pub type BadAnswer = not_requested | too_high
 
 // Takes the planner's answer to a request, which is none if it doesn't have that square.
 pub fn Terrain.answer(edit self, key: Key, take answer: Square?) fails BadAnswer {
-  require if answer is some(held) { held.spacing == @grid.spacing }
+  require if answer is some(held) { held.spacing == @grid.spacing and held.side == @grid.side }
+  claim if succeeds {
+    every atlas: Atlas {
+      @agrees_with(atlas) == ((old self).agrees_with(atlas) and atlas.squares.get(key) == answer)
+    }
+  }
+
   claim if succeeds {
     every other: Key {
       @is_owed(other) == (other != key and (old self).is_owed(other))
@@ -95,6 +140,7 @@ pub fn Terrain.answer(edit self, key: Key, take answer: Square?) fails BadAnswer
     @answers.swap_remove(oldest)
   }
 
+  @heard = proof_only(@heard + [(key, answer)])
   @arrivals.push_back(key)
   @answers[key] = answer
 }

@@ -1,10 +1,10 @@
 // Decides whether the sun reaches a spot, by following a line toward it across the terrain.
+import ./atlas { Atlas }
 import ./grid { Grid, Key, keys_keep_order, tile_at }
+import ./light { Light, crosses_gap, hits_ground, is_right }
 import ./ray { Distance, Ray, max_distance, stays_between }
 import ./square { Cell, Square, box_covers }
-import ./terrain { Terrain }
-
-pub type Light = lit | dark | unknown
+import ./terrain { Terrain, ground_is_the_planners }
 
 // The ground is known to be above the line at this distance.
 pub spec fn is_blocked(ray: Ray, terrain: Terrain, distance: Distance) -> Bool {
@@ -40,8 +40,23 @@ pub type Trace {
   pub readonly has_doubt: Bool = false,
 }
 
+// What the trace remembers of the ground behind it is true of the planner's data.
+pub spec fn Trace.is_true_to(self, atlas: Atlas) -> Bool {
+  opaque
+  if not @has_doubt {
+    return every distance in 0..@next {
+      not hits_ground(@ray, atlas, distance) and not crosses_gap(@ray, atlas, distance)
+    }
+  }
+
+  not atlas.is_prompt
+    or (every distance in 0..@next { not hits_ground(@ray, atlas, distance) }
+      and any distance in 0..@next { crosses_gap(@ray, atlas, distance) })
+}
+
 pub fn Trace.new(ray: Ray) -> Trace {
   claim result.ray == ray and result.next == 0 and not result.has_doubt
+  claim every atlas: Atlas { result.is_true_to(atlas) }
 
   Trace { ray }
 }
@@ -54,6 +69,15 @@ pub fn Trace.advance(edit self, terrain: Terrain, edit steps_left: Size) -> Prog
   require starts_on_map(@ray, terrain.grid)
   claim @ray == old @ray and @next >= old @next
 
+  // However many turns a line takes, and whatever arrives or is forgotten between them, it ends
+  // with the light that all of the planner's data gives.
+  claim every atlas: Atlas {
+    if terrain.agrees_with(atlas) and (old self).is_true_to(atlas) {
+      @is_true_to(atlas) and if result is :ended(light) { is_right(light, @ray, atlas) }
+    }
+  }
+
+  // The rest are about this turn, and the ground that's known now.
   // Sunny means that the whole line is above known ground, or above any ground that there could be.
   claim if result is :ended(:lit) {
     not old @has_doubt and every distance in (old @next)..=max_distance {
@@ -83,8 +107,21 @@ pub fn Trace.advance(edit self, terrain: Terrain, edit steps_left: Size) -> Prog
       or any distance in (old @next)..@next { is_in_doubt(@ray, terrain, distance) })
 
   while steps_left > 0 {
+    invariant every atlas: Atlas {
+      if terrain.agrees_with(atlas) and (old self).is_true_to(atlas) { @is_true_to(atlas) }
+    }
+
     steps_left -= 1
-    (end, has_doubt) = match look_ahead(@ray, terrain, @next) {
+    stretch = look_ahead(@ray, terrain, @next)
+    prove every atlas: Atlas {
+      if terrain.agrees_with(atlas) and @is_true_to(atlas) {
+        leads_to_the_truth(stretch, self, atlas)
+      }
+    } by {
+      stretch_is_true(stretch, self, terrain, atlas)
+    }
+
+    (end, has_doubt) = match stretch {
       :clear(end) => (end, @has_doubt)
       :doubtful(end, _) => (end, true)
       :blocked(_) => return :ended(:dark)
@@ -125,10 +162,82 @@ spec fn describes(stretch: Stretch, ray: Ray, terrain: Terrain, from: Distance) 
   }
 }
 
+// A line only passes over unknown ground if there's nothing more to ask the planner about it.
+spec fn skips_no_request(stretch: Stretch, ray: Ray, terrain: Terrain, from: Distance) -> Bool {
+  if stretch is :doubtful(end, _) {
+    every distance in from..=end { not is_pending(ray, terrain, distance) }
+  }
+}
+
+// After this stretch, the trace has the right answer or is still true to the atlas.
+spec fn leads_to_the_truth(stretch: Stretch, before: Trace, atlas: Atlas) -> Bool {
+  (end, has_doubt) = match stretch {
+    :clear(end) => (end, before.has_doubt)
+    :doubtful(end, _) => (end, true)
+    :blocked(_) => return is_right(:dark, before.ray, atlas)
+    :needs(_, _) => return true
+  }
+
+  if end == max_distance {
+    return is_right(if has_doubt { :unknown } else { :lit }, before.ray, atlas)
+  }
+
+  Trace { ray: before.ray, next: end + 1, has_doubt }.is_true_to(atlas)
+}
+
+proof fn stretch_is_true(stretch: Stretch, before: Trace, terrain: Terrain, atlas: Atlas) {
+  require describes(stretch, before.ray, terrain, before.next),
+    skips_no_request(stretch, before.ray, terrain, before.next)
+  require terrain.agrees_with(atlas), before.is_true_to(atlas)
+  claim leads_to_the_truth(stretch, before, atlas)
+
+  ray = before.ray
+  match stretch {
+    :clear(end) => {
+      prove every distance in before.next..=end {
+        not hits_ground(ray, atlas, distance) and not crosses_gap(ray, atlas, distance)
+      } by {
+        sees_truly(ray, terrain, atlas, distance)
+      }
+    }
+    :doubtful(end, at) => {
+      sees_truly(ray, terrain, atlas, at)
+      prove every distance in before.next..=end {
+        if atlas.is_prompt { not hits_ground(ray, atlas, distance) }
+      } by {
+        sees_truly(ray, terrain, atlas, distance)
+      }
+    }
+    :blocked(at) => sees_truly(ray, terrain, atlas, at)
+    :needs(_, _) => {}
+  }
+}
+
+// The line is over a square that the planner has yet to send.
+spec fn is_pending(ray: Ray, terrain: Terrain, distance: Distance) -> Bool {
+  opaque
+  terrain.must_fetch(terrain.grid.key_at(ray.point_at(distance)))
+}
+
+proof fn sees_truly(ray: Ray, terrain: Terrain, atlas: Atlas, distance: Distance) {
+  require terrain.agrees_with(atlas)
+  claim if is_blocked(ray, terrain, distance) { hits_ground(ray, atlas, distance) }
+  claim if not is_blocked(ray, terrain, distance) and not is_in_doubt(ray, terrain, distance) {
+    not hits_ground(ray, atlas, distance) and not crosses_gap(ray, atlas, distance)
+  }
+
+  claim if atlas.is_prompt and not is_pending(ray, terrain, distance) {
+    hits_ground(ray, atlas, distance) == is_blocked(ray, terrain, distance)
+      and crosses_gap(ray, atlas, distance) == is_in_doubt(ray, terrain, distance)
+  }
+
+  ground_is_the_planners(terrain, atlas, ray.point_at(distance))
+}
+
 // Settles as long a stretch as it can: all the rest of the line, a square, a cell or part of one.
 fn look_ahead(ray: Ray, terrain: Terrain, from: Distance) -> Stretch {
   proved require starts_on_map(ray, terrain.grid)
-  claim describes(result, ray, terrain, from)
+  claim describes(result, ray, terrain, from), skips_no_request(result, ray, terrain, from)
 
   if ray.lowest(from, max_distance) >= terrain.grid.highest { return :clear(max_distance) }
 
@@ -147,6 +256,12 @@ fn look_ahead(ray: Ray, terrain: Terrain, from: Distance) -> Stretch {
   prove every distance in from..=end { is_over(ray, terrain.grid, key, distance) } by {
     prove tile_at(ray.point_at(distance).x, terrain.grid.square_width()) == key.column
     prove tile_at(ray.point_at(distance).y, terrain.grid.square_width()) == key.row
+  }
+
+  prove every distance in from..=end {
+    is_pending(ray, terrain, distance) == terrain.must_fetch(key)
+  } by {
+    prove is_over(ray, terrain.grid, key, distance)
   }
 
   if terrain.square(key) is some(held) { return look_over_square(ray, terrain, held, from, end) }
@@ -171,7 +286,7 @@ fn look_over_gap(ray: Ray, terrain: Terrain, from: Distance, end: Distance) -> S
   proved require from <= end
   proved require every distance in from..=end { is_unseen(ray, terrain, distance) }
   claim describes(result, ray, terrain, from)
-  claim result is :clear(_) or (result is :doubtful(_, at) and from <= at <= end)
+  claim result is :clear(_) or (result is :doubtful(last, at) and last == end and from <= at <= end)
 
   at = ray.low_point(from, end)
   if ray.elevation_at(at) >= terrain.grid.highest { :clear(end) } else { :doubtful(end, at) }
@@ -190,6 +305,7 @@ fn look_over_square(
   }
 
   claim describes(result, ray, terrain, from)
+  claim if result is :doubtful(last, _) { last <= end }
 
   if held.is_complete and ray.lowest(from, end) >= held.peak {
     prove every distance in from..=end { not is_unseen(ray, terrain, distance) } by {
@@ -220,7 +336,7 @@ fn look_over_cell(
       and terrain.ground_at(ray.point_at(distance)) == cell.ground_at(ray.point_at(distance))
   }
 
-  claim describes(result, ray, terrain, from)
+  claim describes(result, ray, terrain, from), result is not :doubtful(_, _)
 
   if ray.lowest(from, cell_end) >= cell.highest_corner() { return :clear(cell_end) }
 

@@ -1,5 +1,5 @@
 // Turns the light at each spot into a verdict on a minute, and a day's verdicts into windows.
-import ./trace { Light }
+import ./light { Light }
 
 // Counted from midnight, on whatever clock the planner uses.
 pub type Minute = Int where 0 <= it < 24 * 60

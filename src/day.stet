@@ -1,11 +1,12 @@
 // Searches one day for the minutes that meet a question's conditions.
+import ./atlas { Atlas }
 import ./grid { Key, Point }
-import ./light { Light }
+import ./light { Light, light_along }
 import ./ray { Coordinate, Direction, Ray, SpotElevation }
-import ./sun { SunTable }
-import ./terrain { Terrain }
+import ./sun { Sample, SunTable }
+import ./terrain { Terrain, ground_is_the_planners }
 import ./trace { Trace }
-import ./windows { Mark, Verdict, Window, Wish, are_apart, find_runs, holds, judge }
+import ./windows { Mark, Verdict, Window, Wish, are_apart, denies, find_runs, grants, holds, judge }
 
 // Lines are rounded to centimeters, so one that began right on the ground could dip into it.
 pub type Height = Int where 10 <= it <= 100_000
@@ -19,18 +20,115 @@ pub data Condition { spot: Spot, wish: Wish }
 // The windows that meet the conditions, and those that might if no terrain were missing.
 pub data Findings { windows: List<Window>, unknown: List<Window> }
 
+// Returns none if the data has no ground under the spot.
+pub spec fn line_from(spot: Spot, toward: Direction, atlas: Atlas) -> Ray? {
+  ground = try atlas.ground_at(Point { x: spot.x, y: spot.y })
+  Ray { x: spot.x, y: spot.y, elevation: SpotElevation(ground + spot.height), toward }
+}
+
+pub spec fn light_at(spot: Spot, toward: Direction, atlas: Atlas) -> Light {
+  opaque
+  if line_from(spot, toward, atlas) is some(line) { light_along(line, atlas) } else { :unknown }
+}
+
+// What all of the planner's data says of a minute when the sun is in this direction.
+pub spec fn true_verdict(conditions: [Condition], toward: Direction, atlas: Atlas) -> Verdict {
+  opaque
+  if any each in conditions { denies(light_at(each.spot, toward, atlas), each.wish) } {
+    return :unmet
+  }
+
+  if every each in conditions { grants(light_at(each.spot, toward, atlas), each.wish) } {
+    :met
+  } else {
+    :unknown
+  }
+}
+
+spec fn is_right_light(light: Light, spot: Spot, toward: Direction, atlas: Atlas) -> Bool {
+  light == light_at(spot, toward, atlas) or (light is :unknown and not atlas.is_prompt)
+}
+
+spec fn is_right_verdict(
+  verdict: Verdict,
+  conditions: [Condition],
+  toward: Direction,
+  atlas: Atlas,
+) -> Bool {
+  verdict == true_verdict(conditions, toward, atlas)
+    or (verdict is :unknown and not atlas.is_prompt)
+}
+
+// What the planner is told of a minute.
+pub spec fn Findings.verdict_on(self, minute: Int) -> Verdict {
+  if any window in @windows { holds(window, minute) } { return :met }
+  if any window in @unknown { holds(window, minute) } { :unknown } else { :unmet }
+}
+
+// Each sampled minute has its true verdict, except that a late square may leave it unknown.
+pub spec fn Findings.are_right(
+  self,
+  conditions: [Condition],
+  samples: [Sample],
+  atlas: Atlas,
+) -> Bool {
+  opaque
+  every sample in samples {
+    is_right_verdict(@verdict_on(sample.minute), conditions, sample.toward, atlas)
+  }
+}
+
+// No window reaches before the first of these samples, or after the last.
+pub spec fn Findings.end_on(self, samples: [Sample]) -> Bool {
+  opaque
+  every window in @windows + @unknown {
+    samples.any(sample => sample.minute == window.first)
+      and samples.any(sample => sample.minute == window.last)
+  }
+}
+
 pub type DaySearch {
-  conditions: List<Condition>,
+  pub readonly conditions: List<Condition>,
   wishes: List<Wish>,
-  positions: SunTable,
+  pub readonly positions: SunTable,
   verdicts: List<Verdict> = [],  // for the samples that are done
   lights: List<Light> = [],      // for the spots that are done, at the next sample
   tracing: Trace? = none,        // for the next spot
 }
   claim @verdicts.size <= @positions.samples.size
+  claim @lights.size <= @wishes.size == @conditions.size
+  claim every i, condition in @conditions { @wishes[i] == condition.wish }
+  // A line is only followed while the minute's verdict depends on it.
+  claim @tracing is none
+    or (@lights.size < @conditions.size
+      and every i, light in @lights { not denies(light, @wishes[i]) })
+
+// Each verdict and light so far is right, and so is the line that's being followed.
+pub spec fn DaySearch.is_true_to(self, atlas: Atlas) -> Bool {
+  opaque
+  samples = @positions.samples
+  every i, verdict in @verdicts {
+    is_right_verdict(verdict, @conditions, samples[i].toward, atlas)
+  }
+    and if samples.get(@verdicts.size) is some(sample) {
+      every i, light in @lights {
+        is_right_light(light, @conditions[i].spot, sample.toward, atlas)
+      }
+        and if @tracing is some(begun) {
+          is_true_line(begun, @conditions[@lights.size].spot, sample.toward, atlas)
+        }
+    }
+}
+
+spec fn is_true_line(begun: Trace, spot: Spot, toward: Direction, atlas: Atlas) -> Bool {
+  line_from(spot, toward, atlas) == begun.ray and begun.is_true_to(atlas)
+}
 
 // The spots have to be on the map.
 pub fn DaySearch.new(conditions: [Condition], take positions: SunTable) -> DaySearch {
+  claim result.conditions == conditions and result.positions == positions
+  claim every atlas: Atlas { result.is_true_to(atlas) }
+
   DaySearch { conditions: copy conditions, wishes: conditions.map(each => each.wish), positions }
 }
 
@@ -39,11 +137,33 @@ pub type Progress = ended(Findings) | needs(Key) | paused
 // A minute's conditions are tried in order, and no terrain is fetched for those after one that
 // fails.
 pub fn DaySearch.advance(edit self, terrain: Terrain, edit steps_left: Size) -> Progress {
-  claim if result is :ended(findings) { never_overlap(findings) }
+  claim @conditions == old @conditions and @positions == old @positions
+  claim if result is :ended(findings) {
+    never_overlap(findings) and findings.end_on(@positions.samples)
+  }
+
   claim if result is :needs(key) { terrain.must_fetch(key) }
+  claim every atlas: Atlas {
+    if terrain.agrees_with(atlas) and (old self).is_true_to(atlas) {
+      @is_true_to(atlas)
+        and if result is :ended(findings) {
+          findings.are_right(@conditions, @positions.samples, atlas)
+        }
+    }
+  }
 
   while @positions.samples.get(@verdicts.size) is some(sample) {
+    invariant every atlas: Atlas {
+      if terrain.agrees_with(atlas) and (old self).is_true_to(atlas) { @is_true_to(atlas) }
+    }
+
     if judge(@wishes, @lights) is some(verdict) {
+      prove every atlas: Atlas {
+        if @is_true_to(atlas) { is_right_verdict(verdict, @conditions, sample.toward, atlas) }
+      } by {
+        judges_truly(self, sample.toward, verdict, atlas)
+      }
+
       @verdicts.push(verdict)
       @lights.clear()
       continue
@@ -63,6 +183,15 @@ pub fn DaySearch.advance(edit self, terrain: Terrain, edit steps_left: Size) -> 
   :ended(findings_of(@positions, @verdicts))
 }
 
+proof fn judges_truly(search: DaySearch, toward: Direction, verdict: Verdict, atlas: Atlas) {
+  require judge(search.wishes, search.lights) == verdict
+  require every i, light in search.lights {
+    is_right_light(light, search.conditions[i].spot, toward, atlas)
+  }
+
+  claim is_right_verdict(verdict, search.conditions, toward, atlas)
+}
+
 // Starts the line from a spot, or goes on with it.
 fn follow_line(
   edit tracing: Trace?,
@@ -72,6 +201,13 @@ fn follow_line(
   edit steps_left: Size,
 ) -> trace.Progress {
   claim if result is :needs(key) { terrain.must_fetch(key) }
+  claim every atlas: Atlas {
+    if terrain.agrees_with(atlas)
+        and if old tracing is some(begun) { is_true_line(begun, spot, toward, atlas) } {
+      if tracing is some(begun) { is_true_line(begun, spot, toward, atlas) }
+        and if result is :ended(light) { is_right_light(light, spot, toward, atlas) }
+    }
+  }
 
   if edit tracing is some(begun) { return begun.advance(terrain, edit steps_left) }
   if steps_left == 0 { return :paused }
@@ -79,6 +215,15 @@ fn follow_line(
 
   home = terrain.grid.key_at(spot.point())
   if terrain.must_fetch(home) { return :needs(home) }
+  prove every atlas: Atlas {
+    if terrain.agrees_with(atlas)
+        and (atlas.is_prompt or terrain.ground_at(spot.point()) is not none) {
+      terrain.ground_at(spot.point()) == atlas.ground_at(spot.point())
+    }
+  } by {
+    ground_is_the_planners(terrain, atlas, spot.point())
+  }
+
   ground = terrain.ground_at(spot.point()) else return :ended(:unknown)
   var begun =
     Trace.new(Ray { x: spot.x, y: spot.y, elevation: SpotElevation(ground + spot.height), toward })
@@ -96,7 +241,7 @@ pub spec fn never_overlap(findings: Findings) -> Bool {
 
 fn findings_of(positions: SunTable, verdicts: [Verdict]) -> Findings {
   proved require verdicts.size == positions.samples.size
-  claim never_overlap(result)
+  claim never_overlap(result), result.end_on(positions.samples)
   claim every i, sample in positions.samples {
     (verdicts[i] is :met) == any window in result.windows { holds(window, sample.minute) }
   }

@@ -1,24 +1,79 @@
 // A question that's being answered, a day at a time.
 import time { Date }
+import ./atlas { Atlas }
 import ./day { Condition, DaySearch, Findings, never_overlap }
 import ./grid { Key }
-import ./sun { Almanac }
+import ./sun { Almanac, Sample }
 import ./terrain { Terrain }
 import ./windows { Minute }
 
 // Only the minutes from `from` to `to` of each date are searched.
 pub data Query { conditions: List<Condition>, dates: List<Date>, from: Minute, to: Minute }
 
+// The sun's positions that the query asks about on this date.
+pub spec fn Query.samples_on(self, date: Date, almanac: Almanac) -> [Sample] {
+  positions = almanac.table_for(date) else return []
+  positions.samples.filter(sample => @from <= sample.minute <= @to)
+}
+
+// The two differ at most in the order of their dates, and in how often each is listed.
+pub spec fn Query.means(self, other: Query) -> Bool {
+  (@conditions, @from, @to) == (other.conditions, other.from, other.to)
+    and every date in @dates { other.dates.has(date) }
+    and every date in other.dates { @dates.has(date) }
+}
+
 pub type Question {
-  query: Query,  // Its dates are in order, and none is repeated.
-  days_done: Size = 0,
+  pub readonly query: Query,
+  pub readonly days_done: Size = 0,
   search: DaySearch? = none,
+}
+  // Dates are answered in order, and none twice.
+  claim every j in 0..@query.dates.size {
+    every i in 0..j { @query.dates[i] < @query.dates[j] }
+  }
+  claim @days_done <= @query.dates.size
+  claim if @search is some(begun) {
+    @days_done < @query.dates.size and begun.conditions == @query.conditions
+  }
+
+// Each date has a sun table, and the day that's being searched has its own date's and hours'.
+pub spec fn Question.follows(self, almanac: Almanac) -> Bool {
+  opaque
+  every date in @query.dates { almanac.table_for(date) is not none }
+    and if @search is some(begun) {
+      begun.positions.samples == @query.samples_on(@query.dates[@days_done], almanac)
+    }
+}
+
+pub proof fn still_follows(asked: Question, earlier: Almanac, later: Almanac) {
+  require asked.follows(earlier), later.keeps(earlier)
+  claim asked.follows(later)
+}
+
+pub spec fn Question.is_true_to(self, atlas: Atlas) -> Bool {
+  opaque
+  if @search is some(begun) { begun.is_true_to(atlas) }
 }
 
 pub type Refusal = off_the_map(condition: Int) | no_sun_table(Date) | ends_before_it_starts
 
 pub fn Question.new(take query: Query, terrain: Terrain, almanac: Almanac) -> Question
     fails Refusal {
+  claim succeeds
+    == (every each in (old query).conditions {
+      terrain.grid.has(terrain.grid.key_at(each.spot.point()))
+    }
+      and every date in (old query).dates { almanac.table_for(date) is not none }
+      and (old query).from <= (old query).to)
+  claim if succeeds {
+    result.query.means(old query) and result.days_done == 0 and result.follows(almanac)
+  }
+
+  claim if succeeds {
+    every atlas: Atlas { result.is_true_to(atlas) }
+  }
+
   for index, condition in query.conditions {
     if not terrain.grid.has(terrain.grid.key_at(condition.spot.point())) {
       fail :off_the_map(index)
@@ -41,7 +96,27 @@ pub type Progress = day(Date, Findings) | needs(Key) | paused | done
 
 // Works until a day is finished, a square is needed, or the steps are used up.
 pub fn Question.advance(edit self, terrain: Terrain, almanac: Almanac, steps: Size) -> Progress {
-  claim if result is :day(_, findings) { never_overlap(findings) }
+  proved require @follows(almanac)
+  claim @follows(almanac) and @query == old @query
+
+  // Each date gets one answer, and a question is only done when they all have.
+  claim @days_done == old @days_done + (if result is :day(_, _) { 1 } else { 0 })
+  claim (result is :done) == (old @days_done == @query.dates.size)
+  claim if result is :day(date, findings) {
+    @query.dates.get(old @days_done) == date
+      and never_overlap(findings)
+      and findings.end_on(@query.samples_on(date, almanac))
+  }
+
+  claim every atlas: Atlas {
+    if terrain.agrees_with(atlas) and (old self).is_true_to(atlas) {
+      @is_true_to(atlas)
+        and if result is :day(date, findings) {
+          findings.are_right(@query.conditions, @query.samples_on(date, almanac), atlas)
+        }
+    }
+  }
+
   claim if result is :needs(key) { terrain.must_fetch(key) }
 
   date = @query.dates.get(@days_done) else return :done

@@ -4,7 +4,7 @@ import ./grid { Grid, Key }
 import ./messages {
   AskRequest, DayReply, Id, QuestionName, RefusedReply, Reply, Request, SunRequest, Violation,
 }
-import ./question { Question, Refusal }
+import ./question { Question, Refusal, still_follows }
 import ./square { Square }
 import ./sun { Almanac }
 import ./terrain { Capacity, Terrain }
@@ -21,6 +21,7 @@ pub type Session {
   almanac: Almanac = Almanac.new(),
   running: List<Running> = [],
 }
+  claim every each in @running { each.question.follows(@almanac) }
 
 pub fn Session.new(grid: Grid, capacity: Capacity) -> Session {
   Session { terrain: Terrain.new(grid, capacity) }
@@ -72,6 +73,10 @@ fn Session.add_sun_table(edit self, request: SunRequest) fails Violation {
         :too_many => "a connection can have sun tables for at most {sun.max_dates} dates"
       },
     }
+  }
+
+  prove every each in @running { each.question.follows(@almanac) } by {
+    still_follows(each.question, old @almanac, @almanac)
   }
 }
 
@@ -155,6 +160,8 @@ fn Running.take_turn(
   almanac: Almanac,
   now: MonotonicTime,
 ) -> Reply? {
+  proved require @question.follows(almanac)
+  claim @question.follows(almanac)
   claim if result is some(:need(key)) { not (old known).is_owed(key) }
   claim every key: Key {
     known.is_owed(key) == ((old known).is_owed(key) or result == some(:need(key)))

@@ -16,8 +16,20 @@ pub type Step = Int where 1 <= it <= 24 * 60
 
 // The directions are `step` minutes apart. Returns none if they run past midnight.
 pub fn SunTable.of(start: Minute, step: Step, directions: [Direction]) -> SunTable? {
+  claim (result is none) == (start + (directions.size - 1) * step >= 24 * 60)
+  claim if result is some(made) {
+    made.samples.size == directions.size and every i, sample in made.samples {
+      sample.minute == start + i * step and sample.toward == directions[i]
+    }
+  }
+
   var samples = List<Sample>(), minute: Int = start
-  for toward in directions {
+  for done, toward in directions {
+    invariant samples.size == done and minute == start + done * step and minute - step < 24 * 60
+    invariant every i, sample in samples {
+      sample.minute == start + i * step and sample.toward == directions[i]
+    }
+
     samples.push(Sample { minute: try Minute.of(minute), toward })
     minute += step
   }
@@ -39,10 +51,20 @@ pub fn Almanac.new() -> Almanac { Almanac {} }
 
 pub fn Almanac.table_for(self, date: Date) -> read SunTable? { @tables.get(date) }
 
+pub spec fn Almanac.keeps(self, earlier: Almanac) -> Bool {
+  every date: Date {
+    if earlier.table_for(date) is some(kept) { @table_for(date) == kept }
+  }
+}
+
 pub type BadTable = conflicts | too_many
 
 // A date's table never changes, so an answer can't depend on when its question got to that date.
 pub fn Almanac.add(edit self, date: Date, take positions: SunTable) fails BadTable {
+  claim if fails { identical(self, old self) }
+  claim @keeps(old self)
+  claim if succeeds { @table_for(date) == old positions }
+
   if @tables.get(date) is some(earlier) {
     if earlier != positions { fail :conflicts }
     return

@@ -158,7 +158,17 @@ pub fn SquareRequest.contents(self, layout: Grid) -> Square? {
 pub data ClockWindow { first: ClockTime, last: ClockTime }
 pub data DayReply { id: Id, date: Date, windows: List<ClockWindow>, unknown: List<ClockWindow> }
 
+// What a planner reads from the reply.
+pub spec fn DayReply.findings(self) -> Findings {
+  Findings {
+    windows: @windows.map(span => Window { first: span.first.minute, last: span.last.minute }),
+    unknown: @unknown.map(span => Window { first: span.first.minute, last: span.last.minute }),
+  }
+}
+
 pub fn DayReply.of(id: Id, date: Date, findings: Findings) -> DayReply {
+  claim result.id == id and result.date == date and result.findings() == findings
+
   DayReply {
     id,
     date,

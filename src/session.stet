@@ -1,5 +1,7 @@
 // One planner's conversation, after its map. It takes requests and returns replies, and never
 // waits.
+import ./atlas { Atlas }
+import ./day { never_overlap }
 import ./grid { Grid, Key }
 import ./messages {
   AskRequest, DayReply, Id, QuestionName, RefusedReply, Reply, Request, SunRequest, Violation,
@@ -22,8 +24,16 @@ pub type Session {
   running: List<Running> = [],
 }
   claim every each in @running { each.question.follows(@almanac) }
+  // What each question has worked out so far is true of the planner's data.
+  claim every atlas: Atlas {
+    if @terrain.agrees_with(atlas) {
+      every each in @running { each.question.is_true_to(atlas) }
+    }
+  }
 
 pub fn Session.new(grid: Grid, capacity: Capacity) -> Session {
+  claim every atlas: Atlas { result.terrain.agrees_with(atlas) == (atlas.grid == grid) }
+
   Session { terrain: Terrain.new(grid, capacity) }
 }
 
@@ -34,6 +44,14 @@ pub fn Session.receive(edit self, request: Request) -> Reply? fails Violation {
   // Only the planner's answer ends a request. Canceling the question that made it doesn't.
   claim every key: Key {
     @terrain.is_owed(key) == (old @terrain).is_owed(key) or answers(request, key)
+  }
+
+  // The claims on `work` are about any atlas that agrees with the squares that the planner has
+  // sent.
+  claim if succeeds {
+    every atlas: Atlas {
+      @terrain.agrees_with(atlas) == ((old @terrain).agrees_with(atlas) and is_from(request, atlas))
+    }
   }
 
   match request {
@@ -61,6 +79,14 @@ pub fn Session.receive(edit self, request: Request) -> Reply? fails Violation {
 
 pub spec fn answers(request: Request, key: Key) -> Bool {
   (request is :square(sent) and sent.key() == key) or (request is :missing(gap) and gap == key)
+}
+
+pub spec fn is_from(request: Request, atlas: Atlas) -> Bool {
+  match request {
+    :square(sent) => atlas.squares.get(sent.key()) == sent.contents(atlas.grid)
+    :missing(key) => not atlas.squares.has(key)
+    :map(_) | :sun(_) | :ask(_) | :cancel(_) => true
+  }
 }
 
 fn Session.add_sun_table(edit self, request: SunRequest) fails Violation {
@@ -135,9 +161,40 @@ pub spec fn ask_once(replies: [Reply], before: Terrain, after: Terrain) -> Bool 
   }
 }
 
+// The reply is for this question's next date. Its windows don't overlap, they begin and end on
+// minutes that were asked about, and they hold the minutes that the planner's data says they
+// should.
+spec fn Running.is_answered_by(self, found: DayReply, known: Terrain, almanac: Almanac) -> Bool {
+  query = @question.query
+  samples = query.samples_on(found.date, almanac)
+  found.id == @id
+    and query.dates.get(@question.days_done) == found.date
+    and never_overlap(found.findings())
+    and found.findings().end_on(samples)
+    and every atlas: Atlas {
+      if known.agrees_with(atlas) { found.findings().are_right(query.conditions, samples, atlas) }
+    }
+}
+
 // Gives one short turn to each question that isn't waiting for a square.
 pub fn Session.work(edit self, now: MonotonicTime) -> List<Reply> fails Violation {
   claim if succeeds { ask_once(result, old @terrain, @terrain) }
+  claim if succeeds {
+    every reply in result {
+      if reply is :day(found) {
+        any each in old @running { each.is_answered_by(found, @terrain, @almanac) }
+      }
+    }
+  }
+
+  // Only a deadline that has passed excuses an unknown minute that the data would have settled.
+  claim if succeeds {
+    every atlas: Atlas {
+      @terrain.agrees_with(atlas)
+        == ((old @terrain).agrees_with(atlas)
+          and not (atlas.is_prompt and (old @terrain).is_late_at(now)))
+    }
+  }
 
   if @terrain.owed_count() > max_owed {
     fail Violation { reason: "more than {max_owed} requests for squares are unanswered" }
@@ -145,7 +202,15 @@ pub fn Session.work(edit self, now: MonotonicTime) -> List<Reply> fails Violatio
 
   @terrain.expire(now)
   var replies = List<Reply>()
+  spec known = @terrain
   for edit running in @running {
+    invariant every atlas: Atlas { @terrain.agrees_with(atlas) == known.agrees_with(atlas) }
+    invariant every reply in replies {
+      if reply is :day(found) {
+        any each in old @running { each.is_answered_by(found, known, @almanac) }
+      }
+    }
+
     if not running.can_go_on(@terrain) { continue }
     if running.take_turn(edit @terrain, @almanac, now) is some(reply) { replies.push(reply) }
   }
@@ -161,7 +226,17 @@ fn Running.take_turn(
   now: MonotonicTime,
 ) -> Reply? {
   proved require @question.follows(almanac)
+  proved require every atlas: Atlas {
+    if known.agrees_with(atlas) { @question.is_true_to(atlas) }
+  }
+
   claim @question.follows(almanac)
+  claim every atlas: Atlas {
+    if known.agrees_with(atlas) { @question.is_true_to(atlas) }
+  }
+
+  claim every atlas: Atlas { known.agrees_with(atlas) == (old known).agrees_with(atlas) }
+  claim if result is some(:day(found)) { (old self).is_answered_by(found, known, almanac) }
   claim if result is some(:need(key)) { not (old known).is_owed(key) }
   claim every key: Key {
     known.is_owed(key) == ((old known).is_owed(key) or result == some(:need(key)))

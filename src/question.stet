@@ -2,7 +2,7 @@
 import time { Date }
 import ./atlas { Atlas }
 import ./day { Condition, DaySearch, Findings, never_overlap }
-import ./grid { Key }
+import ./grid { Grid, Key }
 import ./sun { Almanac, Sample }
 import ./terrain { Terrain }
 import ./windows { Minute }
@@ -14,6 +14,12 @@ pub data Query { conditions: List<Condition>, dates: List<Date>, from: Minute, t
 pub spec fn Query.samples_on(self, date: Date, almanac: Almanac) -> [Sample] {
   positions = almanac.table_for(date) else return []
   positions.samples.filter(sample => @from <= sample.minute <= @to)
+}
+
+pub spec fn Query.can_be_answered(self, grid: Grid, almanac: Almanac) -> Bool {
+  every each in @conditions { grid.has(grid.key_at(each.spot.point())) }
+    and every date in @dates { almanac.table_for(date) is not none }
+    and @from <= @to
 }
 
 // The two differ at most in the order of their dates, and in how often each is listed.
@@ -60,12 +66,7 @@ pub type Refusal = off_the_map(condition: Int) | no_sun_table(Date) | ends_befor
 
 pub fn Question.new(take query: Query, terrain: Terrain, almanac: Almanac) -> Question
     fails Refusal {
-  claim succeeds
-    == (every each in (old query).conditions {
-      terrain.grid.has(terrain.grid.key_at(each.spot.point()))
-    }
-      and every date in (old query).dates { almanac.table_for(date) is not none }
-      and (old query).from <= (old query).to)
+  claim succeeds == (old query).can_be_answered(terrain.grid, almanac)
   claim if succeeds {
     result.query.means(old query) and result.days_done == 0 and result.follows(almanac)
   }

@@ -24,6 +24,10 @@ pub type Session {
   running: List<Running> = [],
 }
   claim every each in @running { each.question.follows(@almanac) }
+  claim every each in @running { not each.is_done }
+  claim every j in 0..@running.size {
+    every i in 0..j { @running[i].id != @running[j].id }
+  }
   // What each question has worked out so far is true of the planner's data.
   claim every atlas: Atlas {
     if @terrain.agrees_with(atlas) {
@@ -39,12 +43,36 @@ pub fn Session.new(grid: Grid, capacity: Capacity) -> Session {
 
 // Returns the reply, if the request has one at once.
 pub fn Session.receive(edit self, request: Request) -> Reply? fails Violation {
-  claim if succeeds { result is not some(:need(_)) }
+  claim if succeeds { result is none or result is some(:refused(_) | :canceled(_)) }
 
   // Only the planner's answer ends a request. Canceling the question that made it doesn't.
   claim every key: Key {
     @terrain.is_owed(key) == (old @terrain).is_owed(key) or answers(request, key)
   }
+
+  // A question runs just as it was asked, from when it's accepted until it's done or canceled.
+  claim if succeeds {
+    match (request, result) {
+      (:ask(ask), none) => @running.size == old @running.size + 1
+        and (old @running).is_prefix_of(@running)
+        and @running[old @running.size].begins(ask)
+      (:cancel(name), _) => (result is not none) == (old @running).any(each => each.id == name.id)
+        and every each in old @running { each.id == name.id or @running.has(each) }
+        and every each in @running { each.id != name.id and (old @running).has(each) }
+      else => @running == old @running
+    }
+  }
+
+  claim if succeeds and request is :ask(ask) {
+    (result is none)
+      == (old @running.size < 64
+        and ask.query() returns asked
+        and asked.can_be_answered(@terrain.grid, @almanac))
+  }
+
+  claim if request is :ask(ask) { fails == (old @running).any(each => each.id == ask.id) }
+  claim @almanac.keeps(old @almanac)
+  claim if succeeds and request is :sun(sent) { @almanac.table_for(sent.date) == sent.sun_table() }
 
   // The claims on `work` are about any atlas that agrees with the squares that the planner has
   // sent.
@@ -79,6 +107,13 @@ pub fn Session.receive(edit self, request: Request) -> Reply? fails Violation {
 
 pub spec fn answers(request: Request, key: Key) -> Bool {
   (request is :square(sent) and sent.key() == key) or (request is :missing(gap) and gap == key)
+}
+
+spec fn Running.begins(self, ask: AskRequest) -> Bool {
+  @id == ask.id
+    and @question.days_done == 0
+    and ask.query() returns asked
+    and @question.query.means(asked)
 }
 
 pub spec fn is_from(request: Request, atlas: Atlas) -> Bool {
@@ -176,6 +211,27 @@ spec fn Running.is_answered_by(self, found: DayReply, known: Terrain, almanac: A
     }
 }
 
+spec fn is_for(reply: Reply, id: Id) -> Bool {
+  (reply is :day(found) and found.id == id) or (reply is :done(name) and name.id == id)
+}
+
+// A question gets one reply at most. It moves on to its next date exactly when that's a day, and it
+// ends exactly when that's `done`, which only follows its last date.
+spec fn Running.is_accounted_for(self, replies: [Reply], after: [Running]) -> Bool {
+  count = replies.count(reply => is_for(reply, @id))
+  if replies.has(:done(QuestionName { id: @id })) {
+    return count == 1
+      and @question.days_done == @question.query.dates.size
+      and every later in after { later.id != @id }
+  }
+
+  count <= 1 and any later in after {
+    later.id == @id
+      and later.question.query == @question.query
+      and later.question.days_done == @question.days_done + count
+  }
+}
+
 // Gives one short turn to each question that isn't waiting for a square.
 pub fn Session.work(edit self, now: MonotonicTime) -> List<Reply> fails Violation {
   claim if succeeds { ask_once(result, old @terrain, @terrain) }
@@ -186,6 +242,16 @@ pub fn Session.work(edit self, now: MonotonicTime) -> List<Reply> fails Violatio
       }
     }
   }
+
+  claim if succeeds {
+    every each in old @running { each.is_accounted_for(result, @running) }
+  }
+
+  claim every later in @running {
+    any each in old @running { each.id == later.id }
+  }
+
+  claim identical(@almanac, old @almanac)
 
   // Only a deadline that has passed excuses an unknown minute that the data would have settled.
   claim if succeeds {
@@ -203,7 +269,14 @@ pub fn Session.work(edit self, now: MonotonicTime) -> List<Reply> fails Violatio
   @terrain.expire(now)
   var replies = List<Reply>()
   spec known = @terrain
-  for edit running in @running {
+  for turns, edit running in @running {
+    invariant @running.size == old @running.size
+    invariant every i in turns..@running.size { @running[i] == (old @running)[i] }
+    invariant every i, each in old @running { each.has_become(@running[i], replies) }
+    invariant every i in turns..@running.size {
+      replies.count(reply => is_for(reply, (old @running)[i].id)) == 0
+    }
+
     invariant every atlas: Atlas { @terrain.agrees_with(atlas) == known.agrees_with(atlas) }
     invariant every reply in replies {
       if reply is :day(found) {
@@ -219,6 +292,19 @@ pub fn Session.work(edit self, now: MonotonicTime) -> List<Reply> fails Violatio
   replies
 }
 
+spec fn Running.has_become(self, later: Running, replies: [Reply]) -> Bool {
+  count = replies.count(reply => is_for(reply, @id))
+  later.id == @id
+    and later.question.query == @question.query
+    and count <= 1
+    and later.is_done == replies.has(:done(QuestionName { id: @id }))
+    and if later.is_done {
+      count == 1 and @question.days_done == @question.query.dates.size
+    } else {
+      later.question.days_done == @question.days_done + count
+    }
+}
+
 fn Running.take_turn(
   edit self,
   edit known: Terrain,
@@ -231,6 +317,14 @@ fn Running.take_turn(
   }
 
   claim @question.follows(almanac)
+  claim @id == old @id and @question.query == old @question.query
+  claim @question.days_done
+    == old @question.days_done + (if result is some(:day(_)) { 1 } else { 0 })
+  claim @is_done == (old @is_done or result is some(:done(_)))
+  claim if result is some(:done(name)) {
+    name.id == @id and @question.days_done == @question.query.dates.size
+  }
+
   claim every atlas: Atlas {
     if known.agrees_with(atlas) { @question.is_true_to(atlas) }
   }

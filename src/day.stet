@@ -5,7 +5,7 @@ import ./light { Light, light_along }
 import ./ray { Coordinate, Direction, Ray, SpotElevation }
 import ./sun { Sample, SunTable }
 import ./terrain { Terrain, ground_is_the_planners }
-import ./trace { Trace }
+import ./trace { Trace, could_block }
 import ./windows { Mark, Verdict, Window, Wish, are_apart, denies, find_runs, grants, holds, judge }
 
 // Lines are rounded to centimeters, so one that began right on the ground could dip into it.
@@ -87,6 +87,28 @@ pub spec fn Findings.end_on(self, samples: [Sample]) -> Bool {
   }
 }
 
+spec fn matters_to(key: Key, spot: Spot, toward: Direction, atlas: Atlas) -> Bool {
+  opaque
+  atlas.grid.key_at(Point { x: spot.x, y: spot.y }) == key
+    or (line_from(spot, toward, atlas) is some(line) and could_block(key, line, atlas))
+}
+
+// The square holds a condition's spot, or could block its line at one of these samples. No earlier
+// condition fails at that sample, unless a late square hid that.
+pub spec fn is_wanted(key: Key, conditions: [Condition], samples: [Sample], atlas: Atlas) -> Bool {
+  opaque
+  any sample in samples {
+    any i, condition in conditions {
+      matters_to(key, condition.spot, sample.toward, atlas)
+        and if atlas.is_prompt {
+          every j in 0..i {
+            not denies(light_at(conditions[j].spot, sample.toward, atlas), conditions[j].wish)
+          }
+        }
+    }
+  }
+}
+
 pub type DaySearch {
   pub readonly conditions: List<Condition>,
   wishes: List<Wish>,
@@ -149,6 +171,7 @@ pub fn DaySearch.advance(edit self, terrain: Terrain, edit steps_left: Size) -> 
         and if result is :ended(findings) {
           findings.are_right(@conditions, @positions.samples, atlas)
         }
+        and if result is :needs(key) { is_wanted(key, @conditions, @positions.samples, atlas) }
     }
   }
 
@@ -206,6 +229,7 @@ fn follow_line(
         and if old tracing is some(begun) { is_true_line(begun, spot, toward, atlas) } {
       if tracing is some(begun) { is_true_line(begun, spot, toward, atlas) }
         and if result is :ended(light) { is_right_light(light, spot, toward, atlas) }
+        and if result is :needs(key) { matters_to(key, spot, toward, atlas) }
     }
   }
 

@@ -1,7 +1,7 @@
 // A question that's being answered, a day at a time.
 import time { Date }
 import ./atlas { Atlas }
-import ./day { Condition, DaySearch, Findings, never_overlap }
+import ./day { Condition, DaySearch, Findings, is_wanted, never_overlap }
 import ./grid { Grid, Key }
 import ./sun { Almanac, Sample }
 import ./terrain { Terrain }
@@ -62,6 +62,12 @@ pub spec fn Question.is_true_to(self, atlas: Atlas) -> Bool {
   if @search is some(begun) { begun.is_true_to(atlas) }
 }
 
+// The square is wanted on the date that this question has got to, within its hours.
+pub spec fn Question.needs(self, key: Key, almanac: Almanac, atlas: Atlas) -> Bool {
+  @query.dates.get(@days_done) is some(date)
+    and is_wanted(key, @query.conditions, @query.samples_on(date, almanac), atlas)
+}
+
 pub type Refusal = off_the_map(condition: Int) | no_sun_table(Date) | ends_before_it_starts
 
 pub fn Question.new(take query: Query, terrain: Terrain, almanac: Almanac) -> Question
@@ -115,6 +121,7 @@ pub fn Question.advance(edit self, terrain: Terrain, almanac: Almanac, steps: Si
         and if result is :day(date, findings) {
           findings.are_right(@query.conditions, @query.samples_on(date, almanac), atlas)
         }
+        and if result is :needs(key) { @needs(key, almanac, atlas) }
     }
   }
 

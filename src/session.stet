@@ -211,6 +211,13 @@ spec fn Running.is_answered_by(self, found: DayReply, known: Terrain, almanac: A
     }
 }
 
+// The server doesn't have this square, and it matters to the question.
+spec fn Running.needs(self, key: Key, known: Terrain, almanac: Almanac) -> Bool {
+  known.must_fetch(key) and every atlas: Atlas {
+    if known.agrees_with(atlas) { @question.needs(key, almanac, atlas) }
+  }
+}
+
 spec fn is_for(reply: Reply, id: Id) -> Bool {
   (reply is :day(found) and found.id == id) or (reply is :done(name) and name.id == id)
 }
@@ -239,6 +246,14 @@ pub fn Session.work(edit self, now: MonotonicTime) -> List<Reply> fails Violatio
     every reply in result {
       if reply is :day(found) {
         any each in old @running { each.is_answered_by(found, @terrain, @almanac) }
+      }
+    }
+  }
+
+  claim if succeeds {
+    every reply in result {
+      if reply is :need(key) {
+        any each in old @running { each.needs(key, @terrain, @almanac) }
       }
     }
   }
@@ -278,6 +293,13 @@ pub fn Session.work(edit self, now: MonotonicTime) -> List<Reply> fails Violatio
     }
 
     invariant every atlas: Atlas { @terrain.agrees_with(atlas) == known.agrees_with(atlas) }
+    invariant every key: Key { @terrain.must_fetch(key) == known.must_fetch(key) }
+    invariant every reply in replies {
+      if reply is :need(key) {
+        any each in old @running { each.needs(key, known, @almanac) }
+      }
+    }
+
     invariant every reply in replies {
       if reply is :day(found) {
         any each in old @running { each.is_answered_by(found, known, @almanac) }
@@ -330,6 +352,8 @@ fn Running.take_turn(
   }
 
   claim every atlas: Atlas { known.agrees_with(atlas) == (old known).agrees_with(atlas) }
+  claim every key: Key { known.must_fetch(key) == (old known).must_fetch(key) }
+  claim if result is some(:need(key)) { (old self).needs(key, known, almanac) }
   claim if result is some(:day(found)) { (old self).is_answered_by(found, known, almanac) }
   claim if result is some(:need(key)) { not (old known).is_owed(key) }
   claim every key: Key {

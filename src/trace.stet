@@ -54,6 +54,22 @@ pub spec fn Trace.is_true_to(self, atlas: Atlas) -> Bool {
       and any distance in 0..@next { crosses_gap(@ray, atlas, distance) })
 }
 
+// The line passes over this square of the map below `highest`. Nothing blocks it before it gets
+// there, unless that's in a square that was late.
+pub spec fn could_block(key: Key, ray: Ray, atlas: Atlas) -> Bool {
+  opaque
+  atlas.grid.has(key)
+    and any low in 0..=max_distance {
+      is_over(ray, atlas.grid, key, low) and ray.elevation_at(low) < atlas.grid.highest
+    }
+    and any entry in 0..=max_distance {
+      is_over(ray, atlas.grid, key, entry)
+        and if atlas.is_prompt {
+          every distance in 0..entry { not hits_ground(ray, atlas, distance) }
+        }
+    }
+}
+
 pub fn Trace.new(ray: Ray) -> Trace {
   claim result.ray == ray and result.next == 0 and not result.has_doubt
   claim every atlas: Atlas { result.is_true_to(atlas) }
@@ -73,7 +89,9 @@ pub fn Trace.advance(edit self, terrain: Terrain, edit steps_left: Size) -> Prog
   // with the light that all of the planner's data gives.
   claim every atlas: Atlas {
     if terrain.agrees_with(atlas) and (old self).is_true_to(atlas) {
-      @is_true_to(atlas) and if result is :ended(light) { is_right(light, @ray, atlas) }
+      @is_true_to(atlas)
+        and if result is :ended(light) { is_right(light, @ray, atlas) }
+        and if result is :needs(key) { could_block(key, @ray, atlas) }
     }
   }
 
@@ -169,13 +187,13 @@ spec fn skips_no_request(stretch: Stretch, ray: Ray, terrain: Terrain, from: Dis
   }
 }
 
-// After this stretch, the trace has the right answer or is still true to the atlas.
+// After this stretch, the trace has the right answer, needs the right square or is still true.
 spec fn leads_to_the_truth(stretch: Stretch, before: Trace, atlas: Atlas) -> Bool {
   (end, has_doubt) = match stretch {
     :clear(end) => (end, before.has_doubt)
     :doubtful(end, _) => (end, true)
     :blocked(_) => return is_right(:dark, before.ray, atlas)
-    :needs(_, _) => return true
+    :needs(key, _) => return could_block(key, before.ray, atlas)
   }
 
   if end == max_distance {
@@ -209,7 +227,7 @@ proof fn stretch_is_true(stretch: Stretch, before: Trace, terrain: Terrain, atla
       }
     }
     :blocked(at) => sees_truly(ray, terrain, atlas, at)
-    :needs(_, _) => {}
+    :needs(_, at) => sees_truly(ray, terrain, atlas, at)
   }
 }
 
@@ -221,6 +239,7 @@ spec fn is_pending(ray: Ray, terrain: Terrain, distance: Distance) -> Bool {
 
 proof fn sees_truly(ray: Ray, terrain: Terrain, atlas: Atlas, distance: Distance) {
   require terrain.agrees_with(atlas)
+  claim atlas.grid == terrain.grid
   claim if is_blocked(ray, terrain, distance) { hits_ground(ray, atlas, distance) }
   claim if not is_blocked(ray, terrain, distance) and not is_in_doubt(ray, terrain, distance) {
     not hits_ground(ray, atlas, distance) and not crosses_gap(ray, atlas, distance)

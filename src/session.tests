@@ -64,6 +64,16 @@ test "a short question ends before the first day of a long one that began earlie
   expect conversation.finish()[2] == :done(QuestionName { id: "short" })
 }
 
+test "a long question takes turns even when it has every square that it needs" {
+  var conversation = start(1)
+  _ = conversation.hear(ask_line("long", 35))
+  _ = conversation.finish()
+
+  _ = conversation.hear(ask_line("long", 35))
+  _ = conversation.hear(ask_line("short", 35, until: "00:09"))
+  expect conversation.finish()[2] == :done(QuestionName { id: "short" })
+}
+
 type Name = west | middle | east
 type Action = ask(Name) | cancel(Name) | answer(u8) | work
 type Actions = List<Action> where it.size <= 60

@@ -241,6 +241,8 @@ spec fn Running.is_accounted_for(self, replies: [Reply], after: [Running]) -> Bo
 
 // Gives one short turn to each question that isn't waiting for a square.
 pub fn Session.work(edit self, now: MonotonicTime) -> List<Reply> fails Violation {
+  claim terminates
+  claim fails == (old @terrain.owed_count() > 4096)
   claim if succeeds { ask_once(result, old @terrain, @terrain) }
   claim if succeeds {
     every reply in result {

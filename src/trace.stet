@@ -362,6 +362,8 @@ fn look_over_cell(
   start = ray.point_at(from)
   var end = cell_end
   loop {
+    decreases end - from
+
     finish = ray.point_at(end)
     if cell.ground_at(finish) > ray.elevation_at(end) { return :blocked(end) }
     if ray.lowest(from, end) >= cell.highest_between(start, finish) {
@@ -375,6 +377,8 @@ fn look_over_cell(
       return :clear(end)
     }
 
+    // A stretch that's a single point is always settled above.
+    prove end > from
     end = from + (end - from) / 2
   }
 }

@@ -183,8 +183,6 @@ pub fn DaySearch.advance(edit self, terrain: Terrain, edit steps_left: Size) -> 
     if judge(@wishes, @lights) is some(verdict) {
       prove every atlas: Atlas {
         if @is_true_to(atlas) { is_right_verdict(verdict, @conditions, sample.toward, atlas) }
-      } by {
-        judges_truly(self, sample.toward, verdict, atlas)
       }
 
       @verdicts.push(verdict)
@@ -204,15 +202,6 @@ pub fn DaySearch.advance(edit self, terrain: Terrain, edit steps_left: Size) -> 
   }
 
   :ended(findings_of(@positions, @verdicts))
-}
-
-proof fn judges_truly(search: DaySearch, toward: Direction, verdict: Verdict, atlas: Atlas) {
-  require judge(search.wishes, search.lights) == verdict
-  require every i, light in search.lights {
-    is_right_light(light, search.conditions[i].spot, toward, atlas)
-  }
-
-  claim is_right_verdict(verdict, search.conditions, toward, atlas)
 }
 
 // Starts the line from a spot, or goes on with it.

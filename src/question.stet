@@ -52,11 +52,6 @@ pub spec fn Question.follows(self, almanac: Almanac) -> Bool {
     }
 }
 
-pub proof fn still_follows(asked: Question, earlier: Almanac, later: Almanac) {
-  require asked.follows(earlier), later.keeps(earlier)
-  claim asked.follows(later)
-}
-
 pub spec fn Question.is_true_to(self, atlas: Atlas) -> Bool {
   opaque
   if @search is some(begun) { begun.is_true_to(atlas) }

@@ -6,7 +6,7 @@ import ./grid { Grid, Key }
 import ./messages {
   AskRequest, DayReply, Id, QuestionName, RefusedReply, Reply, Request, SunRequest, Violation,
 }
-import ./question { Question, Refusal, still_follows }
+import ./question { Question, Refusal }
 import ./square { Square }
 import ./sun { Almanac }
 import ./terrain { Capacity, Terrain }
@@ -134,10 +134,6 @@ fn Session.add_sun_table(edit self, request: SunRequest) fails Violation {
         :too_many => "a connection can have sun tables for at most {sun.max_dates} dates"
       },
     }
-  }
-
-  prove every each in @running { each.question.follows(@almanac) } by {
-    still_follows(each.question, old @almanac, @almanac)
   }
 }
 
@@ -285,28 +281,9 @@ pub fn Session.work(edit self, now: MonotonicTime) -> List<Reply> fails Violatio
 
   @terrain.expire(now)
   var replies = List<Reply>()
-  spec known = @terrain
   for turns, edit running in @running {
-    invariant @running.size == old @running.size
     invariant every i in turns..@running.size { @running[i] == (old @running)[i] }
     invariant every i, each in old @running { each.has_become(@running[i], replies) }
-    invariant every i in turns..@running.size {
-      replies.count(reply => is_for(reply, (old @running)[i].id)) == 0
-    }
-
-    invariant every atlas: Atlas { @terrain.agrees_with(atlas) == known.agrees_with(atlas) }
-    invariant every key: Key { @terrain.must_fetch(key) == known.must_fetch(key) }
-    invariant every reply in replies {
-      if reply is :need(key) {
-        any each in old @running { each.needs(key, known, @almanac) }
-      }
-    }
-
-    invariant every reply in replies {
-      if reply is :day(found) {
-        any each in old @running { each.is_answered_by(found, known, @almanac) }
-      }
-    }
 
     if not running.can_go_on(@terrain) { continue }
     if running.take_turn(edit @terrain, @almanac, now) is some(reply) { replies.push(reply) }

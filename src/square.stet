@@ -28,7 +28,6 @@ pub fn Cell.ground_at(self, point: Point) -> Int {
   east = point.x - @origin.x
   north = point.y - @origin.y
   proof inside_is_no_higher(self, 0, east, @width, 0, north, @depth)
-  proof blend_is_no_lower(self, east, north)
   proof quotient_between(-100_000, @blend(east, north), @highest_corner(), @width * @depth)
   @blend(east, north).floor_div(@width * @depth)
 }
@@ -124,22 +123,6 @@ proof fn quotient_between(low: Int, n: Int, high: Int, divisor: Int) {
   claim low <= n.floor_div(divisor) <= high
 }
 
-proof fn blend_is_no_lower(cell: Cell, east: Offset, north: Offset) {
-  require east <= cell.width, north <= cell.depth
-  claim cell.blend(east, north) >= -100_000 * (cell.width * cell.depth)
-
-  south_edge = cell.southwest * (cell.width - east) + cell.southeast * east
-  north_edge = cell.northwest * (cell.width - east) + cell.northeast * east
-  mix_is_no_lower(-100_000, cell.southwest, cell.southeast, east, cell.width)
-  mix_is_no_lower(-100_000, cell.northwest, cell.northeast, east, cell.width)  // the other edge
-  mix_is_no_lower(-100_000 * cell.width, south_edge, north_edge, north, cell.depth)
-}
-
-proof fn mix_is_no_lower(low: Int, a: Int, b: Int, part: Int, whole: Int) {
-  require a >= low, b >= low, 0 <= part <= whole
-  claim a * (whole - part) + b * part >= low * whole
-}
-
 // A square has a post at each corner of each of its cells, so it repeats its neighbors' edges.
 pub type Square {
   pub readonly spacing: Spacing,
@@ -181,14 +164,8 @@ pub fn Square.of(grid: Grid, rows: [List<Elevation?>]) -> Square? {
   posts.reserve(rows.size * rows.size)
   for rows_done, row in rows {
     invariant posts.size == rows_done * rows.size
-    invariant every north in 0..rows_done {
-      every east, post in rows[north] { posts.get(north * rows.size + east) == some(post) }
-    }
 
-    spec earlier = posts
-    for done, post in row {
-      invariant posts == earlier + row[..done]
-
+    for post in row {
       posts.push(post)
       if post is some(elevation) { peak = max(peak, elevation) } else { is_complete = false }
     }

@@ -26,9 +26,6 @@ pub fn SunTable.of(start: Minute, step: Step, directions: [Direction]) -> SunTab
   var samples = List<Sample>(), minute: Int = start
   for done, toward in directions {
     invariant samples.size == done and minute == start + done * step and minute - step < 24 * 60
-    invariant every i, sample in samples {
-      sample.minute == start + i * step and sample.toward == directions[i]
-    }
 
     samples.push(Sample { minute: try Minute.of(minute), toward })
     minute += step

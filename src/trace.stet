@@ -125,6 +125,7 @@ pub fn Trace.advance(edit self, terrain: Terrain, edit steps_left: Size) -> Prog
       or any distance in (old @next)..@next { is_in_doubt(@ray, terrain, distance) })
 
   while steps_left > 0 {
+    // Each stretch keeps the trace true, so it doesn't matter where a turn ends.
     invariant every atlas: Atlas {
       if terrain.agrees_with(atlas) and (old self).is_true_to(atlas) { @is_true_to(atlas) }
     }
@@ -274,6 +275,8 @@ fn look_ahead(ray: Ray, terrain: Terrain, from: Distance) -> Stretch {
   end = ray.end_of_tile(from, terrain.grid.square_width())
   prove every distance in from..=end { is_over(ray, terrain.grid, key, distance) } by {
     prove tile_at(ray.point_at(distance).x, terrain.grid.square_width()) == key.column
+
+    // The same goes for rows.
     prove tile_at(ray.point_at(distance).y, terrain.grid.square_width()) == key.row
   }
 

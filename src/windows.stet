@@ -74,6 +74,7 @@ pub fn find_runs(marks: [Mark], verdict: Verdict) -> List<Window> {
 
   var runs = List<Window>()
   for i, mark in marks {
+    // The runs are right for the marks so far, and the last may still grow.
     invariant are_apart(runs), cover_exactly(runs, marks[..i], verdict)
     invariant every run in runs { ends_are_sampled(run, marks) }
     invariant every run in runs { i > 0 and run.last <= marks[i - 1].minute }

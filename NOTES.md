@@ -12,7 +12,7 @@
 
 ## Other rules
 - The sun is a point. A spot is lit when the given position is in sight, even below level, as from a peak before dawn. A line that only touches the ground isn't blocked.
-- The Earth is round, with a radius of 7,320 km, which allows for light bending in air.
+- The Earth is round, with a radius of 7,320 km, which allows for light bending in air. A line rises by surveyors' formula, d·sin(altitude) + d²/2R after a distance d. That can differ from a sphere by up to about 0.04°, for a steep line at the greatest elevations.
 - Known ground that blocks the sun makes a spot dark, whatever other terrain is missing. In the same way, a minute that surely breaks one condition isn't unknown, whatever the other conditions come to.
 - Ground beyond the map is missing, so a low sun over the edge of a small map is unknown.
 - Connections share no squares. Each planner has its own map, and one planner's terrain never decides another's answers.
@@ -21,7 +21,7 @@
 - A minute's conditions are tried in order, and nothing is fetched for those after one that fails.
 - A window says nothing about the minutes between its samples, and never runs past midnight. A date that's listed twice is answered once.
 - A square that's a minute late counts as missing. It isn't requested again, and if it does come, later lines use it.
-- A connection remembers about 8 million elevations, in at most 65,536 answers. Beyond that it forgets the oldest, and may request that square again.
+- A connection remembers about 8 million elevations, in at most 65,536 answers. Beyond that it forgets the oldest, and may request that square again. The planner is trusted to give the same answer as before.
 - A date's sun table can be sent again, but not changed.
 - A question is refused if a spot is off the map, a date has no sun table, `to` is earlier than `from`, or 64 are running. A cancel for a question that isn't running gets no reply.
 - Any other mistake is an `error`, which ends the connection. That includes an unknown field, a number out of range, an id that's still running, a square that wasn't requested or rises above `highest`, and more than 4,096 unanswered requests.

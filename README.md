@@ -60,31 +60,55 @@ A connection can run 64 questions at once, and hold sun tables for 1,100 dates. 
 NOTES.md has the finer rules.
 
 ## What's proved, and what's tested
-These are proved:
+The proofs compare the server's answers with the planner's whole data, including the squares that were
+never fetched. By that data, a spot is **dark** if ground is above its line at some centimeter. Otherwise
+it's **unknown** if there's no ground under the spot, or the line passes below `highest` where there's
+none. Otherwise it's **lit**. No ground that could be in those gaps would change lit or dark along a line.
+
+These are proved of a whole conversation, for any order of messages and turns, and whatever is forgotten:
+- A day's `windows` hold exactly the sampled minutes, in the question's hours, that meet every condition.
+  Its `unknown` holds exactly those where no condition fails and some spot's light is unknown.
+- No two of a day's windows overlap, of either kind, and each begins and ends on such a sampled minute.
+- A question's dates are answered earliest first, each once and from its own sun table, and `done` only
+  follows the last. A question is accepted unless NOTES.md says that it's refused or its id is in use.
+- A square is only requested if it holds a spot of a running question, or if that spot's line reaches
+  it unblocked and crosses it below `highest`. That's on the date that the question has got to, at a
+  minute in its hours when no earlier condition fails.
+- No square is requested while it's owed, and only the planner's answer stops it being owed.
+- Each round of turns comes to an end.
+
+The geometry that those rest on is proved separately:
 - Given the spacing in nanometers, post n stands within half a centimeter of n times it, and a point's
   square is the one whose posts are around it.
-- **Sunny** means that each centimeter of the line is clear of known ground, or is at least as high as
-  `highest`. **Dark** means that known ground is above it somewhere. **Unknown** means that no known
-  ground is, and that the line passes below `highest` where the ground isn't known. A line is traced in
-  several turns, and this is proved of each turn, along with that none skips ground or forgets a gap.
-- A line only asks for a square that it has reached, and that it crosses below `highest`.
-- Given the light at each spot, a minute matches exactly when every condition is met.
-- Given a day's verdicts, its windows hold exactly the sampled minutes that match. No two of a day's
-  windows overlap, whether they match or are unknown.
-- No square is requested while it's owed, and only the planner's answer stops it being owed.
+- Each elevation in a square goes to its own post. The ground at a point is the bilinear blend of the
+  four posts around it, rounded down to a centimeter, and is unknown only if one of those is a void.
+- Given the sun's direction as a vector, a line's position is right to a centimeter. For its first
+  7,320 km, its elevation is at most 2 cm below surveyors' formula in NOTES.md, and it's never above.
+
+Where the proofs stop:
+- They run from a decoded message to a reply that's yet to be encoded, and cover the calls that return.
+  They don't say that a question ever finishes.
+- Once a square has been late on a connection, any minute may be unknown as far as they go, and a square
+  may be requested past ground or a condition that would have ruled it out. A minute that isn't unknown
+  is still proved right.
+- If a planner gives two different answers for one square, there's no one set of data to be right about.
+  What's still proved of light then is that each turn of a line is right for the squares held during it.
 
 These are only tested:
-- The geometry that those proofs take as given: turning meters into the server's units, where a line
-  goes, which elevation belongs to which post, and how high the ground is between posts. It's compared
-  with plain models, on maps of any spacing and size, and with the skyline of the demo's valley.
-- Passing each spot's light on to the right minute and condition, and answering each date once.
-- That questions take turns and don't change each other's answers, in random orders of events.
+- Turning a message's meters and degrees into the server's units, where the map ends, and how near
+  surveyors' formula is to a sphere. Whole questions are compared with a plain model on a true sphere,
+  among hills above and below sea level, and from peaks with the sun below level. Other tests use maps
+  of any spacing and size, and the skyline of the demo's valley.
+- That questions take short turns and finish, and that one which is waiting doesn't hold up the others.
+- That a square is only late after a minute, and then counts as missing.
 - Reading and writing messages, timeouts, shutdown and the largest sizes.
 
 Ranges are checked as messages are read. Other arithmetic is checked at run time, where a fault would
 end only its own connection.
 
 ## The code
-Each module in src/ builds on those before it: `grid`, `ray` and `square` are the geometry, `terrain`
-keeps squares and requests, `trace` follows one line, `windows`, `sun`, `day` and `question` turn lines
-into answers, `messages` and `session` hold a conversation, and `talk` and `main` put it on the network.
+Each module in src/ builds on those before it: `grid`, `ray` and `square` are the geometry, `atlas` and
+`light` say what the right answer is, `terrain` keeps squares and requests, `trace` follows one line,
+`windows`, `sun`, `day` and `question` turn lines into answers, `messages` and `session` hold a
+conversation, and `talk` and `main` put it on the network. The claims on a whole conversation are on
+`Session`, its `receive` and its `work`. The model is in model.tests, and answers.tests draws its questions.

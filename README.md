@@ -80,8 +80,8 @@ These are proved of a whole conversation, for any order of messages and turns, a
 The geometry that those rest on is proved separately:
 - Given the spacing in nanometers, post n stands within half a centimeter of n times it, and a point's
   square is the one whose posts are around it.
-- Each elevation in a square goes to its own post. The ground at a point is the bilinear blend of the
-  four posts around it, rounded down to a centimeter, and is unknown only if one of those is a void.
+- Each elevation in a square goes to its own post. The ground at a point of that square is the bilinear
+  blend of the four posts around it, rounded down to a centimeter, unless one of those is a void.
 - Given the sun's direction as a vector, a line's position is right to a centimeter. For its first
   7,320 km, its elevation is at most 2 cm below surveyors' formula in NOTES.md, and it's never above.
 

@@ -164,6 +164,7 @@ pub fn DaySearch.advance(edit self, terrain: Terrain, edit steps_left: Size) -> 
     never_overlap(findings) and findings.end_on(@positions.samples)
   }
 
+  claim if result is :paused { steps_left == 0 }
   claim if result is :needs(key) { terrain.must_fetch(key) }
   claim every atlas: Atlas {
     if terrain.agrees_with(atlas) and (old self).is_true_to(atlas) {
@@ -212,6 +213,7 @@ fn follow_line(
   terrain: Terrain,
   edit steps_left: Size,
 ) -> trace.Progress {
+  claim if result is :paused { steps_left == 0 }
   claim if result is :needs(key) { terrain.must_fetch(key) }
   claim every atlas: Atlas {
     if terrain.agrees_with(atlas)

@@ -118,6 +118,9 @@ pub fn Trace.advance(edit self, terrain: Terrain, edit steps_left: Size) -> Prog
       and any distance in @next..=max_distance { is_needed(@ray, terrain, key, distance) }
   }
 
+  // It only pauses when its steps are used up, and each of them takes it further.
+  claim if result is :paused { steps_left == 0 and @next >= old @next + old steps_left }
+
   // A trace that stops early skips nothing, and forgets no doubt.
   claim every distance in (old @next)..@next { not is_blocked(@ray, terrain, distance) }
   claim @has_doubt

@@ -177,6 +177,7 @@ pub fn DaySearch.advance(edit self, terrain: Terrain, edit steps_left: Size) -> 
   }
 
   while @positions.samples.get(@verdicts.size) is some(sample) {
+    decreases (@positions.samples.size - @verdicts.size, @conditions.size - @lights.size)
     invariant every atlas: Atlas {
       if terrain.agrees_with(atlas) and (old self).is_true_to(atlas) { @is_true_to(atlas) }
     }

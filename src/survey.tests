@@ -14,6 +14,7 @@ type Ground =
   | level
   | cliff_to_the_east(post: Int)
   | cliff_to_the_north(post: Int)
+  | cliff_to_the_southwest(diagonal: Int)
   | wall_along_column(post: Int, is_void: Bool)
   | wall_along_row(post: Int, is_void: Bool)
   | rough
@@ -32,6 +33,7 @@ fn Survey.post(self, east: Int, north: Int) -> F64? {
   match @ground {
     :cliff_to_the_east(post) if east >= post => @highest
     :cliff_to_the_north(post) if north >= post => @highest
+    :cliff_to_the_southwest(diagonal) if east + north <= diagonal => @highest
     :wall_along_column(post, is_void) if east == post => if is_void { none } else { @highest }
     :wall_along_row(post, is_void) if north == post => if is_void { none } else { @highest }
     :rough => {
@@ -164,6 +166,24 @@ test "the widest map ends at its last post" {
   expect wide.ask(70004937.9, 40.0, 90.0, rising)
     == Outcome { requests: only(9999, 0), windows: "06:00-06:30" }
   expect wide.ask(70004938.05, 40.0, 90.0, rising) == off_the_map
+}
+
+test "a spot on a cliff's face is lit when the sun is in front of it, and dark when it's behind" {
+  // The cliff is 90 m high and faces northeast, and the spot is two thirds of the way up it.
+  falls = Survey {
+    spacing: 0.5,
+    side: 100,
+    columns: 10,
+    rows: 10,
+    highest: 90.0,
+    ground: :cliff_to_the_southwest(800),
+  }
+
+  for azimuth in [340.0, 45.0, 89.0, 91.0, 110.0] {
+    expect falls.ask(200.1, 200.1, azimuth, rising).windows == "06:00-06:30"
+  }
+
+  expect falls.ask(200.1, 200.1, 225.0, rising) == Outcome { requests: only(4, 4) }
 }
 
 // The rest draws maps of every spacing and size, and works out the answers from post n standing at

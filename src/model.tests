@@ -26,7 +26,7 @@ pub data Landscape {
 }
 
 // Returns a number from 0 to 1 that depends only on its arguments.
-fn noise(seed: u64, x: Int, y: Int) -> F64 {
+pub fn noise(seed: u64, x: Int, y: Int) -> F64 {
   var bits = seed +% u64.wrap(x * 1_000_003 + y)
   for _ in 0..2 { bits = (bits ^ (bits >> 29)) *% 0xbf58_476d_1ce4_e5b9 }
   F64(bits >> 40) / 16_777_216.0
@@ -96,7 +96,7 @@ fn next_crossing(origin: F64, speed: F64, distance: F64, spacing: F64) -> F64 {
 }
 
 // Returns the least value between two distances, of something that's close to a parabola there.
-fn least(from: F64, to: F64, value: fn(F64) -> F64) -> F64 {
+pub fn least(from: F64, to: F64, value: fn(F64) -> F64) -> F64 {
   (first, middle, last) = (value(from), value((from + to) / 2.0), value(to))
   bend = first - 2.0 * middle + last
   if bend <= 0.0 { return min(first, last) }

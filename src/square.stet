@@ -257,6 +257,14 @@ pub proof fn ground_blends_its_posts(cell: Cell, point: Point) {
   claim cell.ground_at(point) == total.floor_div(cell.width * cell.depth)
 }
 
+// A line's positions are rounded, so they have to be fine enough that it doesn't matter. Otherwise
+// a line that's clear of a cliff could be moved into it, or one that's in it could be moved out.
+pub proof fn rounding_hardly_moves_the_ground(cell: Cell, point: Point, neighbor: Point) {
+  require cell.holds(point), cell.holds(neighbor)
+  require -1 <= neighbor.x - point.x <= 1, -1 <= neighbor.y - point.y <= 1
+  claim -1 <= cell.ground_at(neighbor) - cell.ground_at(point) <= 1
+}
+
 proof fn finds_its_tile(position: Position, spacing: Spacing, side: Side, square: Int, cell: Int) {
   require 0 <= square < 10_000, 0 <= cell < side
   require start_of_tile(square * side + cell, spacing)

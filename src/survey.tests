@@ -7,6 +7,7 @@ import ./messages {
   AskRequest, ClockTime, ClockWindow, ConditionRequest, MapRequest, Request, SquareRequest,
   SunRequest,
 }
+import ./model
 import ./session { Session }
 
 // Posts are numbered across the whole map.
@@ -18,6 +19,7 @@ type Ground =
   | wall_along_column(post: Int, is_void: Bool)
   | wall_along_row(post: Int, is_void: Bool)
   | rough
+  | crags(seed: u64)
 
 data Survey {
   spacing: F64,
@@ -40,6 +42,7 @@ fn Survey.post(self, east: Int, north: Int) -> F64? {
       noise = (east * east + 7 * north * north + 3 * east * north) % 101
       if noise == 0 { none } else { @highest * F64(noise) / 101.0 }
     }
+    :crags(seed) => (100.0 * @highest * model.noise(seed, east, north)).floor() / 100.0
     else => 0.0
   }
 }
@@ -66,9 +69,8 @@ const off_the_map = Outcome { refusal: "conditions[0] is off the map" }
 
 fn listed(spans: [ClockWindow]) -> Text { spans.map(span => "{span.first}-{span.last}").join(" ") }
 
-// Asks when a spot that's 1 m above the ground is lit. The sun is at these altitudes, every ten
-// minutes from 06:00.
-fn Survey.ask(self, x: F64, y: F64, azimuth: F64, altitudes: [F64]) -> Outcome {
+// Asks when a spot is lit. The sun is at these altitudes, every ten minutes from 06:00.
+fn Survey.ask(self, x: F64, y: F64, azimuth: F64, altitudes: [F64], height: F64 = 1.0) -> Outcome {
   layout = MapRequest {
     spacing: @spacing,
     side: @side,
@@ -86,7 +88,8 @@ fn Survey.ask(self, x: F64, y: F64, azimuth: F64, altitudes: [F64]) -> Outcome {
     positions: altitudes.map(altitude => (azimuth, altitude)),
   }))
 
-  asked = AskRequest { id: "q", conditions: [ConditionRequest { x, y, want: :lit }], dates: [date] }
+  spot = ConditionRequest { x, y, height, want: :lit }
+  asked = AskRequest { id: "q", conditions: [spot], dates: [date] }
   if conversation.receive(:ask(asked)) is some(:refused(refused)) {
     return Outcome { refusal: refused.reason }
   }
@@ -334,5 +337,76 @@ test "on any map, a line in any direction meets the ground that the data has the
     expect may_be_in_doubt and not must_be_blocked
   } else {
     expect outcome.refusal == "" and may_be_blocked
+  }
+}
+
+// Returns how far a line is above the ground where it's closest, and how far it's above `highest`
+// where it leaves the map. The line isn't rounded, and nothing between its points is skipped.
+fn Survey.clearances(self, x: F64, y: F64, height: F64, azimuth: F64, altitude: F64) -> (F64, F64) {
+  east = altitude.to_radians().cos() * azimuth.to_radians().sin()
+  north = altitude.to_radians().cos() * azimuth.to_radians().cos()
+  up = altitude.to_radians().sin()
+  eye = height + (@ground_at(x, y) else panic("the spot is on the map"))
+
+  var crossings: List<F64> = [0.0]
+  for post in 0..=@columns * @side { crossings.push((@position(post) - x) / east) }
+  for post in 0..=@rows * @side { crossings.push((@position(post) - y) / north) }
+  crossings = crossings.filter(distance => distance >= 0.0).sorted_by(distance => distance)
+
+  var closest = F64.infinity(), reached = 0.0
+  for end in crossings {
+    if end - reached < 1e-7 { continue }
+    middle = (reached + end) / 2.0
+    if @square_at(x + east * middle, y + north * middle) is none { break }
+    closest = min(closest, model.least(reached + 1e-8, end - 1e-8, at => {
+      ground = @ground_at(x + east * at, y + north * at) else panic("the cell is on the map")
+      eye + up * at + drop(at) - ground
+    }))
+
+    reached = end
+  }
+
+  (closest, eye + up * reached + drop(reached) - @highest)
+}
+
+// Each power of ten is as likely as any other.
+fn centimeters_between(edit rng: random.Rng, low: F64, high: F64) -> F64 {
+  (100.0 * low * (high / low).pow(rng.float())).round() / 100.0
+}
+
+// Returns whole centimeters, between the two edges of a map that's this wide.
+fn inside(edit rng: random.Rng, width: F64) -> F64 {
+  (100.0 * between(edit rng, 0.01, width - 0.01)).round() / 100.0
+}
+
+test "on ground of any steepness, a spot is dark just when its exact line goes underground" (
+  seed: u64,
+) {
+  var rng = random.new(seed)
+  survey = Survey {
+    spacing: centimeters_between(edit rng, 0.1, 1000.0),
+    side: 1 + rng.below(3),
+    columns: 1 + rng.below(3),
+    rows: 1 + rng.below(3),
+    highest: centimeters_between(edit rng, 1.0, 9000.0),
+    ground: :crags(seed),
+  }
+
+  for _ in 0..50 {
+    x = inside(edit rng, survey.position(survey.columns * survey.side))
+    y = inside(edit rng, survey.position(survey.rows * survey.side))
+    height = centimeters_between(edit rng, 0.1, 10.0)
+    (azimuth, altitude) = (between(edit rng, 0.0, 360.0), between(edit rng, 0.0, 89.0))
+    outcome = survey.ask(x, y, azimuth, [altitude], height)
+
+    // Elevations are rounded to centimeters. That's all that's allowed for, at any slope.
+    (over_ground, over_highest) = survey.clearances(x, y, height, azimuth, altitude)
+    if outcome.windows != "" {
+      expect over_ground > -0.04 and over_highest > -0.04
+    } else if outcome.unknown != "" {
+      expect over_ground > -0.04 and over_highest < 0.04
+    } else {
+      expect outcome.refusal == "" and over_ground < 0.04
+    }
   }
 }

@@ -33,11 +33,10 @@ Lengths are in meters, and angles in degrees. `x` and `column` run east from the
 corner, and `y` and `row` run north. Times are on whatever clock the planner uses.
 
 Post number n, counted from 0 at the map's west or south edge, stands n times `spacing` from that edge.
-That's exact if `spacing` is whole centimeters, and otherwise within 7 mm, anywhere on the largest map:
-`spacing` is kept to the nanometer, and each post stands on the nearest centimeter. Squares meet, and the
-map ends, at those posts. Spots, heights and elevations are rounded to the nearest centimeter, and a
-line is followed a centimeter at a time. So a spot within about a centimeter of an edge may count as
-being on either side of it.
+Squares meet, and the map ends, at those posts. `spacing` is rounded to the nanometer, so even on the
+largest map no post is out by more than 1.3 mm. A spot's `x` and `y` are rounded to the micrometer, and
+heights and elevations to the centimeter. A line is followed to the nanometer, so a spot can be on the
+face of the steepest cliff.
 
 | The planner sends | Meaning |
 |-|-|
@@ -61,7 +60,7 @@ NOTES.md has the finer rules.
 
 ## What's proved, and what's tested
 The proofs compare the server's answers with the planner's whole data, including the squares that were
-never fetched. By that data, a spot is **dark** if ground is above its line at some centimeter. Otherwise
+never fetched. By that data, a spot is **dark** if ground is above its line anywhere. Otherwise
 it's **unknown** if there's no ground under the spot, or the line passes below `highest` where there's
 none. Otherwise it's **lit**. No ground that could be in those gaps would change lit or dark along a line.
 
@@ -78,12 +77,13 @@ These are proved of a whole conversation, for any order of messages and turns, a
 - Each round of turns comes to an end.
 
 The geometry that those rest on is proved separately:
-- Given the spacing in nanometers, post n stands within half a centimeter of n times it, and a point's
-  square is the one whose posts are around it.
+- Given the spacing in nanometers, post n stands at n times it, and a point's square is the one whose
+  posts are around it.
 - Each elevation in a square goes to its own post. The ground at a point of that square is the bilinear
   blend of the four posts around it, rounded down to a centimeter, unless one of those is a void.
-- Given the sun's direction as a vector, a line's position is right to a centimeter. For its first
-  7,320 km, its elevation is at most 2 cm below surveyors' formula in NOTES.md, and it's never above.
+- Given the sun's direction as a vector, a line's position is right to a nanometer. Its elevation is at
+  most 2 cm below surveyors' formula in NOTES.md, and it's never above.
+- Within a cell, however steep, a nanometer's move changes the ground by at most a centimeter.
 
 Where the proofs stop:
 - They run from a decoded message to a reply that's yet to be encoded, and cover the calls that return.
@@ -98,7 +98,7 @@ These are only tested:
 - Turning a message's meters and degrees into the server's units, where the map ends, and how near
   surveyors' formula is to a sphere. Whole questions are compared with a plain model on a true sphere,
   among hills above and below sea level, and from peaks with the sun below level. Other tests use maps
-  of any spacing and size, and the skyline of the demo's valley.
+  of any spacing and size, cliffs of any steepness, and the skyline of the demo's valley.
 - That questions take short turns and finish, and that one which is waiting doesn't hold up the others.
 - That a square is only late after a minute, and then counts as missing.
 - Reading and writing messages, timeouts, shutdown and the largest sizes.

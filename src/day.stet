@@ -8,7 +8,8 @@ import ./terrain { Terrain, ground_is_the_planners }
 import ./trace { Trace, could_block }
 import ./windows { Mark, Verdict, Window, Wish, are_apart, denies, find_runs, grants, holds, judge }
 
-// Lines are rounded to centimeters, so one that began right on the ground could dip into it.
+// Elevations are rounded to centimeters, so a line that began right on the ground could dip into
+// it.
 pub type Height = Int where 10 <= it <= 100_000
 
 pub data Spot { x: Coordinate, y: Coordinate, height: Height }

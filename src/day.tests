@@ -8,8 +8,8 @@ const layout = Grid { spacing: 10_000 * centimeter, side: 1, columns: 4, rows: 1
 const profile: List<Elevation> = [0, 0, 0, 5000, 0]
 
 // The hill's top is 11.3 degrees up from the far spot, and 18.4 from the near one.
-const far = Spot { x: 5000, y: 5000, height: 10 }
-const near = Spot { x: 15_000, y: 5000, height: 10 }
+const far = Spot { x: 5000 * centimeter, y: 5000 * centimeter, height: 10 }
+const near = Spot { x: 15_000 * centimeter, y: 5000 * centimeter, height: 10 }
 
 fn wants(spot: Spot, wish: Wish) -> Condition { Condition { spot, wish } }
 

@@ -1,8 +1,8 @@
 // The layout of a planner's map. Elevations are given at posts, which stand in a regular grid. Four
 // neighboring posts enclose a cell, and a block of cells makes a square.
 //
-// Every length inside the server is a whole number of centimeters, apart from a Spacing and a
-// TileWidth. Those are in nanometers, since an error in them adds up over millions of posts.
+// Elevations and heights are whole centimeters, and every other length is whole nanometers. A cliff
+// can rise 10 km between posts that are 10 cm apart, so a position needs a much finer unit.
 
 pub const centimeter = 10_000_000  // in nanometers
 
@@ -21,29 +21,18 @@ pub data Grid {
 }
 
 // Measured east or north from the map's southwest corner.
-pub type Position = Int where -(1 << 39) <= it <= 1 << 39
+pub type Position = Int where -(1 << 62) <= it <= 1 << 62
 
 pub data Point { x: Position, y: Position }
 
 // A square's position, counted from the same corner.
 pub data Key { column: Int, row: Int }
 
-// Cells and squares are both tiles, which are counted from 0 at the map's west or south edge. Each
-// begins at the nearest centimeter to its true place. So a line, which is followed a centimeter at
-// a time, can't step over the top of a post.
-pub fn start_of_tile(tile: Int, width: TileWidth) -> Int {
-  claim -centimeter / 2 < result * centimeter - tile * width <= centimeter / 2
-
-  // Here and in `tile_at`, the first case is only a quicker way to the same answer.
-  if width % centimeter == 0 { return tile * (width / centimeter) }
-  (tile * width + centimeter / 2).floor_div(centimeter)
-}
-
+// Cells and squares are both tiles, which are counted from 0 at the map's west or south edge.
 pub fn tile_at(position: Position, width: TileWidth) -> Int {
-  claim start_of_tile(result, width) <= position < start_of_tile(result + 1, width)
+  claim result * width <= position < (result + 1) * width
 
-  if width % centimeter == 0 { return position.floor_div(width / centimeter) }
-  (position * centimeter + centimeter / 2 - 1).floor_div(width)
+  position.floor_div(width)
 }
 
 pub fn Grid.square_width(self) -> TileWidth { @spacing * @side }
@@ -57,9 +46,7 @@ pub fn Grid.key_at(self, point: Point) -> Key {
 
 // The position is between the first and last posts of this column or row of squares.
 pub spec fn Grid.spans(self, square: Int, position: Int) -> Bool {
-  start_of_tile(square * @side, @spacing)
-    <= position
-    < start_of_tile((square + 1) * @side, @spacing)
+  square * @side * @spacing <= position < (square + 1) * @side * @spacing
 }
 
 pub fn Grid.has(self, key: Key) -> Bool { 0 <= key.column < @columns and 0 <= key.row < @rows }
@@ -84,9 +71,13 @@ proof fn tiles_keep_order(a: Position, inside: Position, b: Position, width: Til
 
 test "a map includes its west and south edges, and not the other two" {
   grid = Grid { spacing: 1000 * centimeter, side: 4, columns: 3, rows: 2, highest: 0 }
-  expect grid.key_at(Point { x: 3999, y: 4000 }) == Key { column: 0, row: 1 }
-  for (x, y) in [(0, 0), (11_999, 7999)] { expect grid.has(grid.key_at(Point { x, y })) }
-  for (x, y) in [(-1, 0), (0, -1), (12_000, 0), (0, 8000)] {
+  width = 4000 * centimeter
+  expect grid.key_at(Point { x: width - 1, y: width }) == Key { column: 0, row: 1 }
+  for (x, y) in [(0, 0), (3 * width - 1, 2 * width - 1)] {
+    expect grid.has(grid.key_at(Point { x, y }))
+  }
+
+  for (x, y) in [(-1, 0), (0, -1), (3 * width, 0), (0, 2 * width)] {
     expect not grid.has(grid.key_at(Point { x, y }))
   }
 }

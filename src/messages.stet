@@ -55,6 +55,13 @@ fn nanometers(meters: F64) -> Int {
   (meters * 1e9).round().to_int() else panic("a spacing has a range")
 }
 
+// Returns none if it's beyond any map. A float can't tell nanometers apart on a large map, so this
+// rounds to a micrometer, and a spot that's given on an edge stays on it.
+fn coordinate(meters: F64) -> Coordinate? {
+  micrometers = (meters * 1e6).round().to_int() else panic("a position has a range")
+  Coordinate.of(try micrometers.checked_mul(1000))
+}
+
 type ElevationMeters = F64 where -1000.0 <= it <= 9000.0, "must be -1000 to 9000"
 type SpacingMeters = F64 where 0.1 <= it <= 1000.0, "must be 0.1 to 1000"
 
@@ -132,8 +139,8 @@ pub fn AskRequest.query(self) -> Query fails Refusal {
   var conditions = List<Condition>()
   for index, condition in @conditions {
     spot = Spot {
-      x: Coordinate.of(centimeters(condition.x)) else fail :off_the_map(index),
-      y: Coordinate.of(centimeters(condition.y)) else fail :off_the_map(index),
+      x: coordinate(condition.x) else fail :off_the_map(index),
+      y: coordinate(condition.y) else fail :off_the_map(index),
       height: Height(centimeters(condition.height)),
     }
 

@@ -81,9 +81,9 @@ fn Line.elevation_at(self, distance: F64) -> F64 {
     - earth_radius
 }
 
-// The server rounds to centimeters and takes the Earth's curve as a parabola. So its line may be
-// 3 cm to one side of the model's, and this far above or below it, which is 15 cm and 0.005
-// degrees.
+// The server rounds elevations to centimeters and takes the Earth's curve as a parabola, and this
+// model skips a little at the edge of each cell. So the server's line is allowed to be 3 cm to one
+// side of the model's, and this far above or below it, which is 15 cm and 0.005 degrees.
 const sideways = 0.03
 
 fn leeway(distance: F64) -> F64 { 0.15 + distance * (0.005).to_radians() }

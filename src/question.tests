@@ -50,6 +50,10 @@ test "a question that can't be answered is refused at the start" {
   ) fails :ends_before_it_starts
 
   var query = morning([])
-  query.conditions.push(Condition { spot: Spot { x: 100, y: 0, height: 10 }, wish: :lit })
+  query.conditions.push(Condition {
+    spot: Spot { x: 100 * centimeter, y: 0, height: 10 },
+    wish: :lit,
+  })
+
   expect Question.new(query, blank_map(), hourly()) fails :off_the_map(1)
 }

@@ -1,17 +1,17 @@
 // A straight line from a spot toward the sun, over a round Earth. Only `Direction.of` uses floats,
-// so each centimeter along a line has one exact position and elevation.
-import ./grid { Elevation, Point, TileWidth, is_between, start_of_tile, tile_at }
+// so each nanometer along a line has one exact position and elevation.
+import ./grid { Elevation, Point, TileWidth, centimeter, is_between, tile_at }
 
 // This is 15% more than the real radius, which is how surveyors allow for light bending in air.
-const earth_radius = 732_000_000
+const earth_radius = 732_000_000 * centimeter
 
 // Even a line that points straight down is far out in space by this distance.
-pub const max_distance = 1_500_000_000
+pub const max_distance = 1_500_000_000 * centimeter
 
 const unit = 1 << 30
 
 pub type Distance = Int where 0 <= it <= max_distance
-pub type Coordinate = Int where 0 <= it < 1 << 38
+pub type Coordinate = Int where 0 <= it < centimeter << 38
 pub type SpotElevation = Int where -100_000 <= it <= 1_000_000
 type Component = i32 where -unit <= it <= unit
 
@@ -34,27 +34,29 @@ fn component(fraction: F64) -> Component {
 
 pub data Ray { x: Coordinate, y: Coordinate, elevation: SpotElevation, toward: Direction }
 
-fn travel(speed: Component, distance: Distance) -> Int { (Int(speed) * distance).floor_div(unit) }
+fn travel(speed: Component, distance: Distance) -> Int {
+  Int((i128(speed) * distance).floor_div(unit))
+}
 
 pub fn Ray.point_at(self, distance: Distance) -> Point {
   Point { x: @x + travel(@toward.east, distance), y: @y + travel(@toward.north, distance) }
 }
 
 // The claims on light take `point_at` and `elevation_at` as given, so these two say what they are,
-// without their helpers. A position is the exact one, rounded down to a centimeter.
+// without their helpers. A position is the exact one, rounded down to a nanometer.
 pub proof fn runs_straight(ray: Ray, distance: Distance) {
   claim 0 <= ray.toward.east * distance - (ray.point_at(distance).x - ray.x) * unit < unit
   claim 0 <= ray.toward.north * distance - (ray.point_at(distance).y - ray.y) * unit < unit
 }
 
 // Surveyors' formula for how far a line has risen is distance * sin(altitude) + distance^2 / 2R. An
-// elevation is never above that, and is less than 2 cm below it for the first 7,320 km.
+// elevation is never above that, and is less than 2 cm below it.
 pub proof fn rises_as_surveyors_say(ray: Ray, distance: Distance) {
-  spec scale = 2 * 732_000_000 * unit
-  spec exact = 2 * 732_000_000 * ray.toward.up * distance + unit * distance * distance
+  spec radius = 732_000_000 * centimeter
+  spec scale = 2 * radius * unit
+  spec exact = 2 * radius * ray.toward.up * distance + unit * distance * distance
   spec rise = ray.elevation_at(distance) - ray.elevation
-  claim rise * scale <= exact
-  claim if distance <= 732_000_000 { exact < (rise + 2) * scale }
+  claim rise * centimeter * scale <= exact < (rise + 2) * centimeter * scale
 }
 
 // Nothing is missed by stopping at `max_distance`, where a line is rising and above any ground.
@@ -76,7 +78,8 @@ fn Ray.nadir(self) -> Int { -travel(@toward.up, earth_radius) }
 
 // The Earth curves away below the line, so its elevation is a parabola around the nadir.
 pub fn Ray.elevation_at(self, distance: Distance) -> Int {
-  @elevation + (distance * (distance - 2 * @nadir())).floor_div(2 * earth_radius)
+  scaled_rise = i128(distance) * (distance - 2 * @nadir())
+  @elevation + Int(scaled_rise.floor_div(2 * earth_radius * centimeter))
 }
 
 // Returns the distance at which the line is lowest, between two others.
@@ -129,12 +132,12 @@ inline fn end_of_strip(
 
   strip = tile_at(origin + travel(speed, from), width)
   last = if speed > 0 {
-    ((start_of_tile(strip + 1, width) - origin) * unit - 1) / speed
+    (i128((strip + 1) * width - origin) * unit - 1) / speed
   } else if speed < 0 {
-    ((origin - start_of_tile(strip, width)) * unit) / -Int(speed)
+    (i128(origin - strip * width) * unit) / -Int(speed)
   } else {
     max_distance
   }
 
-  min(last, max_distance)
+  Distance(min(last, max_distance))
 }

@@ -1,24 +1,28 @@
+const meter = 100 * centimeter
+
+fn at(x: Int, y: Int) -> Point { Point { x: x * centimeter, y: y * centimeter } }
+
 fn from_sea_level(azimuth: F64, altitude: F64) -> Ray {
-  Ray { x: 50_000, y: 50_000, elevation: 0, toward: Direction.of(azimuth, altitude) }
+  Ray { x: 500 * meter, y: 500 * meter, elevation: 0, toward: Direction.of(azimuth, altitude) }
 }
 
 test "the azimuth runs clockwise from north" {
-  expect from_sea_level(0.0, 0.0).point_at(100) == Point { x: 50_000, y: 50_100 }
-  expect from_sea_level(90.0, 0.0).point_at(100) == Point { x: 50_100, y: 50_000 }
-  expect from_sea_level(180.0, 0.0).point_at(100) == Point { x: 50_000, y: 49_900 }
-  expect from_sea_level(270.0, 60.0).point_at(100) == Point { x: 49_950, y: 50_000 }
+  expect from_sea_level(0.0, 0.0).point_at(meter) == at(50_000, 50_100)
+  expect from_sea_level(90.0, 0.0).point_at(meter) == at(50_100, 50_000)
+  expect from_sea_level(180.0, 0.0).point_at(meter) == at(50_000, 49_900)
+  expect from_sea_level(270.0, 60.0).point_at(meter) == at(49_950, 50_000)
 }
 
 test "a line rises with the altitude" {
-  expect from_sea_level(0.0, 30.0).elevation_at(1000) == 500
-  expect from_sea_level(0.0, -30.0).elevation_at(1000) == -500
-  expect from_sea_level(0.0, 90.0).elevation_at(1000) == 1000
-  expect from_sea_level(0.0, 90.0).point_at(1000) == Point { x: 50_000, y: 50_000 }
+  expect from_sea_level(0.0, 30.0).elevation_at(10 * meter) == 500
+  expect from_sea_level(0.0, -30.0).elevation_at(10 * meter) == -500
+  expect from_sea_level(0.0, 90.0).elevation_at(10 * meter) == 1000
+  expect from_sea_level(0.0, 90.0).point_at(10 * meter) == at(50_000, 50_000)
 }
 
 // Surveyors' tables give 0.068 m, times the square of the distance in kilometers.
 test "a level line is 6.8 m above the sea after 10 km" {
-  expect from_sea_level(0.0, 0.0).elevation_at(1_000_000) == 683
+  expect from_sea_level(0.0, 0.0).elevation_at(10_000 * meter) == 683
 }
 
 // Navigators' tables give a dip of 1.76 minutes of arc, times the root of the height in meters.

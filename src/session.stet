@@ -14,7 +14,7 @@ import ./terrain { Capacity, Terrain }
 const max_questions = 64
 const max_owed = 4096
 const square_timeout = 60s
-const steps_per_turn = 1000  // A turn takes less than a millisecond.
+const steps_per_turn = 1000  // A turn takes a few milliseconds at most.
 
 type Running { id: Id, question: Question, waiting_for: Key? = none, is_done: Bool = false }
 

@@ -1,44 +1,43 @@
 // A square of elevation data, and the shape of the ground between its posts.
 import ./grid {
-  Elevation, Grid, Key, Point, Position, Side, Spacing, is_between, start_of_tile, tile_at,
+  Elevation, Grid, Key, Point, Position, Side, Spacing, centimeter, is_between, tile_at,
 }
-
-// Posts stand on whole centimeters, so a map's cells can differ in size by one.
-pub type CellLength = Int where 10 <= it <= 100_000
 
 // The ground in a cell is a bilinear blend of its corners, so a slope has no steps to cast shadows.
 pub data Cell {
-  origin: Point,      // its southwest corner
-  width: CellLength,  // from west to east
-  depth: CellLength,  // from south to north
+  west: Int,   // the position of its west edge
+  south: Int,  // and of its south edge
+  width: Spacing,
   southwest: Elevation,
   southeast: Elevation,
   northwest: Elevation,
   northeast: Elevation,
 }
 
-pub spec fn Cell.holds(self, point: Point) -> Bool {
-  0 <= point.x - @origin.x < @width and 0 <= point.y - @origin.y < @depth
+pub fn Cell.holds(self, point: Point) -> Bool {
+  0 <= i128(point.x) - @west < @width and 0 <= i128(point.y) - @south < @width
 }
 
 pub fn Cell.ground_at(self, point: Point) -> Int {
-  proved require @holds(point)
+  require @holds(point)
+  claim never panics
   claim -100_000 <= result <= @highest_corner()
 
-  east = point.x - @origin.x
-  north = point.y - @origin.y
-  proof inside_is_no_higher(self, 0, east, @width, 0, north, @depth)
-  proof quotient_between(-100_000, @blend(east, north), @highest_corner(), @width * @depth)
-  @blend(east, north).floor_div(@width * @depth)
+  east = point.x - @west
+  north = point.y - @south
+  area = i128(@width) * @width
+  proof inside_is_no_higher(self, 0, east, @width, 0, north, @width)
+  proof quotient_between(-100_000, @blend(east, north), @highest_corner(), area)
+  Int(@blend(east, north).floor_div(area))
 }
 
-type Offset = Int where 0 <= it <= 100_000
+type Offset = Int where 0 <= it <= 100_000 * centimeter
 
 // Returns the ground's elevation, times the cell's area.
-fn Cell.blend(self, east: Offset, north: Offset) -> Int {
+fn Cell.blend(self, east: Offset, north: Offset) -> i128 {
   south_edge = Int(@southwest) * (@width - east) + Int(@southeast) * east
   north_edge = Int(@northwest) * (@width - east) + Int(@northeast) * east
-  south_edge * (@depth - north) + north_edge * north
+  i128(south_edge) * (@width - north) + i128(north_edge) * north
 }
 
 pub fn Cell.highest_corner(self) -> Elevation {
@@ -60,9 +59,9 @@ pub proof fn box_covers(cell: Cell, a: Point, inside: Point, b: Point) {
   require is_between(a.x, inside.x, b.x), is_between(a.y, inside.y, b.y)
   claim cell.ground_at(inside) <= cell.highest_between(a, b)
 
-  area = cell.width * cell.depth
-  (x0, x, x1) = (a.x - cell.origin.x, inside.x - cell.origin.x, b.x - cell.origin.x)
-  (y0, y, y1) = (a.y - cell.origin.y, inside.y - cell.origin.y, b.y - cell.origin.y)
+  area = i128(cell.width) * cell.width
+  (x0, x, x1) = (a.x - cell.west, inside.x - cell.west, b.x - cell.west)
+  (y0, y, y1) = (a.y - cell.south, inside.y - cell.south, b.y - cell.south)
   inside_is_no_higher(cell, x0, x, x1, y0, y, y1)
   quotient_keeps_order(cell.blend(x, y), cell.blend(x0, y0), area)
   quotient_keeps_order(cell.blend(x, y), cell.blend(x1, y0), area)
@@ -95,7 +94,7 @@ proof fn straight_east(cell: Cell, x0: Offset, x: Offset, x1: Offset, y: Offset)
   claim cell.blend(x, y) <= max(cell.blend(x0, y), cell.blend(x1, y))
 
   slope =
-    (cell.southeast - cell.southwest) * (cell.depth - y) + (cell.northeast - cell.northwest) * y
+    (cell.southeast - cell.southwest) * (cell.width - y) + (cell.northeast - cell.northwest) * y
   line_is_highest_at_an_end(slope, x0, x, x1)
 }
 
@@ -113,12 +112,12 @@ proof fn line_is_highest_at_an_end(slope: Int, one_end: Int, at: Int, other_end:
   claim slope * at <= max(slope * one_end, slope * other_end)
 }
 
-proof fn quotient_keeps_order(a: Int, b: Int, divisor: Int) {
+proof fn quotient_keeps_order(a: i128, b: i128, divisor: i128) {
   require divisor > 0
   claim if a <= b { a.floor_div(divisor) <= b.floor_div(divisor) }
 }
 
-proof fn quotient_between(low: Int, n: Int, high: Int, divisor: Int) {
+proof fn quotient_between(low: Int, n: i128, high: Int, divisor: i128) {
   require divisor > 0, low * divisor <= n <= high * divisor
   claim low <= n.floor_div(divisor) <= high
 }
@@ -176,17 +175,17 @@ pub fn Square.of(grid: Grid, rows: [List<Elevation?>]) -> Square? {
 
 // Returns none if one of the cell's corners is a void. The point is taken to be in this square.
 pub inline fn Square.cell_at(self, point: Point) -> Cell? {
+  claim never panics
   claim if result is some(cell) { cell.highest_corner() <= @peak and cell.holds(point) }
   claim if @is_complete { result is not none }
 
   (column, row) = (tile_at(point.x, @spacing), tile_at(point.y, @spacing))
-  origin = Point { x: start_of_tile(column, @spacing), y: start_of_tile(row, @spacing) }
   south = row.floor_mod(@side) * (@side + 1) + column.floor_mod(@side)
   north = south + @side + 1
   Cell {
-    origin,
-    width: start_of_tile(column + 1, @spacing) - origin.x,
-    depth: start_of_tile(row + 1, @spacing) - origin.y,
+    west: column * @spacing,
+    south: row * @spacing,
+    width: @spacing,
     southwest: try @posts[south],
     southeast: try @posts[south + 1],
     northwest: try @posts[north],
@@ -195,6 +194,7 @@ pub inline fn Square.cell_at(self, point: Point) -> Cell? {
 }
 
 pub fn Square.ground_at(self, point: Point) -> Int? {
+  claim never panics
   claim if result is some(ground) { -100_000 <= ground <= @peak }
   claim if @is_complete { result is not none }
 
@@ -212,18 +212,18 @@ pub proof fn ground_is_from_the_posts_around(
   row: Int,
   point: Point,
 ) {
-  spec west = start_of_tile(key.column * grid.side + column, grid.spacing)
-  spec east = start_of_tile(key.column * grid.side + column + 1, grid.spacing)
-  spec south = start_of_tile(key.row * grid.side + row, grid.spacing)
-  spec north = start_of_tile(key.row * grid.side + row + 1, grid.spacing)
+  spec west = (key.column * grid.side + column) * grid.spacing
+  spec east = (key.column * grid.side + column + 1) * grid.spacing
+  spec south = (key.row * grid.side + row) * grid.spacing
+  spec north = (key.row * grid.side + row + 1) * grid.spacing
 
   require square.fits(grid), grid.has(key), 0 <= column < grid.side, 0 <= row < grid.side
   require west <= point.x < east, south <= point.y < north
 
   claim if square.cell_at(point) is some(cell) {
     square.ground_at(point) == cell.ground_at(point)
-      and (cell.origin.x, cell.origin.x + cell.width) == (west, east)
-      and (cell.origin.y, cell.origin.y + cell.depth) == (south, north)
+      and (cell.west, cell.west + cell.width) == (west, east)
+      and (cell.south, cell.south + cell.width) == (south, north)
       and square.post(column, row) == cell.southwest
       and square.post(column + 1, row) == cell.southeast
       and square.post(column, row + 1) == cell.northwest
@@ -243,10 +243,10 @@ pub proof fn ground_is_from_the_posts_around(
 // Second, each post counts in proportion to the area that's opposite it, and the ground is rounded
 // down to a centimeter, below sea level too.
 pub proof fn ground_blends_its_posts(cell: Cell, point: Point) {
-  spec west = point.x - cell.origin.x
-  spec east = cell.origin.x + cell.width - point.x
-  spec south = point.y - cell.origin.y
-  spec north = cell.origin.y + cell.depth - point.y
+  spec west = point.x - cell.west
+  spec east = cell.west + cell.width - point.x
+  spec south = point.y - cell.south
+  spec north = cell.south + cell.width - point.y
   spec total = cell.southwest * east * north
     + cell.southeast * west * north
     + cell.northwest * east * south
@@ -254,7 +254,7 @@ pub proof fn ground_blends_its_posts(cell: Cell, point: Point) {
 
   require cell.holds(point)
 
-  claim cell.ground_at(point) == total.floor_div(cell.width * cell.depth)
+  claim cell.ground_at(point) == total.floor_div(cell.width * cell.width)
 }
 
 // A line's positions are rounded, so they have to be fine enough that it doesn't matter. Otherwise
@@ -263,13 +263,37 @@ pub proof fn rounding_hardly_moves_the_ground(cell: Cell, point: Point, neighbor
   require cell.holds(point), cell.holds(neighbor)
   require -1 <= neighbor.x - point.x <= 1, -1 <= neighbor.y - point.y <= 1
   claim -1 <= cell.ground_at(neighbor) - cell.ground_at(point) <= 1
+
+  (x0, y0) = (point.x - cell.west, point.y - cell.south)
+  (x1, y1) = (neighbor.x - cell.west, neighbor.y - cell.south)
+  steps_east(cell, x0, x1, y0)
+  steps_north(cell, x1, y0, y1)
+  quotients_are_close(cell.blend(x1, y1), cell.blend(x0, y0), i128(cell.width) * cell.width)
+}
+
+proof fn steps_east(cell: Cell, x0: Offset, x1: Offset, y: Offset) {
+  require -1 <= x1 - x0 <= 1, y <= cell.width
+  claim -1_000_000 * cell.width <= cell.blend(x1, y) - cell.blend(x0, y) <= 1_000_000 * cell.width
+}
+
+proof fn steps_north(cell: Cell, x: Offset, y0: Offset, y1: Offset) {
+  require -1 <= y1 - y0 <= 1, x <= cell.width
+  claim -1_000_000 * cell.width <= cell.blend(x, y1) - cell.blend(x, y0) <= 1_000_000 * cell.width
+
+  slope =
+    (cell.northwest - cell.southwest) * (cell.width - x) + (cell.northeast - cell.southeast) * x
+  prove cell.blend(x, y1) - cell.blend(x, y0) == slope * (y1 - y0)
+  prove -1_000_000 * cell.width <= slope <= 1_000_000 * cell.width
+}
+
+proof fn quotients_are_close(a: i128, b: i128, divisor: i128) {
+  require divisor > 0, -divisor <= a - b <= divisor
+  claim -1 <= a.floor_div(divisor) - b.floor_div(divisor) <= 1
 }
 
 proof fn finds_its_tile(position: Position, spacing: Spacing, side: Side, square: Int, cell: Int) {
   require 0 <= square < 10_000, 0 <= cell < side
-  require start_of_tile(square * side + cell, spacing)
-    <= position
-    < start_of_tile(square * side + cell + 1, spacing)
+  require (square * side + cell) * spacing <= position < (square * side + cell + 1) * spacing
   claim tile_at(position, spacing) == square * side + cell
   claim tile_at(position, spacing).floor_mod(side) == cell
 }

@@ -171,6 +171,13 @@ test "the widest map ends at its last post" {
   expect wide.ask(70004938.05, 40.0, 90.0, rising) == off_the_map
 }
 
+test "a spot that's given on a square's edge is in that square, however far out it is" {
+  wide = Survey { spacing: 999.99, side: 3, columns: 10_000, rows: 1, highest: 0.0 }
+  for column in 9900..10_000 {
+    expect wide.ask(F64(column * 299_997) / 100.0, 0.0, 0.0, [90.0]).requests == only(column, 0)
+  }
+}
+
 test "a spot on a cliff's face is lit when the sun is in front of it, and dark when it's behind" {
   // The cliff is 90 m high and faces northeast, and the spot is two thirds of the way up it.
   falls = Survey {
@@ -215,8 +222,8 @@ fn Survey.square_at(self, x: F64, y: F64) -> Key? {
   }
 }
 
-// A post may be out by a centimeter, and a spot by half of one.
-const leeway = 0.015
+// The spacing is rounded to a nanometer, so the furthest post may be out by 1.3 mm.
+const leeway = 0.0015
 
 test "on any map, squares meet and the map ends where the posts are" (seed: u64) {
   var rng = random.new(seed)
@@ -254,11 +261,11 @@ test "on any map, a thin wall or a void is as far away as its posts put it" (see
     at = level.position(post) + between(edit rng, 0.0, level.spacing)
     wall = post + (east + north) * (3 + rng.below(20))
 
-    // A line is followed to the centimeter, and its elevation is rounded too.
+    // A line's elevation is rounded to a centimeter.
     for (is_void, posts_short) in [(false, 0), (true, 1)] {
       distance = (level.position(wall - (east + north) * posts_short) - at).abs()
-      below = altitude_of(distance + leeway + 0.02, 28.97)
-      above = altitude_of(distance - leeway - 0.02, 29.03)
+      below = altitude_of(distance + leeway, 28.97)
+      above = altitude_of(distance - leeway, 29.03)
       ground: Ground = if east == 0 {
         :wall_along_row(wall, is_void)
       } else {
@@ -310,7 +317,7 @@ test "on any map, a line in any direction meets the ground that the data has the
 
   // The answer has to be right for some point in a small box around each point of the line.
   stride = survey.spacing / 200.0
-  reach = leeway + 0.01 + stride
+  reach = leeway + stride
   margin = 0.1 + 3.0 * reach
   var must_be_blocked = false, may_be_blocked = false
   var must_be_in_doubt = false, may_be_in_doubt = false
@@ -370,13 +377,12 @@ fn Survey.clearances(self, x: F64, y: F64, height: F64, azimuth: F64, altitude: 
 }
 
 // Each power of ten is as likely as any other.
-fn centimeters_between(edit rng: random.Rng, low: F64, high: F64) -> F64 {
-  (100.0 * low * (high / low).pow(rng.float())).round() / 100.0
+fn size_between(edit rng: random.Rng, low: F64, high: F64) -> F64 {
+  low * (high / low).pow(rng.float())
 }
 
-// Returns whole centimeters, between the two edges of a map that's this wide.
-fn inside(edit rng: random.Rng, width: F64) -> F64 {
-  (100.0 * between(edit rng, 0.01, width - 0.01)).round() / 100.0
+fn rounded(meters: F64, places: Int) -> F64 {
+  (meters * (10.0).powi(places)).round() / (10.0).powi(places)
 }
 
 test "on ground of any steepness, a spot is dark just when its exact line goes underground" (
@@ -384,18 +390,18 @@ test "on ground of any steepness, a spot is dark just when its exact line goes u
 ) {
   var rng = random.new(seed)
   survey = Survey {
-    spacing: centimeters_between(edit rng, 0.1, 1000.0),
+    spacing: rounded(size_between(edit rng, 0.1, 1000.0), [2, 9][rng.below(2)]),
     side: 1 + rng.below(3),
     columns: 1 + rng.below(3),
     rows: 1 + rng.below(3),
-    highest: centimeters_between(edit rng, 1.0, 9000.0),
+    highest: rounded(size_between(edit rng, 1.0, 9000.0), 2),
     ground: :crags(seed),
   }
 
   for _ in 0..50 {
-    x = inside(edit rng, survey.position(survey.columns * survey.side))
-    y = inside(edit rng, survey.position(survey.rows * survey.side))
-    height = centimeters_between(edit rng, 0.1, 10.0)
+    x = rounded(between(edit rng, 1e-5, survey.position(survey.columns * survey.side) - 1e-5), 6)
+    y = rounded(between(edit rng, 1e-5, survey.position(survey.rows * survey.side) - 1e-5), 6)
+    height = rounded(size_between(edit rng, 0.1, 10.0), 2)
     (azimuth, altitude) = (between(edit rng, 0.0, 360.0), between(edit rng, 0.0, 89.0))
     outcome = survey.ask(x, y, azimuth, [altitude], height)
 

@@ -2,7 +2,7 @@ import ./grid { Elevation, centimeter }
 
 const layout = Grid { spacing: 100 * centimeter, side: 1, columns: 9, rows: 9, highest: 500 }
 const home = Key { column: 0, row: 0 }
-const inside_home = Point { x: 50, y: 50 }
+const inside_home = Point { x: 50 * centimeter, y: 50 * centimeter }
 
 fn flat(elevation: Elevation) -> Square? {
   Square.of(layout, [[elevation, elevation], [elevation, elevation]])

@@ -41,7 +41,12 @@ fn World.light(self, line: Ray) -> (Light, List<Key>) {
 }
 
 fn eastward(altitude: F64) -> Ray {
-  Ray { x: 50, y: 50, elevation: 10, toward: Direction.of(90.0, altitude) }
+  Ray {
+    x: 50 * centimeter,
+    y: 50 * centimeter,
+    elevation: 10,
+    toward: Direction.of(90.0, altitude),
+  }
 }
 
 fn first_row(columns: Size) -> List<Key> {
@@ -70,7 +75,13 @@ test "a line that leaves the map too low is unknown" {
 }
 
 test "a line that leaves the map above all ground is unknown if it descends" {
-  line = Ray { x: 52, y: 334, elevation: 115, toward: Direction.of(163.0, -1.0) }
+  line = Ray {
+    x: 52 * centimeter,
+    y: 334 * centimeter,
+    elevation: 115,
+    toward: Direction.of(163.0, -1.0),
+  }
+
   expect World {}.light(line) == (:unknown, [])
 }
 
@@ -82,7 +93,13 @@ test "the sun is blocked straight down, and never straight up" {
 test "a diagonal ridge that's one post thick doesn't leak light between its posts" {
   var world = World {}
   for at in 0..9 { world.posts[at * 9 + at] = 100 }
-  line = Ray { x: 200, y: 50, elevation: 10, toward: Direction.of(315.0, 10.0) }
+  line = Ray {
+    x: 200 * centimeter,
+    y: 50 * centimeter,
+    elevation: 10,
+    toward: Direction.of(315.0, 10.0),
+  }
+
   expect world.light(line).0 == :dark
 }
 
@@ -135,7 +152,7 @@ fn World.random(edit rng: random.Rng) -> World {
   }
 }
 
-test "a trace agrees with a plain model, apart from rounding to centimeters" (seed: u64) {
+test "a trace agrees with a plain model, which looks at each centimeter" (seed: u64) {
   var rng = random.new(seed)
   world = World.random(edit rng)
   sighting = Sighting {
@@ -147,16 +164,16 @@ test "a trace agrees with a plain model, apart from rounding to centimeters" (se
   }
 
   line = Ray {
-    x: Coordinate(sighting.x),
-    y: Coordinate(sighting.y),
+    x: Coordinate(sighting.x * centimeter),
+    y: Coordinate(sighting.y * centimeter),
     elevation: SpotElevation(sighting.elevation),
     toward: Direction.of(F64(sighting.azimuth), F64(sighting.altitude)),
   }
 
   // The answer has to be right for some point in a small box around each point of the line.
   var shifted = List<List<(Bool, Bool)>>()
-  for x in [-1.1, 0.1] {
-    for y in [-1.1, 0.1] {
+  for x in [-0.6, 0.6] {
+    for y in [-0.6, 0.6] {
       for z in [-2.0, 2.0] { shifted.push(world.model_line(sighting, (x, y, z))) }
     }
   }

@@ -60,6 +60,7 @@ pub proof fn keys_keep_order(grid: Grid, a: Point, inside: Point, b: Point) {
   claim is_between(grid.key_at(a).column, grid.key_at(inside).column, grid.key_at(b).column)
   claim is_between(grid.key_at(a).row, grid.key_at(inside).row, grid.key_at(b).row)
 
+  // Columns keep the order of their positions.
   tiles_keep_order(a.x, inside.x, b.x, grid.square_width())
   tiles_keep_order(a.y, inside.y, b.y, grid.square_width())  // The same goes for rows.
 }

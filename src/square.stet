@@ -271,6 +271,7 @@ pub proof fn rounding_hardly_moves_the_ground(cell: Cell, point: Point, neighbor
   quotients_are_close(cell.blend(x1, y1), cell.blend(x0, y0), i128(cell.width) * cell.width)
 }
 
+// No two posts differ by more than 1,000,000 cm, which limits the slope in each direction.
 proof fn steps_east(cell: Cell, x0: Offset, x1: Offset, y: Offset) {
   require -1 <= x1 - x0 <= 1, y <= cell.width
   claim -1_000_000 * cell.width <= cell.blend(x1, y) - cell.blend(x0, y) <= 1_000_000 * cell.width
@@ -282,7 +283,6 @@ proof fn steps_north(cell: Cell, x: Offset, y0: Offset, y1: Offset) {
 
   slope =
     (cell.northwest - cell.southwest) * (cell.width - x) + (cell.northeast - cell.southeast) * x
-  prove cell.blend(x, y1) - cell.blend(x, y0) == slope * (y1 - y0)
   prove -1_000_000 * cell.width <= slope <= 1_000_000 * cell.width
 }
 

@@ -76,7 +76,7 @@ pub fn find_runs(marks: [Mark], verdict: Verdict) -> List<Window> {
   for i, mark in marks {
     // The runs are right for the marks so far, and the last may still grow.
     invariant are_apart(runs), cover_exactly(runs, marks[..i], verdict)
-    invariant every run in runs { ends_are_sampled(run, marks) }
+    invariant every run in runs { ends_are_sampled(run, marks) }  // Each end is a mark's minute.
     invariant every run in runs { i > 0 and run.last <= marks[i - 1].minute }
     invariant if i > 0 and marks[i - 1].verdict == verdict {
       runs.size > 0 and runs[runs.size - 1].last == marks[i - 1].minute

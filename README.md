@@ -87,7 +87,8 @@ The geometry that those rest on is proved separately:
 
 Where the proofs stop:
 - They run from a decoded message to a reply that's yet to be encoded, and cover the calls that return.
-  They don't say that a question ever finishes.
+  They don't say that a question ever finishes, or that a valid sun table or square is accepted.
+- They don't limit how often a forgotten square is requested again, which can be very often under a low sun.
 - Once a square has been late on a connection, any minute may be unknown as far as they go, and a square
   may be requested past ground or a condition that would have ruled it out. A minute that isn't unknown
   is still proved right.

@@ -275,6 +275,10 @@ pub proof fn rounding_hardly_moves_the_ground(cell: Cell, point: Point, neighbor
 proof fn steps_east(cell: Cell, x0: Offset, x1: Offset, y: Offset) {
   require -1 <= x1 - x0 <= 1, y <= cell.width
   claim -1_000_000 * cell.width <= cell.blend(x1, y) - cell.blend(x0, y) <= 1_000_000 * cell.width
+
+  slope =
+    (cell.southeast - cell.southwest) * (cell.width - y) + (cell.northeast - cell.northwest) * y
+  prove -1_000_000 * cell.width <= slope <= 1_000_000 * cell.width  // This saves a long search.
 }
 
 proof fn steps_north(cell: Cell, x: Offset, y0: Offset, y1: Offset) {

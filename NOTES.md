@@ -3,9 +3,6 @@
 ## Open questions
 1. **Should a forgotten square be fetched again so freely?** A low sun's lines can cross more squares than a connection keeps, and then each minute fetches them all again. On a plain at sea level, with `spacing` 10, `side` 256 and no `highest`, 14 mornings at one spot take 28,348 requests for 1,068 squares. With `highest` 3,000 they take 2,892. The server could remember each forgotten square's highest point, and skip the square when a line passes above that, or it could be given more memory.
 2. **Should the planner be told when a square was late?** Its minute starts when the server makes the request, which may be behind many days that the planner has yet to read. A planner that spends 60 ms on each of 1,100 days gets `unknown` for its next question, though it answers each request on sight, and that looks just like missing terrain. The server could say which squares were late, let the map set the time limit, or wait until the planner cancels.
-3. **Should night be dark even where ground is missing?** A line that points 40° down is `unknown` if it leaves the map, or has only missing squares ahead, before it meets known ground. That follows rule 2. It could be dark once it's below -1,000 m, where any ground would block it.
-4. **Should a square that changes be an error?** A planner can send a square, and then send other ground or `missing` for it after it's been forgotten. Answers then mix the two with no warning. The server could keep a checksum of each forgotten square.
-5. **Should a planner that closes its sending side get the answers that need no more squares?** Its running questions are dropped, with no `error`, even if the server has all that they need.
 
 ## Rules that must always hold
 1. I'm never told that a spot is sunny if terrain blocks the sun, or if missing terrain could, whatever my spacing.
@@ -22,16 +19,19 @@
 - The Earth is round, with a radius of 7,320 km, which allows for light bending in air. A line rises by surveyors' formula, d·sin(altitude) + d²/2R after a distance d. That can differ from a sphere by up to about 0.04°, for a steep line at the greatest elevations.
 - Known ground that blocks the sun makes a spot dark, whatever other terrain is missing. In the same way, a minute that surely breaks one condition isn't unknown, whatever the other conditions come to.
 - Ground beyond the map is missing, so a low sun over the edge of a small map is unknown.
+- Only ground that the planner sent makes a spot dark, even at night. A line that points down is unknown if it meets no such ground.
 - Connections share no squares. Each planner has its own map, and one planner's terrain never decides another's answers.
 - The ground between four posts is a bilinear blend of them. A void hides the cells that touch it, and a spot on hidden or missing ground is unknown all day.
 - The map includes its west and south edges, and not the other two.
 - A minute's conditions are tried in order, and nothing is fetched for those after one that fails.
 - A window says nothing about the minutes between its samples, and never runs past midnight. A date that's listed twice is answered once.
 - A square that hasn't come a minute after the server made its request counts as missing. It isn't requested again, and if it does come, later lines use it.
-- A connection remembers about 8 million elevations, in at most 65,536 answers. Beyond that it forgets the oldest, and may request that square again. The planner is trusted to give the same answer as before.
+- A connection remembers about 8 million elevations, in at most 65,536 answers. Beyond that it forgets the oldest, and may request that square again.
+- The planner is trusted to send a square again unchanged. If it doesn't, answers mix the two with no warning.
 - A date's sun table can be sent again, but not changed.
 - A question is refused if a spot is off the map, a date has no sun table, `to` is earlier than `from`, or 64 are running. A cancel for a question that isn't running gets no reply.
 - Any other mistake is an `error`, which ends the connection. That includes an unknown field, a number out of range, an id that's still running, a square that wasn't requested or rises above `highest`, and more than 4,096 unanswered requests.
 - A connection is closed after ten silent minutes with no question running, or if the planner stalls for a minute in the middle of a line, takes five to send one while it's sent nothing, or reads nothing for a minute while replies are backed up.
-- A planner that closes its sending side loses its running questions, since it could no longer answer requests. A shutdown doesn't wait for questions either.
+- A planner that closes its sending side loses its running questions, with no `error`, even if they need no more squares. A shutdown doesn't wait for questions either.
+- Tracing mustn't get slower. A year at one spot in the demo's valley takes about 1.5 s.
 - The server admits one connection for each 256 MiB of memory, and tells others that it's full.

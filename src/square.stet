@@ -19,7 +19,8 @@ pub fn Cell.holds(self, point: Point) -> Bool {
 }
 
 pub fn Cell.ground_at(self, point: Point) -> Int {
-  require @holds(point)
+  proved require @holds(point)
+  require @holds(point)  // Callers prove the line above. This one lets the body go without guards.
   claim never panics
   claim -100_000 <= result <= @highest_corner()
 

@@ -1,0 +1,115 @@
+// Checks which squares are requested more than once, when lines cross more of them than a
+// connection can hold. A level line here crosses 142, and the connection holds 127.
+import time { Date }
+import ./grid { Key }
+import ./messages {
+  AskRequest, ClockTime, ClockWindow, ConditionRequest, MapRequest, Request, SquareRequest,
+  SunRequest,
+}
+import ./session { Session }
+import ./terrain { capacity_for }
+
+const layout = MapRequest { spacing: 10.0, side: 256, columns: 1000, rows: 1000 }
+
+// What interrupts a plain at sea level. Posts are numbered across the whole map.
+type Feature = nothing | wall(east: Int) | void(east: Int, north: Int) | gap(Key)
+
+fn Feature.answer(self, key: Key) -> Request {
+  if self == :gap(key) { return :missing(key) }
+  :square(SquareRequest {
+    column: key.column,
+    row: key.row,
+    elevations: List.filled_by(257, y => List.filled_by(257, x => {
+      (east, north) = (key.column * 256 + x, key.row * 256 + y)
+      match self {
+        :wall(post) if post == east => some(50.0)
+        :void(column, row) if (column, row) == (east, north) => none
+        else => some(0.0)
+      }
+    })),
+  })
+}
+
+fn midsummer() -> Date { Date.of(2027, 6, 22) else panic("that's a date") }
+
+// The sun has one of these positions each minute from 06:00.
+fn start(positions: [(F64, F64)]) -> Session {
+  var conversation = Session.new(layout.grid(), capacity_for(layout.grid()))
+  _ = conversation.receive(:sun(SunRequest {
+    date: midsummer(),
+    start: ClockTime { minute: 6 * 60 },
+    positions: positions.map(((azimuth, altitude)) => (azimuth, altitude)),
+  }))
+
+  conversation
+}
+
+data Outcome { requests: List<Key> = [], windows: Text = "", unknown: Text = "" }
+
+fn listed(spans: [ClockWindow]) -> Text { spans.map(span => "{span.first}-{span.last}").join(" ") }
+
+// Asks when a spot in the first square is lit.
+fn ask(edit conversation: Session, feature: Feature) -> Outcome {
+  spot = ConditionRequest { x: 105.0, y: 105.0, want: :lit }
+  _ = conversation.receive(:ask(AskRequest { id: "q", conditions: [spot], dates: [midsummer()] }))
+
+  var outcome = Outcome {}
+  while conversation.has_work() {
+    for reply in conversation.work(Clock.monotonic()) {
+      if reply is :need(key) {
+        outcome.requests.push(key)
+        _ = conversation.receive(feature.answer(key))
+      } else if reply is :day(found) {
+        outcome.windows = listed(found.windows)
+        outcome.unknown = listed(found.unknown)
+      }
+    }
+  }
+
+  outcome
+}
+
+fn Outcome.times_requested(self, key: Key) -> Int { @requests.count(each => each == key) }
+
+// Returns the squares that were requested more than once, apart from these columns of row 0.
+fn Outcome.repeats_outside(self, columns: [Int]) -> List<Key> {
+  @requests.filter(
+    key => @times_requested(key) > 1 and not (key.row == 0 and columns.has(key.column))
+  )
+}
+
+const home = Key { column: 0, row: 0 }
+
+test "squares that lines only pass above are requested once, across minutes and questions" {
+  var conversation = start(List.filled(10, (90.0, 0.0)))
+  first = ask(edit conversation, :nothing)
+  expect (first.windows, first.unknown) == ("06:00-06:09", "")
+  expect first.times_requested(home) <= 2
+  expect first.requests.filter(key => key != home)
+    == List.filled_by(141, i => Key { column: i + 1, row: 0 })
+
+  again = ask(edit conversation, :nothing)
+  expect (again.windows, again.unknown) == ("06:00-06:09", "")
+  expect again.requests.all(key => key == home)
+}
+
+test "a forgotten wall still casts its shadow, and the plain behind it isn't requested again" {
+  var conversation = start([(90.0, 1.0), (0.0, 0.0), (90.0, 0.5), (90.0, 1.0)])
+  outcome = ask(edit conversation, :wall(310))
+  expect (outcome.windows, outcome.unknown) == ("06:00-06:01 06:03-06:03", "")
+  expect outcome.repeats_outside([0, 1]).size == 0
+}
+
+test "a missing square is still a gap after many others, and isn't requested again" {
+  var conversation = start([(90.0, 0.0), (0.0, 0.0), (90.0, 0.0)])
+  outcome = ask(edit conversation, :gap(Key { column: 5, row: 0 }))
+  expect (outcome.windows, outcome.unknown) == ("06:01-06:01", "06:00-06:00 06:02-06:02")
+  expect outcome.repeats_outside([0]).size == 0
+}
+
+test "a forgotten void is still a gap, and only its square is requested again" {
+  var conversation = start([(90.0, 0.0), (0.0, 0.0), (90.0, 0.0)])
+  outcome = ask(edit conversation, :void(1310, 10))
+  expect (outcome.windows, outcome.unknown) == ("06:01-06:01", "06:00-06:00 06:02-06:02")
+  expect outcome.repeats_outside([0, 5]).size == 0
+}

@@ -7,7 +7,7 @@ import ./messages {
   AskRequest, ClockTime, ClockWindow, ConditionRequest, DayReply, MapRequest, Reply, Request,
   SquareRequest, SunRequest,
 }
-import ./model { Landscape, Mountain, earth_radius }
+import ./model { Landscape, Mountain, earth_radius, keep_lowest }
 import ./session { Session }
 
 // All that a planner has to say on one connection.
@@ -21,18 +21,18 @@ data Sampled { minute: Int, outcomes: List<Outcome> }
 data ExpectedDay { date: Date, samples: List<Sampled> }
 
 // What the model says of a question: the days that are still to come, and the squares it may need.
-data Expected { days: List<ExpectedDay> = [], squares: List<Key> = [] }
+data Expected { days: List<ExpectedDay> = [], squares: Map<Key, F64> = Map() }
 
 fn Outing.outcomes(
   self,
   ask: AskRequest,
   sun: (F64, F64),
-  edit squares: List<Key>,
+  edit squares: Map<Key, F64>,
 ) -> List<Outcome> {
   var outcomes = List<Outcome>(), may_be_met = true, may_be_unknown = false
   for spot in ask.conditions {
     sight = @land.look(spot.x, spot.y, spot.height, sun.0, sun.1)
-    for key in sight.squares { squares.push_unique(key) }
+    for key, lowest in sight.squares { keep_lowest(edit squares, key, lowest) }
 
     is_granted = sight.lights.any(light => light.name == spot.want.name)
     is_unknown = sight.lights.has(:unknown)
@@ -111,6 +111,16 @@ type Planner {
   running: Map<Text, Expected> = Map(),
   owed: List<Key> = [],     // the requests that it will answer
   ignored: List<Key> = [],  // and those that it won't
+  requested: Set<Key> = Set(),
+}
+
+// Whether the server has a reason to ask again for a square that the planner has answered for.
+fn Planner.may_be_asked_again(self, land: Landscape, key: Key) -> Bool {
+  :square(sent) = answer(land, key) else return false
+  sent.elevations.any(row => row.any(post => {
+    elevation = post else return true
+    @running.any((_, expected) => expected.squares.get(key) is some(lowest) and lowest < elevation)
+  }))
 }
 
 fn Planner.check(edit self, land: Landscape, reply: Reply) {
@@ -118,6 +128,7 @@ fn Planner.check(edit self, land: Landscape, reply: Reply) {
     :need(key) => {
       expect not @owed.has(key) and not @ignored.has(key)
       expect @running.any((_, expected) => expected.squares.has(key))
+      expect @requested.add(key) or @may_be_asked_again(land, key)
       if land.fate(key) is :ignored { @ignored.push(key) } else { @owed.push(key) }
     }
     :day(found) => @running[found.id].days.remove(0).check(found)
@@ -153,7 +164,7 @@ fn Outing.play(self, edit rng: random.Rng) {
 
     if planner.owed.is_empty() and not conversation.has_work() {
       // A square that never comes has held up only the questions that may need it.
-      expect planner.running.all((_, left) => left.squares.any(key => planner.ignored.has(key)))
+      expect planner.running.all((_, left) => planner.ignored.any(key => left.squares.has(key)))
       now += 60s
     }
 

@@ -11,6 +11,12 @@ pub type Atlas {
 }
   claim every _, held in @squares { held.peak <= @grid.highest }
 
+// A line needs a square's posts only where it's below this. That's the square's own highest post,
+// unless some of its ground is missing.
+pub spec fn Atlas.ceiling(self, key: Key) -> Int {
+  if @squares.get(key) is some(held) and held.is_complete { held.peak } else { @grid.highest }
+}
+
 // Returns none off the map, in a missing square, or beside a void.
 pub spec fn Atlas.ground_at(self, point: Point) -> Int? {
   opaque

@@ -88,19 +88,25 @@ pub spec fn Findings.end_on(self, samples: [Sample]) -> Bool {
   }
 }
 
-spec fn matters_to(key: Key, spot: Spot, toward: Direction, atlas: Atlas) -> Bool {
+spec fn matters_to(key: Key, ceiling: Int, spot: Spot, toward: Direction, atlas: Atlas) -> Bool {
   opaque
   atlas.grid.key_at(Point { x: spot.x, y: spot.y }) == key
-    or (line_from(spot, toward, atlas) is some(line) and could_block(key, line, atlas))
+    or (line_from(spot, toward, atlas) is some(line) and could_block(key, ceiling, line, atlas))
 }
 
-// The square holds a condition's spot, or could block its line at one of these samples. No earlier
-// condition fails at that sample, unless a late square hid that.
-pub spec fn is_wanted(key: Key, conditions: [Condition], samples: [Sample], atlas: Atlas) -> Bool {
+// The square holds a condition's spot, or could block its line below the ceiling at one of these
+// samples. No earlier condition fails at that sample, unless a late square hid that.
+pub spec fn is_wanted(
+  key: Key,
+  ceiling: Int,
+  conditions: [Condition],
+  samples: [Sample],
+  atlas: Atlas,
+) -> Bool {
   opaque
   any sample in samples {
     any i, condition in conditions {
-      matters_to(key, condition.spot, sample.toward, atlas)
+      matters_to(key, ceiling, condition.spot, sample.toward, atlas)
         and if atlas.is_prompt {
           every j in 0..i {
             not denies(light_at(conditions[j].spot, sample.toward, atlas), conditions[j].wish)
@@ -173,7 +179,15 @@ pub fn DaySearch.advance(edit self, terrain: Terrain, edit steps_left: Size) -> 
         and if result is :ended(findings) {
           findings.are_right(@conditions, @positions.samples, atlas)
         }
-        and if result is :needs(key) { is_wanted(key, @conditions, @positions.samples, atlas) }
+        and if result is :needs(key) {
+          is_wanted(
+            key,
+            terrain.request_ceiling(key, atlas),
+            @conditions,
+            @positions.samples,
+            atlas,
+          )
+        }
     }
   }
 
@@ -222,7 +236,9 @@ fn follow_line(
         and if old tracing is some(begun) { is_true_line(begun, spot, toward, atlas) } {
       if tracing is some(begun) { is_true_line(begun, spot, toward, atlas) }
         and if result is :ended(light) { is_right_light(light, spot, toward, atlas) }
-        and if result is :needs(key) { matters_to(key, spot, toward, atlas) }
+        and if result is :needs(key) {
+          matters_to(key, terrain.request_ceiling(key, atlas), spot, toward, atlas)
+        }
     }
   }
 

@@ -107,7 +107,13 @@ pub type Light = lit | dark | unknown
 
 pub data Sight {
   lights: List<Light> = [],  // It has more than one if rounding could change the answer.
-  squares: List<Key> = [],   // those that hold the spot, or that could block its line
+  // The squares that could block the line, with the lowest that it may be over each. A square that
+  // holds the spot is here too, as if the line were below any ground.
+  squares: Map<Key, F64> = Map(),
+}
+
+pub fn keep_lowest(edit squares: Map<Key, F64>, key: Key, elevation: F64) {
+  squares[key] = min(squares.get(key) else elevation, elevation)
 }
 
 // Follows a line a cell at a time, until it's surely blocked or is rising above all ground.
@@ -123,7 +129,9 @@ fn Landscape.follow(self, line: Line, edit sight: Sight) {
     (from, to, margin) = (distance + 4e-4, end - 4e-4, leeway(end))
     (x, y) = (line.x + line.east * (from + to) / 2.0, line.y + line.north * (from + to) / 2.0)
     headroom = least(from, to, at => line.elevation_at(at)) - @highest
-    if headroom < margin and @square_at(x, y) is some(key) { sight.squares.push_unique(key) }
+    if headroom < margin and @square_at(x, y) is some(key) {
+      keep_lowest(edit sight.squares, key, @highest + headroom - margin)
+    }
 
     if @ground_at(x, y) is none {
       if headroom < margin { may_be_in_doubt = true }
@@ -150,7 +158,7 @@ pub fn Landscape.look(self, x: F64, y: F64, height: F64, azimuth: F64, altitude:
   var sight = Sight {}
   for near_x in [x - sideways, x + sideways] {
     for near_y in [y - sideways, y + sideways] {
-      if @square_at(near_x, near_y) is some(home) { sight.squares.push_unique(home) }
+      if @square_at(near_x, near_y) is some(home) { sight.squares[home] = -F64.infinity() }
       ground = @ground_at(near_x, near_y) else {
         sight.lights.push_unique(:unknown)
         continue

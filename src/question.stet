@@ -58,9 +58,9 @@ pub spec fn Question.is_true_to(self, atlas: Atlas) -> Bool {
 }
 
 // The square is wanted on the date that this question has got to, within its hours.
-pub spec fn Question.needs(self, key: Key, almanac: Almanac, atlas: Atlas) -> Bool {
+pub spec fn Question.needs(self, key: Key, ceiling: Int, almanac: Almanac, atlas: Atlas) -> Bool {
   @query.dates.get(@days_done) is some(date)
-    and is_wanted(key, @query.conditions, @query.samples_on(date, almanac), atlas)
+    and is_wanted(key, ceiling, @query.conditions, @query.samples_on(date, almanac), atlas)
 }
 
 pub type Refusal = off_the_map(condition: Int) | no_sun_table(Date) | ends_before_it_starts
@@ -116,7 +116,9 @@ pub fn Question.advance(edit self, terrain: Terrain, almanac: Almanac, steps: Si
         and if result is :day(date, findings) {
           findings.are_right(@query.conditions, @query.samples_on(date, almanac), atlas)
         }
-        and if result is :needs(key) { @needs(key, almanac, atlas) }
+        and if result is :needs(key) {
+          @needs(key, terrain.request_ceiling(key, atlas), almanac, atlas)
+        }
     }
   }
 

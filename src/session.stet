@@ -50,6 +50,14 @@ pub fn Session.receive(edit self, request: Request) -> Reply? fails Violation {
     @terrain.is_owed(key) == (old @terrain).is_owed(key) or answers(request, key)
   }
 
+  // Each square that's answered counts once toward the limit on what has to be remembered.
+  claim if succeeds {
+    every key: Key {
+      @terrain.answered_squares().has(key)
+        == ((old @terrain).answered_squares().has(key) or answers(request, key))
+    }
+  }
+
   // A question runs just as it was asked, from when it's accepted until it's done or canceled.
   claim if succeeds {
     match (request, result) {
@@ -207,10 +215,14 @@ spec fn Running.is_answered_by(self, found: DayReply, known: Terrain, almanac: A
     }
 }
 
-// The server doesn't have this square, and it matters to the question.
+// The server doesn't have this square, and it matters to the question. If the planner has answered
+// for it before, it wasn't missing, and it holds a spot, has a void, or rises above a line.
 spec fn Running.needs(self, key: Key, known: Terrain, almanac: Almanac) -> Bool {
   known.must_fetch(key) and every atlas: Atlas {
-    if known.agrees_with(atlas) { @question.needs(key, almanac, atlas) }
+    if known.agrees_with(atlas) {
+      @question.needs(key, known.request_ceiling(key, atlas), almanac, atlas)
+        and if known.must_remember(key) { atlas.squares.has(key) }
+    }
   }
 }
 
@@ -265,6 +277,7 @@ pub fn Session.work(edit self, now: MonotonicTime) -> List<Reply> fails Violatio
   }
 
   claim identical(@almanac, old @almanac)
+  claim identical(@terrain.answered_squares(), (old @terrain).answered_squares())
 
   // Only a deadline that has passed excuses an unknown minute that the data would have settled.
   claim if succeeds {
@@ -332,6 +345,7 @@ fn Running.take_turn(
 
   claim every atlas: Atlas { known.agrees_with(atlas) == (old known).agrees_with(atlas) }
   claim every key: Key { known.must_fetch(key) == (old known).must_fetch(key) }
+  claim identical(known.answered_squares(), (old known).answered_squares())
   claim if result is some(:need(key)) { (old self).needs(key, known, almanac) }
   claim if result is some(:day(found)) { (old self).is_answered_by(found, known, almanac) }
   claim if result is some(:need(key)) { not (old known).is_owed(key) }

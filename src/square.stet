@@ -158,14 +158,24 @@ pub fn Square.of(grid: Grid, rows: [List<Elevation?>]) -> Square? {
     }
   }
 
+  // It's only incomplete if it has a void. Its peak is one of its posts, or the lowest there can
+  // be.
+  claim if result is some(square) {
+    (square.is_complete or square.posts.has(none))
+      and (square.peak == -100_000 or square.posts.has(square.peak))
+  }
+
   if rows.size != grid.side + 1 or rows.any(row => row.size != rows.size) { return none }
 
   var posts = List<Elevation?>(), peak: Elevation = -100_000, is_complete = true
   posts.reserve(rows.size * rows.size)
   for rows_done, row in rows {
     invariant posts.size == rows_done * rows.size
+    invariant (is_complete or posts.has(none)) and (peak == -100_000 or posts.has(peak))
 
     for post in row {
+      invariant (is_complete or posts.has(none)) and (peak == -100_000 or posts.has(peak))
+
       posts.push(post)
       if post is some(elevation) { peak = max(peak, elevation) } else { is_complete = false }
     }

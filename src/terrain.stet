@@ -23,8 +23,10 @@ pub type Terrain {
 
   // Only proofs remember these.
   heard: ProofOnly<List<(Key, Square?)>> = proof_only([]),  // every answer, even a forgotten one
+  answered: ProofOnly<SpecSet<Key>> = proof_only(SpecSet<Key>()),  // the squares in `heard`
   has_been_late: ProofOnly<Bool> = proof_only(false),
 }
+  claim every entry in @heard { @answered.has(entry.0) }
   claim every key, answer in @answers { @heard.has((key, answer)) }
   claim @overdue.is_empty() or @has_been_late
   claim every _, answer in @answers {
@@ -39,7 +41,20 @@ pub spec fn Terrain.agrees_with(self, atlas: Atlas) -> Bool {
     and every entry in @heard { atlas.squares.get(entry.0) == entry.1 }
 }
 
+pub spec fn Terrain.answered_squares(self) -> SpecSet<Key> { @answered }
+
+// The planner has answered for this square, and for no more than 65,536 different ones.
+pub spec fn Terrain.must_remember(self, key: Key) -> Bool {
+  @answered.has(key) and @answered.size() <= 65_536
+}
+
+// A line may only ask for this square if it crosses it below here.
+pub spec fn Terrain.request_ceiling(self, key: Key, atlas: Atlas) -> Int {
+  if @must_remember(key) { atlas.ceiling(key) } else { atlas.grid.highest }
+}
+
 pub fn Terrain.new(grid: Grid, capacity: Capacity) -> Terrain {
+  claim result.answered_squares().is_empty()
   claim every atlas: Atlas { result.agrees_with(atlas) == (atlas.grid == grid) }
 
   Terrain { grid, capacity }
@@ -128,6 +143,7 @@ pub fn Terrain.answer(edit self, key: Key, take answer: Square?) fails BadAnswer
   }
 
   claim if succeeds { not @must_fetch(key) }
+  claim if succeeds { @answered == (old @answered).with_key(key) }
   claim if fails { identical(self, old self) }
 
   if not @is_owed(key) { fail :not_requested }
@@ -141,6 +157,7 @@ pub fn Terrain.answer(edit self, key: Key, take answer: Square?) fails BadAnswer
   }
 
   @heard = proof_only(@heard + [(key, answer)])
+  @answered = proof_only(@answered.with_key(key))
   @arrivals.push_back(key)
   @answers[key] = answer
 }

@@ -54,13 +54,14 @@ pub spec fn Trace.is_true_to(self, atlas: Atlas) -> Bool {
       and any distance in 0..@next { crosses_gap(@ray, atlas, distance) })
 }
 
-// The line passes over this square of the map below `highest`. Nothing blocks it before it gets
-// there, unless that's in a square that was late.
-pub spec fn could_block(key: Key, ray: Ray, atlas: Atlas) -> Bool {
+// The line passes over this square of the map below `highest`, and below the ceiling. Nothing
+// blocks it before it gets there, unless that's in a square that was late.
+pub spec fn could_block(key: Key, ceiling: Int, ray: Ray, atlas: Atlas) -> Bool {
   opaque
   atlas.grid.has(key)
     and any low in 0..=max_distance {
-      is_over(ray, atlas.grid, key, low) and ray.elevation_at(low) < atlas.grid.highest
+      is_over(ray, atlas.grid, key, low)
+        and ray.elevation_at(low) < min(ceiling, atlas.grid.highest)
     }
     and any entry in 0..=max_distance {
       is_over(ray, atlas.grid, key, entry)
@@ -91,7 +92,9 @@ pub fn Trace.advance(edit self, terrain: Terrain, edit steps_left: Size) -> Prog
     if terrain.agrees_with(atlas) and (old self).is_true_to(atlas) {
       @is_true_to(atlas)
         and if result is :ended(light) { is_right(light, @ray, atlas) }
-        and if result is :needs(key) { could_block(key, @ray, atlas) }
+        and if result is :needs(key) {
+          could_block(key, terrain.request_ceiling(key, atlas), @ray, atlas)
+        }
     }
   }
 
@@ -137,7 +140,7 @@ pub fn Trace.advance(edit self, terrain: Terrain, edit steps_left: Size) -> Prog
     stretch = look_ahead(@ray, terrain, @next)
     prove every atlas: Atlas {
       if terrain.agrees_with(atlas) and @is_true_to(atlas) {
-        leads_to_the_truth(stretch, self, atlas)
+        leads_to_the_truth(stretch, self, terrain, atlas)
       }
     } by {
       stretch_is_true(stretch, self, terrain, atlas)
@@ -192,12 +195,18 @@ spec fn skips_no_request(stretch: Stretch, ray: Ray, terrain: Terrain, from: Dis
 }
 
 // After this stretch, the trace has the right answer, needs the right square or is still true.
-spec fn leads_to_the_truth(stretch: Stretch, before: Trace, atlas: Atlas) -> Bool {
+spec fn leads_to_the_truth(
+  stretch: Stretch,
+  before: Trace,
+  terrain: Terrain,
+  atlas: Atlas,
+) -> Bool {
   (end, has_doubt) = match stretch {
     :clear(end) => (end, before.has_doubt)
     :doubtful(end, _) => (end, true)
     :blocked(_) => return is_right(:dark, before.ray, atlas)
-    :needs(key, _) => return could_block(key, before.ray, atlas)
+    :needs(key, _) =>
+      return could_block(key, terrain.request_ceiling(key, atlas), before.ray, atlas)
   }
 
   if end == max_distance {
@@ -211,7 +220,7 @@ proof fn stretch_is_true(stretch: Stretch, before: Trace, terrain: Terrain, atla
   require describes(stretch, before.ray, terrain, before.next),
     skips_no_request(stretch, before.ray, terrain, before.next)
   require terrain.agrees_with(atlas), before.is_true_to(atlas)
-  claim leads_to_the_truth(stretch, before, atlas)
+  claim leads_to_the_truth(stretch, before, terrain, atlas)
 
   ray = before.ray
   match stretch {

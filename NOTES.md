@@ -1,8 +1,7 @@
 # Notes
 
 ## Open questions
-1. **Should a forgotten square be fetched again so freely?** A low sun's lines can cross more squares than a connection keeps, and then each minute fetches them all again. On a plain at sea level, with `spacing` 10, `side` 256 and no `highest`, 14 mornings at one spot take 28,348 requests for 1,068 squares. With `highest` 3,000 they take 2,892. The server could remember each forgotten square's highest point, and skip the square when a line passes above that, or it could be given more memory.
-2. **Should the planner be told when a square was late?** Its minute starts when the server makes the request, which may be behind many days that the planner has yet to read. A planner that spends 60 ms on each of 1,100 days gets `unknown` for its next question, though it answers each request on sight, and that looks just like missing terrain. The server could say which squares were late, let the map set the time limit, or wait until the planner cancels.
+1. **Should the planner be told when a square was late?** Its minute starts when the server makes the request, which may be behind many days that the planner has yet to read. A planner that spends 60 ms on each of 1,100 days gets `unknown` for its next question, though it answers each request on sight, and that looks just like missing terrain. The server could say which squares were late, let the map set the time limit, or wait until the planner cancels.
 
 ## Rules that must always hold
 1. I'm never told that a spot is sunny if terrain blocks the sun, or if missing terrain could, whatever my spacing.
@@ -13,6 +12,8 @@
 6. I'm only asked for squares that hold a spot, or that could block a line toward the sun.
 7. A question that's long, or is waiting for a square, doesn't hold up my other questions.
 8. The ground under my spot, and along its line to the sun, is the ground that my data has there, however far it is from the map's corner.
+9. Until I've answered for more than 65,536 different squares, I'm never asked again for one that I've called missing, or for one with no voids that holds no spot and that my lines only pass above.
+10. Whatever the server has forgotten, a hill that I sent still casts its shadow, and a gap in my data is never taken for open ground.
 
 ## Other rules
 - The sun is a point. A spot is lit when the given position is in sight, even below level, as from a peak before dawn. A line that only touches the ground isn't blocked.
@@ -26,7 +27,7 @@
 - A minute's conditions are tried in order, and nothing is fetched for those after one that fails.
 - A window says nothing about the minutes between its samples, and never runs past midnight. A date that's listed twice is answered once.
 - A square that hasn't come a minute after the server made its request counts as missing. It isn't requested again, and if it does come, later lines use it.
-- A connection remembers about 8 million elevations, in at most 65,536 answers. Beyond that it forgets the oldest, and may request that square again.
+- A connection holds about 8 million elevations. Beyond that it forgets the oldest square's posts, and keeps just the height of its highest, if it has no voids. Past 65,536 different squares, the one that was first answered longest ago is forgotten altogether.
 - The planner is trusted to send a square again unchanged. If it doesn't, answers mix the two with no warning.
 - A date's sun table can be sent again, but not changed.
 - A question is refused if a spot is off the map, a date has no sun table, `to` is earlier than `from`, or 64 are running. A cancel for a question that isn't running gets no reply.

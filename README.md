@@ -56,6 +56,11 @@ face of the steepest cliff.
 | `error` | Gives a `reason`, and the connection closes. Questions that weren't `done` are lost. |
 
 A connection can run 64 questions at once, and hold sun tables for 1,100 dates. A line can be 2 MiB.
+
+A connection can't hold every square, so it may request one again, but only if that square holds a spot,
+has a void, or is crossed by a line below its own highest post. A `missing` one isn't requested again.
+Both hold across questions, until the connection has had answers for more than 65,536 different squares.
+
 NOTES.md has the finer rules.
 
 ## What's proved, and what's tested
@@ -73,6 +78,8 @@ These are proved of a whole conversation, for any order of messages and turns, a
 - A square is only requested if it holds a spot of a running question, or if that spot's line reaches
   it unblocked and crosses it below `highest`. That's on the date that the question has got to, at a
   minute in its hours when no earlier condition fails.
+- Up to the limit of 65,536 squares, a missing square isn't requested again, and nor is one with no voids,
+  unless it holds such a spot or such a line crosses it below its own highest post.
 - No square is requested while it's owed, and only the planner's answer stops it being owed.
 - Each round of turns comes to an end.
 
@@ -88,7 +95,8 @@ The geometry that those rest on is proved separately:
 Where the proofs stop:
 - They run from a decoded message to a reply that's yet to be encoded, and cover the calls that return.
   They don't say that a question ever finishes, or that a valid sun table or square is accepted.
-- They don't limit how often a forgotten square is requested again, which can be very often under a low sun.
+- They don't limit how often a square is requested again when it does hold a spot, have a void or rise
+  above a line.
 - Once a square has been late on a connection, any minute may be unknown as far as they go, and a square
   may be requested past ground or a condition that would have ruled it out. A minute that isn't unknown
   is still proved right.

@@ -1,6 +1,6 @@
 // What one planner has said about its ground, and which squares it still owes.
 import ./atlas { Atlas }
-import ./grid { Grid, Key, Point }
+import ./grid { Elevation, Grid, Key, Point }
 import ./square { Square }
 
 const max_posts = 8 << 20
@@ -8,16 +8,33 @@ const max_squares = 1 << 16
 
 pub type Capacity = Int where it >= 1
 
-// Returns how many of this grid's squares a connection keeps.
+// Returns how many of this grid's squares a connection holds the posts of.
 pub fn capacity_for(grid: Grid) -> Capacity {
   min(max_posts / ((grid.side + 1) * (grid.side + 1)), max_squares)
+}
+
+// A square whose posts are forgotten keeps its ceiling, so a line can pass above it without them.
+pub type Answer = missing | held(Square) | forgotten(ceiling: Elevation)
+
+spec fn Answer.comes_from(self, sent: Square?, grid: Grid) -> Bool {
+  match self {
+    :missing => sent is none
+    :held(held) => sent == held
+    :forgotten(ceiling) => sent is some(held) and ceiling == ceiling_of(held, grid)
+  }
+}
+
+// A void could hide ground of any height, up to the map's highest.
+fn ceiling_of(held: Square, grid: Grid) -> Elevation {
+  if held.is_complete { held.peak } else { grid.highest }
 }
 
 pub type Terrain {
   pub readonly grid: Grid,
   capacity: Capacity,
-  arrivals: Deque<Key> = Deque(),            // the keys of `answers`, oldest first
-  answers: Map<Key, Square?> = Map(),        // none for a square that the planner doesn't have
+  arrivals: Deque<Key> = Deque(),  // the keys of `answers`, oldest first
+  holding: Deque<Key> = Deque(),   // those of the squares that are held, oldest first
+  answers: Map<Key, Answer> = Map(),
   awaited: Map<Key, MonotonicTime> = Map(),  // each request's deadline
   overdue: Set<Key> = Set(),                 // These count as missing, but they're still owed.
 
@@ -27,10 +44,18 @@ pub type Terrain {
   has_been_late: ProofOnly<Bool> = proof_only(false),
 }
   claim every entry in @heard { @answered.has(entry.0) }
-  claim every key, answer in @answers { @heard.has((key, answer)) }
+  claim every key, answer in @answers {
+    any entry in @heard { entry.0 == key and answer.comes_from(entry.1, @grid) }
+  }
+  claim if @answered.size() <= max_squares {
+    @arrivals.size <= @answered.size() and every key: Key {
+      if @answered.has(key) { @answers.has(key) }
+    }
+  }
   claim @overdue.is_empty() or @has_been_late
   claim every _, answer in @answers {
-    if answer is some(held) { held.peak <= @grid.highest and held.fits(@grid) }
+    if answer is :held(held) { held.peak <= @grid.highest and held.fits(@grid) }
+      and if answer is :forgotten(ceiling) { ceiling <= @grid.highest }
   }
 
 // All that the planner has done so far is what it would do if this were its atlas.
@@ -60,10 +85,14 @@ pub fn Terrain.new(grid: Grid, capacity: Capacity) -> Terrain {
   Terrain { grid, capacity }
 }
 
+pub fn Terrain.answer_for(self, key: Key) -> read Answer? {
+  if @grid.has(key) { @answers.get(key) } else { none }
+}
+
 pub fn Terrain.square(self, key: Key) -> read Square? {
   claim if result is some(held) { held.peak <= @grid.highest and held.fits(@grid) }
 
-  if @grid.has(key) and @answers.get(key) is some(some(held)) { held } else { none }
+  if @answer_for(key) is some(:held(held)) { held } else { none }
 }
 
 // Returns none where the ground is missing, or hasn't been fetched.
@@ -71,9 +100,16 @@ pub fn Terrain.ground_at(self, point: Point) -> Int? {
   (try @square(@grid.key_at(point))).ground_at(point)
 }
 
-// Whether a line that reaches this square has to wait for the planner.
+// A line that's no lower than this is clear of whatever ground the server can't see in this square.
+pub spec fn Terrain.ceiling(self, key: Key) -> Elevation {
+  claim result <= @grid.highest
+
+  if @answer_for(key) is some(:forgotten(ceiling)) { ceiling } else { @grid.highest }
+}
+
+// Whether a line that needs this square's ground has to wait for the planner.
 pub fn Terrain.must_fetch(self, key: Key) -> Bool {
-  @grid.has(key) and not @answers.has(key) and not @overdue.has(key)
+  @grid.has(key) and @answers.get(key) is (none | some(:forgotten(_))) and not @overdue.has(key)
 }
 
 // Known ground is the planner's. Other ground is yet to be fetched, is late, or isn't in its atlas.
@@ -84,6 +120,25 @@ pub proof fn ground_is_the_planners(terrain: Terrain, atlas: Atlas, point: Point
   claim if atlas.is_prompt and not terrain.must_fetch(terrain.grid.key_at(point)) {
     terrain.ground_at(point) == atlas.ground_at(point)
   }
+}
+
+// A ceiling that's below the map's highest is over ground that the planner has, with no gaps.
+pub proof fn ceiling_is_the_planners(terrain: Terrain, atlas: Atlas, point: Point) {
+  spec key = terrain.grid.key_at(point)
+
+  require terrain.agrees_with(atlas)
+
+  claim if terrain.ceiling(key) < terrain.grid.highest {
+    atlas.ground_at(point) is some(ground) and ground <= terrain.ceiling(key)
+  }
+}
+
+// Up to the limit, a square that was answered is only fetched again if it has ground, and its own
+// ceiling is still known.
+pub proof fn remembers_ceiling(terrain: Terrain, atlas: Atlas, key: Key) {
+  require terrain.agrees_with(atlas), terrain.must_fetch(key)
+  claim if terrain.must_remember(key) { atlas.squares.has(key) }
+  claim terrain.ceiling(key) <= terrain.request_ceiling(key, atlas)
 }
 
 pub fn Terrain.is_awaited(self, key: Key) -> Bool { @awaited.has(key) }
@@ -151,13 +206,30 @@ pub fn Terrain.answer(edit self, key: Key, take answer: Square?) fails BadAnswer
   @awaited.swap_remove(key)
   @overdue.swap_remove(key)
 
-  // The oldest square makes room, and is fetched again if another line reaches it.
-  if @arrivals.size >= @capacity and @arrivals.pop_front() is some(oldest) {
-    @answers.swap_remove(oldest)
+  // Past the limit, the square that was first answered longest ago is forgotten altogether.
+  if not @answers.has(key) {
+    if @arrivals.size >= max_squares and @arrivals.pop_front() is some(oldest) {
+      @answers.swap_remove(oldest)
+    }
+
+    @arrivals.push_back(key)
+  }
+
+  // The oldest posts make room, and are fetched again if another line needs them.
+  if answer is not none {
+    if @holding.size >= @capacity
+        and @holding.pop_front() is some(oldest)
+        and @answers.get(oldest) is some(:held(held)) {
+      @answers[oldest] = :forgotten(ceiling_of(held, @grid))
+    }
+
+    @holding.push_back(key)
   }
 
   @heard = proof_only(@heard + [(key, answer)])
   @answered = proof_only(@answered.with_key(key))
-  @arrivals.push_back(key)
-  @answers[key] = answer
+  @answers[key] = match take answer {
+    some(sent) => :held(sent)
+    none => :missing
+  }
 }

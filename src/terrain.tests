@@ -33,7 +33,7 @@ test "an answer has to be owed, and no higher than was promised" {
   expect terrain.answer(home, flat(501)) fails :too_high
 }
 
-test "the oldest answer is forgotten when there's no more room" {
+test "the oldest posts are forgotten when there's no more room" {
   var terrain = Terrain.new(layout, 2)
   keys = List.filled_by(3, column => Key { column, row: 0 })
   for key in keys {
@@ -43,4 +43,30 @@ test "the oldest answer is forgotten when there's no more room" {
 
   expect keys.map(key => terrain.must_fetch(key)) == [true, false, false]
   expect terrain.request(home, Clock.monotonic())
+}
+
+fn Terrain.hear(edit self, key: Key, answer: Square?) {
+  expect @request(key, Clock.monotonic())
+  @answer(key, answer)
+}
+
+test "a forgotten square's ceiling is its highest post, or the map's if it has a void" {
+  (corner, ceiling) = each<(Elevation?, Elevation)>((70, 70), (none, 500))
+  var terrain = Terrain.new(layout, 1)
+  terrain.hear(home, Square.of(layout, [[-5, 30], [corner, 0]]))
+  terrain.hear(Key { column: 1, row: 0 }, flat(0))
+  expect terrain.ground_at(inside_home) is none and terrain.answers[home] == :forgotten(ceiling)
+}
+
+test "65,536 different answers are remembered, however often one of them is sent again" {
+  var terrain = Terrain.new(Grid { ..layout, columns: 256, rows: 257 }, 1)
+  keys = List.filled_by(65_537, n => Key { column: n % 256, row: n / 256 })
+  terrain.hear(keys[0], none)
+  for key in keys[1..65_536] { terrain.hear(key, flat(0)) }
+  for key in keys[1..100] { terrain.hear(key, flat(0)) }
+  expect not terrain.must_fetch(keys[0])
+  expect keys[100..65_536].all(key => terrain.answers[key] == :forgotten(0))
+
+  terrain.hear(keys[65_536], none)
+  expect terrain.must_fetch(keys[0]) and terrain.answers.size == 65_536
 }

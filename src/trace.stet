@@ -1,10 +1,10 @@
 // Decides whether the sun reaches a spot, by following a line toward it across the terrain.
 import ./atlas { Atlas }
-import ./grid { Grid, Key, keys_keep_order, tile_at }
+import ./grid { Elevation, Grid, Key, keys_keep_order, tile_at }
 import ./light { Light, crosses_gap, hits_ground, is_right }
 import ./ray { Distance, Ray, max_distance, stays_between }
 import ./square { Cell, Square, box_covers }
-import ./terrain { Terrain, ground_is_the_planners }
+import ./terrain { Terrain, ceiling_is_the_planners, ground_is_the_planners, remembers_ceiling }
 
 // The ground is known to be above the line at this distance.
 pub spec fn is_blocked(ray: Ray, terrain: Terrain, distance: Distance) -> Bool {
@@ -21,9 +21,18 @@ pub spec fn is_over(ray: Ray, grid: Grid, key: Key, distance: Distance) -> Bool 
   grid.key_at(ray.point_at(distance)) == key
 }
 
+pub spec fn ceiling_at(ray: Ray, terrain: Terrain, distance: Distance) -> Elevation {
+  opaque
+
+  claim result <= terrain.grid.highest
+
+  terrain.ceiling(terrain.grid.key_at(ray.point_at(distance)))
+}
+
 // The ground isn't known at this distance, and the line is low enough that it could be in the way.
 pub spec fn is_in_doubt(ray: Ray, terrain: Terrain, distance: Distance) -> Bool {
-  is_unseen(ray, terrain, distance) and ray.elevation_at(distance) < terrain.grid.highest
+  is_unseen(ray, terrain, distance)
+    and ray.elevation_at(distance) < ceiling_at(ray, terrain, distance)
 }
 
 pub spec fn is_needed(ray: Ray, terrain: Terrain, key: Key, distance: Distance) -> Bool {
@@ -240,7 +249,10 @@ proof fn stretch_is_true(stretch: Stretch, before: Trace, terrain: Terrain, atla
       }
     }
     :blocked(at) => sees_truly(ray, terrain, atlas, at)
-    :needs(_, at) => sees_truly(ray, terrain, atlas, at)
+    :needs(key, at) => {
+      sees_truly(ray, terrain, atlas, at)
+      remembers_ceiling(terrain, atlas, key)
+    }
   }
 }
 
@@ -264,6 +276,7 @@ proof fn sees_truly(ray: Ray, terrain: Terrain, atlas: Atlas, distance: Distance
   }
 
   ground_is_the_planners(terrain, atlas, ray.point_at(distance))
+  ceiling_is_the_planners(terrain, atlas, ray.point_at(distance))
 }
 
 // Settles as long a stretch as it can: all the rest of the line, a square, a cell or part of one.
@@ -281,7 +294,7 @@ fn look_ahead(ray: Ray, terrain: Terrain, from: Distance) -> Stretch {
       never_returns(ray, terrain.grid, from, distance)
     }
 
-    return look_over_gap(ray, terrain, from, max_distance)
+    return look_over_gap(ray, terrain, terrain.grid.highest, from, max_distance)
   }
 
   end = ray.end_of_tile(from, terrain.grid.square_width())
@@ -294,17 +307,21 @@ fn look_ahead(ray: Ray, terrain: Terrain, from: Distance) -> Stretch {
 
   prove every distance in from..=end {
     is_pending(ray, terrain, distance) == terrain.must_fetch(key)
+      and ceiling_at(ray, terrain, distance) == terrain.ceiling(key)
   } by {
     prove is_over(ray, terrain.grid, key, distance)
   }
 
-  if terrain.square(key) is some(held) { return look_over_square(ray, terrain, held, from, end) }
+  answer = terrain.answer_for(key)
+  if answer is some(:held(held)) { return look_over_square(ray, terrain, held, from, end) }
 
   prove every distance in from..=end { is_unseen(ray, terrain, distance) } by {
     prove terrain.grid.key_at(ray.point_at(distance)) == key
   }
 
-  stretch = look_over_gap(ray, terrain, from, end)
+  ceiling = if answer is some(:forgotten(top)) { top } else { terrain.grid.highest }
+  stretch = look_over_gap(ray, terrain, ceiling, from, end)
+  if answer is some(:missing) { return stretch }  // This saves looking it up again.
   if stretch is :doubtful(_, at) and terrain.must_fetch(key) { :needs(key, at) } else { stretch }
 }
 
@@ -316,14 +333,21 @@ proof fn never_returns(ray: Ray, grid: Grid, outside: Distance, later: Distance)
   keys_keep_order(grid, ray.point_at(0), ray.point_at(outside), ray.point_at(later))
 }
 
-fn look_over_gap(ray: Ray, terrain: Terrain, from: Distance, end: Distance) -> Stretch {
+fn look_over_gap(
+  ray: Ray,
+  terrain: Terrain,
+  ceiling: Elevation,
+  from: Distance,
+  end: Distance,
+) -> Stretch {
   proved require from <= end
   proved require every distance in from..=end { is_unseen(ray, terrain, distance) }
+  proved require every distance in from..=end { ceiling_at(ray, terrain, distance) == ceiling }
   claim describes(result, ray, terrain, from)
   claim result is :clear(_) or (result is :doubtful(last, at) and last == end and from <= at <= end)
 
   at = ray.low_point(from, end)
-  if ray.elevation_at(at) >= terrain.grid.highest { :clear(end) } else { :doubtful(end, at) }
+  if ray.elevation_at(at) >= ceiling { :clear(end) } else { :doubtful(end, at) }
 }
 
 fn look_over_square(
@@ -336,6 +360,10 @@ fn look_over_square(
   proved require from <= end
   proved require every distance in from..=end {
     terrain.ground_at(ray.point_at(distance)) == held.ground_at(ray.point_at(distance))
+  }
+
+  proved require every distance in from..=end {
+    ceiling_at(ray, terrain, distance) == terrain.grid.highest
   }
 
   claim describes(result, ray, terrain, from)
@@ -352,7 +380,7 @@ fn look_over_square(
   cell_end = min(ray.end_of_tile(from, held.spacing), end)
   found = held.cell_at(ray.point_at(from))
   prove every distance in from..=cell_end { held.cell_at(ray.point_at(distance)) == found }
-  cell = found else return look_over_gap(ray, terrain, from, cell_end)
+  cell = found else return look_over_gap(ray, terrain, terrain.grid.highest, from, cell_end)
   look_over_cell(ray, terrain, cell, from, cell_end)
 }
 

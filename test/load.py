@@ -23,6 +23,7 @@ class Planner:
         self.socket = socket.create_connection(("127.0.0.1", PORT), timeout=120)
         self.lines = self.socket.makefile()
         self.fetched = []
+        self.has_square = lambda key: True
         self.send(type="map", spacing=spacing, side=SIDE, columns=10_000, rows=10_000)
         assert self.receive() == {"type": "ready"}
 
@@ -34,6 +35,9 @@ class Planner:
         while (message := json.loads(self.lines.readline()))["type"] == "need":
             key = (message["column"], message["row"])
             self.fetched.append(key)
+            if not self.has_square(key):
+                self.send(type="missing", column=key[0], row=key[1])
+                continue
             line = '{"type":"square","column":%d,"row":%d,"elevations":%s}\n' % (*key, self.ROWS)
             self.socket.sendall(line.encode())
         return message
@@ -54,12 +58,13 @@ def fill_every_limit():
     for date in DATES[1:]:
         planner.send(type="sun", date=date, start="00:00", positions=positions)
 
-    # Each of these lines crosses more squares than a connection keeps, and two are the same.
+    # Each of these lines crosses more squares than a connection holds, and two are the same.
     planner.send(type="sun", date=DATES[0], start="00:00", positions=[[30, 0], [30, 0]])
     planner.ask("far", DATES[:1])
     assert planner.receive() == day("far", DATES[0], "00:01")
     assert planner.receive() == {"type": "done", "id": "far"}
     assert len(set(planner.fetched)) < len(planner.fetched), "nothing was forgotten"
+    assert len(set(planner.fetched[1:])) == len(planner.fetched[1:]), "only the spot's comes twice"
 
     planner.ask("years", DATES[1:])
     for date in DATES[1:]:
@@ -78,6 +83,21 @@ def fill_every_limit():
     while (message := planner.receive()) != {"type": "canceled", "id": "long 0"}:
         assert message["type"] == "done" or message["date"] < DATES[10], "the cancel was held up"
     return planner
+
+
+def fill_the_answers():
+    """Lines cross nearly 65,536 squares, and all but the spot's are missing."""
+    planner = Planner(0.1)
+    planner.has_square = lambda key: key == (0, 0)
+    positions = [[azimuth, 0] for azimuth in (0, 30, 60, 90)] + [[45, 2]]
+    planner.send(type="sun", date=DATES[0], start="00:00", positions=positions)
+    unknown = {"windows": [], "unknown": [{"first": "00:00", "last": "00:04"}]}
+    for _ in range(2):
+        conditions = [{"x": 1, "y": 2, "height": 500, "want": "lit"}]
+        planner.send(type="ask", id="q", dates=DATES[:1], conditions=conditions)
+        assert planner.receive() == {"type": "day", "id": "q", "date": DATES[0], **unknown}
+        assert planner.receive() == {"type": "done", "id": "q"}
+    assert 60_000 < len(set(planner.fetched)) == len(planner.fetched) <= 65_536, len(planner.fetched)
 
 
 def ask_at_the_far_corner(spacing):
@@ -138,6 +158,7 @@ try:
     send_the_longest_lines()
     for spacing in [0.1, 0.1000000004, 3600 / 3937, 999.9999999994, 1000]:
         ask_at_the_far_corner(spacing)
+    fill_the_answers()
     busy = fill_every_limit()
     ask_together()
 finally:

@@ -10,11 +10,13 @@ fn with_server(scenario: fn()) {
   scenarios.run(main, settings: ["--listen", "127.0.0.1:8090"], scenario)
 }
 
-// Sends lines on the named connection, and returns the lines that arrive within a second.
-fn send(planner: Str, lines: [Str]) -> List<Text> {
-  reply = write_bytes(planner, lines.map(line => "{line}\n").join(""), 1s)
+// Sends lines on the named connection, and returns the lines that arrive within this time.
+fn exchange(planner: Str, lines: [Str], patience: Duration = 100ms) -> List<Text> {
+  reply = write_bytes(planner, lines.map(line => "{line}\n").join(""), patience)
   reply.bytes().utf8_lossy().lines().map(line => "{line}")
 }
+
+fn send(planner: Str, lines: [Str]) -> List<Text> { exchange(planner, lines, 1s) }
 
 fn receive(planner: Str) -> List<Text> { send(planner, []) }
 
@@ -39,6 +41,8 @@ fn ask(id: Str, want: Str, dates: [Str]) -> Text {
 }
 
 fn need(column: Int) -> Text { `{"type":"need","column":` + "{column}" + `,"row":0}` }
+
+fn late(column: Int) -> Text { need(column).replace("need", "late") }
 
 fn missing(column: Int) -> Text { need(column).replace("need", "missing") }
 
@@ -118,7 +122,7 @@ test "a late square counts as missing, isn't requested twice, and is used once i
     expect receive("a") == []
     wait(2s)
     unknown = [day("q", monday, "", window("06:00", "06:10")), done("q")]
-    expect receive("a") == unknown
+    expect receive("a") == [late(0), unknown[0], done("q")]
     expect send("a", [ask("q", "lit", [monday])]) == unknown
     expect send("a", [square(0, 0), ask("q", "lit", [monday])])
       == [day("q", monday, window("06:00", "06:10")), done("q")]
@@ -137,6 +141,59 @@ test "a request outlives the question that made it" with scenarios {
     expect send("a", [ask("second", "dark", [monday])]) == []
     expect send("a", [square(0, 0)]) == [day("second", monday, ""), done("second")]
     expect send("a", [cancel("second")]) == []
+  })
+}
+
+fn map_with_wait(seconds: Str) -> Text { map.replace("}", `,"wait":` + seconds + "}") }
+
+// Plays README.md's example, until just after the third square is requested.
+fn reach_the_third_square(planner: Str, seconds: Str) {
+  expect send(planner, [map_with_wait(seconds), sunrise(tuesday, [10, 30, 40, 50])]) == [ready]
+  expect exchange(planner, [ask("q", "lit", [tuesday])]) == [need(0)]
+  expect exchange(planner, [square(0, 0)]) == [need(1)]
+  expect exchange(planner, [square(1, 30)]) == [need(2)]
+}
+
+test "a planner is told once that a square is late, before the day that lacks it" with scenarios {
+  with_server(() => {
+    reach_the_third_square("a", "1")
+    expect exchange("a", [], 700ms) == []
+    doubtful = [day("q", tuesday, window("06:20", "06:30"), window("06:10", "06:10")), done("q")]
+    expect exchange("a", [], 400ms) == [late(2), doubtful[0], done("q")]
+
+    expect exchange("a", [ask("q", "lit", [tuesday])]) == doubtful
+    expect exchange("a", [], 5s) == []
+    expect send("a", [square(2, 0), ask("q", "lit", [tuesday])])
+      == [day("q", tuesday, window("06:10", "06:30")), done("q")]
+  })
+}
+
+test "a square that comes within the map's wait isn't late" with scenarios {
+  (seconds, delay) = each(("5", 2s), ("120", 67s), ("3600", 3598s))
+  with_server(() => {
+    reach_the_third_square("a", seconds)
+    wait(delay)
+    expect send("a", [square(2, 0)]) == [day("q", tuesday, window("06:10", "06:30")), done("q")]
+    expect exchange("a", [], 2m) == []
+  })
+}
+
+test "a wait is whole seconds, from 1 to 3,600" with scenarios {
+  seconds = each("0", "3601", "1.5", "-1", "null", `"5"`)
+  with_server(() => {
+    expect send("a", [map_with_wait("3600")]) == [ready]
+    expect send("b", [map_with_wait(seconds)]) is [reply] and reply.starts_with(`{"type":"error"`)
+  })
+}
+
+test "a square is late even if no question needs it any more" with scenarios {
+  with_server(() => {
+    expect send("a", [map_with_wait("1"), sunrise(tuesday, [10, 30, 40, 50])]) == [ready]
+    expect exchange("a", [ask("q", "lit", [tuesday])]) == [need(0)]
+    expect exchange("a", [cancel("q")]) == [canceled("q")]
+    expect exchange("a", [], 600ms) == []
+    expect exchange("a", [], 400ms) == [late(0)]
+    expect exchange("a", [], 5m) == []
   })
 }
 

@@ -131,6 +131,7 @@ fn Planner.check(edit self, land: Landscape, reply: Reply) {
       expect @requested.add(key) or @may_be_asked_again(land, key)
       if land.fate(key) is :ignored { @ignored.push(key) } else { @owed.push(key) }
     }
+    :late(key) => expect @ignored.has(key)
     :day(found) => @running[found.id].days.remove(0).check(found)
     :done(name) => expect @running.swap_remove(name.id) is some(left) and left.days.is_empty()
     :ready | :canceled(_) | :refused(_) | :error(_) => panic("nothing here is canceled or refused")

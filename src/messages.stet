@@ -23,6 +23,7 @@ Request is Json { tag = :member("type") }
 pub type Reply =
   | ready
   | need(Key)
+  | late(Key)
   | day(DayReply)
   | done(QuestionName)
   | canceled(QuestionName)

@@ -50,6 +50,11 @@ pub fn Session.receive(edit self, request: Request) -> Reply? fails Violation {
     @terrain.is_owed(key) == (old @terrain).is_owed(key) or answers(request, key)
   }
 
+  // Only `work` makes a square late, and it says so.
+  claim every key: Key {
+    if @terrain.is_overdue(key) { (old @terrain).is_overdue(key) }
+  }
+
   // Each square that's answered counts once toward the limit on what has to be remembered.
   claim if succeeds {
     every key: Key {
@@ -285,6 +290,33 @@ pub fn Session.work(edit self, now: MonotonicTime) -> List<Reply> fails Violatio
       @terrain.agrees_with(atlas)
         == ((old @terrain).agrees_with(atlas)
           and not (atlas.is_prompt and (old @terrain).is_late_at(now)))
+    }
+  }
+
+  // The planner is told once of each request whose time has run out, ahead of all other replies.
+  claim if succeeds {
+    every key: Key {
+      result.count(reply => reply == :late(key))
+        == if (old @terrain).is_due(key, now) { 1 } else { 0 }
+    }
+  }
+
+  claim if succeeds {
+    every j in 0..result.size {
+      every i in 0..j { result[i] is :late(_) or result[j] is not :late(_) }
+    }
+  }
+
+  // So no square counts as missing, and no minute is excused, without the planner being told.
+  claim if succeeds {
+    every key: Key {
+      @terrain.is_overdue(key) == ((old @terrain).is_overdue(key) or result.has(:late(key)))
+    }
+  }
+
+  claim if succeeds and every reply in result { reply is not :late(_) } {
+    every atlas: Atlas {
+      @terrain.agrees_with(atlas) == (old @terrain).agrees_with(atlas)
     }
   }
 

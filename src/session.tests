@@ -85,6 +85,10 @@ type Planner {
   owed: List<Key> = [],
   // For each running question, the replies that it gets when it runs alone and has yet to get here.
   expected: Map<Text, List<Reply>> = Map(),
+  now: MonotonicTime,
+  // for the owed squares that it hasn't been told are late
+  deadlines: Map<Key, MonotonicTime> = Map(),
+  excused: Set<Text> = Set(),  // the questions that have run while it knew that a square was late
 }
 
 fn Planner.note(edit self, replies: [Reply]) {
@@ -93,8 +97,16 @@ fn Planner.note(edit self, replies: [Reply]) {
       :need(key) => {
         expect not @owed.has(key)
         @owed.push(key)
+        @deadlines[key] = @now + 60s
       }
-      :day(found) => expect @expected[found.id].remove(0) == reply
+      :late(key) => {
+        expect @deadlines.swap_remove(key) is some(deadline) and deadline <= @now
+        @excused.extend(@expected.keys())
+      }
+      :day(found) => {
+        alone = @expected[found.id].remove(0)
+        expect alone == reply or (@excused.has(found.id) and not found.unknown.is_empty())
+      }
       :done(name) => expect @expected.swap_remove(name.id) == [reply]
       :canceled(name) => expect @expected.swap_remove(name.id) is not none
       :ready | :refused(_) | :error(_) => panic("nothing here is refused")
@@ -108,29 +120,56 @@ fn Planner.act(edit self, edit conversation: Session, action: Action) {
       var alone = start(120)
       _ = alone.hear(ask_about(name))
       @expected[name.name] = alone.finish()
+      @excused.swap_remove(name.name)
+      if @owed.size > @deadlines.size { @excused.add(name.name) }
       @note(conversation.hear(ask_about(name)))
     }
     :cancel(name) => @note(conversation.hear(`{"type":"cancel","id":"` + name.name + `"}`))
     :answer(choice) => if not @owed.is_empty() {
-      @note(conversation.hear(answer_line(@owed.remove(Int(choice) % @owed.size))))
+      key = @owed.remove(Int(choice) % @owed.size)
+      @deadlines.swap_remove(key)
+      @note(conversation.hear(answer_line(key)))
     }
-    :work => @note(conversation.work(Clock.monotonic()))
+    :work => {
+      @note(conversation.work(@now))
+      expect @deadlines.all((_, deadline) => deadline > @now)
+    }
   }
+}
+
+// Asks each question that isn't running, and answers every request promptly until they're all done.
+fn Planner.finish(edit self, edit conversation: Session) {
+  for name in Name.all { @act(edit conversation, :ask(name)) }
+  while conversation.has_work() or not @owed.is_empty() {
+    @act(edit conversation, :work)
+    @act(edit conversation, :answer(0))
+  }
+
+  expect @expected.is_empty()
 }
 
 test "in any order of events, requests are shared and each question gets its own answer" (
   actions: Actions,
   is_cramped: Bool,
 ) {
-  var conversation = start(120, if is_cramped { 1 } else { 16 }), planner = Planner {}
+  var conversation = start(120, if is_cramped { 1 } else { 16 })
+  var planner = Planner { now: Clock.monotonic() }
   for action in actions { planner.act(edit conversation, action) }
-  for name in Name.all { planner.act(edit conversation, :ask(name)) }
-  while conversation.has_work() or not planner.owed.is_empty() {
-    planner.act(edit conversation, :work)
-    planner.act(edit conversation, :answer(0))
+  planner.finish(edit conversation)
+}
+
+test "however slow a planner is, a day only loses minutes after it's told of a late square" (
+  actions: Actions,
+  is_cramped: Bool,
+) {
+  var conversation = start(120, if is_cramped { 1 } else { 16 })
+  var planner = Planner { now: Clock.monotonic() }
+  for action in actions {
+    planner.act(edit conversation, action)
+    planner.now += 15s
   }
 
-  expect planner.expected.is_empty()
+  planner.finish(edit conversation)
 }
 
 test "a planner can't leave requests unanswered without limit" {

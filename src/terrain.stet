@@ -166,6 +166,12 @@ pub spec fn Terrain.is_late_at(self, now: MonotonicTime) -> Bool {
   any _, deadline in @awaited { deadline <= now }
 }
 
+pub spec fn Terrain.is_due(self, key: Key, now: MonotonicTime) -> Bool {
+  @awaited.get(key) is some(deadline) and deadline <= now
+}
+
+pub spec fn Terrain.is_overdue(self, key: Key) -> Bool { @overdue.has(key) }
+
 // Stops waiting for the squares that are late. They aren't requested again, and may still arrive.
 pub fn Terrain.expire(edit self, now: MonotonicTime) {
   claim every key: Key { @is_owed(key) == (old self).is_owed(key) }

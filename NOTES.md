@@ -1,7 +1,7 @@
 # Notes
 
 ## Open questions
-1. **Should the planner be told when a square was late?** Its minute starts when the server makes the request, which may be behind many days that the planner has yet to read. A planner that spends 60 ms on each of 1,100 days gets `unknown` for its next question, though it answers each request on sight, and that looks just like missing terrain. The server could say which squares were late, let the map set the time limit, or wait until the planner cancels.
+None.
 
 ## Rules that must always hold
 1. I'm never told that a spot is sunny if terrain blocks the sun, or if missing terrain could, whatever my spacing.
@@ -14,6 +14,7 @@
 8. The ground under my spot, and along its line to the sun, is the ground that my data has there, however far it is from the map's corner.
 9. Until I've answered for more than 65,536 different squares, I'm never asked again for one that I've called missing, or for one with no voids that holds no spot and that my lines only pass above.
 10. Whatever the server has forgotten, a hill that I sent still casts its shadow, and a gap in my data is never taken for open ground.
+11. No minute is unknown because of a late square unless I was first told that the square was late.
 
 ## Other rules
 - The sun is a point. A spot is lit when the given position is in sight, even below level, as from a peak before dawn. A line that only touches the ground isn't blocked.
@@ -26,13 +27,14 @@
 - The map includes its west and south edges, and not the other two.
 - A minute's conditions are tried in order, and nothing is fetched for those after one that fails.
 - A window says nothing about the minutes between its samples, and never runs past midnight. A date that's listed twice is answered once.
-- A square that hasn't come a minute after the server made its request counts as missing. It isn't requested again, and if it does come, later lines use it.
+- A request's `wait` runs from when the server makes it, which may be behind replies that the planner has yet to read, until the server has read all of the answer.
+- A late square that was sent before, and then forgotten, only counts as missing for lines that would have requested it again.
 - A connection holds about 8 million elevations. Beyond that it forgets the oldest square's posts, and keeps just the height of its highest, if it has no voids. Past 65,536 different squares, the one that was first answered longest ago is forgotten altogether.
 - The planner is trusted to send a square again unchanged. If it doesn't, answers mix the two with no warning.
 - A date's sun table can be sent again, but not changed.
 - A question is refused if a spot is off the map, a date has no sun table, `to` is earlier than `from`, or 64 are running. A cancel for a question that isn't running gets no reply.
 - Any other mistake is an `error`, which ends the connection. That includes an unknown field, a number out of range, an id that's still running, a square that wasn't requested or rises above `highest`, and more than 4,096 unanswered requests.
-- A connection is closed after ten silent minutes with no question running, or if the planner stalls for a minute in the middle of a line, takes five to send one while it's sent nothing, or reads nothing for a minute while replies are backed up.
+- Whatever its `wait`, a connection is closed after ten silent minutes with no question running, even if it owes a square. It's also closed if the planner stalls for a minute in the middle of a line, takes five to send one while it's sent nothing, or reads nothing for a minute while replies are backed up.
 - A planner that closes its sending side loses its running questions, with no `error`, even if they need no more squares. A shutdown doesn't wait for questions either.
 - Tracing mustn't get slower. A year at one spot in the demo's valley takes about 1.5 s.
 - The server admits one connection for each 256 MiB of memory, and tells others that it's full.

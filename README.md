@@ -40,7 +40,7 @@ face of the steepest cliff.
 
 | The planner sends | Meaning |
 |-|-|
-| `map` | Comes first, once. The map is `columns` by `rows` squares (each up to 10,000). A square is `side` cells wide (1 to 256), and a cell is `spacing` wide (0.1 to 1,000). `highest` promises that no ground on or around the map is higher. It's 9,000 if left out, and a lower one means fewer requests and fewer unknown minutes. |
+| `map` | Comes first, once. The map is `columns` by `rows` squares (each up to 10,000). A square is `side` cells wide (1 to 256), and a cell is `spacing` wide (0.1 to 1,000). `highest` promises that no ground on or around the map is higher. It's 9,000 if left out, and a lower one means fewer requests and fewer unknown minutes. `wait` is how long the planner has to answer each `need`, in whole seconds (1 to 3,600, or 60 if left out). |
 | `sun` | One date's `positions`, as `[azimuth, altitude]`, every `step` minutes (1 if left out) from `start`. The azimuth runs clockwise from the map's north, and the altitude is the apparent one. |
 | `ask` | Starts a question. Its `dates` need sun tables already. Each of its 1 to 64 `conditions` has a spot, which is `height` above the ground (0.1 to 1,000, or 1 if left out), and wants it `lit` or `dark`. Optional `from` and `to` times limit the hours. `id` is 1 to 64 bytes. |
 | `square` | Answers a `need` with `side + 1` rows, from south to north, of `side + 1` elevations, from west to east. So neighbors repeat their shared edge. An elevation is from -1,000 to `highest`, or null for a void. |
@@ -50,8 +50,9 @@ face of the steepest cliff.
 | The server sends | Meaning |
 |-|-|
 | `ready` | The map is accepted. |
-| `need` | Asks for a square, for any number of questions. Answer these in any order, within a minute. |
-| `day` | One for each date, earliest first. Every sampled minute in `windows` meets every condition. Those in `unknown` depend on missing terrain. `first` and `last` are both included. |
+| `need` | Asks for a square, for any number of questions. Answer these in any order, within `wait` seconds. |
+| `late` | Names, by `column` and `row`, a square whose time has run out. It's sent once, even if no question needs the square now, and before any `day` that counts it as missing. The square is still owed and isn't requested again meanwhile. If it comes, later lines use it, so ask again then. |
+| `day` | One for each date, earliest first. Every sampled minute in `windows` meets every condition. Those in `unknown` depend on missing or late terrain. `first` and `last` are both included. |
 | `done`, `canceled`, `refused` | The last message for an `id`. A refusal has a `reason`. |
 | `error` | Gives a `reason`, and the connection closes. Questions that weren't `done` are lost. |
 
@@ -81,6 +82,8 @@ These are proved of a whole conversation, for any order of messages and turns, a
 - Up to the limit of 65,536 squares, a missing square isn't requested again, and nor is one with no voids,
   unless it holds such a spot or such a line crosses it below its own highest post.
 - No square is requested while it's owed, and only the planner's answer stops it being owed.
+- A round of turns begins with one `late` for each request whose time has run out, and no request is late
+  twice. No square counts as late before that, so until the first `late`, every minute is exact.
 - Each round of turns comes to an end.
 
 The geometry that those rest on is proved separately:
@@ -97,7 +100,7 @@ Where the proofs stop:
   They don't say that a question ever finishes, or that a valid sun table or square is accepted.
 - They don't limit how often a square is requested again when it does hold a spot, have a void or rise
   above a line.
-- Once a square has been late on a connection, any minute may be unknown as far as they go, and a square
+- Once a `late` has been sent on a connection, any minute may be unknown as far as they go, and a square
   may be requested past ground or a condition that would have ruled it out. A minute that isn't unknown
   is still proved right.
 - If a planner gives two different answers for one square, there's no one set of data to be right about.
@@ -109,7 +112,7 @@ These are only tested:
   among hills above and below sea level, and from peaks with the sun below level. Other tests use maps
   of any spacing and size, cliffs of any steepness, and the skyline of the demo's valley.
 - That questions take short turns and finish, and that one which is waiting doesn't hold up the others.
-- That a square is only late after a minute, and then counts as missing.
+- That a request's time runs out after `wait` seconds, and that its square then counts as missing.
 - Reading and writing messages, timeouts, shutdown and the largest sizes.
 
 Ranges are checked as messages are read. Other arithmetic is checked at run time, where a fault would

@@ -147,7 +147,7 @@ fn Outing.play(self, edit rng: random.Rng) {
     highest: @land.highest,
   }
 
-  var conversation = Session.new(layout.grid(), [1, 2, 5, 1000][rng.below(4)])
+  var conversation = Session.new(layout.grid(), [1, 2, 5, 1000][rng.below(4)], 60s)
   for sun in @tables { expect conversation.receive(:sun(sun)) is none }
 
   var planner = Planner {}, asked = 0, now = Clock.monotonic()

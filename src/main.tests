@@ -328,6 +328,55 @@ test "a silent planner is dropped after ten minutes" with scenarios {
   })
 }
 
+test "a request with no question, late or not, doesn't keep a silent planner any longer"
+    with scenarios {
+  (seconds, notices) = each<(Str, List<Text>)>(("1", [late(0)]), ("500", [late(0)]), ("3600", []))
+  with_server(() => {
+    expect send("a", [map_with_wait(seconds), sunrise(monday, [65])]) == [ready]
+    expect send("a", [ask("q", "lit", [monday])]) == [need(0)]
+    expect send("a", [cancel("q")]) == [canceled("q")]
+    wait(595s)
+    expect receive("a") == notices
+    wait(5s)
+    expect receive("a") == [error("the connection was silent for too long")]
+  })
+}
+
+test "a silent planner's ten minutes begin when its last question ends" with scenarios {
+  with_server(() => {
+    expect send("a", [map_with_wait("3600"), sunrise(monday, [65])]) == [ready]
+    expect send("a", [ask("q", "lit", [monday])]) == [need(0)]
+    wait(3600s)
+    expect receive("a") == [late(0), day("q", monday, "", window("06:00", "06:00")), done("q")]
+    wait(595s)
+    expect receive("a") == []
+    wait(5s)
+    expect receive("a") == [error("the connection was silent for too long")]
+  })
+}
+
+test "a line that's begun just before ten silent minutes can be finished after" with scenarios {
+  with_server(() => {
+    begin("a")
+    wait(590s)
+    line = ask("q", "lit", [monday])
+    _ = write_bytes("a", line[..20], 1s)
+    wait(30s)
+    expect send("a", [line[20..]]) == [need(0)]
+  })
+}
+
+test "a long wait gives a planner no longer to finish a line" with scenarios {
+  with_server(() => {
+    reach_the_third_square("a", "3600")
+    _ = write_bytes("a", `{"type":`, 1s)
+    wait(55s)
+    expect receive("a") == []
+    wait(5s)
+    expect receive("a") == [error("the connection was silent for too long")]
+  })
+}
+
 test "a planner that stalls in the middle of a line is dropped after a minute" with scenarios {
   with_server(() => {
     expect send("a", [map]) == [ready]

@@ -65,6 +65,7 @@ fn coordinate(meters: F64) -> Coordinate? {
 
 type ElevationMeters = F64 where -1000.0 <= it <= 9000.0, "must be -1000 to 9000"
 type SpacingMeters = F64 where 0.1 <= it <= 1000.0, "must be 0.1 to 1000"
+type WaitSeconds = Int where 1 <= it <= 3600
 
 pub data MapRequest {
   spacing: SpacingMeters,
@@ -72,7 +73,10 @@ pub data MapRequest {
   columns: SquareCount,
   rows: SquareCount,
   highest: ElevationMeters = 9000.0,
+  wait: WaitSeconds = 60,
 }
+
+pub fn MapRequest.square_timeout(self) -> Duration { Duration.from_seconds(@wait) }
 
 pub fn MapRequest.grid(self) -> Grid {
   Grid {

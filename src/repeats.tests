@@ -34,7 +34,7 @@ fn midsummer() -> Date { Date.of(2027, 6, 22) else panic("that's a date") }
 
 // The sun has one of these positions each minute from 06:00.
 fn start(positions: [(F64, F64)]) -> Session {
-  var conversation = Session.new(layout.grid(), capacity_for(layout.grid()))
+  var conversation = Session.new(layout.grid(), capacity_for(layout.grid()), 60s)
   _ = conversation.receive(:sun(SunRequest {
     date: midsummer(),
     start: ClockTime { minute: 6 * 60 },

@@ -13,13 +13,13 @@ import ./terrain { Capacity, Terrain }
 
 const max_questions = 64
 const max_owed = 4096
-const square_timeout = 60s
 const steps_per_turn = 1000  // A turn takes a few milliseconds at most.
 
 type Running { id: Id, question: Question, waiting_for: Key? = none, is_done: Bool = false }
 
 pub type Session {
   pub readonly terrain: Terrain,
+  square_timeout: Duration,  // how long the planner has to answer each request
   almanac: Almanac = Almanac.new(),
   running: List<Running> = [],
 }
@@ -35,10 +35,10 @@ pub type Session {
     }
   }
 
-pub fn Session.new(grid: Grid, capacity: Capacity) -> Session {
+pub fn Session.new(grid: Grid, capacity: Capacity, square_timeout: Duration) -> Session {
   claim every atlas: Atlas { result.terrain.agrees_with(atlas) == (atlas.grid == grid) }
 
-  Session { terrain: Terrain.new(grid, capacity) }
+  Session { terrain: Terrain.new(grid, capacity), square_timeout }
 }
 
 // Returns the reply, if the request has one at once.
@@ -197,6 +197,8 @@ fn Running.can_go_on(self, known: Terrain) -> Bool {
 
 pub fn Session.has_work(self) -> Bool { @running.any(each => each.can_go_on(@terrain)) }
 
+pub fn Session.has_questions(self) -> Bool { not @running.is_empty() }
+
 // The replies ask once for each square that has come to be owed, and for no other.
 pub spec fn ask_once(replies: [Reply], before: Terrain, after: Terrain) -> Bool {
   every key: Key {
@@ -252,7 +254,8 @@ spec fn Running.is_accounted_for(self, replies: [Reply], after: [Running]) -> Bo
   }
 }
 
-// Gives one short turn to each question that isn't waiting for a square.
+// Says which squares are late, and gives one short turn to each question that isn't waiting for
+// one.
 pub fn Session.work(edit self, now: MonotonicTime) -> List<Reply> fails Violation {
   claim terminates
   claim fails == (old @terrain.owed_count() > 4096)
@@ -324,14 +327,14 @@ pub fn Session.work(edit self, now: MonotonicTime) -> List<Reply> fails Violatio
     fail Violation { reason: "more than {max_owed} requests for squares are unanswered" }
   }
 
-  @terrain.expire(now)
-  var replies = List<Reply>()
+  var replies = @terrain.expire(now).map(key => Reply.late(key))
+  deadline = now + @square_timeout
   for turns, edit running in @running {
     invariant every i in turns..@running.size { @running[i] == (old @running)[i] }
     invariant every i, each in old @running { each.has_become(@running[i], replies) }
 
     if not running.can_go_on(@terrain) { continue }
-    if running.take_turn(edit @terrain, @almanac, now) is some(reply) { replies.push(reply) }
+    if running.take_turn(edit @terrain, @almanac, deadline) is some(reply) { replies.push(reply) }
   }
 
   @running.retain(each => not each.is_done)
@@ -355,7 +358,7 @@ fn Running.take_turn(
   edit self,
   edit known: Terrain,
   almanac: Almanac,
-  now: MonotonicTime,
+  deadline: MonotonicTime,  // for any request that it makes
 ) -> Reply? {
   proved require @question.follows(almanac)
   proved require every atlas: Atlas {
@@ -391,7 +394,7 @@ fn Running.take_turn(
     :day(date, findings) => :day(DayReply.of(@id, date, findings))
     :needs(key) => {
       @waiting_for = key
-      if known.request(key, now + square_timeout) { :need(key) } else { none }
+      if known.request(key, deadline) { :need(key) } else { none }
     }
     :done => {
       @is_done = true

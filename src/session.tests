@@ -9,7 +9,7 @@ fn Session.hear(edit self, line: Str) -> List<Reply> {
 
 // The sun circles the sky once on each of two days, with a sample every `step` minutes.
 fn start(step: Int, capacity: Capacity = 16) -> Session {
-  var conversation = Session.new(layout, capacity)
+  var conversation = Session.new(layout, capacity, 60s)
   for number in 1..=2 {
     positions = List.filled_by(Size(1440 / step), i => "[{i * step / 4},{10 * number}]").join(",")
     _ = conversation.hear(

@@ -80,7 +80,7 @@ fn Survey.ask(self, x: F64, y: F64, azimuth: F64, altitudes: [F64], height: F64 
   }
 
   date = Date.of(2027, 6, 22) else panic("that's a date")
-  var conversation = Session.new(layout.grid(), 64), outcome = Outcome {}
+  var conversation = Session.new(layout.grid(), 64, 60s), outcome = Outcome {}
   _ = conversation.receive(:sun(SunRequest {
     date,
     start: ClockTime { minute: 6 * 60 },

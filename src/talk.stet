@@ -34,7 +34,9 @@ fn converse(edit connection: listener.Connection) {
   connection.flush()
 
   grid = layout.grid()
-  var conversation = Session.new(grid, capacity_for(grid)), lines = LineFinder {}
+  var conversation = Session.new(grid, capacity_for(grid), layout.square_timeout())
+  var lines = LineFinder {}
+  var active_at = Clock.monotonic()  // when the planner was last heard, or had a question running
 
   // Reading and working take turns, so neither a long question nor a slow line holds up the rest.
   loop {
@@ -46,14 +48,17 @@ fn converse(edit connection: listener.Connection) {
       connection.skip(size)
       if conversation.receive(request) is some(reply) { send(edit connection, [reply]) }
       if not tasks.yield_now() { fail listener.EndReason.draining }
+      active_at = Clock.monotonic()
     }
 
+    had_questions = conversation.has_questions()
     send(edit connection, conversation.work(Clock.monotonic()))
+    if had_questions { active_at = Clock.monotonic() }
     connection.mark_idle()
 
     // More lines may have arrived during the send.
     if lines.next_size(connection.buffered()) is none {
-      wait_for_input(edit connection, conversation)
+      wait_for_input(edit connection, conversation, edit active_at)
     }
   }
 }
@@ -69,18 +74,26 @@ fn LineFinder.next_size(edit self, input: [u8]) -> Size? fails listener.EndReaso
   if end < input.size { end + 1 } else { none }
 }
 
-// Waits until a square is late at most, and not at all if there's work to do.
-fn wait_for_input(edit connection: listener.Connection, conversation: Session)
-    fails listener.EndReason {
-  deadline = if conversation.has_work() {
-    some(Clock.monotonic())
+// Waits until a square is late at most, and not at all if there's work to do. A request that
+// outlives its question doesn't keep a silent connection open.
+fn wait_for_input(
+  edit connection: listener.Connection,
+  conversation: Session,
+  edit active_at: MonotonicTime,
+) fails listener.EndReason {
+  now = Clock.monotonic()
+  until_late = conversation.terrain.next_deadline().map(due => due - now) else forever
+  until_work = if conversation.has_work() { 0s } else { until_late }
+  until_idle = if conversation.has_questions() {
+    forever
   } else {
-    conversation.terrain.next_deadline()
+    active_at + options.idle_timeout - now
   }
 
-  timeout = deadline.map(due => max(due - Clock.monotonic(), 0s)) else options.idle_timeout
+  timeout = max(min(until_work, until_idle), 0s)
   event = connection.wait_for_more_input_or(never_woken, timeout, () => false)
-  if event is :timed_out and deadline is none { fail :idle }
+  if event is :input { active_at = Clock.monotonic() }
+  if event is :timed_out and until_idle < until_work { fail :idle }
 }
 
 // This goes on reading, since a planner may be in the middle of a long write of its own.

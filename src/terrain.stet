@@ -53,6 +53,8 @@ pub type Terrain {
     }
   }
   claim @overdue.is_empty() or @has_been_late
+  // So a request can only be late once.
+  claim every key in @overdue { not @awaited.has(key) }
   claim every _, answer in @answers {
     if answer is :held(held) { held.peak <= @grid.highest and held.fits(@grid) }
       and if answer is :forgotten(ceiling) { ceiling <= @grid.highest }
@@ -172,8 +174,17 @@ pub spec fn Terrain.is_due(self, key: Key, now: MonotonicTime) -> Bool {
 
 pub spec fn Terrain.is_overdue(self, key: Key) -> Bool { @overdue.has(key) }
 
-// Stops waiting for the squares that are late. They aren't requested again, and may still arrive.
-pub fn Terrain.expire(edit self, now: MonotonicTime) {
+// Stops waiting for the squares that are late, and returns them. They aren't requested again, and
+// may still arrive.
+pub fn Terrain.expire(edit self, now: MonotonicTime) -> List<Key> {
+  claim every key: Key {
+    result.count(each => each == key) == if (old self).is_due(key, now) { 1 } else { 0 }
+  }
+
+  claim every key: Key {
+    @is_overdue(key) == ((old self).is_overdue(key) or result.has(key))
+  }
+
   claim every key: Key { @is_owed(key) == (old self).is_owed(key) }
   claim every atlas: Atlas {
     @agrees_with(atlas)
@@ -181,9 +192,18 @@ pub fn Terrain.expire(edit self, now: MonotonicTime) {
   }
 
   @has_been_late = proof_only(@has_been_late or @is_late_at(now))
-  for key in @awaited.filter_map((key, deadline) => if deadline <= now { key } else { none }) {
-    if @awaited.swap_remove(key) is not none { @overdue.add(key) }
+  late = @awaited.keys().filter(key => @awaited[key] <= now)
+  for done, key in late {
+    invariant every other: Key {
+      @overdue.has(other) == ((old @overdue).has(other) or late[..done].has(other))
+        and @awaited.has(other) == ((old @awaited).has(other) and not late[..done].has(other))
+    }
+
+    @awaited.swap_remove(key)
+    @overdue.add(key)
   }
+
+  late
 }
 
 pub type BadAnswer = not_requested | too_high

@@ -210,13 +210,13 @@ test "questions go on while only part of a line has arrived" with scenarios {
 
 test "a long line that has arrived is read at once, and not a piece between turns" with scenarios {
   with_server(() => {
-    // Each of these days takes one turn.
+    // Each of these days takes one turn. A simulated socket holds 256 KiB, so the line all arrives.
     dates = List.filled_by(28, n => "2027-02-{(n + 1).zero_pad(2)}")
     expect send("a", [map]) == [ready]
     expect send("a", dates.map(date => sunrise(date, [70])).map(line => line[..])) == []
     expect send("a", [ask("q", "lit", dates.map(date => date[..]))]) == [need(0)]
 
-    replies = send("a", [square(0, 0), cancel("q").pad_end(1 << 20)])
+    replies = send("a", [square(0, 0), cancel("q").pad_end(200_000)])
     expect replies.last() == canceled("q")
     expect replies.size <= 3
   })

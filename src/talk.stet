@@ -56,9 +56,12 @@ fn converse(edit connection: listener.Connection) {
     if had_questions { active_at = Clock.monotonic() }
     connection.mark_idle()
 
-    // More lines may have arrived during the send.
-    if lines.next_size(connection.buffered()) is none {
-      wait_for_input(edit connection, conversation, edit active_at)
+    // More lines may have arrived during the send. All that has arrived of a long line is read
+    // before the next round, or a square could be late just because the server is busy.
+    while lines.next_size(connection.buffered()) is none {
+      if not wait_for_input(edit connection, conversation, active_at) { break }
+      active_at = Clock.monotonic()
+      if not conversation.has_work() { break }
     }
   }
 }
@@ -75,12 +78,12 @@ fn LineFinder.next_size(edit self, input: [u8]) -> Size? fails listener.EndReaso
 }
 
 // Waits until a square is late at most, and not at all if there's work to do. A request that
-// outlives its question doesn't keep a silent connection open.
+// outlives its question doesn't keep a silent connection open. Returns whether there's input.
 fn wait_for_input(
   edit connection: listener.Connection,
   conversation: Session,
-  edit active_at: MonotonicTime,
-) fails listener.EndReason {
+  active_at: MonotonicTime,
+) -> Bool fails listener.EndReason {
   now = Clock.monotonic()
   until_late = conversation.terrain.next_deadline().map(due => due - now) else forever
   until_work = if conversation.has_work() { 0s } else { until_late }
@@ -92,8 +95,8 @@ fn wait_for_input(
 
   timeout = max(min(until_work, until_idle), 0s)
   event = connection.wait_for_more_input_or(never_woken, timeout, () => false)
-  if event is :input { active_at = Clock.monotonic() }
   if event is :timed_out and until_idle < until_work { fail :idle }
+  event is :input
 }
 
 // This goes on reading, since a planner may be in the middle of a long write of its own.

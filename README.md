@@ -30,7 +30,8 @@ Each message is a JSON object on one line. Here, `>` is the planner and `<` is t
     < {"type":"done","id":"falls"}
 
 Lengths are in meters, and angles in degrees. `x` and `column` run east from the map's southwest
-corner, and `y` and `row` run north. Times are on whatever clock the planner uses.
+corner, and `y` and `row` run north. Times are from 00:00 to 23:59, on whatever clock the planner uses.
+Every range includes both of its ends.
 
 Post number n, counted from 0 at the map's west or south edge, stands n times `spacing` from that edge.
 Squares meet, and the map ends, at those posts. `spacing` is rounded to the nanometer, so even on the
@@ -40,9 +41,9 @@ face of the steepest cliff.
 
 | The planner sends | Meaning |
 |-|-|
-| `map` | Comes first, once. The map is `columns` by `rows` squares (each up to 10,000). A square is `side` cells wide (1 to 256), and a cell is `spacing` wide (0.1 to 1,000). `highest` promises that no ground on or around the map is higher. It's 9,000 if left out, and a lower one means fewer requests and fewer unknown minutes. `wait` is how long the planner has to answer each `need`, in whole seconds (1 to 3,600, or 60 if left out). |
-| `sun` | One date's `positions`, as `[azimuth, altitude]`, every `step` minutes (1 if left out) from `start`. The azimuth runs clockwise from the map's north, and the altitude is the apparent one. |
-| `ask` | Starts a question. Its `dates` need sun tables already. Each of its 1 to 64 `conditions` has a spot, which is `height` above the ground (0.1 to 1,000, or 1 if left out), and wants it `lit` or `dark`. Optional `from` and `to` times limit the hours. `id` is 1 to 64 bytes. |
+| `map` | Comes first, once. The map is `columns` by `rows` squares (each 1 to 10,000). A square is `side` cells wide (1 to 256), and a cell is `spacing` wide (0.1 to 1,000). `highest` promises that no ground on or around the map is higher. It's from -1,000 to 9,000, or 9,000 if left out, and a lower one means fewer requests and fewer unknown minutes. `wait` is how long the planner has to answer each `need`, in whole seconds (1 to 3,600, or 60 if left out). |
+| `sun` | One date's `positions`, as `[azimuth, altitude]`, every `step` minutes (1 to 1,440, or 1 if left out) from `start` to 23:59 at the latest. The azimuth (0 to 360) runs clockwise from the map's north, and the altitude (-90 to 90) is the apparent one. |
+| `ask` | Starts a question. Its `dates` (up to 1,100) need sun tables already. Each of its 1 to 64 `conditions` has a spot, which is `height` above the ground (0.1 to 1,000, or 1 if left out), and wants it `lit` or `dark`. Optional `from` and `to` times limit the hours. `id` is 1 to 64 bytes. |
 | `square` | Answers a `need` with `side + 1` rows, from south to north, of `side + 1` elevations, from west to east. So neighbors repeat their shared edge. An elevation is from -1,000 to `highest`, or null for a void. |
 | `missing` | Answers a `need` for a square that the planner doesn't have. |
 | `cancel` | Stops the question with this `id`. |
@@ -93,6 +94,7 @@ The geometry that those rest on is proved separately:
   blend of the four posts around it, rounded down to a centimeter, unless one of those is a void.
 - Given the sun's direction as a vector, a line's position is right to a nanometer. Its elevation is at
   most 2 cm below surveyors' formula in NOTES.md, and it's never above.
+- A cell's ground is only read at a point in that cell.
 - Within a cell, however steep, a nanometer's move changes the ground by at most a centimeter.
 
 Where the proofs stop:
@@ -113,9 +115,11 @@ These are only tested:
   of any spacing and size, cliffs of any steepness, and the skyline of the demo's valley.
 - That questions take short turns and finish, and that one which is waiting doesn't hold up the others.
 - That a request's time runs out after `wait` seconds, and that its square then counts as missing.
+- That both ends of every range are accepted through a whole conversation.
 - Reading and writing messages, timeouts, shutdown and the largest sizes.
 
-Ranges are checked as messages are read. Other arithmetic is checked at run time, where a fault would
+Ranges are checked as messages are read, and those of the spacing, side, map size, wait, step, angles,
+heights and elevations are proved to be the ones above. Other arithmetic is checked at run time, where a fault would
 end only its own connection.
 
 ## The code

@@ -268,6 +268,16 @@ test "a question can raise its spot and limit its hours, and a square can have v
   })
 }
 
+test "a sun at 360 degrees lights ground at -1,000 m" with scenarios {
+  with_server(() => {
+    lowest = `{"type":"map","spacing":50,"side":2,"columns":1,"rows":1,"highest":-1000}`
+    expect send("a", [lowest, sunrise(tuesday, [45]).replace("90", "360")]) == [ready]
+    expect send("a", [ask("q", "lit", [tuesday])]) == [need(0)]
+    expect send("a", [square(0, 0).replace("0,0,0", "-1000,-1000,-1000")])
+      == [day("q", tuesday, window("06:00", "06:00")), done("q")]
+  })
+}
+
 test "a refused question leaves the connection open" with scenarios {
   with_server(() => {
     begin("a")

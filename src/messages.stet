@@ -167,6 +167,19 @@ pub fn SquareRequest.contents(self, layout: Grid) -> Square? {
   )
 }
 
+// Each of these holds every number in the range that README.md gives for it, and no other.
+pub proof fn ranges_are_as_documented(number: F64, whole: Int) {
+  claim (SpacingMeters.of(number) is not none) == (0.1 <= number <= 1000.0)
+  claim (ElevationMeters.of(number) is not none) == (-1000.0 <= number <= 9000.0)
+  claim (HeightMeters.of(number) is not none) == (0.1 <= number <= 1000.0)
+  claim (Azimuth.of(number) is not none) == (0.0 <= number <= 360.0)
+  claim (Altitude.of(number) is not none) == (-90.0 <= number <= 90.0)
+  claim (Side.of(whole) is not none) == (1 <= whole <= 256)
+  claim (SquareCount.of(whole) is not none) == (1 <= whole <= 10_000)
+  claim (WaitSeconds.of(whole) is not none) == (1 <= whole <= 3600)
+  claim (Step.of(whole) is not none) == (1 <= whole <= 1440)
+}
+
 pub data ClockWindow { first: ClockTime, last: ClockTime }
 pub data DayReply { id: Id, date: Date, windows: List<ClockWindow>, unknown: List<ClockWindow> }
 

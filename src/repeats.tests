@@ -44,21 +44,30 @@ fn start(positions: [(F64, F64)]) -> Session {
   conversation
 }
 
-data Outcome { requests: List<Key> = [], windows: Text = "", unknown: Text = "" }
+data Outcome {
+  requests: List<Key> = [],
+  late: List<Key> = [],
+  windows: Text = "",
+  unknown: Text = "",
+}
 
 fn listed(spans: [ClockWindow]) -> Text { spans.map(span => "{span.first}-{span.last}").join(" ") }
 
-// Asks when a spot in the first square is lit.
-fn ask(edit conversation: Session, feature: Feature) -> Outcome {
+// Asks when a spot in the first square is lit. A second request for `withheld` is never answered.
+fn ask(edit conversation: Session, feature: Feature, withheld: Key? = none) -> Outcome {
   spot = ConditionRequest { x: 105.0, y: 105.0, want: :lit }
   _ = conversation.receive(:ask(AskRequest { id: "q", conditions: [spot], dates: [midsummer()] }))
 
-  var outcome = Outcome {}
-  while conversation.has_work() {
-    for reply in conversation.work(Clock.monotonic()) {
+  var outcome = Outcome {}, now = Clock.monotonic()
+  while conversation.has_questions() {
+    if not conversation.has_work() { now += 60s }
+    for reply in conversation.work(now) {
       if reply is :need(key) {
         outcome.requests.push(key)
+        if key == withheld and outcome.times_requested(key) > 1 { continue }
         _ = conversation.receive(feature.answer(key))
+      } else if reply is :late(key) {
+        outcome.late.push(key)
       } else if reply is :day(found) {
         outcome.windows = listed(found.windows)
         outcome.unknown = listed(found.unknown)
@@ -112,4 +121,11 @@ test "a forgotten void is still a gap, and only its square is requested again" {
   outcome = ask(edit conversation, :void(1310, 10))
   expect (outcome.windows, outcome.unknown) == ("06:01-06:01", "06:00-06:00 06:02-06:02")
   expect outcome.repeats_outside([0, 5]).size == 0
+}
+
+test "a forgotten wall that's late leaves its shadow unknown, and lines above it lit" {
+  var conversation = start([(90.0, 1.0), (0.0, 0.0), (90.0, 0.5), (90.0, 2.0)])
+  outcome = ask(edit conversation, :wall(310), withheld: Key { column: 1, row: 0 })
+  expect (outcome.windows, outcome.unknown) == ("06:00-06:01 06:03-06:03", "06:02-06:02")
+  expect outcome.late == [Key { column: 1, row: 0 }]
 }

@@ -119,8 +119,8 @@ These are only tested:
 - Reading and writing messages, timeouts, shutdown and the largest sizes.
 
 Ranges are checked as messages are read, and those of the spacing, side, map size, wait, step, angles,
-heights and elevations are proved to be the ones above. Other arithmetic is checked at run time, where a fault would
-end only its own connection.
+heights and elevations are proved to be the ones above. Other arithmetic is checked at run time, where
+a fault would end only its own connection.
 
 ## The code
 Each module in src/ builds on those before it: `grid`, `ray` and `square` are the geometry, `atlas` and

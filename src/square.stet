@@ -171,11 +171,8 @@ pub fn Square.of(grid: Grid, rows: [List<Elevation?>]) -> Square? {
   posts.reserve(rows.size * rows.size)
   for rows_done, row in rows {
     invariant posts.size == rows_done * rows.size
-    invariant (is_complete or posts.has(none)) and (peak == -100_000 or posts.has(peak))
 
     for post in row {
-      invariant (is_complete or posts.has(none)) and (peak == -100_000 or posts.has(peak))
-
       posts.push(post)
       if post is some(elevation) { peak = max(peak, elevation) } else { is_complete = false }
     }

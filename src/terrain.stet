@@ -33,7 +33,7 @@ pub type Terrain {
   pub readonly grid: Grid,
   capacity: Capacity,
   arrivals: Deque<Key> = Deque(),  // the keys of `answers`, oldest first
-  holding: Deque<Key> = Deque(),   // those of the squares that are held, oldest first
+  holding: Deque<Key> = Deque(),   // of each held square, oldest first, and perhaps some forgotten
   answers: Map<Key, Answer> = Map(),
   awaited: Map<Key, MonotonicTime> = Map(),  // each request's deadline
   overdue: Set<Key> = Set(),                 // These count as missing, but they're still owed.

@@ -249,10 +249,7 @@ proof fn stretch_is_true(stretch: Stretch, before: Trace, terrain: Terrain, atla
       }
     }
     :blocked(at) => sees_truly(ray, terrain, atlas, at)
-    :needs(key, at) => {
-      sees_truly(ray, terrain, atlas, at)
-      remembers_ceiling(terrain, atlas, key)
-    }
+    :needs(key, _) => remembers_ceiling(terrain, atlas, key)
   }
 }
 
@@ -299,6 +296,7 @@ fn look_ahead(ray: Ray, terrain: Terrain, from: Distance) -> Stretch {
 
   end = ray.end_of_tile(from, terrain.grid.square_width())
   prove every distance in from..=end { is_over(ray, terrain.grid, key, distance) } by {
+    // The line stays in the square's column.
     prove tile_at(ray.point_at(distance).x, terrain.grid.square_width()) == key.column
 
     // The same goes for rows.

@@ -6,7 +6,7 @@ None.
 ## Rules that must always hold
 1. I'm never told that a spot is sunny if terrain blocks the sun, or if missing terrain could, whatever my spacing.
 2. I'm never told that a spot is dark unless terrain that I sent blocks the sun.
-3. Each sampled minute in a window meets all of my conditions, and no minute that meets them is left out.
+3. Each sampled minute in a window meets all of my conditions, with the sun in my ranges, and no such minute is left out.
 4. The windows that I get for a question never overlap.
 5. I'm never asked for a square while I still owe an answer for it, however many questions need it.
 6. I'm only asked for squares that hold a spot, or that could block a line toward the sun.
@@ -15,6 +15,9 @@ None.
 9. Until I've answered for more than 65,536 different squares, I'm never asked again for one that I've called missing, or for one with no voids that holds no spot and that my lines only pass above.
 10. Whatever the server has forgotten, a hill that I sent still casts its shadow, and a gap in my data is never taken for open ground.
 11. No minute is unknown because of a late square unless I was first told that the square was late.
+12. A group is only met, or only fails, if it would do so whichever way each of its unknown spots turned out. It's only unknown if they could change the outcome.
+13. No window, and no unknown stretch, holds a sampled minute with the sun outside my ranges.
+14. No square is requested for a spot once its minute has failed, or its group is met.
 
 ## Other rules
 - The sun is a point. A spot is lit when the given position is in sight, even below level, as from a peak before dawn. A line that only touches the ground isn't blocked.
@@ -25,15 +28,18 @@ None.
 - Connections share no squares. Each planner has its own map, and one planner's terrain never decides another's answers.
 - The ground between four posts is a bilinear blend of them. A void hides the cells that touch it, and a spot on hidden or missing ground is unknown all day.
 - The map includes its west and south edges, and not the other two.
-- A minute's conditions are tried in order, and nothing is fetched for those after one that fails.
+- The sun's place is checked first, and nothing is fetched for a minute when it's outside a range. Then the minute's conditions are tried in order, and nothing is fetched for those after one that fails.
+- A group's spots are tried in order, until it's sure to be met or sure to fail. So one that allows every count is met with nothing fetched, and one that can only end as unknown still has all of its spots tried.
+- A range's ends are rounded to a millionth of a degree before anything else. So an `azimuth` of [0, 359.9999996] is all the way round, and an `altitude` whose ends round to one angle is never refused.
+- A sun that's straight overhead has the azimuth that its table gives.
 - A window says nothing about the minutes between its samples, and never runs past midnight. A date that's listed twice is answered once.
 - A request's `wait` runs from when the server makes it, which may be behind replies that the planner has yet to read, until the server has read all of the answer.
 - A late square that was sent before, and then forgotten, only counts as missing for lines that would have requested it again.
 - A connection holds about 8 million elevations. Beyond that it forgets the oldest square's posts, and keeps just the height of its highest, if it has no voids. Past 65,536 different squares, the one that was first answered longest ago is forgotten altogether.
 - The planner is trusted to send a square again unchanged. If it doesn't, answers mix the two with no warning.
-- A date's sun table can be sent again, but not changed.
-- A question is refused if a spot is off the map, a date has no sun table, `to` is earlier than `from`, or 64 are running. A cancel for a question that isn't running gets no reply.
-- Any other mistake is an `error`, which ends the connection. That includes an unknown field, a number out of range, an id that's still running, a square that wasn't requested or rises above `highest`, and more than 4,096 unanswered requests.
+- A date's sun table can be sent again, but not changed. Writing north as 360 in place of 0 isn't a change, but another azimuth for an overhead sun is.
+- A question is refused if a spot is off the map, a date has no sun table, `to` is earlier than `from`, `altitude` gives its higher end first, a group's `least` is above its `most`, either is above its number of spots, or 64 are running. A cancel for a question that isn't running gets no reply.
+- Any other mistake is an `error`, which ends the connection. That includes an unknown field, a number out of range, more than 1,024 spots in a question, `x`, `y` or `height` beside `spots`, `least` or `most` without it, an id that's still running, a square that wasn't requested or rises above `highest`, and more than 4,096 unanswered requests.
 - Whatever its `wait`, a connection is closed after ten silent minutes with no question running, even if it owes a square. It's also closed if the planner stalls for a minute in the middle of a line, takes five to send one while it's sent nothing, or reads nothing for a minute while replies are backed up.
 - A planner that closes its sending side loses its running questions, with no `error`, even if they need no more squares. A shutdown doesn't wait for questions either.
 - Tracing mustn't get slower. A year at one spot in the demo's valley takes about 1.5 s.

@@ -75,7 +75,7 @@ pub spec fn Findings.are_right(
 ) -> Bool {
   opaque
   every sample in samples {
-    is_right_verdict(@verdict_on(sample.minute), conditions, sample.toward, atlas)
+    is_right_verdict(@verdict_on(sample.minute), conditions, sample.sun.toward, atlas)
   }
 }
 
@@ -106,10 +106,10 @@ pub spec fn is_wanted(
   opaque
   any sample in samples {
     any i, condition in conditions {
-      matters_to(key, ceiling, condition.spot, sample.toward, atlas)
+      matters_to(key, ceiling, condition.spot, sample.sun.toward, atlas)
         and if atlas.is_prompt {
           every j in 0..i {
-            not denies(light_at(conditions[j].spot, sample.toward, atlas), conditions[j].wish)
+            not denies(light_at(conditions[j].spot, sample.sun.toward, atlas), conditions[j].wish)
           }
         }
     }
@@ -137,14 +137,14 @@ pub spec fn DaySearch.is_true_to(self, atlas: Atlas) -> Bool {
   opaque
   samples = @positions.samples
   every i, verdict in @verdicts {
-    is_right_verdict(verdict, @conditions, samples[i].toward, atlas)
+    is_right_verdict(verdict, @conditions, samples[i].sun.toward, atlas)
   }
     and if samples.get(@verdicts.size) is some(sample) {
       every i, light in @lights {
-        is_right_light(light, @conditions[i].spot, sample.toward, atlas)
+        is_right_light(light, @conditions[i].spot, sample.sun.toward, atlas)
       }
         and if @tracing is some(begun) {
-          is_true_line(begun, @conditions[@lights.size].spot, sample.toward, atlas)
+          is_true_line(begun, @conditions[@lights.size].spot, sample.sun.toward, atlas)
         }
     }
 }
@@ -199,7 +199,9 @@ pub fn DaySearch.advance(edit self, terrain: Terrain, edit steps_left: Size) -> 
 
     if judge(@wishes, @lights) is some(verdict) {
       prove every atlas: Atlas {
-        if @is_true_to(atlas) { is_right_verdict(verdict, @conditions, sample.toward, atlas) }
+        if @is_true_to(atlas) {
+          is_right_verdict(verdict, @conditions, sample.sun.toward, atlas)
+        }
       }
 
       @verdicts.push(verdict)
@@ -208,7 +210,7 @@ pub fn DaySearch.advance(edit self, terrain: Terrain, edit steps_left: Size) -> 
     }
 
     spot = @conditions[@lights.size].spot
-    match follow_line(edit @tracing, spot, sample.toward, terrain, edit steps_left) {
+    match follow_line(edit @tracing, spot, sample.sun.toward, terrain, edit steps_left) {
       :ended(light) => {
         @lights.push(light)
         @tracing = none

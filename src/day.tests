@@ -1,4 +1,5 @@
 import ./grid { Elevation, Grid, centimeter }
+import ./sky { Place }
 import ./square { Square }
 import ./windows { Minute }
 
@@ -21,7 +22,7 @@ fn search(
   minutes: Size,
   steps: Size = 1000,
 ) -> (Findings, List<Int>) {
-  positions = SunTable.of(0, 1, List.filled_by(minutes, i => Direction.of(90.0, F64(i))))
+  positions = SunTable.of(0, 1, List.filled_by(minutes, i => Place.of(90.0, F64(i))))
     else panic("it ends before midnight")
   var searching = DaySearch.new(conditions, positions)
   var known = Terrain.new(layout, 4)

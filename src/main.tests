@@ -334,6 +334,16 @@ test "a date has one sun table, which ends before midnight" with scenarios {
   })
 }
 
+test "a table that's sent again may write north either way, but can't turn an overhead sun"
+    with scenarios {
+  with_server(() => {
+    north = sunrise(monday, [45, 90]).replace("[90,", "[0,")
+    expect send("a", [map, north, north.replace("[0,", "[360,")]) == [ready]
+    expect send("a", [north.replace("[0,90]", "[180,90]")])
+      == [error("2027-06-21 already has a different sun table")]
+  })
+}
+
 test "a malformed line is explained, and ends the connection" with scenarios {
   with_server(() => {
     reply = write_bytes("a", "{map.replace("50", "0")}\n{map}\n", 1s)

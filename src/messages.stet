@@ -5,7 +5,8 @@ import time { Date, TimeOfDay }
 import ./day { Condition, Findings, Height, Spot }
 import ./grid { Elevation, Grid, Key, Side, Spacing, SquareCount }
 import ./question { Query, Refusal }
-import ./ray { Coordinate, Direction }
+import ./ray { Coordinate }
+import ./sky { Place }
 import ./square { Square }
 import ./sun { Step, SunTable }
 import ./windows { Minute, Window, Wish }
@@ -104,20 +105,20 @@ pub ClockTime is FromText {
   }
 }
 
-type Azimuth = F64 where 0.0 <= it <= 360.0, "must be 0 to 360"
-type Altitude = F64 where -90.0 <= it <= 90.0, "must be -90 to 90"
+type AzimuthDegrees = F64 where 0.0 <= it <= 360.0, "must be 0 to 360"
+type AltitudeDegrees = F64 where -90.0 <= it <= 90.0, "must be -90 to 90"
 
 pub data SunRequest {
   date: Date,
   start: ClockTime,
   step: Step = 1,
-  positions: List<(Azimuth, Altitude)>,
+  positions: List<(AzimuthDegrees, AltitudeDegrees)>,
 }
 
 // Returns none if the positions run past midnight.
 pub fn SunRequest.sun_table(self) -> SunTable? {
-  directions = @positions.map(((azimuth, altitude)) => Direction.of(azimuth, altitude))
-  SunTable.of(@start.minute, @step, directions)
+  places = @positions.map(((azimuth, altitude)) => Place.of(azimuth, altitude))
+  SunTable.of(@start.minute, @step, places)
 }
 
 type PositionMeters = F64 where -1e12 <= it <= 1e12, "must be on the map"
@@ -172,8 +173,8 @@ pub proof fn ranges_are_as_documented(number: F64, whole: Int) {
   claim (SpacingMeters.of(number) is not none) == (0.1 <= number <= 1000.0)
   claim (ElevationMeters.of(number) is not none) == (-1000.0 <= number <= 9000.0)
   claim (HeightMeters.of(number) is not none) == (0.1 <= number <= 1000.0)
-  claim (Azimuth.of(number) is not none) == (0.0 <= number <= 360.0)
-  claim (Altitude.of(number) is not none) == (-90.0 <= number <= 90.0)
+  claim (AzimuthDegrees.of(number) is not none) == (0.0 <= number <= 360.0)
+  claim (AltitudeDegrees.of(number) is not none) == (-90.0 <= number <= 90.0)
   claim (Side.of(whole) is not none) == (1 <= whole <= 256)
   claim (SquareCount.of(whole) is not none) == (1 <= whole <= 10_000)
   claim (WaitSeconds.of(whole) is not none) == (1 <= whole <= 3600)

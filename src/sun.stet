@@ -1,11 +1,14 @@
 // The tables of sun positions that a planner has sent, one for each date.
 import time { Date }
-import ./ray { Direction }
+import ./sky { Place }
 import ./windows { Minute }
 
 pub const max_dates = 1100  // three years
 
-pub data Sample { minute: Minute, toward: Direction }
+// A connection can hold 1.6 million samples, so this is narrow enough for one to fit in 24 bytes.
+type PackedMinute = i32 where 0 <= it < 24 * 60
+
+pub data Sample { minute: PackedMinute, sun: Place }
 
 pub type SunTable { pub readonly samples: List<Sample> }
   claim every j in 0..@samples.size {
@@ -14,20 +17,20 @@ pub type SunTable { pub readonly samples: List<Sample> }
 
 pub type Step = Int where 1 <= it <= 24 * 60
 
-// The directions are `step` minutes apart. Returns none if they run past midnight.
-pub fn SunTable.of(start: Minute, step: Step, directions: [Direction]) -> SunTable? {
-  claim (result is none) == (start + (directions.size - 1) * step >= 24 * 60)
+// The places are `step` minutes apart. Returns none if they run past midnight.
+pub fn SunTable.of(start: Minute, step: Step, places: [Place]) -> SunTable? {
+  claim (result is none) == (start + (places.size - 1) * step >= 24 * 60)
   claim if result is some(made) {
-    made.samples.size == directions.size and every i, sample in made.samples {
-      sample.minute == start + i * step and sample.toward == directions[i]
+    made.samples.size == places.size and every i, sample in made.samples {
+      sample.minute == start + i * step and sample.sun == places[i]
     }
   }
 
   var samples = List<Sample>(), minute: Int = start
-  for done, toward in directions {
+  for done, sun in places {
     invariant samples.size == done and minute == start + done * step and minute - step < 24 * 60
 
-    samples.push(Sample { minute: try Minute.of(minute), toward })
+    samples.push(Sample { minute: try PackedMinute.of(minute), sun })
     minute += step
   }
 

@@ -1,5 +1,5 @@
 fn overhead(start: Minute, step: Step, count: Size) -> SunTable? {
-  SunTable.of(start, step, List.filled(count, Direction.of(0.0, 90.0)))
+  SunTable.of(start, step, List.filled(count, Place.of(0.0, 90.0)))
 }
 
 fn minutes(positions: SunTable) -> List<Int> { positions.samples.map(sample => Int(sample.minute)) }

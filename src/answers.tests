@@ -23,12 +23,33 @@ data ExpectedDay { date: Date, samples: List<Sampled> }
 // What the model says of a question: the days that are still to come, and the squares it may need.
 data Expected { days: List<ExpectedDay> = [], squares: Map<Key, F64> = Map() }
 
+// Walks clockwise a degree at a time, since the ranges here have whole degrees for their ends.
+fn wants_sun_at(ask: AskRequest, sun: (F64, F64)) -> Bool {
+  (azimuth, altitude) = ((sun.0 * 1e6).round() / 1e6, (sun.1 * 1e6).round() / 1e6)
+  if altitude < ask.altitude.0 or altitude > ask.altitude.1 { return false }
+  if ask.azimuth == (0.0, 360.0) { return true }
+
+  var facing: F64 = ask.azimuth.0
+  while facing != ask.azimuth.1 {
+    if facing == 360.0 {
+      facing = 0.0
+    } else {
+      if facing <= azimuth <= facing + 1.0 { return true }
+      facing += 1.0
+    }
+  }
+
+  azimuth % 360.0 == facing % 360.0
+}
+
 fn Outing.outcomes(
   self,
   ask: AskRequest,
   sun: (F64, F64),
   edit squares: Map<Key, F64>,
 ) -> List<Outcome> {
+  if not wants_sun_at(ask, sun) { return [:unmet] }
+
   var outcomes = List<Outcome>(), may_be_met = true, may_be_unknown = false
   for spot in ask.conditions {
     sight = @land.look(spot.x, spot.y, spot.height, sun.0, sun.1)
@@ -246,6 +267,28 @@ fn Outing.among_hills(edit rng: random.Rng) -> Outing {
 test "among hills, each question gets the model's days, and only needs its squares" (seed: u64) {
   var rng = random.new(seed)
   Outing.among_hills(edit rng).play(edit rng)
+}
+
+// Narrows each question to a part of the sky.
+fn Outing.in_patches(take self, edit rng: random.Rng) -> Outing {
+  for edit ask in @asks {
+    if rng.below(3) > 0 {
+      ask.azimuth = (F64(10 * rng.below(37)), F64(10 * rng.below(37)))
+    }
+
+    if rng.below(3) > 0 {
+      ask.altitude = (F64(rng.below(15) - 5), F64(10 + rng.below(25)))
+    }
+  }
+
+  self
+}
+
+test "a question about a part of the sky gets the model's days, and only needs its squares" (
+  seed: u64,
+) {
+  var rng = random.new(seed)
+  Outing.among_hills(edit rng).in_patches(edit rng).play(edit rng)
 }
 
 // A peak stands over a wide plain, which may be below sea level, and the sun is below level. So a

@@ -1,8 +1,9 @@
-// Searches one day for the minutes that meet a question's conditions.
+// Searches one day for the minutes that meet a question's goal.
 import ./atlas { Atlas }
 import ./grid { Key, Point }
 import ./light { Light, light_along }
 import ./ray { Coordinate, Direction, Ray, SpotElevation }
+import ./sky { Patch, Place, is_inside }
 import ./sun { Sample, SunTable }
 import ./terrain { Terrain, ground_is_the_planners }
 import ./trace { Trace, could_block }
@@ -18,7 +19,10 @@ pub fn Spot.point(self) -> Point { Point { x: @x, y: @y } }
 
 pub data Condition { spot: Spot, wish: Wish }
 
-// The windows that meet the conditions, and those that might if no terrain were missing.
+// What a minute has to meet: the sun is in this patch of sky, and every condition holds.
+pub data Goal { patch: Patch, conditions: List<Condition> }
+
+// The windows that meet the goal, and those that might if no terrain were missing.
 pub data Findings { windows: List<Window>, unknown: List<Window> }
 
 // Returns none if the data has no ground under the spot.
@@ -32,14 +36,15 @@ pub spec fn light_at(spot: Spot, toward: Direction, atlas: Atlas) -> Light {
   if line_from(spot, toward, atlas) is some(line) { light_along(line, atlas) } else { :unknown }
 }
 
-// What all of the planner's data says of a minute when the sun is in this direction.
-pub spec fn true_verdict(conditions: [Condition], toward: Direction, atlas: Atlas) -> Verdict {
+// What all of the planner's data says of a minute when the sun is at this place.
+pub spec fn true_verdict(goal: Goal, sun: Place, atlas: Atlas) -> Verdict {
   opaque
-  if any each in conditions { denies(light_at(each.spot, toward, atlas), each.wish) } {
+  if not is_inside(sun, goal.patch) { return :unmet }
+  if any each in goal.conditions { denies(light_at(each.spot, sun.toward, atlas), each.wish) } {
     return :unmet
   }
 
-  if every each in conditions { grants(light_at(each.spot, toward, atlas), each.wish) } {
+  if every each in goal.conditions { grants(light_at(each.spot, sun.toward, atlas), each.wish) } {
     :met
   } else {
     :unknown
@@ -50,14 +55,10 @@ spec fn is_right_light(light: Light, spot: Spot, toward: Direction, atlas: Atlas
   light == light_at(spot, toward, atlas) or (light is :unknown and not atlas.is_prompt)
 }
 
-spec fn is_right_verdict(
-  verdict: Verdict,
-  conditions: [Condition],
-  toward: Direction,
-  atlas: Atlas,
-) -> Bool {
-  verdict == true_verdict(conditions, toward, atlas)
-    or (verdict is :unknown and not atlas.is_prompt)
+// A late square may leave a minute unknown, but not if the sun is in the wrong place.
+spec fn is_right_verdict(verdict: Verdict, goal: Goal, sun: Place, atlas: Atlas) -> Bool {
+  verdict == true_verdict(goal, sun, atlas)
+    or (verdict is :unknown and not atlas.is_prompt and is_inside(sun, goal.patch))
 }
 
 // What the planner is told of a minute.
@@ -67,15 +68,10 @@ pub spec fn Findings.verdict_on(self, minute: Int) -> Verdict {
 }
 
 // Each sampled minute has its true verdict, except that a late square may leave it unknown.
-pub spec fn Findings.are_right(
-  self,
-  conditions: [Condition],
-  samples: [Sample],
-  atlas: Atlas,
-) -> Bool {
+pub spec fn Findings.are_right(self, goal: Goal, samples: [Sample], atlas: Atlas) -> Bool {
   opaque
   every sample in samples {
-    is_right_verdict(@verdict_on(sample.minute), conditions, sample.sun.toward, atlas)
+    is_right_verdict(@verdict_on(sample.minute), goal, sample.sun, atlas)
   }
 }
 
@@ -95,21 +91,19 @@ spec fn matters_to(key: Key, ceiling: Int, spot: Spot, toward: Direction, atlas:
 }
 
 // The square holds a condition's spot, or could block its line below the ceiling at one of these
-// samples. No earlier condition fails at that sample, unless a late square hid that.
-pub spec fn is_wanted(
-  key: Key,
-  ceiling: Int,
-  conditions: [Condition],
-  samples: [Sample],
-  atlas: Atlas,
-) -> Bool {
+// samples. The sun is in the patch then, and no earlier condition fails, unless a late square hid
+// that.
+pub spec fn is_wanted(key: Key, ceiling: Int, goal: Goal, samples: [Sample], atlas: Atlas) -> Bool {
   opaque
   any sample in samples {
-    any i, condition in conditions {
+    is_inside(sample.sun, goal.patch) and any i, condition in goal.conditions {
       matters_to(key, ceiling, condition.spot, sample.sun.toward, atlas)
         and if atlas.is_prompt {
           every j in 0..i {
-            not denies(light_at(conditions[j].spot, sample.sun.toward, atlas), conditions[j].wish)
+            not denies(
+              light_at(goal.conditions[j].spot, sample.sun.toward, atlas),
+              goal.conditions[j].wish,
+            )
           }
         }
     }
@@ -117,7 +111,7 @@ pub spec fn is_wanted(
 }
 
 pub type DaySearch {
-  pub readonly conditions: List<Condition>,
+  pub readonly goal: Goal,
   wishes: List<Wish>,
   pub readonly positions: SunTable,
   verdicts: List<Verdict> = [],  // for the samples that are done
@@ -125,26 +119,28 @@ pub type DaySearch {
   tracing: Trace? = none,        // for the next spot
 }
   claim @verdicts.size <= @positions.samples.size
-  claim @lights.size <= @wishes.size == @conditions.size
-  claim every i, condition in @conditions { @wishes[i] == condition.wish }
+  claim @lights.size <= @wishes.size == @goal.conditions.size
+  claim every i, condition in @goal.conditions { @wishes[i] == condition.wish }
+  // A minute is only begun if the sun is in the patch.
+  claim (@lights.is_empty() and @tracing is none)
+    or (@positions.samples.get(@verdicts.size) is some(sample)
+      and is_inside(sample.sun, @goal.patch))
   // A line is only followed while the minute's verdict depends on it.
   claim @tracing is none
-    or (@lights.size < @conditions.size
+    or (@lights.size < @goal.conditions.size
       and every i, light in @lights { not denies(light, @wishes[i]) })
 
 // Each verdict and light so far is right, and so is the line that's being followed.
 pub spec fn DaySearch.is_true_to(self, atlas: Atlas) -> Bool {
   opaque
   samples = @positions.samples
-  every i, verdict in @verdicts {
-    is_right_verdict(verdict, @conditions, samples[i].sun.toward, atlas)
-  }
+  every i, verdict in @verdicts { is_right_verdict(verdict, @goal, samples[i].sun, atlas) }
     and if samples.get(@verdicts.size) is some(sample) {
       every i, light in @lights {
-        is_right_light(light, @conditions[i].spot, sample.sun.toward, atlas)
+        is_right_light(light, @goal.conditions[i].spot, sample.sun.toward, atlas)
       }
         and if @tracing is some(begun) {
-          is_true_line(begun, @conditions[@lights.size].spot, sample.sun.toward, atlas)
+          is_true_line(begun, @goal.conditions[@lights.size].spot, sample.sun.toward, atlas)
         }
     }
 }
@@ -154,19 +150,19 @@ spec fn is_true_line(begun: Trace, spot: Spot, toward: Direction, atlas: Atlas) 
 }
 
 // The spots have to be on the map.
-pub fn DaySearch.new(conditions: [Condition], take positions: SunTable) -> DaySearch {
-  claim result.conditions == conditions and result.positions == positions
+pub fn DaySearch.new(goal: Goal, take positions: SunTable) -> DaySearch {
+  claim result.goal == goal and result.positions == positions
   claim every atlas: Atlas { result.is_true_to(atlas) }
 
-  DaySearch { conditions: copy conditions, wishes: conditions.map(each => each.wish), positions }
+  DaySearch { goal, wishes: goal.conditions.map(each => each.wish), positions }
 }
 
 pub type Progress = ended(Findings) | needs(Key) | paused
 
-// A minute's conditions are tried in order, and no terrain is fetched for those after one that
-// fails.
+// The sun's place is checked first, and then a minute's conditions in order. No terrain is fetched
+// for those after one that fails.
 pub fn DaySearch.advance(edit self, terrain: Terrain, edit steps_left: Size) -> Progress {
-  claim @conditions == old @conditions and @positions == old @positions
+  claim @goal == old @goal and @positions == old @positions
   claim if result is :ended(findings) {
     never_overlap(findings) and findings.end_on(@positions.samples)
   }
@@ -176,32 +172,27 @@ pub fn DaySearch.advance(edit self, terrain: Terrain, edit steps_left: Size) -> 
   claim every atlas: Atlas {
     if terrain.agrees_with(atlas) and (old self).is_true_to(atlas) {
       @is_true_to(atlas)
-        and if result is :ended(findings) {
-          findings.are_right(@conditions, @positions.samples, atlas)
-        }
+        and if result is :ended(findings) { findings.are_right(@goal, @positions.samples, atlas) }
         and if result is :needs(key) {
-          is_wanted(
-            key,
-            terrain.request_ceiling(key, atlas),
-            @conditions,
-            @positions.samples,
-            atlas,
-          )
+          is_wanted(key, terrain.request_ceiling(key, atlas), @goal, @positions.samples, atlas)
         }
     }
   }
 
   while @positions.samples.get(@verdicts.size) is some(sample) {
-    decreases (@positions.samples.size - @verdicts.size, @conditions.size - @lights.size)
+    decreases (@positions.samples.size - @verdicts.size, @goal.conditions.size - @lights.size)
     invariant every atlas: Atlas {
       if terrain.agrees_with(atlas) and (old self).is_true_to(atlas) { @is_true_to(atlas) }
     }
 
+    if not @goal.patch.has(sample.sun) {
+      @verdicts.push(:unmet)
+      continue
+    }
+
     if judge(@wishes, @lights) is some(verdict) {
       prove every atlas: Atlas {
-        if @is_true_to(atlas) {
-          is_right_verdict(verdict, @conditions, sample.sun.toward, atlas)
-        }
+        if @is_true_to(atlas) { is_right_verdict(verdict, @goal, sample.sun, atlas) }
       }
 
       @verdicts.push(verdict)
@@ -209,7 +200,7 @@ pub fn DaySearch.advance(edit self, terrain: Terrain, edit steps_left: Size) -> 
       continue
     }
 
-    spot = @conditions[@lights.size].spot
+    spot = @goal.conditions[@lights.size].spot
     match follow_line(edit @tracing, spot, sample.sun.toward, terrain, edit steps_left) {
       :ended(light) => {
         @lights.push(light)

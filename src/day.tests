@@ -1,5 +1,5 @@
 import ./grid { Elevation, Grid, centimeter }
-import ./sky { Place }
+import ./sky { whole_sky }
 import ./square { Square }
 import ./windows { Minute }
 
@@ -24,7 +24,7 @@ fn search(
 ) -> (Findings, List<Int>) {
   positions = SunTable.of(0, 1, List.filled_by(minutes, i => Place.of(90.0, F64(i))))
     else panic("it ends before midnight")
-  var searching = DaySearch.new(conditions, positions)
+  var searching = DaySearch.new(Goal { patch: whole_sky, conditions: copy conditions }, positions)
   var known = Terrain.new(layout, 4)
   var fetched = List<Int>()
   loop {

@@ -2,11 +2,11 @@
 // their ranges are checked as they're read.
 import json { Json }
 import time { Date, TimeOfDay }
-import ./day { Condition, Findings, Height, Spot }
+import ./day { Condition, Findings, Goal, Height, Spot }
 import ./grid { Elevation, Grid, Key, Side, Spacing, SquareCount }
 import ./question { Query, Refusal }
 import ./ray { Coordinate }
-import ./sky { Place }
+import ./sky { Patch, Place }
 import ./square { Square }
 import ./sun { Step, SunTable }
 import ./windows { Minute, Window, Wish }
@@ -139,6 +139,8 @@ pub data AskRequest {
   dates: Dates,
   from: ClockTime = ClockTime { minute: 0 },
   to: ClockTime = ClockTime { minute: 23 * 60 + 59 },
+  azimuth: (AzimuthDegrees, AzimuthDegrees) = (0.0, 360.0),
+  altitude: (AltitudeDegrees, AltitudeDegrees) = (-90.0, 90.0),
 }
 
 pub fn AskRequest.query(self) -> Query fails Refusal {
@@ -153,7 +155,8 @@ pub fn AskRequest.query(self) -> Query fails Refusal {
     conditions.push(Condition { spot, wish: condition.want })
   }
 
-  Query { conditions, dates: @dates, from: @from.minute, to: @to.minute }
+  goal = Goal { patch: Patch.of(@azimuth, @altitude), conditions }
+  Query { goal, dates: @dates, from: @from.minute, to: @to.minute }
 }
 
 pub data SquareRequest { column: Int, row: Int, elevations: List<List<ElevationMeters?>> }

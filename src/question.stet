@@ -1,14 +1,14 @@
 // A question that's being answered, a day at a time.
 import time { Date }
 import ./atlas { Atlas }
-import ./day { Condition, DaySearch, Findings, is_wanted, never_overlap }
+import ./day { DaySearch, Findings, Goal, is_wanted, never_overlap }
 import ./grid { Grid, Key }
 import ./sun { Almanac, Sample }
 import ./terrain { Terrain }
 import ./windows { Minute }
 
 // Only the minutes from `from` to `to` of each date are searched.
-pub data Query { conditions: List<Condition>, dates: List<Date>, from: Minute, to: Minute }
+pub data Query { goal: Goal, dates: List<Date>, from: Minute, to: Minute }
 
 // The sun's positions that the query asks about on this date.
 pub spec fn Query.samples_on(self, date: Date, almanac: Almanac) -> [Sample] {
@@ -17,14 +17,15 @@ pub spec fn Query.samples_on(self, date: Date, almanac: Almanac) -> [Sample] {
 }
 
 pub spec fn Query.can_be_answered(self, grid: Grid, almanac: Almanac) -> Bool {
-  every each in @conditions { grid.has(grid.key_at(each.spot.point())) }
+  every each in @goal.conditions { grid.has(grid.key_at(each.spot.point())) }
     and every date in @dates { almanac.table_for(date) is not none }
     and @from <= @to
+    and @goal.patch.low <= @goal.patch.high
 }
 
 // The two differ at most in the order of their dates, and in how often each is listed.
 pub spec fn Query.means(self, other: Query) -> Bool {
-  (@conditions, @from, @to) == (other.conditions, other.from, other.to)
+  (@goal, @from, @to) == (other.goal, other.from, other.to)
     and every date in @dates { other.dates.has(date) }
     and every date in other.dates { @dates.has(date) }
 }
@@ -39,9 +40,7 @@ pub type Question {
     every i in 0..j { @query.dates[i] < @query.dates[j] }
   }
   claim @days_done <= @query.dates.size
-  claim if @search is some(begun) {
-    @days_done < @query.dates.size and begun.conditions == @query.conditions
-  }
+  claim if @search is some(begun) { @days_done < @query.dates.size and begun.goal == @query.goal }
 
 // Each date has a sun table, and the day that's being searched has its own date's and hours'.
 pub spec fn Question.follows(self, almanac: Almanac) -> Bool {
@@ -60,10 +59,14 @@ pub spec fn Question.is_true_to(self, atlas: Atlas) -> Bool {
 // The square is wanted on the date that this question has got to, within its hours.
 pub spec fn Question.needs(self, key: Key, ceiling: Int, almanac: Almanac, atlas: Atlas) -> Bool {
   @query.dates.get(@days_done) is some(date)
-    and is_wanted(key, ceiling, @query.conditions, @query.samples_on(date, almanac), atlas)
+    and is_wanted(key, ceiling, @query.goal, @query.samples_on(date, almanac), atlas)
 }
 
-pub type Refusal = off_the_map(condition: Int) | no_sun_table(Date) | ends_before_it_starts
+pub type Refusal =
+  | off_the_map(condition: Int)
+  | no_sun_table(Date)
+  | ends_before_it_starts
+  | altitudes_reversed
 
 pub fn Question.new(take query: Query, terrain: Terrain, almanac: Almanac) -> Question
     fails Refusal {
@@ -76,7 +79,7 @@ pub fn Question.new(take query: Query, terrain: Terrain, almanac: Almanac) -> Qu
     every atlas: Atlas { result.is_true_to(atlas) }
   }
 
-  for index, condition in query.conditions {
+  for index, condition in query.goal.conditions {
     if not terrain.grid.has(terrain.grid.key_at(condition.spot.point())) {
       fail :off_the_map(index)
     }
@@ -87,6 +90,7 @@ pub fn Question.new(take query: Query, terrain: Terrain, almanac: Almanac) -> Qu
   }
 
   if query.to < query.from { fail :ends_before_it_starts }
+  if query.goal.patch.high < query.goal.patch.low { fail :altitudes_reversed }
 
   // A date that was searched twice would have windows that overlap.
   query.dates.sort()
@@ -114,7 +118,7 @@ pub fn Question.advance(edit self, terrain: Terrain, almanac: Almanac, steps: Si
     if terrain.agrees_with(atlas) and (old self).is_true_to(atlas) {
       @is_true_to(atlas)
         and if result is :day(date, findings) {
-          findings.are_right(@query.conditions, @query.samples_on(date, almanac), atlas)
+          findings.are_right(@query.goal, @query.samples_on(date, almanac), atlas)
         }
         and if result is :needs(key) {
           @needs(key, terrain.request_ceiling(key, atlas), almanac, atlas)
@@ -127,7 +131,7 @@ pub fn Question.advance(edit self, terrain: Terrain, almanac: Almanac, steps: Si
   date = @query.dates.get(@days_done) else return :done
   if @search is none {
     positions = almanac.table_for(date) else panic("a sun table is never removed")
-    @search = DaySearch.new(@query.conditions, positions.between(@query.from, @query.to))
+    @search = DaySearch.new(@query.goal, positions.between(@query.from, @query.to))
   }
 
   edit search = @search else panic("it has just been started")

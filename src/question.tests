@@ -1,6 +1,6 @@
-import ./day { Spot }
+import ./day { Condition, Spot }
 import ./grid { Grid, centimeter }
-import ./sky { Place }
+import ./sky { Place, whole_sky }
 import ./sun { SunTable }
 import ./windows { Window }
 
@@ -25,7 +25,12 @@ fn hourly() -> Almanac {
 
 fn morning(dates: [Date]) -> Query {
   condition = Condition { spot: Spot { x: 0, y: 0, height: 10 }, wish: :lit }
-  Query { conditions: [condition], dates: copy dates, from: 330, to: 480 }
+  Query {
+    goal: Goal { patch: whole_sky, conditions: [condition] },
+    dates: copy dates,
+    from: 330,
+    to: 480,
+  }
 }
 
 test "each date is answered once and in order, for the hours that were asked about" {
@@ -50,7 +55,7 @@ test "a question that can't be answered is refused at the start" {
   ) fails :ends_before_it_starts
 
   var query = morning([])
-  query.conditions.push(Condition {
+  query.goal.conditions.push(Condition {
     spot: Spot { x: 100 * centimeter, y: 0, height: 10 },
     wish: :lit,
   })

@@ -27,6 +27,10 @@ table Field  | low: Str | high: Str   | usual: Str | too_low: Str | too_high: St
   height     | "0.1"    | "1000"      | "1"        | "0.0999999"  | "1000.0000001"
   from       | "00:00"  | "23:59"     | "00:00"    | "-0:01"      | "24:00"
   to         | "00:00"  | "23:59"     | "23:59"    | "-0:01"      | "24:00"
+  left       | "0"      | "360"       | "0"        | "-0.0000001" | "360.0000001"
+  right      | "0"      | "360"       | "360"      | "-0.0000001" | "360.0000001"
+  lower      | "-90"    | "90"        | "-90"      | "-90.000001" | "90.000001"
+  upper      | "-90"    | "90"        | "90"       | "-90.000001" | "90.000001"
   elevation  | "-1000"  | "9000"      | "-1000"    | "-1000.0001" | "9000.0001"
 }
 
@@ -71,7 +75,8 @@ fn Script.is_answered(self) -> Bool fails Violation {
   }
 
   spots = list_of(@count(:conditions), `{"x":$x,"y":$y,"height":$height,"want":"lit"}`)
-  ask = `{"type":"ask","from":"$from","to":"$to","id":"`
+  ask = `{"type":"ask","from":"$from","to":"$to",`
+    + `"azimuth":[$left,$right],"altitude":[$lower,$upper],"id":"`
     + "q".repeat(@count(:id_bytes))
     + `","dates":[`
     + dates.join(",")

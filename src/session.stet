@@ -177,6 +177,7 @@ fn explain(refusal: Refusal) -> Text {
     :off_the_map(index) => "conditions[{index}] is off the map"
     :no_sun_table(date) => "there is no sun table for {date}"
     :ends_before_it_starts => "to is earlier than from"
+    :altitudes_reversed => "altitude gives its higher end first"
   }
 }
 
@@ -218,7 +219,7 @@ spec fn Running.is_answered_by(self, found: DayReply, known: Terrain, almanac: A
     and never_overlap(found.findings())
     and found.findings().end_on(samples)
     and every atlas: Atlas {
-      if known.agrees_with(atlas) { found.findings().are_right(query.conditions, samples, atlas) }
+      if known.agrees_with(atlas) { found.findings().are_right(query.goal, samples, atlas) }
     }
 }
 

@@ -1,21 +1,13 @@
 // Searches one day for the minutes that meet a question's goal.
 import ./atlas { Atlas }
-import ./grid { Key, Point }
-import ./light { Light, light_along }
-import ./ray { Coordinate, Direction, Ray, SpotElevation }
+import ./grid { Key }
+import ./light { Light }
 import ./sky { Patch, Place, is_inside }
+import ./spot { Spot, follow_line, is_right_light, is_true_line, light_at, matters_to }
 import ./sun { Sample, SunTable }
-import ./terrain { Terrain, ground_is_the_planners }
-import ./trace { Trace, could_block }
+import ./terrain { Terrain }
+import ./trace { Trace }
 import ./windows { Mark, Verdict, Window, Wish, are_apart, denies, find_runs, grants, holds, judge }
-
-// Elevations are rounded to centimeters, so a line that began right on the ground could dip into
-// it.
-pub type Height = Int where 10 <= it <= 100_000
-
-pub data Spot { x: Coordinate, y: Coordinate, height: Height }
-
-pub fn Spot.point(self) -> Point { Point { x: @x, y: @y } }
 
 pub data Condition { spot: Spot, wish: Wish }
 
@@ -24,17 +16,6 @@ pub data Goal { patch: Patch, conditions: List<Condition> }
 
 // The windows that meet the goal, and those that might if no terrain were missing.
 pub data Findings { windows: List<Window>, unknown: List<Window> }
-
-// Returns none if the data has no ground under the spot.
-pub spec fn line_from(spot: Spot, toward: Direction, atlas: Atlas) -> Ray? {
-  ground = try atlas.ground_at(Point { x: spot.x, y: spot.y })
-  Ray { x: spot.x, y: spot.y, elevation: SpotElevation(ground + spot.height), toward }
-}
-
-pub spec fn light_at(spot: Spot, toward: Direction, atlas: Atlas) -> Light {
-  opaque
-  if line_from(spot, toward, atlas) is some(line) { light_along(line, atlas) } else { :unknown }
-}
 
 // What all of the planner's data says of a minute when the sun is at this place.
 pub spec fn true_verdict(goal: Goal, sun: Place, atlas: Atlas) -> Verdict {
@@ -49,10 +30,6 @@ pub spec fn true_verdict(goal: Goal, sun: Place, atlas: Atlas) -> Verdict {
   } else {
     :unknown
   }
-}
-
-spec fn is_right_light(light: Light, spot: Spot, toward: Direction, atlas: Atlas) -> Bool {
-  light == light_at(spot, toward, atlas) or (light is :unknown and not atlas.is_prompt)
 }
 
 // A late square may leave a minute unknown, but not if the sun is in the wrong place.
@@ -82,12 +59,6 @@ pub spec fn Findings.end_on(self, samples: [Sample]) -> Bool {
     samples.any(sample => sample.minute == window.first)
       and samples.any(sample => sample.minute == window.last)
   }
-}
-
-spec fn matters_to(key: Key, ceiling: Int, spot: Spot, toward: Direction, atlas: Atlas) -> Bool {
-  opaque
-  atlas.grid.key_at(Point { x: spot.x, y: spot.y }) == key
-    or (line_from(spot, toward, atlas) is some(line) and could_block(key, ceiling, line, atlas))
 }
 
 // The square holds a condition's spot, or could block its line below the ceiling at one of these
@@ -143,10 +114,6 @@ pub spec fn DaySearch.is_true_to(self, atlas: Atlas) -> Bool {
           is_true_line(begun, @goal.conditions[@lights.size].spot, sample.sun.toward, atlas)
         }
     }
-}
-
-spec fn is_true_line(begun: Trace, spot: Spot, toward: Direction, atlas: Atlas) -> Bool {
-  line_from(spot, toward, atlas) == begun.ray and begun.is_true_to(atlas)
 }
 
 // The spots have to be on the map.
@@ -212,50 +179,6 @@ pub fn DaySearch.advance(edit self, terrain: Terrain, edit steps_left: Size) -> 
   }
 
   :ended(findings_of(@positions, @verdicts))
-}
-
-// Starts the line from a spot, or goes on with it.
-fn follow_line(
-  edit tracing: Trace?,
-  spot: Spot,
-  toward: Direction,
-  terrain: Terrain,
-  edit steps_left: Size,
-) -> trace.Progress {
-  claim if result is :paused { steps_left == 0 }
-  claim if result is :needs(key) { terrain.must_fetch(key) }
-  claim every atlas: Atlas {
-    if terrain.agrees_with(atlas)
-        and if old tracing is some(begun) { is_true_line(begun, spot, toward, atlas) } {
-      if tracing is some(begun) { is_true_line(begun, spot, toward, atlas) }
-        and if result is :ended(light) { is_right_light(light, spot, toward, atlas) }
-        and if result is :needs(key) {
-          matters_to(key, terrain.request_ceiling(key, atlas), spot, toward, atlas)
-        }
-    }
-  }
-
-  if edit tracing is some(begun) { return begun.advance(terrain, edit steps_left) }
-  if steps_left == 0 { return :paused }
-  steps_left -= 1
-
-  home = terrain.grid.key_at(spot.point())
-  if terrain.must_fetch(home) { return :needs(home) }
-  prove every atlas: Atlas {
-    if terrain.agrees_with(atlas)
-        and (atlas.is_prompt or terrain.ground_at(spot.point()) is not none) {
-      terrain.ground_at(spot.point()) == atlas.ground_at(spot.point())
-    }
-  } by {
-    ground_is_the_planners(terrain, atlas, spot.point())
-  }
-
-  ground = terrain.ground_at(spot.point()) else return :ended(:unknown)
-  var begun =
-    Trace.new(Ray { x: spot.x, y: spot.y, elevation: SpotElevation(ground + spot.height), toward })
-  progress = begun.advance(terrain, edit steps_left)
-  tracing = begun
-  progress
 }
 
 // No minute of the day, sampled or not, is in two windows of either kind.

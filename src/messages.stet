@@ -2,11 +2,12 @@
 // their ranges are checked as they're read.
 import json { Json }
 import time { Date, TimeOfDay }
-import ./day { Condition, Findings, Goal, Height, Spot }
+import ./day { Condition, Findings, Goal }
 import ./grid { Elevation, Grid, Key, Side, Spacing, SquareCount }
 import ./question { Query, Refusal }
 import ./ray { Coordinate }
 import ./sky { Patch, Place }
+import ./spot { Height, Spot }
 import ./square { Square }
 import ./sun { Step, SunTable }
 import ./windows { Minute, Window, Wish }

@@ -1,6 +1,7 @@
-import ./day { Condition, Spot }
+import ./day { Condition }
 import ./grid { Grid, centimeter }
 import ./sky { Place, whole_sky }
+import ./spot { Spot }
 import ./sun { SunTable }
 import ./windows { Window }
 

@@ -1,15 +1,11 @@
 // Searches one day for the minutes that meet a question's goal.
 import ./atlas { Atlas }
+import ./condition { Check, Condition, is_right_outcome }
 import ./grid { Key }
-import ./light { Light }
 import ./sky { Patch, Place, is_inside }
-import ./spot { Spot, follow_line, is_right_light, is_true_line, light_at, matters_to }
 import ./sun { Sample, SunTable }
 import ./terrain { Terrain }
-import ./trace { Trace }
-import ./windows { Mark, Verdict, Window, Wish, are_apart, denies, find_runs, grants, holds, judge }
-
-pub data Condition { spot: Spot, wish: Wish }
+import ./windows { Mark, Verdict, Window, are_apart, find_runs, holds, judge }
 
 // What a minute has to meet: the sun is in this patch of sky, and every condition holds.
 pub data Goal { patch: Patch, conditions: List<Condition> }
@@ -21,11 +17,11 @@ pub data Findings { windows: List<Window>, unknown: List<Window> }
 pub spec fn true_verdict(goal: Goal, sun: Place, atlas: Atlas) -> Verdict {
   opaque
   if not is_inside(sun, goal.patch) { return :unmet }
-  if any each in goal.conditions { denies(light_at(each.spot, sun.toward, atlas), each.wish) } {
+  if any each in goal.conditions { each.true_outcome(sun.toward, atlas) is :unmet } {
     return :unmet
   }
 
-  if every each in goal.conditions { grants(light_at(each.spot, sun.toward, atlas), each.wish) } {
+  if every each in goal.conditions { each.true_outcome(sun.toward, atlas) is :met } {
     :met
   } else {
     :unknown
@@ -61,20 +57,16 @@ pub spec fn Findings.end_on(self, samples: [Sample]) -> Bool {
   }
 }
 
-// The square holds a condition's spot, or could block its line below the ceiling at one of these
-// samples. The sun is in the patch then, and no earlier condition fails, unless a late square hid
-// that.
+// A condition wants the square at one of these samples, when the sun is in the patch. No earlier
+// condition fails then, unless a late square hid that.
 pub spec fn is_wanted(key: Key, ceiling: Int, goal: Goal, samples: [Sample], atlas: Atlas) -> Bool {
   opaque
   any sample in samples {
     is_inside(sample.sun, goal.patch) and any i, condition in goal.conditions {
-      matters_to(key, ceiling, condition.spot, sample.sun.toward, atlas)
+      condition.wants(key, ceiling, sample.sun.toward, atlas)
         and if atlas.is_prompt {
           every j in 0..i {
-            not denies(
-              light_at(goal.conditions[j].spot, sample.sun.toward, atlas),
-              goal.conditions[j].wish,
-            )
+            goal.conditions[j].true_outcome(sample.sun.toward, atlas) is not :unmet
           }
         }
     }
@@ -83,35 +75,34 @@ pub spec fn is_wanted(key: Key, ceiling: Int, goal: Goal, samples: [Sample], atl
 
 pub type DaySearch {
   pub readonly goal: Goal,
-  wishes: List<Wish>,
   pub readonly positions: SunTable,
   verdicts: List<Verdict> = [],  // for the samples that are done
-  lights: List<Light> = [],      // for the spots that are done, at the next sample
-  tracing: Trace? = none,        // for the next spot
+  outcomes: List<Verdict> = [],  // for the conditions that are done, at the next sample
+  check: Check = Check.new(),    // for the next condition
 }
   claim @verdicts.size <= @positions.samples.size
-  claim @lights.size <= @wishes.size == @goal.conditions.size
-  claim every i, condition in @goal.conditions { @wishes[i] == condition.wish }
+  claim @outcomes.size <= @goal.conditions.size
   // A minute is only begun if the sun is in the patch.
-  claim (@lights.is_empty() and @tracing is none)
+  claim (@outcomes.is_empty() and @check.is_new())
     or (@positions.samples.get(@verdicts.size) is some(sample)
       and is_inside(sample.sun, @goal.patch))
-  // A line is only followed while the minute's verdict depends on it.
-  claim @tracing is none
-    or (@lights.size < @goal.conditions.size
-      and every i, light in @lights { not denies(light, @wishes[i]) })
+  // A condition is only checked while none before it has failed.
+  claim @check.is_new()
+    or (@goal.conditions.get(@outcomes.size) is some(condition)
+      and @check.fits(condition)
+      and not @outcomes.has(:unmet))
 
-// Each verdict and light so far is right, and so is the line that's being followed.
+// Each verdict and outcome so far is right, and so is the check that's under way.
 pub spec fn DaySearch.is_true_to(self, atlas: Atlas) -> Bool {
   opaque
   samples = @positions.samples
   every i, verdict in @verdicts { is_right_verdict(verdict, @goal, samples[i].sun, atlas) }
     and if samples.get(@verdicts.size) is some(sample) {
-      every i, light in @lights {
-        is_right_light(light, @goal.conditions[i].spot, sample.sun.toward, atlas)
+      every i, outcome in @outcomes {
+        is_right_outcome(outcome, @goal.conditions[i], sample.sun.toward, atlas)
       }
-        and if @tracing is some(begun) {
-          is_true_line(begun, @goal.conditions[@lights.size].spot, sample.sun.toward, atlas)
+        and if @goal.conditions.get(@outcomes.size) is some(condition) {
+          @check.is_true_to(condition, sample.sun.toward, atlas)
         }
     }
 }
@@ -121,7 +112,7 @@ pub fn DaySearch.new(goal: Goal, take positions: SunTable) -> DaySearch {
   claim result.goal == goal and result.positions == positions
   claim every atlas: Atlas { result.is_true_to(atlas) }
 
-  DaySearch { goal, wishes: goal.conditions.map(each => each.wish), positions }
+  DaySearch { goal, positions }
 }
 
 pub type Progress = ended(Findings) | needs(Key) | paused
@@ -147,7 +138,7 @@ pub fn DaySearch.advance(edit self, terrain: Terrain, edit steps_left: Size) -> 
   }
 
   while @positions.samples.get(@verdicts.size) is some(sample) {
-    decreases (@positions.samples.size - @verdicts.size, @goal.conditions.size - @lights.size)
+    decreases (@positions.samples.size - @verdicts.size, @goal.conditions.size - @outcomes.size)
     invariant every atlas: Atlas {
       if terrain.agrees_with(atlas) and (old self).is_true_to(atlas) { @is_true_to(atlas) }
     }
@@ -157,22 +148,19 @@ pub fn DaySearch.advance(edit self, terrain: Terrain, edit steps_left: Size) -> 
       continue
     }
 
-    if judge(@wishes, @lights) is some(verdict) {
+    if judge(@outcomes, @goal.conditions.size) is some(verdict) {
       prove every atlas: Atlas {
         if @is_true_to(atlas) { is_right_verdict(verdict, @goal, sample.sun, atlas) }
       }
 
       @verdicts.push(verdict)
-      @lights.clear()
+      @outcomes.clear()
       continue
     }
 
-    spot = @goal.conditions[@lights.size].spot
-    match follow_line(edit @tracing, spot, sample.sun.toward, terrain, edit steps_left) {
-      :ended(light) => {
-        @lights.push(light)
-        @tracing = none
-      }
+    condition = @goal.conditions[@outcomes.size]
+    match @check.advance(condition, sample.sun.toward, terrain, edit steps_left) {
+      :ended(outcome) => @outcomes.push(outcome)
       :needs(key) => return :needs(key)
       :paused => return :paused
     }

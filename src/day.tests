@@ -1,5 +1,7 @@
 import ./grid { Elevation, Grid, centimeter }
+import ./quota { Quota, Wish }
 import ./sky { whole_sky }
+import ./spot { Spot }
 import ./square { Square }
 import ./windows { Minute }
 
@@ -12,7 +14,7 @@ const profile: List<Elevation> = [0, 0, 0, 5000, 0]
 const far = Spot { x: 5000 * centimeter, y: 5000 * centimeter, height: 10 }
 const near = Spot { x: 15_000 * centimeter, y: 5000 * centimeter, height: 10 }
 
-fn wants(spot: Spot, wish: Wish) -> Condition { Condition { spot, wish } }
+fn wants(spot: Spot, wish: Wish) -> Condition { Condition.single(spot, wish) }
 
 // The sun is due east, and as many degrees up as there are minutes since midnight. Returns the
 // findings, and the columns that were fetched.
@@ -70,6 +72,25 @@ test "a spot on missing ground is unknown, but another condition can still rule 
 test "no terrain is fetched for a condition that can't matter" {
   expect search([wants(near, :lit), wants(far, :lit)], [], 10)
     == (Findings { windows: [], unknown: [] }, [1, 2])
+}
+
+fn group(spots: [Spot], wish: Wish, least: Size, most: Size) -> Condition {
+  Condition { spots: copy spots, quota: Quota { wish, least, most } }
+}
+
+test "a group counts its spots, however often the search pauses" {
+  steps = each(1, 2, 3, 1000)
+  expect search([group([far, near], :lit, 1, 1)], [], 30, steps).0.windows == span(12, 18)
+  expect search([group([far, near, far], :dark, 0, 1)], [], 30, steps).0.windows == span(12, 29)
+}
+
+test "no terrain is fetched for a group's spots once it's sure to be met, or to fail" {
+  expect search([group([near, far], :dark, 1, 2)], [], 10)
+    == (Findings { windows: span(0, 9), unknown: [] }, [1, 2])
+  expect search([group([near, far], :lit, 2, 2)], [], 10)
+    == (Findings { windows: [], unknown: [] }, [1, 2])
+  expect search([group([near, far], :lit, 0, 2)], [], 10)
+    == (Findings { windows: span(0, 9), unknown: [] }, [])
 }
 
 test "a day with no samples has no windows" {

@@ -2,15 +2,17 @@
 // their ranges are checked as they're read.
 import json { Json }
 import time { Date, TimeOfDay }
-import ./day { Condition, Findings, Goal }
+import ./condition { Condition }
+import ./day { Findings, Goal }
 import ./grid { Elevation, Grid, Key, Side, Spacing, SquareCount }
 import ./question { Query, Refusal }
+import ./quota { Wish }
 import ./ray { Coordinate }
 import ./sky { Patch, Place }
 import ./spot { Height, Spot }
 import ./square { Square }
 import ./sun { Step, SunTable }
-import ./windows { Minute, Window, Wish }
+import ./windows { Minute, Window }
 
 pub type Request =
   | map(MapRequest)
@@ -153,7 +155,7 @@ pub fn AskRequest.query(self) -> Query fails Refusal {
       height: Height(centimeters(condition.height)),
     }
 
-    conditions.push(Condition { spot, wish: condition.want })
+    conditions.push(Condition.single(spot, condition.want))
   }
 
   goal = Goal { patch: Patch.of(@azimuth, @altitude), conditions }

@@ -17,7 +17,9 @@ pub spec fn Query.samples_on(self, date: Date, almanac: Almanac) -> [Sample] {
 }
 
 pub spec fn Query.can_be_answered(self, grid: Grid, almanac: Almanac) -> Bool {
-  every each in @goal.conditions { grid.has(grid.key_at(each.spot.point())) }
+  every each in @goal.conditions {
+    every spot in each.spots { grid.has(grid.key_at(spot.point())) }
+  }
     and every date in @dates { almanac.table_for(date) is not none }
     and @from <= @to
     and @goal.patch.low <= @goal.patch.high
@@ -80,8 +82,8 @@ pub fn Question.new(take query: Query, terrain: Terrain, almanac: Almanac) -> Qu
   }
 
   for index, condition in query.goal.conditions {
-    if not terrain.grid.has(terrain.grid.key_at(condition.spot.point())) {
-      fail :off_the_map(index)
+    for spot in condition.spots {
+      if not terrain.grid.has(terrain.grid.key_at(spot.point())) { fail :off_the_map(index) }
     }
   }
 

@@ -1,4 +1,4 @@
-import ./day { Condition }
+import ./condition { Condition }
 import ./grid { Grid, centimeter }
 import ./sky { Place, whole_sky }
 import ./spot { Spot }
@@ -25,7 +25,7 @@ fn hourly() -> Almanac {
 }
 
 fn morning(dates: [Date]) -> Query {
-  condition = Condition { spot: Spot { x: 0, y: 0, height: 10 }, wish: :lit }
+  condition = Condition.single(Spot { x: 0, y: 0, height: 10 }, :lit)
   Query {
     goal: Goal { patch: whole_sky, conditions: [condition] },
     dates: copy dates,
@@ -56,10 +56,6 @@ test "a question that can't be answered is refused at the start" {
   ) fails :ends_before_it_starts
 
   var query = morning([])
-  query.goal.conditions.push(Condition {
-    spot: Spot { x: 100 * centimeter, y: 0, height: 10 },
-    wish: :lit,
-  })
-
+  query.goal.conditions.push(Condition.single(Spot { x: 100 * centimeter, y: 0, height: 10 }, :lit))
   expect Question.new(query, blank_map(), hourly()) fails :off_the_map(1)
 }

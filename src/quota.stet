@@ -1,10 +1,20 @@
 // Decides whether the right number of a group's spots have the wanted light, when some are unknown.
 import ./light { Light }
-import ./windows { Verdict, Wish, denies, grants }
+import ./windows { Verdict }
 
 pub const max_spots = 1024
 
 pub type SpotCount = Int where 0 <= it <= max_spots
+
+pub type Wish = lit | dark
+
+spec fn grants(light: Light, wish: Wish) -> Bool {
+  (light is :lit and wish is :lit) or (light is :dark and wish is :dark)
+}
+
+spec fn denies(light: Light, wish: Wish) -> Bool {
+  (light is :lit and wish is :dark) or (light is :dark and wish is :lit)
+}
 
 // The number of spots that have the wanted light has to be from `least` to `most`.
 pub data Quota { wish: Wish, least: SpotCount, most: SpotCount }

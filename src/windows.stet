@@ -1,39 +1,31 @@
-// Turns the light at each spot into a verdict on a minute, and a day's verdicts into windows.
-import ./light { Light }
+// Turns the outcome of each condition into a verdict on a minute, and a day's verdicts into
+// windows.
 
 // Counted from midnight, on whatever clock the planner uses.
 pub type Minute = Int where 0 <= it < 24 * 60
 
-pub type Wish = lit | dark
 pub type Verdict = met | unmet | unknown
 
-pub spec fn grants(light: Light, wish: Wish) -> Bool {
-  (light is :lit and wish is :lit) or (light is :dark and wish is :dark)
-}
-
-pub spec fn denies(light: Light, wish: Wish) -> Bool {
-  (light is :lit and wish is :dark) or (light is :dark and wish is :lit)
-}
-
-// `lights` has the light at the first few spots. Returns none if the verdict depends on the rest.
-pub fn judge(wishes: [Wish], lights: [Light]) -> Verdict? {
-  require lights.size <= wishes.size
+// `outcomes` has those of the first few conditions. Returns none if the verdict depends on the
+// rest.
+pub fn judge(outcomes: [Verdict], conditions: Size) -> Verdict? {
+  require outcomes.size <= conditions
   claim (result is some(:met))
-    == (lights.size == wishes.size and every i in 0..lights.size { grants(lights[i], wishes[i]) })
-  claim (result is some(:unmet)) == any i in 0..lights.size { denies(lights[i], wishes[i]) }
-  claim if result is some(:unknown) { lights.size == wishes.size and lights.has(:unknown) }
-  claim if result is none { lights.size < wishes.size }
+    == (outcomes.size == conditions and every outcome in outcomes { outcome is :met })
+  claim (result is some(:unmet)) == outcomes.has(:unmet)
+  claim if result is some(:unknown) { outcomes.size == conditions and outcomes.has(:unknown) }
+  claim if result is none { outcomes.size < conditions }
 
   var verdict = Verdict.met
-  for i, light in lights {
-    match (light, wishes[i]) {
-      (:lit, :lit) | (:dark, :dark) => {}
-      (:lit, :dark) | (:dark, :lit) => return :unmet
-      (:unknown, _) => verdict = :unknown
+  for outcome in outcomes {
+    match outcome {
+      :met => {}
+      :unmet => return :unmet
+      :unknown => verdict = :unknown
     }
   }
 
-  if lights.size == wishes.size { verdict } else { none }
+  if outcomes.size == conditions { verdict } else { none }
 }
 
 pub data Mark { minute: Minute, verdict: Verdict }

@@ -1,12 +1,12 @@
 test judge {
-  [:lit, :dark], [:lit, :dark]     => some(:met)
-  [:lit, :dark], [:lit]            => none
-  [:lit, :dark], [:dark]           => some(:unmet)
-  [:lit, :dark], [:lit, :lit]      => some(:unmet)
-  [:lit, :dark], [:unknown]        => none
-  [:lit, :dark], [:unknown, :dark] => some(:unknown)
-  [:lit, :dark], [:lit, :unknown]  => some(:unknown)
-  [:lit, :dark], [:unknown, :lit]  => some(:unmet)
+  [:met, :met], 2       => some(:met)
+  [:met], 2             => none
+  [:unmet], 2           => some(:unmet)
+  [:met, :unmet], 2     => some(:unmet)
+  [:unknown], 2         => none
+  [:unknown, :met], 2   => some(:unknown)
+  [:met, :unknown], 2   => some(:unknown)
+  [:unknown, :unmet], 2 => some(:unmet)
 }
 
 fn every_five_minutes(verdicts: [Verdict]) -> List<Mark> {

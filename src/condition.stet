@@ -1,0 +1,125 @@
+// Checks one condition at one minute, a spot at a time. A single spot is a group of one.
+import ./atlas { Atlas }
+import ./grid { Key }
+import ./light { Light }
+import ./quota { Quota, Tally, Wish }
+import ./ray { Direction }
+import ./spot { Spot, follow_line, is_right_light, is_true_line, light_at, matters_to }
+import ./terrain { Terrain }
+import ./trace { Trace }
+import ./windows { Verdict }
+
+pub data Condition { spots: List<Spot>, quota: Quota }
+
+pub fn Condition.single(spot: Spot, wish: Wish) -> Condition {
+  Condition { spots: [spot], quota: Quota { wish, least: 1, most: 1 } }
+}
+
+spec fn Condition.true_lights(self, toward: Direction, atlas: Atlas) -> [Light] {
+  @spots.map(spot => light_at(spot, toward, atlas))
+}
+
+// What all of the planner's data says of the condition when the sun is in this direction.
+pub spec fn Condition.true_outcome(self, toward: Direction, atlas: Atlas) -> Verdict {
+  opaque
+  @quota.verdict_on(@true_lights(toward, atlas), @spots.size)
+}
+
+pub spec fn is_right_outcome(
+  outcome: Verdict,
+  condition: Condition,
+  toward: Direction,
+  atlas: Atlas,
+) -> Bool {
+  outcome == condition.true_outcome(toward, atlas) or (outcome is :unknown and not atlas.is_prompt)
+}
+
+// The square holds one of the spots, or could block its line below the ceiling. The spots before
+// that one don't make the condition sure to be met or to fail, unless a late square hid that.
+pub spec fn Condition.wants(self, key: Key, ceiling: Int, toward: Direction, atlas: Atlas) -> Bool {
+  opaque
+  any i, spot in @spots {
+    matters_to(key, ceiling, spot, toward, atlas)
+      and if atlas.is_prompt {
+        @quota.verdict_on(@true_lights(toward, atlas)[..i], @spots.size) is :unknown
+      }
+  }
+}
+
+// How far a condition's check has got. It's new again once that has ended.
+pub type Check {
+  tally: Tally = Tally.new(),  // for the spots that are done
+  tracing: Trace? = none,      // for the next spot
+}
+
+pub fn Check.new() -> Check {
+  claim result.is_new()
+
+  Check {}
+}
+
+pub spec fn Check.is_new(self) -> Bool { @tally.lights.is_empty() and @tracing is none }
+
+// A line is only followed while the condition isn't sure to be met, or to fail.
+pub spec fn Check.fits(self, condition: Condition) -> Bool {
+  @tally.lights.size <= condition.spots.size
+    and if @tracing is not none {
+      @tally.lights.size < condition.spots.size
+        and condition.quota.verdict_on(@tally.lights, condition.spots.size) is :unknown
+    }
+}
+
+// Each light so far is right, and so is the line that's being followed.
+pub spec fn Check.is_true_to(self, condition: Condition, toward: Direction, atlas: Atlas) -> Bool {
+  @fits(condition)
+    and every i, light in @tally.lights { is_right_light(light, condition.spots[i], toward, atlas) }
+    and if @tracing is some(begun) {
+      is_true_line(begun, condition.spots[@tally.lights.size], toward, atlas)
+    }
+}
+
+pub type Progress = ended(Verdict) | needs(Key) | paused
+
+// The spots are tried in order. Once the condition is sure to be met or to fail, no terrain is
+// fetched for the rest.
+pub fn Check.advance(
+  edit self,
+  condition: Condition,
+  toward: Direction,
+  terrain: Terrain,
+  edit steps_left: Size,
+) -> Progress {
+  proved require @fits(condition)
+  claim @fits(condition)
+  claim if result is :ended(_) { @is_new() }
+  claim if result is :paused { steps_left == 0 }
+  claim if result is :needs(key) { terrain.must_fetch(key) }
+  claim every atlas: Atlas {
+    if terrain.agrees_with(atlas) and (old self).is_true_to(condition, toward, atlas) {
+      @is_true_to(condition, toward, atlas)
+        and if result is :ended(outcome) { is_right_outcome(outcome, condition, toward, atlas) }
+        and if result is :needs(key) {
+          condition.wants(key, terrain.request_ceiling(key, atlas), toward, atlas)
+        }
+    }
+  }
+
+  loop {
+    decreases condition.spots.size - @tally.lights.size
+
+    if @tally.verdict(condition.quota, condition.spots.size) is some(outcome) {
+      @tally.clear()
+      return :ended(outcome)
+    }
+
+    spot = condition.spots[@tally.lights.size]
+    match follow_line(edit @tracing, spot, toward, terrain, edit steps_left) {
+      :ended(light) => {
+        @tally.add(light)
+        @tracing = none
+      }
+      :needs(key) => return :needs(key)
+      :paused => return :paused
+    }
+  }
+}

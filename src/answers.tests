@@ -52,7 +52,8 @@ fn Outing.outcomes(
 
   var outcomes = List<Outcome>(), may_be_met = true, may_be_unknown = false
   for spot in ask.conditions {
-    sight = @land.look(spot.x, spot.y, spot.height, sun.0, sun.1)
+    (some(x), some(y), some(height)) = (spot.x, spot.y, spot.height) else panic("it's one spot")
+    sight = @land.look(x, y, height, sun.0, sun.1)
     for key, lowest in sight.squares { keep_lowest(edit squares, key, lowest) }
 
     is_granted = sight.lights.any(light => light.name == spot.want.name)

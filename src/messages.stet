@@ -6,7 +6,7 @@ import ./condition { Condition }
 import ./day { Findings, Goal }
 import ./grid { Elevation, Grid, Key, Side, Spacing, SquareCount }
 import ./question { Query, Refusal }
-import ./quota { Wish }
+import ./quota { Quota, SpotCount, Wish, max_spots }
 import ./ray { Coordinate }
 import ./sky { Patch, Place }
 import ./spot { Height, Spot }
@@ -124,17 +124,65 @@ pub fn SunRequest.sun_table(self) -> SunTable? {
   SunTable.of(@start.minute, @step, places)
 }
 
+const default_height = 1.0
+
 type PositionMeters = F64 where -1e12 <= it <= 1e12, "must be on the map"
 type HeightMeters = F64 where 0.1 <= it <= 1000.0, "must be 0.1 to 1000"
-type Conditions = List<ConditionRequest> where 1 <= it.size <= 64, "must have 1 to 64 items"
-type Dates = List<Date> where it.size <= sun.max_dates
 
-pub data ConditionRequest {
-  x: PositionMeters,
-  y: PositionMeters,
-  height: HeightMeters = 1.0,
-  want: Wish,
+pub data SpotRequest { x: PositionMeters, y: PositionMeters, height: HeightMeters = default_height }
+
+// Returns none if it's beyond any map.
+fn SpotRequest.spot(self) -> Spot? {
+  Spot { x: try coordinate(@x), y: try coordinate(@y), height: Height(centimeters(@height)) }
 }
+
+type Spots = List<SpotRequest> where 1 <= it.size <= max_spots, "must have 1 to 1024 items"
+
+// It's either one spot, or a group of them.
+pub data ConditionRequest {
+  x: PositionMeters? = none,
+  y: PositionMeters? = none,
+  height: HeightMeters? = none,
+  want: Wish,
+  spots: Spots? = none,
+  least: SpotCount? = none,
+  most: SpotCount? = none,
+}
+  where spots is not none or (least is none and most is none),
+    "can't have least or most without spots",
+    spots is not none or (x is not none and y is not none), "must have x and y, or spots",
+    spots is none or (x is none and y is none and height is none),
+    "can't have x, y or height beside spots",
+    spots is none or least is not none, "must have least beside spots"
+
+ConditionRequest is Json { null_is_none = false }
+
+fn ConditionRequest.spot_count(self) -> Int {
+  if @spots is some(group) { group.size } else { 1 }
+}
+
+// `index` is its position among the question's conditions.
+fn ConditionRequest.condition(self, index: Int) -> Condition fails Refusal {
+  group = @spots else {
+    (some(x), some(y)) = (@x, @y) else panic("a condition has x and y, or spots")
+    sent = SpotRequest { x, y, height: @height else default_height }
+    return Condition.single(sent.spot() else fail :off_the_map(index, 0), @want)
+  }
+
+  var spots = List<Spot>()
+  for number, sent in group {
+    spots.push(sent.spot() else fail :off_the_map(index, number))
+  }
+
+  least = @least else panic("a group has a least")
+  Condition { spots, quota: Quota { wish: @want, least, most: @most else group.size } }
+}
+
+type Conditions = List<ConditionRequest>
+  where 1 <= it.size <= 64, "must have 1 to 64 items",
+    it.sum(each => each.spot_count()) <= max_spots, "must have at most 1024 spots in all"
+
+type Dates = List<Date> where it.size <= sun.max_dates
 
 pub data AskRequest {
   id: Id,
@@ -148,15 +196,7 @@ pub data AskRequest {
 
 pub fn AskRequest.query(self) -> Query fails Refusal {
   var conditions = List<Condition>()
-  for index, condition in @conditions {
-    spot = Spot {
-      x: coordinate(condition.x) else fail :off_the_map(index),
-      y: coordinate(condition.y) else fail :off_the_map(index),
-      height: Height(centimeters(condition.height)),
-    }
-
-    conditions.push(Condition.single(spot, condition.want))
-  }
+  for index, sent in @conditions { conditions.push(sent.condition(index)) }
 
   goal = Goal { patch: Patch.of(@azimuth, @altitude), conditions }
   Query { goal, dates: @dates, from: @from.minute, to: @to.minute }
@@ -184,6 +224,7 @@ pub proof fn ranges_are_as_documented(number: F64, whole: Int) {
   claim (Side.of(whole) is not none) == (1 <= whole <= 256)
   claim (SquareCount.of(whole) is not none) == (1 <= whole <= 10_000)
   claim (WaitSeconds.of(whole) is not none) == (1 <= whole <= 3600)
+  claim (SpotCount.of(whole) is not none) == (0 <= whole <= 1024)
   claim (Step.of(whole) is not none) == (1 <= whole <= 1440)
 }
 

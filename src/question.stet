@@ -3,6 +3,7 @@ import time { Date }
 import ./atlas { Atlas }
 import ./day { DaySearch, Findings, Goal, is_wanted, never_overlap }
 import ./grid { Grid, Key }
+import ./quota { Quota }
 import ./sun { Almanac, Sample }
 import ./terrain { Terrain }
 import ./windows { Minute }
@@ -19,6 +20,7 @@ pub spec fn Query.samples_on(self, date: Date, almanac: Almanac) -> [Sample] {
 pub spec fn Query.can_be_answered(self, grid: Grid, almanac: Almanac) -> Bool {
   every each in @goal.conditions {
     every spot in each.spots { grid.has(grid.key_at(spot.point())) }
+      and each.quota.least <= each.quota.most <= each.spots.size
   }
     and every date in @dates { almanac.table_for(date) is not none }
     and @from <= @to
@@ -65,7 +67,9 @@ pub spec fn Question.needs(self, key: Key, ceiling: Int, almanac: Almanac, atlas
 }
 
 pub type Refusal =
-  | off_the_map(condition: Int)
+  | off_the_map(condition: Int, spot: Int)
+  | count_above_spots(condition: Int)
+  | least_above_most(condition: Int)
   | no_sun_table(Date)
   | ends_before_it_starts
   | altitudes_reversed
@@ -82,9 +86,15 @@ pub fn Question.new(take query: Query, terrain: Terrain, almanac: Almanac) -> Qu
   }
 
   for index, condition in query.goal.conditions {
-    for spot in condition.spots {
-      if not terrain.grid.has(terrain.grid.key_at(spot.point())) { fail :off_the_map(index) }
+    for number, spot in condition.spots {
+      if not terrain.grid.has(terrain.grid.key_at(spot.point())) {
+        fail :off_the_map(index, number)
+      }
     }
+
+    Quota { least, most, .. } = condition.quota
+    if max(least, most) > condition.spots.size { fail :count_above_spots(index) }
+    if least > most { fail :least_above_most(index) }
   }
 
   for date in query.dates {

@@ -57,5 +57,5 @@ test "a question that can't be answered is refused at the start" {
 
   var query = morning([])
   query.goal.conditions.push(Condition.single(Spot { x: 100 * centimeter, y: 0, height: 10 }, :lit))
-  expect Question.new(query, blank_map(), hourly()) fails :off_the_map(1)
+  expect Question.new(query, blank_map(), hourly()) fails :off_the_map(1, 0)
 }

@@ -165,16 +165,20 @@ fn Session.start_question(edit self, ask: AskRequest) -> Reply? fails Violation 
   }
 
   asked = Question.new(ask.query(), @terrain, @almanac) catch refusal {
-    return :refused(RefusedReply { id: ask.id, reason: explain(refusal) })
+    return :refused(RefusedReply { id: ask.id, reason: explain(refusal, ask) })
   }
 
   @running.push(Running { id: ask.id, question: asked })
   none
 }
 
-fn explain(refusal: Refusal) -> Text {
+fn explain(refusal: Refusal, ask: AskRequest) -> Text {
   match refusal {
-    :off_the_map(index) => "conditions[{index}] is off the map"
+    :off_the_map(index, _) if ask.conditions[index].spots is none =>
+      "conditions[{index}] is off the map"
+    :off_the_map(index, spot) => "conditions[{index}].spots[{spot}] is off the map"
+    :count_above_spots(index) => "conditions[{index}] has least or most above its number of spots"
+    :least_above_most(index) => "conditions[{index}] has least above most"
     :no_sun_table(date) => "there is no sun table for {date}"
     :ends_before_it_starts => "to is earlier than from"
     :altitudes_reversed => "altitude gives its higher end first"

@@ -7,7 +7,10 @@ import ./session { Session }
 const layout = MapRequest { spacing: 50.0, side: 2, columns: 3, rows: 3, highest: 30.0, wait: 1 }
 
 const spot_a = `{"x":50,"y":50}`
+const spot_b = `{"x":50,"y":150,"height":12}`
+const spot_c = `{"x":50,"y":250,"height":22}`
 
+// C is lit from 06:10, B from 06:20 and A from 06:30.
 const sunrise = "[90,2],[90,7],[90,13],[90,18],[90,35]"
 
 fn key(column: Int, row: Int) -> Key { Key { column, row } }
@@ -142,4 +145,136 @@ test "a range that isn't a pair of a sun table's angles is an error" {
     `,"azimuth":90`,
   )
   expect ask(single(spot_a, "lit"), ranges) fails Violation { .. }
+}
+
+// `counts` has the group's other fields, each after a comma.
+fn group(want: Str, counts: Str, spots: [Str] = [spot_a, spot_b, spot_c]) -> Text {
+  `{"spots":[` + "{spots.join(",")}],\"want\":\"{want}\"{counts}}"
+}
+
+test "a group is met when the number of its spots with the wanted light is in range" {
+  expect ask(group("dark", `,"least":2`)).day() == ("06:00-06:10", "")
+  expect ask(group("lit", `,"least":1,"most":2`)).day() == ("06:10-06:20", "")
+  expect ask(group("lit", `,"least":3`)).day() == ("06:30-06:40", "")
+  expect ask(group("lit", `,"least":0,"most":0`)).day() == ("06:00-06:00", "")
+}
+
+test "groups and single spots mix in any order, and with the sun's place" {
+  (ridge, falls) = (group("dark", `,"least":2`), single(spot_c, "lit"))
+  expect ask(each("{ridge},{falls}", "{falls},{ridge}")).day() == ("06:10-06:10", "")
+  expect ask(ridge, `,"altitude":[0,6]`).day() == ("06:00-06:00", "")
+}
+
+test "a spot that's missing or late only makes a minute unknown if it could change the outcome" {
+  (counts, day) = each(
+    (`,"least":2`, ("06:30-06:40", "06:10-06:20")),
+    (`,"least":1,"most":2`, ("06:10-06:20", "06:00-06:00 06:30-06:30")),
+  )
+  var planner = Planner()
+  if each(true, false) { planner.missing = [key(1, 1)] } else { planner.ignored = [key(1, 1)] }
+
+  outcome = planner.ask(group("lit", counts))
+  expect outcome.windows == day.0 and outcome.unknown == day.1
+  expect outcome.late == planner.ignored
+  expect outcome.requests.count(square => square == key(1, 1)) == 1
+}
+
+test "a group is unknown if a count between its fewest and its most is in range" {
+  var planner = Planner()
+  planner.missing = [key(1, 0), key(1, 1)]
+  expect planner.ask(group("lit", `,"least":1,"most":1`)).day() == ("", "06:00-06:30")
+}
+
+test "an unknown spot that's listed twice might be lit once" {
+  var planner = Planner()
+  planner.missing = [key(0, 0)]
+  expect planner.ask(group("lit", `,"least":1,"most":1`, [spot_a, spot_a])).day()
+    == ("", "06:00-06:40")
+}
+
+test "nothing is fetched for a group's other spots once it's sure to be met, or to fail" {
+  var planner = Planner()
+  until = `,"to":"06:20"`
+  expect planner.ask(group("dark", `,"least":1`), until)
+    == Outcome { windows: "06:00-06:20", requests: [key(0, 0), key(1, 0)] }
+  expect planner.ask("{group("lit", `,"least":3`)},{single(spot_c, "lit")}", until) == Outcome {}
+  expect planner.ask(group("lit", `,"least":0`), until) == Outcome { windows: "06:00-06:20" }
+  expect ask(group("lit", `,"least":0`)) == Outcome { windows: "06:00-06:40" }
+}
+
+test "a refusal names the group and the spot, and the connection goes on" {
+  too_many = "conditions[0] has least or most above its number of spots"
+  (conditions, refusal) = each<(Text, Str)>(
+    (group("lit", `,"least":4`), too_many),
+    (group("lit", `,"least":1,"most":4`), too_many),
+    (group("lit", `,"least":1024,"most":1024`), too_many),
+    (group("lit", `,"least":2,"most":1`), "conditions[0] has least above most"),
+    (
+      group("lit", `,"least":1`, [spot_a, spot_b, spot_c, `{"x":300,"y":50}`]),
+      "conditions[0].spots[3] is off the map",
+    ),
+    (group("lit", `,"least":0`, [`{"x":50,"y":300}`]), "conditions[0].spots[0] is off the map"),
+    (
+      "{single(spot_a, "lit")},{group("lit", `,"least":1`, [spot_a, spot_b, `{"x":-1,"y":50}`])}",
+      "conditions[1].spots[2] is off the map",
+    ),
+    (
+      "{group("lit", `,"least":1`)},{single(`{"x":300,"y":50}`, "lit")}",
+      "conditions[1] is off the map",
+    ),
+  )
+  var planner = Planner()
+  expect planner.ask(conditions) == Outcome { refusal }
+  expect planner.ask(single(spot_a, "lit")).day() == ("06:30-06:40", "")
+}
+
+test "a malformed group is an error" {
+  counts = each(
+    "",
+    `,"most":2`,
+    `,"least":-1`,
+    `,"least":1025`,
+    `,"least":1.5`,
+    `,"least":null`,
+    `,"least":1,"most":null`,
+    `,"least":1,"x":50`,
+    `,"least":1,"y":50`,
+    `,"least":1,"height":1`,
+    `,"least":1,"x":null`,
+  )
+  expect ask(group("lit", counts)) fails Violation { .. }
+}
+
+test "a group needs spots, which have only a place and a height" {
+  expect ask(group("lit", `,"least":0`, [])) fails Violation { .. }
+
+  spot = each(`{"x":50}`, `{"x":50,"y":50,"want":"lit"}`, `{"x":50,"y":50,"height":0}`, "null")
+  expect ask(group("lit", `,"least":1`, [spot])) fails Violation { .. }
+}
+
+test "a single spot needs its place, and has none of a group's fields" {
+  spot = each(
+    `{"x":50}`,
+    `{"y":50}`,
+    `{"x":50,"y":50,"height":null}`,
+    `{"x":50,"y":50,"least":1}`,
+    `{"x":50,"y":50,"most":1}`,
+    `{"x":50,"y":50,"spots":null}`,
+  )
+  expect ask(single(spot, "lit")) fails Violation { .. }
+}
+
+test "a question has at most 1,024 spots, and one that's listed twice counts twice" {
+  spots = List.filled_by(1024, i => if i < 1023 { spot_a } else { spot_c })
+  expect ask(group("lit", `,"least":1`, spots)).day() == ("06:10-06:40", "")
+  expect ask(group("lit", `,"least":1024`, spots)).day() == ("06:30-06:40", "")
+  expect ask("{group("lit", `,"least":1024`, spots)},{single(spot_a, "lit")}") fails Violation {
+    ..,
+  }
+}
+
+test "a group counts as one of the 64 conditions" {
+  sixteen = group("lit", `,"least":16`, List.filled(16, spot_c))
+  expect ask(List.filled(64, sixteen).join(",")).day() == ("06:10-06:40", "")
+  expect ask(List.filled(65, group("lit", `,"least":1`)).join(",")) fails Violation { .. }
 }

@@ -5,9 +5,10 @@ import time { Date }
 import ./grid { Key }
 import ./messages {
   AskRequest, ClockTime, ClockWindow, ConditionRequest, DayReply, MapRequest, Reply, Request,
-  SquareRequest, SunRequest,
+  SpotRequest, SquareRequest, SunRequest,
 }
-import ./model { Landscape, Mountain, earth_radius, keep_lowest }
+import ./model { Landscape, Light, Mountain, earth_radius, keep_lowest }
+import ./quota { SpotCount }
 import ./session { Session }
 
 // All that a planner has to say on one connection.
@@ -42,6 +43,51 @@ fn wants_sun_at(ask: AskRequest, sun: (F64, F64)) -> Bool {
   azimuth % 360.0 == facing % 360.0
 }
 
+fn spots_of(condition: ConditionRequest) -> List<SpotRequest> {
+  if condition.spots is some(group) { return group }
+  (some(x), some(y), some(height)) =
+    (condition.x, condition.y, condition.height) else panic("it's one spot")
+  [SpotRequest { x, y, height }]
+}
+
+// `lights` has the light at the first few spots. This tries each of the others, and each unknown
+// one, both lit and dark.
+fn outcome_given(condition: ConditionRequest, lights: [Light]) -> Outcome {
+  size = spots_of(condition).size
+  var counts: List<Int> = [0]
+  for i in 0..size {
+    light = lights.get(i) else :unknown
+    raised = counts.map(count => count + 1)
+    if light is :unknown {
+      counts += raised
+    } else if light.name == condition.want.name {
+      counts = raised
+    }
+  }
+
+  (least, most) = (condition.least else 1, condition.most else size)
+  in_range = counts.count(count => least <= count <= most)
+  if in_range == counts.size { :met } else if in_range == 0 { :unmet } else { :unknown }
+}
+
+// It only looks from a spot while the condition may still be unsettled.
+fn Outing.outcomes_of(
+  self,
+  condition: ConditionRequest,
+  sun: (F64, F64),
+  edit squares: Map<Key, F64>,
+) -> List<Outcome> {
+  var readings: List<List<Light>> = [[]]  // There's more than one if rounding could change a light.
+  for spot in spots_of(condition) {
+    if readings.all(lights => outcome_given(condition, lights) is not :unknown) { break }
+    sight = @land.look(spot.x, spot.y, spot.height, sun.0, sun.1)
+    for key, lowest in sight.squares { keep_lowest(edit squares, key, lowest) }
+    readings = readings.flat_map(lights => sight.lights.map(light => lights + [light]))
+  }
+
+  readings.map(lights => outcome_given(condition, lights))
+}
+
 fn Outing.outcomes(
   self,
   ask: AskRequest,
@@ -51,20 +97,12 @@ fn Outing.outcomes(
   if not wants_sun_at(ask, sun) { return [:unmet] }
 
   var outcomes = List<Outcome>(), may_be_met = true, may_be_unknown = false
-  for spot in ask.conditions {
-    (some(x), some(y), some(height)) = (spot.x, spot.y, spot.height) else panic("it's one spot")
-    sight = @land.look(x, y, height, sun.0, sun.1)
-    for key, lowest in sight.squares { keep_lowest(edit squares, key, lowest) }
-
-    is_granted = sight.lights.any(light => light.name == spot.want.name)
-    is_unknown = sight.lights.has(:unknown)
-    if not is_granted and not is_unknown { return [:unmet] }
-    if sight.lights.any(light => light is not :unknown and light.name != spot.want.name) {
-      outcomes.push_unique(:unmet)
-    }
-
-    may_be_met = may_be_met and is_granted
-    may_be_unknown = may_be_unknown or is_unknown
+  for condition in ask.conditions {
+    possible = @outcomes_of(condition, sun, edit squares)
+    if possible.all(outcome => outcome is :unmet) { return [:unmet] }
+    if possible.has(:unmet) { outcomes.push_unique(:unmet) }
+    may_be_met = may_be_met and possible.has(:met)
+    may_be_unknown = may_be_unknown or possible.has(:unknown)
   }
 
   if may_be_met { outcomes.push(:met) }
@@ -292,6 +330,39 @@ test "a question about a part of the sky gets the model's days, and only needs i
   Outing.among_hills(edit rng).in_patches(edit rng).play(edit rng)
 }
 
+// Turns most conditions into groups of the outing's spots, which may repeat.
+fn Outing.in_groups(take self, edit rng: random.Rng) -> Outing {
+  known = @asks.flat_map(ask => ask.conditions.flat_map(spots_of))
+  for edit ask in @asks {
+    var conditions = copy ask.conditions
+    for edit condition in conditions {
+      if rng.below(4) == 0 { continue }
+      spots = List.filled_by(1 + rng.below(5), _ => known[rng.below(known.size)])
+      least = rng.below(spots.size + 1)
+      most = if rng.below(2) == 0 {
+        none
+      } else {
+        some(SpotCount(least + rng.below(spots.size - least + 1)))
+      }
+
+      condition = ConditionRequest { want: condition.want, spots, least, most }
+    }
+
+    ask.conditions = conditions
+  }
+
+  self
+}
+
+test "a question about groups gets the model's days, and only needs its squares" (
+  seed: u64,
+  has_patches: Bool,
+) {
+  var rng = random.new(seed)
+  outing = Outing.among_hills(edit rng).in_groups(edit rng)
+  (if has_patches { outing.in_patches(edit rng) } else { outing }).play(edit rng)
+}
+
 // A peak stands over a wide plain, which may be below sea level, and the sun is below level. So a
 // line falls for tens of kilometers, skims the plain or hits it, and rises again toward far hills.
 // It may begin above `highest`, and may leave the map on the way.
@@ -368,4 +439,9 @@ test "among hills, the model is sure of most minutes, and each outcome is common
 test "from a peak, the model is sure of most minutes, and each outcome is common" {
   var rng = random.new(1)
   expect_variety(List.filled_by(60, _ => Outing.on_a_peak(edit rng)))
+}
+
+test "for groups, the model is sure of most minutes, and each outcome is common" {
+  var rng = random.new(1)
+  expect_variety(List.filled_by(60, _ => Outing.among_hills(edit rng).in_groups(edit rng)))
 }

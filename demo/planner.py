@@ -1,8 +1,8 @@
 #!/usr/bin/env python3
 """planner.py HOST:PORT
 
-Asks on which mornings of 2027 a waterfall is lit while the ridge behind it is still dark. The
-valley is made up, and lies at 46 degrees north. Times are local solar time.
+Asks on which mornings of 2027 a waterfall is lit while most of the ridge behind it is still dark.
+The valley is made up, and lies at 46 degrees north. Times are local solar time.
 """
 import datetime
 import json
@@ -13,7 +13,10 @@ import sys
 LATITUDE = math.radians(46)
 SPACING, SIDE, SQUARES, HIGHEST = 30, 32, 25, 2700
 WATERFALL = {"x": 6000, "y": 12000, "height": 20}
-RIDGE = {"x": 5000, "y": 12600, "height": 2}
+RIDGE = [{"x": 5000, "y": y, "height": 2} for y in range(11600, 13601, 100)]
+LEAST_DARK = 11  # of the ridge's 21 spots
+CONDITIONS = [{**WATERFALL, "want": "lit"}, {"spots": RIDGE, "want": "dark", "least": LEAST_DARK}]
+YEAR = [datetime.date(2027, 1, 1) + datetime.timedelta(days) for days in range(365)]
 UNSURVEYED = {(9, 9)}
 
 
@@ -50,7 +53,7 @@ def square(column, row):
     return {"type": "square", "column": column, "row": row, "elevations": elevations}
 
 
-def find_mornings(address, dates):
+def find_mornings(address, dates, conditions):
     """Yields each message from the server, up to the end of the question."""
     with socket.create_connection(address) as connection:
 
@@ -63,7 +66,6 @@ def find_mornings(address, dates):
             positions = [sun_position(date, minute) for minute in range(4 * 60, 12 * 60)]
             send({"type": "sun", "date": str(date), "start": "04:00", "positions": positions})
 
-        conditions = [{**WATERFALL, "want": "lit"}, {**RIDGE, "want": "dark"}]
         days = [str(date) for date in dates]
         send({"type": "ask", "id": "falls", "conditions": conditions, "dates": days})
         for line in connection.makefile():
@@ -82,9 +84,8 @@ def main():
     if len(sys.argv) != 2:
         sys.exit(__doc__)
     host, _, port = sys.argv[1].rpartition(":")
-    mondays = [datetime.date(2027, 1, 4) + datetime.timedelta(weeks=week) for week in range(52)]
     fetched = 0
-    for message in find_mornings((host, int(port)), mondays):
+    for message in find_mornings((host, int(port)), YEAR, CONDITIONS):
         fetched += message["type"] == "need"
         if message["type"] == "day":
             spans = [(w["first"], w["last"], "") for w in message["windows"]]

@@ -27,7 +27,11 @@ def sun_above_horizon(spot, azimuth, altitude):
     return altitude - skyline
 
 
-def check_day(day):
+def minute_of(clock):
+    return int(clock[:2]) * 60 + int(clock[3:])
+
+
+def check_day(day, ridge, least_dark):
     date = datetime.date.fromisoformat(day["date"])
     for minute in range(4 * 60, 10 * 60):
         clock = f"{minute // 60:02}:{minute % 60:02}"
@@ -35,7 +39,8 @@ def check_day(day):
         is_unknown = any(w["first"] <= clock <= w["last"] for w in day["unknown"])
         sun = planner.sun_position(date, minute)
         waterfall = sun_above_horizon(planner.WATERFALL, *sun)
-        margin = min(waterfall, -sun_above_horizon(planner.RIDGE, *sun))
+        darkest_first = sorted(sun_above_horizon(spot, *sun) for spot in ridge)
+        margin = min(waterfall, -darkest_first[least_dark - 1])
         if margin > TOLERANCE:
             assert is_met or is_unknown, (day, clock, margin)
         if margin < -TOLERANCE:
@@ -48,7 +53,10 @@ server = subprocess.Popen(command, stdout=subprocess.PIPE)
 try:
     assert server.stdout.readline().startswith(b"listening")
     dates = [datetime.date(2027, 1, 4), datetime.date(2027, 4, 26), datetime.date(2027, 6, 21)]
-    messages = list(planner.find_mornings(("127.0.0.1", port), dates))
+    middle = planner.RIDGE[10]
+    one_spot = [{**planner.WATERFALL, "want": "lit"}, {**middle, "want": "dark"}]
+    messages = list(planner.find_mornings(("127.0.0.1", port), dates, one_spot))
+    year = list(planner.find_mornings(("127.0.0.1", port), planner.YEAR, planner.CONDITIONS))
 finally:
     server.terminate()
 assert server.wait(10) == 0
@@ -56,8 +64,17 @@ assert server.wait(10) == 0
 days = [message for message in messages if message["type"] == "day"]
 assert [(len(day["windows"]), len(day["unknown"])) for day in days] == [(0, 1), (1, 0), (0, 0)]
 for day in days:
-    check_day(day)
+    check_day(day, [middle], 1)
 
-needs = [(message["column"], message["row"]) for message in messages if message["type"] == "need"]
-assert len(needs) == len(set(needs))
-assert all(column >= 5 for column, _ in needs), "the morning sun is never in the west"
+# The owner counted 16 good minutes by hand, from 22 questions about single spots.
+mornings = {message["date"]: message for message in year if message["type"] == "day"}
+assert len(mornings) == 365
+windows = [window for day in mornings.values() for window in day["windows"]]
+assert sum(minute_of(w["last"]) - minute_of(w["first"]) + 1 for w in windows) == 16
+assert mornings["2027-04-16"]["windows"] == [{"first": "06:26", "last": "06:27"}]
+check_day(mornings["2027-04-16"], planner.RIDGE, 11)
+
+for replies in (messages, year):
+    needs = [(reply["column"], reply["row"]) for reply in replies if reply["type"] == "need"]
+    assert len(needs) == len(set(needs))
+    assert all(column >= 5 for column, _ in needs), "the morning sun is never in the west"

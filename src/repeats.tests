@@ -3,8 +3,8 @@
 import time { Date }
 import ./grid { Key }
 import ./messages {
-  AskRequest, ClockTime, ClockWindow, ConditionRequest, MapRequest, Request, SquareRequest,
-  SunRequest,
+  AskRequest, ClockTime, ClockWindow, ConditionRequest, MapRequest, Request, SpotRequest,
+  SquareRequest, SunRequest,
 }
 import ./session { Session }
 import ./terrain { capacity_for }
@@ -53,10 +53,20 @@ data Outcome {
 
 fn listed(spans: [ClockWindow]) -> Text { spans.map(span => "{span.first}-{span.last}").join(" ") }
 
-// Asks when a spot in the first square is lit. A second request for `withheld` is never answered.
-fn ask(edit conversation: Session, feature: Feature, withheld: Key? = none) -> Outcome {
-  spot = ConditionRequest { x: 105.0, y: 105.0, want: :lit }
-  _ = conversation.receive(:ask(AskRequest { id: "q", conditions: [spot], dates: [midsummer()] }))
+// Asks when a spot in the first square is lit, or a group of them. A second request for `withheld`
+// is never answered.
+fn ask(
+  edit conversation: Session,
+  feature: Feature,
+  withheld: Key? = none,
+  group: ConditionRequest? = none,
+) -> Outcome {
+  condition = group else ConditionRequest { x: 105.0, y: 105.0, want: :lit }
+  _ = conversation.receive(:ask(AskRequest {
+    id: "q",
+    conditions: [condition],
+    dates: [midsummer()],
+  }))
 
   var outcome = Outcome {}, now = Clock.monotonic()
   while conversation.has_questions() {
@@ -100,6 +110,17 @@ test "squares that lines only pass above are requested once, across minutes and 
   again = ask(edit conversation, :nothing)
   expect (again.windows, again.unknown) == ("06:00-06:09", "")
   expect again.requests.all(key => key == home)
+}
+
+test "squares that a group's lines only pass above are requested once, for all of its spots" {
+  spots = List.filled_by(5, i => SpotRequest { x: 105.0, y: 105.0 + 10.0 * F64(i) })
+  var conversation = start(List.filled(2, (90.0, 0.0)))
+  outcome =
+    ask(edit conversation, :nothing, group: ConditionRequest { want: :lit, spots, least: 5 })
+  expect (outcome.windows, outcome.unknown) == ("06:00-06:01", "")
+  expect outcome.times_requested(home) <= 2
+  expect outcome.requests.filter(key => key != home)
+    == List.filled_by(141, i => Key { column: i + 1, row: 0 })
 }
 
 test "a forgotten wall still casts its shadow, and the plain behind it isn't requested again" {

@@ -236,6 +236,8 @@ test "a malformed group is an error" {
     `,"least":1025`,
     `,"least":1.5`,
     `,"least":null`,
+    `,"least":0,"most":-1`,
+    `,"least":1,"most":1025`,
     `,"least":1,"most":null`,
     `,"least":1,"x":50`,
     `,"least":1,"y":50`,
@@ -250,6 +252,15 @@ test "a group needs spots, which have only a place and a height" {
 
   spot = each(`{"x":50}`, `{"x":50,"y":50,"want":"lit"}`, `{"x":50,"y":50,"height":0}`, "null")
   expect ask(group("lit", `,"least":1`, [spot])) fails Violation { .. }
+}
+
+test "a group's spot is 1 m up unless it says otherwise, and can be from 0.1 to 1,000" {
+  // From 1 m up, the wall's top is 16.2 degrees high. It's 16.6 from 0.1 m.
+  (height, windows) =
+    each(("", "06:10-06:20"), (`,"height":0.1`, "06:20-06:20"), (`,"height":1000`, "06:00-06:20"))
+  spot = `{"x":50,"y":50` + "{height}}"
+  expect ask(group("lit", `,"least":1`, [spot]), positions: "[90,16.1],[90,16.3],[90,17]").day()
+    == (windows, "")
 }
 
 test "a single spot needs its place, and has none of a group's fields" {
@@ -268,6 +279,7 @@ test "a question has at most 1,024 spots, and one that's listed twice counts twi
   spots = List.filled_by(1024, i => if i < 1023 { spot_a } else { spot_c })
   expect ask(group("lit", `,"least":1`, spots)).day() == ("06:10-06:40", "")
   expect ask(group("lit", `,"least":1024`, spots)).day() == ("06:30-06:40", "")
+  expect ask(group("dark", `,"least":0,"most":1024`, spots)).day() == ("06:00-06:40", "")
   expect ask("{group("lit", `,"least":1024`, spots)},{single(spot_a, "lit")}") fails Violation {
     ..,
   }

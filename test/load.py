@@ -46,6 +46,13 @@ class Planner:
         conditions = [{"x": 1e6 + i, "y": 1e6, "height": 6, "want": "lit"} for i in range(spots)]
         self.send(type="ask", id=name, dates=dates, conditions=conditions, **hours)
 
+    def ask_about_groups(self, name, dates, groups, **hours):
+        """The question has 1,024 spots, and every one of them has to be tried."""
+        size = 1024 // groups
+        spots = [{"x": 1e6 + i, "y": 1e6, "height": 6} for i in range(size)]
+        conditions = [{"spots": spots, "want": "lit", "least": size}] * groups
+        self.send(type="ask", id=name, dates=dates, conditions=conditions, **hours)
+
 
 def day(name, date, last):
     windows = [{"first": "00:00", "last": last}]
@@ -71,9 +78,17 @@ def fill_every_limit():
         assert planner.receive() == day("years", date, "23:59")
     assert planner.receive() == {"type": "done", "id": "years"}
 
+    for groups in (1, 64):
+        planner.ask_about_groups("ridge", DATES[1:2], groups, azimuth=[360, 90], altitude=[60, 60])
+        assert planner.receive() == day("ridge", DATES[1], "06:00")
+        assert planner.receive() == {"type": "done", "id": "ridge"}
+
     # These would take many minutes, but a short question and a cancel don't wait for them.
     for number in range(63):
-        planner.ask(f"long {number}", DATES[1:], spots=64)
+        if number % 3 == 0:
+            planner.ask(f"long {number}", DATES[1:], spots=64)
+        else:
+            planner.ask_about_groups(f"long {number}", DATES[1:], 1 if number % 3 == 1 else 64)
     time.sleep(0.1)
     planner.ask("short", DATES[1:2], to="00:00")
     while (message := planner.receive())["id"] != "short":
@@ -127,6 +142,12 @@ def send_the_longest_lines():
     empty_rows = b'{"type":"square","column":0,"row":0,"elevations":[[]' + b",[]" * 699_000 + b"]}"
     planner.socket.sendall(empty_rows.ljust(2 << 20) + b"\n")
     assert planner.receive()["reason"] == "a square must have 257 rows of 257 elevations"
+
+    planner = Planner()
+    spots = b'{"x":0,"y":0}' + b',{"x":0,"y":0}' * 149_000
+    group = b'{"want":"lit","least":1,"spots":[%s]}' % spots
+    planner.socket.sendall(b'{"type":"ask","id":"q","dates":[],"conditions":[%s]}\n' % group)
+    assert planner.receive()["reason"] == '"conditions[0].spots": must have 1 to 1024 items'
 
     planner = Planner()
     planner.socket.sendall(b" " * ((2 << 20) + 1))

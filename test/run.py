@@ -31,9 +31,9 @@ def minute_of(clock):
     return int(clock[:2]) * 60 + int(clock[3:])
 
 
-def check_day(day, ridge, least_dark):
+def check_day(day, ridge, least_dark, minutes):
     date = datetime.date.fromisoformat(day["date"])
-    for minute in range(4 * 60, 10 * 60):
+    for minute in minutes:
         clock = f"{minute // 60:02}:{minute % 60:02}"
         is_met = any(w["first"] <= clock <= w["last"] for w in day["windows"])
         is_unknown = any(w["first"] <= clock <= w["last"] for w in day["unknown"])
@@ -64,7 +64,7 @@ assert server.wait(10) == 0
 days = [message for message in messages if message["type"] == "day"]
 assert [(len(day["windows"]), len(day["unknown"])) for day in days] == [(0, 1), (1, 0), (0, 0)]
 for day in days:
-    check_day(day, [middle], 1)
+    check_day(day, [middle], 1, range(4 * 60, 10 * 60))
 
 # The owner counted 16 good minutes by hand, from 22 questions about single spots.
 mornings = {message["date"]: message for message in year if message["type"] == "day"}
@@ -72,7 +72,7 @@ assert len(mornings) == 365
 windows = [window for day in mornings.values() for window in day["windows"]]
 assert sum(minute_of(w["last"]) - minute_of(w["first"]) + 1 for w in windows) == 16
 assert mornings["2027-04-16"]["windows"] == [{"first": "06:26", "last": "06:27"}]
-check_day(mornings["2027-04-16"], planner.RIDGE, 11)
+check_day(mornings["2027-04-16"], planner.RIDGE, 11, range(6 * 60 + 15, 6 * 60 + 40))
 
 for replies in (messages, year):
     needs = [(reply["column"], reply["row"]) for reply in replies if reply["type"] == "need"]

@@ -48,8 +48,8 @@ pub spec fn Condition.wants(self, key: Key, ceiling: Int, toward: Direction, atl
 
 // How far a condition's check has got. It's new again once that has ended.
 pub type Check {
-  tally: Tally = Tally.new(),  // for the spots that are done
-  tracing: Trace? = none,      // for the next spot
+  tally: Tally = Tally {},  // for the spots that are done
+  tracing: Trace? = none,   // for the next spot
 }
 
 pub fn Check.new() -> Check {
@@ -58,23 +58,38 @@ pub fn Check.new() -> Check {
   Check {}
 }
 
-pub spec fn Check.is_new(self) -> Bool { @tally.lights.is_empty() and @tracing is none }
+pub spec fn Check.is_new(self) -> Bool { @tally == Tally {} and @tracing is none }
 
 // A line is only followed while the condition isn't sure to be met, or to fail.
 pub spec fn Check.fits(self, condition: Condition) -> Bool {
-  @tally.lights.size <= condition.spots.size
+  @tally.tried <= condition.spots.size
     and if @tracing is not none {
-      @tally.lights.size < condition.spots.size
-        and condition.quota.verdict_on(@tally.lights, condition.spots.size) is :unknown
+      @tally.tried < condition.spots.size
+        and condition.quota.verdict_between(@tally.granted, condition.spots.size - @tally.denied)
+          is :unknown
     }
 }
 
-// Each light so far is right, and so is the line that's being followed.
+// The tally counts the true light at the spots that are done, except any that a late square hid.
+spec fn is_right_tally(
+  tally: Tally,
+  condition: Condition,
+  toward: Direction,
+  atlas: Atlas,
+) -> Bool {
+  lights = condition.true_lights(toward, atlas).first_items(tally.tried)
+  (granted, denied) = (condition.quota.granted(lights), condition.quota.denied(lights))
+  tally.granted <= granted
+    and tally.denied <= denied
+    and if atlas.is_prompt { tally.granted == granted and tally.denied == denied }
+}
+
+// The tally is right, and so is the line that's being followed.
 pub spec fn Check.is_true_to(self, condition: Condition, toward: Direction, atlas: Atlas) -> Bool {
   @fits(condition)
-    and every i, light in @tally.lights { is_right_light(light, condition.spots[i], toward, atlas) }
+    and is_right_tally(@tally, condition, toward, atlas)
     and if @tracing is some(begun) {
-      is_true_line(begun, condition.spots[@tally.lights.size], toward, atlas)
+      is_true_line(begun, condition.spots[@tally.tried], toward, atlas)
     }
 }
 
@@ -105,17 +120,17 @@ pub fn Check.advance(
   }
 
   loop {
-    decreases condition.spots.size - @tally.lights.size
+    decreases condition.spots.size - @tally.tried
 
     if @tally.verdict(condition.quota, condition.spots.size) is some(outcome) {
-      @tally.clear()
+      @tally = Tally {}
       return :ended(outcome)
     }
 
-    spot = condition.spots[@tally.lights.size]
+    spot = condition.spots[@tally.tried]
     match follow_line(edit @tracing, spot, toward, terrain, edit steps_left) {
       :ended(light) => {
-        @tally.add(light)
+        @tally.add(light, condition.quota.wish)
         @tracing = none
       }
       :needs(key) => return :needs(key)

@@ -143,7 +143,7 @@ pub fn DaySearch.advance(edit self, terrain: Terrain, edit steps_left: Size) -> 
       if terrain.agrees_with(atlas) and (old self).is_true_to(atlas) { @is_true_to(atlas) }
     }
 
-    if not @goal.patch.has(sample.sun) {
+    if @outcomes.is_empty() and not @goal.patch.has(sample.sun) {
       @verdicts.push(:unmet)
       continue
     }

@@ -1,6 +1,6 @@
 import ./grid { Elevation, Grid, centimeter }
 import ./quota { Quota, Wish }
-import ./sky { whole_sky }
+import ./sky { AltitudeDegrees, places_at, whole_sky }
 import ./spot { Spot }
 import ./square { Square }
 import ./windows { Minute }
@@ -24,8 +24,11 @@ fn search(
   minutes: Size,
   steps: Size = 1000,
 ) -> (Findings, List<Int>) {
-  positions = SunTable.of(0, 1, List.filled_by(minutes, i => Place.of(90.0, F64(i))))
-    else panic("it ends before midnight")
+  positions = SunTable.of(
+    0,
+    1,
+    places_at(List.filled_by(minutes, i => (90.0, AltitudeDegrees(F64(i))))),
+  ) else panic("it ends before midnight")
   var searching = DaySearch.new(Goal { patch: whole_sky, conditions: copy conditions }, positions)
   var known = Terrain.new(layout, 4)
   var fetched = List<Int>()

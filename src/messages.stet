@@ -8,7 +8,7 @@ import ./grid { Elevation, Grid, Key, Side, Spacing, SquareCount }
 import ./question { Query, Refusal }
 import ./quota { Quota, SpotCount, Wish, max_spots }
 import ./ray { Coordinate }
-import ./sky { Patch, Place }
+import ./sky { AltitudeDegrees, AzimuthDegrees, Patch, places_at }
 import ./spot { Height, Spot }
 import ./square { Square }
 import ./sun { Step, SunTable }
@@ -108,9 +108,6 @@ pub ClockTime is FromText {
   }
 }
 
-type AzimuthDegrees = F64 where 0.0 <= it <= 360.0, "must be 0 to 360"
-type AltitudeDegrees = F64 where -90.0 <= it <= 90.0, "must be -90 to 90"
-
 pub data SunRequest {
   date: Date,
   start: ClockTime,
@@ -120,8 +117,7 @@ pub data SunRequest {
 
 // Returns none if the positions run past midnight.
 pub fn SunRequest.sun_table(self) -> SunTable? {
-  places = @positions.map(((azimuth, altitude)) => Place.of(azimuth, altitude))
-  SunTable.of(@start.minute, @step, places)
+  SunTable.of(@start.minute, @step, places_at(@positions))
 }
 
 const default_height = 1.0

@@ -1,6 +1,6 @@
 import ./condition { Condition }
 import ./grid { Grid, centimeter }
-import ./sky { Place, whole_sky }
+import ./sky { places_at, whole_sky }
 import ./spot { Spot }
 import ./sun { SunTable }
 import ./windows { Window }
@@ -18,7 +18,7 @@ fn blank_map() -> Terrain {
 
 // The first three days have a sample on each hour.
 fn hourly() -> Almanac {
-  positions = SunTable.of(0, 60, List.filled(24, Place.of(0.0, 9.0))) else panic("it fits")
+  positions = SunTable.of(0, 60, places_at(List.filled(24, (0.0, 9.0)))) else panic("it fits")
   var tables = Almanac.new()
   for number in 1..=3 { tables.add(june(number), positions) }
   tables

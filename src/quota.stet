@@ -21,57 +21,48 @@ pub data Quota { wish: Wish, least: SpotCount, most: SpotCount }
 
 pub spec fn Quota.allows(self, count: Int) -> Bool { @least <= count <= @most }
 
-// `lights` has the light at the first few of a group's spots. Those that are unknown, and all the
-// rest, might each be lit or dark.
-pub spec fn Quota.verdict_on(self, lights: [Light], group_size: Int) -> Verdict {
+// The number of spots that have the wanted light might be anything from `sure` to `possible`.
+pub spec fn Quota.verdict_between(self, sure: Int, possible: Int) -> Verdict {
   opaque
-  sure = lights.count(light => grants(light, @wish))
-  possible = group_size - lights.count(light => denies(light, @wish))
   if every count in sure..=possible { not @allows(count) } { return :unmet }
   if every count in sure..=possible { @allows(count) } { :met } else { :unknown }
 }
 
-// The light at the spots that have been tried, with totals so that no spot costs a recount.
-pub type Tally { pub readonly lights: List<Light> = [], lit: Size = 0, dark: Size = 0 }
-  claim @lit == @lights.count(light => light is :lit)
-  claim @dark == @lights.count(light => light is :dark)
-
-pub fn Tally.new() -> Tally { Tally {} }
-
-pub fn Tally.add(edit self, light: Light) {
-  claim @lights == old @lights + [light]
-
-  @lights.push(light)
-  match light {
-    :lit => @lit += 1
-    :dark => @dark += 1
-    :unknown => {}
-  }
+pub spec fn Quota.granted(self, lights: [Light]) -> Int {
+  lights.count(light => grants(light, @wish))
 }
 
-pub fn Tally.clear(edit self) {
-  claim @lights.is_empty()
+pub spec fn Quota.denied(self, lights: [Light]) -> Int {
+  lights.count(light => denies(light, @wish))
+}
 
-  @lights.clear()
-  @lit = 0
-  @dark = 0
+// `lights` has the light at the first few of a group's spots. Those that are unknown, and all the
+// rest, might each be lit or dark.
+pub spec fn Quota.verdict_on(self, lights: [Light], group_size: Int) -> Verdict {
+  @verdict_between(@granted(lights), group_size - @denied(lights))
+}
+
+// Of the spots that have been tried, how many have the wanted light, and how many have the other.
+pub data Tally { tried: Size = 0, granted: Size = 0, denied: Size = 0 }
+
+pub fn Tally.add(edit self, light: Light, wish: Wish) {
+  @tried += 1
+  match (light, wish) {
+    (:lit, :lit) | (:dark, :dark) => @granted += 1
+    (:lit, :dark) | (:dark, :lit) => @denied += 1
+    (:unknown, _) => {}
+  }
 }
 
 // Returns none if there are spots left to try, and the group isn't yet sure to be met or to fail.
 pub fn Tally.verdict(self, quota: Quota, group_size: Size) -> Verdict? {
-  spec so_far = quota.verdict_on(@lights, group_size)
+  spec so_far = quota.verdict_between(@granted, group_size - @denied)
 
-  require @lights.size <= group_size
   claim if result is some(verdict) { verdict == so_far }
-  claim (result is none) == (so_far is :unknown and @lights.size < group_size)
+  claim (result is none) == (so_far is :unknown and @tried < group_size)
 
-  (sure, denied) = match quota.wish {
-    :lit => (@lit, @dark)
-    :dark => (@dark, @lit)
-  }
-
-  possible = group_size - denied
-  if max(sure, quota.least) > min(possible, quota.most) { return :unmet }
-  if quota.least <= sure and possible <= quota.most { return :met }
-  if @lights.size == group_size { :unknown } else { none }
+  possible = group_size - @denied
+  if max(@granted, quota.least) > min(possible, quota.most) { return :unmet }
+  if quota.least <= @granted and possible <= quota.most { return :met }
+  if @tried < group_size { none } else { :unknown }
 }

@@ -5,8 +5,8 @@ fn verdict_of(
   size: Size,
   lights: [Light],
 ) -> Verdict? {
-  var tally = Tally.new()
-  for light in lights { tally.add(light) }
+  var tally = Tally {}
+  for light in lights { tally.add(light, wish) }
   tally.verdict(Quota { wish, least, most }, size)
 }
 

@@ -8,6 +8,10 @@ const full_turn = 360 * degree
 pub type Azimuth = i32 where 0 <= it <= full_turn
 pub type Altitude = i32 where -90 * degree <= it <= 90 * degree
 
+// These are as the planner gives them.
+pub type AzimuthDegrees = F64 where 0.0 <= it <= 360.0, "must be 0 to 360"
+pub type AltitudeDegrees = F64 where -90.0 <= it <= 90.0, "must be -90 to 90"
+
 fn millionths(degrees: F64) -> Int {
   (degrees * F64(degree)).round().to_int() else panic("an angle is a finite number")
 }
@@ -15,13 +19,15 @@ fn millionths(degrees: F64) -> Int {
 // A place has north as 0, so that two tables don't differ just in how they write it.
 pub data Place { azimuth: Azimuth where it < full_turn, altitude: Altitude, toward: Direction }
 
-// Both angles are in degrees. The direction comes from them as they are, before they're rounded.
-pub fn Place.of(azimuth: F64, altitude: F64) -> Place {
-  Place {
-    azimuth: Azimuth(millionths(azimuth) % full_turn),
-    altitude: Altitude(millionths(altitude)),
-    toward: Direction.of(azimuth, altitude),
-  }
+// A direction comes from the angles before they're rounded. The directions have a pass of their
+// own, which the compiler vectorizes.
+pub fn places_at(positions: [(AzimuthDegrees, AltitudeDegrees)]) -> List<Place> {
+  directions = positions.map(((azimuth, altitude)) => Direction.of(azimuth, altitude))
+  List.filled_by(positions.size, i => Place {
+    azimuth: Azimuth(millionths(positions[i].0) % full_turn),
+    altitude: Altitude(millionths(positions[i].1)),
+    toward: directions[i],
+  })
 }
 
 // A part of the sky, with its edges. It runs clockwise from `left` to `right`.

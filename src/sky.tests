@@ -1,5 +1,7 @@
+fn place(azimuth: F64, altitude: F64) -> Place { places_at([(azimuth, altitude)])[0] }
+
 fn faces(left: F64, right: F64, azimuth: F64) -> Bool {
-  Patch.of((left, right), (-90.0, 90.0)).has(Place.of(azimuth, 45.0))
+  Patch.of((left, right), (-90.0, 90.0)).has(place(azimuth, 45.0))
 }
 
 test faces {
@@ -32,7 +34,7 @@ test "north named twice is north alone, unless it's 0 to 360" {
 }
 
 fn is_at(low: F64, high: F64, altitude: F64) -> Bool {
-  Patch.of((0.0, 360.0), (low, high)).has(Place.of(90.0, altitude))
+  Patch.of((0.0, 360.0), (low, high)).has(place(90.0, altitude))
 }
 
 test is_at {
@@ -47,5 +49,5 @@ test is_at {
 }
 
 test "a place doesn't depend on how north is written" {
-  expect Place.of(0.0, 45.0) == Place.of(360.0, 45.0)
+  expect place(0.0, 45.0) == place(360.0, 45.0)
 }

@@ -70,18 +70,21 @@ pub fn follow_line(
   if steps_left == 0 { return :paused }
   steps_left -= 1
 
-  home = terrain.grid.key_at(spot.point())
-  if terrain.must_fetch(home) { return :needs(home) }
   prove every atlas: Atlas {
     if terrain.agrees_with(atlas)
-        and (atlas.is_prompt or terrain.ground_at(spot.point()) is not none) {
+        and ((atlas.is_prompt and not terrain.must_fetch(terrain.grid.key_at(spot.point())))
+          or terrain.ground_at(spot.point()) is not none) {
       terrain.ground_at(spot.point()) == atlas.ground_at(spot.point())
     }
   } by {
     ground_is_the_planners(terrain, atlas, spot.point())
   }
 
-  ground = terrain.ground_at(spot.point()) else return :ended(:unknown)
+  ground = terrain.ground_at(spot.point()) else {
+    home = terrain.grid.key_at(spot.point())
+    return if terrain.must_fetch(home) { :needs(home) } else { :ended(:unknown) }
+  }
+
   var begun =
     Trace.new(Ray { x: spot.x, y: spot.y, elevation: SpotElevation(ground + spot.height), toward })
   progress = begun.advance(terrain, edit steps_left)

@@ -1,5 +1,7 @@
+import ./sky { places_at }
+
 fn overhead(start: Minute, step: Step, count: Size) -> SunTable? {
-  SunTable.of(start, step, List.filled(count, Place.of(0.0, 90.0)))
+  SunTable.of(start, step, places_at(List.filled(count, (0.0, 90.0))))
 }
 
 fn minutes(positions: SunTable) -> List<Int> { positions.samples.map(sample => Int(sample.minute)) }

@@ -63,6 +63,10 @@ pub fn Tally.verdict(self, quota: Quota, group_size: Size) -> Verdict? {
 
   possible = group_size - @denied
   if max(@granted, quota.least) > min(possible, quota.most) { return :unmet }
+  prove quota.allows(max(@granted, quota.least))  // So it could be met.
+
   if quota.least <= @granted and possible <= quota.most { return :met }
+  prove not quota.allows(@granted) or not quota.allows(possible)  // And it could fail.
+
   if @tried < group_size { none } else { :unknown }
 }

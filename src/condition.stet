@@ -25,6 +25,16 @@ pub spec fn Condition.true_outcome(self, toward: Direction, atlas: Atlas) -> Ver
   @quota.verdict_on(@true_lights(toward, atlas), @spots.size)
 }
 
+// A single spot is met by the light that it wants, and fails by the other.
+pub proof fn one_spot_decides_alone(spot: Spot, wish: Wish, toward: Direction, atlas: Atlas) {
+  claim Condition.single(spot, wish).true_outcome(toward, atlas)
+    == match (light_at(spot, toward, atlas), wish) {
+      (:lit, :lit) | (:dark, :dark) => Verdict.met
+      (:lit, :dark) | (:dark, :lit) => Verdict.unmet
+      (:unknown, _) => Verdict.unknown
+    }
+}
+
 pub spec fn is_right_outcome(
   outcome: Verdict,
   condition: Condition,

@@ -28,10 +28,8 @@ pub spec fn true_verdict(goal: Goal, sun: Place, atlas: Atlas) -> Verdict {
   }
 }
 
-// A late square may leave a minute unknown, but not if the sun is in the wrong place.
 spec fn is_right_verdict(verdict: Verdict, goal: Goal, sun: Place, atlas: Atlas) -> Bool {
-  verdict == true_verdict(goal, sun, atlas)
-    or (verdict is :unknown and not atlas.is_prompt and is_inside(sun, goal.patch))
+  verdict == true_verdict(goal, sun, atlas) or (verdict is :unknown and not atlas.is_prompt)
 }
 
 // What the planner is told of a minute.
@@ -54,6 +52,14 @@ pub spec fn Findings.end_on(self, samples: [Sample]) -> Bool {
   every window in @windows + @unknown {
     samples.any(sample => sample.minute == window.first)
       and samples.any(sample => sample.minute == window.last)
+  }
+}
+
+// No window of either kind holds a sample with the sun outside the patch, whatever the terrain.
+pub spec fn Findings.keep_to(self, patch: Patch, samples: [Sample]) -> Bool {
+  opaque
+  every sample in samples {
+    is_inside(sample.sun, patch) or @verdict_on(sample.minute) is :unmet
   }
 }
 
@@ -82,6 +88,9 @@ pub type DaySearch {
 }
   claim @verdicts.size <= @positions.samples.size
   claim @outcomes.size <= @goal.conditions.size
+  claim every i, verdict in @verdicts {
+    verdict is :unmet or is_inside(@positions.samples[i].sun, @goal.patch)
+  }
   // A minute is only begun if the sun is in the patch.
   claim (@outcomes.is_empty() and @check.is_new())
     or (@positions.samples.get(@verdicts.size) is some(sample)
@@ -122,7 +131,9 @@ pub type Progress = ended(Findings) | needs(Key) | paused
 pub fn DaySearch.advance(edit self, terrain: Terrain, edit steps_left: Size) -> Progress {
   claim @goal == old @goal and @positions == old @positions
   claim if result is :ended(findings) {
-    never_overlap(findings) and findings.end_on(@positions.samples)
+    never_overlap(findings)
+      and findings.end_on(@positions.samples)
+      and findings.keep_to(@goal.patch, @positions.samples)
   }
 
   claim if result is :paused { steps_left == 0 }

@@ -159,6 +159,14 @@ fn ConditionRequest.spot_count(self) -> Int {
 
 // `index` is its position among the question's conditions.
 fn ConditionRequest.condition(self, index: Int) -> Condition fails Refusal {
+  claim if succeeds {
+    result.quota.wish == @want and result.spots.size == @spot_count()
+  }
+
+  claim if succeeds {
+    result.quota.least == (@least else 1) and result.quota.most == (@most else result.spots.size)
+  }
+
   group = @spots else {
     (some(x), some(y)) = (@x, @y) else panic("a condition has x and y, or spots")
     sent = SpotRequest { x, y, height: @height else default_height }

@@ -124,6 +124,7 @@ pub fn Question.advance(edit self, terrain: Terrain, almanac: Almanac, steps: Si
     @query.dates.get(old @days_done) == date
       and never_overlap(findings)
       and findings.end_on(@query.samples_on(date, almanac))
+      and findings.keep_to(@query.goal.patch, @query.samples_on(date, almanac))
   }
 
   claim every atlas: Atlas {

@@ -42,6 +42,77 @@ pub spec fn Quota.verdict_on(self, lights: [Light], group_size: Int) -> Verdict 
   @verdict_between(@granted(lights), group_size - @denied(lights))
 }
 
+// Each spot is really lit or dark, as `lights` has it wherever that's known.
+pub spec fn could_turn_out(lights: [Light], actual: [Light]) -> Bool {
+  actual.size == lights.size and every i, light in actual {
+    light is not :unknown and (lights[i] is :unknown or lights[i] == light)
+  }
+}
+
+// A group is only met, or only fails, if it would however its unknown spots turned out.
+pub proof fn holds_whichever_way(quota: Quota, lights: [Light], actual: [Light]) {
+  spec verdict = quota.verdict_on(lights, lights.size)
+
+  require could_turn_out(lights, actual)
+
+  claim if verdict is :met { quota.least <= quota.granted(actual) <= quota.most }
+  claim if verdict is :unmet { not (quota.least <= quota.granted(actual) <= quota.most) }
+
+  count_is_between(quota, lights, actual)
+  prove verdict != if quota.allows(quota.granted(actual)) { Verdict.unmet } else { Verdict.met }
+}
+
+proof fn count_is_between(quota: Quota, lights: [Light], actual: [Light]) {
+  require could_turn_out(lights, actual)
+  claim quota.granted(lights) <= quota.granted(actual) <= lights.size - quota.denied(lights)
+
+  if lights.size > 0 {
+    count_is_between(quota, lights[..lights.size - 1], actual[..lights.size - 1])
+  }
+}
+
+// A group is only unknown if its unknown spots could turn out to meet it, and could turn out not
+// to.
+pub proof fn could_go_either_way(quota: Quota, lights: [Light]) {
+  require quota.verdict_on(lights, lights.size) is :unknown
+  claim any actual: [Light] {
+    could_turn_out(lights, actual) and quota.allows(quota.granted(actual))
+  }
+
+  claim any actual: [Light] {
+    could_turn_out(lights, actual) and not quota.allows(quota.granted(actual))
+  }
+
+  (sure, possible) = (quota.granted(lights), lights.size - quota.denied(lights))
+  for_count = max(sure, quota.least)
+  against = if quota.allows(sure) { possible } else { sure }
+  prove quota.granted(turned_out(quota, lights, for_count)) == for_count
+  prove quota.granted(turned_out(quota, lights, against)) == against
+}
+
+// One way for the unknown spots to turn out, which gives this many the wanted light if any way
+// does.
+spec fn turned_out(quota: Quota, lights: [Light], count: Int) -> [Light] {
+  claim could_turn_out(lights, result)
+  claim if quota.granted(lights) <= count <= lights.size - quota.denied(lights) {
+    quota.granted(result) == count
+  }
+
+  last = lights.last() else return []
+  (wanted, other) = if quota.wish is :lit {
+    (Light.lit, Light.dark)
+  } else {
+    (Light.dark, Light.lit)
+  }
+
+  earlier = lights[..lights.size - 1]
+  if last == wanted or (last is :unknown and count > quota.granted(lights)) {
+    turned_out(quota, earlier, count - 1) + [wanted]
+  } else {
+    turned_out(quota, earlier, count) + [other]
+  }
+}
+
 // Of the spots that have been tried, how many have the wanted light, and how many have the other.
 pub data Tally { tried: Size = 0, granted: Size = 0, denied: Size = 0 }
 

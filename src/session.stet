@@ -213,8 +213,8 @@ pub spec fn ask_once(replies: [Reply], before: Terrain, after: Terrain) -> Bool 
 }
 
 // The reply is for this question's next date. Its windows don't overlap, they begin and end on
-// minutes that were asked about, and they hold the minutes that the planner's data says they
-// should.
+// minutes that were asked about, they keep to its patch of sky, and they hold the minutes that the
+// planner's data says they should.
 spec fn Running.is_answered_by(self, found: DayReply, known: Terrain, almanac: Almanac) -> Bool {
   query = @question.query
   samples = query.samples_on(found.date, almanac)
@@ -222,6 +222,7 @@ spec fn Running.is_answered_by(self, found: DayReply, known: Terrain, almanac: A
     and query.dates.get(@question.days_done) == found.date
     and never_overlap(found.findings())
     and found.findings().end_on(samples)
+    and found.findings().keep_to(query.goal.patch, samples)
     and every atlas: Atlas {
       if known.agrees_with(atlas) { found.findings().are_right(query.goal, samples, atlas) }
     }

@@ -133,6 +133,12 @@ pub fn Check.advance(
     decreases condition.spots.size - @tally.tried
 
     if @tally.verdict(condition.quota, condition.spots.size) is some(outcome) {
+      // A group that allows every count follows no line, but it still has to use up the turn.
+      if @tally.tried == 0 {
+        if steps_left == 0 { return :paused }
+        steps_left -= 1
+      }
+
       @tally = Tally {}
       return :ended(outcome)
     }

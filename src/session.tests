@@ -74,6 +74,16 @@ test "a long question takes turns even when it has every square that it needs" {
   expect conversation.finish()[2] == :done(QuestionName { id: "short" })
 }
 
+test "a question takes turns even when its groups are met without following a line" {
+  var conversation = start(1)
+  any_count = `{"spots":[{"x":35,"y":35}],"want":"lit","least":0}`
+  long = ask_line("long", 35)
+    .replace(`{"x":35,"y":35,"want":"lit"}`, List.filled(64, any_count).join(","))
+  _ = conversation.hear(long)
+  _ = conversation.hear(ask_line("short", 35, until: "00:09"))
+  expect conversation.finish()[2] == :done(QuestionName { id: "short" })
+}
+
 type Name = west | middle | east
 type Action = ask(Name) | cancel(Name) | answer(u8) | work
 type Actions = List<Action> where it.size <= 60

@@ -7,7 +7,8 @@ of elevation data as a line reaches it, and streams out each day's matching wind
     stet build
     tmp/main --listen 127.0.0.1:9000
 
-In another terminal, the demo asks on which mornings a waterfall is lit while its ridge is dark:
+In another terminal, the demo asks on which mornings of 2027 a waterfall is lit while at least 11 of
+the 21 spots along its ridge are dark:
 
     python3 demo/planner.py 127.0.0.1:9000
 
@@ -43,7 +44,7 @@ face of the steepest cliff.
 |-|-|
 | `map` | Comes first, once. The map is `columns` by `rows` squares (each 1 to 10,000). A square is `side` cells wide (1 to 256), and a cell is `spacing` wide (0.1 to 1,000). `highest` promises that no ground on or around the map is higher. It's from -1,000 to 9,000, or 9,000 if left out, and a lower one means fewer requests and fewer unknown minutes. `wait` is how long the planner has to answer each `need`, in whole seconds (1 to 3,600, or 60 if left out). |
 | `sun` | One date's `positions`, as `[azimuth, altitude]`, every `step` minutes (1 to 1,440, or 1 if left out) from `start` to 23:59 at the latest. The azimuth (0 to 360) runs clockwise from the map's north, and the altitude (-90 to 90) is the apparent one. |
-| `ask` | Starts a question. Its `dates` (up to 1,100) need sun tables already. Each of its 1 to 64 `conditions` has a spot, which is `height` above the ground (0.1 to 1,000, or 1 if left out), and wants it `lit` or `dark`. Optional `from` and `to` times limit the hours. `id` is 1 to 64 bytes. |
+| `ask` | Starts a question. Its `dates` (up to 1,100) need sun tables already. Each of its 1 to 64 `conditions` has a spot or a group of them, and wants it `lit` or `dark`. A spot is `height` above the ground (0.1 to 1,000, or 1 if left out). Optional `from` and `to` times limit the hours, and `altitude` and `azimuth` the sun's place. `id` is 1 to 64 bytes. |
 | `square` | Answers a `need` with `side + 1` rows, from south to north, of `side + 1` elevations, from west to east. So neighbors repeat their shared edge. An elevation is from -1,000 to `highest`, or null for a void. |
 | `missing` | Answers a `need` for a square that the planner doesn't have. |
 | `cancel` | Stops the question with this `id`. |
@@ -53,9 +54,25 @@ face of the steepest cliff.
 | `ready` | The map is accepted. |
 | `need` | Asks for a square, for any number of questions. Answer these in any order, within `wait` seconds. |
 | `late` | Names, by `column` and `row`, a square whose time has run out. It's sent once, even if no question needs the square now, and before any `day` that counts it as missing. The square is still owed and isn't requested again meanwhile. If it comes, later lines use it, so ask again then. |
-| `day` | One for each date, earliest first. Every sampled minute in `windows` meets every condition. Those in `unknown` depend on missing or late terrain. `first` and `last` are both included. |
-| `done`, `canceled`, `refused` | The last message for an `id`. A refusal has a `reason`. |
+| `day` | One for each date, earliest first. Every sampled minute in `windows` meets every condition, with the sun in range. Those in `unknown` depend on missing or late terrain. `first` and `last` are both included. |
+| `done`, `canceled`, `refused` | The last message for an `id`. A refusal has a `reason`, which counts conditions and spots from 0. |
 | `error` | Gives a `reason`, and the connection closes. Questions that weren't `done` are lost. |
+
+A group has `spots` in place of `x`, `y` and `height`:
+
+    {"spots":[{"x":50,"y":50},{"x":50,"y":150,"height":12}],"want":"dark","least":1,"most":2}
+
+It's met when the number of its spots with the wanted light is from `least` to `most`. Both are whole
+numbers from 0 to 1,024, and `most` is the number of spots if left out. A spot that's listed twice counts
+twice. Each unknown spot might be lit or dark, so the group is met if every count that this allows is in
+range, fails if none is, and is otherwise unknown. A group has at least one spot, and a question has at
+most 1,024 in all.
+
+`altitude` and `azimuth` are each a pair of angles that a sun table would allow. `"altitude":[0,6]` wants
+the sun from 0° up to 6°, and `"azimuth":[350,10]` wants it clockwise from 350° to 10°. North is both 0
+and 360. `[0,360]` is all the way round, and any other pair that names one direction twice is that
+direction alone. Angles are compared to the nearest millionth of a degree. A minute with the sun outside
+either range fails, whatever terrain is missing.
 
 A connection can run 64 questions at once, and hold sun tables for 1,100 dates. A line can be 2 MiB.
 
@@ -71,15 +88,22 @@ never fetched. By that data, a spot is **dark** if ground is above its line anyw
 it's **unknown** if there's no ground under the spot, or the line passes below `highest` where there's
 none. Otherwise it's **lit**. No ground that could be in those gaps would change lit or dark along a line.
 
+A group is only met, or only fails, if it would however its unknown spots turned out. If it's unknown,
+they could turn out to meet it, and could turn out not to.
+
 These are proved of a whole conversation, for any order of messages and turns, and whatever is forgotten:
-- A day's `windows` hold exactly the sampled minutes, in the question's hours, that meet every condition.
-  Its `unknown` holds exactly those where no condition fails and some spot's light is unknown.
+- A day's `windows` hold exactly the sampled minutes, in the question's hours and with the sun in its
+  ranges, that meet every condition. Its `unknown` holds exactly those where no condition fails and one
+  is unknown.
+- No window of either kind holds a sampled minute with the sun outside the ranges, even if squares are
+  late or the planner contradicts itself.
 - No two of a day's windows overlap, of either kind, and each begins and ends on such a sampled minute.
 - A question's dates are answered earliest first, each once and from its own sun table, and `done` only
   follows the last. A question is accepted unless NOTES.md says that it's refused or its id is in use.
 - A square is only requested if it holds a spot of a running question, or if that spot's line reaches
   it unblocked and crosses it below `highest`. That's on the date that the question has got to, at a
-  minute in its hours when no earlier condition fails.
+  minute in its hours when the sun is in range, no earlier condition fails, and the earlier spots of its
+  group don't make that sure to be met or to fail.
 - Up to the limit of 65,536 squares, a missing square isn't requested again, and nor is one with no voids,
   unless it holds such a spot or such a line crosses it below its own highest post.
 - No square is requested while it's owed, and only the planner's answer stops it being owed.
@@ -102,9 +126,9 @@ Where the proofs stop:
   They don't say that a question ever finishes, or that a valid sun table or square is accepted.
 - They don't limit how often a square is requested again when it does hold a spot, have a void or rise
   above a line.
-- Once a `late` has been sent on a connection, any minute may be unknown as far as they go, and a square
-  may be requested past ground or a condition that would have ruled it out. A minute that isn't unknown
-  is still proved right.
+- Once a `late` has been sent on a connection, any minute with the sun in range may be unknown as far as
+  they go, and a square may be requested past ground, a condition or a group's spots that would have
+  ruled it out. A minute that isn't unknown is still proved right.
 - If a planner gives two different answers for one square, there's no one set of data to be right about.
   What's still proved of light then is that each turn of a line is right for the squares held during it.
 
@@ -113,18 +137,21 @@ These are only tested:
   surveyors' formula is to a sphere. Whole questions are compared with a plain model on a true sphere,
   among hills above and below sea level, and from peaks with the sun below level. Other tests use maps
   of any spacing and size, cliffs of any steepness, and the skyline of the demo's valley.
+- That the sun's ranges and a group's spots are the ones in the message, which reason a refusal gives,
+  and the limit of 1,024 spots.
 - That questions take short turns and finish, and that one which is waiting doesn't hold up the others.
 - That a request's time runs out after `wait` seconds, and that its square then counts as missing.
 - That both ends of every range are accepted through a whole conversation.
 - Reading and writing messages, timeouts, shutdown and the largest sizes.
 
 Ranges are checked as messages are read, and those of the spacing, side, map size, wait, step, angles,
-heights and elevations are proved to be the ones above. Other arithmetic is checked at run time, where
-a fault would end only its own connection.
+heights, elevations, `least` and `most` are proved to be the ones above. Other arithmetic is checked at
+run time, where a fault would end only its own connection.
 
 ## The code
 Each module in src/ builds on those before it: `grid`, `ray` and `square` are the geometry, `atlas` and
 `light` say what the right answer is, `terrain` keeps squares and requests, `trace` follows one line,
-`windows`, `sun`, `day` and `question` turn lines into answers, `messages` and `session` hold a
-conversation, and `talk` and `main` put it on the network. The claims on a whole conversation are on
-`Session`, its `receive` and its `work`. The model is in model.tests, and answers.tests draws its questions.
+`spot`, `windows`, `quota` and `condition` decide a group from its lines, `sky`, `sun`, `day` and
+`question` turn that into answers, `messages` and `session` hold a conversation, and `talk` and `main`
+put it on the network. The claims on a whole conversation are on `Session`, its `receive` and its `work`.
+The model is in model.tests, and answers.tests draws its questions.

@@ -58,17 +58,7 @@ pub proof fn holds_whichever_way(quota: Quota, lights: [Light], actual: [Light])
   claim if verdict is :met { quota.least <= quota.granted(actual) <= quota.most }
   claim if verdict is :unmet { not (quota.least <= quota.granted(actual) <= quota.most) }
 
-  count_is_between(quota, lights, actual)
   prove verdict != if quota.allows(quota.granted(actual)) { Verdict.unmet } else { Verdict.met }
-}
-
-proof fn count_is_between(quota: Quota, lights: [Light], actual: [Light]) {
-  require could_turn_out(lights, actual)
-  claim quota.granted(lights) <= quota.granted(actual) <= lights.size - quota.denied(lights)
-
-  if lights.size > 0 {
-    count_is_between(quota, lights[..lights.size - 1], actual[..lights.size - 1])
-  }
 }
 
 // A group is only unknown if its unknown spots could turn out to meet it, and could turn out not

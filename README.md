@@ -97,7 +97,8 @@ These are proved of a whole conversation, for any order of messages and turns, a
   is unknown.
 - No window of either kind holds a sampled minute with the sun outside the ranges, even if squares are
   late or the planner contradicts itself.
-- No two of a day's windows overlap, of either kind, and each begins and ends on such a sampled minute.
+- No two of a day's windows overlap, of either kind, and each begins and ends on a sampled minute in the
+  question's hours.
 - A question's dates are answered earliest first, each once and from its own sun table, and `done` only
   follows the last. A question is accepted unless NOTES.md says that it's refused or its id is in use.
 - A square is only requested if it holds a spot of a running question, or if that spot's line reaches

@@ -11,6 +11,7 @@ pub type Spacing = Int where 10 * centimeter <= it <= 100_000 * centimeter
 pub type TileWidth = Int where centimeter <= it <= 256 * 100_000 * centimeter
 pub type Side = Int where 1 <= it <= 256
 pub type SquareCount = Int where 1 <= it <= 10_000
+pub type Reach = i16 where 0 <= it <= 10_000  // in squares
 
 pub data Grid {
   spacing: Spacing,  // between neighboring posts
@@ -51,6 +52,18 @@ pub spec fn Grid.spans(self, square: Int, position: Int) -> Bool {
 
 pub fn Grid.has(self, key: Key) -> Bool { 0 <= key.column < @columns and 0 <= key.row < @rows }
 
+// Whether a square is in the block around the one that holds `center`. With no reach, they all are.
+pub fn Grid.is_in_reach(self, key: Key, center: Point, reach: Reach?) -> Bool {
+  spec columns_apart = (key.column - @key_at(center).column).abs()
+  spec rows_apart = (key.row - @key_at(center).row).abs()
+  claim result == if reach is some(most) { columns_apart <= most and rows_apart <= most }
+
+  limit = reach else return true
+  home = @key_at(center)
+  home.column - limit <= key.column <= home.column + limit
+    and home.row - limit <= key.row <= home.row + limit
+}
+
 pub spec fn is_between(one_end: Int, n: Int, other_end: Int) -> Bool {
   one_end <= n <= other_end or other_end <= n <= one_end
 }
@@ -81,4 +94,13 @@ test "a map includes its west and south edges, and not the other two" {
   for (x, y) in [(-1, 0), (0, -1), (3 * width, 0), (0, 2 * width)] {
     expect not grid.has(grid.key_at(Point { x, y }))
   }
+}
+
+test "a reach is a block of squares around the one that holds its center" {
+  grid = Grid { spacing: 1000 * centimeter, side: 1, columns: 9, rows: 9, highest: 0 }
+  center = Point { x: 3000 * centimeter, y: 6000 * centimeter - 1 }
+  key = Key { column: each(0..9), row: each(0..9) }
+  expect grid.is_in_reach(key, center, 0) == (key == Key { column: 3, row: 5 })
+  expect grid.is_in_reach(key, center, 2) == (key.column is 1..=5 and key.row is 3..=7)
+  expect grid.is_in_reach(key, center, none)
 }

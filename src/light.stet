@@ -8,13 +8,16 @@ pub type Light = lit | dark | unknown
 
 pub spec fn hits_ground(ray: Ray, atlas: Atlas, distance: Distance) -> Bool {
   opaque
-  atlas.ground_at(ray.point_at(distance)) is some(ground) and ground > ray.elevation_at(distance)
+  ray.is_in_reach_at(distance, atlas.grid)
+    and atlas.ground_at(ray.point_at(distance)) is some(ground)
+    and ground > ray.elevation_at(distance)
 }
 
-// The data has no ground here, and the line is low enough that there could be some in its way.
+// The data has no ground here, or none in reach, and the line is low enough that there could be
+// some in its way.
 pub spec fn crosses_gap(ray: Ray, atlas: Atlas, distance: Distance) -> Bool {
   opaque
-  atlas.ground_at(ray.point_at(distance)) is none
+  (not ray.is_in_reach_at(distance, atlas.grid) or atlas.ground_at(ray.point_at(distance)) is none)
     and ray.elevation_at(distance) < atlas.grid.highest
 }
 
@@ -32,7 +35,7 @@ pub spec fn is_right(light: Light, ray: Ray, atlas: Atlas) -> Bool {
 
 // Whatever the missing ground really is, it couldn't make a sunny spot dark, or a dark one sunny.
 pub proof fn missing_ground_changes_nothing(ray: Ray, atlas: Atlas, fuller: Atlas, light: Light) {
-  require fuller.grid.highest == atlas.grid.highest
+  require fuller.grid.highest == atlas.grid.highest, ray.reach is none or fuller.grid == atlas.grid
   require every point: Point {
     if atlas.ground_at(point) is some(ground) { fuller.ground_at(point) == ground }
   }

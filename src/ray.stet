@@ -1,6 +1,6 @@
 // A straight line from a spot toward the sun, over a round Earth. Only `Direction.of` uses floats,
 // so each nanometer along a line has one exact position and elevation.
-import ./grid { Elevation, Point, TileWidth, centimeter, is_between, tile_at }
+import ./grid { Elevation, Grid, Key, Point, Reach, TileWidth, centimeter, is_between, tile_at }
 
 // This is 15% more than the real radius, which is how surveyors allow for light bending in air.
 const earth_radius = 732_000_000 * centimeter
@@ -32,7 +32,22 @@ fn component(fraction: F64) -> Component {
   Component((fraction * F64(unit)).round().to_int() else panic("an angle is a finite number"))
 }
 
-pub data Ray { x: Coordinate, y: Coordinate, elevation: SpotElevation, toward: Direction }
+pub data Ray {
+  x: Coordinate,
+  y: Coordinate,
+  elevation: SpotElevation,
+  toward: Direction,
+  reach: Reach? = none,  // The line goes on beyond this, but all ground there counts as missing.
+}
+
+pub fn Ray.reaches(self, key: Key, grid: Grid) -> Bool {
+  grid.is_in_reach(key, Point { x: @x, y: @y }, @reach)
+}
+
+pub spec fn Ray.is_in_reach_at(self, distance: Distance, grid: Grid) -> Bool {
+  opaque
+  @reaches(grid.key_at(@point_at(distance)), grid)
+}
 
 fn travel(speed: Component, distance: Distance) -> Int {
   Int((i128(speed) * distance).floor_div(unit))

@@ -8,12 +8,15 @@ import ./terrain { Terrain, ceiling_is_the_planners, ground_is_the_planners, rem
 
 // The ground is known to be above the line at this distance.
 pub spec fn is_blocked(ray: Ray, terrain: Terrain, distance: Distance) -> Bool {
-  terrain.ground_at(ray.point_at(distance)) is some(ground) and ground > ray.elevation_at(distance)
+  ray.is_in_reach_at(distance, terrain.grid)
+    and terrain.ground_at(ray.point_at(distance)) is some(ground)
+    and ground > ray.elevation_at(distance)
 }
 
 pub spec fn is_unseen(ray: Ray, terrain: Terrain, distance: Distance) -> Bool {
   opaque
-  terrain.ground_at(ray.point_at(distance)) is none
+  not ray.is_in_reach_at(distance, terrain.grid)
+    or terrain.ground_at(ray.point_at(distance)) is none
 }
 
 pub spec fn is_over(ray: Ray, grid: Grid, key: Key, distance: Distance) -> Bool {
@@ -26,6 +29,7 @@ pub spec fn ceiling_at(ray: Ray, terrain: Terrain, distance: Distance) -> Elevat
 
   claim result <= terrain.grid.highest
 
+  if not ray.is_in_reach_at(distance, terrain.grid) { return terrain.grid.highest }
   terrain.ceiling(terrain.grid.key_at(ray.point_at(distance)))
 }
 
@@ -37,6 +41,7 @@ pub spec fn is_in_doubt(ray: Ray, terrain: Terrain, distance: Distance) -> Bool 
 
 pub spec fn is_needed(ray: Ray, terrain: Terrain, key: Key, distance: Distance) -> Bool {
   terrain.must_fetch(key)
+    and ray.reaches(key, terrain.grid)
     and is_over(ray, terrain.grid, key, distance)
     and is_in_doubt(ray, terrain, distance)
 }
@@ -253,10 +258,11 @@ proof fn stretch_is_true(stretch: Stretch, before: Trace, terrain: Terrain, atla
   }
 }
 
-// The line is over a square that the planner has yet to send.
+// The line is over a square in its reach that the planner has yet to send.
 spec fn is_pending(ray: Ray, terrain: Terrain, distance: Distance) -> Bool {
   opaque
-  terrain.must_fetch(terrain.grid.key_at(ray.point_at(distance)))
+  ray.is_in_reach_at(distance, terrain.grid)
+    and terrain.must_fetch(terrain.grid.key_at(ray.point_at(distance)))
 }
 
 proof fn sees_truly(ray: Ray, terrain: Terrain, atlas: Atlas, distance: Distance) {
@@ -284,9 +290,9 @@ fn look_ahead(ray: Ray, terrain: Terrain, from: Distance) -> Stretch {
   if ray.lowest(from, max_distance) >= terrain.grid.highest { return :clear(max_distance) }
 
   key = terrain.grid.key_at(ray.point_at(from))
-  if not terrain.grid.has(key) {
+  if not terrain.grid.has(key) or not ray.reaches(key, terrain.grid) {
     prove every distance in from..=max_distance {
-      not terrain.grid.has(terrain.grid.key_at(ray.point_at(distance)))
+      is_out_of_bounds(ray, terrain.grid, distance)
     } by {
       never_returns(ray, terrain.grid, from, distance)
     }
@@ -323,10 +329,14 @@ fn look_ahead(ray: Ray, terrain: Terrain, from: Distance) -> Stretch {
   if stretch is :doubtful(_, at) and terrain.must_fetch(key) { :needs(key, at) } else { stretch }
 }
 
+spec fn is_out_of_bounds(ray: Ray, grid: Grid, distance: Distance) -> Bool {
+  not grid.has(grid.key_at(ray.point_at(distance))) or not ray.is_in_reach_at(distance, grid)
+}
+
 proof fn never_returns(ray: Ray, grid: Grid, outside: Distance, later: Distance) {
   require starts_on_map(ray, grid), outside <= later
-  require not grid.has(grid.key_at(ray.point_at(outside)))
-  claim not grid.has(grid.key_at(ray.point_at(later)))
+  require is_out_of_bounds(ray, grid, outside)
+  claim is_out_of_bounds(ray, grid, later)
 
   keys_keep_order(grid, ray.point_at(0), ray.point_at(outside), ray.point_at(later))
 }

@@ -70,6 +70,18 @@ test "known ground beyond a missing square still casts a shadow" {
   expect world.light(eastward(10.0)) == (:dark, first_row(4))
 }
 
+test "a line that leaves its reach too low is unknown, whatever is beyond" {
+  world = each(World {}, World {}.with_wall(5, 100))
+  expect world.light(Ray { ..eastward(30.0), reach: 0 }) == (:unknown, first_row(1))
+  expect world.light(Ray { ..eastward(30.0), reach: 1 }) == (:unknown, first_row(2))
+  expect world.light(Ray { ..eastward(32.0), reach: 1 }) == (:lit, first_row(2))
+}
+
+test "ground in the last square of a line's reach casts a shadow" {
+  expect World {}.with_wall(5, 100).light(Ray { ..eastward(10.0), reach: 2 })
+    == (:dark, first_row(3))
+}
+
 test "a line that leaves the map too low is unknown" {
   expect World {}.light(eastward(10.0)) == (:unknown, first_row(4))
 }

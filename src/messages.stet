@@ -4,7 +4,7 @@ import json { Json }
 import time { Date, TimeOfDay }
 import ./condition { Condition }
 import ./day { Findings, Goal }
-import ./grid { Elevation, Grid, Key, Side, Spacing, SquareCount }
+import ./grid { Elevation, Grid, Key, Reach, Side, Spacing, SquareCount }
 import ./question { Query, Refusal }
 import ./quota { Quota, SpotCount, Wish, max_spots }
 import ./ray { Coordinate }
@@ -128,8 +128,8 @@ type HeightMeters = F64 where 0.1 <= it <= 1000.0, "must be 0.1 to 1000"
 pub data SpotRequest { x: PositionMeters, y: PositionMeters, height: HeightMeters = default_height }
 
 // Returns none if it's beyond any map.
-fn SpotRequest.spot(self) -> Spot? {
-  Spot { x: try coordinate(@x), y: try coordinate(@y), height: Height(centimeters(@height)) }
+fn SpotRequest.spot(self, reach: Reach?) -> Spot? {
+  Spot { x: try coordinate(@x), y: try coordinate(@y), height: Height(centimeters(@height)), reach }
 }
 
 type Spots = List<SpotRequest> where 1 <= it.size <= max_spots, "must have 1 to 1024 items"
@@ -158,7 +158,7 @@ fn ConditionRequest.spot_count(self) -> Int {
 }
 
 // `index` is its position among the question's conditions.
-fn ConditionRequest.condition(self, index: Int) -> Condition fails Refusal {
+fn ConditionRequest.condition(self, index: Int, reach: Reach?) -> Condition fails Refusal {
   claim if succeeds {
     result.quota.wish == @want and result.spots.size == @spot_count()
   }
@@ -170,12 +170,12 @@ fn ConditionRequest.condition(self, index: Int) -> Condition fails Refusal {
   group = @spots else {
     (some(x), some(y)) = (@x, @y) else panic("a condition has x and y, or spots")
     sent = SpotRequest { x, y, height: @height else default_height }
-    return Condition.single(sent.spot() else fail :off_the_map(index, 0), @want)
+    return Condition.single(sent.spot(reach) else fail :off_the_map(index, 0), @want)
   }
 
   var spots = List<Spot>()
   for number, sent in group {
-    spots.push(sent.spot() else fail :off_the_map(index, number))
+    spots.push(sent.spot(reach) else fail :off_the_map(index, number))
   }
 
   least = @least else panic("a group has a least")
@@ -196,11 +196,14 @@ pub data AskRequest {
   to: ClockTime = ClockTime { minute: 23 * 60 + 59 },
   azimuth: (AzimuthDegrees, AzimuthDegrees) = (0.0, 360.0),
   altitude: (AltitudeDegrees, AltitudeDegrees) = (-90.0, 90.0),
+  reach: Reach? = none,
 }
+
+AskRequest is Json { null_is_none = false }
 
 pub fn AskRequest.query(self) -> Query fails Refusal {
   var conditions = List<Condition>()
-  for index, sent in @conditions { conditions.push(sent.condition(index)) }
+  for index, sent in @conditions { conditions.push(sent.condition(index, @reach)) }
 
   goal = Goal { patch: Patch.of(@azimuth, @altitude), conditions }
   Query { goal, dates: @dates, from: @from.minute, to: @to.minute }
@@ -229,6 +232,7 @@ pub proof fn ranges_are_as_documented(number: F64, whole: Int) {
   claim (SquareCount.of(whole) is not none) == (1 <= whole <= 10_000)
   claim (WaitSeconds.of(whole) is not none) == (1 <= whole <= 3600)
   claim (SpotCount.of(whole) is not none) == (0 <= whole <= 1024)
+  claim (Reach.of(whole) is not none) == (0 <= whole <= 10_000)
   claim (Step.of(whole) is not none) == (1 <= whole <= 1440)
 }
 

@@ -1,6 +1,6 @@
 // Finds the light at one spot, when the sun is in one direction.
 import ./atlas { Atlas }
-import ./grid { Key, Point }
+import ./grid { Key, Point, Reach }
 import ./light { Light, light_along }
 import ./ray { Coordinate, Direction, Ray, SpotElevation }
 import ./terrain { Terrain, ground_is_the_planners }
@@ -10,14 +10,21 @@ import ./trace { Trace, could_block }
 // it.
 pub type Height = Int where 10 <= it <= 100_000
 
-pub data Spot { x: Coordinate, y: Coordinate, height: Height }
+// Its lines only use the squares that are within `reach` of its own.
+pub data Spot { x: Coordinate, y: Coordinate, height: Height, reach: Reach? = none }
 
 pub fn Spot.point(self) -> Point { Point { x: @x, y: @y } }
 
 // Returns none if the data has no ground under the spot.
 pub spec fn line_from(spot: Spot, toward: Direction, atlas: Atlas) -> Ray? {
   ground = try atlas.ground_at(Point { x: spot.x, y: spot.y })
-  Ray { x: spot.x, y: spot.y, elevation: SpotElevation(ground + spot.height), toward }
+  Ray {
+    x: spot.x,
+    y: spot.y,
+    elevation: SpotElevation(ground + spot.height),
+    toward,
+    reach: spot.reach,
+  }
 }
 
 pub spec fn light_at(spot: Spot, toward: Direction, atlas: Atlas) -> Light {
@@ -85,8 +92,8 @@ pub fn follow_line(
     return if terrain.must_fetch(home) { :needs(home) } else { :ended(:unknown) }
   }
 
-  var begun =
-    Trace.new(Ray { x: spot.x, y: spot.y, elevation: SpotElevation(ground + spot.height), toward })
+  elevation = SpotElevation(ground + spot.height)
+  var begun = Trace.new(Ray { x: spot.x, y: spot.y, elevation, toward, reach: spot.reach })
   progress = begun.advance(terrain, edit steps_left)
   tracing = begun
   progress

@@ -1,7 +1,7 @@
 // Asks questions in front of a wall, as lines of JSON. The map is three squares by three, each 100
 // m wide, and the wall runs north and south through the middle column. It's 30 m high.
 import ./grid { Key }
-import ./messages { ClockWindow, MapRequest, Reply, Violation }
+import ./messages { ClockWindow, MapRequest, Reply, Request, Violation }
 import ./session { Session }
 
 const layout = MapRequest { spacing: 50.0, side: 2, columns: 3, rows: 3, highest: 30.0, wait: 1 }
@@ -59,10 +59,15 @@ fn listed(spans: [ClockWindow]) -> Text { spans.map(span => "{span.first}-{span.
 fn Outcome.day(self) -> (Text, Text) { (@windows, @unknown) }
 
 // `ranges` has any more of the question's fields, each after a comma.
+fn question(id: Str, conditions: Str, ranges: Str = "") -> Request fails Violation {
+  messages.decode(
+    `{"type":"ask","dates":["2027-06-22"],"id":` + "\"{id}\",\"conditions\":[{conditions}]{ranges}}"
+  )
+}
+
 fn Planner.ask(edit self, conditions: Str, ranges: Str = "") -> Outcome fails Violation {
-  line = `{"type":"ask","id":"q","dates":["2027-06-22"],"conditions":[` + "{conditions}]{ranges}}"
   var outcome = Outcome {}
-  if @conversation.receive(messages.decode(line)) is some(:refused(refused)) {
+  if @conversation.receive(question("q", conditions, ranges)) is some(:refused(refused)) {
     outcome.refusal = refused.reason
   }
 
@@ -289,4 +294,111 @@ test "a group counts as one of the 64 conditions" {
   sixteen = group("lit", `,"least":16`, List.filled(16, spot_c))
   expect ask(List.filled(64, sixteen).join(",")).day() == ("06:10-06:40", "")
   expect ask(List.filled(65, group("lit", `,"least":1`)).join(",")) fails Violation { .. }
+}
+
+fn reach(squares: Int) -> Text { ",\"reach\":{squares}" }
+
+const above_the_wall = `{"x":50,"y":150,"height":40}`
+
+test "a line that's settled within its reach has the answer that it would have with none" {
+  expect ask(single(spot_a, "lit"), reach(each(1, 10_000)))
+    == Outcome { windows: "06:30-06:40", requests: [key(0, 0), key(1, 0)] }
+  expect ask(single(`{"x":250,"y":50}`, "lit"), reach(1), sunrise.replace("[90,", "[270,"))
+    == Outcome { windows: "06:30-06:40", requests: [key(2, 0), key(1, 0)] }
+}
+
+test "a reach of 0 is the spot's own square" {
+  expect ask(single(spot_a, "lit"), `,"from":"06:40","reach":0`)
+    == Outcome { windows: "06:40-06:40", requests: [key(0, 0)] }
+}
+
+test "a reach of 1 takes in the corners of its block" {
+  expect ask(single(spot_a, "dark"), reach(1), "[60,13]")
+    == Outcome { windows: "06:00-06:00", requests: [key(0, 0), key(1, 0), key(1, 1)] }
+}
+
+test "each spot's reach is measured from its own square, in a group as well" {
+  north = `{"x":50,"y":250}`
+  conditions = each(
+    "{single(spot_a, "dark")},{single(north, "dark")}",
+    group("dark", `,"least":2`, [spot_a, north]),
+  )
+  expect ask(conditions, reach(1))
+    == Outcome { windows: "06:00-06:20", requests: [key(0, 0), key(1, 0), key(0, 2), key(1, 2)] }
+}
+
+test "a reach belongs to one question" {
+  var planner = Planner()
+  conditions = "{single(spot_a, "lit")},{single(above_the_wall, "dark")}"
+  expect planner.ask(conditions, reach(0)) == Outcome { requests: [key(0, 0), key(0, 1)] }
+  expect planner.ask(conditions) == Outcome { requests: [key(1, 0)] }
+}
+
+test "a group can be met by one spot while another's line leaves its reach" {
+  expect ask(group("lit", `,"least":1`, [spot_a, above_the_wall]), reach(0))
+    == Outcome { windows: "06:00-06:40", requests: [key(0, 0), key(0, 1)] }
+}
+
+// Works until each question is done or waiting, with no time passing. Returns the replies' lines.
+fn Planner.settle(edit self) -> List<Text> fails Violation {
+  var lines = List<Text>()
+  while @conversation.has_work() {
+    for reply in @conversation.work(@now) {
+      lines.push(messages.encode(reply).trim())
+      if reply is :need(square) { @answer(square) }
+    }
+  }
+
+  lines
+}
+
+test "a question doesn't wait for another's square that's beyond its reach" {
+  var planner = Planner()
+  planner.ignored = [key(1, 0)]
+  _ = planner.conversation.receive(question("far", single(spot_a, "lit")))
+  expect planner.settle()
+    == [`{"type":"need","column":0,"row":0}`, `{"type":"need","column":1,"row":0}`]
+
+  either = group("lit", `,"least":1`, [spot_a, above_the_wall])
+  _ = planner.conversation.receive(question("near", either, reach(0)))
+  expect planner.settle() == [
+    `{"type":"need","column":0,"row":1}`,
+    `{"type":"day","id":"near","date":"2027-06-22",`
+      + `"windows":[{"first":"06:00","last":"06:40"}],"unknown":[]}`,
+    `{"type":"done","id":"near"}`,
+  ]
+
+  planner.ignored = []
+  planner.answer(key(1, 0))
+  expect planner.settle() == [
+    `{"type":"day","id":"far","date":"2027-06-22",`
+      + `"windows":[{"first":"06:30","last":"06:40"}],"unknown":[]}`,
+    `{"type":"done","id":"far"}`,
+  ]
+}
+
+test "a wall that's beyond a spot's reach leaves it unknown, whether or not the wall was sent" {
+  var planner = Planner()
+  if each(true, false) {
+    expect planner.ask(single(spot_a, "dark")).day() == ("06:00-06:20", "")
+  }
+
+  expect planner.ask(single(spot_a, "lit"), reach(0)).day() == ("06:40-06:40", "06:00-06:30")
+  expect planner.ask(single(spot_a, "dark"), reach(0)).day() == ("", "06:00-06:30")
+}
+
+test "a square that one spot holds is still beyond the reach of another in its question" {
+  on_the_wall = `{"x":150,"y":50}`
+  expect ask("{single(on_the_wall, "lit")},{single(spot_a, "lit")}", reach(0))
+    == Outcome { windows: "06:40-06:40", unknown: "06:00-06:30", requests: [key(1, 0), key(0, 0)] }
+}
+
+test "a spot on the west edge of its square leaves a reach of 0 at once, toward the west" {
+  expect ask(single(`{"x":200,"y":50}`, "lit"), reach(0), "[270,89],[90,89]")
+    == Outcome { windows: "06:10-06:10", unknown: "06:00-06:00", requests: [key(2, 0)] }
+}
+
+test "a reach that isn't a whole number from 0 to 10,000 is an error" {
+  value = each("-1", "10001", "1.5", `"2"`, "null", "65536")
+  expect ask(single(spot_a, "lit"), `,"reach":` + value) fails Violation { .. }
 }

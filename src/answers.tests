@@ -2,7 +2,7 @@
 // forgotten, or never come.
 import random
 import time { Date }
-import ./grid { Key }
+import ./grid { Key, Reach }
 import ./messages {
   AskRequest, ClockTime, ClockWindow, ConditionRequest, DayReply, MapRequest, Reply, Request,
   SpotRequest, SquareRequest, SunRequest,
@@ -74,13 +74,15 @@ fn outcome_given(condition: ConditionRequest, lights: [Light]) -> Outcome {
 fn Outing.outcomes_of(
   self,
   condition: ConditionRequest,
+  reach: Reach?,
   sun: (F64, F64),
   edit squares: Map<Key, F64>,
 ) -> List<Outcome> {
   var readings: List<List<Light>> = [[]]  // There's more than one if rounding could change a light.
   for spot in spots_of(condition) {
     if readings.all(lights => outcome_given(condition, lights) is not :unknown) { break }
-    sight = @land.look(spot.x, spot.y, spot.height, sun.0, sun.1)
+    land = if reach is some(limit) { @land.around(spot.x, spot.y, limit) } else { @land }
+    sight = land.look(spot.x, spot.y, spot.height, sun.0, sun.1)
     for key, lowest in sight.squares { keep_lowest(edit squares, key, lowest) }
     readings = readings.flat_map(lights => sight.lights.map(light => lights + [light]))
   }
@@ -98,7 +100,7 @@ fn Outing.outcomes(
 
   var outcomes = List<Outcome>(), may_be_met = true, may_be_unknown = false
   for condition in ask.conditions {
-    possible = @outcomes_of(condition, sun, edit squares)
+    possible = @outcomes_of(condition, ask.reach, sun, edit squares)
     if possible.all(outcome => outcome is :unmet) { return [:unmet] }
     if possible.has(:unmet) { outcomes.push_unique(:unmet) }
     may_be_met = may_be_met and possible.has(:met)
@@ -198,7 +200,8 @@ fn Planner.check(edit self, land: Landscape, reply: Reply) {
   }
 }
 
-fn Outing.play(self, edit rng: random.Rng) {
+// Returns all that the server sent.
+fn Outing.play(self, edit rng: random.Rng) -> List<Reply> {
   layout = MapRequest {
     spacing: @land.spacing,
     side: @land.side,
@@ -210,7 +213,7 @@ fn Outing.play(self, edit rng: random.Rng) {
   var conversation = Session.new(layout.grid(), [1, 2, 5, 1000][rng.below(4)], 60s)
   for sun in @tables { expect conversation.receive(:sun(sun)) is none }
 
-  var planner = Planner {}, asked = 0, now = Clock.monotonic()
+  var planner = Planner {}, asked = 0, now = Clock.monotonic(), heard = List<Reply>()
   while asked < @asks.size or not planner.running.is_empty() {
     if asked < @asks.size and rng.below(3) == 0 {
       planner.running[@asks[asked].id] = @expected(@asks[asked])
@@ -229,8 +232,13 @@ fn Outing.play(self, edit rng: random.Rng) {
       now += 60s
     }
 
-    for reply in conversation.work(now) { planner.check(@land, reply) }
+    for reply in conversation.work(now) {
+      planner.check(@land, reply)
+      heard.push(reply)
+    }
   }
+
+  heard
 }
 
 fn between(edit rng: random.Rng, low: F64, high: F64) -> F64 { low + (high - low) * rng.float() }
@@ -305,7 +313,7 @@ fn Outing.among_hills(edit rng: random.Rng) -> Outing {
 
 test "among hills, each question gets the model's days, and only needs its squares" (seed: u64) {
   var rng = random.new(seed)
-  Outing.among_hills(edit rng).play(edit rng)
+  _ = Outing.among_hills(edit rng).play(edit rng)
 }
 
 // Narrows each question to a part of the sky.
@@ -327,7 +335,7 @@ test "a question about a part of the sky gets the model's days, and only needs i
   seed: u64,
 ) {
   var rng = random.new(seed)
-  Outing.among_hills(edit rng).in_patches(edit rng).play(edit rng)
+  _ = Outing.among_hills(edit rng).in_patches(edit rng).play(edit rng)
 }
 
 // Turns most conditions into groups of the outing's spots, which may repeat.
@@ -360,7 +368,7 @@ test "a question about groups gets the model's days, and only needs its squares"
 ) {
   var rng = random.new(seed)
   outing = Outing.among_hills(edit rng).in_groups(edit rng)
-  (if has_patches { outing.in_patches(edit rng) } else { outing }).play(edit rng)
+  _ = (if has_patches { outing.in_patches(edit rng) } else { outing }).play(edit rng)
 }
 
 // A peak stands over a wide plain, which may be below sea level, and the sun is below level. So a
@@ -413,7 +421,45 @@ test "from a peak, a sun below level gets the model's days, and only needs its s
   seed: u64,
 ) {
   var rng = random.new(seed)
-  Outing.on_a_peak(edit rng).play(edit rng)
+  _ = Outing.on_a_peak(edit rng).play(edit rng)
+}
+
+// Gives most questions a reach of their own, so that one's squares are often beyond another's.
+fn Outing.in_reach(take self, edit rng: random.Rng) -> Outing {
+  for edit ask in @asks {
+    if rng.below(4) > 0 { ask.reach = Reach(rng.below(@land.columns / 2)) }
+  }
+
+  self
+}
+
+fn Outing.of_any_kind(edit rng: random.Rng) -> Outing {
+  match rng.below(5) {
+    0 => Outing.on_a_peak(edit rng)
+    1 | 2 => Outing.among_hills(edit rng).in_groups(edit rng)
+    else => Outing.among_hills(edit rng)
+  }
+}
+
+test "a question with a reach gets the model's days, and only needs its squares" (seed: u64) {
+  var rng = random.new(seed)
+  _ = Outing.of_any_kind(edit rng).in_reach(edit rng).play(edit rng)
+}
+
+test "a reach that takes in the whole map changes no reply, and no request" (
+  seed: u64,
+  is_largest: Bool,
+) {
+  var rng = random.new(seed)
+  unlimited = Outing.of_any_kind(edit rng)
+  reach = if is_largest { 10_000 } else { max(unlimited.land.columns, unlimited.land.rows) - 1 }
+  limited = Outing {
+    ..unlimited,
+    asks: unlimited.asks.map(ask => AskRequest { ..ask, reach: Reach(reach) }),
+  }
+
+  var first = random.new(seed), second = random.new(seed)
+  expect limited.play(edit first) == unlimited.play(edit second)
 }
 
 // Fails if the model has grown so vague, or the outings so dull, that any answer would pass.
@@ -444,4 +490,9 @@ test "from a peak, the model is sure of most minutes, and each outcome is common
 test "for groups, the model is sure of most minutes, and each outcome is common" {
   var rng = random.new(1)
   expect_variety(List.filled_by(60, _ => Outing.among_hills(edit rng).in_groups(edit rng)))
+}
+
+test "with a reach, the model is sure of most minutes, and each outcome is common" {
+  var rng = random.new(1)
+  expect_variety(List.filled_by(60, _ => Outing.of_any_kind(edit rng).in_reach(edit rng)))
 }

@@ -23,6 +23,7 @@ pub data Landscape {
   gap_rate: F64,   // the share of squares that are missing. As many again are never answered.
   void_rate: F64,  // the share of posts that are voids
   mountain: Mountain? = none,
+  in_reach: Set<Key>? = none,  // If it's given, the other squares are as if they were off the map.
 }
 
 // Returns a number from 0 to 1 that depends only on its arguments.
@@ -54,7 +55,23 @@ fn Landscape.square_at(self, x: F64, y: F64) -> Key? {
     row: whole(y / @spacing).floor_div(@side),
   }
 
+  if @in_reach is some(squares) and not squares.has(key) { return none }
   if 0 <= key.column < @columns and 0 <= key.row < @rows { key } else { none }
+}
+
+// What's left of the landscape for a spot that has this reach.
+pub fn Landscape.around(self, x: F64, y: F64, reach: Int) -> Landscape {
+  home = @square_at(x, y) else panic("a spot is on the map")
+  var squares = Set<Key>()
+  for column in 0..@columns {
+    for row in 0..@rows {
+      if max((column - home.column).abs(), (row - home.row).abs()) <= reach {
+        squares.add(Key { column, row })
+      }
+    }
+  }
+
+  Landscape { ..self, in_reach: squares }
 }
 
 // Returns none off the map, in a square that isn't sent, or beside a void.

@@ -1,7 +1,7 @@
 // Checks which squares are requested more than once, when lines cross more of them than a
 // connection can hold. A level line here crosses 142, and the connection holds 127.
 import time { Date }
-import ./grid { Key }
+import ./grid { Key, Reach }
 import ./messages {
   AskRequest, ClockTime, ClockWindow, ConditionRequest, MapRequest, Request, SpotRequest,
   SquareRequest, SunRequest,
@@ -60,12 +60,14 @@ fn ask(
   feature: Feature,
   withheld: Key? = none,
   group: ConditionRequest? = none,
+  reach: Reach? = none,
 ) -> Outcome {
   condition = group else ConditionRequest { x: 105.0, y: 105.0, want: :lit }
   _ = conversation.receive(:ask(AskRequest {
     id: "q",
     conditions: [condition],
     dates: [midsummer()],
+    reach,
   }))
 
   var outcome = Outcome {}, now = Clock.monotonic()
@@ -149,4 +151,15 @@ test "a forgotten wall that's late leaves its shadow unknown, and lines above it
   outcome = ask(edit conversation, :wall(310), withheld: Key { column: 1, row: 0 })
   expect (outcome.windows, outcome.unknown) == ("06:00-06:01 06:03-06:03", "06:02-06:02")
   expect outcome.late == [Key { column: 1, row: 0 }]
+}
+
+test "what's remembered of a forgotten square doesn't clear a line that it's beyond the reach of" {
+  // The first line crosses squares 0 to 141, and the second has them all forgotten.
+  var conversation = start([(90.0, 0.0), (0.0, 0.0)])
+  expect ask(edit conversation, :nothing).windows == "06:00-06:01"
+
+  (reach, day) = each<(Reach, (Str, Str))>((141, ("06:00-06:01", "")), (140, ("", "06:00-06:01")))
+  outcome = ask(edit conversation, :nothing, reach: reach)
+  expect outcome.windows == day.0 and outcome.unknown == day.1
+  expect outcome.requests == [home]
 }

@@ -68,11 +68,12 @@ pub spec fn Trace.is_true_to(self, atlas: Atlas) -> Bool {
       and any distance in 0..@next { crosses_gap(@ray, atlas, distance) })
 }
 
-// The line passes over this square of the map below `highest`, and below the ceiling. Nothing
-// blocks it before it gets there, unless that's in a square that was late.
+// The line passes over this square of the map within its reach, below `highest` and the ceiling.
+// Nothing blocks it before it gets there, unless that's in a square that was late.
 pub spec fn could_block(key: Key, ceiling: Int, ray: Ray, atlas: Atlas) -> Bool {
   opaque
   atlas.grid.has(key)
+    and ray.reaches(key, atlas.grid)
     and any low in 0..=max_distance {
       is_over(ray, atlas.grid, key, low)
         and ray.elevation_at(low) < min(ceiling, atlas.grid.highest)
@@ -310,7 +311,8 @@ fn look_ahead(ray: Ray, terrain: Terrain, from: Distance) -> Stretch {
   }
 
   prove every distance in from..=end {
-    is_pending(ray, terrain, distance) == terrain.must_fetch(key)
+    ray.is_in_reach_at(distance, terrain.grid)
+      and is_pending(ray, terrain, distance) == terrain.must_fetch(key)
       and ceiling_at(ray, terrain, distance) == terrain.ceiling(key)
   } by {
     prove is_over(ray, terrain.grid, key, distance)
@@ -366,6 +368,7 @@ fn look_over_square(
   end: Distance,
 ) -> Stretch {
   proved require from <= end
+  proved require every distance in from..=end { ray.is_in_reach_at(distance, terrain.grid) }
   proved require every distance in from..=end {
     terrain.ground_at(ray.point_at(distance)) == held.ground_at(ray.point_at(distance))
   }
@@ -401,6 +404,7 @@ fn look_over_cell(
   cell_end: Distance,
 ) -> Stretch {
   proved require from <= cell_end
+  proved require every distance in from..=cell_end { ray.is_in_reach_at(distance, terrain.grid) }
   proved require every distance in from..=cell_end {
     cell.holds(ray.point_at(distance))
       and terrain.ground_at(ray.point_at(distance)) == cell.ground_at(ray.point_at(distance))

@@ -1,6 +1,6 @@
 // Checks one condition at one minute, a spot at a time. A single spot is a group of one.
 import ./atlas { Atlas }
-import ./grid { Key }
+import ./grid { Grid, Key }
 import ./light { Light }
 import ./quota { Quota, Tally, Wish }
 import ./ray { Direction }
@@ -73,11 +73,17 @@ pub spec fn Check.is_new(self) -> Bool { @tally == Tally {} and @tracing is none
 // A line is only followed while the condition isn't sure to be met, or to fail.
 pub spec fn Check.fits(self, condition: Condition) -> Bool {
   @tally.tried <= condition.spots.size
-    and if @tracing is not none {
+    and if @tracing is some(begun) {
       @tally.tried < condition.spots.size
+        and condition.spots[@tally.tried].begins(begun.ray)
         and condition.quota.verdict_between(@tally.granted, condition.spots.size - @tally.denied)
           is :unknown
     }
+}
+
+// The square is within the reach of the spot that the check has got to.
+pub spec fn Check.reaches(self, key: Key, condition: Condition, grid: Grid) -> Bool {
+  condition.spots.get(@tally.tried) is some(spot) and spot.reaches(key, grid)
 }
 
 // The tally counts the true light at the spots that are done, except any that a late square hid.
@@ -118,7 +124,10 @@ pub fn Check.advance(
   claim @fits(condition)
   claim if result is :ended(_) { @is_new() }
   claim if result is :paused { steps_left == 0 }
-  claim if result is :needs(key) { terrain.must_fetch(key) }
+  claim if result is :needs(key) {
+    terrain.must_fetch(key) and @reaches(key, condition, terrain.grid)
+  }
+
   claim every atlas: Atlas {
     if terrain.agrees_with(atlas) and (old self).is_true_to(condition, toward, atlas) {
       @is_true_to(condition, toward, atlas)

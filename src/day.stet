@@ -1,7 +1,7 @@
 // Searches one day for the minutes that meet a question's goal.
 import ./atlas { Atlas }
 import ./condition { Check, Condition, is_right_outcome }
-import ./grid { Key }
+import ./grid { Grid, Key }
 import ./sky { Patch, Place, is_inside }
 import ./sun { Sample, SunTable }
 import ./terrain { Terrain }
@@ -116,6 +116,12 @@ pub spec fn DaySearch.is_true_to(self, atlas: Atlas) -> Bool {
     }
 }
 
+// The square is within the reach of the spot that the search has got to.
+pub spec fn DaySearch.reaches(self, key: Key, grid: Grid) -> Bool {
+  opaque
+  @goal.conditions.get(@outcomes.size) is some(condition) and @check.reaches(key, condition, grid)
+}
+
 // The spots have to be on the map.
 pub fn DaySearch.new(goal: Goal, take positions: SunTable) -> DaySearch {
   claim result.goal == goal and result.positions == positions
@@ -137,7 +143,7 @@ pub fn DaySearch.advance(edit self, terrain: Terrain, edit steps_left: Size) -> 
   }
 
   claim if result is :paused { steps_left == 0 }
-  claim if result is :needs(key) { terrain.must_fetch(key) }
+  claim if result is :needs(key) { terrain.must_fetch(key) and @reaches(key, terrain.grid) }
   claim every atlas: Atlas {
     if terrain.agrees_with(atlas) and (old self).is_true_to(atlas) {
       @is_true_to(atlas)

@@ -167,6 +167,10 @@ fn ConditionRequest.condition(self, index: Int, reach: Reach?) -> Condition fail
     result.quota.least == (@least else 1) and result.quota.most == (@most else result.spots.size)
   }
 
+  claim if succeeds {
+    every spot in result.spots { spot.reach == reach }
+  }
+
   group = @spots else {
     (some(x), some(y)) = (@x, @y) else panic("a condition has x and y, or spots")
     sent = SpotRequest { x, y, height: @height else default_height }
@@ -202,6 +206,12 @@ pub data AskRequest {
 AskRequest is Json { null_is_none = false }
 
 pub fn AskRequest.query(self) -> Query fails Refusal {
+  claim if succeeds {
+    every each in result.goal.conditions {
+      every spot in each.spots { spot.reach == @reach }
+    }
+  }
+
   var conditions = List<Condition>()
   for index, sent in @conditions { conditions.push(sent.condition(index, @reach)) }
 

@@ -66,6 +66,12 @@ pub spec fn Question.needs(self, key: Key, ceiling: Int, almanac: Almanac, atlas
     and is_wanted(key, ceiling, @query.goal, @query.samples_on(date, almanac), atlas)
 }
 
+// The square is within the reach of the spot that this question has got to.
+pub spec fn Question.reaches(self, key: Key, grid: Grid) -> Bool {
+  opaque
+  @search is some(begun) and begun.reaches(key, grid)
+}
+
 pub type Refusal =
   | off_the_map(condition: Int, spot: Int)
   | count_above_spots(condition: Int)
@@ -139,7 +145,7 @@ pub fn Question.advance(edit self, terrain: Terrain, almanac: Almanac, steps: Si
     }
   }
 
-  claim if result is :needs(key) { terrain.must_fetch(key) }
+  claim if result is :needs(key) { terrain.must_fetch(key) and @reaches(key, terrain.grid) }
 
   date = @query.dates.get(@days_done) else return :done
   if @search is none {

@@ -17,6 +17,10 @@ const steps_per_turn = 1000  // A turn takes a few milliseconds at most.
 
 type Running { id: Id, question: Question, waiting_for: Key? = none, is_done: Bool = false }
 
+spec fn Running.waits_within_reach(self, grid: Grid) -> Bool {
+  if @waiting_for is some(key) { @question.reaches(key, grid) }
+}
+
 pub type Session {
   pub readonly terrain: Terrain,
   square_timeout: Duration,  // how long the planner has to answer each request
@@ -25,6 +29,7 @@ pub type Session {
 }
   claim every each in @running { each.question.follows(@almanac) }
   claim every each in @running { not each.is_done }
+  claim every each in @running { each.waits_within_reach(@terrain.grid) }
   claim every j in 0..@running.size {
     every i in 0..j { @running[i].id != @running[j].id }
   }
@@ -282,6 +287,16 @@ pub fn Session.work(edit self, now: MonotonicTime) -> List<Reply> fails Violatio
     }
   }
 
+  // Whatever the planner has sent, a request is for a square that a question is left waiting for,
+  // so it's within the reach of the spot that's being tried.
+  claim if succeeds {
+    every reply in result {
+      if reply is :need(key) {
+        any later in @running { later.waiting_for == key }
+      }
+    }
+  }
+
   claim if succeeds {
     every each in old @running { each.is_accounted_for(result, @running) }
   }
@@ -389,7 +404,8 @@ fn Running.take_turn(
   claim identical(known.answered_squares(), (old known).answered_squares())
   claim if result is some(:need(key)) { (old self).needs(key, known, almanac) }
   claim if result is some(:day(found)) { (old self).is_answered_by(found, known, almanac) }
-  claim if result is some(:need(key)) { not (old known).is_owed(key) }
+  claim if result is some(:need(key)) { not (old known).is_owed(key) and @waiting_for == key }
+  claim @waits_within_reach(known.grid)
   claim every key: Key {
     known.is_owed(key) == ((old known).is_owed(key) or result == some(:need(key)))
   }

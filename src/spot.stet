@@ -1,6 +1,6 @@
 // Finds the light at one spot, when the sun is in one direction.
 import ./atlas { Atlas }
-import ./grid { Key, Point, Reach }
+import ./grid { Grid, Key, Point, Reach }
 import ./light { Light, light_along }
 import ./ray { Coordinate, Direction, Ray, SpotElevation }
 import ./terrain { Terrain, ground_is_the_planners }
@@ -14,6 +14,19 @@ pub type Height = Int where 10 <= it <= 100_000
 pub data Spot { x: Coordinate, y: Coordinate, height: Height, reach: Reach? = none }
 
 pub fn Spot.point(self) -> Point { Point { x: @x, y: @y } }
+
+// The square's column and row each differ from those of the spot's own by at most its reach.
+pub spec fn Spot.reaches(self, key: Key, grid: Grid) -> Bool {
+  opaque
+  home = grid.key_at(Point { x: @x, y: @y })
+  if @reach is some(most) {
+    (key.column - home.column).abs() <= most and (key.row - home.row).abs() <= most
+  }
+}
+
+pub spec fn Spot.begins(self, line: Ray) -> Bool {
+  (line.x, line.y, line.reach) == (@x, @y, @reach)
+}
 
 // Returns none if the data has no ground under the spot.
 pub spec fn line_from(spot: Spot, toward: Direction, atlas: Atlas) -> Ray? {
@@ -60,8 +73,10 @@ pub fn follow_line(
   terrain: Terrain,
   edit steps_left: Size,
 ) -> trace.Progress {
+  proved require if tracing is some(begun) { spot.begins(begun.ray) }
+  claim if tracing is some(begun) { spot.begins(begun.ray) }
   claim if result is :paused { steps_left == 0 }
-  claim if result is :needs(key) { terrain.must_fetch(key) }
+  claim if result is :needs(key) { terrain.must_fetch(key) and spot.reaches(key, terrain.grid) }
   claim every atlas: Atlas {
     if terrain.agrees_with(atlas)
         and if old tracing is some(begun) { is_true_line(begun, spot, toward, atlas) } {

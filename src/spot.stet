@@ -1,10 +1,10 @@
 // Finds the light at one spot, when the sun is in one direction.
 import ./atlas { Atlas }
 import ./grid { Grid, Key, Point, Reach }
-import ./light { Light, light_along }
-import ./ray { Coordinate, Direction, Ray, SpotElevation }
+import ./light { Light, crosses_gap, hits_ground, light_along }
+import ./ray { Coordinate, Direction, Ray, SpotElevation, max_distance }
 import ./terrain { Terrain, ground_is_the_planners }
-import ./trace { Trace, could_block }
+import ./trace { Trace, could_block, is_over }
 
 // Elevations are rounded to centimeters, so a line that began right on the ground could dip into
 // it.
@@ -59,6 +59,70 @@ pub spec fn matters_to(
   opaque
   atlas.grid.key_at(Point { x: spot.x, y: spot.y }) == key
     or (line_from(spot, toward, atlas) is some(line) and could_block(key, ceiling, line, atlas))
+}
+
+// A reach can leave a spot unknown, but it never makes one lit or dark that wouldn't be without it.
+pub proof fn reach_only_hides(spot: Spot, toward: Direction, atlas: Atlas) {
+  claim light_at(spot, toward, atlas) is :unknown
+    or light_at(spot, toward, atlas) == light_at(Spot { ..spot, reach: none }, toward, atlas)
+
+  line = line_from(spot, toward, atlas) else return
+  unlimited = Ray { ..line, reach: none }
+  prove every distance in 0..=max_distance {
+    if hits_ground(line, atlas, distance) {
+      hits_ground(unlimited, atlas, distance)
+    } else {
+      crosses_gap(line, atlas, distance)
+        or not (hits_ground(unlimited, atlas, distance) or crosses_gap(unlimited, atlas, distance))
+    }
+  }
+}
+
+// A reach that takes in the whole map changes neither the light, nor which squares matter to it.
+pub proof fn whole_map_is_no_limit(
+  spot: Spot,
+  toward: Direction,
+  atlas: Atlas,
+  key: Key,
+  ceiling: Int,
+) {
+  spec unlimited = Spot { ..spot, reach: none }
+
+  require every each: Key {
+    if atlas.grid.has(each) { spot.reaches(each, atlas.grid) }
+  }
+
+  claim light_at(spot, toward, atlas) == light_at(unlimited, toward, atlas)
+  claim matters_to(key, ceiling, spot, toward, atlas)
+    == matters_to(key, ceiling, unlimited, toward, atlas)
+
+  line = line_from(spot, toward, atlas) else return
+  endless = Ray { ..line, reach: none }
+  prove every distance in 0..=max_distance {
+    hits_ground(line, atlas, distance) == hits_ground(endless, atlas, distance)
+      and crosses_gap(line, atlas, distance) == crosses_gap(endless, atlas, distance)
+      and is_over(line, atlas.grid, key, distance) == is_over(endless, atlas.grid, key, distance)
+  }
+
+  prove could_block(key, ceiling, line, atlas) == could_block(key, ceiling, endless, atlas)
+}
+
+// The light at a spot is the same whatever the squares beyond its reach hold.
+pub proof fn far_squares_change_nothing(spot: Spot, toward: Direction, atlas: Atlas, other: Atlas) {
+  require other.grid == atlas.grid
+  require every key: Key {
+    if spot.reaches(key, atlas.grid) { other.squares.get(key) == atlas.squares.get(key) }
+  }
+
+  claim light_at(spot, toward, other) == light_at(spot, toward, atlas)
+
+  prove spot.reaches(atlas.grid.key_at(spot.point()), atlas.grid)
+
+  line = line_from(spot, toward, atlas) else return
+  prove every distance in 0..=max_distance {
+    hits_ground(line, other, distance) == hits_ground(line, atlas, distance)
+      and crosses_gap(line, other, distance) == crosses_gap(line, atlas, distance)
+  }
 }
 
 pub spec fn is_true_line(begun: Trace, spot: Spot, toward: Direction, atlas: Atlas) -> Bool {

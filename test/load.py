@@ -100,7 +100,7 @@ def fill_every_limit():
     return planner
 
 
-def fill_the_answers():
+def fill_the_answers(**limit):
     """Lines cross nearly 65,536 squares, and all but the spot's are missing."""
     planner = Planner(0.1)
     planner.has_square = lambda key: key == (0, 0)
@@ -109,10 +109,29 @@ def fill_the_answers():
     unknown = {"windows": [], "unknown": [{"first": "00:00", "last": "00:04"}]}
     for _ in range(2):
         conditions = [{"x": 1, "y": 2, "height": 500, "want": "lit"}]
-        planner.send(type="ask", id="q", dates=DATES[:1], conditions=conditions)
+        planner.send(type="ask", id="q", dates=DATES[:1], conditions=conditions, **limit)
         assert planner.receive() == {"type": "day", "id": "q", "date": DATES[0], **unknown}
         assert planner.receive() == {"type": "done", "id": "q"}
     assert 60_000 < len(set(planner.fetched)) == len(planner.fetched) <= 65_536, len(planner.fetched)
+    return planner.fetched
+
+
+def keep_to_a_reach():
+    """Level lines run all the way round 1,024 spots, which are in two squares that are far apart."""
+    planner = Planner(0.1)
+    homes = [(5000, 5000), (9999, 0)]
+    planner.has_square = lambda key: key in homes
+    positions = [[minute / 4, 0] for minute in range(1440)]
+    planner.send(type="sun", date=DATES[0], start="00:00", positions=positions)
+    spots = [{"x": 25.6 * column + 12, "y": 25.6 * row + 12, "height": 6} for column, row in homes]
+    group = {"spots": spots * 512, "want": "lit", "least": 1}
+    planner.send(type="ask", id="q", dates=DATES[:1], conditions=[group], reach=10)
+    unknown = {"windows": [], "unknown": [{"first": "00:00", "last": "23:59"}]}
+    assert planner.receive() == {"type": "day", "id": "q", "date": DATES[0], **unknown}
+
+    block = [(column, row) for column in range(4990, 5011) for row in range(4990, 5011)]
+    corner = [(column, row) for column in range(9989, 10_000) for row in range(11)]
+    assert sorted(planner.fetched) == block + corner
 
 
 def ask_at_the_far_corner(spacing):
@@ -179,7 +198,8 @@ try:
     send_the_longest_lines()
     for spacing in [0.1, 0.1000000004, 3600 / 3937, 999.9999999994, 1000]:
         ask_at_the_far_corner(spacing)
-    fill_the_answers()
+    assert fill_the_answers() == fill_the_answers(reach=10_000)
+    keep_to_a_reach()
     busy = fill_every_limit()
     ask_together()
 finally:

@@ -2,6 +2,7 @@
 
 ## Open questions
 - What should a line give when it leaves its spot's `reach` unblocked, and low enough to meet ground further on? The ticket doesn't say, and none of its cases shows it. It's unknown, as over missing ground, since calling it lit would break rule 1. So a small `reach` with a high `highest` leaves much of a low sun unknown.
+- Does rule 10 stop at a spot's `reach`? It does here, since the ticket says that a square beyond it isn't read even when the server has it. A hill there makes the spot unknown, and never lit.
 
 ## Rules that must always hold
 1. I'm never told that a spot is sunny if terrain blocks the sun, or if missing terrain could, whatever my spacing.
@@ -27,7 +28,7 @@
 - The Earth is round, with a radius of 7,320 km, which allows for light bending in air. A line rises by surveyors' formula, d·sin(altitude) + d²/2R after a distance d. That can differ from a sphere by up to about 0.04°, for a steep line at the greatest elevations.
 - Known ground that blocks the sun makes a spot dark, whatever other terrain is missing. In the same way, a minute that surely breaks one condition isn't unknown, whatever the other conditions come to.
 - Ground beyond the map is missing, so a low sun over the edge of a small map is unknown.
-- A hill beyond a spot's reach leaves the spot unknown and not dark, even if the hill was sent for another spot. So a `reach` can lead to requests for later spots and conditions, which that hill would have ruled out.
+- A `reach` can lead to requests for later spots and conditions, which a hill beyond it would have ruled out.
 - Only ground that the planner sent makes a spot dark, even at night. A line that points down is unknown if it meets no such ground.
 - Connections share no squares. Each planner has its own map, and one planner's terrain never decides another's answers.
 - The ground between four posts is a bilinear blend of them. A void hides the cells that touch it, and a spot on hidden or missing ground is unknown all day.

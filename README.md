@@ -44,7 +44,7 @@ face of the steepest cliff.
 |-|-|
 | `map` | Comes first, once. The map is `columns` by `rows` squares (each 1 to 10,000). A square is `side` cells wide (1 to 256), and a cell is `spacing` wide (0.1 to 1,000). `highest` promises that no ground on or around the map is higher. It's from -1,000 to 9,000, or 9,000 if left out, and a lower one means fewer requests and fewer unknown minutes. `wait` is how long the planner has to answer each `need`, in whole seconds (1 to 3,600, or 60 if left out). |
 | `sun` | One date's `positions`, as `[azimuth, altitude]`, every `step` minutes (1 to 1,440, or 1 if left out) from `start` to 23:59 at the latest. The azimuth (0 to 360) runs clockwise from the map's north, and the altitude (-90 to 90) is the apparent one. |
-| `ask` | Starts a question. Its `dates` (up to 1,100) need sun tables already. Each of its 1 to 64 `conditions` has a spot or a group of them, and wants it `lit` or `dark`. A spot is `height` above the ground (0.1 to 1,000, or 1 if left out). Optional `from` and `to` times limit the hours, and `altitude` and `azimuth` the sun's place. `id` is 1 to 64 bytes. |
+| `ask` | Starts a question. Its `dates` (up to 1,100) need sun tables already. Each of its 1 to 64 `conditions` has a spot or a group of them, and wants it `lit` or `dark`. A spot is `height` above the ground (0.1 to 1,000, or 1 if left out). Optional `from` and `to` times limit the hours, `altitude` and `azimuth` the sun's place, and `reach` the squares that are used. `id` is 1 to 64 bytes. |
 | `square` | Answers a `need` with `side + 1` rows, from south to north, of `side + 1` elevations, from west to east. So neighbors repeat their shared edge. An elevation is from -1,000 to `highest`, or null for a void. |
 | `missing` | Answers a `need` for a square that the planner doesn't have. |
 | `cancel` | Stops the question with this `id`. |
@@ -54,7 +54,7 @@ face of the steepest cliff.
 | `ready` | The map is accepted. |
 | `need` | Asks for a square, for any number of questions. Answer these in any order, within `wait` seconds. |
 | `late` | Names, by `column` and `row`, a square whose time has run out. It's sent once, even if no question needs the square now, and before any `day` that counts it as missing. The square is still owed and isn't requested again meanwhile. If it comes, later lines use it, so ask again then. |
-| `day` | One for each date, earliest first. Every sampled minute in `windows` meets every condition, with the sun in range. Those in `unknown` depend on missing or late terrain. `first` and `last` are both included. |
+| `day` | One for each date, earliest first. Every sampled minute in `windows` meets every condition, with the sun in range. Those in `unknown` depend on terrain that's missing, late or out of reach. `first` and `last` are both included. |
 | `done`, `canceled`, `refused` | The last message for an `id`. A refusal has a `reason`, which counts conditions and spots from 0. |
 | `error` | Gives a `reason`, and the connection closes. Questions that weren't `done` are lost. |
 
@@ -74,6 +74,13 @@ and 360. `[0,360]` is all the way round, and any other pair that names one direc
 direction alone. Angles are compared to the nearest millionth of a degree. A minute with the sun outside
 either range fails, whatever terrain is missing.
 
+`reach` is a whole number of squares from 0 to 10,000, with no limit if it's left out. A square is within
+a spot's reach if its column and its row each differ by at most `reach` from those of the spot's own
+square. So 0 is that square alone, and 10 is a block of 441. Each of the question's spots has its own
+block, in a group as well. For that spot, any other square counts as missing, even if the server has it,
+and isn't requested or waited for. So a line that leaves the block unblocked is unknown, unless it's above
+`highest` from there on. The smaller the reach, the more of a low sun is unknown.
+
 A connection can run 64 questions at once, and hold sun tables for 1,100 dates. A line can be 2 MiB.
 
 A connection can't hold every square, so it may request one again, but only if that square holds a spot,
@@ -87,6 +94,10 @@ The proofs compare the server's answers with the planner's whole data, including
 never fetched. By that data, a spot is **dark** if ground is above its line anywhere. Otherwise
 it's **unknown** if there's no ground under the spot, or the line passes below `highest` where there's
 none. Otherwise it's **lit**. No ground that could be in those gaps would change lit or dark along a line.
+
+Ground beyond a spot's `reach` counts as none, so the light at the spot is the same whatever those squares
+hold. A spot that's lit or dark with a reach is the same without it. A reach that takes in the whole map
+changes neither the light, nor which squares may be requested.
 
 A group is only met, or only fails, if it would however its unknown spots turned out. If it's unknown,
 they could turn out to meet it, and could turn out not to.
@@ -105,6 +116,8 @@ These are proved of a whole conversation, for any order of messages and turns, a
   it unblocked and crosses it below `highest`. That's on the date that the question has got to, at a
   minute in its hours when the sun is in range, no earlier condition fails, and the earlier spots of its
   group don't make that sure to be met or to fail.
+- A square is only requested, or waited for, if it's within the reach of the spot that its question is
+  trying, even if squares are late or the planner contradicts itself. Each spot has its question's `reach`.
 - Up to the limit of 65,536 squares, a missing square isn't requested again, and nor is one with no voids,
   unless it holds such a spot or such a line crosses it below its own highest post.
 - No square is requested while it's owed, and only the planner's answer stops it being owed.
@@ -140,14 +153,15 @@ These are only tested:
   of any spacing and size, cliffs of any steepness, and the skyline of the demo's valley.
 - That the sun's ranges and a group's spots are the ones in the message, which reason a refusal gives,
   and the limit of 1,024 spots.
+- That a `reach` which takes in the whole map gets the very same requests as none, in the same order.
 - That questions take short turns and finish, and that one which is waiting doesn't hold up the others.
 - That a request's time runs out after `wait` seconds, and that its square then counts as missing.
 - That both ends of every range are accepted through a whole conversation.
 - Reading and writing messages, timeouts, shutdown and the largest sizes.
 
 Ranges are checked as messages are read, and those of the spacing, side, map size, wait, step, angles,
-heights, elevations, `least` and `most` are proved to be the ones above. Other arithmetic is checked at
-run time, where a fault would end only its own connection.
+heights, elevations, `least`, `most` and `reach` are proved to be the ones above. Other arithmetic is
+checked at run time, where a fault would end only its own connection.
 
 ## The code
 Each module in src/ builds on those before it: `grid`, `ray` and `square` are the geometry, `atlas` and

@@ -280,6 +280,8 @@ proof fn sees_truly(ray: Ray, terrain: Terrain, atlas: Atlas, distance: Distance
   }
 
   ground_is_the_planners(terrain, atlas, ray.point_at(distance))
+
+  // A line that's above a forgotten square's ceiling is above its ground.
   ceiling_is_the_planners(terrain, atlas, ray.point_at(distance))
 }
 

@@ -11,7 +11,7 @@ pub type Spacing = Int where 10 * centimeter <= it <= 100_000 * centimeter
 pub type TileWidth = Int where centimeter <= it <= 256 * 100_000 * centimeter
 pub type Side = Int where 1 <= it <= 256
 pub type SquareCount = Int where 1 <= it <= 10_000
-pub type Reach = i16 where 0 <= it <= 10_000  // in squares
+pub type Reach = Int where 0 <= it <= 10_000  // in squares
 
 pub data Grid {
   spacing: Spacing,  // between neighboring posts

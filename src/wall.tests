@@ -402,3 +402,12 @@ test "a reach that isn't a whole number from 0 to 10,000 is an error" {
   value = each("-1", "10001", "1.5", `"2"`, "null", "65536")
   expect ask(single(spot_a, "lit"), `,"reach":` + value) fails Violation { .. }
 }
+
+test "the error for a reach that's too large gives its range" {
+  _ = ask(single(spot_a, "lit"), reach(each(10_001, 70_000, 1 << 40))) catch violation {
+    expect violation.reason == `"reach": must be 0 to 10000`
+    return
+  }
+
+  panic("that's an error")
+}

@@ -91,39 +91,42 @@ NOTES.md has the finer rules.
 
 ## What's proved, and what's tested
 The proofs compare the server's answers with the planner's whole data, including the squares that were
-never fetched. By that data, a spot is **dark** if ground is above its line anywhere. Otherwise
-it's **unknown** if there's no ground under the spot, or the line passes below `highest` where there's
-none. Otherwise it's **lit**. No ground that could be in those gaps would change lit or dark along a line.
+never fetched. By that data, a spot with no ground under it is **unknown**. Any other spot is **dark** if
+ground is above its line to the sun anywhere. If not, it's unknown if the line passes below `highest`
+where ground is missing, and otherwise it's **lit**. Ground beyond the spot's `reach` counts as missing.
 
-Ground beyond a spot's `reach` counts as none, so the light at the spot is the same whatever those squares
-hold. A spot that's lit or dark with a reach is the same without it. A reach that takes in the whole map
-changes neither the light, nor which squares may be requested.
+These are proved of that light:
+- Whatever the missing ground along a line really is, a lit spot would stay lit, and a dark one dark.
+- The squares beyond a spot's reach can't change its light.
+- A spot that's lit or dark with a reach is the same without it.
+- A reach that takes in the whole map changes neither the light, nor which squares may be requested.
+- A group is only met, or only fails, if it would however its unknown spots turned out. It's only unknown
+  if they could change the outcome. Here, a spot that's listed twice counts as two that might differ.
 
-A group is only met, or only fails, if it would however its unknown spots turned out. If it's unknown,
-they could turn out to meet it, and could turn out not to.
-
-These are proved of a whole conversation, for any order of messages and turns, and whatever is forgotten:
-- A day's `windows` hold exactly the sampled minutes, in the question's hours and with the sun in its
+These are proved of a whole conversation, for any order of messages, and whatever the server forgets.
+Those with a † promise less after a `late`, or if the planner gives two different answers for one square,
+as "Where the proofs stop" explains.
+- † A day's `windows` hold exactly the sampled minutes, in the question's hours and with the sun in its
   ranges, that meet every condition. Its `unknown` holds exactly those where no condition fails and one
   is unknown.
-- No window of either kind holds a sampled minute with the sun outside the ranges, even if squares are
-  late or the planner contradicts itself.
-- No two of a day's windows overlap, of either kind, and each begins and ends on a sampled minute in the
-  question's hours.
+- No window, and no unknown stretch, holds a sampled minute with the sun outside the ranges.
+- A day's windows and unknown stretches never overlap, and each begins and ends on a sampled minute in
+  the question's hours.
 - A question's dates are answered earliest first, each once and from its own sun table, and `done` only
-  follows the last. A question is accepted unless NOTES.md says that it's refused or its id is in use.
-- A square is only requested if it holds a spot of a running question, or if that spot's line reaches
-  it unblocked and crosses it below `highest`. That's on the date that the question has got to, at a
-  minute in its hours when the sun is in range, no earlier condition fails, and the earlier spots of its
-  group don't make that sure to be met or to fail.
-- A square is only requested, or waited for, if it's within the reach of the spot that its question is
-  trying, even if squares are late or the planner contradicts itself. Each spot has its question's `reach`.
-- Up to the limit of 65,536 squares, a missing square isn't requested again, and nor is one with no voids,
-  unless it holds such a spot or such a line crosses it below its own highest post.
+  follows the last.
+- Once a question has been read, it's accepted unless NOTES.md says that it's refused, or its id is in use.
+- † A square is only requested for a running question's spot: it holds the spot, or the spot's line gets
+  there unblocked and crosses it below `highest`.
+- † That spot has to matter, at some minute of the date that the question has got to. The minute is in
+  the question's hours, the sun is in range, no earlier condition fails, and the earlier spots of its
+  group haven't already made the group sure to be met or to fail.
+- A square is only requested, or waited for, if it's within the question's `reach` of the spot that's
+  being tried. That the question isn't held up by any other square is only tested.
+- † Up to the limit of 65,536 squares, a missing square is never requested again. One with no voids is
+  only requested again if it holds such a spot, or such a line crosses it below its own highest post.
 - No square is requested while it's owed, and only the planner's answer stops it being owed.
-- A round of turns begins with one `late` for each request whose time has run out, and no request is late
-  twice. No square counts as late before that, so until the first `late`, every minute is exact.
-- Each round of turns comes to an end.
+- A request whose time has run out gets one `late`, before any `day` that counts its square as missing.
+- Questions take turns, and no turn goes on forever.
 
 The geometry that those rest on is proved separately:
 - Given the spacing in nanometers, post n stands at n times it, and a point's square is the one whose
@@ -136,32 +139,37 @@ The geometry that those rest on is proved separately:
 - Within a cell, however steep, a nanometer's move changes the ground by at most a centimeter.
 
 Where the proofs stop:
-- They run from a decoded message to a reply that's yet to be encoded, and cover the calls that return.
-  They don't say that a question ever finishes, or that a valid sun table or square is accepted.
-- They don't limit how often a square is requested again when it does hold a spot, have a void or rise
-  above a line.
-- Once a `late` has been sent on a connection, any minute with the sun in range may be unknown as far as
-  they go, and a square may be requested past ground, a condition or a group's spots that would have
-  ruled it out. A minute that isn't unknown is still proved right.
-- If a planner gives two different answers for one square, there's no one set of data to be right about.
-  What's still proved of light then is that each turn of a line is right for the squares held during it.
+- They begin once a message has been read, and turned into the server's own form of a map, sun table,
+  question or square. They end before a reply is written out.
+- They don't say that a question ever finishes, that a valid message can be read, or that a valid sun
+  table or square is accepted. Nor do they rule out a fault, such as an overflow in arithmetic. That's
+  checked at run time, and would end only its own connection.
+- They don't limit how often a square is requested again when it holds a spot, has a void or rises above
+  a line. That can be every sampled minute, if a minute needs more squares than a connection holds, which
+  is 127 with a `side` of 256.
+- After the first `late` on a connection, they allow any minute with the sun in range to be unknown. They
+  also allow a request that a hill, a failed condition or a group's earlier spots would have ruled out.
+  A minute that isn't unknown is still proved right.
+- If a planner gives two different answers for one square, there's no one set of data to be right about,
+  so the rules with a † aren't proved at all. Each stretch of a line is still proved right for the squares
+  that the server held as it followed that stretch.
 
 These are only tested:
-- Turning a message's meters and degrees into the server's units, where the map ends, and how near
-  surveyors' formula is to a sphere. Whole questions are compared with a plain model on a true sphere,
-  among hills above and below sea level, and from peaks with the sun below level. Other tests use maps
-  of any spacing and size, cliffs of any steepness, and the skyline of the demo's valley.
-- That the sun's ranges and a group's spots are the ones in the message, which reason a refusal gives,
-  and the limit of 1,024 spots.
+- That the server works from what each message says. That includes the map's size, a sun table's times
+  and angles, a square's place and the order of its rows, and a question's dates, hours, ranges,
+  conditions and spots.
+- Turning meters and degrees into the server's units, where the map ends, and how near surveyors' formula
+  is to a sphere. Whole questions are compared with a plain model on a true sphere, among hills above and
+  below sea level, and from peaks with the sun below level. Other tests use maps of any spacing and size,
+  cliffs of any steepness, and the skyline of the demo's valley.
+- That each field is checked against its own range, and accepted at both ends of it. The ranges themselves
+  are proved to be the ones above, for the spacing, side, map size, wait, step, angles, heights,
+  elevations, `least`, `most` and `reach`.
+- Which reason a refusal gives, and the limit of 1,024 spots.
 - That a `reach` which takes in the whole map gets the very same requests as none, in the same order.
-- That questions take short turns and finish, and that one which is waiting doesn't hold up the others.
+- That turns are short, that questions finish, and that one which is waiting doesn't hold up the others.
 - That a request's time runs out after `wait` seconds, and that its square then counts as missing.
-- That both ends of every range are accepted through a whole conversation.
 - Reading and writing messages, timeouts, shutdown and the largest sizes.
-
-Ranges are checked as messages are read, and those of the spacing, side, map size, wait, step, angles,
-heights, elevations, `least`, `most` and `reach` are proved to be the ones above. Other arithmetic is
-checked at run time, where a fault would end only its own connection.
 
 ## The code
 Each module in src/ builds on those before it: `grid`, `ray` and `square` are the geometry, `atlas` and

@@ -1,9 +1,5 @@
 # Notes
 
-## Open questions
-- What should a line give when it leaves its spot's `reach` unblocked, and low enough to meet ground further on? The ticket doesn't say, and none of its cases shows it. It's unknown, as over missing ground, since calling it lit would break rule 1. So a small `reach` with a high `highest` leaves much of a low sun unknown.
-- Does rule 10 stop at a spot's `reach`? It does here, since the ticket says that a square beyond it isn't read even when the server has it. A hill there makes the spot unknown, and never lit.
-
 ## Rules that must always hold
 1. I'm never told that a spot is sunny if terrain blocks the sun, or if missing terrain could, whatever my spacing.
 2. I'm never told that a spot is dark unless terrain that I sent blocks the sun.
@@ -14,7 +10,7 @@
 7. A question that's long, or is waiting for a square, doesn't hold up my other questions.
 8. The ground under my spot, and along its line to the sun, is the ground that my data has there, however far it is from the map's corner.
 9. Until I've answered for more than 65,536 different squares, I'm never asked again for one that I've called missing, or for one with no voids that holds no spot and that my lines only pass above.
-10. Whatever the server has forgotten, a hill that I sent still casts its shadow, and a gap in my data is never taken for open ground.
+10. Whatever the server has forgotten, a hill that I sent still casts its shadow on the spots that have it within their reach, and a gap in my data is never taken for open ground.
 11. No minute is unknown because of a late square unless I was first told that the square was late.
 12. A group is only met, or only fails, if it would do so whichever way each of its unknown spots turned out. It's only unknown if they could change the outcome.
 13. No window, and no unknown stretch, holds a sampled minute with the sun outside my ranges.
@@ -28,6 +24,7 @@
 - The Earth is round, with a radius of 7,320 km, which allows for light bending in air. A line rises by surveyors' formula, d·sin(altitude) + d²/2R after a distance d. That can differ from a sphere by up to about 0.04°, for a steep line at the greatest elevations.
 - Known ground that blocks the sun makes a spot dark, whatever other terrain is missing. In the same way, a minute that surely breaks one condition isn't unknown, whatever the other conditions come to.
 - Ground beyond the map is missing, so a low sun over the edge of a small map is unknown.
+- A line that leaves its spot's `reach` unblocked, and is below `highest` anywhere beyond it, is unknown. That's so even if the planner has sent a hill there that would block it.
 - A `reach` can lead to requests for later spots and conditions, which a hill beyond it would have ruled out.
 - Only ground that the planner sent makes a spot dark, even at night. A line that points down is unknown if it meets no such ground.
 - Connections share no squares. Each planner has its own map, and one planner's terrain never decides another's answers.

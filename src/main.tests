@@ -296,6 +296,51 @@ test "a refused question leaves the connection open" with scenarios {
   })
 }
 
+fn in_hours(question: Str, from: Str, to: Str) -> Text {
+  question.replace(`"dates"`, `"from":"` + from + `","to":"` + to + `","dates"`)
+}
+
+const wednesday = "2027-06-23"
+
+// Tuesday has README.md's table, from 06:00 to 06:30, and Wednesday's has no positions.
+fn begin_with_an_empty_table(planner: Str) {
+  expect send(planner, [map, sunrise(tuesday, [10, 30, 40, 50]), sunrise(wednesday, [])]) == [ready]
+}
+
+test "a question is refused if none of its dates has a sampled minute in its hours" with scenarios {
+  with_server(() => {
+    begin_with_an_empty_table("a")
+    refused = `{"type":"refused","id":"q","reason":"`
+    unsampled = [refused + `none of the dates has a sampled minute in the question's hours"}`]
+    question = ask("q", "lit", [tuesday])
+    expect send("a", [in_hours(question, "12:00", "13:00")]) == unsampled
+    expect send("a", [in_hours(question, "06:21", "06:29")]) == unsampled
+    expect send("a", [ask("q", "lit", [wednesday])]) == unsampled
+
+    // Any other reason comes first.
+    expect send("a", [in_hours(question, "13:00", "12:00")])
+      == [refused + `to is earlier than from"}`]
+    expect send("a", [ask("q", "lit", [wednesday]).replace(`"id"`, `"altitude":[9,0],"id"`)])
+      == [refused + `altitude gives its higher end first"}`]
+    expect send("a", [ask("q", "lit", [wednesday, monday])])
+      == [refused + `there is no sun table for 2027-06-21"}`]
+  })
+}
+
+test "a question is answered if it has one sampled minute, or no dates" with scenarios {
+  with_server(() => {
+    begin_with_an_empty_table("a")
+    expect send("a", [in_hours(ask("q", "lit", [tuesday, wednesday]), "06:30", "13:00")])
+      == [need(0)]
+    expect send("a", [square(0, 0)]) == [need(1)]
+    expect send("a", [square(1, 30)])
+      == [day("q", tuesday, window("06:30", "06:30")), day("q", wednesday, ""), done("q")]
+    expect send("a", [ask("q", "lit", [tuesday]).replace(`"id"`, `"altitude":[60,90],"id"`)])
+      == [day("q", tuesday, ""), done("q")]
+    expect send("a", [ask("q", "lit", []).replace(`[""]`, "[]")]) == [done("q")]
+  })
+}
+
 test "a bad square or a repeated id ends the connection" with scenarios {
   (line, reason) = each(
     (square(1, 0), "the square in column 1, row 0 wasn't requested"),

@@ -216,8 +216,15 @@ fn Outing.play(self, edit rng: random.Rng) -> List<Reply> {
   var planner = Planner {}, asked = 0, now = Clock.monotonic(), heard = List<Reply>()
   while asked < @asks.size or not planner.running.is_empty() {
     if asked < @asks.size and rng.below(3) == 0 {
-      planner.running[@asks[asked].id] = @expected(@asks[asked])
-      expect conversation.receive(:ask(@asks[asked])) is none
+      expected = @expected(@asks[asked])
+      reply = conversation.receive(:ask(@asks[asked]))
+      if expected.days.is_empty() or expected.days.any(day => not day.samples.is_empty()) {
+        expect reply is none
+        planner.running[@asks[asked].id] = expected
+      } else {
+        expect reply is some(:refused(_))
+      }
+
       asked += 1
     }
 

@@ -25,6 +25,7 @@ pub spec fn Query.can_be_answered(self, grid: Grid, almanac: Almanac) -> Bool {
     and every date in @dates { almanac.table_for(date) is not none }
     and @from <= @to
     and @goal.patch.low <= @goal.patch.high
+    and (@dates.is_empty() or any date in @dates { not @samples_on(date, almanac).is_empty() })
 }
 
 // The two differ at most in the order of their dates, and in how often each is listed.

@@ -40,7 +40,7 @@
 - A connection holds about 8 million elevations. Beyond that it forgets the oldest square's posts, and keeps just the height of its highest, if it has no voids. Past 65,536 different squares, the one that was first answered longest ago is forgotten altogether.
 - The planner is trusted to send a square again unchanged. If it doesn't, answers mix the two with no warning.
 - A date's sun table can be sent again, but not changed. Writing north as 360 in place of 0 isn't a change, but another azimuth for an overhead sun is.
-- A question is refused if a spot is off the map, a date has no sun table, `to` is earlier than `from`, `altitude` gives its higher end first, a group's `least` is above its `most`, either is above its number of spots, or 64 are running. A cancel for a question that isn't running gets no reply.
+- A question is refused if a spot is off the map, a date has no sun table, `to` is earlier than `from`, `altitude` gives its higher end first, a group's `least` is above its `most`, either is above its number of spots, or 64 are running. Failing all of those, it's refused if it has dates, and none of them has a sampled minute in its hours. A sample counts even if the sun is then outside the question's ranges. A cancel for a question that isn't running gets no reply.
 - Any other mistake is an `error`, which ends the connection. That includes an unknown field, a number out of range, more than 1,024 spots in a question, `x`, `y` or `height` beside `spots`, `least` or `most` without it, an id that's still running, a square that wasn't requested or rises above `highest`, and more than 4,096 unanswered requests.
 - Whatever its `wait`, a connection is closed after ten silent minutes with no question running, even if it owes a square. It's also closed if the planner stalls for a minute in the middle of a line, takes five to send one while it's sent nothing, or reads nothing for a minute while replies are backed up.
 - A planner that closes its sending side loses its running questions, with no `error`, even if they need no more squares. A shutdown doesn't wait for questions either.

@@ -44,7 +44,7 @@ face of the steepest cliff.
 |-|-|
 | `map` | Comes first, once. The map is `columns` by `rows` squares (each 1 to 10,000). A square is `side` cells wide (1 to 256), and a cell is `spacing` wide (0.1 to 1,000). `highest` promises that no ground on or around the map is higher. It's from -1,000 to 9,000, or 9,000 if left out, and a lower one means fewer requests and fewer unknown minutes. `wait` is how long the planner has to answer each `need`, in whole seconds (1 to 3,600, or 60 if left out). |
 | `sun` | One date's `positions`, as `[azimuth, altitude]`, every `step` minutes (1 to 1,440, or 1 if left out) from `start` to 23:59 at the latest. The azimuth (0 to 360) runs clockwise from the map's north, and the altitude (-90 to 90) is the apparent one. |
-| `ask` | Starts a question. Its `dates` (up to 1,100) need sun tables already. Each of its 1 to 64 `conditions` has a spot or a group of them, and wants it `lit` or `dark`. A spot is `height` above the ground (0.1 to 1,000, or 1 if left out). Optional `from` and `to` times limit the hours, `altitude` and `azimuth` the sun's place, and `reach` the squares that are used. `id` is 1 to 64 bytes. |
+| `ask` | Starts a question. Its `dates` (up to 1,100) need sun tables already, and if there are any, at least one needs a sampled minute in the question's hours. Each of its 1 to 64 `conditions` has a spot or a group of them, and wants it `lit` or `dark`. A spot is `height` above the ground (0.1 to 1,000, or 1 if left out). Optional `from` and `to` times limit the hours, `altitude` and `azimuth` the sun's place, and `reach` the squares that are used. `id` is 1 to 64 bytes. |
 | `square` | Answers a `need` with `side + 1` rows, from south to north, of `side + 1` elevations, from west to east. So neighbors repeat their shared edge. An elevation is from -1,000 to `highest`, or null for a void. |
 | `missing` | Answers a `need` for a square that the planner doesn't have. |
 | `cancel` | Stops the question with this `id`. |
@@ -54,7 +54,7 @@ face of the steepest cliff.
 | `ready` | The map is accepted. |
 | `need` | Asks for a square, for any number of questions. Answer these in any order, within `wait` seconds. |
 | `late` | Names, by `column` and `row`, a square whose time has run out. It's sent once, even if no question needs the square now, and before any `day` that counts it as missing. The square is still owed and isn't requested again meanwhile. If it comes, later lines use it, so ask again then. |
-| `day` | One for each date, earliest first. Every sampled minute in `windows` meets every condition, with the sun in range. Those in `unknown` depend on terrain that's missing, late or out of reach. `first` and `last` are both included. |
+| `day` | One for each date, earliest first. Every sampled minute in `windows` meets every condition, with the sun in range. Those in `unknown` depend on terrain that's missing, late or out of reach. `first` and `last` are both included. A `day` says nothing about minutes that weren't sampled, so a date with no samples in the question's hours looks the same as one with no light. |
 | `done`, `canceled`, `refused` | The last message for an `id`. A refusal has a `reason`, which counts conditions and spots from 0. |
 | `error` | Gives a `reason`, and the connection closes. Questions that weren't `done` are lost. |
 

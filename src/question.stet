@@ -17,6 +17,13 @@ pub spec fn Query.samples_on(self, date: Date, almanac: Almanac) -> [Sample] {
   positions.samples.filter(sample => @from <= sample.minute <= @to)
 }
 
+fn Query.is_sampled_on(self, date: Date, almanac: Almanac) -> Bool {
+  claim result == not @samples_on(date, almanac).is_empty()
+
+  positions = almanac.table_for(date) else return false
+  positions.samples.any(sample => @from <= sample.minute <= @to)
+}
+
 pub spec fn Query.can_be_answered(self, grid: Grid, almanac: Almanac) -> Bool {
   every each in @goal.conditions {
     every spot in each.spots { grid.has(grid.key_at(spot.point())) }
@@ -80,6 +87,7 @@ pub type Refusal =
   | no_sun_table(Date)
   | ends_before_it_starts
   | altitudes_reversed
+  | nothing_sampled
 
 pub fn Question.new(take query: Query, terrain: Terrain, almanac: Almanac) -> Question
     fails Refusal {
@@ -110,6 +118,10 @@ pub fn Question.new(take query: Query, terrain: Terrain, almanac: Almanac) -> Qu
 
   if query.to < query.from { fail :ends_before_it_starts }
   if query.goal.patch.high < query.goal.patch.low { fail :altitudes_reversed }
+  if not query.dates.is_empty()
+      and not query.dates.any(date => query.is_sampled_on(date, almanac)) {
+    fail :nothing_sampled
+  }
 
   // A date that was searched twice would have windows that overlap.
   query.dates.sort()

@@ -104,7 +104,15 @@ fn Script.is_answered(self) -> Bool fails Violation {
 
 test "both ends of every range are accepted" {
   field = each(Field.all)
-  expect Script {}.having(field, each(field.low, field.high)).is_answered()
+  value = each(field.low, field.high)
+  script = Script {}.having(field, value)
+
+  // A question needs a sampled minute in its hours. An empty table has none, but isn't an error.
+  if field is :from {
+    expect script.having(:start, value).is_answered()
+  } else {
+    expect script.is_answered() == (script.count(:positions) > 0)
+  }
 }
 
 test "a value just outside any range is an error, or is refused" {

@@ -187,6 +187,7 @@ fn explain(refusal: Refusal, ask: AskRequest) -> Text {
     :no_sun_table(date) => "there is no sun table for {date}"
     :ends_before_it_starts => "to is earlier than from"
     :altitudes_reversed => "altitude gives its higher end first"
+    :nothing_sampled => "none of the dates has a sampled minute in the question's hours"
   }
 }
 

@@ -12,7 +12,13 @@ import ./terrain { capacity_for }
 const layout = MapRequest { spacing: 10.0, side: 256, columns: 1000, rows: 1000 }
 
 // What interrupts a plain at sea level. Posts are numbered across the whole map.
-type Feature = nothing | wall(east: Int) | void(east: Int, north: Int) | gap(Key)
+type Feature =
+  | nothing
+  | wall(east: Int)
+  | void(east: Int, north: Int)
+  | void_in_each_square
+  | sea(coast: Int)
+  | gap(Key)
 
 fn Feature.answer(self, key: Key) -> Request {
   if self == :gap(key) { return :missing(key) }
@@ -24,6 +30,8 @@ fn Feature.answer(self, key: Key) -> Request {
       match self {
         :wall(post) if post == east => some(50.0)
         :void(column, row) if (column, row) == (east, north) => none
+        :void_in_each_square if (x, y) == (128, 128) => none
+        :sea(coast) if east >= coast => none
         else => some(0.0)
       }
     })),
@@ -139,11 +147,33 @@ test "a missing square is still a gap after many others, and isn't requested aga
   expect outcome.repeats_outside([0]).size == 0
 }
 
-test "a forgotten void is still a gap, and only its square is requested again" {
+test "a forgotten void is still a gap, and its square isn't requested again" {
   var conversation = start([(90.0, 0.0), (0.0, 0.0), (90.0, 0.0)])
   outcome = ask(edit conversation, :void(1310, 10))
   expect (outcome.windows, outcome.unknown) == ("06:01-06:01", "06:00-06:00 06:02-06:02")
-  expect outcome.repeats_outside([0, 5]).size == 0
+  expect outcome.repeats_outside([0]).size == 0
+}
+
+const east_and_north: List<(F64, F64)> = [(90.0, 0.0), (0.0, 0.0), (90.0, 0.0), (0.0, 0.0)]
+
+test "squares with a void are requested once, whether lines pass beside it or above it" {
+  var conversation = start(east_and_north)
+  beside = ask(edit conversation, :void_in_each_square)
+  expect (beside.windows, beside.unknown) == ("06:00-06:03", "")
+
+  in_line = ConditionRequest { x: 105.0, y: 1285.0, want: :lit }
+  above = ask(edit conversation, :void_in_each_square, group: in_line)
+  expect (above.windows, above.unknown) == ("06:01-06:01 06:03-06:03", "06:00-06:00 06:02-06:02")
+  expect Outcome { requests: beside.requests + above.requests }.repeats_outside([0]).size == 0
+}
+
+test "a sea of nulls is requested once" {
+  var conversation = start(east_and_north)
+  outcome = ask(edit conversation, :sea(256))
+  expect (outcome.windows, outcome.unknown)
+    == ("06:01-06:01 06:03-06:03", "06:00-06:00 06:02-06:02")
+  expect Set.of(outcome.requests).size == 283
+  expect outcome.repeats_outside([0]).size == 0
 }
 
 test "a forgotten wall that's late leaves its shadow unknown, and lines above it lit" {

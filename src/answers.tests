@@ -179,10 +179,12 @@ type Planner {
 // Whether the server has a reason to ask again for a square that the planner has answered for.
 fn Planner.may_be_asked_again(self, land: Landscape, key: Key) -> Bool {
   :square(sent) = answer(land, key) else return false
-  sent.elevations.any(row => row.any(post => {
-    elevation = post else return true
+  elevations = sent.elevations.flat_map(row => row.filter_map(post => post))
+  if elevations.is_empty() { return false }
+  if (land.side + 1) * (land.side + 1) - elevations.size > 16 { return true }
+  elevations.any(elevation => {
     @running.any((_, expected) => expected.squares.get(key) is some(lowest) and lowest < elevation)
-  }))
+  })
 }
 
 fn Planner.check(edit self, land: Landscape, reply: Reply) {
@@ -321,6 +323,23 @@ fn Outing.among_hills(edit rng: random.Rng) -> Outing {
 test "among hills, each question gets the model's days, and only needs its squares" (seed: u64) {
   var rng = random.new(seed)
   _ = Outing.among_hills(edit rng).play(edit rng)
+}
+
+// Gives a square anything from no voids to a few dozen, and puts a sea in the east. Lines are below
+// `highest` for long after they've cleared the hills.
+fn Outing.with_voids(take self, edit rng: random.Rng) -> Outing {
+  @land.side += 4
+  @land.void_rate = [1.0, 4.0, 16.0][rng.below(3)] / F64((@land.side + 1) * (@land.side + 1))
+  @land.coast = @land.side * 2 + rng.below(@land.side * @land.columns)
+  @land.highest += 2.0 * @land.roughness
+  self
+}
+
+test "among voids and by the sea, a question gets the model's days, and only needs its squares" (
+  seed: u64,
+) {
+  var rng = random.new(seed)
+  _ = Outing.among_hills(edit rng).with_voids(edit rng).play(edit rng)
 }
 
 // Narrows each question to a part of the sky.

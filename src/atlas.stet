@@ -11,10 +11,19 @@ pub type Atlas {
 }
   claim every _, held in @squares { held.peak <= @grid.highest }
 
+// The square isn't missing, and isn't all voids.
+pub spec fn Atlas.has_elevation_in(self, key: Key) -> Bool {
+  @squares.get(key) is some(held) and held.has_elevation()
+}
+
 // A line needs a square's posts only where it's below this. That's the square's own highest post,
-// unless some of its ground is missing.
+// unless it has more than 16 voids.
 pub spec fn Atlas.ceiling(self, key: Key) -> Int {
-  if @squares.get(key) is some(held) and held.is_complete { held.peak } else { @grid.highest }
+  if @squares.get(key) is some(held) and held.void_count() <= 16 {
+    held.peak
+  } else {
+    @grid.highest
+  }
 }
 
 // Returns none off the map, in a missing square, or beside a void.

@@ -18,10 +18,11 @@ pub data Landscape {
   columns: SquareCount,
   rows: SquareCount,
   highest: F64,
-  floor: F64,      // the lowest that a post can be
+  floor: F64,  // the lowest that a post can be
   roughness: F64,  // how far above that, apart from a mountain. No slope is much steeper than 1.
-  gap_rate: F64,   // the share of squares that are missing. As many again are never answered.
+  gap_rate: F64,  // the share of squares that are missing. As many again are never answered.
   void_rate: F64,  // the share of posts that are voids
+  coast: Int? = none,  // From this column of posts eastward, they all are.
   mountain: Mountain? = none,
   in_reach: Set<Key>? = none,  // If it's given, the other squares are as if they were off the map.
 }
@@ -35,6 +36,7 @@ pub fn noise(seed: u64, x: Int, y: Int) -> F64 {
 
 pub fn Landscape.post(self, column: Int, row: Int) -> F64? {
   if noise(~@seed, column, row) < @void_rate { return none }
+  if @coast is some(first) and column >= first { return none }
   lift = @mountain.map(peak => peak.height_at(F64(column) * @spacing, F64(row) * @spacing)) else 0.0
   @floor + @roughness * noise(@seed, column, row) + lift
 }

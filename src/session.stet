@@ -240,7 +240,7 @@ spec fn Running.needs(self, key: Key, known: Terrain, almanac: Almanac) -> Bool 
   known.must_fetch(key) and every atlas: Atlas {
     if known.agrees_with(atlas) {
       @question.needs(key, known.request_ceiling(key, atlas), almanac, atlas)
-        and if known.must_remember(key) { atlas.squares.has(key) }
+        and if known.must_remember(key) { atlas.has_elevation_in(key) }
     }
   }
 }

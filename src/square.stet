@@ -148,6 +148,12 @@ pub spec fn Square.post(self, column: Int, row: Int) -> Elevation? {
   try @posts.get(row * (@side + 1) + column)
 }
 
+pub spec fn Square.void_count(self) -> Int { @posts.count(post => post is none) }
+
+pub spec fn Square.has_elevation(self) -> Bool {
+  any post in @posts { post is not none }
+}
+
 // Returns none unless the rows have the grid's shape.
 pub fn Square.of(grid: Grid, rows: [List<Elevation?>]) -> Square? {
   claim (result is not none)

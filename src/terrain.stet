@@ -139,7 +139,7 @@ pub proof fn ceiling_is_the_planners(terrain: Terrain, atlas: Atlas, point: Poin
 // ceiling is still known.
 pub proof fn remembers_ceiling(terrain: Terrain, atlas: Atlas, key: Key) {
   require terrain.agrees_with(atlas), terrain.must_fetch(key)
-  claim if terrain.must_remember(key) { atlas.squares.has(key) }
+  claim if terrain.must_remember(key) { atlas.has_elevation_in(key) }
   claim terrain.ceiling(key) <= terrain.request_ceiling(key, atlas)
 }
 

@@ -9,8 +9,8 @@
 6. I'm only asked for squares that hold a spot, or that could block a line toward the sun.
 7. A question that's long, or is waiting for a square, doesn't hold up my other questions.
 8. The ground under my spot, and along its line to the sun, is the ground that my data has there, however far it is from the map's corner.
-9. Until I've answered for more than 65,536 different squares, I'm never asked again for one that I've called missing, or for one with no voids that holds no spot and that my lines only pass above.
-10. Whatever the server has forgotten, a hill that I sent still casts its shadow on the spots that have it within their reach, and a gap in my data is never taken for open ground.
+9. Until I've answered for more than 65,536 different squares, I'm never asked again for one that I've called missing or sent as all nulls, or for one with up to 16 voids that holds no spot and that my lines only pass above.
+10. Whatever the server has forgotten, a hill that I sent still casts its shadow on the spots that have it within their reach, and a void or any other gap in my data is never taken for open ground.
 11. No minute is unknown because of a late square unless I was first told that the square was late.
 12. A group is only met, or only fails, if it would do so whichever way each of its unknown spots turned out. It's only unknown if they could change the outcome.
 13. No window, and no unknown stretch, holds a sampled minute with the sun outside my ranges.
@@ -37,7 +37,7 @@
 - A window says nothing about the minutes between its samples, and never runs past midnight. A date that's listed twice is answered once.
 - A request's `wait` runs from when the server makes it, which may be behind replies that the planner has yet to read, until the server has read all of the answer.
 - A late square that was sent before, and then forgotten, only counts as missing for lines that would have requested it again.
-- A connection holds about 8 million elevations. Beyond that it forgets the oldest square's posts, and keeps just the height of its highest, if it has no voids. Past 65,536 different squares, the one that was first answered longest ago is forgotten altogether.
+- A connection holds about 8 million elevations. Beyond that it forgets the oldest square's posts, and keeps just the height of its highest and the places of its voids. For more than 16 voids it keeps a box around them, and a line that's above the square only requests it again by crossing that box. A square that's all nulls counts as missing. Past 65,536 different squares, the one that was first answered longest ago is forgotten altogether.
 - The planner is trusted to send a square again unchanged. If it doesn't, answers mix the two with no warning.
 - A date's sun table can be sent again, but not changed. Writing north as 360 in place of 0 isn't a change, but another azimuth for an overhead sun is.
 - A question is refused if a spot is off the map, a date has no sun table, `to` is earlier than `from`, `altitude` gives its higher end first, a group's `least` is above its `most`, either is above its number of spots, or 64 are running. Failing all of those, it's refused if it has dates, and none of them has a sampled minute in its hours. A sample counts even if the sun is then outside the question's ranges. A cancel for a question that isn't running gets no reply.

@@ -84,8 +84,9 @@ and isn't requested or waited for. So a line that leaves the block unblocked is 
 A connection can run 64 questions at once, and hold sun tables for 1,100 dates. A line can be 2 MiB.
 
 A connection can't hold every square, so it may request one again, but only if that square holds a spot,
-has a void, or is crossed by a line below its own highest post. A `missing` one isn't requested again.
-Both hold across questions, until the connection has had answers for more than 65,536 different squares.
+has more than 16 voids, or is crossed by a line below its own highest post. One that's `missing`, or all
+nulls, isn't requested again. Both hold across questions, until the connection has had answers for more
+than 65,536 different squares.
 
 NOTES.md has the finer rules.
 
@@ -122,8 +123,9 @@ as "Where the proofs stop" explains.
   group haven't already made the group sure to be met or to fail.
 - A square is only requested, or waited for, if it's within the question's `reach` of the spot that's
   being tried. That the question isn't held up by any other square is only tested.
-- † Up to the limit of 65,536 squares, a missing square is never requested again. One with no voids is
-  only requested again if it holds such a spot, or such a line crosses it below its own highest post.
+- † Up to the limit of 65,536 squares, one that's missing or all nulls is never requested again. One with
+  up to 16 voids is only requested again if it holds such a spot, or such a line crosses it below its own
+  highest post.
 - No square is requested while it's owed, and only the planner's answer stops it being owed.
 - A request whose time has run out gets one `late`, before any `day` that counts its square as missing.
 - Questions take turns, and no turn goes on forever.
@@ -144,8 +146,8 @@ Where the proofs stop:
 - They don't say that a question ever finishes, that a valid message can be read, or that a valid sun
   table or square is accepted. Nor do they rule out a fault, such as an overflow in arithmetic. That's
   checked at run time, and would end only its own connection.
-- They don't limit how often a square is requested again when it holds a spot, has a void or rises above
-  a line. That can be every sampled minute, if a minute needs more squares than a connection holds, which
+- They don't limit how often a square is requested again when it holds a spot, has many voids or rises
+  above a line. That can be every sampled minute, if a minute needs more squares than a connection holds, which
   is 127 with a `side` of 256.
 - After the first `late` on a connection, they allow any minute with the sun in range to be unknown. They
   also allow a request that a hill, a failed condition or a group's earlier spots would have ruled out.

@@ -167,7 +167,7 @@ test "squares with a void are requested once, whether lines pass beside it or ab
   expect Outcome { requests: beside.requests + above.requests }.repeats_outside([0]).size == 0
 }
 
-test "a sea of nulls is requested once" {
+test "a sea of nulls is requested once, and so is a coast that lines run beside" {
   var conversation = start(east_and_north)
   outcome = ask(edit conversation, :sea(256))
   expect (outcome.windows, outcome.unknown)

@@ -235,7 +235,8 @@ spec fn Running.is_answered_by(self, found: DayReply, known: Terrain, almanac: A
 }
 
 // The server doesn't have this square, and it matters to the question. If the planner has answered
-// for it before, it wasn't missing, and it holds a spot, has a void, or rises above a line.
+// for it before, it has an elevation, and it holds a spot, has over 16 voids, or rises above a
+// line.
 spec fn Running.needs(self, key: Key, known: Terrain, almanac: Almanac) -> Bool {
   known.must_fetch(key) and every atlas: Atlas {
     if known.agrees_with(atlas) {

@@ -1,7 +1,7 @@
 // What one planner has said about its ground, and which squares it still owes.
 import ./atlas { Atlas }
 import ./grid { Elevation, Grid, Key, Point }
-import ./square { Square }
+import ./square { Outline, Square, outline_is_true }
 
 const max_posts = 8 << 20
 const max_squares = 1 << 16
@@ -13,20 +13,17 @@ pub fn capacity_for(grid: Grid) -> Capacity {
   min(max_posts / ((grid.side + 1) * (grid.side + 1)), max_squares)
 }
 
-// A square whose posts are forgotten keeps its ceiling, so a line can pass above it without them.
-pub type Answer = missing | held(Square) | forgotten(ceiling: Elevation)
+// A square that's all voids counts as missing. One whose posts are forgotten keeps its outline, so
+// a line can pass above it without them.
+pub type Answer = missing | held(Square) | forgotten(Outline)
 
 spec fn Answer.comes_from(self, sent: Square?, grid: Grid) -> Bool {
   match self {
-    :missing => sent is none
-    :held(held) => sent == held
-    :forgotten(ceiling) => sent is some(held) and ceiling == ceiling_of(held, grid)
+    :missing => if sent is some(held) { not held.has_elevation() }
+    :held(held) => sent == held and held.has_elevation()
+    :forgotten(outline) =>
+      sent is some(held) and held.has_elevation() and held.fits(grid) and outline.is_of(held)
   }
-}
-
-// A void could hide ground of any height, up to the map's highest.
-fn ceiling_of(held: Square, grid: Grid) -> Elevation {
-  if held.is_complete { held.peak } else { grid.highest }
 }
 
 pub type Terrain {
@@ -57,7 +54,7 @@ pub type Terrain {
   claim every key in @overdue { not @awaited.has(key) }
   claim every _, answer in @answers {
     if answer is :held(held) { held.peak <= @grid.highest and held.fits(@grid) }
-      and if answer is :forgotten(ceiling) { ceiling <= @grid.highest }
+      and if answer is :forgotten(outline) { outline.peak <= @grid.highest }
   }
 
 // All that the planner has done so far is what it would do if this were its atlas.
@@ -102,11 +99,30 @@ pub fn Terrain.ground_at(self, point: Point) -> Int? {
   (try @square(@grid.key_at(point))).ground_at(point)
 }
 
-// A line that's no lower than this is clear of whatever ground the server can't see in this square.
+// A line that's no lower than this has no use for the posts of a square that the server lacks.
 pub spec fn Terrain.ceiling(self, key: Key) -> Elevation {
   claim result <= @grid.highest
 
-  if @answer_for(key) is some(:forgotten(ceiling)) { ceiling } else { @grid.highest }
+  if @answer_for(key) is some(:forgotten(outline)) and outline.is_exact() {
+    outline.peak
+  } else {
+    @grid.highest
+  }
+}
+
+// A line that's no lower than this is clear of whatever ground the server can't see at this point.
+pub spec fn Terrain.ceiling_at(self, point: Point) -> Elevation {
+  claim result <= @grid.highest
+
+  some(:forgotten(outline)) = @answer_for(@grid.key_at(point)) else return @grid.highest
+  if outline.may_have_void_at(point, @grid) { @grid.highest } else { outline.peak }
+}
+
+pub spec fn Terrain.remembers_void_at(self, point: Point) -> Bool {
+  opaque
+  @answer_for(@grid.key_at(point)) is some(:forgotten(outline))
+    and outline.is_exact()
+    and outline.may_have_void_at(point, @grid)
 }
 
 // Whether a line that needs this square's ground has to wait for the planner.
@@ -124,14 +140,18 @@ pub proof fn ground_is_the_planners(terrain: Terrain, atlas: Atlas, point: Point
   }
 }
 
-// A ceiling that's below the map's highest is over ground that the planner has, with no gaps.
-pub proof fn ceiling_is_the_planners(terrain: Terrain, atlas: Atlas, point: Point) {
-  spec key = terrain.grid.key_at(point)
-
+// A ceiling that's below the map's highest is over ground that the planner has, and a remembered
+// void isn't.
+pub proof fn outline_is_the_planners(terrain: Terrain, atlas: Atlas, point: Point) {
   require terrain.agrees_with(atlas)
+  claim if terrain.remembers_void_at(point) { atlas.ground_at(point) is none }
+  claim if terrain.ceiling_at(point) < terrain.grid.highest {
+    atlas.ground_at(point) is some(ground) and ground <= terrain.ceiling_at(point)
+  }
 
-  claim if terrain.ceiling(key) < terrain.grid.highest {
-    atlas.ground_at(point) is some(ground) and ground <= terrain.ceiling(key)
+  key = terrain.grid.key_at(point)
+  if terrain.answer_for(key) is some(:forgotten(outline)) and atlas.squares.get(key) is some(sent) {
+    outline_is_true(outline, sent, terrain.grid, point)
   }
 }
 
@@ -241,21 +261,23 @@ pub fn Terrain.answer(edit self, key: Key, take answer: Square?) fails BadAnswer
     @arrivals.push_back(key)
   }
 
+  @heard = proof_only(@heard + [(key, answer)])
+  @answered = proof_only(@answered.with_key(key))
+  kept: Answer = match take answer {
+    some(sent) => if sent.is_all_voids() { :missing } else { :held(sent) }
+    none => :missing
+  }
+
   // The oldest posts make room, and are fetched again if another line needs them.
-  if answer is not none {
+  if kept is :held(_) {
     if @holding.size >= @capacity
         and @holding.pop_front() is some(oldest)
         and @answers.get(oldest) is some(:held(held)) {
-      @answers[oldest] = :forgotten(ceiling_of(held, @grid))
+      @answers[oldest] = :forgotten(held.outline())
     }
 
     @holding.push_back(key)
   }
 
-  @heard = proof_only(@heard + [(key, answer)])
-  @answered = proof_only(@answered.with_key(key))
-  @answers[key] = match take answer {
-    some(sent) => :held(sent)
-    none => :missing
-  }
+  @answers[key] = kept
 }

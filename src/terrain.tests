@@ -50,12 +50,33 @@ fn Terrain.hear(edit self, key: Key, answer: Square?) {
   @answer(key, answer)
 }
 
-test "a forgotten square's ceiling is its highest post, or the map's if it has a void" {
-  (corner, ceiling) = each<(Elevation?, Elevation)>((70, 70), (none, 500))
+fn Terrain.outline(self, key: Key) -> Outline {
+  :forgotten(outline) = @answers[key] else panic("it isn't forgotten")
+  outline
+}
+
+test "a forgotten square keeps its highest post, and the places of up to 16 voids" {
+  voids = each(0, 1, 16, 17, 24)
+  wider = Grid { ..layout, side: 4 }
+  posts = List.filled_by(25, n => if n < voids { none } else { some(Elevation(n)) })
+  sent = Square.of(wider, posts.chunks(5).map(row => copy row))
+  var terrain = Terrain.new(wider, 1)
+  terrain.hear(home, sent)
+  terrain.hear(Key { column: 1, row: 0 }, sent)
+  expect terrain.ground_at(inside_home) is none and terrain.outline(home).peak == 24
+  expect terrain.outline(home).is_exact() == (voids <= 16)
+  expect terrain.outline(home).may_have_void_at(inside_home, wider) == (voids > 0)
+}
+
+test "a square that's all voids takes no room, and isn't fetched again" {
   var terrain = Terrain.new(layout, 1)
-  terrain.hear(home, Square.of(layout, [[-5, 30], [corner, 0]]))
-  terrain.hear(Key { column: 1, row: 0 }, flat(0))
-  expect terrain.ground_at(inside_home) is none and terrain.answers[home] == :forgotten(ceiling)
+  sea = Key { column: 1, row: 0 }
+  terrain.hear(home, flat(0))
+  terrain.hear(sea, Square.of(layout, [[none, none], [none, none]]))
+  expect not terrain.must_fetch(home)
+
+  terrain.hear(Key { column: 2, row: 0 }, flat(0))
+  expect not terrain.must_fetch(sea)
 }
 
 test "65,536 different answers are remembered, however often one of them is sent again" {
@@ -65,7 +86,7 @@ test "65,536 different answers are remembered, however often one of them is sent
   for key in keys[1..65_536] { terrain.hear(key, flat(0)) }
   for key in keys[1..100] { terrain.hear(key, flat(0)) }
   expect not terrain.must_fetch(keys[0])
-  expect keys[100..65_536].all(key => terrain.answers[key] == :forgotten(0))
+  expect keys[100..65_536].all(key => terrain.outline(key).peak == 0)
 
   terrain.hear(keys[65_536], none)
   expect terrain.must_fetch(keys[0]) and terrain.answers.size == 65_536

@@ -3,8 +3,8 @@ import ./atlas { Atlas }
 import ./grid { Elevation, Grid, Key, keys_keep_order, tile_at }
 import ./light { Light, crosses_gap, hits_ground, is_right }
 import ./ray { Distance, Ray, max_distance, stays_between }
-import ./square { Cell, Square, box_covers }
-import ./terrain { Terrain, ceiling_is_the_planners, ground_is_the_planners, remembers_ceiling }
+import ./square { Cell, Outline, Square, box_covers }
+import ./terrain { Terrain, outline_is_the_planners, ground_is_the_planners, remembers_ceiling }
 
 // The ground is known to be above the line at this distance.
 pub spec fn is_blocked(ray: Ray, terrain: Terrain, distance: Distance) -> Bool {
@@ -30,7 +30,7 @@ pub spec fn ceiling_at(ray: Ray, terrain: Terrain, distance: Distance) -> Elevat
   claim result <= terrain.grid.highest
 
   if not ray.is_in_reach_at(distance, terrain.grid) { return terrain.grid.highest }
-  terrain.ceiling(terrain.grid.key_at(ray.point_at(distance)))
+  terrain.ceiling_at(ray.point_at(distance))
 }
 
 // The ground isn't known at this distance, and the line is low enough that it could be in the way.
@@ -44,6 +44,7 @@ pub spec fn is_needed(ray: Ray, terrain: Terrain, key: Key, distance: Distance) 
     and ray.reaches(key, terrain.grid)
     and is_over(ray, terrain.grid, key, distance)
     and is_in_doubt(ray, terrain, distance)
+    and ray.elevation_at(distance) < terrain.ceiling(key)
 }
 
 // A line that has been followed up to `next`, and isn't blocked before there. It can pause and go
@@ -259,11 +260,13 @@ proof fn stretch_is_true(stretch: Stretch, before: Trace, terrain: Terrain, atla
   }
 }
 
-// The line is over a square in its reach that the planner has yet to send.
+// The line is over a square in its reach that the planner has yet to send, and may find ground
+// there.
 spec fn is_pending(ray: Ray, terrain: Terrain, distance: Distance) -> Bool {
   opaque
   ray.is_in_reach_at(distance, terrain.grid)
     and terrain.must_fetch(terrain.grid.key_at(ray.point_at(distance)))
+    and not terrain.remembers_void_at(ray.point_at(distance))
 }
 
 proof fn sees_truly(ray: Ray, terrain: Terrain, atlas: Atlas, distance: Distance) {
@@ -282,7 +285,7 @@ proof fn sees_truly(ray: Ray, terrain: Terrain, atlas: Atlas, distance: Distance
   ground_is_the_planners(terrain, atlas, ray.point_at(distance))
 
   // A line that's above a forgotten square's ceiling is above its ground.
-  ceiling_is_the_planners(terrain, atlas, ray.point_at(distance))
+  outline_is_the_planners(terrain, atlas, ray.point_at(distance))
 }
 
 // Settles as long a stretch as it can: all the rest of the line, a square, a cell or part of one.
@@ -300,7 +303,7 @@ fn look_ahead(ray: Ray, terrain: Terrain, from: Distance) -> Stretch {
       never_returns(ray, terrain.grid, from, distance)
     }
 
-    return look_over_gap(ray, terrain, terrain.grid.highest, from, max_distance)
+    return look_over_gap(ray, terrain, from, max_distance)
   }
 
   end = ray.end_of_tile(from, terrain.grid.square_width())
@@ -312,23 +315,29 @@ fn look_ahead(ray: Ray, terrain: Terrain, from: Distance) -> Stretch {
     prove tile_at(ray.point_at(distance).y, terrain.grid.square_width()) == key.row
   }
 
-  prove every distance in from..=end {
-    ray.is_in_reach_at(distance, terrain.grid)
-      and is_pending(ray, terrain, distance) == terrain.must_fetch(key)
-      and ceiling_at(ray, terrain, distance) == terrain.ceiling(key)
-  } by {
+  prove every distance in from..=end { ray.is_in_reach_at(distance, terrain.grid) } by {
     prove is_over(ray, terrain.grid, key, distance)
   }
 
   answer = terrain.answer_for(key)
+  if answer is some(:forgotten(outline)) {
+    return look_over_outline(ray, terrain, key, outline, from, end)
+  }
+
+  prove every distance in from..=end {
+    is_pending(ray, terrain, distance) == terrain.must_fetch(key)
+      and ceiling_at(ray, terrain, distance) == terrain.grid.highest
+  } by {
+    prove is_over(ray, terrain.grid, key, distance)
+  }
+
   if answer is some(:held(held)) { return look_over_square(ray, terrain, held, from, end) }
 
   prove every distance in from..=end { is_unseen(ray, terrain, distance) } by {
     prove terrain.grid.key_at(ray.point_at(distance)) == key
   }
 
-  ceiling = if answer is some(:forgotten(top)) { top } else { terrain.grid.highest }
-  stretch = look_over_gap(ray, terrain, ceiling, from, end)
+  stretch = look_over_gap(ray, terrain, from, end)
   if answer is some(:missing) { return stretch }  // This saves looking it up again.
   if stretch is :doubtful(_, at) and terrain.must_fetch(key) { :needs(key, at) } else { stretch }
 }
@@ -345,21 +354,63 @@ proof fn never_returns(ray: Ray, grid: Grid, outside: Distance, later: Distance)
   keys_keep_order(grid, ray.point_at(0), ray.point_at(outside), ray.point_at(later))
 }
 
-fn look_over_gap(
-  ray: Ray,
-  terrain: Terrain,
-  ceiling: Elevation,
-  from: Distance,
-  end: Distance,
-) -> Stretch {
+fn look_over_gap(ray: Ray, terrain: Terrain, from: Distance, end: Distance) -> Stretch {
   proved require from <= end
   proved require every distance in from..=end { is_unseen(ray, terrain, distance) }
-  proved require every distance in from..=end { ceiling_at(ray, terrain, distance) == ceiling }
+  proved require every distance in from..=end {
+    ceiling_at(ray, terrain, distance) == terrain.grid.highest
+  }
+
   claim describes(result, ray, terrain, from)
   claim result is :clear(_) or (result is :doubtful(last, at) and last == end and from <= at <= end)
 
   at = ray.low_point(from, end)
-  if ray.elevation_at(at) >= ceiling { :clear(end) } else { :doubtful(end, at) }
+  if ray.elevation_at(at) >= terrain.grid.highest { :clear(end) } else { :doubtful(end, at) }
+}
+
+// A line only needs a forgotten square's posts if it's below the peak, or can't tell whether it's
+// over a void.
+fn look_over_outline(
+  ray: Ray,
+  terrain: Terrain,
+  key: Key,
+  outline: Outline,
+  from: Distance,
+  end: Distance,
+) -> Stretch {
+  proved require from <= end, ray.reaches(key, terrain.grid)
+  proved require terrain.answer_for(key) == some(:forgotten(outline))
+  proved require every distance in from..=end { is_over(ray, terrain.grid, key, distance) }
+  claim describes(result, ray, terrain, from), skips_no_request(result, ray, terrain, from)
+
+  prove every distance in from..=end {
+    may_be_void = outline.may_have_void_at(ray.point_at(distance), terrain.grid)
+    ceiling = if may_be_void { terrain.grid.highest } else { outline.peak }
+    is_unseen(ray, terrain, distance)
+      and ceiling_at(ray, terrain, distance) == ceiling
+      and is_pending(ray, terrain, distance)
+        == (terrain.must_fetch(key) and not (may_be_void and outline.is_exact()))
+  } by {
+    prove is_over(ray, terrain.grid, key, distance)
+  }
+
+  low = ray.low_point(from, end)
+  if ray.elevation_at(low) < outline.peak {
+    return if terrain.must_fetch(key) { :needs(key, low) } else { :doubtful(end, low) }
+  }
+
+  if outline.is_complete() { return :clear(end) }
+
+  cell_end = min(ray.end_of_tile(from, terrain.grid.spacing), end)
+  is_open = not outline.may_have_void_at(ray.point_at(from), terrain.grid)
+  prove every distance in from..=cell_end {
+    outline.may_have_void_at(ray.point_at(distance), terrain.grid) != is_open
+  }
+
+  if is_open { return :clear(cell_end) }
+  stretch = look_over_gap(ray, terrain, from, cell_end)
+  if outline.is_exact() { return stretch }
+  if stretch is :doubtful(_, at) and terrain.must_fetch(key) { :needs(key, at) } else { stretch }
 }
 
 fn look_over_square(
@@ -393,7 +444,7 @@ fn look_over_square(
   cell_end = min(ray.end_of_tile(from, held.spacing), end)
   found = held.cell_at(ray.point_at(from))
   prove every distance in from..=cell_end { held.cell_at(ray.point_at(distance)) == found }
-  cell = found else return look_over_gap(ray, terrain, terrain.grid.highest, from, cell_end)
+  cell = found else return look_over_gap(ray, terrain, from, cell_end)
   look_over_cell(ray, terrain, cell, from, cell_end)
 }
 

@@ -1,20 +1,24 @@
 // Counts requests when spots or questions, between them, need more squares than a connection holds.
+import random
 import time { Date }
 import ./grid { Key }
 import ./messages {
   AskRequest, ClockTime, ClockWindow, ConditionRequest, DayReply, MapRequest, Request, SpotRequest,
   SquareRequest, SunRequest,
 }
+import ./model { noise }
 import ./session { Session }
 import ./terrain { Capacity, capacity_for }
 
-type Ground = flat | sloping
+type Ground = flat | sloping | rough(seed: u64) | spiked
 
 // Posts are numbered across the whole map.
-fn Ground.post(self, _east: Int, north: Int) -> F64 {
+fn Ground.post(self, east: Int, north: Int) -> F64 {
   match self {
     :flat => 0.0
     :sloping => F64(north) / 100.0
+    :rough(seed) => 10.0 * noise(seed, east, north)
+    :spiked => if east % 2 == 1 and north % 2 == 1 { 10.0 } else { 0.0 }
   }
 }
 
@@ -102,4 +106,55 @@ test "a group with a spot in each of 128 squares doesn't have them requested eve
   planner.ask(question("q", [ConditionRequest { want: :lit, spots, least: 128 }]))
   planner.finish(max_requests: 512)
   expect planner.days is [found] and is_met_throughout(found, 60)
+}
+
+// Each square is 20 m wide.
+const hills = MapRequest { spacing: 10.0, side: 2, columns: 40, rows: 40, highest: 10.0 }
+
+// Returns spots in no order, in a block that's this many squares wide.
+fn scattered(edit rng: random.Rng, count: Size, width: Int) -> List<SpotRequest> {
+  List.filled_by(count, _ => SpotRequest {
+    x: 20.0 + 20.0 * F64(width) * rng.float(),
+    y: 20.0 + 20.0 * F64(width) * rng.float(),
+  })
+}
+
+// The sun goes from east to west, and is high enough that a spot's lines need four squares at most.
+fn high_sun(minutes: Size) -> List<(F64, F64)> {
+  List.filled_by(minutes, m => (90.0 + 180.0 * F64(m) / F64(minutes), 43.0))
+}
+
+test "however spots are spread and grouped, a day takes a few requests for each" (seed: u64) {
+  var rng = random.new(seed)
+  count = 17 + rng.below(48)
+  group_size = [1, 7, count][rng.below(3)]
+  conditions = scattered(edit rng, count, 4 + rng.below(12)).chunks(group_size).map(spots => {
+    ConditionRequest { want: :lit, spots: copy spots, least: spots.size - spots.size / 7 }
+  })
+
+  days = [16, 1600].map(capacity => {
+    var planner = Planner(hills, :rough(seed), Capacity(capacity))
+    planner.send_sun(high_sun(240))
+    planner.ask(question("q", conditions))
+    planner.finish(max_requests: 10 * count)
+    planner.days
+  })
+
+  expect days[0] == days[1]
+}
+
+test "spots that are close together share each request, however many squares their day needs" {
+  // A line needs about seven squares. The sun goes round once, or jumps a quarter turn each
+  // minute.
+  turn = each(3, 90)
+  requests = [1, 64].map(count => {
+    var planner = Planner(hills, :spiked, 16)
+    planner.send_sun(List.filled_by(120, m => (F64(m * turn % 360), 0.5)))
+    spots = List.filled(Size(count), SpotRequest { x: 401.0, y: 401.0, height: 9.0 })
+    planner.ask(question("q", [ConditionRequest { want: :lit, spots, least: spots.size }]))
+    planner.finish()
+    planner.requests
+  })
+
+  expect Set.of(requests[0]).size > 16 and requests[1].size <= 2 * requests[0].size
 }

@@ -18,6 +18,7 @@
 15. No square is requested for a spot, or waited for, unless it's within that spot's reach.
 16. A question whose `reach` takes in the whole map gets the same answers and requests as one with none.
 17. What the server has or remembers of a square beyond a spot's reach never changes the light at that spot. For that spot the square is missing, in all of these rules.
+18. Where each spot's lines need only a few squares, a day's requests don't grow with its number of sampled minutes.
 
 ## Other rules
 - The sun is a point. A spot is lit when the given position is in sight, even below level, as from a peak before dawn. A line that only touches the ground isn't blocked.
@@ -32,6 +33,7 @@
 - The map includes its west and south edges, and not the other two.
 - The sun's place is checked first, and nothing is fetched for a minute when it's outside a range. Then the minute's conditions are tried in order, and nothing is fetched for those after one that fails.
 - A group's spots are tried in order, until it's sure to be met or sure to fail. So one that allows every count is met with nothing fetched, and one that can only end as unknown still has all of its spots tried.
+- A day's minutes are tried in order. If its spots keep requesting the same squares, the day is gone through once for each of several smaller batches of them. Each minute still tries its spots in order.
 - A range's ends are rounded to a millionth of a degree before anything else. So an `azimuth` of [0, 359.9999996] is all the way round, and an `altitude` whose ends round to one angle is never refused.
 - A sun that's straight overhead has the azimuth that its table gives.
 - A window says nothing about the minutes between its samples, and never runs past midnight. A date that's listed twice is answered once.

@@ -58,8 +58,8 @@ pub spec fn Condition.wants(self, key: Key, ceiling: Int, toward: Direction, atl
 
 // How far a condition's check has got. It's new again once that has ended.
 pub type Check {
-  tally: Tally = Tally {},  // for the spots that are done
-  tracing: Trace? = none,   // for the next spot
+  pub readonly tally: Tally = Tally {},  // for the spots that are done
+  tracing: Trace? = none,                // for the next spot
 }
 
 pub fn Check.new() -> Check {
@@ -109,14 +109,15 @@ pub spec fn Check.is_true_to(self, condition: Condition, toward: Direction, atla
     }
 }
 
-pub type Progress = ended(Verdict) | needs(Key) | paused
+pub type Progress = ended(Verdict) | needs(Key) | paused | deferred
 
 // The spots are tried in order. Once the condition is sure to be met or to fail, no terrain is
-// fetched for the rest.
+// fetched for the rest. If it's still open after `max_spots` of them, it's deferred.
 pub fn Check.advance(
   edit self,
   condition: Condition,
   toward: Direction,
+  max_spots: Int,
   terrain: Terrain,
   edit steps_left: Size,
 ) -> Progress {
@@ -152,6 +153,7 @@ pub fn Check.advance(
       return :ended(outcome)
     }
 
+    if @tally.tried >= max_spots { return :deferred }
     spot = condition.spots[@tally.tried]
     match follow_line(edit @tracing, spot, toward, terrain, edit steps_left) {
       :ended(light) => {

@@ -1,11 +1,13 @@
 // Searches one day for the minutes that meet a question's goal.
 import ./atlas { Atlas }
-import ./condition { Check, Condition, is_right_outcome }
+import ./batch { Batch }
+import ./condition { Condition }
 import ./grid { Grid, Key }
 import ./sky { Patch, Place, is_inside }
 import ./sun { Sample, SunTable }
 import ./terrain { Terrain }
-import ./windows { Mark, Verdict, Window, are_apart, find_runs, holds, judge }
+import ./trial { Trial, is_wanted_by, true_outcome }
+import ./windows { Mark, Verdict, Window, are_apart, find_runs, holds }
 
 // What a minute has to meet: the sun is in this patch of sky, and every condition holds.
 pub data Goal { patch: Patch, conditions: List<Condition> }
@@ -16,16 +18,7 @@ pub data Findings { windows: List<Window>, unknown: List<Window> }
 // What all of the planner's data says of a minute when the sun is at this place.
 pub spec fn true_verdict(goal: Goal, sun: Place, atlas: Atlas) -> Verdict {
   opaque
-  if not is_inside(sun, goal.patch) { return :unmet }
-  if any each in goal.conditions { each.true_outcome(sun.toward, atlas) is :unmet } {
-    return :unmet
-  }
-
-  if every each in goal.conditions { each.true_outcome(sun.toward, atlas) is :met } {
-    :met
-  } else {
-    :unknown
-  }
+  if is_inside(sun, goal.patch) { true_outcome(goal.conditions, sun.toward, atlas) } else { :unmet }
 }
 
 spec fn is_right_verdict(verdict: Verdict, goal: Goal, sun: Place, atlas: Atlas) -> Bool {
@@ -68,66 +61,63 @@ pub spec fn Findings.keep_to(self, patch: Patch, samples: [Sample]) -> Bool {
 pub spec fn is_wanted(key: Key, ceiling: Int, goal: Goal, samples: [Sample], atlas: Atlas) -> Bool {
   opaque
   any sample in samples {
-    is_inside(sample.sun, goal.patch) and any i, condition in goal.conditions {
-      condition.wants(key, ceiling, sample.sun.toward, atlas)
-        and if atlas.is_prompt {
-          every j in 0..i {
-            goal.conditions[j].true_outcome(sample.sun.toward, atlas) is not :unmet
-          }
-        }
-    }
+    is_inside(sample.sun, goal.patch)
+      and is_wanted_by(key, ceiling, goal.conditions, sample.sun.toward, atlas)
   }
 }
 
+type Status = open(Trial) | decided(Verdict)
+
+// The search makes a pass through the day for each batch of spots.
 pub type DaySearch {
   pub readonly goal: Goal,
   pub readonly positions: SunTable,
-  verdicts: List<Verdict> = [],  // for the samples that are done
-  outcomes: List<Verdict> = [],  // for the conditions that are done, at the next sample
-  check: Check = Check.new(),    // for the next condition
+  statuses: List<Status>,  // one for each sample
+  batch: Batch,
+  next: Size = 0,  // the sample that this pass has got to
 }
-  claim @verdicts.size <= @positions.samples.size
-  claim @outcomes.size <= @goal.conditions.size
-  claim every i, verdict in @verdicts {
-    verdict is :unmet or is_inside(@positions.samples[i].sun, @goal.patch)
+  claim @statuses.size == @positions.samples.size
+  // A minute is only tried if the sun is in the patch.
+  claim every i, status in @statuses {
+    status is :decided(:unmet) or is_inside(@positions.samples[i].sun, @goal.patch)
   }
-  // A minute is only begun if the sun is in the patch.
-  claim (@outcomes.is_empty() and @check.is_new())
-    or (@positions.samples.get(@verdicts.size) is some(sample)
-      and is_inside(sample.sun, @goal.patch))
-  // A condition is only checked while none before it has failed.
-  claim @check.is_new()
-    or (@goal.conditions.get(@outcomes.size) is some(condition)
-      and @check.fits(condition)
-      and not @outcomes.has(:unmet))
+  claim every status in @statuses {
+    if status is :open(begun) { begun.fits(@goal.conditions) }
+  }
 
-// Each verdict and outcome so far is right, and so is the check that's under way.
+spec fn Status.is_true_to(self, goal: Goal, sun: Place, atlas: Atlas) -> Bool {
+  match self {
+    :open(begun) => begun.is_true_to(goal.conditions, sun.toward, atlas)
+    :decided(verdict) => is_right_verdict(verdict, goal, sun, atlas)
+  }
+}
+
+// Each verdict so far is right, and so is each trial that's under way.
 pub spec fn DaySearch.is_true_to(self, atlas: Atlas) -> Bool {
   opaque
-  samples = @positions.samples
-  every i, verdict in @verdicts { is_right_verdict(verdict, @goal, samples[i].sun, atlas) }
-    and if samples.get(@verdicts.size) is some(sample) {
-      every i, outcome in @outcomes {
-        is_right_outcome(outcome, @goal.conditions[i], sample.sun.toward, atlas)
-      }
-        and if @goal.conditions.get(@outcomes.size) is some(condition) {
-          @check.is_true_to(condition, sample.sun.toward, atlas)
-        }
-    }
+  every i, status in @statuses { status.is_true_to(@goal, @positions.samples[i].sun, atlas) }
 }
 
 // The square is within the reach of the spot that the search has got to.
 pub spec fn DaySearch.reaches(self, key: Key, grid: Grid) -> Bool {
   opaque
-  @goal.conditions.get(@outcomes.size) is some(condition) and @check.reaches(key, condition, grid)
+  @statuses.get(@next) is some(:open(begun)) and begun.reaches(key, @goal.conditions, grid)
 }
 
 // The spots have to be on the map.
-pub fn DaySearch.new(goal: Goal, take positions: SunTable) -> DaySearch {
+pub fn DaySearch.new(goal: Goal, take positions: SunTable, terrain: Terrain) -> DaySearch {
   claim result.goal == goal and result.positions == positions
   claim every atlas: Atlas { result.is_true_to(atlas) }
 
-  DaySearch { goal, positions }
+  untried = Status.open(Trial.new())
+  statuses = positions.samples.map(sample => if goal.patch.has(sample.sun) {
+    untried
+  } else {
+    Status.decided(:unmet)
+  })
+
+  spot_count = goal.conditions.sum(each => each.spots.size)
+  DaySearch { goal, positions, statuses, batch: Batch.new(spot_count, terrain) }
 }
 
 pub type Progress = ended(Findings) | needs(Key) | paused
@@ -154,36 +144,56 @@ pub fn DaySearch.advance(edit self, terrain: Terrain, edit steps_left: Size) -> 
     }
   }
 
-  while @positions.samples.get(@verdicts.size) is some(sample) {
-    decreases (@positions.samples.size - @verdicts.size, @goal.conditions.size - @outcomes.size)
+  while @positions.samples.get(@next) is some(sample) {
+    decreases @positions.samples.size - @next
     invariant every atlas: Atlas {
       if terrain.agrees_with(atlas) and (old self).is_true_to(atlas) { @is_true_to(atlas) }
     }
 
-    if @outcomes.is_empty() and not @goal.patch.has(sample.sun) {
-      @verdicts.push(:unmet)
-      continue
-    }
-
-    if judge(@outcomes, @goal.conditions.size) is some(verdict) {
-      prove every atlas: Atlas {
-        if @is_true_to(atlas) { is_right_verdict(verdict, @goal, sample.sun, atlas) }
+    if edit @statuses[@next] is :open(begun) {
+      match begun.advance(
+        @goal.conditions,
+        sample.sun.toward,
+        @batch.end(),
+        terrain,
+        edit steps_left,
+      ) {
+        :ended(verdict) => @statuses[@next] = :decided(verdict)
+        :deferred => {}
+        :paused => return :paused
+        :needs(key) => {
+          @batch.note_need(key, begun.spot_number(), terrain)
+          return :needs(key)
+        }
       }
-
-      @verdicts.push(verdict)
-      @outcomes.clear()
-      continue
     }
 
-    condition = @goal.conditions[@outcomes.size]
-    match @check.advance(condition, sample.sun.toward, terrain, edit steps_left) {
-      :ended(outcome) => @outcomes.push(outcome)
-      :needs(key) => return :needs(key)
-      :paused => return :paused
-    }
+    @next += 1
   }
 
-  :ended(findings_of(@positions, @verdicts))
+  if verdicts_of(@statuses) is some(verdicts) { return :ended(findings_of(@positions, verdicts)) }
+
+  // A pass takes no steps for the minutes that are decided, so a turn only has one.
+  @batch = @batch.next(terrain)
+  @next = 0
+  steps_left = 0
+  :paused
+}
+
+// Returns none if a minute is still open.
+fn verdicts_of(statuses: [Status]) -> List<Verdict>? {
+  claim if result is some(verdicts) {
+    verdicts.size == statuses.size
+      and every i, verdict in verdicts { statuses[i] == :decided(verdict) }
+  }
+
+  var verdicts = List<Verdict>()
+  for status in statuses {
+    :decided(verdict) = status else return none
+    verdicts.push(verdict)
+  }
+
+  verdicts
 }
 
 // No minute of the day, sampled or not, is in two windows of either kind.

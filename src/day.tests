@@ -29,8 +29,9 @@ fn search(
     1,
     places_at(List.filled_by(minutes, i => (90.0, AltitudeDegrees(F64(i))))),
   ) else panic("it ends before midnight")
-  var searching = DaySearch.new(Goal { patch: whole_sky, conditions: copy conditions }, positions)
   var known = Terrain.new(layout, 4)
+  var searching =
+    DaySearch.new(Goal { patch: whole_sky, conditions: copy conditions }, positions, known)
   var fetched = List<Int>()
   loop {
     var steps_left = steps
@@ -70,6 +71,29 @@ test "missing terrain makes minutes unknown, whether light or shade is wanted" {
 test "a spot on missing ground is unknown, but another condition can still rule a minute out" {
   expect search([wants(far, :lit), wants(near, :lit)], [0], 30).0
     == Findings { windows: [], unknown: span(19, 29) }
+}
+
+// With a level sun, the near spot is dark, and the far one is on missing ground.
+fn verdict_given(outcomes: [Verdict]) -> Verdict {
+  conditions = outcomes.map(outcome => match outcome {
+    :met => wants(near, :dark)
+    :unmet => wants(near, :lit)
+    :unknown => wants(far, :lit)
+  })
+
+  findings = search(conditions, [0], 1).0
+  if not findings.windows.is_empty() { return :met }
+  if findings.unknown.is_empty() { :unmet } else { :unknown }
+}
+
+test verdict_given {
+  [:met, :met]       => :met
+  [:met, :unmet]     => :unmet
+  [:unmet, :met]     => :unmet
+  [:unknown, :met]   => :unknown
+  [:met, :unknown]   => :unknown
+  [:unknown, :unmet] => :unmet
+  [:unmet, :unknown] => :unmet
 }
 
 test "no terrain is fetched for a condition that can't matter" {

@@ -163,7 +163,7 @@ pub fn Question.advance(edit self, terrain: Terrain, almanac: Almanac, steps: Si
   date = @query.dates.get(@days_done) else return :done
   if @search is none {
     positions = almanac.table_for(date) else panic("a sun table is never removed")
-    @search = DaySearch.new(@query.goal, positions.between(@query.from, @query.to))
+    @search = DaySearch.new(@query.goal, positions.between(@query.from, @query.to), terrain)
   }
 
   edit search = @search else panic("it has just been started")

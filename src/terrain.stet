@@ -28,10 +28,12 @@ spec fn Answer.comes_from(self, sent: Square?, grid: Grid) -> Bool {
 
 pub type Terrain {
   pub readonly grid: Grid,
-  capacity: Capacity,
+  pub readonly capacity: Capacity,
+  pub readonly answer_count: Size = 0,  // A square counts each time that it's sent.
   arrivals: Deque<Key> = Deque(),  // the keys of `answers`, oldest first
-  holding: Deque<Key> = Deque(),   // of each held square, oldest first, and perhaps some forgotten
+  holding: Deque<Key> = Deque(),  // of each held square, oldest first, and perhaps some forgotten
   answers: Map<Key, Answer> = Map(),
+  answered_at: Map<Key, Size> = Map(),       // what `answer_count` was when each of those last came
   awaited: Map<Key, MonotonicTime> = Map(),  // each request's deadline
   overdue: Set<Key> = Set(),                 // These count as missing, but they're still owed.
 
@@ -163,6 +165,11 @@ pub proof fn remembers_ceiling(terrain: Terrain, atlas: Atlas, key: Key) {
   claim terrain.ceiling(key) <= terrain.request_ceiling(key, atlas)
 }
 
+// `count` is an earlier value of `answer_count`.
+pub fn Terrain.was_answered_since(self, key: Key, count: Size) -> Bool {
+  @answered_at.get(key) is some(latest) and latest >= count
+}
+
 pub fn Terrain.is_awaited(self, key: Key) -> Bool { @awaited.has(key) }
 
 pub fn Terrain.is_owed(self, key: Key) -> Bool { @awaited.has(key) or @overdue.has(key) }
@@ -256,11 +263,14 @@ pub fn Terrain.answer(edit self, key: Key, take answer: Square?) fails BadAnswer
   if not @answers.has(key) {
     if @arrivals.size >= max_squares and @arrivals.pop_front() is some(oldest) {
       @answers.swap_remove(oldest)
+      @answered_at.swap_remove(oldest)
     }
 
     @arrivals.push_back(key)
   }
 
+  @answered_at[key] = @answer_count
+  @answer_count += 1
   @heard = proof_only(@heard + [(key, answer)])
   @answered = proof_only(@answered.with_key(key))
   kept: Answer = match take answer {

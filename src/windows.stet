@@ -1,32 +1,9 @@
-// Turns the outcome of each condition into a verdict on a minute, and a day's verdicts into
-// windows.
+// Turns the verdicts on a day's minutes into windows.
 
 // Counted from midnight, on whatever clock the planner uses.
 pub type Minute = Int where 0 <= it < 24 * 60
 
 pub type Verdict = met | unmet | unknown
-
-// `outcomes` has those of the first few conditions. Returns none if the verdict depends on the
-// rest.
-pub fn judge(outcomes: [Verdict], conditions: Size) -> Verdict? {
-  require outcomes.size <= conditions
-  claim (result is some(:met))
-    == (outcomes.size == conditions and every outcome in outcomes { outcome is :met })
-  claim (result is some(:unmet)) == outcomes.has(:unmet)
-  claim if result is some(:unknown) { outcomes.size == conditions and outcomes.has(:unknown) }
-  claim if result is none { outcomes.size < conditions }
-
-  var verdict = Verdict.met
-  for outcome in outcomes {
-    match outcome {
-      :met => {}
-      :unmet => return :unmet
-      :unknown => verdict = :unknown
-    }
-  }
-
-  if outcomes.size == conditions { verdict } else { none }
-}
 
 pub data Mark { minute: Minute, verdict: Verdict }
 

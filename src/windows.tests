@@ -1,14 +1,3 @@
-test judge {
-  [:met, :met], 2       => some(:met)
-  [:met], 2             => none
-  [:unmet], 2           => some(:unmet)
-  [:met, :unmet], 2     => some(:unmet)
-  [:unknown], 2         => none
-  [:unknown, :met], 2   => some(:unknown)
-  [:met, :unknown], 2   => some(:unknown)
-  [:unknown, :unmet], 2 => some(:unmet)
-}
-
 fn every_five_minutes(verdicts: [Verdict]) -> List<Mark> {
   List.filled_by(verdicts.size, i => Mark { minute: Minute(5 * i), verdict: verdicts[i] })
 }

@@ -1,0 +1,42 @@
+// Chooses how many of a question's spots are taken through the day together.
+//
+// Spots that are close together need much the same squares as the sun moves, so it's cheapest to
+// try them all at one minute before going on to the next. Spots that are far apart may need more
+// squares than a connection holds, and would then request them again every minute. So a batch
+// begins with every spot, and is halved whenever it has wasted a whole memory's worth of requests.
+import ./grid { Key }
+import ./terrain { Terrain }
+
+// Spots are numbered through all of a question's conditions.
+pub type Batch {
+  first: Size,
+  size: Size,
+  began_at: Size,   // the terrain's `answer_count`
+  waste: Size = 0,  // how far the requests that halving could save have run ahead of the others
+}
+
+pub fn Batch.new(spot_count: Size, terrain: Terrain) -> Batch {
+  Batch { first: 0, size: spot_count, began_at: terrain.answer_count }
+}
+
+// Returns the number of the first spot that's left for a later batch.
+pub fn Batch.end(self) -> Size { @first + @size }
+
+pub fn Batch.next(self, terrain: Terrain) -> Batch {
+  Batch { first: @end(), size: @size, began_at: terrain.answer_count }
+}
+
+// Halving could save a repeated request, unless it's for the first spot. Any other request counts
+// against halving, since both halves might have to make it.
+pub fn Batch.note_need(edit self, key: Key, spot: Size, terrain: Terrain) {
+  if spot == @first or not terrain.was_answered_since(key, @began_at) {
+    @waste = max(@waste - 1, 0)
+    return
+  }
+
+  @waste += 1
+  if @waste >= terrain.capacity {
+    @size = @size.ceil_div(2)
+    @waste = 0
+  }
+}

@@ -10,7 +10,7 @@ import ./model { noise }
 import ./session { Session }
 import ./terrain { Capacity, capacity_for }
 
-type Ground = flat | sloping | rough(seed: u64) | spiked
+type Ground = flat | sloping | rough(seed: u64) | spiked | troughs
 
 // Posts are numbered across the whole map.
 fn Ground.post(self, east: Int, north: Int) -> F64 {
@@ -18,6 +18,7 @@ fn Ground.post(self, east: Int, north: Int) -> F64 {
     :flat => 0.0
     :sloping => F64(north) / 100.0
     :rough(seed) => 10.0 * noise(seed, east, north)
+    :troughs => if east == 600 or north % 256 == 0 { 1000.0 } else { 0.0 }
     :spiked => if east % 2 == 1 and north % 2 == 1 { 10.0 } else { 0.0 }
   }
 }
@@ -29,6 +30,8 @@ type Planner {
   layout: MapRequest,
   ground: Ground,
   now: MonotonicTime,
+  pace: Duration = 0s,                          // how long it takes to send a square
+  owed: Deque<(Key, MonotonicTime)> = Deque(),  // with the time when each will have been sent
   requests: List<Key> = [],
   days: List<DayReply> = [],
 }
@@ -69,14 +72,22 @@ fn Planner.ask(edit self, request: AskRequest) {
   expect @conversation.receive(:ask(request)) is none
 }
 
+// A round of turns takes a millisecond.
 fn Planner.step(edit self) {
   for reply in @conversation.work(@now) {
     if reply is :need(key) {
       @requests.push(key)
-      _ = @conversation.receive(@square(key))
+      free_at = @owed.last().map(each => each.1) else @now
+      @owed.push_back((key, free_at + @pace))
     } else if reply is :day(found) {
       @days.push(found)
     }
+  }
+
+  @now += 1ms
+  while @owed.first() is some((key, sent_at)) and sent_at <= @now {
+    _ = @conversation.receive(@square(key))
+    _ = @owed.pop_front()
   }
 }
 
@@ -157,4 +168,19 @@ test "spots that are close together share each request, however many squares the
   })
 
   expect Set.of(requests[0]).size > 16 and requests[1].size <= 2 * requests[0].size
+}
+
+test "64 questions that each need three squares don't have them requested every minute" {
+  layout = MapRequest { spacing: 10.0, side: 256, columns: 3, rows: 64, highest: 1000.0 }
+  var planner = Planner { ..Planner(layout, :troughs), pace: 2ms }
+  planner.send_sun(List.filled_by(60, m => (90.0, 5.0 + F64(m) / 20.0)))
+  is_in_turn = each(true, false)
+  for row in 0..64 {
+    spot = ConditionRequest { x: 100.0, y: F64(1280 + 2560 * row), want: :dark }
+    planner.ask(question("{row}", [spot]))
+    if is_in_turn { planner.finish(max_requests: 192) }
+  }
+
+  planner.finish(max_requests: 768)
+  expect planner.days.size == 64 and planner.days.all(found => is_met_throughout(found, 60))
 }

@@ -184,3 +184,42 @@ test "64 questions that each need three squares don't have them requested every 
   planner.finish(max_requests: 768)
   expect planner.days.size == 64 and planner.days.all(found => is_met_throughout(found, 60))
 }
+
+// A low sun moves through the east, and a line among the spikes needs up to seven squares.
+fn among_spikes(dates: Int, pace: Duration) -> Planner {
+  var planner = Planner { ..Planner(MapRequest { ..hills, wait: 3600 }, :spiked, 16), pace }
+  planner.send_sun(List.filled_by(60, m => (88.0 + F64(m) / 15.0, 0.5)), dates)
+  planner
+}
+
+fn about(spot: SpotRequest, id: Str, dates: Size) -> AskRequest {
+  question(id, [ConditionRequest { x: spot.x, y: spot.y, height: 9.0, want: :lit }], dates)
+}
+
+// These are between the rows of spikes.
+fn in_lanes(edit rng: random.Rng, count: Size) -> List<SpotRequest> {
+  List.filled_by(count, _ => SpotRequest {
+    x: 500.0 * rng.float(),
+    y: F64(20 + 20 * rng.below(38)),
+  })
+}
+
+test "questions asked together get the days that they get in turn, for about as many requests" (
+  seed: u64,
+) {
+  var rng = random.new(seed)
+  spots = in_lanes(edit rng, 2 + rng.below(63))
+  asks = List.filled_by(spots.size, n => about(spots[n], "{n}", 1 + rng.below(8)))
+  var in_turn = among_spikes(8, 0s)
+  var together = among_spikes(8, [0s, 2ms, 30ms, 200ms][rng.below(4)])
+  for request in asks {
+    in_turn.ask(request)
+    in_turn.finish()
+    together.ask(request)
+    for _ in 0..rng.below(3) { together.step() }
+  }
+
+  together.finish(max_requests: 4 * in_turn.requests.size)
+  expect together.days.size == in_turn.days.size
+  expect in_turn.days.all(found => together.days.has(found))
+}

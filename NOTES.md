@@ -1,5 +1,8 @@
 # Notes
 
+## Open questions
+- May a question wait briefly for others when they can't all keep their squares? It does here, as README.md's "When squares are requested again" describes, and rule 7 is read that way. The server can't tell a square that's on its way from one that will never come, so letting every question go ahead at once is what had them all requested over and over. A question that's left waiting for a square delays the others' repeated requests by one spell, which is 50 ms at first and never over a second.
+
 ## Rules that must always hold
 1. I'm never told that a spot is sunny if terrain blocks the sun, or if missing terrain could, whatever my spacing.
 2. I'm never told that a spot is dark unless terrain that I sent blocks the sun.
@@ -19,6 +22,7 @@
 16. A question whose `reach` takes in the whole map gets the same answers and requests as one with none.
 17. What the server has or remembers of a square beyond a spot's reach never changes the light at that spot. For that spot the square is missing, in all of these rules.
 18. Where each spot's lines need only a few squares, a day's requests don't grow with its number of sampled minutes.
+19. If I answer in time, asking questions together gives the same days as asking them in turn.
 
 ## Other rules
 - The sun is a point. A spot is lit when the given position is in sight, even below level, as from a peak before dawn. A line that only touches the ground isn't blocked.
@@ -40,6 +44,8 @@
 - A request's `wait` runs from when the server makes it, which may be behind replies that the planner has yet to read, until the server has read all of the answer.
 - A late square that was sent before, and then forgotten, only counts as missing for lines that would have requested it again.
 - A connection holds about 8 million elevations. Beyond that it forgets the oldest square's posts, and keeps just the height of its highest and the places of its voids. For more than 16 voids it keeps a box around them, and a line that's above the square only requests it again by crossing that box. A square that's all nulls counts as missing. Past 65,536 different squares, the one that was first answered longest ago is forgotten altogether.
+- Each request that isn't for a lost square allows one that is, with no wait. A connection can save up as many of those as it holds squares.
+- A question's spell is 50 ms, plus three times as long as it has already led, but no longer than that of the question that's next. One that has led less usually goes first, but none is passed forever.
 - The planner is trusted to send a square again unchanged. If it doesn't, answers mix the two with no warning.
 - A date's sun table can be sent again, but not changed. Writing north as 360 in place of 0 isn't a change, but another azimuth for an overhead sun is.
 - A question is refused if a spot is off the map, a date has no sun table, `to` is earlier than `from`, `altitude` gives its higher end first, a group's `least` is above its `most`, either is above its number of spots, or 64 are running. Failing all of those, it's refused if it has dates, and none of them has a sampled minute in its hours. A sample counts even if the sun is then outside the question's ranges. A cancel for a question that isn't running gets no reply.

@@ -83,12 +83,35 @@ and isn't requested or waited for. So a line that leaves the block unblocked is 
 
 A connection can run 64 questions at once, and hold sun tables for 1,100 dates. A line can be 2 MiB.
 
+NOTES.md has the finer rules.
+
+## When squares are requested again
 A connection can't hold every square, so it may request one again, but only if that square holds a spot,
 has more than 16 voids, or is crossed by a line below its own highest post. One that's `missing`, or all
 nulls, isn't requested again. Both hold across questions, until the connection has had answers for more
 than 65,536 different squares.
 
-NOTES.md has the finer rules.
+A connection holds about 8 million elevations, which is 127 squares with a `side` of 256. When that's too
+few, it does two things to keep the repeats down:
+- A question whose spots are spread out takes them through the day in smaller batches. So if each spot's
+  lines need only a few squares, a day's requests don't grow with its number of sampled minutes.
+- Questions take turns with the memory. A question has *lost* a square if that was sent, and then
+  forgotten, since it was asked. Once requests for lost squares outnumber the others, one question at a
+  time may make them, for a spell. Spells begin at 50 ms and grow, so long questions then send their days
+  in bursts, and a new one goes ahead of them. A question loses its spell if it waits a second for a
+  square. One that has its squares, or needs any that it hasn't lost, never waits for another.
+
+Squares can still be requested over and over:
+- **Every sampled minute,** if one line needs the posts of more squares than a connection holds, or if a
+  sun table jumps between directions whose lines do so together.
+- **Every date,** and a few times on each, if one question's day needs more squares than that. A spot in
+  each of 128 squares takes about 400 requests a day.
+- **Every spell,** if the questions that are running need more than that between them. Each of a
+  question's spells can be four times its last, so that's usually a few times in all. It's more if new
+  questions keep cutting the spells short.
+- **Every sampled minute for those questions too,** if the planner takes over a second to send each
+  square, since no spell then outlasts one request.
+- **Without any of these limits,** past 65,536 different squares.
 
 ## What's proved, and what's tested
 The proofs compare the server's answers with the planner's whole data, including the squares that were
@@ -128,7 +151,7 @@ as "Where the proofs stop" explains.
   highest post.
 - No square is requested while it's owed, and only the planner's answer stops it being owed.
 - A request whose time has run out gets one `late`, before any `day` that counts its square as missing.
-- Questions take turns, and no turn goes on forever.
+- No question's turn goes on forever.
 
 The geometry that those rest on is proved separately:
 - Given the spacing in nanometers, post n stands at n times it, and a point's square is the one whose
@@ -146,9 +169,8 @@ Where the proofs stop:
 - They don't say that a question ever finishes, that a valid message can be read, or that a valid sun
   table or square is accepted. Nor do they rule out a fault, such as an overflow in arithmetic. That's
   checked at run time, and would end only its own connection.
-- They don't limit how often a square is requested again when it holds a spot, has many voids or rises
-  above a line. That can be every sampled minute, if a minute needs more squares than a connection holds, which
-  is 127 with a `side` of 256.
+- They don't limit how often a square is requested again when it holds a spot, has more than 16 voids or
+  rises above a line.
 - After the first `late` on a connection, they allow any minute with the sun in range to be unknown. They
   also allow a request that a hill, a failed condition or a group's earlier spots would have ruled out.
   A minute that isn't unknown is still proved right.
@@ -169,14 +191,17 @@ These are only tested:
   elevations, `least`, `most` and `reach`.
 - Which reason a refusal gives, and the limit of 1,024 spots.
 - That a `reach` which takes in the whole map gets the very same requests as none, in the same order.
-- That turns are short, that questions finish, and that one which is waiting doesn't hold up the others.
+- That turns are short, that questions finish, and that one which is long or waiting doesn't hold up the
+  others beyond its spells.
+- How many requests it takes when spots are spread out, or questions are asked together.
 - That a request's time runs out after `wait` seconds, and that its square then counts as missing.
 - Reading and writing messages, timeouts, shutdown and the largest sizes.
 
 ## The code
 Each module in src/ builds on those before it: `grid`, `ray` and `square` are the geometry, `atlas` and
 `light` say what the right answer is, `terrain` keeps squares and requests, `trace` follows one line,
-`spot`, `windows`, `quota` and `condition` decide a group from its lines, `sky`, `sun`, `day` and
-`question` turn that into answers, `messages` and `session` hold a conversation, and `talk` and `main`
-put it on the network. The claims on a whole conversation are on `Session`, its `receive` and its `work`.
+`spot`, `windows`, `quota` and `condition` decide a group from its lines, and `trial` a minute from its
+groups. `sky`, `sun`, `batch`, `day` and `question` turn that into answers, `messages`, `rota` and
+`session` hold a conversation, and `talk` and `main` put it on the network. The claims on a whole
+conversation are on `Session`, its `receive` and its `work`.
 The model is in model.tests, and answers.tests draws its questions.

@@ -216,6 +216,7 @@ fn Outing.play(self, edit rng: random.Rng) -> List<Reply> {
   for sun in @tables { expect conversation.receive(:sun(sun)) is none }
 
   var planner = Planner {}, asked = 0, now = Clock.monotonic(), heard = List<Reply>()
+  var idle = 0s  // how long a question has been in line since the last reply
   while asked < @asks.size or not planner.running.is_empty() {
     if asked < @asks.size and rng.below(3) == 0 {
       expected = @expected(@asks[asked])
@@ -236,14 +237,22 @@ fn Outing.play(self, edit rng: random.Rng) -> List<Reply> {
     }
 
     if planner.owed.is_empty() and not conversation.has_work() {
-      // A square that never comes has held up only the questions that may need it.
-      expect planner.running.all((_, left) => planner.ignored.any(key => left.squares.has(key)))
-      now += 60s
+      // A square that never comes only holds up the questions that may need it. Any other that has
+      // lost a square may be in line behind those, but only for a second each.
+      if planner.running.all((_, left) => planner.ignored.any(key => left.squares.has(key))) {
+        now += 60s
+      } else {
+        expect planner.requested.size > conversation.terrain.capacity
+        now += 1s
+        idle += 1s
+        expect idle < 1s * @asks.size
+      }
     }
 
     for reply in conversation.work(now) {
       planner.check(@land, reply)
       heard.push(reply)
+      idle = 0s
     }
   }
 

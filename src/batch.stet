@@ -13,6 +13,7 @@ pub type Batch {
   size: Size,
   began_at: Size,   // the terrain's `answer_count`
   waste: Size = 0,  // how far the requests that halving could save have run ahead of the others
+  last_need: Key? = none,
 }
 
 pub fn Batch.new(spot_count: Size, terrain: Terrain) -> Batch {
@@ -29,6 +30,9 @@ pub fn Batch.next(self, terrain: Terrain) -> Batch {
 // Halving could save a repeated request, unless it's for the first spot. Any other request counts
 // against halving, since both halves might have to make it.
 pub fn Batch.note_need(edit self, key: Key, spot: Size, terrain: Terrain) {
+  // A question that's held back can ask many times for one request.
+  if key == @last_need { return }
+  @last_need = key
   if spot == @first or not terrain.was_answered_since(key, @began_at) {
     @waste = max(@waste - 1, 0)
     return

@@ -7,6 +7,7 @@ import ./messages {
   AskRequest, DayReply, Id, QuestionName, RefusedReply, Reply, Request, SunRequest, Violation,
 }
 import ./question { Question, Refusal }
+import ./rota { Rota }
 import ./square { Square }
 import ./sun { Almanac }
 import ./terrain { Capacity, Terrain }
@@ -15,7 +16,13 @@ const max_questions = 64
 const max_owed = 4096
 const steps_per_turn = 1000  // A turn takes a few milliseconds at most.
 
-type Running { id: Id, question: Question, waiting_for: Key? = none, is_done: Bool = false }
+type Running {
+  id: Id,
+  question: Question,
+  asked_at: Size,  // the terrain's `answer_count`
+  waiting_for: Key? = none,
+  is_done: Bool = false,
+}
 
 spec fn Running.waits_within_reach(self, grid: Grid) -> Bool {
   if @waiting_for is some(key) { @question.reaches(key, grid) }
@@ -26,6 +33,7 @@ pub type Session {
   square_timeout: Duration,  // how long the planner has to answer each request
   almanac: Almanac = Almanac.new(),
   running: List<Running> = [],
+  leaders: Rota,
 }
   claim every each in @running { each.question.follows(@almanac) }
   claim every each in @running { not each.is_done }
@@ -43,7 +51,11 @@ pub type Session {
 pub fn Session.new(grid: Grid, capacity: Capacity, square_timeout: Duration) -> Session {
   claim every atlas: Atlas { result.terrain.agrees_with(atlas) == (atlas.grid == grid) }
 
-  Session { terrain: Terrain.new(grid, capacity), square_timeout }
+  Session {
+    terrain: Terrain.new(grid, capacity),
+    square_timeout,
+    leaders: Rota.new(max_questions, Size(capacity)),
+  }
 }
 
 // Returns the reply, if the request has one at once.
@@ -116,6 +128,7 @@ pub fn Session.receive(edit self, request: Request) -> Reply? fails Violation {
     :cancel(name) => {
       // The question may have ended while the cancel was on its way.
       @running.remove(try @running.find_where(each => each.id == name.id))
+      @leaders.remove(name.id)
       return :canceled(name)
     }
   }
@@ -173,7 +186,7 @@ fn Session.start_question(edit self, ask: AskRequest) -> Reply? fails Violation 
     return :refused(RefusedReply { id: ask.id, reason: explain(refusal, ask) })
   }
 
-  @running.push(Running { id: ask.id, question: asked })
+  @running.push(Running { id: ask.id, question: asked, asked_at: @terrain.answer_count })
   none
 }
 
@@ -202,11 +215,22 @@ fn Session.take_answer(edit self, key: Key, take answer: Square?) fails Violatio
   }
 }
 
-fn Running.can_go_on(self, known: Terrain) -> Bool {
-  not (@waiting_for is some(key) and known.is_awaited(key))
+// The planner has sent this square since the question was asked, and would have to be asked again.
+fn Running.has_lost(self, key: Key, known: Terrain) -> Bool {
+  known.must_fetch(key) and not known.is_awaited(key) and known.was_answered_since(key, @asked_at)
 }
 
-pub fn Session.has_work(self) -> Bool { @running.any(each => each.can_go_on(@terrain)) }
+fn Running.can_go_on(self, known: Terrain, leaders: Rota) -> Bool {
+  key = @waiting_for else return true
+  if @has_lost(key, known) { not leaders.holds_back(@id) } else { not known.is_awaited(key) }
+}
+
+pub fn Session.has_work(self) -> Bool { @running.any(each => each.can_go_on(@terrain, @leaders)) }
+
+// Returns when `work` next has to be called, even if the planner says nothing.
+pub fn Session.next_deadline(self) -> MonotonicTime? {
+  [@terrain.next_deadline(), @leaders.next_deadline()].filter_map(due => due).min()
+}
 
 pub fn Session.has_questions(self) -> Bool { not @running.is_empty() }
 
@@ -268,7 +292,7 @@ spec fn Running.is_accounted_for(self, replies: [Reply], after: [Running]) -> Bo
 }
 
 // Says which squares are late, and gives one short turn to each question that isn't waiting for
-// one.
+// one, or in line to request one.
 pub fn Session.work(edit self, now: MonotonicTime) -> List<Reply> fails Violation {
   claim terminates
   claim fails == (old @terrain.owed_count() > 4096)
@@ -350,14 +374,17 @@ pub fn Session.work(edit self, now: MonotonicTime) -> List<Reply> fails Violatio
     fail Violation { reason: "more than {max_owed} requests for squares are unanswered" }
   }
 
+  @leaders.expire(now)
   var replies = @terrain.expire(now).map(key => Reply.late(key))
   deadline = now + @square_timeout
   for turns, edit running in @running {
     invariant every i in turns..@running.size { @running[i] == (old @running)[i] }
     invariant every i, each in old @running { each.has_become(@running[i], replies) }
 
-    if not running.can_go_on(@terrain) { continue }
-    if running.take_turn(edit @terrain, @almanac, deadline) is some(reply) { replies.push(reply) }
+    if not running.can_go_on(@terrain, @leaders) { continue }
+    if running.take_turn(edit @terrain, edit @leaders, @almanac, now, deadline) is some(reply) {
+      replies.push(reply)
+    }
   }
 
   @running.retain(each => not each.is_done)
@@ -380,7 +407,9 @@ spec fn Running.has_become(self, later: Running, replies: [Reply]) -> Bool {
 fn Running.take_turn(
   edit self,
   edit known: Terrain,
+  edit leaders: Rota,
   almanac: Almanac,
+  now: MonotonicTime,
   deadline: MonotonicTime,  // for any request that it makes
 ) -> Reply? {
   proved require @question.follows(almanac)
@@ -412,16 +441,22 @@ fn Running.take_turn(
     known.is_owed(key) == ((old known).is_owed(key) or result == some(:need(key)))
   }
 
+  leaders.note_turn(@id, now)
   @waiting_for = none
   match @question.advance(known, almanac, steps_per_turn) {
     :paused => none
     :day(date, findings) => :day(DayReply.of(@id, date, findings))
     :needs(key) => {
       @waiting_for = key
-      if known.request(key, deadline) { :need(key) } else { none }
+      is_repeat = @has_lost(key, known)
+      if is_repeat and not leaders.ask_to_repeat(@id, now) { return none }
+      if not known.request(key, deadline) { return none }
+      if not is_repeat { leaders.note_first_request() }
+      :need(key)
     }
     :done => {
       @is_done = true
+      leaders.remove(@id)
       :done(QuestionName { id: @id })
     }
   }

@@ -77,7 +77,7 @@ fn LineFinder.next_size(edit self, input: [u8]) -> Size? fails listener.EndReaso
   if end < input.size { end + 1 } else { none }
 }
 
-// Waits until a square is late at most, and not at all if there's work to do. A request that
+// Waits until the next deadline at most, and not at all if there's work to do. A request that
 // outlives its question doesn't keep a silent connection open. Returns whether there's input.
 fn wait_for_input(
   edit connection: listener.Connection,
@@ -85,8 +85,8 @@ fn wait_for_input(
   active_at: MonotonicTime,
 ) -> Bool fails listener.EndReason {
   now = Clock.monotonic()
-  until_late = conversation.terrain.next_deadline().map(due => due - now) else forever
-  until_work = if conversation.has_work() { 0s } else { until_late }
+  until_due = conversation.next_deadline().map(due => due - now) else forever
+  until_work = if conversation.has_work() { 0s } else { until_due }
   until_idle = if conversation.has_questions() {
     forever
   } else {

@@ -30,8 +30,9 @@ type Planner {
   layout: MapRequest,
   ground: Ground,
   now: MonotonicTime,
-  pace: Duration = 0s,                          // how long it takes to send a square
+  pace: Duration = 0s,  // how long it takes to send a square
   owed: Deque<(Key, MonotonicTime)> = Deque(),  // with the time when each will have been sent
+  withheld_rows: Int = 0,  // It doesn't answer for squares in this many rows, from the south.
   requests: List<Key> = [],
   days: List<DayReply> = [],
 }
@@ -77,6 +78,7 @@ fn Planner.step(edit self) {
   for reply in @conversation.work(@now) {
     if reply is :need(key) {
       @requests.push(key)
+      if key.row < @withheld_rows { continue }
       free_at = @owed.last().map(each => each.1) else @now
       @owed.push_back((key, free_at + @pace))
     } else if reply is :day(found) {
@@ -222,4 +224,52 @@ test "questions asked together get the days that they get in turn, for about as 
   together.finish(max_requests: 4 * in_turn.requests.size)
   expect together.days.size == in_turn.days.size
   expect in_turn.days.all(found => together.days.has(found))
+}
+
+fn in_row(row: Int) -> SpotRequest { SpotRequest { x: 1.0, y: F64(20 * row + 19) } }
+
+fn Planner.go_on_for(edit self, length: Duration) {
+  end = @now + length
+  while @now < end { @step() }
+}
+
+fn Planner.days_for(self, id: Str) -> Int { @days.count(found => found.id == id) }
+
+test "a short question isn't held up by a crowd of long ones, whenever it's asked" {
+  var planner = among_spikes(1100, 0s)
+  for row in 0..30 { planner.ask(about(in_row(row), "{row}", 1100)) }
+
+  // It needs half of the memory, so it loses a square too. It's then behind the questions that have
+  // yet to have their first spell, or else just the leader.
+  (delay, patience) = each((0s, 2s), (100ms, 2s), (3s, 150ms))
+  planner.go_on_for(delay)
+  planner.ask(about(in_row(each(0, 35)), "short", 3))
+  planner.go_on_for(patience)
+  expect planner.days_for("short") == 3
+}
+
+test "each of a crowd of long questions goes on, even if half of them are left waiting" {
+  var planner = among_spikes(1100, 0s)
+  for row in 0..30 { planner.ask(about(in_row(row), "{row}", 1100)) }
+  planner.go_on_for(each(5ms, 300ms))
+  planner.withheld_rows = each(0, 15)
+  planner.go_on_for(2s)
+  for row in 15..30 { expect 0 < planner.days_for("{row}") < 1100 }
+}
+
+test "a question that crosses new ground is as quick beside long ones, which it makes lose squares" {
+  times = [0, 4].map(others => {
+    var planner = Planner(MapRequest { ..hills, columns: 1000, highest: 9000.0 }, :flat, 16)
+    planner.send_sun(List.filled(3, (90.0, 0.0)), 1100)
+    for n in 0..others {
+      planner.ask(AskRequest { ..about(in_row(n), "{n}", 1100), reach: 0 })
+    }
+
+    began_at = planner.now
+    planner.ask(about(in_row(9), "far", 1))
+    while planner.days_for("far") == 0 { planner.step() }
+    planner.now - began_at
+  })
+
+  expect times[0] == times[1]
 }

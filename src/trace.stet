@@ -315,9 +315,7 @@ fn look_ahead(ray: Ray, terrain: Terrain, from: Distance) -> Stretch {
     prove tile_at(ray.point_at(distance).y, terrain.grid.square_width()) == key.row
   }
 
-  prove every distance in from..=end { ray.is_in_reach_at(distance, terrain.grid) } by {
-    prove is_over(ray, terrain.grid, key, distance)
-  }
+  prove every distance in from..=end { ray.is_in_reach_at(distance, terrain.grid) }
 
   answer = terrain.answer_for(key)
   if answer is some(:forgotten(outline)) {

@@ -98,8 +98,9 @@ few, it does two things to keep the repeats down:
 - Questions take turns with the memory. A question has *lost* a square if that was sent, and then
   forgotten, since it was asked. Once requests for lost squares outnumber the others, one question at a
   time may make them, for a spell. Spells begin at 50 ms and grow, so long questions then send their days
-  in bursts, and a new one goes ahead of them. A question loses its spell if it waits a second for a
-  square. One that has its squares, or needs any that it hasn't lost, never waits for another.
+  in bursts. A new question usually goes ahead of those that have had a spell. A question loses its spell
+  if it waits a second for a square. One that has its squares, or needs any that it hasn't lost, never
+  waits for another.
 
 Squares can still be requested over and over:
 - **Every sampled minute,** if one line needs the posts of more squares than a connection holds, or if a
@@ -145,7 +146,7 @@ as "Where the proofs stop" explains.
   the question's hours, the sun is in range, no earlier condition fails, and the earlier spots of its
   group haven't already made the group sure to be met or to fail.
 - A square is only requested, or waited for, if it's within the question's `reach` of the spot that's
-  being tried. That the question isn't held up by any other square is only tested.
+  being tried. That no other square holds the question up, beyond another's spell, is only tested.
 - † Up to the limit of 65,536 squares, one that's missing or all nulls is never requested again. One with
   up to 16 voids is only requested again if it holds such a spot, or such a line crosses it below its own
   highest post.

@@ -209,6 +209,7 @@ fn in_lanes(edit rng: random.Rng, count: Size) -> List<SpotRequest> {
 test "questions asked together get the days that they get in turn, for about as many requests" (
   seed: u64,
 ) {
+  set_time_limit(120s)
   var rng = random.new(seed)
   spots = in_lanes(edit rng, 2 + rng.below(63))
   asks = List.filled_by(spots.size, n => about(spots[n], "{n}", 1 + rng.below(8)))

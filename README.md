@@ -40,6 +40,9 @@ largest map no post is out by more than 1.3 mm. A spot's `x` and `y` are rounded
 heights and elevations to the centimeter. A line is followed to the nanometer, so a spot can be on the
 face of the steepest cliff.
 
+Ground beyond the map counts as missing. So does each cell that touches a void, and a square that's all
+nulls.
+
 | The planner sends | Meaning |
 |-|-|
 | `map` | Comes first, once. The map is `columns` by `rows` squares (each 1 to 10,000). A square is `side` cells wide (1 to 256), and a cell is `spacing` wide (0.1 to 1,000). `highest` promises that no ground on or around the map is higher. It's from -1,000 to 9,000, or 9,000 if left out, and a lower one means fewer requests and fewer unknown minutes. `wait` is how long the planner has to answer each `need`, in whole seconds (1 to 3,600, or 60 if left out). |
@@ -86,10 +89,11 @@ A connection can run 64 questions at once, and hold sun tables for 1,100 dates. 
 NOTES.md has the finer rules.
 
 ## When squares are requested again
-A connection can't hold every square, so it may request one again, but only if that square holds a spot,
-has more than 16 voids, or is crossed by a line below its own highest post. One that's `missing`, or all
-nulls, isn't requested again. Both hold across questions, until the connection has had answers for more
-than 65,536 different squares.
+A connection can't hold every square's posts. To make room, it cuts a square down to its *outline*, which
+is the height of its highest post and the places of its voids. It may then request that square again, but
+only if it holds a spot, has more than 16 voids, or is crossed by a line below its own highest post. One
+that's `missing`, or all nulls, isn't requested again. Both rules hold across questions, until the
+connection has had answers for more than 65,536 different squares.
 
 A connection holds about 8 million elevations, which is 127 squares with a `side` of 256. When that's too
 few, it does two things to keep the repeats down:

@@ -1,17 +1,13 @@
 // Checks answers against where a planner's own data puts the ground. All lengths here are in
 // meters, as the planner sends them, so nothing depends on the server's units or rounding.
 import random
-import time { Date }
 import ./grid { Key, Side, SquareCount }
-import ./messages {
-  AskRequest, ClockTime, ClockWindow, ConditionRequest, MapRequest, Request, SquareRequest,
-  SunRequest,
-}
+import ./messages { ConditionRequest, MapRequest }
 import ./model
-import ./session { Session }
+import ./planner { Ground, Outcome, Planner, question }
 
 // Posts are numbered across the whole map.
-type Ground =
+type Shape =
   | level
   | cliff_to_the_east(post: Int)
   | cliff_to_the_north(post: Int)
@@ -27,47 +23,29 @@ data Survey {
   columns: SquareCount,
   rows: SquareCount,
   highest: F64 = 30.0,
-  ground: Ground = :level,
+  ground: Shape = :level,
   missing: List<Key> = [],
 }
 
-fn Survey.post(self, east: Int, north: Int) -> F64? {
-  match @ground {
-    :cliff_to_the_east(post) if east >= post => @highest
-    :cliff_to_the_north(post) if north >= post => @highest
-    :cliff_to_the_southwest(diagonal) if east + north <= diagonal => @highest
-    :wall_along_column(post, is_void) if east == post => if is_void { none } else { @highest }
-    :wall_along_row(post, is_void) if north == post => if is_void { none } else { @highest }
-    :rough => {
-      noise = (east * east + 7 * north * north + 3 * east * north) % 101
-      if noise == 0 { none } else { @highest * F64(noise) / 101.0 }
+Survey is Ground {
+  fn post(self, east: Int, north: Int) -> F64? {
+    match @ground {
+      :cliff_to_the_east(post) if east >= post => @highest
+      :cliff_to_the_north(post) if north >= post => @highest
+      :cliff_to_the_southwest(diagonal) if east + north <= diagonal => @highest
+      :wall_along_column(post, is_void) if east == post => if is_void { none } else { @highest }
+      :wall_along_row(post, is_void) if north == post => if is_void { none } else { @highest }
+      :rough => {
+        noise = (east * east + 7 * north * north + 3 * east * north) % 101
+        if noise == 0 { none } else { @highest * F64(noise) / 101.0 }
+      }
+      :crags(seed) => (100.0 * @highest * model.noise(seed, east, north)).floor() / 100.0
+      else => 0.0
     }
-    :crags(seed) => (100.0 * @highest * model.noise(seed, east, north)).floor() / 100.0
-    else => 0.0
   }
 }
 
-fn Survey.answer(self, key: Key) -> Request {
-  if @missing.has(key) { return :missing(key) }
-  :square(SquareRequest {
-    column: key.column,
-    row: key.row,
-    elevations: List.filled_by(@side + 1, y => List.filled_by(@side + 1, x => {
-      @post(key.column * @side + x, key.row * @side + y)
-    })),
-  })
-}
-
-data Outcome {
-  requests: List<Key> = [],
-  windows: Text = "",
-  unknown: Text = "",
-  refusal: Text = "",
-}
-
 const off_the_map = Outcome { refusal: "conditions[0] is off the map" }
-
-fn listed(spans: [ClockWindow]) -> Text { spans.map(span => "{span.first}-{span.last}").join(" ") }
 
 // Asks when a spot is lit. The sun is at these altitudes, every ten minutes from 06:00.
 fn Survey.ask(self, x: F64, y: F64, azimuth: F64, altitudes: [F64], height: F64 = 1.0) -> Outcome {
@@ -79,34 +57,10 @@ fn Survey.ask(self, x: F64, y: F64, azimuth: F64, altitudes: [F64], height: F64 
     highest: @highest,
   }
 
-  date = Date.of(2027, 6, 22) else panic("that's a date")
-  var conversation = Session.new(layout.grid(), 64, 60s), outcome = Outcome {}
-  _ = conversation.receive(:sun(SunRequest {
-    date,
-    start: ClockTime { minute: 6 * 60 },
-    step: 10,
-    positions: altitudes.map(altitude => (azimuth, altitude)),
-  }))
-
-  spot = ConditionRequest { x, y, height, want: :lit }
-  asked = AskRequest { id: "q", conditions: [spot], dates: [date] }
-  if conversation.receive(:ask(asked)) is some(:refused(refused)) {
-    return Outcome { refusal: refused.reason }
-  }
-
-  while conversation.has_work() {
-    for reply in conversation.work(Clock.monotonic()) {
-      if reply is :need(key) {
-        outcome.requests.push(key)
-        _ = conversation.receive(@answer(key))
-      } else if reply is :day(found) {
-        outcome.windows = listed(found.windows)
-        outcome.unknown = listed(found.unknown)
-      }
-    }
-  }
-
-  outcome
+  var planner = Planner(layout, self, 64)
+  planner.missing = @missing
+  planner.send_sun(altitudes.map(altitude => (azimuth, altitude)), step: 10)
+  planner.outcome_of(question("q", [ConditionRequest { x, y, height, want: :lit }]))
 }
 
 fn only(column: Int, row: Int) -> List<Key> { [Key { column, row }] }
@@ -266,7 +220,7 @@ test "on any map, a thin wall or a void is as far away as its posts put it" (see
       distance = (level.position(wall - (east + north) * posts_short) - at).abs()
       below = altitude_of(distance + leeway, 28.97)
       above = altitude_of(distance - leeway, 29.03)
-      ground: Ground = if east == 0 {
+      ground: Shape = if east == 0 {
         :wall_along_row(wall, is_void)
       } else {
         :wall_along_column(wall, is_void)

@@ -103,6 +103,13 @@ pub fn Planner.step(edit self) {
   }
 }
 
+// Goes on until each question is done or waiting. Returns the replies' lines.
+pub fn Planner.settle(edit self) -> List<Text> {
+  earlier = @replies.size
+  while @conversation.has_work() { @step() }
+  @replies[earlier..].map(reply => "{messages.encode(reply).trim()}")
+}
+
 // All that came of a question about one date. Its minutes are written as "06:00-06:10 06:30-06:30".
 pub data Outcome {
   windows: Text = "",

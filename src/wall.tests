@@ -1,8 +1,8 @@
 // Asks questions in front of a wall, as lines of JSON. The map is three squares by three, each 100
 // m wide, and the wall runs north and south through the middle column. It's 30 m high.
 import ./grid { Key }
-import ./messages { ClockWindow, MapRequest, Reply, Request, Violation }
-import ./session { Session }
+import ./messages { AskRequest, MapRequest, Violation }
+import ./planner { Ground, Outcome, Planner }
 
 const layout = MapRequest { spacing: 50.0, side: 2, columns: 3, rows: 3, highest: 30.0, wait: 1 }
 
@@ -15,84 +15,42 @@ const sunrise = "[90,2],[90,7],[90,13],[90,18],[90,35]"
 
 fn key(column: Int, row: Int) -> Key { Key { column, row } }
 
-type Planner {
-  conversation: Session,
-  now: MonotonicTime,
-  missing: List<Key> = [],
-  ignored: List<Key> = [],  // the squares that it never answers for
+data Wall {}
+
+Wall is Ground {
+  fn post(self, east: Int, _north: Int) -> F64? {
+    if east == 3 { 30.0 } else { 0.0 }
+  }
 }
 
 // The sun has one of these positions every ten minutes from 06:00.
-fn Planner.new(positions: Str = sunrise) -> Planner {
-  var conversation = Session.new(layout.grid(), 9, layout.square_timeout())
-  _ = conversation.receive(
+fn start(positions: Str = sunrise) -> Planner<Wall> {
+  var planner = Planner(layout, Wall {}, 9)
+  planner.send(
     messages.decode(
       `{"type":"sun","date":"2027-06-22","start":"06:00","step":10,"positions":[` + positions + "]}"
     )
   )
-  Planner { conversation, now: Clock.monotonic() }
+  planner
 }
 
-fn Planner.answer(edit self, square: Key) {
-  if @ignored.has(square) { return }
-  place = "\"column\":{square.column},\"row\":{square.row}"
-  row = if square.column == 1 { "[0,30,0]" } else { "[0,0,0]" }
-  line = if @missing.has(square) {
-    `{"type":"missing",` + "{place}}"
-  } else {
-    `{"type":"square",` + "{place},\"elevations\":[{row},{row},{row}]}"
-  }
-
-  _ = @conversation.receive(messages.decode(line))
+// `fields` has any more of the question's fields, each after a comma.
+fn read_question(id: Str, conditions: Str, fields: Str = "") -> AskRequest fails Violation {
+  :ask(asked) = messages.decode(
+    `{"type":"ask","dates":["2027-06-22"],"id":` + "\"{id}\",\"conditions\":[{conditions}]{fields}}"
+  ) else panic("that's a question")
+  asked
 }
 
-data Outcome {
-  windows: Text = "",
-  unknown: Text = "",
-  requests: List<Key> = [],
-  late: List<Key> = [],
-  refusal: Text = "",
-}
-
-fn listed(spans: [ClockWindow]) -> Text { spans.map(span => "{span.first}-{span.last}").join(" ") }
-
-fn Outcome.day(self) -> (Text, Text) { (@windows, @unknown) }
-
-// `ranges` has any more of the question's fields, each after a comma.
-fn question(id: Str, conditions: Str, ranges: Str = "") -> Request fails Violation {
-  messages.decode(
-    `{"type":"ask","dates":["2027-06-22"],"id":` + "\"{id}\",\"conditions\":[{conditions}]{ranges}}"
-  )
-}
-
-fn Planner.ask(edit self, conditions: Str, ranges: Str = "") -> Outcome fails Violation {
-  var outcome = Outcome {}
-  if @conversation.receive(question("q", conditions, ranges)) is some(:refused(refused)) {
-    outcome.refusal = refused.reason
-  }
-
-  while @conversation.has_questions() {
-    if not @conversation.has_work() { @now += 1s }
-    for reply in @conversation.work(@now) {
-      if reply is :need(square) {
-        outcome.requests.push(square)
-        @answer(square)
-      } else if reply is :late(square) {
-        outcome.late.push(square)
-      } else if reply is :day(found) {
-        outcome.windows = listed(found.windows)
-        outcome.unknown = listed(found.unknown)
-      }
-    }
-  }
-
-  outcome
+fn ask_on(edit planner: Planner<Wall>, conditions: Str, fields: Str = "") -> Outcome
+    fails Violation {
+  planner.outcome_of(read_question("q", conditions, fields))
 }
 
 // Asks on a new connection.
-fn ask(conditions: Str, ranges: Str = "", positions: Str = sunrise) -> Outcome fails Violation {
-  var planner = Planner(positions)
-  planner.ask(conditions, ranges)
+fn ask(conditions: Str, fields: Str = "", positions: Str = sunrise) -> Outcome fails Violation {
+  var planner = start(positions)
+  ask_on(edit planner, conditions, fields)
 }
 
 fn single(spot: Str, want: Str) -> Text { spot.replace("}", ",\"want\":\"{want}\"}") }
@@ -106,9 +64,14 @@ test "nothing is fetched for a minute when the sun is too high or too low" {
 }
 
 test "a minute with the sun out of range isn't unknown, whether ground is missing or late" {
-  var planner = Planner(high_sun)
-  if each(true, false) { planner.missing = [key(0, 0)] } else { planner.ignored = [key(0, 0)] }
-  expect planner.ask(single(spot_a, "lit"), `,"altitude":[20,35]`).day()
+  var planner = start(high_sun)
+  if each(true, false) {
+    planner.missing = [key(0, 0)]
+  } else {
+    planner.ignored = :square(key(0, 0))
+  }
+
+  expect ask_on(edit planner, single(spot_a, "lit"), `,"altitude":[20,35]`).day()
     == ("", "06:00-06:00 06:20-06:20")
 }
 
@@ -133,10 +96,10 @@ test "a sun that's straight overhead has its table's azimuth" {
 }
 
 test "an altitude with its higher end first is refused, and the connection goes on" {
-  var planner = Planner()
-  expect planner.ask(single(spot_a, "lit"), `,"altitude":[6,0]`)
+  var planner = start()
+  expect ask_on(edit planner, single(spot_a, "lit"), `,"altitude":[6,0]`)
     == Outcome { refusal: "altitude gives its higher end first" }
-  expect planner.ask(single(spot_a, "lit"), `,"altitude":[18.0000004,18]`).day()
+  expect ask_on(edit planner, single(spot_a, "lit"), `,"altitude":[18.0000004,18]`).day()
     == ("06:30-06:30", "")
 }
 
@@ -175,35 +138,38 @@ test "a spot that's missing or late only makes a minute unknown if it could chan
     (`,"least":2`, ("06:30-06:40", "06:10-06:20")),
     (`,"least":1,"most":2`, ("06:10-06:20", "06:00-06:00 06:30-06:30")),
   )
-  var planner = Planner()
-  if each(true, false) { planner.missing = [key(1, 1)] } else { planner.ignored = [key(1, 1)] }
+  var planner = start()
+  is_missing = each(true, false)
+  if is_missing { planner.missing = [key(1, 1)] } else { planner.ignored = :square(key(1, 1)) }
 
-  outcome = planner.ask(group("lit", counts))
+  outcome = ask_on(edit planner, group("lit", counts))
   expect outcome.windows == day.0 and outcome.unknown == day.1
-  expect outcome.late == planner.ignored
-  expect outcome.requests.count(square => square == key(1, 1)) == 1
+  expect outcome.late == if is_missing { [] } else { [key(1, 1)] }
+  expect planner.times_requested(key(1, 1)) == 1
 }
 
 test "a group is unknown if a count between its fewest and its most is in range" {
-  var planner = Planner()
+  var planner = start()
   planner.missing = [key(1, 0), key(1, 1)]
-  expect planner.ask(group("lit", `,"least":1,"most":1`)).day() == ("", "06:00-06:30")
+  expect ask_on(edit planner, group("lit", `,"least":1,"most":1`)).day() == ("", "06:00-06:30")
 }
 
 test "an unknown spot that's listed twice might be lit once" {
-  var planner = Planner()
+  var planner = start()
   planner.missing = [key(0, 0)]
-  expect planner.ask(group("lit", `,"least":1,"most":1`, [spot_a, spot_a])).day()
+  expect ask_on(edit planner, group("lit", `,"least":1,"most":1`, [spot_a, spot_a])).day()
     == ("", "06:00-06:40")
 }
 
 test "nothing is fetched for a group's other spots once it's sure to be met, or to fail" {
-  var planner = Planner()
+  var planner = start()
   until = `,"to":"06:20"`
-  expect planner.ask(group("dark", `,"least":1`), until)
+  expect ask_on(edit planner, group("dark", `,"least":1`), until)
     == Outcome { windows: "06:00-06:20", requests: [key(0, 0), key(1, 0)] }
-  expect planner.ask("{group("lit", `,"least":3`)},{single(spot_c, "lit")}", until) == Outcome {}
-  expect planner.ask(group("lit", `,"least":0`), until) == Outcome { windows: "06:00-06:20" }
+  expect ask_on(edit planner, "{group("lit", `,"least":3`)},{single(spot_c, "lit")}", until)
+    == Outcome {}
+  expect ask_on(edit planner, group("lit", `,"least":0`), until)
+    == Outcome { windows: "06:00-06:20" }
   expect ask(group("lit", `,"least":0`)) == Outcome { windows: "06:00-06:40" }
 }
 
@@ -228,9 +194,9 @@ test "a refusal names the group and the spot, and the connection goes on" {
       "conditions[1] is off the map",
     ),
   )
-  var planner = Planner()
-  expect planner.ask(conditions) == Outcome { refusal }
-  expect planner.ask(single(spot_a, "lit")).day() == ("06:30-06:40", "")
+  var planner = start()
+  expect ask_on(edit planner, conditions) == Outcome { refusal }
+  expect ask_on(edit planner, single(spot_a, "lit")).day() == ("06:30-06:40", "")
 }
 
 test "a malformed group is an error" {
@@ -328,10 +294,10 @@ test "each spot's reach is measured from its own square, in a group as well" {
 }
 
 test "a reach belongs to one question" {
-  var planner = Planner()
+  var planner = start()
   conditions = "{single(spot_a, "lit")},{single(above_the_wall, "dark")}"
-  expect planner.ask(conditions, reach(0)) == Outcome { requests: [key(0, 0), key(0, 1)] }
-  expect planner.ask(conditions) == Outcome { requests: [key(1, 0)] }
+  expect ask_on(edit planner, conditions, reach(0)) == Outcome { requests: [key(0, 0), key(0, 1)] }
+  expect ask_on(edit planner, conditions) == Outcome { requests: [key(1, 0)] }
 }
 
 test "a group can be met by one spot while another's line leaves its reach" {
@@ -339,28 +305,15 @@ test "a group can be met by one spot while another's line leaves its reach" {
     == Outcome { windows: "06:00-06:40", requests: [key(0, 0), key(0, 1)] }
 }
 
-// Works until each question is done or waiting, with no time passing. Returns the replies' lines.
-fn Planner.settle(edit self) -> List<Text> fails Violation {
-  var lines = List<Text>()
-  while @conversation.has_work() {
-    for reply in @conversation.work(@now) {
-      lines.push(messages.encode(reply).trim())
-      if reply is :need(square) { @answer(square) }
-    }
-  }
-
-  lines
-}
-
 test "a question doesn't wait for another's square that's beyond its reach" {
-  var planner = Planner()
-  planner.ignored = [key(1, 0)]
-  _ = planner.conversation.receive(question("far", single(spot_a, "lit")))
+  var planner = start()
+  planner.ignored = :square(key(1, 0))
+  planner.send(:ask(read_question("far", single(spot_a, "lit"))))
   expect planner.settle()
     == [`{"type":"need","column":0,"row":0}`, `{"type":"need","column":1,"row":0}`]
 
   either = group("lit", `,"least":1`, [spot_a, above_the_wall])
-  _ = planner.conversation.receive(question("near", either, reach(0)))
+  planner.send(:ask(read_question("near", either, reach(0))))
   expect planner.settle() == [
     `{"type":"need","column":0,"row":1}`,
     `{"type":"day","id":"near","date":"2027-06-22",`
@@ -368,7 +321,7 @@ test "a question doesn't wait for another's square that's beyond its reach" {
     `{"type":"done","id":"near"}`,
   ]
 
-  planner.ignored = []
+  planner.ignored = :nothing
   planner.answer(key(1, 0))
   expect planner.settle() == [
     `{"type":"day","id":"far","date":"2027-06-22",`
@@ -378,13 +331,14 @@ test "a question doesn't wait for another's square that's beyond its reach" {
 }
 
 test "a wall that's beyond a spot's reach leaves it unknown, whether or not the wall was sent" {
-  var planner = Planner()
+  var planner = start()
   if each(true, false) {
-    expect planner.ask(single(spot_a, "dark")).day() == ("06:00-06:20", "")
+    expect ask_on(edit planner, single(spot_a, "dark")).day() == ("06:00-06:20", "")
   }
 
-  expect planner.ask(single(spot_a, "lit"), reach(0)).day() == ("06:40-06:40", "06:00-06:30")
-  expect planner.ask(single(spot_a, "dark"), reach(0)).day() == ("", "06:00-06:30")
+  expect ask_on(edit planner, single(spot_a, "lit"), reach(0)).day()
+    == ("06:40-06:40", "06:00-06:30")
+  expect ask_on(edit planner, single(spot_a, "dark"), reach(0)).day() == ("", "06:00-06:30")
 }
 
 test "a square that one spot holds is still beyond the reach of another in its question" {

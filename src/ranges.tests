@@ -1,6 +1,6 @@
 // Sends both ends of every range in README.md through a whole conversation, as lines of JSON. The
-// numbers here are copied from README.md, and never from the code. A group's own ranges, and that
-// of `reach`, are in wall.tests.
+// numbers here are copied from README.md, and never from the code. A group's own ranges are in
+// groups.tests, and that of `reach` is in reach.tests.
 import time { Date }
 import ./messages { Violation }
 import ./session { Session }

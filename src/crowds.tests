@@ -1,103 +1,23 @@
 // Counts requests when spots or questions, between them, need more squares than a connection holds.
 import random
-import time { Date }
-import ./grid { Key }
 import ./messages {
-  AskRequest, ClockTime, ClockWindow, ConditionRequest, DayReply, MapRequest, Request, SpotRequest,
-  SquareRequest, SunRequest,
+  AskRequest, ClockTime, ClockWindow, ConditionRequest, DayReply, MapRequest, SpotRequest,
 }
 import ./model { noise }
-import ./session { Session }
-import ./terrain { Capacity, capacity_for }
+import ./planner { Ground, Planner, question }
+import ./terrain { Capacity }
 
-type Ground = flat | sloping | rough(seed: u64) | spiked | troughs
+type Land = flat | sloping | rough(seed: u64) | spiked | troughs
 
-// Posts are numbered across the whole map.
-fn Ground.post(self, east: Int, north: Int) -> F64 {
-  match self {
-    :flat => 0.0
-    :sloping => F64(north) / 100.0
-    :rough(seed) => 10.0 * noise(seed, east, north)
-    :troughs => if east == 600 or north % 256 == 0 { 1000.0 } else { 0.0 }
-    :spiked => if east % 2 == 1 and north % 2 == 1 { 10.0 } else { 0.0 }
-  }
-}
-
-fn date_number(n: Int) -> Date { Date.from_day_number(20_991 + n) }
-
-type Planner {
-  conversation: Session,
-  layout: MapRequest,
-  ground: Ground,
-  now: MonotonicTime,
-  pace: Duration = 0s,  // how long it takes to send a square
-  owed: Deque<(Key, MonotonicTime)> = Deque(),  // with the time when each will have been sent
-  withheld_rows: Int = 0,  // It doesn't answer for squares in this many rows, from the south.
-  requests: List<Key> = [],
-  days: List<DayReply> = [],
-}
-
-fn Planner.new(layout: MapRequest, ground: Ground, capacity: Capacity? = none) -> Planner {
-  room = capacity else capacity_for(layout.grid())
-  conversation = Session.new(layout.grid(), room, layout.square_timeout())
-  Planner { conversation, layout, ground, now: Clock.monotonic() }
-}
-
-// On each of the first few dates, the sun has one of these positions each minute from 06:00.
-fn Planner.send_sun(edit self, positions: [(F64, F64)], dates: Int = 1) {
-  for n in 0..dates {
-    _ = @conversation.receive(:sun(SunRequest {
-      date: date_number(n),
-      start: ClockTime { minute: 6 * 60 },
-      positions: positions.map(((azimuth, altitude)) => (azimuth, altitude)),
-    }))
-  }
-}
-
-fn Planner.square(self, key: Key) -> Request {
-  side = @layout.side
-  :square(SquareRequest {
-    column: key.column,
-    row: key.row,
-    elevations: List.filled_by(side + 1, y => List.filled_by(side + 1, x => {
-      some(@ground.post(key.column * side + x, key.row * side + y))
-    })),
-  })
-}
-
-fn question(id: Str, conditions: [ConditionRequest], dates: Size = 1) -> AskRequest {
-  AskRequest { id, conditions: copy conditions, dates: List.filled_by(dates, n => date_number(n)) }
-}
-
-fn Planner.ask(edit self, request: AskRequest) {
-  expect @conversation.receive(:ask(request)) is none
-}
-
-// A round of turns takes a millisecond.
-fn Planner.step(edit self) {
-  for reply in @conversation.work(@now) {
-    if reply is :need(key) {
-      @requests.push(key)
-      if key.row < @withheld_rows { continue }
-      free_at = @owed.last().map(each => each.1) else @now
-      @owed.push_back((key, free_at + @pace))
-    } else if reply is :day(found) {
-      @days.push(found)
+Land is Ground {
+  fn post(self, east: Int, north: Int) -> F64? {
+    match self {
+      :flat => 0.0
+      :sloping => F64(north) / 100.0
+      :rough(seed) => 10.0 * noise(seed, east, north)
+      :troughs => if east == 600 or north % 256 == 0 { 1000.0 } else { 0.0 }
+      :spiked => if east % 2 == 1 and north % 2 == 1 { 10.0 } else { 0.0 }
     }
-  }
-
-  @now += 1ms
-  while @owed.first() is some((key, sent_at)) and sent_at <= @now {
-    _ = @conversation.receive(@square(key))
-    _ = @owed.pop_front()
-  }
-}
-
-// Goes on until every question is done.
-fn Planner.finish(edit self, max_requests: Int = Int.max_value()) {
-  while @conversation.has_questions() {
-    @step()
-    expect @requests.size <= max_requests
   }
 }
 
@@ -112,13 +32,13 @@ fn is_met_throughout(found: DayReply, minutes: Int) -> Bool {
 
 test "a group with a spot in each of 128 squares doesn't have them requested every minute" {
   layout = MapRequest { spacing: 1.0, side: 256, columns: 16, rows: 8, highest: 30.0 }
-  var planner = Planner(layout, each(Ground.flat, Ground.sloping))
+  var planner = Planner(layout, each(Land.flat, Land.sloping))
   planner.send_sun(List.filled_by(60, m => (90.0 + F64(m) / 4.0, 45.0)))
   spots =
     List.filled_by(128, n => SpotRequest { x: F64(n % 16 * 256 + 128), y: F64(n / 16 * 256 + 128) })
   planner.ask(question("q", [ConditionRequest { want: :lit, spots, least: 128 }]))
   planner.finish(max_requests: 512)
-  expect planner.days is [found] and is_met_throughout(found, 60)
+  expect planner.days() is [found] and is_met_throughout(found, 60)
 }
 
 // Each square is 20 m wide.
@@ -146,11 +66,11 @@ test "however spots are spread and grouped, a day takes a few requests for each"
   })
 
   days = [16, 1600].map(capacity => {
-    var planner = Planner(hills, :rough(seed), Capacity(capacity))
+    var planner = Planner(hills, Land.rough(seed), Capacity(capacity))
     planner.send_sun(high_sun(240))
     planner.ask(question("q", conditions))
     planner.finish(max_requests: 10 * count)
-    planner.days
+    planner.days()
   })
 
   expect days[0] == days[1]
@@ -161,7 +81,7 @@ test "spots that are close together share each request, however many squares the
   // minute.
   turn = each(3, 90)
   requests = [1, 64].map(count => {
-    var planner = Planner(hills, :spiked, 16)
+    var planner = Planner(hills, Land.spiked, 16)
     planner.send_sun(List.filled_by(120, m => (F64(m * turn % 360), 0.5)))
     spots = List.filled(Size(count), SpotRequest { x: 401.0, y: 401.0, height: 9.0 })
     planner.ask(question("q", [ConditionRequest { want: :lit, spots, least: spots.size }]))
@@ -174,7 +94,7 @@ test "spots that are close together share each request, however many squares the
 
 test "64 questions that each need three squares don't have them requested every minute" {
   layout = MapRequest { spacing: 10.0, side: 256, columns: 3, rows: 64, highest: 1000.0 }
-  var planner = Planner { ..Planner(layout, :troughs), pace: 2ms }
+  var planner = Planner { ..Planner(layout, Land.troughs), pace: 2ms }
   planner.send_sun(List.filled_by(60, m => (90.0, 5.0 + F64(m) / 20.0)))
   is_in_turn = each(true, false)
   for row in 0..64 {
@@ -184,12 +104,12 @@ test "64 questions that each need three squares don't have them requested every 
   }
 
   planner.finish(max_requests: 768)
-  expect planner.days.size == 64 and planner.days.all(found => is_met_throughout(found, 60))
+  expect planner.days().size == 64 and planner.days().all(found => is_met_throughout(found, 60))
 }
 
 // A low sun moves through the east, and a line among the spikes needs up to seven squares.
-fn among_spikes(dates: Int, pace: Duration) -> Planner {
-  var planner = Planner { ..Planner(MapRequest { ..hills, wait: 3600 }, :spiked, 16), pace }
+fn among_spikes(dates: Int, pace: Duration) -> Planner<Land> {
+  var planner = Planner { ..Planner(MapRequest { ..hills, wait: 3600 }, Land.spiked, 16), pace }
   planner.send_sun(List.filled_by(60, m => (88.0 + F64(m) / 15.0, 0.5)), dates)
   planner
 }
@@ -223,18 +143,12 @@ test "questions asked together get the days that they get in turn, for about as 
   }
 
   together.finish(max_requests: 4 * in_turn.requests.size)
-  expect together.days.size == in_turn.days.size
-  expect in_turn.days.all(found => together.days.has(found))
+  days = together.days()
+  expect days.size == in_turn.days().size
+  expect in_turn.days().all(found => days.has(found))
 }
 
 fn in_row(row: Int) -> SpotRequest { SpotRequest { x: 1.0, y: F64(20 * row + 19) } }
-
-fn Planner.go_on_for(edit self, length: Duration) {
-  end = @now + length
-  while @now < end { @step() }
-}
-
-fn Planner.days_for(self, id: Str) -> Int { @days.count(found => found.id == id) }
 
 test "a short question isn't held up by a crowd of long ones, whenever it's asked" {
   var planner = among_spikes(1100, 0s)
@@ -253,14 +167,14 @@ test "each of a crowd of long questions goes on, even if half of them are left w
   var planner = among_spikes(1100, 0s)
   for row in 0..30 { planner.ask(about(in_row(row), "{row}", 1100)) }
   planner.go_on_for(each(5ms, 300ms))
-  planner.withheld_rows = each(0, 15)
+  planner.ignored = :rows_before(each(0, 15))
   planner.go_on_for(2s)
   for row in 15..30 { expect 0 < planner.days_for("{row}") < 1100 }
 }
 
 test "a question that crosses new ground is as quick beside long ones, which it makes lose squares" {
   times = [0, 4].map(others => {
-    var planner = Planner(MapRequest { ..hills, columns: 1000, highest: 9000.0 }, :flat, 16)
+    var planner = Planner(MapRequest { ..hills, columns: 1000, highest: 9000.0 }, Land.flat, 16)
     planner.send_sun(List.filled(3, (90.0, 0.0)), 1100)
     for n in 0..others {
       planner.ask(AskRequest { ..about(in_row(n), "{n}", 1100), reach: 0 })

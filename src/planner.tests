@@ -1,10 +1,11 @@
 // The planner that tests share. It talks to a Session with no network, and answers each request for
-// a square from the test's own ground.
+// a square from the test's own ground. Three files answer for themselves: answers.tests and
+// session.tests do so in any order, and ranges.tests has to write its elevations as JSON.
 import time { Date }
 import ./grid { Key, Side }
 import ./messages {
-  AskRequest, ClockTime, ClockWindow, ConditionRequest, MapRequest, Reply, Request, SquareRequest,
-  SunRequest,
+  AskRequest, ClockTime, ClockWindow, ConditionRequest, DayReply, MapRequest, Reply, Request,
+  SquareRequest, SunRequest,
 }
 import ./session { Session }
 import ./sun { Step }
@@ -26,7 +27,7 @@ pub fn square_of(ground: any Ground, side: Side, key: Key) -> SquareRequest {
 }
 
 // The requests that a planner never answers.
-pub type Ignored = nothing | square(Key) | repeats_of(Key)
+pub type Ignored = nothing | square(Key) | repeats_of(Key) | rows_before(Int)
 
 pub data Planner<G: Ground> {
   conversation: Session,
@@ -35,8 +36,10 @@ pub data Planner<G: Ground> {
   now: MonotonicTime,
   missing: List<Key> = [],
   ignored: Ignored = :nothing,
-  replies: List<Reply> = [],  // all that the server has sent
-  requests: List<Key> = [],   // the square of each `need` among those
+  pace: Duration = 0s,                          // how long it takes to send a square
+  owed: Deque<(Key, MonotonicTime)> = Deque(),  // with the time when each will have been sent
+  replies: List<Reply> = [],                    // all that the server has sent
+  requests: List<Key> = [],                     // the square of each `need` among those
 }
 
 // The connection holds as many squares as a real one, unless it's given a capacity.
@@ -75,6 +78,10 @@ pub fn Planner.send(edit self, request: Request) {
   if @conversation.receive(request) is some(reply) { @replies.push(reply) }
 }
 
+pub fn Planner.ask(edit self, request: AskRequest) {
+  expect @conversation.receive(:ask(request)) is none
+}
+
 pub fn Planner.answer(edit self, key: Key) {
   @send(
     if @missing.has(key) { :missing(key) } else { :square(square_of(@ground, @layout.side, key)) }
@@ -83,23 +90,52 @@ pub fn Planner.answer(edit self, key: Key) {
 
 pub fn Planner.times_requested(self, key: Key) -> Int { @requests.count(each => each == key) }
 
+pub fn Planner.days(self) -> List<DayReply> {
+  @replies.filter_map(reply => if reply is :day(found) { some(found) } else { none })
+}
+
+pub fn Planner.days_for(self, id: Str) -> Int {
+  @replies.count(reply => reply is :day(found) and found.id == id)
+}
+
 // The latest request is for this square.
 fn Planner.ignores(self, key: Key) -> Bool {
   match @ignored {
     :nothing => false
     :square(ignored) => key == ignored
     :repeats_of(ignored) => key == ignored and @times_requested(key) > 1
+    :rows_before(row) => key.row < row
   }
 }
 
-// Gives the server a round of turns, and answers its requests.
+// Gives the server a round of turns, which takes a millisecond, and sends the answers that are due.
 pub fn Planner.step(edit self) {
   for reply in @conversation.work(@now) {
     @replies.push(reply)
-    if reply is :need(key) {
-      @requests.push(key)
-      if not @ignores(key) { @answer(key) }
-    }
+    :need(key) = reply else continue
+    @requests.push(key)
+    if @ignores(key) { continue }
+    free_at = @owed.last().map(each => each.1) else @now
+    @owed.push_back((key, free_at + @pace))
+  }
+
+  @now += 1ms
+  while @owed.first() is some((key, sent_at)) and sent_at <= @now {
+    @answer(key)
+    _ = @owed.pop_front()
+  }
+}
+
+pub fn Planner.go_on_for(edit self, length: Duration) {
+  end = @now + length
+  while @now < end { @step() }
+}
+
+// Goes on until every question is done.
+pub fn Planner.finish(edit self, max_requests: Int = Int.max_value()) {
+  while @conversation.has_questions() {
+    @step()
+    expect @requests.size <= max_requests
   }
 }
 
@@ -143,9 +179,9 @@ fn Outcome.of(replies: [Reply]) -> Outcome {
 }
 
 // Asks one question, and goes on until it has ended. It may only wait for a request that's ignored.
-pub fn Planner.outcome_of(edit self, ask: AskRequest) -> Outcome {
+pub fn Planner.outcome_of(edit self, request: AskRequest) -> Outcome {
   earlier = @replies.size
-  @send(:ask(ask))
+  @send(:ask(request))
   while @conversation.has_questions() {
     if not @conversation.has_work() {
       expect @ignored is not :nothing

@@ -49,12 +49,12 @@ test "a group can be met by one spot while another's line leaves its reach" {
 test "a question doesn't wait for another's square that's beyond its reach" {
   var planner = start()
   planner.ignored = :square(key(1, 0))
-  planner.send(:ask(read_question("far", single(spot_a, "lit"))))
+  planner.ask(read_question("far", single(spot_a, "lit")))
   expect planner.settle()
     == [`{"type":"need","column":0,"row":0}`, `{"type":"need","column":1,"row":0}`]
 
   either = group("lit", `,"least":1`, [spot_a, above_the_wall])
-  planner.send(:ask(read_question("near", either, reach(0))))
+  planner.ask(read_question("near", either, reach(0)))
   expect planner.settle() == [
     `{"type":"need","column":0,"row":1}`,
     `{"type":"day","id":"near","date":"2027-06-22",`

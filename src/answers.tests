@@ -5,19 +5,21 @@ import time { Date }
 import ./grid { Key, Reach }
 import ./messages {
   AskRequest, ClockTime, ClockWindow, ConditionRequest, DayReply, MapRequest, Reply, Request,
-  SpotRequest, SquareRequest, SunRequest,
+  SpotRequest, SunRequest,
 }
-import ./model { Landscape, Light, Mountain, earth_radius, keep_lowest }
+import ./model { Landscape, Light, Mountain, between, earth_radius, keep_lowest }
+import ./planner { square_of }
 import ./quota { SpotCount }
 import ./session { Session }
 
 // All that a planner has to say on one connection.
 data Outing { land: Landscape, tables: List<SunRequest>, asks: List<AskRequest> }
 
-type Outcome = met | unmet | unknown
+// The model has its own, so that it shares nothing with the server's.
+type Verdict = met | unmet | unknown
 
-// The outcomes that the model allows for a sampled minute. There's nearly always just one.
-data Sampled { minute: Int, outcomes: List<Outcome> }
+// The verdicts that the model allows for a sampled minute. There's nearly always just one.
+data Sampled { minute: Int, verdicts: List<Verdict> }
 
 data ExpectedDay { date: Date, samples: List<Sampled> }
 
@@ -52,7 +54,7 @@ fn spots_of(condition: ConditionRequest) -> List<SpotRequest> {
 
 // `lights` has the light at the first few spots. This tries each of the others, and each unknown
 // one, both lit and dark.
-fn outcome_given(condition: ConditionRequest, lights: [Light]) -> Outcome {
+fn verdict_given(condition: ConditionRequest, lights: [Light]) -> Verdict {
   size = spots_of(condition).size
   var counts: List<Int> = [0]
   for i in 0..size {
@@ -71,45 +73,45 @@ fn outcome_given(condition: ConditionRequest, lights: [Light]) -> Outcome {
 }
 
 // It only looks from a spot while the condition may still be unsettled.
-fn Outing.outcomes_of(
+fn Outing.verdicts_of(
   self,
   condition: ConditionRequest,
   reach: Reach?,
   sun: (F64, F64),
   edit squares: Map<Key, F64>,
-) -> List<Outcome> {
+) -> List<Verdict> {
   var readings: List<List<Light>> = [[]]  // There's more than one if rounding could change a light.
   for spot in spots_of(condition) {
-    if readings.all(lights => outcome_given(condition, lights) is not :unknown) { break }
+    if readings.all(lights => verdict_given(condition, lights) is not :unknown) { break }
     land = if reach is some(limit) { @land.around(spot.x, spot.y, limit) } else { @land }
     sight = land.look(spot.x, spot.y, spot.height, sun.0, sun.1)
     for key, lowest in sight.squares { keep_lowest(edit squares, key, lowest) }
     readings = readings.flat_map(lights => sight.lights.map(light => lights + [light]))
   }
 
-  readings.map(lights => outcome_given(condition, lights))
+  readings.map(lights => verdict_given(condition, lights))
 }
 
-fn Outing.outcomes(
+fn Outing.verdicts(
   self,
   ask: AskRequest,
   sun: (F64, F64),
   edit squares: Map<Key, F64>,
-) -> List<Outcome> {
+) -> List<Verdict> {
   if not wants_sun_at(ask, sun) { return [:unmet] }
 
-  var outcomes = List<Outcome>(), may_be_met = true, may_be_unknown = false
+  var verdicts = List<Verdict>(), may_be_met = true, may_be_unknown = false
   for condition in ask.conditions {
-    possible = @outcomes_of(condition, ask.reach, sun, edit squares)
-    if possible.all(outcome => outcome is :unmet) { return [:unmet] }
-    if possible.has(:unmet) { outcomes.push_unique(:unmet) }
+    possible = @verdicts_of(condition, ask.reach, sun, edit squares)
+    if possible.all(verdict => verdict is :unmet) { return [:unmet] }
+    if possible.has(:unmet) { verdicts.push_unique(:unmet) }
     may_be_met = may_be_met and possible.has(:met)
     may_be_unknown = may_be_unknown or possible.has(:unknown)
   }
 
-  if may_be_met { outcomes.push(:met) }
-  if may_be_unknown { outcomes.push(:unknown) }
-  outcomes
+  if may_be_met { verdicts.push(:met) }
+  if may_be_unknown { verdicts.push(:unknown) }
+  verdicts
 }
 
 fn Outing.expected(self, ask: AskRequest) -> Expected {
@@ -120,8 +122,8 @@ fn Outing.expected(self, ask: AskRequest) -> Expected {
     for i, (azimuth, altitude) in sun.positions {
       minute = sun.start.minute + i * sun.step
       if minute < ask.from.minute or minute > ask.to.minute { continue }
-      outcomes = @outcomes(ask, (azimuth, altitude), edit expected.squares)
-      samples.push(Sampled { minute, outcomes })
+      verdicts = @verdicts(ask, (azimuth, altitude), edit expected.squares)
+      samples.push(Sampled { minute, verdicts })
     }
 
     expected.days.push(ExpectedDay { date: sun.date, samples })
@@ -134,8 +136,8 @@ fn covers(spans: [ClockWindow], minute: Int) -> Bool {
   spans.any(span => span.first.minute <= minute <= span.last.minute)
 }
 
-// Returns a window for each run of samples that have the wanted outcome.
-fn runs(found: [(Int, Outcome)], wanted: Outcome) -> List<ClockWindow> {
+// Returns a window for each run of samples that have the wanted verdict.
+fn runs(found: [(Int, Verdict)], wanted: Verdict) -> List<ClockWindow> {
   found.chunks_by(each => each.1).filter(run => run[0].1 == wanted).map(run => ClockWindow {
     first: ClockTime { minute: run[0].0 },
     last: ClockTime { minute: run[run.size - 1].0 },
@@ -144,13 +146,13 @@ fn runs(found: [(Int, Outcome)], wanted: Outcome) -> List<ClockWindow> {
 
 fn ExpectedDay.check(self, reply: DayReply) {
   expect reply.date == @date
-  var found = List<(Int, Outcome)>()
+  var found = List<(Int, Verdict)>()
   for sample in @samples {
-    var outcome = Outcome.unmet
-    if covers(reply.unknown, sample.minute) { outcome = :unknown }
-    if covers(reply.windows, sample.minute) { outcome = :met }
-    expect sample.outcomes.has(outcome)
-    found.push((sample.minute, outcome))
+    var verdict = Verdict.unmet
+    if covers(reply.unknown, sample.minute) { verdict = :unknown }
+    if covers(reply.windows, sample.minute) { verdict = :met }
+    expect sample.verdicts.has(verdict)
+    found.push((sample.minute, verdict))
   }
 
   expect reply.windows == runs(found, :met)
@@ -158,18 +160,11 @@ fn ExpectedDay.check(self, reply: DayReply) {
 }
 
 fn answer(land: Landscape, key: Key) -> Request {
-  if land.fate(key) is :missing { return :missing(key) }
-  :square(SquareRequest {
-    column: key.column,
-    row: key.row,
-    elevations: List.filled_by(land.side + 1, y => List.filled_by(land.side + 1, x => {
-      land.post(key.column * land.side + x, key.row * land.side + y)
-    })),
-  })
+  if land.fate(key) is :missing { :missing(key) } else { :square(square_of(land, land.side, key)) }
 }
 
-// The planner's side of the conversation.
-type Planner {
+// Checks each of the server's replies against what the model expects.
+type Referee {
   running: Map<Text, Expected> = Map(),
   owed: List<Key> = [],     // the requests that it will answer
   ignored: List<Key> = [],  // and those that it won't
@@ -177,7 +172,7 @@ type Planner {
 }
 
 // Whether the server has a reason to ask again for a square that the planner has answered for.
-fn Planner.may_be_asked_again(self, land: Landscape, key: Key) -> Bool {
+fn Referee.may_be_asked_again(self, land: Landscape, key: Key) -> Bool {
   :square(sent) = answer(land, key) else return false
   elevations = sent.elevations.flat_map(row => row.filter_map(post => post))
   if elevations.is_empty() { return false }
@@ -187,7 +182,7 @@ fn Planner.may_be_asked_again(self, land: Landscape, key: Key) -> Bool {
   })
 }
 
-fn Planner.check(edit self, land: Landscape, reply: Reply) {
+fn Referee.check(edit self, land: Landscape, reply: Reply) {
   match reply {
     :need(key) => {
       expect not @owed.has(key) and not @ignored.has(key)
@@ -215,15 +210,15 @@ fn Outing.play(self, edit rng: random.Rng) -> List<Reply> {
   var conversation = Session.new(layout.grid(), [1, 2, 5, 1000][rng.below(4)], 60s)
   for sun in @tables { expect conversation.receive(:sun(sun)) is none }
 
-  var planner = Planner {}, asked = 0, now = Clock.monotonic(), heard = List<Reply>()
+  var referee = Referee {}, asked = 0, now = Clock.monotonic(), heard = List<Reply>()
   var idle = 0s  // how long a question has been in line since the last reply
-  while asked < @asks.size or not planner.running.is_empty() {
+  while asked < @asks.size or not referee.running.is_empty() {
     if asked < @asks.size and rng.below(3) == 0 {
       expected = @expected(@asks[asked])
       reply = conversation.receive(:ask(@asks[asked]))
       if expected.days.is_empty() or expected.days.any(day => not day.samples.is_empty()) {
         expect reply is none
-        planner.running[@asks[asked].id] = expected
+        referee.running[@asks[asked].id] = expected
       } else {
         expect reply is some(:refused(_))
       }
@@ -231,18 +226,18 @@ fn Outing.play(self, edit rng: random.Rng) -> List<Reply> {
       asked += 1
     }
 
-    while not planner.owed.is_empty() and rng.below(2) == 0 {
-      key = planner.owed.remove(rng.below(planner.owed.size))
+    while not referee.owed.is_empty() and rng.below(2) == 0 {
+      key = referee.owed.remove(rng.below(referee.owed.size))
       expect conversation.receive(answer(@land, key)) is none
     }
 
-    if planner.owed.is_empty() and not conversation.has_work() {
+    if referee.owed.is_empty() and not conversation.has_work() {
       // A square that never comes only holds up the questions that may need it. Any other that has
       // lost a square may be in line behind those, but only for a second each.
-      if planner.running.all((_, left) => planner.ignored.any(key => left.squares.has(key))) {
+      if referee.running.all((_, left) => referee.ignored.any(key => left.squares.has(key))) {
         now += 60s
       } else {
-        expect planner.requested.size > conversation.terrain.capacity
+        expect referee.requested.size > conversation.terrain.capacity
         now += 1s
         idle += 1s
         expect idle < 1s * @asks.size
@@ -250,7 +245,7 @@ fn Outing.play(self, edit rng: random.Rng) -> List<Reply> {
     }
 
     for reply in conversation.work(now) {
-      planner.check(@land, reply)
+      referee.check(@land, reply)
       heard.push(reply)
       idle = 0s
     }
@@ -258,8 +253,6 @@ fn Outing.play(self, edit rng: random.Rng) -> List<Reply> {
 
   heard
 }
-
-fn between(edit rng: random.Rng, low: F64, high: F64) -> F64 { low + (high - low) * rng.float() }
 
 // The last of these is in the next year, but in an earlier month.
 fn date_number(n: Int) -> Date {
@@ -506,28 +499,28 @@ fn expect_variety(outings: [Outing]) {
     }
   }
 
-  expect samples.count(sample => sample.outcomes.size > 1) < samples.size / 20
-  for outcome in Outcome.all {
-    expect samples.count(sample => sample.outcomes == [outcome]) > samples.size / 10
+  expect samples.count(sample => sample.verdicts.size > 1) < samples.size / 20
+  for verdict in Verdict.all {
+    expect samples.count(sample => sample.verdicts == [verdict]) > samples.size / 10
   }
 }
 
-test "among hills, the model is sure of most minutes, and each outcome is common" {
+test "among hills, the model is sure of most minutes, and each verdict is common" {
   var rng = random.new(1)
   expect_variety(List.filled_by(60, _ => Outing.among_hills(edit rng)))
 }
 
-test "from a peak, the model is sure of most minutes, and each outcome is common" {
+test "from a peak, the model is sure of most minutes, and each verdict is common" {
   var rng = random.new(1)
   expect_variety(List.filled_by(60, _ => Outing.on_a_peak(edit rng)))
 }
 
-test "for groups, the model is sure of most minutes, and each outcome is common" {
+test "for groups, the model is sure of most minutes, and each verdict is common" {
   var rng = random.new(1)
   expect_variety(List.filled_by(60, _ => Outing.among_hills(edit rng).in_groups(edit rng)))
 }
 
-test "with a reach, the model is sure of most minutes, and each outcome is common" {
+test "with a reach, the model is sure of most minutes, and each verdict is common" {
   var rng = random.new(1)
   expect_variety(List.filled_by(60, _ => Outing.of_any_kind(edit rng).in_reach(edit rng)))
 }

@@ -1,6 +1,8 @@
 // A plain model of the light on a landscape, which other tests compare the server with. It works in
 // meters on a true sphere, and calls none of the server's code.
+import random
 import ./grid { Key, Side, SquareCount }
+import ./planner { Ground }
 
 // A cone with a slope of one in two, inside a ring of hills. Heights are above the ground around.
 pub data Mountain { x: F64, y: F64, height: F64, ring_radius: F64, ring_height: F64 }
@@ -34,11 +36,18 @@ pub fn noise(seed: u64, x: Int, y: Int) -> F64 {
   F64(bits >> 40) / 16_777_216.0
 }
 
-pub fn Landscape.post(self, column: Int, row: Int) -> F64? {
-  if noise(~@seed, column, row) < @void_rate { return none }
-  if @coast is some(first) and column >= first { return none }
-  lift = @mountain.map(peak => peak.height_at(F64(column) * @spacing, F64(row) * @spacing)) else 0.0
-  @floor + @roughness * noise(@seed, column, row) + lift
+pub fn between(edit rng: random.Rng, low: F64, high: F64) -> F64 {
+  low + (high - low) * rng.float()
+}
+
+pub Landscape is Ground {
+  fn post(self, column: Int, row: Int) -> F64? {
+    if noise(~@seed, column, row) < @void_rate { return none }
+    if @coast is some(first) and column >= first { return none }
+    lift =
+      @mountain.map(peak => peak.height_at(F64(column) * @spacing, F64(row) * @spacing)) else 0.0
+    @floor + @roughness * noise(@seed, column, row) + lift
+  }
 }
 
 // What the planner does when it's asked for a square.

@@ -90,8 +90,8 @@ type Actions = List<Action> where it.size <= 60
 
 fn ask_about(name: Name) -> Text { ask_line(name.name, 25 + 12 * Int(name)) }
 
-// Keeps the planner's side of the conversation, and checks each reply against it.
-type Planner {
+// Carries out actions in any order, and checks each reply against what has happened so far.
+type Driver {
   owed: List<Key> = [],
   // For each running question, the replies that it gets when it runs alone and has yet to get here.
   expected: Map<Text, List<Reply>> = Map(),
@@ -101,7 +101,7 @@ type Planner {
   excused: Set<Text> = Set(),  // the questions that have run while it knew that a square was late
 }
 
-fn Planner.note(edit self, replies: [Reply]) {
+fn Driver.note(edit self, replies: [Reply]) {
   for reply in replies {
     match reply {
       :need(key) => {
@@ -124,7 +124,7 @@ fn Planner.note(edit self, replies: [Reply]) {
   }
 }
 
-fn Planner.act(edit self, edit conversation: Session, action: Action) {
+fn Driver.act(edit self, edit conversation: Session, action: Action) {
   match action {
     :ask(name) => if not @expected.has(name.name) {
       var alone = start(120)
@@ -148,7 +148,7 @@ fn Planner.act(edit self, edit conversation: Session, action: Action) {
 }
 
 // Asks each question that isn't running, and answers every request promptly until they're all done.
-fn Planner.finish(edit self, edit conversation: Session) {
+fn Driver.finish(edit self, edit conversation: Session) {
   for name in Name.all { @act(edit conversation, :ask(name)) }
   while conversation.has_work() or not @owed.is_empty() {
     @act(edit conversation, :work)
@@ -163,9 +163,9 @@ test "in any order of events, requests are shared and each question gets its own
   is_cramped: Bool,
 ) {
   var conversation = start(120, if is_cramped { 1 } else { 16 })
-  var planner = Planner { now: Clock.monotonic() }
-  for action in actions { planner.act(edit conversation, action) }
-  planner.finish(edit conversation)
+  var driver = Driver { now: Clock.monotonic() }
+  for action in actions { driver.act(edit conversation, action) }
+  driver.finish(edit conversation)
 }
 
 test "however slow a planner is, a day only loses minutes after it's told of a late square" (
@@ -173,13 +173,13 @@ test "however slow a planner is, a day only loses minutes after it's told of a l
   is_cramped: Bool,
 ) {
   var conversation = start(120, if is_cramped { 1 } else { 16 })
-  var planner = Planner { now: Clock.monotonic() }
+  var driver = Driver { now: Clock.monotonic() }
   for action in actions {
-    planner.act(edit conversation, action)
-    planner.now += 15s
+    driver.act(edit conversation, action)
+    driver.now += 15s
   }
 
-  planner.finish(edit conversation)
+  driver.finish(edit conversation)
 }
 
 test "a planner can't leave requests unanswered without limit" {

@@ -3,7 +3,7 @@
 import random
 import ./grid { Key, Side, SquareCount }
 import ./messages { ConditionRequest, MapRequest }
-import ./model
+import ./model { between }
 import ./planner { Ground, Outcome, Planner, question }
 
 // Posts are numbered across the whole map.
@@ -152,8 +152,6 @@ test "a spot on a cliff's face is lit when the sun is in front of it, and dark w
 
 // The rest draws maps of every spacing and size, and works out the answers from post n standing at
 // n times the spacing.
-
-fn between(edit rng: random.Rng, low: F64, high: F64) -> F64 { low + (high - low) * rng.float() }
 
 // Small spacings are as likely as large ones, and have 2, 3, 4 or 15 decimal places.
 fn Survey.random(edit rng: random.Rng) -> Survey {

@@ -2,11 +2,9 @@
 """Asks the built server 64 questions that, between them, need more squares than it holds."""
 import datetime
 import json
-import os
-import socket
-import subprocess
 
-PORT = int(os.environ["PORT"])
+from harness import Planner, running_server
+
 DATES = [str(datetime.date(2027, 6, 22) + datetime.timedelta(days)) for days in range(1100)]
 POSTS = range(257)
 
@@ -17,34 +15,18 @@ COLUMNS = [
 ]
 
 
-class Planner:
-    def __init__(self, dates):
-        self.socket = socket.create_connection(("127.0.0.1", PORT), timeout=60)
-        self.lines = self.socket.makefile()
-        self.requests = []
-        self.withholds = lambda column, row: False
-        self.send(type="map", spacing=10, side=256, columns=3, rows=64, highest=1000, wait=3600)
-        assert self.receive() == {"type": "ready"}
-        positions = [[90, 5 + minute / 20] for minute in range(60)]
-        for date in dates:
-            self.send(type="sun", date=date, start="06:00", positions=positions)
+def connect(dates):
+    layout = dict(spacing=10, side=256, columns=3, rows=64, highest=1000, wait=3600)
+    planner = Planner(lambda key: COLUMNS[key[0]], timeout=60, **layout)
+    positions = [[90, 5 + minute / 20] for minute in range(60)]
+    for date in dates:
+        planner.send(type="sun", date=date, start="06:00", positions=positions)
+    return planner
 
-    def send(self, **message):
-        self.socket.sendall(json.dumps(message).encode() + b"\n")
 
-    def receive(self):
-        """Returns the next message that isn't a request for a square."""
-        while (message := json.loads(self.lines.readline()))["type"] == "need":
-            column, row = message["column"], message["row"]
-            self.requests.append((column, row))
-            if not self.withholds(column, row):
-                line = '{"type":"square","column":%d,"row":%d,"elevations":%s}\n'
-                self.socket.sendall((line % (column, row, COLUMNS[column])).encode())
-        return message
-
-    def ask(self, row, dates, **hours):
-        conditions = [{"x": 100, "y": 1280 + 2560 * row, "want": "dark"}]
-        self.send(type="ask", id=str(row), dates=dates, conditions=conditions, **hours)
+def ask(planner, row, dates, **hours):
+    conditions = [{"x": 100, "y": 1280 + 2560 * row, "want": "dark"}]
+    planner.send(type="ask", id=str(row), dates=dates, conditions=conditions, **hours)
 
 
 def answer(row, last="06:59"):
@@ -55,10 +37,10 @@ def answer(row, last="06:59"):
 
 def leave_half_waiting(withholds):
     """`withholds` takes a square's column, and how many times that square has been requested."""
-    planner = Planner(DATES[:1])
-    planner.withholds = lambda *key: key[1] < 32 and withholds(key[0], planner.requests.count(key))
+    planner = connect(DATES[:1])
+    planner.ignores = lambda key: key[1] < 32 and withholds(key[0], planner.requests.count(key))
     for row in range(64):
-        planner.ask(row, DATES[:1])
+        ask(planner, row, DATES[:1])
     expected = [message for row in range(32, 64) for message in answer(row)]
     while expected:
         if int((message := planner.receive())["id"]) >= 32:
@@ -66,27 +48,21 @@ def leave_half_waiting(withholds):
 
 
 def ask_among_long_questions():
-    planner = Planner(DATES)
+    planner = connect(DATES)
     for row in range(63):
-        planner.ask(row, DATES)
+        ask(planner, row, DATES)
     assert planner.receive()["type"] == "day"
-    planner.ask(63, DATES[:1], to="06:00")
+    ask(planner, 63, DATES[:1], to="06:00")
     for expected in answer(63, "06:00"):
         while (message := planner.receive())["id"] != "63":
             assert message["date"] < DATES[300], "the short question was held up"
         assert message == expected
 
 
-command = [os.environ["PROGRAM"], "--listen", f"127.0.0.1:{PORT}"]
-server = subprocess.Popen(command, stdout=subprocess.PIPE)
-try:
-    assert server.stdout.readline().startswith(b"listening")
+with running_server():
     leave_half_waiting(lambda column, times: column == 2)
 
     # Here the server has to end each spell by its own clock, since the planner is silent.
     leave_half_waiting(lambda column, times: times > 1)
     leave_half_waiting(lambda column, times: times > 1 and column == 2)
     ask_among_long_questions()
-finally:
-    server.terminate()
-assert server.wait(10) == 0

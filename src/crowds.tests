@@ -1,10 +1,13 @@
 // Counts requests when spots or questions, between them, need more squares than a connection holds.
 import random
+import ./grid { Key }
 import ./messages {
-  AskRequest, ClockTime, ClockWindow, ConditionRequest, DayReply, MapRequest, SpotRequest,
+  AskRequest, ClockTime, ClockWindow, ConditionRequest, DayReply, MapRequest, QuestionName,
+  SpotRequest,
 }
 import ./model { noise }
 import ./planner { Ground, Planner, question }
+import ./quota { SpotCount, Wish }
 import ./terrain { Capacity }
 
 type Land = flat | sloping | rough(seed: u64) | spiked | troughs
@@ -30,15 +33,40 @@ fn is_met_throughout(found: DayReply, minutes: Int) -> Bool {
   found.windows == [window] and found.unknown.is_empty()
 }
 
+// Returns spots row by row, on a map that has 16 columns of squares, each 256 m wide.
+fn one_in_each_square(count: Size) -> List<SpotRequest> {
+  List.filled_by(count, n => SpotRequest { x: F64(n % 16 * 256 + 128), y: F64(n / 16 * 256 + 128) })
+}
+
 test "a group with a spot in each of 128 squares doesn't have them requested every minute" {
   layout = MapRequest { spacing: 1.0, side: 256, columns: 16, rows: 8, highest: 30.0 }
   var planner = Planner(layout, each(Land.flat, Land.sloping))
   planner.send_sun(List.filled_by(60, m => (90.0 + F64(m) / 4.0, 45.0)))
-  spots =
-    List.filled_by(128, n => SpotRequest { x: F64(n % 16 * 256 + 128), y: F64(n / 16 * 256 + 128) })
+  spots = one_in_each_square(128)
   planner.ask(question("q", [ConditionRequest { want: :lit, spots, least: 128 }]))
   planner.finish(max_requests: 512)
   expect planner.days() is [found] and is_met_throughout(found, 60)
+}
+
+test "a spot that's unknown in the first batch still counts in the last" {
+  (least, want, day) = each<(SpotCount, Wish, (Str, Str))>(
+    (71, :lit, ("06:00-06:59", "")),
+    (72, :lit, ("", "06:00-06:59")),
+    (72, :dark, ("", "")),
+  )
+  layout = MapRequest { spacing: 1.0, side: 256, columns: 16, rows: 9, highest: 30.0 }
+  corner = Key { column: 0, row: 0 }
+  var planner = Planner { ..Planner(layout, Land.flat), missing: [corner] }
+  planner.send_sun(List.filled_by(60, m => (90.0 + F64(m) / 4.0, 45.0)))
+  spots = one_in_each_square(144)
+  outcome = planner.outcome_of(question("q", [
+    ConditionRequest { want: :lit, spots: copy spots[..72], least },
+    ConditionRequest { want: :lit, spots: copy spots[72..143], least: 71 },
+    ConditionRequest { x: spots[143].x, y: spots[143].y, want },
+  ]))
+
+  expect outcome.windows == day.0 and outcome.unknown == day.1
+  expect outcome.requests.size <= 576 and planner.times_requested(corner) == 1
 }
 
 // Each square is 20 m wide.
@@ -92,19 +120,52 @@ test "spots that are close together share each request, however many squares the
   expect Set.of(requests[0]).size > 16 and requests[1].size <= 2 * requests[0].size
 }
 
-test "64 questions that each need three squares don't have them requested every minute" {
-  layout = MapRequest { spacing: 10.0, side: 256, columns: 3, rows: 64, highest: 1000.0 }
-  var planner = Planner { ..Planner(layout, Land.troughs), pace: 2ms }
+// Each row of three squares is a trough, with a wall across its east end.
+fn among_troughs(pace: Duration) -> Planner<Land> {
+  layout = MapRequest {
+    spacing: 10.0,
+    side: 256,
+    columns: 3,
+    rows: 64,
+    highest: 1000.0,
+    wait: 3600,
+  }
+
+  var planner = Planner { ..Planner(layout, Land.troughs), pace }
   planner.send_sun(List.filled_by(60, m => (90.0, 5.0 + F64(m) / 20.0)))
+  planner
+}
+
+fn about_trough(row: Int) -> AskRequest {
+  question("{row}", [ConditionRequest { x: 100.0, y: F64(1280 + 2560 * row), want: :dark }])
+}
+
+test "64 questions that each need three squares don't have them requested every minute" {
+  var planner = among_troughs(2ms)
   is_in_turn = each(true, false)
   for row in 0..64 {
-    spot = ConditionRequest { x: 100.0, y: F64(1280 + 2560 * row), want: :dark }
-    planner.ask(question("{row}", [spot]))
+    planner.ask(about_trough(row))
     if is_in_turn { planner.finish(max_requests: 192) }
   }
 
   planner.finish(max_requests: 768)
   expect planner.days().size == 64 and planner.days().all(found => is_met_throughout(found, 60))
+}
+
+test "a crowd finishes when one of it is left waiting for a square, and is canceled" {
+  var planner = Planner { ..among_troughs(0s), ignored: :nth(330) }
+  for row in 0..64 { planner.ask(about_trough(row)) }
+  while planner.conversation.has_questions() and planner.requests.size < 330 { planner.step() }
+  stuck = planner.requests[329].row
+  planner.send(:cancel(QuestionName { id: "{stuck}" }))
+  planner.finish(max_requests: 768)
+
+  expect planner.days().all(found => is_met_throughout(found, 60))
+  for row in 0..64 {
+    name = QuestionName { id: "{row}" }
+    expect planner.days_for(name.id) == if row == stuck { 0 } else { 1 }
+    expect planner.replies.has(if row == stuck { :canceled(name) } else { :done(name) })
+  }
 }
 
 // A low sun moves through the east, and a line among the spikes needs up to seven squares.

@@ -82,6 +82,12 @@ test "a refusal names the group and the spot, and the connection goes on" {
   expect ask_on(edit planner, single(spot_a, "lit")).day() == ("06:30-06:40", "")
 }
 
+test "a spot that's beyond any map is named before an earlier group's fault" {
+  earlier = each(group("lit", `,"least":4`), group("lit", `,"least":1`, [`{"x":300,"y":50}`]))
+  expect ask("{earlier},{single(`{"x":-1,"y":50}`, "lit")}")
+    == Outcome { refusal: "conditions[1] is off the map" }
+}
+
 test "a malformed group is an error" {
   counts = each(
     "",

@@ -98,6 +98,16 @@ test "missing terrain gives unknown minutes" with scenarios {
   })
 }
 
+test "a spot in a square of nulls is unknown all day, whichever light is wanted" with scenarios {
+  with_server(() => {
+    begin("a")
+    unknown = [day("q", tuesday, "", window("06:00", "06:30")), done("q")]
+    expect send("a", [ask("q", "lit", [tuesday])]) == [need(0)]
+    expect send("a", [square(0, 0).replace("0,0,0", "null,null,null")]) == unknown
+    expect send("a", [ask("q", "dark", [tuesday])]) == unknown
+  })
+}
+
 test "questions share one request for a square, and others go on meanwhile" with scenarios {
   with_server(() => {
     begin("a")
@@ -165,6 +175,17 @@ test "a planner is told once that a square is late, before the day that lacks it
     expect exchange("a", [], 5s) == []
     expect send("a", [square(2, 0), ask("q", "lit", [tuesday])])
       == [day("q", tuesday, window("06:10", "06:30")), done("q")]
+  })
+}
+
+test "a late square can still be called missing, but only once" with scenarios {
+  with_server(() => {
+    reach_the_third_square("a", "1")
+    doubtful = [day("q", tuesday, window("06:20", "06:30"), window("06:10", "06:10")), done("q")]
+    expect receive("a") == [late(2), doubtful[0], done("q")]
+    expect send("a", [missing(2)]) == []
+    expect send("a", [ask("q", "lit", [tuesday])]) == doubtful
+    expect send("a", [missing(2)]) == [error("the square in column 2, row 0 wasn't requested")]
   })
 }
 
@@ -324,6 +345,38 @@ test "a question is refused if none of its dates has a sampled minute in its hou
       == [refused + `altitude gives its higher end first"}`]
     expect send("a", [ask("q", "lit", [wednesday, monday])])
       == [refused + `there is no sun table for 2027-06-21"}`]
+  })
+}
+
+test "a question with several faults is refused for one at a time" with scenarios {
+  with_server(() => {
+    begin("a")
+    var question = `{"type":"ask","id":"q","dates":["2027-06-23"],"from":"13:00","to":"12:00",`
+      + `"altitude":[9,0],"conditions":[{"spots":[{"x":300,"y":50}],"want":"lit","least":2}]}`
+    for (reason, fault, mended) in [
+      ("conditions[0].spots[0] is off the map", "300", "50"),
+      ("conditions[0] has least or most above its number of spots", `"least":2`, `"least":1`),
+      ("there is no sun table for 2027-06-23", wednesday, tuesday),
+      ("to is earlier than from", "12:00", "14:00"),
+      ("altitude gives its higher end first", "[9,0]", "[0,9]"),
+    ] {
+      expect send("a", [question]) == [`{"type":"refused","id":"q","reason":"` + reason + `"}`]
+      question = question.replace(fault, mended)
+    }
+  })
+}
+
+test "an id's length is counted in bytes" with scenarios {
+  with_server(() => {
+    begin("a")
+    id = "é".repeat(32)
+    expect send("a", [ask(id, "lit", [tuesday])]) == [need(0)]
+    expect send("a", [square(0, 0)]) == [need(1)]
+    expect send("a", [square(1, 30)]) == [need(2)]
+    expect send("a", [missing(2)])
+      == [day(id, tuesday, window("06:20", "06:30"), window("06:10", "06:10")), done(id)]
+    expect send("a", [ask(id + "e", "lit", [tuesday])]) is [reply]
+      and reply.starts_with(`{"type":"error"`)
   })
 }
 

@@ -27,7 +27,7 @@ pub fn square_of(ground: any Ground, side: Side, key: Key) -> SquareRequest {
 }
 
 // The requests that a planner never answers.
-pub type Ignored = nothing | square(Key) | repeats_of(Key) | rows_before(Int)
+pub type Ignored = nothing | square(Key) | repeats_of(Key) | rows_before(Int) | nth(Int)
 
 pub data Planner<G: Ground> {
   conversation: Session,
@@ -105,6 +105,7 @@ fn Planner.ignores(self, key: Key) -> Bool {
     :square(ignored) => key == ignored
     :repeats_of(ignored) => key == ignored and @times_requested(key) > 1
     :rows_before(row) => key.row < row
+    :nth(number) => @requests.size == number
   }
 }
 

@@ -10,7 +10,7 @@ const layout = MapRequest { spacing: 10.0, side: 256, columns: 1000, rows: 1000 
 type Plain =
   | bare
   | wall(east: Int)
-  | void(east: Int, north: Int)
+  | voids(east: Int, norths: List<Int>)
   | void_in_each_square
   | sea(coast: Int)
 
@@ -18,7 +18,7 @@ Plain is Ground {
   fn post(self, east: Int, north: Int) -> F64? {
     match self {
       :wall(post) if post == east => 50.0
-      :void(column, row) if (column, row) == (east, north) => none
+      :voids(column, rows) if column == east and rows.has(north) => none
       :void_in_each_square if (east % 256, north % 256) == (128, 128) => none
       :sea(coast) if east >= coast => none
       else => 0.0
@@ -83,10 +83,20 @@ test "a missing square is still a gap after many others, and isn't requested aga
 }
 
 test "a forgotten void is still a gap, and its square isn't requested again" {
-  var planner = start(:void(1310, 10), [(90.0, 0.0), (0.0, 0.0), (90.0, 0.0)])
+  var planner = start(:voids(1310, [10]), [(90.0, 0.0), (0.0, 0.0), (90.0, 0.0)])
   outcome = planner.outcome_of(when_lit)
   expect outcome.day() == ("06:01-06:01", "06:00-06:00 06:02-06:02")
   expect repeats_outside(planner, [0]) == []
+}
+
+fn posts(first: Int, last: Int) -> List<Int> { List.filled_by(last - first + 1, n => first + n) }
+
+test "a line between voids only has their square requested again if there are more than 16" {
+  (norths, times) =
+    each((posts(1, 8) + posts(20, 27), 1), (posts(1, 8) + posts(20, 28), 2), (posts(20, 36), 1))
+  var planner = start(:voids(1310, norths), [(90.0, 0.0), (0.0, 0.0), (90.0, 0.0)])
+  expect planner.outcome_of(when_lit).day() == ("06:00-06:02", "")
+  expect planner.times_requested(Key { column: 5, row: 0 }) == times
 }
 
 const east_and_north: List<(F64, F64)> = [(90.0, 0.0), (0.0, 0.0), (90.0, 0.0), (0.0, 0.0)]

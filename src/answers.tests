@@ -211,7 +211,7 @@ fn Outing.play(self, edit rng: random.Rng) -> List<Reply> {
   for sun in @tables { expect conversation.receive(:sun(sun)) is none }
 
   var referee = Referee {}, asked = 0, now = Clock.monotonic(), heard = List<Reply>()
-  var idle = 0s  // how long a question has been in line since the last reply
+  var idle = 0s  // how long a question has been queuing since the last reply
   while asked < @asks.size or not referee.running.is_empty() {
     if asked < @asks.size and rng.below(3) == 0 {
       expected = @expected(@asks[asked])
@@ -233,7 +233,7 @@ fn Outing.play(self, edit rng: random.Rng) -> List<Reply> {
 
     if referee.owed.is_empty() and not conversation.has_work() {
       // A square that never comes only holds up the questions that may need it. Any other that has
-      // lost a square may be in line behind those, but only for a second each.
+      // lost a square may be queuing behind those, but only for a second each.
       if referee.running.all((_, left) => referee.ignored.any(key => left.squares.has(key))) {
         now += 60s
       } else {

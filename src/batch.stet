@@ -11,20 +11,20 @@ import ./terrain { Terrain }
 pub type Batch {
   first: Size,
   size: Size,
-  began_at: Size,   // the terrain's `answer_count`
+  answers_before: Size,  // how many answers the planner had given when it began
   waste: Size = 0,  // how far the requests that halving could save have run ahead of the others
   last_need: Key? = none,
 }
 
 pub fn Batch.new(spot_count: Size, terrain: Terrain) -> Batch {
-  Batch { first: 0, size: spot_count, began_at: terrain.answer_count }
+  Batch { first: 0, size: spot_count, answers_before: terrain.answer_count }
 }
 
 // Returns the number of the first spot that's left for a later batch.
 pub fn Batch.end(self) -> Size { @first + @size }
 
 pub fn Batch.next(self, terrain: Terrain) -> Batch {
-  Batch { first: @end(), size: @size, began_at: terrain.answer_count }
+  Batch { first: @end(), size: @size, answers_before: terrain.answer_count }
 }
 
 // Halving could save a repeated request, unless it's for the first spot. Any other request counts
@@ -33,7 +33,7 @@ pub fn Batch.note_need(edit self, key: Key, spot: Size, terrain: Terrain) {
   // A question that's held back can ask many times for one request.
   if key == @last_need { return }
   @last_need = key
-  if spot == @first or not terrain.was_answered_since(key, @began_at) {
+  if spot == @first or not terrain.was_answered_since(key, @answers_before) {
     @waste = max(@waste - 1, 0)
     return
   }

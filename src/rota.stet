@@ -2,7 +2,7 @@
 //
 // If they all did, each would push out the others' squares before they were used. So once such
 // repeats outnumber other requests, one question leads for a spell, and any other that has lost a
-// square waits in line. Spells begin short, so that nobody waits long, and they grow, so that a
+// square waits in a queue. Spells begin short, so that nobody waits long, and they grow, so that a
 // long question only loses its squares a few times.
 import ./messages { Id }
 
@@ -16,7 +16,7 @@ pub type Rota {
   max_allowance: Size,
   allowance: Size = 0,  // how many repeats can be made without the lead
   spell: Spell? = none,
-  line: Map<Id, MonotonicTime> = Map(),  // when each is due to lead
+  queue: Map<Id, MonotonicTime> = Map(),  // when each is due to lead
   time_led: Map<Id, Duration> = Map(),
 }
 
@@ -28,14 +28,14 @@ fn Rota.is_led_by(self, id: Id) -> Bool { @spell is some(current) and current.le
 
 fn Rota.spell_length(self, id: Id) -> Duration { first_spell + (@time_led.get(id) else 0s) * 3 }
 
-fn Rota.next_leader(self) -> Id? { (try @line.entry_list().min_by(entry => entry.value)).key }
+fn Rota.next_leader(self) -> Id? { (try @queue.entry_list().min_by(entry => entry.value)).key }
 
-// Whether the question is in line behind a leader.
+// Whether the question is in the queue behind a leader.
 pub fn Rota.holds_back(self, id: Id) -> Bool {
   // No question is held back without a time limit.
   claim if result { @next_deadline() is not none }
 
-  @allowance == 0 and @spell is not none and @line.has(id)
+  @allowance == 0 and @spell is not none and @queue.has(id)
 }
 
 // Each request that isn't a repeat pays for one that is.
@@ -48,16 +48,16 @@ pub fn Rota.ask_to_repeat(edit self, id: Id, now: MonotonicTime) -> Bool {
   true
 }
 
-// Returns whether the question has the lead. If it doesn't, it's left in line.
+// Returns whether the question has the lead. If it doesn't, it's left in the queue.
 fn Rota.ask_to_lead(edit self, id: Id, now: MonotonicTime) -> Bool {
   // It's due once every question could have had a spell like its own. So one that has led little
   // goes ahead of the others, but none can be passed forever.
-  if not @is_led_by(id) and not @line.has(id) {
-    @line[id] = now + @spell_length(id) * @max_questions
+  if not @is_led_by(id) and not @queue.has(id) {
+    @queue[id] = now + @spell_length(id) * @max_questions
   }
 
   if @spell is none and @next_leader() is some(leader) {
-    @line.retain((other, _) => other != leader)
+    @queue.retain((other, _) => other != leader)
     @spell = Spell { leader, began_at: now, length: @spell_length(leader), last_turn_at: now }
   }
 
@@ -92,6 +92,6 @@ pub fn Rota.expire(edit self, now: MonotonicTime) {
 // Forgets a question that's done or canceled.
 pub fn Rota.remove(edit self, id: Id) {
   if @is_led_by(id) { @spell = none }
-  @line.retain((other, _) => other != id)
+  @queue.retain((other, _) => other != id)
   @time_led.swap_remove(id)
 }

@@ -19,7 +19,7 @@ const steps_per_turn = 1000  // A turn takes a few milliseconds at most.
 type Running {
   id: Id,
   question: Question,
-  asked_at: Size,  // the terrain's `answer_count`
+  answers_before: Size,  // how many answers the planner had given when it was asked
   waiting_for: Key? = none,
   is_done: Bool = false,
 }
@@ -33,7 +33,7 @@ pub type Session {
   square_timeout: Duration,  // how long the planner has to answer each request
   almanac: Almanac = Almanac.new(),
   running: List<Running> = [],
-  leaders: Rota,
+  rota: Rota,
 }
   claim every each in @running { each.question.follows(@almanac) }
   claim every each in @running { not each.is_done }
@@ -54,7 +54,7 @@ pub fn Session.new(grid: Grid, capacity: Capacity, square_timeout: Duration) -> 
   Session {
     terrain: Terrain.new(grid, capacity),
     square_timeout,
-    leaders: Rota.new(max_questions, Size(capacity)),
+    rota: Rota.new(max_questions, Size(capacity)),
   }
 }
 
@@ -128,7 +128,7 @@ pub fn Session.receive(edit self, request: Request) -> Reply? fails Violation {
     :cancel(name) => {
       // The question may have ended while the cancel was on its way.
       @running.remove(try @running.find_where(each => each.id == name.id))
-      @leaders.remove(name.id)
+      @rota.remove(name.id)
       return :canceled(name)
     }
   }
@@ -186,7 +186,7 @@ fn Session.start_question(edit self, ask: AskRequest) -> Reply? fails Violation 
     return :refused(RefusedReply { id: ask.id, reason: explain(refusal, ask) })
   }
 
-  @running.push(Running { id: ask.id, question: asked, asked_at: @terrain.answer_count })
+  @running.push(Running { id: ask.id, question: asked, answers_before: @terrain.answer_count })
   none
 }
 
@@ -217,19 +217,21 @@ fn Session.take_answer(edit self, key: Key, take answer: Square?) fails Violatio
 
 // The planner has sent this square since the question was asked, and would have to be asked again.
 fn Running.has_lost(self, key: Key, known: Terrain) -> Bool {
-  known.must_fetch(key) and not known.is_awaited(key) and known.was_answered_since(key, @asked_at)
+  known.must_fetch(key)
+    and not known.is_awaited(key)
+    and known.was_answered_since(key, @answers_before)
 }
 
-fn Running.can_go_on(self, known: Terrain, leaders: Rota) -> Bool {
+fn Running.can_go_on(self, known: Terrain, rota: Rota) -> Bool {
   key = @waiting_for else return true
-  if @has_lost(key, known) { not leaders.holds_back(@id) } else { not known.is_awaited(key) }
+  if @has_lost(key, known) { not rota.holds_back(@id) } else { not known.is_awaited(key) }
 }
 
-pub fn Session.has_work(self) -> Bool { @running.any(each => each.can_go_on(@terrain, @leaders)) }
+pub fn Session.has_work(self) -> Bool { @running.any(each => each.can_go_on(@terrain, @rota)) }
 
 // Returns when `work` next has to be called, even if the planner says nothing.
 pub fn Session.next_deadline(self) -> MonotonicTime? {
-  [@terrain.next_deadline(), @leaders.next_deadline()].filter_map(due => due).min()
+  [@terrain.next_deadline(), @rota.next_deadline()].filter_map(due => due).min()
 }
 
 pub fn Session.has_questions(self) -> Bool { not @running.is_empty() }
@@ -292,7 +294,7 @@ spec fn Running.is_accounted_for(self, replies: [Reply], after: [Running]) -> Bo
 }
 
 // Says which squares are late, and gives one short turn to each question that isn't waiting for
-// one, or in line to request one.
+// one, or queuing to request one.
 pub fn Session.work(edit self, now: MonotonicTime) -> List<Reply> fails Violation {
   claim terminates
   claim fails == (old @terrain.owed_count() > 4096)
@@ -374,15 +376,15 @@ pub fn Session.work(edit self, now: MonotonicTime) -> List<Reply> fails Violatio
     fail Violation { reason: "more than {max_owed} requests for squares are unanswered" }
   }
 
-  @leaders.expire(now)
+  @rota.expire(now)
   var replies = @terrain.expire(now).map(key => Reply.late(key))
   deadline = now + @square_timeout
   for turns, edit running in @running {
     invariant every i in turns..@running.size { @running[i] == (old @running)[i] }
     invariant every i, each in old @running { each.has_become(@running[i], replies) }
 
-    if not running.can_go_on(@terrain, @leaders) { continue }
-    if running.take_turn(edit @terrain, edit @leaders, @almanac, now, deadline) is some(reply) {
+    if not running.can_go_on(@terrain, @rota) { continue }
+    if running.take_turn(edit @terrain, edit @rota, @almanac, now, deadline) is some(reply) {
       replies.push(reply)
     }
   }
@@ -407,7 +409,7 @@ spec fn Running.has_become(self, later: Running, replies: [Reply]) -> Bool {
 fn Running.take_turn(
   edit self,
   edit known: Terrain,
-  edit leaders: Rota,
+  edit rota: Rota,
   almanac: Almanac,
   now: MonotonicTime,
   deadline: MonotonicTime,  // for any request that it makes
@@ -441,7 +443,7 @@ fn Running.take_turn(
     known.is_owed(key) == ((old known).is_owed(key) or result == some(:need(key)))
   }
 
-  leaders.note_turn(@id, now)
+  rota.note_turn(@id, now)
   @waiting_for = none
   match @question.advance(known, almanac, steps_per_turn) {
     :paused => none
@@ -449,14 +451,14 @@ fn Running.take_turn(
     :needs(key) => {
       @waiting_for = key
       is_repeat = @has_lost(key, known)
-      if is_repeat and not leaders.ask_to_repeat(@id, now) { return none }
+      if is_repeat and not rota.ask_to_repeat(@id, now) { return none }
       if not known.request(key, deadline) { return none }
-      if not is_repeat { leaders.note_first_request() }
+      if not is_repeat { rota.note_first_request() }
       :need(key)
     }
     :done => {
       @is_done = true
-      leaders.remove(@id)
+      rota.remove(@id)
       :done(QuestionName { id: @id })
     }
   }

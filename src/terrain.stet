@@ -33,7 +33,7 @@ pub type Terrain {
   arrivals: Deque<Key> = Deque(),  // the keys of `answers`, oldest first
   holding: Deque<Key> = Deque(),  // of each held square, oldest first, and perhaps some forgotten
   answers: Map<Key, Answer> = Map(),
-  answered_at: Map<Key, Size> = Map(),       // what `answer_count` was when each of those last came
+  answers_before: Map<Key, Size> = Map(),    // what `answer_count` was when each of those last came
   awaited: Map<Key, MonotonicTime> = Map(),  // each request's deadline
   overdue: Set<Key> = Set(),                 // These count as missing, but they're still owed.
 
@@ -167,7 +167,7 @@ pub proof fn remembers_ceiling(terrain: Terrain, atlas: Atlas, key: Key) {
 
 // `count` is an earlier value of `answer_count`.
 pub fn Terrain.was_answered_since(self, key: Key, count: Size) -> Bool {
-  @answered_at.get(key) is some(latest) and latest >= count
+  @answers_before.get(key) is some(latest) and latest >= count
 }
 
 pub fn Terrain.is_awaited(self, key: Key) -> Bool { @awaited.has(key) }
@@ -263,13 +263,13 @@ pub fn Terrain.answer(edit self, key: Key, take answer: Square?) fails BadAnswer
   if not @answers.has(key) {
     if @arrivals.size >= max_squares and @arrivals.pop_front() is some(oldest) {
       @answers.swap_remove(oldest)
-      @answered_at.swap_remove(oldest)
+      @answers_before.swap_remove(oldest)
     }
 
     @arrivals.push_back(key)
   }
 
-  @answered_at[key] = @answer_count
+  @answers_before[key] = @answer_count
   @answer_count += 1
   @heard = proof_only(@heard + [(key, answer)])
   @answered = proof_only(@answered.with_key(key))

@@ -38,7 +38,6 @@ Reply is Json { tag = :member("type") }
 
 pub type Id = Text where 1 <= it.size <= 64
 pub data QuestionName { id: Id }
-pub data RefusedReply { id: Id, reason: Text }
 pub data ErrorReply { reason: Text }
 
 // The planner broke the protocol, which ends its connection.
@@ -244,6 +243,25 @@ pub proof fn ranges_are_as_documented(number: F64, whole: Int) {
   claim (SpotCount.of(whole) is not none) == (0 <= whole <= 1024)
   claim (Reach.of(whole) is not none) == (0 <= whole <= 10_000)
   claim (Step.of(whole) is not none) == (1 <= whole <= 1440)
+}
+
+pub data RefusedReply { id: Id, reason: Text }
+
+pub fn RefusedReply.of(ask: AskRequest, refusal: Refusal) -> RefusedReply {
+  reason: Text = match refusal {
+    :too_many_running(limit) => "{limit} questions are already running"
+    :off_the_map(index, _) if ask.conditions[index].spots is none =>
+      "conditions[{index}] is off the map"
+    :off_the_map(index, spot) => "conditions[{index}].spots[{spot}] is off the map"
+    :count_above_spots(index) => "conditions[{index}] has least or most above its number of spots"
+    :least_above_most(index) => "conditions[{index}] has least above most"
+    :no_sun_table(date) => "there is no sun table for {date}"
+    :ends_before_it_starts => "to is earlier than from"
+    :altitudes_reversed => "altitude gives its higher end first"
+    :nothing_sampled => "none of the dates has a sampled minute in the question's hours"
+  }
+
+  RefusedReply { id: ask.id, reason }
 }
 
 pub data ClockWindow { first: ClockTime, last: ClockTime }

@@ -81,6 +81,7 @@ pub spec fn Question.reaches(self, key: Key, grid: Grid) -> Bool {
 }
 
 pub type Refusal =
+  | too_many_running(limit: Int)
   | off_the_map(condition: Int, spot: Int)
   | count_above_spots(condition: Int)
   | least_above_most(condition: Int)

@@ -6,7 +6,7 @@ import ./grid { Grid, Key }
 import ./messages {
   AskRequest, DayReply, Id, QuestionName, RefusedReply, Reply, Request, SunRequest, Violation,
 }
-import ./question { Question, Refusal }
+import ./question { Question }
 import ./rota { Rota }
 import ./square { Square }
 import ./sun { Almanac }
@@ -176,32 +176,15 @@ fn Session.start_question(edit self, ask: AskRequest) -> Reply? fails Violation 
   }
 
   if @running.size >= max_questions {
-    return :refused(RefusedReply {
-      id: ask.id,
-      reason: "{max_questions} questions are already running",
-    })
+    return :refused(RefusedReply.of(ask, :too_many_running(max_questions)))
   }
 
   asked = Question.new(ask.query(), @terrain, @almanac) catch refusal {
-    return :refused(RefusedReply { id: ask.id, reason: explain(refusal, ask) })
+    return :refused(RefusedReply.of(ask, refusal))
   }
 
   @running.push(Running { id: ask.id, question: asked, answers_before: @terrain.answer_count })
   none
-}
-
-fn explain(refusal: Refusal, ask: AskRequest) -> Text {
-  match refusal {
-    :off_the_map(index, _) if ask.conditions[index].spots is none =>
-      "conditions[{index}] is off the map"
-    :off_the_map(index, spot) => "conditions[{index}].spots[{spot}] is off the map"
-    :count_above_spots(index) => "conditions[{index}] has least or most above its number of spots"
-    :least_above_most(index) => "conditions[{index}] has least above most"
-    :no_sun_table(date) => "there is no sun table for {date}"
-    :ends_before_it_starts => "to is earlier than from"
-    :altitudes_reversed => "altitude gives its higher end first"
-    :nothing_sampled => "none of the dates has a sampled minute in the question's hours"
-  }
 }
 
 fn Session.take_answer(edit self, key: Key, take answer: Square?) fails Violation {

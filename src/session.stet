@@ -367,13 +367,43 @@ pub fn Session.work(edit self, now: MonotonicTime) -> List<Reply> fails Violatio
     invariant every i, each in old @running { each.has_become(@running[i], replies) }
 
     if not running.can_go_on(@terrain, @rota) { continue }
-    if running.take_turn(edit @terrain, edit @rota, @almanac, now, deadline) is some(reply) {
-      replies.push(reply)
+    @rota.note_turn(running.id, now)
+    reply = running.take_turn(@terrain, @almanac) else continue
+    if reply is :need(key)
+        and not request_square(running, key, edit @terrain, edit @rota, now, deadline) {
+      continue
     }
+
+    if reply is :done(_) { @rota.remove(running.id) }
+    replies.push(reply)
   }
 
   @running.retain(each => not each.is_done)
   replies
+}
+
+// Returns whether to send a `need`. If not, the question shares an earlier request, or is queuing.
+fn request_square(
+  asker: Running,
+  key: Key,
+  edit known: Terrain,
+  edit rota: Rota,
+  now: MonotonicTime,
+  deadline: MonotonicTime,
+) -> Bool {
+  claim every atlas: Atlas { known.agrees_with(atlas) == (old known).agrees_with(atlas) }
+  claim every other: Key { known.must_fetch(other) == (old known).must_fetch(other) }
+  claim identical(known.answered_squares(), (old known).answered_squares())
+  claim if result { not (old known).is_owed(key) }
+  claim every other: Key {
+    known.is_owed(other) == ((old known).is_owed(other) or (result and other == key))
+  }
+
+  is_repeat = asker.has_lost(key, known)
+  if is_repeat and not rota.ask_to_repeat(asker.id, now) { return false }
+  if not known.request(key, deadline) { return false }
+  if not is_repeat { rota.note_first_request() }
+  true
 }
 
 spec fn Running.has_become(self, later: Running, replies: [Reply]) -> Bool {
@@ -389,14 +419,8 @@ spec fn Running.has_become(self, later: Running, replies: [Reply]) -> Bool {
     }
 }
 
-fn Running.take_turn(
-  edit self,
-  edit known: Terrain,
-  edit rota: Rota,
-  almanac: Almanac,
-  now: MonotonicTime,
-  deadline: MonotonicTime,  // for any request that it makes
-) -> Reply? {
+// A `need` is only a proposal, since the session decides which squares are requested.
+fn Running.take_turn(edit self, known: Terrain, almanac: Almanac) -> Reply? {
   proved require @question.follows(almanac)
   proved require every atlas: Atlas {
     if known.agrees_with(atlas) { @question.is_true_to(atlas) }
@@ -415,33 +439,21 @@ fn Running.take_turn(
     if known.agrees_with(atlas) { @question.is_true_to(atlas) }
   }
 
-  claim every atlas: Atlas { known.agrees_with(atlas) == (old known).agrees_with(atlas) }
-  claim every key: Key { known.must_fetch(key) == (old known).must_fetch(key) }
-  claim identical(known.answered_squares(), (old known).answered_squares())
   claim if result is some(:need(key)) { (old self).needs(key, known, almanac) }
   claim if result is some(:day(found)) { (old self).is_answered_by(found, known, almanac) }
-  claim if result is some(:need(key)) { not (old known).is_owed(key) and @waiting_for == key }
+  claim if result is some(:need(key)) { @waiting_for == key }
   claim @waits_within_reach(known.grid)
-  claim every key: Key {
-    known.is_owed(key) == ((old known).is_owed(key) or result == some(:need(key)))
-  }
 
-  rota.note_turn(@id, now)
   @waiting_for = none
   match @question.advance(known, almanac, steps_per_turn) {
     :paused => none
     :day(date, findings) => :day(DayReply.of(@id, date, findings))
     :needs(key) => {
       @waiting_for = key
-      is_repeat = @has_lost(key, known)
-      if is_repeat and not rota.ask_to_repeat(@id, now) { return none }
-      if not known.request(key, deadline) { return none }
-      if not is_repeat { rota.note_first_request() }
       :need(key)
     }
     :done => {
       @is_done = true
-      rota.remove(@id)
       :done(QuestionName { id: @id })
     }
   }

@@ -11,28 +11,16 @@ import ./rota { Rota }
 import ./square { Square }
 import ./sun { Almanac }
 import ./terrain { Capacity, Terrain }
+import ./running
 
 const max_questions = 64
 const max_owed = 4096
-const steps_per_turn = 1000  // A turn takes a few milliseconds at most.
-
-type Running {
-  id: Id,
-  question: Question,
-  answers_before: Size,  // how many answers the planner had given when it was asked
-  waiting_for: Key? = none,
-  is_done: Bool = false,
-}
-
-spec fn Running.waits_within_reach(self, grid: Grid) -> Bool {
-  if @waiting_for is some(key) { @question.reaches(key, grid) }
-}
 
 pub type Session {
   pub readonly terrain: Terrain,
   square_timeout: Duration,  // how long the planner has to answer each request
   almanac: Almanac = Almanac.new(),
-  running: List<Running> = [],
+  running: List<running.Running> = [],
   rota: Rota,
 }
   claim every each in @running { each.question.follows(@almanac) }
@@ -140,13 +128,6 @@ pub spec fn answers(request: Request, key: Key) -> Bool {
   (request is :square(sent) and sent.key() == key) or (request is :missing(gap) and gap == key)
 }
 
-spec fn Running.begins(self, ask: AskRequest) -> Bool {
-  @id == ask.id
-    and @question.days_done == 0
-    and ask.query() returns asked
-    and @question.query.means(asked)
-}
-
 pub spec fn is_from(request: Request, atlas: Atlas) -> Bool {
   match request {
     :square(sent) => atlas.squares.get(sent.key()) == sent.contents(atlas.grid)
@@ -183,7 +164,7 @@ fn Session.start_question(edit self, ask: AskRequest) -> Reply? fails Violation 
     return :refused(RefusedReply.of(ask, refusal))
   }
 
-  @running.push(Running { id: ask.id, question: asked, answers_before: @terrain.answer_count })
+  @running.push(running.Running.new(ask.id, asked, @terrain))
   none
 }
 
@@ -196,18 +177,6 @@ fn Session.take_answer(edit self, key: Key, take answer: Square?) fails Violatio
 
     fail Violation { reason: "the square in column {key.column}, row {key.row} {problem}" }
   }
-}
-
-// The planner has sent this square since the question was asked, and would have to be asked again.
-fn Running.has_lost(self, key: Key, known: Terrain) -> Bool {
-  known.must_fetch(key)
-    and not known.is_awaited(key)
-    and known.was_answered_since(key, @answers_before)
-}
-
-fn Running.can_go_on(self, known: Terrain, rota: Rota) -> Bool {
-  key = @waiting_for else return true
-  if @has_lost(key, known) { not rota.holds_back(@id) } else { not known.is_awaited(key) }
 }
 
 pub fn Session.has_work(self) -> Bool { @running.any(each => each.can_go_on(@terrain, @rota)) }
@@ -224,55 +193,6 @@ pub spec fn ask_once(replies: [Reply], before: Terrain, after: Terrain) -> Bool 
   every key: Key {
     replies.count(reply => reply == :need(key))
       == (if after.is_owed(key) { 1 } else { 0 }) - (if before.is_owed(key) { 1 } else { 0 })
-  }
-}
-
-// The reply is for this question's next date. Its windows don't overlap, they begin and end on
-// minutes that were asked about, they keep to its patch of sky, and they hold the minutes that the
-// planner's data says they should.
-spec fn Running.is_answered_by(self, found: DayReply, known: Terrain, almanac: Almanac) -> Bool {
-  query = @question.query
-  samples = query.samples_on(found.date, almanac)
-  found.id == @id
-    and query.dates.get(@question.days_done) == found.date
-    and never_overlap(found.findings())
-    and found.findings().end_on(samples)
-    and found.findings().keep_to(query.goal.patch, samples)
-    and every atlas: Atlas {
-      if known.agrees_with(atlas) { found.findings().are_right(query.goal, samples, atlas) }
-    }
-}
-
-// The server doesn't have this square, and it matters to the question. If the planner has answered
-// for it before, it has an elevation, and it holds a spot, has over 16 voids, or rises above a
-// line.
-spec fn Running.needs(self, key: Key, known: Terrain, almanac: Almanac) -> Bool {
-  known.must_fetch(key) and every atlas: Atlas {
-    if known.agrees_with(atlas) {
-      @question.needs(key, known.request_ceiling(key, atlas), almanac, atlas)
-        and if known.must_remember(key) { atlas.has_elevation_in(key) }
-    }
-  }
-}
-
-spec fn is_for(reply: Reply, id: Id) -> Bool {
-  (reply is :day(found) and found.id == id) or (reply is :done(name) and name.id == id)
-}
-
-// A question gets one reply at most. It moves on to its next date exactly when that's a day, and it
-// ends exactly when that's `done`, which only follows its last date.
-spec fn Running.is_accounted_for(self, replies: [Reply], after: [Running]) -> Bool {
-  count = replies.count(reply => is_for(reply, @id))
-  if replies.has(:done(QuestionName { id: @id })) {
-    return count == 1
-      and @question.days_done == @question.query.dates.size
-      and every later in after { later.id != @id }
-  }
-
-  count <= 1 and any later in after {
-    later.id == @id
-      and later.question.query == @question.query
-      and later.question.days_done == @question.days_done + count
   }
 }
 
@@ -384,77 +304,27 @@ pub fn Session.work(edit self, now: MonotonicTime) -> List<Reply> fails Violatio
 
 // Returns whether to send a `need`. If not, the question shares an earlier request, or is queuing.
 fn request_square(
-  asker: Running,
+  asker: running.Running,
   key: Key,
-  edit known: Terrain,
+  edit terrain: Terrain,
   edit rota: Rota,
   now: MonotonicTime,
   deadline: MonotonicTime,
 ) -> Bool {
-  claim every atlas: Atlas { known.agrees_with(atlas) == (old known).agrees_with(atlas) }
-  claim every other: Key { known.must_fetch(other) == (old known).must_fetch(other) }
-  claim identical(known.answered_squares(), (old known).answered_squares())
-  claim if result { not (old known).is_owed(key) }
-  claim every other: Key {
-    known.is_owed(other) == ((old known).is_owed(other) or (result and other == key))
+  claim every atlas: Atlas {
+    terrain.agrees_with(atlas) == (old terrain).agrees_with(atlas)
   }
 
-  is_repeat = asker.has_lost(key, known)
+  claim every other: Key { terrain.must_fetch(other) == (old terrain).must_fetch(other) }
+  claim identical(terrain.answered_squares(), (old terrain).answered_squares())
+  claim if result { not (old terrain).is_owed(key) }
+  claim every other: Key {
+    terrain.is_owed(other) == ((old terrain).is_owed(other) or (result and other == key))
+  }
+
+  is_repeat = asker.has_lost(key, terrain)
   if is_repeat and not rota.ask_to_repeat(asker.id, now) { return false }
-  if not known.request(key, deadline) { return false }
+  if not terrain.request(key, deadline) { return false }
   if not is_repeat { rota.note_first_request() }
   true
-}
-
-spec fn Running.has_become(self, later: Running, replies: [Reply]) -> Bool {
-  count = replies.count(reply => is_for(reply, @id))
-  later.id == @id
-    and later.question.query == @question.query
-    and count <= 1
-    and later.is_done == replies.has(:done(QuestionName { id: @id }))
-    and if later.is_done {
-      count == 1 and @question.days_done == @question.query.dates.size
-    } else {
-      later.question.days_done == @question.days_done + count
-    }
-}
-
-// A `need` is only a proposal, since the session decides which squares are requested.
-fn Running.take_turn(edit self, known: Terrain, almanac: Almanac) -> Reply? {
-  proved require @question.follows(almanac)
-  proved require every atlas: Atlas {
-    if known.agrees_with(atlas) { @question.is_true_to(atlas) }
-  }
-
-  claim @question.follows(almanac)
-  claim @id == old @id and @question.query == old @question.query
-  claim @question.days_done
-    == old @question.days_done + (if result is some(:day(_)) { 1 } else { 0 })
-  claim @is_done == (old @is_done or result is some(:done(_)))
-  claim if result is some(:done(name)) {
-    name.id == @id and @question.days_done == @question.query.dates.size
-  }
-
-  claim every atlas: Atlas {
-    if known.agrees_with(atlas) { @question.is_true_to(atlas) }
-  }
-
-  claim if result is some(:need(key)) { (old self).needs(key, known, almanac) }
-  claim if result is some(:day(found)) { (old self).is_answered_by(found, known, almanac) }
-  claim if result is some(:need(key)) { @waiting_for == key }
-  claim @waits_within_reach(known.grid)
-
-  @waiting_for = none
-  match @question.advance(known, almanac, steps_per_turn) {
-    :paused => none
-    :day(date, findings) => :day(DayReply.of(@id, date, findings))
-    :needs(key) => {
-      @waiting_for = key
-      :need(key)
-    }
-    :done => {
-      @is_done = true
-      :done(QuestionName { id: @id })
-    }
-  }
 }

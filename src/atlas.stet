@@ -16,9 +16,9 @@ pub spec fn Atlas.has_elevation_in(self, key: Key) -> Bool {
   @squares.get(key) is some(held) and held.has_elevation()
 }
 
-// A line needs a square's posts only where it's below this. That's the square's own highest post,
-// unless it has more than 16 voids.
-pub spec fn Atlas.ceiling(self, key: Key) -> Int {
+// A line may only request a square again if it crosses it below this elevation. That's the square's
+// own highest post, unless it has more than 16 voids.
+pub spec fn Atlas.may_request_again_below(self, key: Key) -> Int {
   if @squares.get(key) is some(held) and held.void_count() <= 16 {
     held.peak
   } else {

@@ -74,9 +74,10 @@ pub spec fn Terrain.must_remember(self, key: Key) -> Bool {
   @answered.has(key) and @answered.size() <= 65_536
 }
 
-// A line may only ask for this square if it crosses it below here.
+// A line may only request this square if it crosses it below this elevation. It's what other
+// modules' claims take as their `ceiling`.
 pub spec fn Terrain.request_ceiling(self, key: Key, atlas: Atlas) -> Int {
-  if @must_remember(key) { atlas.ceiling(key) } else { atlas.grid.highest }
+  if @must_remember(key) { atlas.may_request_again_below(key) } else { atlas.grid.highest }
 }
 
 pub fn Terrain.new(grid: Grid, capacity: Capacity) -> Terrain {
@@ -102,7 +103,7 @@ pub fn Terrain.ground_at(self, point: Point) -> Int? {
 }
 
 // A line that's no lower than this has no use for the posts of a square that the server lacks.
-pub spec fn Terrain.ceiling(self, key: Key) -> Elevation {
+pub spec fn Terrain.needs_posts_below(self, key: Key) -> Elevation {
   claim result <= @grid.highest
 
   if @answer_for(key) is some(:forgotten(outline)) and outline.is_exact() {
@@ -113,7 +114,7 @@ pub spec fn Terrain.ceiling(self, key: Key) -> Elevation {
 }
 
 // A line that's no lower than this is clear of whatever ground the server can't see at this point.
-pub spec fn Terrain.ceiling_at(self, point: Point) -> Elevation {
+pub spec fn Terrain.clear_elevation_at(self, point: Point) -> Elevation {
   claim result <= @grid.highest
 
   some(:forgotten(outline)) = @answer_for(@grid.key_at(point)) else return @grid.highest
@@ -142,13 +143,13 @@ pub proof fn ground_is_the_planners(terrain: Terrain, atlas: Atlas, point: Point
   }
 }
 
-// A ceiling that's below the map's highest is over ground that the planner has, and a remembered
-// void isn't.
+// A line is only taken to be clear below `highest` where the planner has ground that's no higher,
+// and the planner has no ground at a remembered void.
 pub proof fn outline_is_the_planners(terrain: Terrain, atlas: Atlas, point: Point) {
   require terrain.agrees_with(atlas)
   claim if terrain.remembers_void_at(point) { atlas.ground_at(point) is none }
-  claim if terrain.ceiling_at(point) < terrain.grid.highest {
-    atlas.ground_at(point) is some(ground) and ground <= terrain.ceiling_at(point)
+  claim if terrain.clear_elevation_at(point) < terrain.grid.highest {
+    atlas.ground_at(point) is some(ground) and ground <= terrain.clear_elevation_at(point)
   }
 
   key = terrain.grid.key_at(point)
@@ -157,12 +158,12 @@ pub proof fn outline_is_the_planners(terrain: Terrain, atlas: Atlas, point: Poin
   }
 }
 
-// Up to the limit, a square that was answered is only fetched again if it has ground, and its own
-// ceiling is still known.
-pub proof fn remembers_ceiling(terrain: Terrain, atlas: Atlas, key: Key) {
+// Up to the limit, a square that was answered is only fetched again if it has ground. No line needs
+// a square's posts unless it's low enough to request them.
+pub proof fn only_needs_what_it_may_request(terrain: Terrain, atlas: Atlas, key: Key) {
   require terrain.agrees_with(atlas), terrain.must_fetch(key)
   claim if terrain.must_remember(key) { atlas.has_elevation_in(key) }
-  claim terrain.ceiling(key) <= terrain.request_ceiling(key, atlas)
+  claim terrain.needs_posts_below(key) <= terrain.request_ceiling(key, atlas)
 }
 
 // `count` is an earlier value of `answer_count`.

@@ -4,7 +4,9 @@ import ./grid { Elevation, Grid, Key, keys_keep_order, tile_at }
 import ./light { Light, crosses_gap, hits_ground, is_right }
 import ./ray { Distance, Ray, max_distance, stays_between }
 import ./square { Cell, Outline, Square, box_covers }
-import ./terrain { Terrain, outline_is_the_planners, ground_is_the_planners, remembers_ceiling }
+import ./terrain {
+  Terrain, outline_is_the_planners, ground_is_the_planners, only_needs_what_it_may_request,
+}
 
 // The ground is known to be above the line at this distance.
 pub spec fn is_blocked(ray: Ray, terrain: Terrain, distance: Distance) -> Bool {
@@ -24,19 +26,20 @@ pub spec fn is_over(ray: Ray, grid: Grid, key: Key, distance: Distance) -> Bool 
   grid.key_at(ray.point_at(distance)) == key
 }
 
-pub spec fn ceiling_at(ray: Ray, terrain: Terrain, distance: Distance) -> Elevation {
+// At this distance, a line that's no lower than this is clear of any ground that it can't see.
+pub spec fn clear_elevation_along(ray: Ray, terrain: Terrain, distance: Distance) -> Elevation {
   opaque
 
   claim result <= terrain.grid.highest
 
   if not ray.is_in_reach_at(distance, terrain.grid) { return terrain.grid.highest }
-  terrain.ceiling_at(ray.point_at(distance))
+  terrain.clear_elevation_at(ray.point_at(distance))
 }
 
 // The ground isn't known at this distance, and the line is low enough that it could be in the way.
 pub spec fn is_in_doubt(ray: Ray, terrain: Terrain, distance: Distance) -> Bool {
   is_unseen(ray, terrain, distance)
-    and ray.elevation_at(distance) < ceiling_at(ray, terrain, distance)
+    and ray.elevation_at(distance) < clear_elevation_along(ray, terrain, distance)
 }
 
 pub spec fn is_needed(ray: Ray, terrain: Terrain, key: Key, distance: Distance) -> Bool {
@@ -44,7 +47,7 @@ pub spec fn is_needed(ray: Ray, terrain: Terrain, key: Key, distance: Distance) 
     and ray.reaches(key, terrain.grid)
     and is_over(ray, terrain.grid, key, distance)
     and is_in_doubt(ray, terrain, distance)
-    and ray.elevation_at(distance) < terrain.ceiling(key)
+    and ray.elevation_at(distance) < terrain.needs_posts_below(key)
 }
 
 // A line that has been followed up to `next`, and isn't blocked before there. It can pause and go
@@ -256,7 +259,7 @@ proof fn stretch_is_true(stretch: Stretch, before: Trace, terrain: Terrain, atla
       }
     }
     :blocked(at) => sees_truly(ray, terrain, atlas, at)
-    :needs(key, _) => remembers_ceiling(terrain, atlas, key)
+    :needs(key, _) => only_needs_what_it_may_request(terrain, atlas, key)
   }
 }
 
@@ -284,7 +287,7 @@ proof fn sees_truly(ray: Ray, terrain: Terrain, atlas: Atlas, distance: Distance
 
   ground_is_the_planners(terrain, atlas, ray.point_at(distance))
 
-  // A line that's above a forgotten square's ceiling is above its ground.
+  // A line that's above a forgotten square's peak is above its ground.
   outline_is_the_planners(terrain, atlas, ray.point_at(distance))
 }
 
@@ -324,7 +327,7 @@ fn look_ahead(ray: Ray, terrain: Terrain, from: Distance) -> Stretch {
 
   prove every distance in from..=end {
     is_pending(ray, terrain, distance) == terrain.must_fetch(key)
-      and ceiling_at(ray, terrain, distance) == terrain.grid.highest
+      and clear_elevation_along(ray, terrain, distance) == terrain.grid.highest
   } by {
     prove is_over(ray, terrain.grid, key, distance)
   }
@@ -356,7 +359,7 @@ fn look_over_gap(ray: Ray, terrain: Terrain, from: Distance, end: Distance) -> S
   proved require from <= end
   proved require every distance in from..=end { is_unseen(ray, terrain, distance) }
   proved require every distance in from..=end {
-    ceiling_at(ray, terrain, distance) == terrain.grid.highest
+    clear_elevation_along(ray, terrain, distance) == terrain.grid.highest
   }
 
   claim describes(result, ray, terrain, from)
@@ -383,9 +386,9 @@ fn look_over_outline(
 
   prove every distance in from..=end {
     may_be_void = outline.may_have_void_at(ray.point_at(distance), terrain.grid)
-    ceiling = if may_be_void { terrain.grid.highest } else { outline.peak }
+    clear = if may_be_void { terrain.grid.highest } else { outline.peak }
     is_unseen(ray, terrain, distance)
-      and ceiling_at(ray, terrain, distance) == ceiling
+      and clear_elevation_along(ray, terrain, distance) == clear
       and is_pending(ray, terrain, distance)
         == (terrain.must_fetch(key) and not (may_be_void and outline.is_exact()))
   } by {
@@ -425,7 +428,7 @@ fn look_over_square(
   }
 
   proved require every distance in from..=end {
-    ceiling_at(ray, terrain, distance) == terrain.grid.highest
+    clear_elevation_along(ray, terrain, distance) == terrain.grid.highest
   }
 
   claim describes(result, ray, terrain, from)

@@ -300,59 +300,24 @@ fn look_ahead(ray: Ray, terrain: Terrain, from: Distance) -> Stretch {
 
   key = terrain.grid.key_at(ray.point_at(from))
   if not terrain.grid.has(key) or not ray.reaches(key, terrain.grid) {
-    prove every distance in from..=max_distance {
-      is_out_of_bounds(ray, terrain.grid, distance)
-    } by {
-      never_returns(ray, terrain.grid, from, distance)
-    }
-
+    proof never_returns(ray, terrain.grid, from)
     return look_over_gap(ray, terrain, from, max_distance)
   }
 
   end = ray.end_of_tile(from, terrain.grid.square_width())
-  prove every distance in from..=end { is_over(ray, terrain.grid, key, distance) } by {
-    // The line stays in the square's column.
-    prove tile_at(ray.point_at(distance).x, terrain.grid.square_width()) == key.column
-
-    // The same goes for rows.
-    prove tile_at(ray.point_at(distance).y, terrain.grid.square_width()) == key.row
+  proof stays_over_square(ray, terrain.grid, key, from, end)
+  proof sees_only_its_square(ray, terrain, key, from, end)
+  match terrain.answer_for(key) {
+    some(:held(held)) => look_over_square(ray, terrain, held, from, end)
+    some(:forgotten(outline)) => look_over_outline(ray, terrain, key, outline, from, end)
+    some(:missing) => look_over_gap(ray, terrain, from, end)
+    none => fetch_if_doubtful(look_over_gap(ray, terrain, from, end), key, terrain)
   }
+}
 
-  prove every distance in from..=end { ray.is_in_reach_at(distance, terrain.grid) }
-
-  answer = terrain.answer_for(key)
-  if answer is some(:forgotten(outline)) {
-    return look_over_outline(ray, terrain, key, outline, from, end)
-  }
-
-  prove every distance in from..=end {
-    is_pending(ray, terrain, distance) == terrain.must_fetch(key)
-      and clear_elevation_along(ray, terrain, distance) == terrain.grid.highest
-  } by {
-    prove is_over(ray, terrain.grid, key, distance)
-  }
-
-  if answer is some(:held(held)) { return look_over_square(ray, terrain, held, from, end) }
-
-  prove every distance in from..=end { is_unseen(ray, terrain, distance) } by {
-    prove terrain.grid.key_at(ray.point_at(distance)) == key
-  }
-
-  stretch = look_over_gap(ray, terrain, from, end)
-  if answer is some(:missing) { return stretch }  // This saves looking it up again.
+// The square's posts would settle a doubt, so they're needed unless they're already late.
+fn fetch_if_doubtful(stretch: Stretch, key: Key, terrain: Terrain) -> Stretch {
   if stretch is :doubtful(_, at) and terrain.must_fetch(key) { :needs(key, at) } else { stretch }
-}
-
-spec fn is_out_of_bounds(ray: Ray, grid: Grid, distance: Distance) -> Bool {
-  not grid.has(grid.key_at(ray.point_at(distance))) or not ray.is_in_reach_at(distance, grid)
-}
-
-proof fn never_returns(ray: Ray, grid: Grid, outside: Distance, later: Distance) {
-  require starts_on_map(ray, grid), outside <= later
-  require is_out_of_bounds(ray, grid, outside)
-  claim is_out_of_bounds(ray, grid, later)
-
-  keys_keep_order(grid, ray.point_at(0), ray.point_at(outside), ray.point_at(later))
 }
 
 fn look_over_gap(ray: Ray, terrain: Terrain, from: Distance, end: Distance) -> Stretch {
@@ -397,7 +362,7 @@ fn look_over_outline(
 
   low = ray.low_point(from, end)
   if ray.elevation_at(low) < outline.peak {
-    return if terrain.must_fetch(key) { :needs(key, low) } else { :doubtful(end, low) }
+    return fetch_if_doubtful(:doubtful(end, low), key, terrain)
   }
 
   if outline.is_complete() { return :clear(end) }
@@ -410,8 +375,7 @@ fn look_over_outline(
 
   if is_open { return :clear(cell_end) }
   stretch = look_over_gap(ray, terrain, from, cell_end)
-  if outline.is_exact() { return stretch }
-  if stretch is :doubtful(_, at) and terrain.must_fetch(key) { :needs(key, at) } else { stretch }
+  if outline.is_exact() { stretch } else { fetch_if_doubtful(stretch, key, terrain) }
 }
 
 fn look_over_square(
@@ -489,5 +453,50 @@ fn look_over_cell(
     // A stretch that's a single point is always settled above.
     prove end > from
     end = from + (end - from) / 2
+  }
+}
+
+// The rest is what the proof of `look_ahead` needs to know about where a line goes.
+
+spec fn is_out_of_bounds(ray: Ray, grid: Grid, distance: Distance) -> Bool {
+  not grid.has(grid.key_at(ray.point_at(distance))) or not ray.is_in_reach_at(distance, grid)
+}
+
+proof fn never_returns(ray: Ray, grid: Grid, outside: Distance) {
+  require starts_on_map(ray, grid), is_out_of_bounds(ray, grid, outside)
+  claim every later in outside..=max_distance { is_out_of_bounds(ray, grid, later) } by {
+    keys_keep_order(grid, ray.point_at(0), ray.point_at(outside), ray.point_at(later))
+  }
+}
+
+proof fn stays_over_square(ray: Ray, grid: Grid, key: Key, from: Distance, end: Distance) {
+  require key == grid.key_at(ray.point_at(from)), end == ray.end_of_tile(from, grid.square_width())
+  claim every distance in from..=end { is_over(ray, grid, key, distance) } by {
+    // The line stays in the square's column.
+    prove tile_at(ray.point_at(distance).x, grid.square_width()) == key.column
+
+    // The same goes for rows.
+    prove tile_at(ray.point_at(distance).y, grid.square_width()) == key.row
+  }
+}
+
+// While a line is over one square in its reach, what it sees depends on that square's answer alone.
+proof fn sees_only_its_square(ray: Ray, terrain: Terrain, key: Key, from: Distance, end: Distance) {
+  require ray.reaches(key, terrain.grid)
+  require every distance in from..=end { is_over(ray, terrain.grid, key, distance) }
+  claim every distance in from..=end { ray.is_in_reach_at(distance, terrain.grid) }
+  claim every distance in from..=end {
+    if terrain.square(key) is none { is_unseen(ray, terrain, distance) }
+  } by {
+    prove is_over(ray, terrain.grid, key, distance)
+  }
+
+  claim every distance in from..=end {
+    if terrain.answer_for(key) is not some(:forgotten(_)) {
+      is_pending(ray, terrain, distance) == terrain.must_fetch(key)
+        and clear_elevation_along(ray, terrain, distance) == terrain.grid.highest
+    }
+  } by {
+    prove is_over(ray, terrain.grid, key, distance)
   }
 }

@@ -1,17 +1,14 @@
 // One planner's conversation, after its map. It takes requests and returns replies, and never
 // waits.
 import ./atlas { Atlas }
-import ./day { never_overlap }
 import ./grid { Grid, Key }
-import ./messages {
-  AskRequest, DayReply, Id, QuestionName, RefusedReply, Reply, Request, SunRequest, Violation,
-}
+import ./messages { AskRequest, RefusedReply, Reply, Request, SunRequest, Violation }
 import ./question { Question }
 import ./rota { Rota }
+import ./running { Running }
 import ./square { Square }
 import ./sun { Almanac }
 import ./terrain { Capacity, Terrain }
-import ./running
 
 const max_questions = 64
 const max_owed = 4096
@@ -20,7 +17,7 @@ pub type Session {
   pub readonly terrain: Terrain,
   square_timeout: Duration,  // how long the planner has to answer each request
   almanac: Almanac = Almanac.new(),
-  running: List<running.Running> = [],
+  running: List<Running> = [],
   rota: Rota,
 }
   claim every each in @running { each.question.follows(@almanac) }
@@ -164,7 +161,7 @@ fn Session.start_question(edit self, ask: AskRequest) -> Reply? fails Violation 
     return :refused(RefusedReply.of(ask, refusal))
   }
 
-  @running.push(running.Running.new(ask.id, asked, @terrain))
+  @running.push(Running.new(ask.id, asked, @terrain))
   none
 }
 
@@ -304,7 +301,7 @@ pub fn Session.work(edit self, now: MonotonicTime) -> List<Reply> fails Violatio
 
 // Returns whether to send a `need`. If not, the question shares an earlier request, or is queuing.
 fn request_square(
-  asker: running.Running,
+  asker: Running,
   key: Key,
   edit terrain: Terrain,
   edit rota: Rota,

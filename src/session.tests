@@ -1,4 +1,5 @@
 import ./grid { centimeter }
+import ./messages { QuestionName }
 
 // Rolling hills, on four squares by four that are each 20 m wide.
 const layout = Grid { spacing: 1000 * centimeter, side: 2, columns: 4, rows: 4, highest: 1000 }

@@ -127,7 +127,7 @@ proof fn quotient_between(low: Int, n: i128, high: Int, divisor: i128) {
 pub type Square {
   pub readonly spacing: Spacing,
   pub readonly side: Side,
-  posts: List<Elevation?>,  // row by row from the southwest, with none for a void
+  pub readonly posts: List<Elevation?>,  // row by row from the southwest, with none for a void
   pub readonly peak: Elevation,
   pub readonly is_complete: Bool,
 }
@@ -195,7 +195,7 @@ pub fn Square.of(grid: Grid, rows: [List<Elevation?>]) -> Square? {
 }
 
 // Takes a cell's column and row on the map, and returns an index into its square's posts.
-inline fn southwest_post(column: Int, row: Int, side: Side) -> Int {
+pub inline fn southwest_post(column: Int, row: Int, side: Side) -> Int {
   row.floor_mod(side) * (side + 1) + column.floor_mod(side)
 }
 
@@ -226,99 +226,6 @@ pub fn Square.ground_at(self, point: Point) -> Int? {
   claim @has_elevation() or result is none
 
   (try @cell_at(point)).ground_at(point)
-}
-
-const max_listed_voids = 16
-
-// Both ends are included.
-data Span { low: i32, high: i32 }
-
-fn Span.has(self, n: Int) -> Bool { @low <= n <= @high }
-
-fn Span.including(self, n: Int) -> Span {
-  Span { low: min(@low, i32(n)), high: max(@high, i32(n)) }
-}
-
-// A few voids are listed, as indexes into their square's posts. Others just have a box around them.
-type Voids = listed(List<u32>) | boxed(columns: Span, rows: Span)
-
-spec fn lists(voids: [u32], index: Int) -> Bool {
-  any void in voids { void == index }
-}
-
-fn Voids.may_have(self, index: Int, side: Side) -> Bool {
-  match self {
-    :listed(voids) => voids.any(void => void == index)
-    :boxed(columns, rows) => columns.has(index % (side + 1)) and rows.has(index / (side + 1))
-  }
-}
-
-// What's kept of a square once its posts are forgotten, for the lines that pass above it.
-pub type Outline { pub readonly peak: Elevation, voids: Voids }
-
-pub fn Outline.is_complete(self) -> Bool { @voids is :listed(voids) and voids.is_empty() }
-
-// Whether it says just where the voids are.
-pub fn Outline.is_exact(self) -> Bool { @voids is :listed(_) }
-
-pub spec fn Outline.is_of(self, square: Square) -> Bool {
-  opaque
-  @peak == square.peak
-    and @is_exact() == (square.void_count() <= max_listed_voids)
-    and every index, post in square.posts {
-      if @voids.may_have(index, square.side) {
-        post is none or not @is_exact()
-      } else {
-        post is not none
-      }
-    }
-}
-
-pub fn Square.outline(self) -> Outline {
-  claim result.is_of(self), result.peak == @peak
-
-  var voids = List<u32>()
-  for index, post in @posts {
-    invariant voids.size == @posts[..index].count(each => each is none)
-    invariant every void in voids { void < index and @posts[void] is none }
-    invariant every earlier in 0..index { @posts[earlier] is not none or lists(voids, earlier) }
-
-    if post is none { voids.push(u32(index)) }
-  }
-
-  if voids.size <= max_listed_voids { return Outline { peak: @peak, voids: :listed(voids) } }
-
-  var columns = Span { low: i32(@side), high: 0 }, rows = columns
-  for done, void in voids {
-    invariant every each in voids[..done] {
-      columns.has(Int(each) % (@side + 1)) and rows.has(Int(each) / (@side + 1))
-    }
-
-    columns = columns.including(Int(void) % (@side + 1))
-    rows = rows.including(Int(void) / (@side + 1))
-  }
-
-  Outline { peak: @peak, voids: :boxed(columns, rows) }
-}
-
-// Whether a corner of the point's cell could be a void. The point is taken to be in this square.
-pub fn Outline.may_have_void_at(self, point: Point, grid: Grid) -> Bool {
-  south = southwest_post(tile_at(point.x, grid.spacing), tile_at(point.y, grid.spacing), grid.side)
-  north = south + grid.side + 1
-  @voids.may_have(south, grid.side)
-    or @voids.may_have(south + 1, grid.side)
-    or @voids.may_have(north, grid.side)
-    or @voids.may_have(north + 1, grid.side)
-}
-
-// An outline never takes a void for open ground, and an exact one never takes ground for a void.
-pub proof fn outline_is_true(outline: Outline, square: Square, grid: Grid, point: Point) {
-  require square.fits(grid), outline.is_of(square)
-  claim if outline.may_have_void_at(point, grid) {
-    square.ground_at(point) is none or not outline.is_exact()
-  } else {
-    square.ground_at(point) is some(ground) and ground <= outline.peak
-  }
 }
 
 // The claims on light take `ground_at` as given, so the next two say what it is, without its

@@ -1,7 +1,8 @@
 // What one planner has said about its ground, and which squares it still owes.
 import ./atlas { Atlas }
 import ./grid { Elevation, Grid, Key, Point }
-import ./square { Outline, Square, outline_is_true }
+import ./outline { Outline, outline_is_true }
+import ./square { Square }
 
 const max_posts = 8 << 20
 const max_squares = 1 << 16
@@ -284,7 +285,7 @@ pub fn Terrain.answer(edit self, key: Key, take answer: Square?) fails BadAnswer
     if @holding.size >= @capacity
         and @holding.pop_front() is some(oldest)
         and @answers.get(oldest) is some(:held(held)) {
-      @answers[oldest] = :forgotten(held.outline())
+      @answers[oldest] = :forgotten(Outline.of(held))
     }
 
     @holding.push_back(key)

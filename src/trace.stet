@@ -2,8 +2,9 @@
 import ./atlas { Atlas }
 import ./grid { Elevation, Grid, Key, keys_keep_order, tile_at }
 import ./light { Light, crosses_gap, hits_ground, is_right }
+import ./outline { Outline }
 import ./ray { Distance, Ray, max_distance, stays_between }
-import ./square { Cell, Outline, Square, box_covers }
+import ./square { Cell, Square, box_covers }
 import ./terrain {
   Terrain, outline_is_the_planners, ground_is_the_planners, only_needs_what_it_may_request,
 }

@@ -100,7 +100,7 @@ few, it does two things to keep the repeats down:
 - A question whose spots are spread out takes them through the day in smaller batches. So if each spot's
   lines need only a few squares, a day's requests don't grow with its number of sampled minutes.
 - Questions take turns with the memory. A question has *lost* a square if that was sent, and then
-  forgotten, since it was asked. Once requests for lost squares outnumber the others, one question at a
+  outlined, since it was asked. Once requests for lost squares outnumber the others, one question at a
   time may make them, for a spell. Spells begin at 50 ms and grow, so long questions then send their days
   in bursts. A new question usually goes ahead of those that have had a spell. A question loses its spell
   if it waits a second for a square. One that has its squares, or needs any that it hasn't lost, never

@@ -1,5 +1,5 @@
 // Sets whole questions beside the plain model in model.tests, while squares come in any order, are
-// forgotten, or never come.
+// cut down to outlines, or never come.
 import random
 import time { Date }
 import ./grid { Key, Reach }

@@ -67,7 +67,7 @@ test "squares that a group's lines only pass above are requested once, for all o
     == List.filled_by(141, i => Key { column: i + 1, row: 0 })
 }
 
-test "a forgotten wall still casts its shadow, and the plain behind it isn't requested again" {
+test "an outlined wall still casts its shadow, and the plain behind it isn't requested again" {
   var planner = start(:wall(310), [(90.0, 1.0), (0.0, 0.0), (90.0, 0.5), (90.0, 1.0)])
   outcome = planner.outcome_of(when_lit)
   expect outcome.day() == ("06:00-06:01 06:03-06:03", "")
@@ -82,7 +82,7 @@ test "a missing square is still a gap after many others, and isn't requested aga
   expect repeats_outside(planner, [0]) == []
 }
 
-test "a forgotten void is still a gap, and its square isn't requested again" {
+test "an outlined void is still a gap, and its square isn't requested again" {
   var planner = start(:voids(1310, [10]), [(90.0, 0.0), (0.0, 0.0), (90.0, 0.0)])
   outcome = planner.outcome_of(when_lit)
   expect outcome.day() == ("06:01-06:01", "06:00-06:00 06:02-06:02")
@@ -120,7 +120,7 @@ test "a sea of nulls is requested once, and so is a coast that lines run beside"
   expect repeats_outside(planner, [0]) == []
 }
 
-test "a forgotten wall that's late leaves its shadow unknown, and lines above it lit" {
+test "an outlined wall that's late leaves its shadow unknown, and lines above it lit" {
   var planner = start(:wall(310), [(90.0, 1.0), (0.0, 0.0), (90.0, 0.5), (90.0, 2.0)])
   planner.ignored = :repeats_of(Key { column: 1, row: 0 })
   outcome = planner.outcome_of(when_lit)
@@ -128,8 +128,8 @@ test "a forgotten wall that's late leaves its shadow unknown, and lines above it
   expect outcome.late == [Key { column: 1, row: 0 }]
 }
 
-test "what's remembered of a forgotten square doesn't clear a line that it's beyond the reach of" {
-  // The first line crosses squares 0 to 141, and the second has them all forgotten.
+test "what's remembered of an outlined square doesn't clear a line that it's beyond the reach of" {
+  // The first line crosses squares 0 to 141, and the second has them all outlined.
   var planner = start(:bare, [(90.0, 0.0), (0.0, 0.0)])
   expect planner.outcome_of(when_lit).windows == "06:00-06:01"
 

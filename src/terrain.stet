@@ -14,15 +14,15 @@ pub fn capacity_for(grid: Grid) -> Capacity {
   min(max_posts / ((grid.side + 1) * (grid.side + 1)), max_squares)
 }
 
-// A square that's all voids counts as missing. One whose posts are forgotten keeps its outline, so
-// a line can pass above it without them.
-pub type Answer = missing | held(Square) | forgotten(Outline)
+// A square that's all voids counts as missing. One that has been cut down to its outline has no
+// posts, but a line can still pass above it.
+pub type Answer = missing | held(Square) | outlined(Outline)
 
 spec fn Answer.comes_from(self, sent: Square?, grid: Grid) -> Bool {
   match self {
     :missing => if sent is some(held) { not held.has_elevation() }
     :held(held) => sent == held and held.has_elevation()
-    :forgotten(outline) =>
+    :outlined(outline) =>
       sent is some(held) and held.has_elevation() and held.fits(grid) and outline.is_of(held)
   }
 }
@@ -57,7 +57,7 @@ pub type Terrain {
   claim every key in @overdue { not @awaited.has(key) }
   claim every _, answer in @answers {
     if answer is :held(held) { held.peak <= @grid.highest and held.fits(@grid) }
-      and if answer is :forgotten(outline) { outline.peak <= @grid.highest }
+      and if answer is :outlined(outline) { outline.peak <= @grid.highest }
   }
 
 // All that the planner has done so far is what it would do if this were its atlas.
@@ -107,7 +107,7 @@ pub fn Terrain.ground_at(self, point: Point) -> Int? {
 pub spec fn Terrain.needs_posts_below(self, key: Key) -> Elevation {
   claim result <= @grid.highest
 
-  if @answer_for(key) is some(:forgotten(outline)) and outline.is_exact() {
+  if @answer_for(key) is some(:outlined(outline)) and outline.is_exact() {
     outline.peak
   } else {
     @grid.highest
@@ -118,20 +118,20 @@ pub spec fn Terrain.needs_posts_below(self, key: Key) -> Elevation {
 pub spec fn Terrain.clear_elevation_at(self, point: Point) -> Elevation {
   claim result <= @grid.highest
 
-  some(:forgotten(outline)) = @answer_for(@grid.key_at(point)) else return @grid.highest
+  some(:outlined(outline)) = @answer_for(@grid.key_at(point)) else return @grid.highest
   if outline.may_have_void_at(point, @grid) { @grid.highest } else { outline.peak }
 }
 
 pub spec fn Terrain.remembers_void_at(self, point: Point) -> Bool {
   opaque
-  @answer_for(@grid.key_at(point)) is some(:forgotten(outline))
+  @answer_for(@grid.key_at(point)) is some(:outlined(outline))
     and outline.is_exact()
     and outline.may_have_void_at(point, @grid)
 }
 
 // Whether a line that needs this square's ground has to wait for the planner.
 pub fn Terrain.must_fetch(self, key: Key) -> Bool {
-  @grid.has(key) and @answers.get(key) is (none | some(:forgotten(_))) and not @overdue.has(key)
+  @grid.has(key) and @answers.get(key) is (none | some(:outlined(_))) and not @overdue.has(key)
 }
 
 // Known ground is the planner's. Other ground is yet to be fetched, is late, or isn't in its atlas.
@@ -154,7 +154,7 @@ pub proof fn outline_is_the_planners(terrain: Terrain, atlas: Atlas, point: Poin
   }
 
   key = terrain.grid.key_at(point)
-  if terrain.answer_for(key) is some(:forgotten(outline)) and atlas.squares.get(key) is some(sent) {
+  if terrain.answer_for(key) is some(:outlined(outline)) and atlas.squares.get(key) is some(sent) {
     outline_is_true(outline, sent, terrain.grid, point)
   }
 }
@@ -285,7 +285,7 @@ pub fn Terrain.answer(edit self, key: Key, take answer: Square?) fails BadAnswer
     if @holding.size >= @capacity
         and @holding.pop_front() is some(oldest)
         and @answers.get(oldest) is some(:held(held)) {
-      @answers[oldest] = :forgotten(Outline.of(held))
+      @answers[oldest] = :outlined(Outline.of(held))
     }
 
     @holding.push_back(key)

@@ -33,7 +33,7 @@ test "an answer has to be owed, and no higher than was promised" {
   expect terrain.answer(home, flat(501)) fails :too_high
 }
 
-test "the oldest posts are forgotten when there's no more room" {
+test "the oldest square is cut down to its outline when there's no more room" {
   var terrain = Terrain.new(layout, 2)
   keys = List.filled_by(3, column => Key { column, row: 0 })
   for key in keys {
@@ -51,11 +51,11 @@ fn Terrain.hear(edit self, key: Key, answer: Square?) {
 }
 
 fn Terrain.outline(self, key: Key) -> Outline {
-  :forgotten(outline) = @answers[key] else panic("it isn't forgotten")
+  :outlined(outline) = @answers[key] else panic("it isn't outlined")
   outline
 }
 
-test "a forgotten square keeps its highest post, and the places of up to 16 voids" {
+test "an outlined square keeps its highest post, and the places of up to 16 voids" {
   voids = each(0, 1, 16, 17, 24)
   wider = Grid { ..layout, side: 4 }
   posts = List.filled_by(25, n => if n < voids { none } else { some(Elevation(n)) })

@@ -288,7 +288,7 @@ proof fn sees_truly(ray: Ray, terrain: Terrain, atlas: Atlas, distance: Distance
 
   ground_is_the_planners(terrain, atlas, ray.point_at(distance))
 
-  // A line that's above a forgotten square's peak is above its ground.
+  // A line that's above an outlined square's peak is above its ground.
   outline_is_the_planners(terrain, atlas, ray.point_at(distance))
 }
 
@@ -310,7 +310,7 @@ fn look_ahead(ray: Ray, terrain: Terrain, from: Distance) -> Stretch {
   proof sees_only_its_square(ray, terrain, key, from, end)
   match terrain.answer_for(key) {
     some(:held(held)) => look_over_square(ray, terrain, held, from, end)
-    some(:forgotten(outline)) => look_over_outline(ray, terrain, key, outline, from, end)
+    some(:outlined(outline)) => look_over_outline(ray, terrain, key, outline, from, end)
     some(:missing) => look_over_gap(ray, terrain, from, end)
     none => fetch_if_doubtful(look_over_gap(ray, terrain, from, end), key, terrain)
   }
@@ -335,7 +335,7 @@ fn look_over_gap(ray: Ray, terrain: Terrain, from: Distance, end: Distance) -> S
   if ray.elevation_at(at) >= terrain.grid.highest { :clear(end) } else { :doubtful(end, at) }
 }
 
-// A line only needs a forgotten square's posts if it's below the peak, or can't tell whether it's
+// A line only needs an outlined square's posts if it's below the peak, or can't tell whether it's
 // over a void.
 fn look_over_outline(
   ray: Ray,
@@ -346,7 +346,7 @@ fn look_over_outline(
   end: Distance,
 ) -> Stretch {
   proved require from <= end, ray.reaches(key, terrain.grid)
-  proved require terrain.answer_for(key) == some(:forgotten(outline))
+  proved require terrain.answer_for(key) == some(:outlined(outline))
   proved require every distance in from..=end { is_over(ray, terrain.grid, key, distance) }
   claim describes(result, ray, terrain, from), skips_no_request(result, ray, terrain, from)
 
@@ -493,7 +493,7 @@ proof fn sees_only_its_square(ray: Ray, terrain: Terrain, key: Key, from: Distan
   }
 
   claim every distance in from..=end {
-    if terrain.answer_for(key) is not some(:forgotten(_)) {
+    if terrain.answer_for(key) is not some(:outlined(_)) {
       is_pending(ray, terrain, distance) == terrain.must_fetch(key)
         and clear_elevation_along(ray, terrain, distance) == terrain.grid.highest
     }

@@ -48,7 +48,7 @@ def fill_every_limit():
     ask(planner, "far", DATES[:1])
     assert planner.receive() == day("far", DATES[0], "00:01")
     assert planner.receive() == {"type": "done", "id": "far"}
-    assert len(set(planner.requests)) < len(planner.requests), "nothing was forgotten"
+    assert len(set(planner.requests)) < len(planner.requests), "there was room for every square"
     others = planner.requests[1:]
     assert len(set(others)) == len(others), "only the spot's comes twice"
 

@@ -237,7 +237,7 @@ fn Outing.play(self, edit rng: random.Rng) -> List<Reply> {
       if referee.running.all((_, left) => referee.ignored.any(key => left.squares.has(key))) {
         now += 60s
       } else {
-        expect referee.requested.size > conversation.terrain.capacity
+        expect referee.requested.size > conversation.terrain.memory.capacity
         now += 1s
         idle += 1s
         expect idle < 1s * @asks.size

@@ -1,6 +1,7 @@
 // Counts requests when spots or questions, between them, need more squares than a connection holds.
 import random
 import ./grid { Key }
+import ./memory { Capacity }
 import ./messages {
   AskRequest, ClockTime, ClockWindow, ConditionRequest, DayReply, MapRequest, QuestionName,
   SpotRequest,
@@ -8,7 +9,6 @@ import ./messages {
 import ./model { noise }
 import ./planner { Ground, Planner, question }
 import ./quota { SpotCount, Wish }
-import ./terrain { Capacity }
 
 type Land = flat | sloping | rough(seed: u64) | spiked | troughs
 

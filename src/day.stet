@@ -117,7 +117,7 @@ pub fn DaySearch.new(goal: Goal, take positions: SunTable, terrain: Terrain) -> 
   })
 
   spot_count = goal.conditions.sum(each => each.spots.size)
-  DaySearch { goal, positions, statuses, batch: Batch.new(spot_count, terrain) }
+  DaySearch { goal, positions, statuses, batch: Batch.new(spot_count, terrain.memory) }
 }
 
 pub type Progress = ended(Findings) | needs(Key) | paused
@@ -162,7 +162,7 @@ pub fn DaySearch.advance(edit self, terrain: Terrain, edit steps_left: Size) -> 
         :deferred => {}
         :paused => return :paused
         :needs(key) => {
-          @batch.note_need(key, begun.spot_number(), terrain)
+          @batch.note_need(key, begun.spot_number(), terrain.memory)
           return :needs(key)
         }
       }
@@ -174,7 +174,7 @@ pub fn DaySearch.advance(edit self, terrain: Terrain, edit steps_left: Size) -> 
   if verdicts_of(@statuses) is some(verdicts) { return :ended(findings_of(@positions, verdicts)) }
 
   // A pass takes no steps for the minutes that are decided, so a turn only has one.
-  @batch = @batch.next(terrain)
+  @batch = @batch.next(terrain.memory)
   @next = 0
   steps_left = 0
   :paused

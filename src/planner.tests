@@ -3,13 +3,13 @@
 // session.tests do so in any order, and ranges.tests has to write its elevations as JSON.
 import time { Date }
 import ./grid { Key, Side }
+import ./memory { Capacity, capacity_for }
 import ./messages {
   AskRequest, ClockTime, ClockWindow, ConditionRequest, DayReply, MapRequest, Reply, Request,
   SquareRequest, SunRequest,
 }
 import ./session { Session }
 import ./sun { Step }
-import ./terrain { Capacity, capacity_for }
 
 pub trait Ground {
   // Returns meters, or none for a void. Posts are numbered across the whole map.

@@ -2,9 +2,9 @@
 // numbers here are copied from README.md, and never from the code. A group's own ranges are in
 // groups.tests, and that of `reach` is in reach.tests.
 import time { Date }
+import ./memory { capacity_for }
 import ./messages { Violation }
 import ./session { Session }
-import ./terrain { capacity_for }
 
 // The ends of each range, a value for when it isn't the one being tried, and values just outside
 // it.

@@ -19,7 +19,7 @@ pub type Running {
 }
 
 pub fn Running.new(id: Id, take question: Question, terrain: Terrain) -> Running {
-  Running { id, question, answers_before: terrain.answer_count }
+  Running { id, question, answers_before: terrain.memory.answer_count }
 }
 
 pub spec fn Running.waits_within_reach(self, grid: Grid) -> Bool {
@@ -37,7 +37,7 @@ pub spec fn Running.begins(self, ask: AskRequest) -> Bool {
 pub fn Running.has_lost(self, key: Key, terrain: Terrain) -> Bool {
   terrain.must_fetch(key)
     and not terrain.is_awaited(key)
-    and terrain.was_answered_since(key, @answers_before)
+    and terrain.memory.was_answered_since(key, @answers_before)
 }
 
 // The rota only holds back a question that has lost a square. Any other just waits for the planner.

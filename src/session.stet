@@ -2,13 +2,14 @@
 // waits.
 import ./atlas { Atlas }
 import ./grid { Grid, Key }
+import ./memory { Capacity }
 import ./messages { AskRequest, RefusedReply, Reply, Request, SunRequest, Violation }
 import ./question { Question }
 import ./rota { Rota }
 import ./running { Running }
 import ./square { Square }
 import ./sun { Almanac }
-import ./terrain { Capacity, Terrain }
+import ./terrain { Terrain }
 
 const max_questions = 64
 const max_owed = 4096

@@ -2,9 +2,9 @@
 import net
 import tasks
 import server/listener
+import ./memory { capacity_for }
 import ./messages { ErrorReply, Reply, Violation }
 import ./session { Session }
-import ./terrain { capacity_for }
 
 const max_line_size = 2 << 20  // The largest square fits, with 30 bytes for each elevation.
 const max_unread_size = 16 << 20

@@ -1,63 +1,26 @@
 // What one planner has said about its ground, and which squares it still owes.
 import ./atlas { Atlas }
 import ./grid { Elevation, Grid, Key, Point }
-import ./outline { Outline, outline_is_true }
+import ./memory { Answer, Capacity, Memory }
+import ./outline { outline_is_true }
 import ./square { Square }
-
-const max_posts = 8 << 20
-const max_squares = 1 << 16
-
-pub type Capacity = Int where it >= 1
-
-// Returns how many of this grid's squares a connection holds the posts of.
-pub fn capacity_for(grid: Grid) -> Capacity {
-  min(max_posts / ((grid.side + 1) * (grid.side + 1)), max_squares)
-}
-
-// A square that's all voids counts as missing. One that has been cut down to its outline has no
-// posts, but a line can still pass above it.
-pub type Answer = missing | held(Square) | outlined(Outline)
-
-spec fn Answer.comes_from(self, sent: Square?, grid: Grid) -> Bool {
-  match self {
-    :missing => if sent is some(held) { not held.has_elevation() }
-    :held(held) => sent == held and held.has_elevation()
-    :outlined(outline) =>
-      sent is some(held) and held.has_elevation() and held.fits(grid) and outline.is_of(held)
-  }
-}
 
 pub type Terrain {
   pub readonly grid: Grid,
-  pub readonly capacity: Capacity,
-  pub readonly answer_count: Size = 0,  // A square counts each time that it's sent.
-  arrivals: Deque<Key> = Deque(),  // the keys of `answers`, oldest first
-  holding: Deque<Key> = Deque(),  // of each held square, oldest first, and perhaps some forgotten
-  answers: Map<Key, Answer> = Map(),
-  answers_before: Map<Key, Size> = Map(),    // what `answer_count` was when each of those last came
+  pub readonly memory: Memory,
   awaited: Map<Key, MonotonicTime> = Map(),  // each request's deadline
   overdue: Set<Key> = Set(),                 // These count as missing, but they're still owed.
-
-  // Only proofs remember these.
-  heard: ProofOnly<List<(Key, Square?)>> = proof_only([]),  // every answer, even a forgotten one
-  answered: ProofOnly<SpecSet<Key>> = proof_only(SpecSet<Key>()),  // the squares in `heard`
   has_been_late: ProofOnly<Bool> = proof_only(false),
 }
-  claim every entry in @heard { @answered.has(entry.0) }
-  claim every key, answer in @answers {
-    any entry in @heard { entry.0 == key and answer.comes_from(entry.1, @grid) }
-  }
-  claim if @answered.size() <= max_squares {
-    @arrivals.size <= @answered.size() and every key: Key {
-      if @answered.has(key) { @answers.has(key) }
-    }
-  }
   claim @overdue.is_empty() or @has_been_late
   // So a request can only be late once.
   claim every key in @overdue { not @awaited.has(key) }
-  claim every _, answer in @answers {
-    if answer is :held(held) { held.peak <= @grid.highest and held.fits(@grid) }
-      and if answer is :outlined(outline) { outline.peak <= @grid.highest }
+  claim every _, entry in @memory.entries {
+    if entry.answer is :held(held) { held.peak <= @grid.highest and held.fits(@grid) }
+      and if entry.answer is :outlined(outline) { outline.peak <= @grid.highest }
+  }
+  claim every said in @memory.heard {
+    if said.1 is some(sent) { sent.fits(@grid) }
   }
 
 // All that the planner has done so far is what it would do if this were its atlas.
@@ -65,14 +28,14 @@ pub spec fn Terrain.agrees_with(self, atlas: Atlas) -> Bool {
   opaque
   atlas.grid == @grid
     and not (atlas.is_prompt and @has_been_late)
-    and every entry in @heard { atlas.squares.get(entry.0) == entry.1 }
+    and every said in @memory.heard { atlas.squares.get(said.0) == said.1 }
 }
 
-pub spec fn Terrain.answered_squares(self) -> SpecSet<Key> { @answered }
+pub spec fn Terrain.answered_squares(self) -> SpecSet<Key> { @memory.heard_squares }
 
 // The planner has answered for this square, and for no more than 65,536 different ones.
 pub spec fn Terrain.must_remember(self, key: Key) -> Bool {
-  @answered.has(key) and @answered.size() <= 65_536
+  @answered_squares().has(key) and @answered_squares().size() <= 65_536
 }
 
 // A line may only request this square if it crosses it below this elevation. It's what other
@@ -85,11 +48,11 @@ pub fn Terrain.new(grid: Grid, capacity: Capacity) -> Terrain {
   claim result.answered_squares().is_empty()
   claim every atlas: Atlas { result.agrees_with(atlas) == (atlas.grid == grid) }
 
-  Terrain { grid, capacity }
+  Terrain { grid, memory: Memory.new(capacity) }
 }
 
 pub fn Terrain.answer_for(self, key: Key) -> read Answer? {
-  if @grid.has(key) { @answers.get(key) } else { none }
+  if @grid.has(key) { @memory.answer_for(key) } else { none }
 }
 
 pub fn Terrain.square(self, key: Key) -> read Square? {
@@ -131,7 +94,9 @@ pub spec fn Terrain.remembers_void_at(self, point: Point) -> Bool {
 
 // Whether a line that needs this square's ground has to wait for the planner.
 pub fn Terrain.must_fetch(self, key: Key) -> Bool {
-  @grid.has(key) and @answers.get(key) is (none | some(:outlined(_))) and not @overdue.has(key)
+  @grid.has(key)
+    and @memory.answer_for(key) is (none | some(:outlined(_)))
+    and not @overdue.has(key)
 }
 
 // Known ground is the planner's. Other ground is yet to be fetched, is late, or isn't in its atlas.
@@ -165,11 +130,6 @@ pub proof fn only_needs_what_it_may_request(terrain: Terrain, atlas: Atlas, key:
   require terrain.agrees_with(atlas), terrain.must_fetch(key)
   claim if terrain.must_remember(key) { atlas.has_elevation_in(key) }
   claim terrain.needs_posts_below(key) <= terrain.request_ceiling(key, atlas)
-}
-
-// `count` is an earlier value of `answer_count`.
-pub fn Terrain.was_answered_since(self, key: Key, count: Size) -> Bool {
-  @answers_before.get(key) is some(latest) and latest >= count
 }
 
 pub fn Terrain.is_awaited(self, key: Key) -> Bool { @awaited.has(key) }
@@ -253,43 +213,15 @@ pub fn Terrain.answer(edit self, key: Key, take answer: Square?) fails BadAnswer
   }
 
   claim if succeeds { not @must_fetch(key) }
-  claim if succeeds { @answered == (old @answered).with_key(key) }
+  claim if succeeds {
+    @answered_squares() == (old self).answered_squares().with_key(key)
+  }
+
   claim if fails { identical(self, old self) }
 
   if not @is_owed(key) { fail :not_requested }
   if answer is some(held) and held.peak > @grid.highest { fail :too_high }
   @awaited.swap_remove(key)
   @overdue.swap_remove(key)
-
-  // Past the limit, the square that was first answered longest ago is forgotten altogether.
-  if not @answers.has(key) {
-    if @arrivals.size >= max_squares and @arrivals.pop_front() is some(oldest) {
-      @answers.swap_remove(oldest)
-      @answers_before.swap_remove(oldest)
-    }
-
-    @arrivals.push_back(key)
-  }
-
-  @answers_before[key] = @answer_count
-  @answer_count += 1
-  @heard = proof_only(@heard + [(key, answer)])
-  @answered = proof_only(@answered.with_key(key))
-  kept: Answer = match take answer {
-    some(sent) => if sent.is_all_voids() { :missing } else { :held(sent) }
-    none => :missing
-  }
-
-  // The oldest posts make room, and are fetched again if another line needs them.
-  if kept is :held(_) {
-    if @holding.size >= @capacity
-        and @holding.pop_front() is some(oldest)
-        and @answers.get(oldest) is some(:held(held)) {
-      @answers[oldest] = :outlined(Outline.of(held))
-    }
-
-    @holding.push_back(key)
-  }
-
-  @answers[key] = kept
+  @memory.remember(key, answer)
 }

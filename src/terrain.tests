@@ -1,4 +1,5 @@
 import ./grid { Elevation, centimeter }
+import ./outline { Outline }
 
 const layout = Grid { spacing: 100 * centimeter, side: 1, columns: 9, rows: 9, highest: 500 }
 const home = Key { column: 0, row: 0 }
@@ -51,7 +52,7 @@ fn Terrain.hear(edit self, key: Key, answer: Square?) {
 }
 
 fn Terrain.outline(self, key: Key) -> Outline {
-  :outlined(outline) = @answers[key] else panic("it isn't outlined")
+  :outlined(outline) = @memory.entries[key].answer else panic("it isn't outlined")
   outline
 }
 
@@ -89,5 +90,5 @@ test "65,536 different answers are remembered, however often one of them is sent
   expect keys[100..65_536].all(key => terrain.outline(key).peak == 0)
 
   terrain.hear(keys[65_536], none)
-  expect terrain.must_fetch(keys[0]) and terrain.answers.size == 65_536
+  expect terrain.must_fetch(keys[0]) and terrain.memory.entries.size == 65_536
 }

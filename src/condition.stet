@@ -20,14 +20,14 @@ spec fn Condition.true_lights(self, toward: Direction, atlas: Atlas) -> [Light] 
 }
 
 // What all of the planner's data says of the condition when the sun is in this direction.
-pub spec fn Condition.true_outcome(self, toward: Direction, atlas: Atlas) -> Verdict {
+pub spec fn Condition.true_verdict(self, toward: Direction, atlas: Atlas) -> Verdict {
   opaque
   @quota.verdict_on(@true_lights(toward, atlas), @spots.size)
 }
 
 // A single spot is met by the light that it wants, and fails by the other.
 pub proof fn one_spot_decides_alone(spot: Spot, wish: Wish, toward: Direction, atlas: Atlas) {
-  claim Condition.single(spot, wish).true_outcome(toward, atlas)
+  claim Condition.single(spot, wish).true_verdict(toward, atlas)
     == match (light_at(spot, toward, atlas), wish) {
       (:lit, :lit) | (:dark, :dark) => Verdict.met
       (:lit, :dark) | (:dark, :lit) => Verdict.unmet
@@ -35,13 +35,9 @@ pub proof fn one_spot_decides_alone(spot: Spot, wish: Wish, toward: Direction, a
     }
 }
 
-pub spec fn is_right_outcome(
-  outcome: Verdict,
-  condition: Condition,
-  toward: Direction,
-  atlas: Atlas,
-) -> Bool {
-  outcome == condition.true_outcome(toward, atlas) or (outcome is :unknown and not atlas.is_prompt)
+// A verdict is the true one, except that a late square may leave it unknown.
+pub spec fn is_right_verdict(verdict: Verdict, truth: Verdict, atlas: Atlas) -> Bool {
+  verdict == truth or (verdict is :unknown and not atlas.is_prompt)
 }
 
 // The square holds one of the spots, or could block its line below the ceiling. The spots before
@@ -132,7 +128,9 @@ pub fn Check.advance(
   claim every atlas: Atlas {
     if terrain.agrees_with(atlas) and (old self).is_true_to(condition, toward, atlas) {
       @is_true_to(condition, toward, atlas)
-        and if result is :ended(outcome) { is_right_outcome(outcome, condition, toward, atlas) }
+        and if result is :ended(verdict) {
+          is_right_verdict(verdict, condition.true_verdict(toward, atlas), atlas)
+        }
         and if result is :needs(key) {
           condition.wants(key, terrain.request_ceiling(key, atlas), toward, atlas)
         }
@@ -142,7 +140,7 @@ pub fn Check.advance(
   loop {
     decreases condition.spots.size - @tally.tried
 
-    if @tally.verdict(condition.quota, condition.spots.size) is some(outcome) {
+    if @tally.verdict(condition.quota, condition.spots.size) is some(verdict) {
       // A group that allows every count follows no line, but it still has to use up the turn.
       if @tally.tried == 0 {
         if steps_left == 0 { return :paused }
@@ -150,7 +148,7 @@ pub fn Check.advance(
       }
 
       @tally = Tally {}
-      return :ended(outcome)
+      return :ended(verdict)
     }
 
     if @tally.tried >= max_spots { return :deferred }

@@ -1,12 +1,12 @@
 // Searches one day for the minutes that meet a question's goal.
 import ./atlas { Atlas }
 import ./batch { Batch }
-import ./condition { Condition }
+import ./condition { Condition, is_right_verdict }
 import ./grid { Grid, Key }
 import ./sky { Patch, Place, is_inside }
 import ./sun { Sample, SunTable }
 import ./terrain { Terrain }
-import ./trial { Trial, is_wanted_by, true_outcome }
+import ./trial { Trial, is_wanted_by, true_verdict_on_all }
 import ./windows { Mark, Verdict, Window, are_apart, find_runs, holds }
 
 // What a minute has to meet: the sun is in this patch of sky, and every condition holds.
@@ -16,13 +16,9 @@ pub data Goal { patch: Patch, conditions: List<Condition> }
 pub data Findings { windows: List<Window>, unknown: List<Window> }
 
 // What all of the planner's data says of a minute when the sun is at this place.
-pub spec fn true_verdict(goal: Goal, sun: Place, atlas: Atlas) -> Verdict {
+pub spec fn Goal.true_verdict(self, sun: Place, atlas: Atlas) -> Verdict {
   opaque
-  if is_inside(sun, goal.patch) { true_outcome(goal.conditions, sun.toward, atlas) } else { :unmet }
-}
-
-spec fn is_right_verdict(verdict: Verdict, goal: Goal, sun: Place, atlas: Atlas) -> Bool {
-  verdict == true_verdict(goal, sun, atlas) or (verdict is :unknown and not atlas.is_prompt)
+  if is_inside(sun, @patch) { true_verdict_on_all(@conditions, sun.toward, atlas) } else { :unmet }
 }
 
 // What the planner is told of a minute.
@@ -35,7 +31,7 @@ pub spec fn Findings.verdict_on(self, minute: Int) -> Verdict {
 pub spec fn Findings.are_right(self, goal: Goal, samples: [Sample], atlas: Atlas) -> Bool {
   opaque
   every sample in samples {
-    is_right_verdict(@verdict_on(sample.minute), goal, sample.sun, atlas)
+    is_right_verdict(@verdict_on(sample.minute), goal.true_verdict(sample.sun, atlas), atlas)
   }
 }
 
@@ -88,7 +84,7 @@ pub type DaySearch {
 spec fn Status.is_true_to(self, goal: Goal, sun: Place, atlas: Atlas) -> Bool {
   match self {
     :open(begun) => begun.is_true_to(goal.conditions, sun.toward, atlas)
-    :decided(verdict) => is_right_verdict(verdict, goal, sun, atlas)
+    :decided(verdict) => is_right_verdict(verdict, goal.true_verdict(sun, atlas), atlas)
   }
 }
 

@@ -74,8 +74,8 @@ test "a spot on missing ground is unknown, but another condition can still rule 
 }
 
 // With a level sun, the near spot is dark, and the far one is on missing ground.
-fn verdict_given(outcomes: [Verdict]) -> Verdict {
-  conditions = outcomes.map(outcome => match outcome {
+fn verdict_given(verdicts: [Verdict]) -> Verdict {
+  conditions = verdicts.map(verdict => match verdict {
     :met => wants(near, :dark)
     :unmet => wants(near, :lit)
     :unknown => wants(far, :lit)

@@ -1,16 +1,20 @@
 // Tries a question's conditions in order, at one minute.
 import ./atlas { Atlas }
-import ./condition { Check, Condition, Progress }
+import ./condition { Check, Condition, Progress, is_right_verdict }
 import ./grid { Grid, Key }
 import ./ray { Direction }
 import ./terrain { Terrain }
 import ./windows { Verdict }
 
 // What all of the planner's data says of the conditions when the sun is in this direction.
-pub spec fn true_outcome(conditions: [Condition], toward: Direction, atlas: Atlas) -> Verdict {
+pub spec fn true_verdict_on_all(
+  conditions: [Condition],
+  toward: Direction,
+  atlas: Atlas,
+) -> Verdict {
   opaque
-  if any each in conditions { each.true_outcome(toward, atlas) is :unmet } { return :unmet }
-  if every each in conditions { each.true_outcome(toward, atlas) is :met } {
+  if any each in conditions { each.true_verdict(toward, atlas) is :unmet } { return :unmet }
+  if every each in conditions { each.true_verdict(toward, atlas) is :met } {
     :met
   } else {
     :unknown
@@ -29,7 +33,7 @@ pub spec fn is_wanted_by(
   any i, condition in conditions {
     condition.wants(key, ceiling, toward, atlas)
       and if atlas.is_prompt {
-        every j in 0..i { conditions[j].true_outcome(toward, atlas) is not :unmet }
+        every j in 0..i { conditions[j].true_verdict(toward, atlas) is not :unmet }
       }
   }
 }
@@ -46,7 +50,7 @@ pub spec fn Trial.fits(self, conditions: [Condition]) -> Bool {
   @passed <= conditions.size and if conditions.get(@passed) is some(next) { @check.fits(next) }
 }
 
-// Each outcome so far is right, and so is the check that's under way.
+// Each verdict so far is right, and so is the check that's under way.
 pub spec fn Trial.is_true_to(
   self,
   conditions: [Condition],
@@ -57,10 +61,10 @@ pub spec fn Trial.is_true_to(
   @passed <= conditions.size
     and if @has_unknown {
       not atlas.is_prompt
-        or (every i in 0..@passed { conditions[i].true_outcome(toward, atlas) is not :unmet }
-          and any i in 0..@passed { conditions[i].true_outcome(toward, atlas) is :unknown })
+        or (every i in 0..@passed { conditions[i].true_verdict(toward, atlas) is not :unmet }
+          and any i in 0..@passed { conditions[i].true_verdict(toward, atlas) is :unknown })
     } else {
-      every i in 0..@passed { conditions[i].true_outcome(toward, atlas) is :met }
+      every i in 0..@passed { conditions[i].true_verdict(toward, atlas) is :met }
     }
     and if conditions.get(@passed) is some(next) { @check.is_true_to(next, toward, atlas) }
 }
@@ -104,8 +108,7 @@ pub fn Trial.advance(
     if terrain.agrees_with(atlas) and (old self).is_true_to(conditions, toward, atlas) {
       @is_true_to(conditions, toward, atlas)
         and if result is :ended(verdict) {
-          verdict == true_outcome(conditions, toward, atlas)
-            or (verdict is :unknown and not atlas.is_prompt)
+          is_right_verdict(verdict, true_verdict_on_all(conditions, toward, atlas), atlas)
         }
         and if result is :needs(key) {
           is_wanted_by(key, terrain.request_ceiling(key, atlas), conditions, toward, atlas)

@@ -4,7 +4,7 @@ import ./grid { Grid, Key }
 import ./light { Light }
 import ./quota { Quota, Tally, Wish }
 import ./ray { Direction }
-import ./spot { Spot, follow_line, is_right_light, is_true_line, light_at, matters_to }
+import ./spot { Spot, follow_line, is_right_light, is_true_line, light_at, matters_to_spot }
 import ./terrain { Terrain }
 import ./trace { Trace }
 import ./windows { Verdict }
@@ -40,14 +40,21 @@ pub spec fn is_right_verdict(verdict: Verdict, truth: Verdict, atlas: Atlas) -> 
   verdict == truth or (verdict is :unknown and not atlas.is_prompt)
 }
 
-// The square holds one of the spots, or could block its line below the ceiling. The spots before
-// that one don't make the condition sure to be met or to fail, unless a late square hid that.
-pub spec fn Condition.wants(self, key: Key, ceiling: Int, toward: Direction, atlas: Atlas) -> Bool {
+// The square matters to one of the spots. Those before that one don't make the condition sure to be
+// met or to fail, unless a late square hid that.
+pub spec fn matters_to_condition(
+  key: Key,
+  ceiling: Int,
+  condition: Condition,
+  toward: Direction,
+  atlas: Atlas,
+) -> Bool {
   opaque
-  any i, spot in @spots {
-    matters_to(key, ceiling, spot, toward, atlas)
+  any i, spot in condition.spots {
+    matters_to_spot(key, ceiling, spot, toward, atlas)
       and if atlas.is_prompt {
-        @quota.verdict_on(@true_lights(toward, atlas)[..i], @spots.size) is :unknown
+        condition.quota.verdict_on(condition.true_lights(toward, atlas)[..i], condition.spots.size)
+          is :unknown
       }
   }
 }
@@ -132,7 +139,7 @@ pub fn Check.advance(
           is_right_verdict(verdict, condition.true_verdict(toward, atlas), atlas)
         }
         and if result is :needs(key) {
-          condition.wants(key, terrain.request_ceiling(key, atlas), toward, atlas)
+          matters_to_condition(key, terrain.request_ceiling(key, atlas), condition, toward, atlas)
         }
     }
   }

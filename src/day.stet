@@ -6,7 +6,7 @@ import ./grid { Grid, Key }
 import ./sky { Patch, Place, is_inside }
 import ./sun { Sample, SunTable }
 import ./terrain { Terrain }
-import ./trial { Trial, is_wanted_by, true_verdict_on_all }
+import ./trial { Trial, matters_to_trial, true_verdict_on_all }
 import ./windows { Mark, Verdict, Window, are_apart, find_runs, holds }
 
 // What a minute has to meet: the sun is in this patch of sky, and every condition holds.
@@ -52,13 +52,18 @@ pub spec fn Findings.keep_to(self, patch: Patch, samples: [Sample]) -> Bool {
   }
 }
 
-// A condition wants the square at one of these samples, when the sun is in the patch. No earlier
-// condition fails then, unless a late square hid that.
-pub spec fn is_wanted(key: Key, ceiling: Int, goal: Goal, samples: [Sample], atlas: Atlas) -> Bool {
+// The square matters to the trial at one of these samples, when the sun is in the patch.
+pub spec fn matters_to_day(
+  key: Key,
+  ceiling: Int,
+  goal: Goal,
+  samples: [Sample],
+  atlas: Atlas,
+) -> Bool {
   opaque
   any sample in samples {
     is_inside(sample.sun, goal.patch)
-      and is_wanted_by(key, ceiling, goal.conditions, sample.sun.toward, atlas)
+      and matters_to_trial(key, ceiling, goal.conditions, sample.sun.toward, atlas)
   }
 }
 
@@ -135,7 +140,7 @@ pub fn DaySearch.advance(edit self, terrain: Terrain, edit steps_left: Size) -> 
       @is_true_to(atlas)
         and if result is :ended(findings) { findings.are_right(@goal, @positions.samples, atlas) }
         and if result is :needs(key) {
-          is_wanted(key, terrain.request_ceiling(key, atlas), @goal, @positions.samples, atlas)
+          matters_to_day(key, terrain.request_ceiling(key, atlas), @goal, @positions.samples, atlas)
         }
     }
   }

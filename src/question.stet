@@ -1,7 +1,7 @@
 // A question that's being answered, a day at a time.
 import time { Date }
 import ./atlas { Atlas }
-import ./day { DaySearch, Findings, Goal, is_wanted, never_overlap }
+import ./day { DaySearch, Findings, Goal, matters_to_day, never_overlap }
 import ./grid { Grid, Key }
 import ./quota { Quota }
 import ./sun { Almanac, Sample }
@@ -68,10 +68,22 @@ pub spec fn Question.is_true_to(self, atlas: Atlas) -> Bool {
   if @search is some(begun) { begun.is_true_to(atlas) }
 }
 
-// The square is wanted on the date that this question has got to, within its hours.
-pub spec fn Question.needs(self, key: Key, ceiling: Int, almanac: Almanac, atlas: Atlas) -> Bool {
-  @query.dates.get(@days_done) is some(date)
-    and is_wanted(key, ceiling, @query.goal, @query.samples_on(date, almanac), atlas)
+// The square matters on the date that the question has got to, within its hours.
+pub spec fn matters_to_question(
+  key: Key,
+  ceiling: Int,
+  question: Question,
+  almanac: Almanac,
+  atlas: Atlas,
+) -> Bool {
+  question.query.dates.get(question.days_done) is some(date)
+    and matters_to_day(
+      key,
+      ceiling,
+      question.query.goal,
+      question.query.samples_on(date, almanac),
+      atlas,
+    )
 }
 
 // The square is within the reach of the spot that this question has got to.
@@ -154,7 +166,7 @@ pub fn Question.advance(edit self, terrain: Terrain, almanac: Almanac, steps: Si
           findings.are_right(@query.goal, @query.samples_on(date, almanac), atlas)
         }
         and if result is :needs(key) {
-          @needs(key, terrain.request_ceiling(key, atlas), almanac, atlas)
+          matters_to_question(key, terrain.request_ceiling(key, atlas), self, almanac, atlas)
         }
     }
   }

@@ -3,7 +3,7 @@ import ./atlas { Atlas }
 import ./day { never_overlap }
 import ./grid { Grid, Key }
 import ./messages { AskRequest, DayReply, Id, QuestionName, Reply }
-import ./question { Question }
+import ./question { Question, matters_to_question }
 import ./rota { Rota }
 import ./sun { Almanac }
 import ./terrain { Terrain }
@@ -73,7 +73,7 @@ pub spec fn Running.is_answered_by(
 pub spec fn Running.needs(self, key: Key, terrain: Terrain, almanac: Almanac) -> Bool {
   terrain.must_fetch(key) and every atlas: Atlas {
     if terrain.agrees_with(atlas) {
-      @question.needs(key, terrain.request_ceiling(key, atlas), almanac, atlas)
+      matters_to_question(key, terrain.request_ceiling(key, atlas), @question, almanac, atlas)
         and if terrain.must_remember(key) { atlas.has_elevation_in(key) }
     }
   }

@@ -49,7 +49,8 @@ pub spec fn is_right_light(light: Light, spot: Spot, toward: Direction, atlas: A
   light == light_at(spot, toward, atlas) or (light is :unknown and not atlas.is_prompt)
 }
 
-pub spec fn matters_to(
+// The square holds the spot, or could block its line below the ceiling.
+pub spec fn matters_to_spot(
   key: Key,
   ceiling: Int,
   spot: Spot,
@@ -93,8 +94,8 @@ pub proof fn whole_map_is_no_limit(
   }
 
   claim light_at(spot, toward, atlas) == light_at(unlimited, toward, atlas)
-  claim matters_to(key, ceiling, spot, toward, atlas)
-    == matters_to(key, ceiling, unlimited, toward, atlas)
+  claim matters_to_spot(key, ceiling, spot, toward, atlas)
+    == matters_to_spot(key, ceiling, unlimited, toward, atlas)
 
   line = line_from(spot, toward, atlas) else return
   endless = Ray { ..line, reach: none }
@@ -147,7 +148,7 @@ pub fn follow_line(
       if tracing is some(begun) { is_true_line(begun, spot, toward, atlas) }
         and if result is :ended(light) { is_right_light(light, spot, toward, atlas) }
         and if result is :needs(key) {
-          matters_to(key, terrain.request_ceiling(key, atlas), spot, toward, atlas)
+          matters_to_spot(key, terrain.request_ceiling(key, atlas), spot, toward, atlas)
         }
     }
   }

@@ -1,6 +1,6 @@
 // Tries a question's conditions in order, at one minute.
 import ./atlas { Atlas }
-import ./condition { Check, Condition, Progress, is_right_verdict }
+import ./condition { Check, Condition, Progress, is_right_verdict, matters_to_condition }
 import ./grid { Grid, Key }
 import ./ray { Direction }
 import ./terrain { Terrain }
@@ -21,8 +21,8 @@ pub spec fn true_verdict_on_all(
   }
 }
 
-// A condition wants the square. No earlier one fails, unless a late square hid that.
-pub spec fn is_wanted_by(
+// The square matters to a condition. No earlier one fails, unless a late square hid that.
+pub spec fn matters_to_trial(
   key: Key,
   ceiling: Int,
   conditions: [Condition],
@@ -31,7 +31,7 @@ pub spec fn is_wanted_by(
 ) -> Bool {
   opaque
   any i, condition in conditions {
-    condition.wants(key, ceiling, toward, atlas)
+    matters_to_condition(key, ceiling, condition, toward, atlas)
       and if atlas.is_prompt {
         every j in 0..i { conditions[j].true_verdict(toward, atlas) is not :unmet }
       }
@@ -111,7 +111,7 @@ pub fn Trial.advance(
           is_right_verdict(verdict, true_verdict_on_all(conditions, toward, atlas), atlas)
         }
         and if result is :needs(key) {
-          is_wanted_by(key, terrain.request_ceiling(key, atlas), conditions, toward, atlas)
+          matters_to_trial(key, terrain.request_ceiling(key, atlas), conditions, toward, atlas)
         }
     }
   }

@@ -115,12 +115,13 @@ pub spec fn Check.is_true_to(self, condition: Condition, toward: Direction, atla
 pub type Progress = ended(Verdict) | needs(Key) | paused | deferred
 
 // The spots are tried in order. Once the condition is sure to be met or to fail, no terrain is
-// fetched for the rest. If it's still open after `max_spots` of them, it's deferred.
+// fetched for the rest. The check is deferred if it gets to the spot whose number is `batch_end`,
+// counted from this condition's first.
 pub fn Check.advance(
   edit self,
   condition: Condition,
   toward: Direction,
-  max_spots: Int,
+  batch_end: Int,
   terrain: Terrain,
   edit steps_left: Size,
 ) -> Progress {
@@ -158,7 +159,7 @@ pub fn Check.advance(
       return :ended(verdict)
     }
 
-    if @tally.tried >= max_spots { return :deferred }
+    if @tally.tried >= batch_end { return :deferred }
     spot = condition.spots[@tally.tried]
     match follow_line(edit @tracing, spot, toward, terrain, edit steps_left) {
       :ended(light) => {

@@ -174,9 +174,11 @@ pub fn DaySearch.advance(edit self, terrain: Terrain, edit steps_left: Size) -> 
 
   if verdicts_of(@statuses) is some(verdicts) { return :ended(findings_of(@positions, verdicts)) }
 
-  // A pass takes no steps for the minutes that are decided, so a turn only has one.
   @batch = @batch.next(terrain.memory)
   @next = 0
+
+  // The next pass waits for the next turn. Skipping a minute that's decided or deferred uses no
+  // steps, so steps alone wouldn't keep a turn short if it could make many passes.
   steps_left = 0
   :paused
 }

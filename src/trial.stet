@@ -88,12 +88,12 @@ pub fn Trial.new() -> Trial {
 pub fn Trial.spot_number(self) -> Size { @spots_passed + @check.tally.tried }
 
 // No terrain is fetched for the conditions after one that fails. The trial is deferred if it gets
-// to the spot whose number is `end`.
+// to the spot whose number is `batch_end`.
 pub fn Trial.advance(
   edit self,
   conditions: [Condition],
   toward: Direction,
-  end: Size,
+  batch_end: Size,
   terrain: Terrain,
   edit steps_left: Size,
 ) -> Progress {
@@ -124,7 +124,7 @@ pub fn Trial.advance(
       }
     }
 
-    progress = @check.advance(next, toward, end - @spots_passed, terrain, edit steps_left)
+    progress = @check.advance(next, toward, batch_end - @spots_passed, terrain, edit steps_left)
     if progress is not :ended(:met | :unknown) { return progress }
     if progress is :ended(:unknown) { @has_unknown = true }
     @passed += 1

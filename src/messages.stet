@@ -156,7 +156,9 @@ fn ConditionRequest.spot_count(self) -> Int {
   if @spots is some(group) { group.size } else { 1 }
 }
 
-// `index` is its position among the question's conditions.
+// `index` is its position among the question's conditions. This only refuses a spot that's beyond
+// any map, such as one with a negative x, since a Spot can't hold that. `Question.new` later
+// refuses those that are beyond this map.
 fn ConditionRequest.condition(self, index: Int, reach: Reach?) -> Condition fails Refusal {
   claim if succeeds {
     result.quota.wish == @want and result.spots.size == @spot_count()

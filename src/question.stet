@@ -102,6 +102,9 @@ pub type Refusal =
   | altitudes_reversed
   | nothing_sampled
 
+// This refuses a spot that's beyond the map's east or north edge. One that's beyond any map never
+// gets here: `ConditionRequest.condition` refuses it first, whatever is wrong with earlier
+// conditions.
 pub fn Question.new(take query: Query, terrain: Terrain, almanac: Almanac) -> Question
     fails Refusal {
   claim succeeds == (old query).can_be_answered(terrain.grid, almanac)

@@ -29,11 +29,12 @@ data Expected { days: List<ExpectedDay> = [], squares: Map<Key, F64> = Map() }
 // Walks clockwise a degree at a time, since the ranges here have whole degrees for their ends.
 fn wants_sun_at(ask: AskRequest, sun: (F64, F64)) -> Bool {
   (azimuth, altitude) = ((sun.0 * 1e6).round() / 1e6, (sun.1 * 1e6).round() / 1e6)
-  if altitude < ask.altitude.0 or altitude > ask.altitude.1 { return false }
-  if ask.azimuth == (0.0, 360.0) { return true }
+  if ask.altitude is some((low, high)) and not (low <= altitude <= high) { return false }
+  (left, right) = ask.azimuth else return true
+  if (left, right) == (0.0, 360.0) { return true }
 
-  var facing: F64 = ask.azimuth.0
-  while facing != ask.azimuth.1 {
+  var facing: F64 = left
+  while facing != right {
     if facing == 360.0 {
       facing = 0.0
     } else {

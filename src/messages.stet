@@ -8,7 +8,7 @@ import ./grid { Elevation, Grid, Key, Reach, Side, Spacing, SquareCount }
 import ./question { Query, Refusal }
 import ./quota { Quota, SpotCount, Wish, max_spots }
 import ./ray { Coordinate }
-import ./sky { AltitudeDegrees, AzimuthDegrees, Patch, places_at }
+import ./sky { AltitudeDegrees, AzimuthDegrees, Patch, places_at, whole_sky }
 import ./spot { Height, Spot }
 import ./square { Square }
 import ./sun { Step, SunTable }
@@ -199,8 +199,8 @@ pub data AskRequest {
   dates: Dates,
   from: ClockTime = ClockTime { minute: 0 },
   to: ClockTime = ClockTime { minute: 23 * 60 + 59 },
-  azimuth: (AzimuthDegrees, AzimuthDegrees) = (0.0, 360.0),
-  altitude: (AltitudeDegrees, AltitudeDegrees) = (-90.0, 90.0),
+  azimuth: (AzimuthDegrees, AzimuthDegrees)? = none,
+  altitude: (AltitudeDegrees, AltitudeDegrees)? = none,
   reach: Reach? = none,
 }
 
@@ -212,6 +212,8 @@ pub fn AskRequest.query(self) -> Query fails Refusal {
       every spot in each.spots { spot.reach == @reach }
     }
   }
+
+  claim if succeeds and @azimuth is none and @altitude is none { result.goal.patch == whole_sky }
 
   var conditions = List<Condition>()
   for index, sent in @conditions { conditions.push(sent.condition(index, @reach)) }

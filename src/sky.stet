@@ -35,14 +35,20 @@ pub data Patch { left: Azimuth, right: Azimuth, low: Altitude, high: Altitude }
 
 pub const whole_sky = Patch { left: 0, right: full_turn, low: -90 * degree, high: 90 * degree }
 
-// Each pair is a range's two ends, in degrees.
-pub fn Patch.of(azimuths: (F64, F64), altitudes: (F64, F64)) -> Patch {
-  Patch {
-    left: Azimuth(millionths(azimuths.0)),
-    right: Azimuth(millionths(azimuths.1)),
-    low: Altitude(millionths(altitudes.0)),
-    high: Altitude(millionths(altitudes.1)),
+// Each pair is a range's two ends, in degrees. Without one, the patch has the whole sky's range.
+pub fn Patch.of(azimuths: (F64, F64)?, altitudes: (F64, F64)?) -> Patch {
+  var patch = whole_sky
+  if azimuths is some((left, right)) {
+    patch.left = Azimuth(millionths(left))
+    patch.right = Azimuth(millionths(right))
   }
+
+  if altitudes is some((low, high)) {
+    patch.low = Altitude(millionths(low))
+    patch.high = Altitude(millionths(high))
+  }
+
+  patch
 }
 
 spec fn clockwise_turn(from: Int, to: Int) -> Int { (to - from).floor_mod(360_000_000) }
@@ -64,5 +70,5 @@ pub fn Patch.has(self, sun: Place) -> Bool {
   @left <= sun.azimuth <= @right or (sun.azimuth == 0 and @right == full_turn)
 }
 
-// So a question that gives no ranges loses no minutes.
+// `AskRequest.query` gives this patch to a question with no ranges, so that loses no minutes.
 claim every sun: Place { is_inside(sun, whole_sky) }

@@ -3,7 +3,7 @@
 ## Rules that must always hold
 These are in the planner's words. In all of them, a square beyond a spot's `reach` is missing for that spot.
 
-1. I'm never told that a spot is sunny if terrain blocks the sun, or if missing terrain could, whatever my spacing. Whatever the server has forgotten, a hill that I sent still casts its shadow, and a void or any other gap in my data is never taken for open ground.
+1. I'm never told that a spot is sunny if terrain blocks the sun, or if missing terrain could, whatever my spacing. Whatever the server has outlined or forgotten, a hill that I sent still casts its shadow, and a void or any other gap in my data is never taken for open ground.
 2. I'm never told that a spot is dark unless terrain that I sent blocks the sun, even at night. A line that points down is unknown if it meets no such terrain.
 3. Each sampled minute in a window meets all of my conditions, with the sun in my ranges, and no such minute is left out. No unknown stretch holds a sampled minute with the sun outside my ranges either.
 4. The windows that I get for a question never overlap.
@@ -26,7 +26,7 @@ These are in the planner's words. In all of them, a square beyond a spot's `reac
 - The map includes its west and south edges, and not the other two.
 
 ### Sun tables and questions
-- A date's sun table can be sent again, but not changed. Writing north as 360 in place of 0 isn't a change. A sun that's straight overhead has the azimuth that its table gives, so another azimuth for it is one.
+- A date's sun table can be sent again, but not changed. Writing north as 360 in place of 0 isn't a change. A sun that's straight overhead has the azimuth that its table gives, so giving it another is a change.
 - A range's ends are rounded to a millionth of a degree before anything else. So an `azimuth` of [0, 359.9999996] is all the way round, and an `altitude` whose ends round to one angle is never refused.
 - A window never runs past midnight. A date that's listed twice is answered once.
 - A question is refused if a spot is off the map, a date has no sun table, `to` is earlier than `from`, `altitude` gives its higher end first, a group's `least` is above its `most`, either is above its number of spots, or 64 are running. Failing all of those, it's refused if it has dates, and none of them has a sampled minute in its hours. A sample counts even if the sun is then outside the question's ranges.

@@ -1,20 +1,54 @@
 # When Light Reaches It
 
-A server that finds when sunlight will reach spots among hills. A planner sends spots, dates and sun
-positions over one TCP connection. The server traces lines toward the sun, calls back for each square
-of elevation data as a line reaches it, and streams out each day's matching windows.
+This server finds when sunlight will reach spots among hills. It's for a landscape photographer who wants
+to know, say, on which mornings a waterfall is lit while the ridge behind it is still dark.
+
+She asks through a *planner*, which is a program of hers that has the elevation data and knows where the
+sun will be. The planner sends spots, dates and sun positions over one TCP connection. The server follows
+a line from each spot toward the sun, and asks the planner for each *square* of the map as a line reaches
+it. As it finishes each day, it sends back the *windows* of time that have the light she wants. If missing
+terrain could change the answer, it says that those minutes are *unknown*.
+
+## Try it
+Build the server and start it. It has no sign-in or encryption, so listen only where you trust the callers.
 
     stet build
     tmp/main --listen 127.0.0.1:9000
 
-In another terminal, the demo asks on which mornings of 2027 a waterfall is lit while at least 11 of
-the 21 spots along its ridge are dark:
+In another terminal, run the demo, which is a small planner for a made-up valley. It asks on which mornings
+of 2027 a waterfall is lit while at least 11 of the 21 spots along its ridge are dark.
 
     python3 demo/planner.py 127.0.0.1:9000
 
-There's no sign-in or encryption, so listen only where you trust the callers.
+It takes a second or two, and these are some of the lines that it prints:
+
+    2027-01-01 08:46-08:53 (unknown)
+    2027-01-02 08:46-08:53 (unknown)
+    ...
+    2027-02-21 08:33-08:35 (unknown)
+    2027-04-14 06:27-06:27
+    2027-04-15 06:27-06:27
+    2027-04-16 06:26-06:27
+    ...
+    The server asked for 106 of the map's 625 squares.
+
+On April 16, she gets her picture at 06:26 and at 06:27, in local solar time. There are five such mornings
+in April, and five in August. On a date that isn't listed, no sampled minute has the light that she wants.
+
+The winter is full of "(unknown)" because the demo leaves out one square, to the southeast of the
+waterfall. The low winter sun shines across that square, so the answer for those minutes depends on ground
+that nobody has surveyed. If you empty `UNSURVEYED` in the demo, no minute is unknown.
+
+The rest of this page gives [the protocol](#the-protocol), says
+[when squares are requested again](#when-squares-are-requested-again) and
+[what's proved and what's only tested](#whats-proved-and-whats-tested), and ends with a guide to
+[the code](#the-code).
 
 ## The protocol
+A planner gives its elevations at *posts*, which are points in a regular grid. Four neighboring posts
+enclose a *cell*, a block of cells makes a square, and the map is a block of squares. A post whose
+elevation isn't known is a *void*. A *sampled minute* is one that the planner gave a sun position for.
+
 Each message is a JSON object on one line. Here, `>` is the planner and `<` is the server:
 
     > {"type":"map","spacing":50,"side":2,"columns":3,"rows":1,"highest":100}
@@ -30,18 +64,14 @@ Each message is a JSON object on one line. Here, `>` is the planner and `<` is t
     < {"type":"day","id":"falls","date":"2027-06-22","windows":[{"first":"06:20","last":"06:30"}],"unknown":[{"first":"06:10","last":"06:10"}]}
     < {"type":"done","id":"falls"}
 
+This map is a row of three squares, and the spot is in the middle of the first. The sun climbs in the east,
+behind a ridge in the second square. At 06:00 the ridge hides it. At 06:10 the line clears the ridge, but
+it's low enough that the missing third square could block it. From 06:20, the spot is sure to be lit.
+
+### Messages
 Lengths are in meters, and angles in degrees. `x` and `column` run east from the map's southwest
 corner, and `y` and `row` run north. Times are from 00:00 to 23:59, on whatever clock the planner uses.
 Every range includes both of its ends.
-
-Post number n, counted from 0 at the map's west or south edge, stands n times `spacing` from that edge.
-Squares meet, and the map ends, at those posts. `spacing` is rounded to the nanometer, so even on the
-largest map no post is out by more than 1.3 mm. A spot's `x` and `y` are rounded to the micrometer, and
-heights and elevations to the centimeter. A line is followed to the nanometer, so a spot can be on the
-face of the steepest cliff.
-
-Ground beyond the map counts as missing. So does each cell that touches a void, and a square that's all
-nulls.
 
 | The planner sends | Meaning |
 |-|-|
@@ -61,6 +91,10 @@ nulls.
 | `done`, `canceled`, `refused` | The last message for an `id`. A refusal has a `reason`, which counts conditions and spots from 0. |
 | `error` | Gives a `reason`, and the connection closes. Questions that weren't `done` are lost. |
 
+Ground beyond the map counts as missing. So does each cell that touches a void, and a square that's all
+nulls.
+
+### Groups of spots
 A group has `spots` in place of `x`, `y` and `height`:
 
     {"spots":[{"x":50,"y":50},{"x":50,"y":150,"height":12}],"want":"dark","least":1,"most":2}
@@ -71,12 +105,14 @@ twice. Each unknown spot might be lit or dark, so the group is met if every coun
 range, fails if none is, and is otherwise unknown. A group has at least one spot, and a question has at
 most 1,024 in all.
 
+### The sun's ranges
 `altitude` and `azimuth` are each a pair of angles that a sun table would allow. `"altitude":[0,6]` wants
 the sun from 0° up to 6°, and `"azimuth":[350,10]` wants it clockwise from 350° to 10°. North is both 0
 and 360. `[0,360]` is all the way round, and any other pair that names one direction twice is that
 direction alone. Angles are compared to the nearest millionth of a degree. A minute with the sun outside
 either range fails, whatever terrain is missing.
 
+### Reach
 `reach` is a whole number of squares from 0 to 10,000, with no limit if it's left out. A square is within
 a spot's reach if its column and its row each differ by at most `reach` from those of the spot's own
 square. So 0 is that square alone, and 10 is a block of 441. Each of the question's spots has its own
@@ -84,7 +120,14 @@ block, in a group as well. For that spot, any other square counts as missing, ev
 and isn't requested or waited for. So a line that leaves the block unblocked is unknown, unless it's above
 `highest` from there on. The smaller the reach, the more of a low sun is unknown.
 
-A connection can run 64 questions at once, and hold sun tables for 1,100 dates. A line can be 2 MiB.
+### Limits and rounding
+A connection can run 64 questions at once, and hold sun tables for 1,100 dates. A message can be 2 MiB.
+
+Post number n, counted from 0 at the map's west or south edge, stands n times `spacing` from that edge.
+Squares meet, and the map ends, at those posts. `spacing` is rounded to the nanometer, so even on the
+largest map no post is out by more than 1.3 mm. A spot's `x` and `y` are rounded to the micrometer, and
+heights and elevations to the centimeter. A line is followed to the nanometer, so a spot can be on the
+face of the steepest cliff.
 
 NOTES.md has the finer rules.
 
@@ -119,6 +162,10 @@ Squares can still be requested over and over:
 - **Without any of these limits,** past 65,536 different squares.
 
 ## What's proved, and what's tested
+In short, it's proved that each day's windows are right for the planner's data, that they never overlap,
+and that questions share one request for a square. Reading and writing messages, the network, speed and
+most counts of requests are only tested. The lists below give the details and the exceptions.
+
 The proofs compare the server's answers with the planner's whole data, including the squares that were
 never fetched. By that data, a spot with no ground under it is **unknown**. Any other spot is **dark** if
 ground is above its line to the sun anywhere. If not, it's unknown if the line passes below `highest`
@@ -130,7 +177,7 @@ These are proved of that light:
 - A spot that's lit or dark with a reach is the same without it.
 - A reach that takes in the whole map changes neither the light, nor which squares may be requested.
 - A group is only met, or only fails, if it would however its unknown spots turned out. It's only unknown
-  if they could change the outcome. Here, a spot that's listed twice counts as two that might differ.
+  if they could change the verdict. Here, a spot that's listed twice counts as two that might differ.
 
 These are proved of a whole conversation, for any order of messages, and whatever the server forgets.
 Those with a † promise less after a `late`, or if the planner gives two different answers for one square,
@@ -203,10 +250,37 @@ These are only tested:
 - Reading and writing messages, timeouts, shutdown and the largest sizes.
 
 ## The code
-Each module in src/ builds on those before it: `grid`, `ray` and `square` are the geometry, `atlas` and
-`light` say what the right answer is, `terrain` keeps squares and requests, `trace` follows one line,
-`spot`, `windows`, `quota` and `condition` decide a group from its lines, and `trial` a minute from its
-groups. `sky`, `sun`, `batch`, `day` and `question` turn that into answers, `messages`, `rota` and
-`session` hold a conversation, and `talk` and `main` put it on the network. The claims on a whole
-conversation are on `Session`, its `receive` and its `work`.
-The model is in model.tests, and answers.tests draws its questions.
+The modules in src/ are listed here from the bottom up.
+
+| Modules | What they do |
+|-|-|
+| `grid`, `ray`, `square`, `outline` | These are the geometry of the map, of a line toward the sun and of the ground. |
+| `atlas`, `light` | These say what the right answer is, for the proofs. |
+| `memory`, `terrain` | These keep the planner's answers, and the requests that it still owes. |
+| `trace`, `spot` | These follow one line, to find the light at a spot. |
+| `windows`, `quota`, `condition`, `trial` | These give a *verdict* of met, unmet or unknown on a group and on a minute, and join minutes into windows. |
+| `sky`, `sun`, `batch`, `day`, `question` | These answer a question, a day at a time. |
+| `messages` | This reads requests and words replies. |
+| `rota`, `running`, `session` | These hold a conversation. The session gives each running question short turns, and the rota gives out spells when memory is short. |
+| `talk`, `main` | These put it on the network. |
+
+The claims on a whole conversation are on `Session`, its `receive` and its `work`. To check everything, run:
+
+    stet prove --thorough
+    stet test --thorough --scripts
+
+A module's own tests are beside it, and src/main.tests runs the whole server on a simulated network. The
+other tests ask whole questions:
+
+| Tests | What they cover |
+|-|-|
+| answers.tests | It draws questions, and compares their days with the plain model in model.tests. |
+| survey.tests | It checks that the ground is where the posts put it, on maps of any spacing and size. |
+| groups.tests, sun_ranges.tests, reach.tests | They try those parts of a question, in the scene in wall.tests. |
+| ranges.tests | It sends both ends of each field's range. |
+| repeats.tests, crowds.tests | They count requests when memory is short, and check which questions wait. |
+| test/ | These scripts run the demo, crowds and the largest sizes through the built server. |
+| slow/valley.py | It asks 64 questions about a fine map. It's slow, so it's run by hand. |
+
+Most of the tests in src/ that ask whole questions use the planner in planner.tests, and the scripts share
+test/harness.py.

@@ -400,9 +400,7 @@ fn look_over_square(
   claim if result is :doubtful(last, _) { last <= end }
 
   if held.is_complete and ray.lowest(from, end) >= held.peak {
-    prove every distance in from..=end { not is_unseen(ray, terrain, distance) } by {
-      prove held.ground_at(ray.point_at(distance)) is not none
-    }
+    prove every distance in from..=end { not is_unseen(ray, terrain, distance) }
 
     return :clear(end)
   }
@@ -488,8 +486,6 @@ proof fn sees_only_its_square(ray: Ray, terrain: Terrain, key: Key, from: Distan
   claim every distance in from..=end { ray.is_in_reach_at(distance, terrain.grid) }
   claim every distance in from..=end {
     if terrain.square(key) is none { is_unseen(ray, terrain, distance) }
-  } by {
-    prove is_over(ray, terrain.grid, key, distance)
   }
 
   claim every distance in from..=end {
@@ -497,7 +493,5 @@ proof fn sees_only_its_square(ray: Ray, terrain: Terrain, key: Key, from: Distan
       is_pending(ray, terrain, distance) == terrain.must_fetch(key)
         and clear_elevation_along(ray, terrain, distance) == terrain.grid.highest
     }
-  } by {
-    prove is_over(ray, terrain.grid, key, distance)
   }
 }
